@@ -1,0 +1,37 @@
+# Notes
+
+## Open questions
+- **How few shared sightings are too few?** The brief doesn't say. The ecologist chooses for each flight, from 3 to 50. It starts at 7, the usual advice for this kind of estimate. Below that, the detection rates are withheld too.
+- **May the ecologist read a log early?** The brief only keeps the observers apart. Here nobody reads another person's log until both are sealed, so an ecologist can safely take a seat herself.
+- **Is there one estimate, or one for each species?** There are both. The headline pools all species, and a species gets its own if enough of its herds were shared. They needn't add up.
+
+## Rules that always hold
+Who may see and do what:
+- A visitor can only join, sign in or reset a password.
+- An observer sees only the flights that they're on. They keep their own log there, and seal it.
+- An ecologist sees every flight. Only an ecologist plans one, changes it, archives it, or chooses its time tolerance.
+- An admin is an ecologist who also gives out roles.
+
+Logs:
+- Nobody learns anything about another person's log, not even its length, until both logs are sealed. They can only see whether it's sealed, and when.
+- Only its observer writes in a log, and only they seal it.
+- A sealed log never changes. It can't be reopened, its observer can't be replaced, and its flight can't be deleted.
+- A flight has two different observers.
+
+Results:
+- Each sighting pairs with at most one from the other observer, and none is lost or counted twice.
+- Two sightings pair only if they're of the same species and no further apart than the tolerance.
+- The estimate is never below the number of distinct herds seen, and nor is the low end of its range.
+- There's no estimate if too few sightings were shared.
+
+## Other rules that a user would notice
+- Times are clock times on the flight's day, to the second. A flight can't cross midnight.
+- A sighting outside the flight's times is marked in the log, but is accepted and counted.
+- A sighting's species comes from the flight's list, so spelling can't break a pair. An ecologist can add to that list, but can't take from it.
+- A log holds up to 1,000 sightings, a herd up to 100,000 animals, and a flight's list up to 60 species.
+- An empty log can be sealed, since an observer may have seen nothing. A flight's date doesn't limit when its logs are typed.
+- A log isn't sealed if it has changed, as on another device, since its observer last saw it.
+- An observer who hasn't sealed can be replaced. Nobody sees what they had typed, and they get it back if they're put on the flight again.
+- An archived flight is set apart in the list, and its logs can't be written or sealed until it's restored.
+- The tolerance is from 0 to 300 seconds, and starts at 20. It can be changed after sealing, and the observers see the result for the one that's saved.
+- If sightings could pair in several ways, the way with the most pairs wins, then the closest times, and then the closest herd sizes.
