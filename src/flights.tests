@@ -1,0 +1,63 @@
+import test_tabs { css }
+import time
+import server/scenarios { TestClient, anonymous }
+import ../share/clock_time { clock }
+import ./account { joined }
+import ./main { play }
+import ./people { invited }
+
+with scenarios
+
+pub fn plan_for(front_id: Str, rear_id: Str, strip: Str = "Naabi Plain") -> Plan {
+  date = time.Date.of(2027, 3, 1) else panic("that's a date")
+  Plan { strip, date, starts: clock("07:00"), ends: clock("08:00"), front_id, rear_id }
+}
+
+// Eve is the ecologist. On flight 1, Ann sits in the front and Bo in the rear.
+pub data Crew { eve: TestClient, ann: TestClient, bo: TestClient, plan: Plan }
+
+pub fn crew() -> Crew {
+  ((eve, _), (ann, ann_id), (bo, bo_id)) =
+    (invited("Eve", :ecologist), invited("Ann"), invited("Bo"))
+  plan = plan_for(ann_id, bo_id)
+  expect eve.send(Server.flights.add(plan, ["Zebra", "Wildebeest", "Eland"])) == 1
+  Crew { eve, ann, bo, plan }
+}
+
+test "a flight is listed for its observers and the ecologists, and nobody else" with test_tabs {
+  play(() => {
+    Crew { eve, ann, bo, .. } = crew()
+    for person in [eve, ann, bo] {
+      expect person.open_tab("/").texts(css("main li")) == ["Naabi Plain: Ann and Bo"]
+    }
+
+    expect joined("Cy").send(Server.flights.list()).is_empty()
+    expect anonymous().send(Server.flights.list()) fails e and e.kind is :signed_out
+  })
+}
+
+test "a plan needs an ecologist, two real observers, times in order and a species" {
+  play(() => {
+    Crew { eve, ann, plan, .. } = crew()
+    expect ann.send(Server.flights.add(plan, ["Zebra"])) fails e and e.kind is :forbidden
+    expect eve.send(Server.flights.add(plan, [])) fails e and e.field == "species"
+
+    for (wrong, field) in [
+      (Plan { ..plan, rear_id: plan.front_id }, "rear_id"),
+      (Plan { ..plan, front_id: "nobody" }, "front_id"),
+      (Plan { ..plan, ends: plan.starts }, "ends"),
+    ] {
+      expect eve.send(Server.flights.add(wrong, ["Zebra"])) fails e and e.field == field
+    }
+
+    eve.send(Server.people.set_disabled(plan.rear_id, true))
+    expect eve.send(Server.flights.add(plan, ["Zebra"])) fails e and e.field == "rear_id"
+  })
+}
+
+test "a species is listed once, and the list has a limit" {
+  expect with_more(["Zebra"], [" zebra ", "Eland ", "ELAND"]) == ["Zebra", "Eland"]
+  many: List<Species> = List.filled_by(60, i => "Species {i}")
+  expect with_more([], many).size == 60
+  expect with_more(many, ["Zebra"]) fails e and e.message == "A flight can list up to 60 species."
+}
