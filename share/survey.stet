@@ -48,3 +48,6 @@ pub fn Plan.seat_of(self, person_id: Str) -> Seat? {
 
   if person_id == @front_id { :front } else if person_id == @rear_id { :rear } else { none }
 }
+
+// How many seconds apart two sightings of one herd may be.
+pub type Tolerance = Int where 0 <= it <= 300, "Choose a tolerance from 0 to 300 seconds."

@@ -1,0 +1,104 @@
+// Works out which sightings in two logs are of the same herd.
+//
+// Giving each sighting its nearest partner isn't good enough, since that can take the only partner
+// of another sighting, and every lost pair inflates the estimate. So both logs are sorted, and then
+// aligned as a diff aligns two texts. In that order, there's always a best pairing in which no two
+// pairs cross.
+import ../share/sighting { Herd, Sighting }
+import ../share/survey { Tolerance }
+
+// Returns the distinct herds, in no order that a caller should rely on.
+pub fn pair_up(front: [Sighting], rear: [Sighting], tolerance: Tolerance) -> List<Herd> {
+  // Each sighting is in exactly one herd, so it has at most one partner, and none is lost.
+  claim is_permutation(result.filter_map(herd => herd.seen_from(:front)), front)
+  claim is_permutation(result.filter_map(herd => herd.seen_from(:rear)), rear)
+  claim every herd in result { is_fair(herd, tolerance) }
+
+  align(in_order(front), in_order(rear), tolerance)
+}
+
+// A pair is of one species, and within the tolerance.
+pub spec fn is_fair(herd: Herd, tolerance: Int) -> Bool {
+  :both(front, rear) = herd else return true
+  front.species == rear.species
+    and -tolerance <= front.time.seconds - rear.time.seconds <= tolerance
+}
+
+fn in_order(log: [Sighting]) -> List<Sighting> {
+  log.sorted_by(seen => (seen.species[..], seen.time.seconds, seen.size))
+}
+
+fn align(front: [Sighting], rear: [Sighting], tolerance: Tolerance) -> List<Herd> {
+  claim result.filter_map(herd => herd.seen_from(:front)) == front
+  claim result.filter_map(herd => herd.seen_from(:rear)) == rear
+  claim every herd in result { is_fair(herd, tolerance) }
+
+  steps = best_steps(front, rear, tolerance)
+  var herds = List<Herd>(), i = 0, j = 0
+  while i < front.size or j < rear.size {
+    step: Step = if i == front.size {
+      :skip_rear
+    } else if j == rear.size {
+      :skip_front
+    } else {
+      steps[i][j]
+    }
+
+    if step is :pair and can_pair(front[i], rear[j], tolerance) {
+      herds.push(:both(front[i], rear[j]))
+      i += 1
+      j += 1
+    } else if step is :skip_rear {
+      herds.push(:rear_only(rear[j]))
+      j += 1
+    } else {
+      herds.push(:front_only(front[i]))
+      i += 1
+    }
+  }
+
+  herds
+}
+
+fn can_pair(front: Sighting, rear: Sighting, tolerance: Tolerance) -> Bool {
+  seconds_apart(front, rear) <= tolerance and front.species == rear.species
+}
+
+fn seconds_apart(a: Sighting, b: Sighting) -> Int { (a.time.seconds - b.time.seconds).abs() }
+
+// What to do with the first sighting that's left in each log.
+type Step = pair | skip_front | skip_rear
+
+// How good a pairing is. The gaps are summed over its pairs.
+data Score { pairs: Int = 0, time_gap: Int = 0, size_gap: Int = 0 }
+
+fn Score.beats(self, other: Score) -> Bool {
+  (@pairs, other.time_gap, other.size_gap) > (other.pairs, @time_gap, @size_gap)
+}
+
+fn Score.with_pair(self, front: Sighting, rear: Sighting) -> Score {
+  Score {
+    pairs: @pairs + 1,
+    time_gap: @time_gap + seconds_apart(front, rear),
+    size_gap: @size_gap + (front.size - rear.size).abs(),
+  }
+}
+
+// `result[i][j]` is the first step of the best pairing of `front[i..]` with `rear[j..]`.
+fn best_steps(front: [Sighting], rear: [Sighting], tolerance: Tolerance) -> List<List<Step>> {
+  var steps = List.filled(front.size, List.filled(rear.size, Step.skip_front))
+  var scores_below = List.filled(rear.size + 1, Score {})
+  for i in reverse 0..front.size {
+    var scores = copy scores_below
+    for j in reverse 0..rear.size {
+      if scores[j + 1].beats(scores[j]) { (scores[j], steps[i][j]) = (scores[j + 1], :skip_rear) }
+      if not can_pair(front[i], rear[j], tolerance) { continue }
+      paired = scores_below[j + 1].with_pair(front[i], rear[j])
+      if not scores[j].beats(paired) { (scores[j], steps[i][j]) = (paired, :pair) }
+    }
+
+    scores_below = scores
+  }
+
+  steps
+}

@@ -1,0 +1,78 @@
+import ../share/clock_time { ClockTime }
+import ../share/sighting { seen }
+
+fn pairs_in(herds: [Herd]) -> List<Herd> { herds.filter(herd => herd is :both(_, _)) }
+
+test "sightings pair up to the tolerance exactly, and only within a species" {
+  zebra = seen("07:00:20", "Zebra")
+  expect pair_up([zebra], [seen(each("07:00:00", "07:00:40"), "Zebra")], 20).size == 1
+  expect pair_up([zebra], [seen(each("06:59:59", "07:00:41"), "Zebra")], 20).size == 2
+  expect pair_up([zebra], [seen("07:00:20", "Eland")], 300).size == 2
+  expect pair_up([zebra], [zebra], 0) == [Herd.both(zebra, zebra)]
+}
+
+test "an empty log pairs with nothing" {
+  zebra = seen("07:00:20", "Zebra")
+  expect pair_up([], [], 20).is_empty()
+  expect pair_up([zebra], [], 20) == [Herd.front_only(zebra)]
+  expect pair_up([], [zebra], 20) == [Herd.rear_only(zebra)]
+}
+
+test "a sighting gives up its nearest partner if that makes another pair" {
+  front = [seen("07:00:10", "Zebra"), seen("07:00:00", "Zebra")]
+  rear = [seen("07:00:09", "Zebra"), seen("07:00:19", "Zebra")]
+  expect pair_up(front, rear, 10) == [Herd.both(front[1], rear[0]), Herd.both(front[0], rear[1])]
+}
+
+test "of two possible partners the nearer in time wins, and then the nearer in size" {
+  herd = seen("07:00:10", "Zebra", 30)
+  (early, close) = (seen("07:00:00", "Zebra", 30), seen("07:00:12", "Zebra", 5))
+  expect pairs_in(pair_up([herd], [early, close], 20)) == [Herd.both(herd, close)]
+
+  (small, alike) = (seen("07:00:05", "Zebra", 5), seen("07:00:15", "Zebra", 28))
+  expect pairs_in(pair_up([herd], [small, alike], 20)) == [Herd.both(herd, alike)]
+}
+
+// ## Against a slow model
+
+type Small = Int where 0 <= it <= 12
+data Drawn { second: Small, is_zebra: Bool, size: Small }
+type ShortLog = List<Drawn> where it.size <= 6
+
+fn log_of(drawn: ShortLog) -> List<Sighting> {
+  drawn.map(it => Sighting {
+    time: ClockTime { seconds: it.second },
+    species: if it.is_zebra { "Zebra" } else { "Eland" },
+    size: it.size + 1,
+  })
+}
+
+// Tries every pairing, even those that cross. Returns the most pairs, and their least total gap as
+// a negative number.
+fn best_by_trying_all(front: [Sighting], rear: [Sighting], tolerance: Int) -> (Int, Int) {
+  first = front.first() else return (0, 0)
+  var best = best_by_trying_all(front[1..], rear, tolerance)
+  for j, other in rear {
+    gap = (first.time.seconds - other.time.seconds).abs()
+    if other.species != first.species or gap > tolerance { continue }
+    (pairs, gaps) = best_by_trying_all(front[1..], rear[..j] + rear[j + 1..], tolerance)
+    if (pairs + 1, gaps - gap) > best { best = (pairs + 1, gaps - gap) }
+  }
+
+  best
+}
+
+test "no pairing has more pairs, or as many with closer times" (
+  front: ShortLog,
+  rear: ShortLog,
+  tolerance: Small,
+) {
+  pairs = pairs_in(pair_up(log_of(front), log_of(rear), tolerance))
+  gaps = pairs.sum(herd => if herd is :both(a, b) { seconds_apart(a, b) } else { 0 })
+  expect (pairs.size, -gaps) == best_by_trying_all(log_of(front), log_of(rear), tolerance)
+}
+
+test "the order of typing makes no difference" (front: ShortLog, rear: ShortLog, tolerance: Small) {
+  expect pair_up(log_of(front).reversed(), log_of(rear).reversed(), tolerance)
+    == pair_up(log_of(front), log_of(rear), tolerance)
+}
