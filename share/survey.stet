@@ -51,3 +51,8 @@ pub fn Plan.seat_of(self, person_id: Str) -> Seat? {
 
 // How many seconds apart two sightings of one herd may be.
 pub type Tolerance = Int where 0 <= it <= 300, "Choose a tolerance from 0 to 300 seconds."
+
+pub type MinShared = Int where 3 <= it <= 50, "Choose a number from 3 to 50."
+
+// How a flight's logs are compared. With fewer than `min_shared` pairs there's no estimate.
+pub data Method { tolerance: Tolerance = 20, min_shared: MinShared = 7 }
