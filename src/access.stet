@@ -1,8 +1,12 @@
 // Who may see and do what. Queries and mutations get their rows from these functions, and don't
 // test the user themselves.
+import calls
 import server/backend { User }
+import server/private_rows
+import ../share/survey { Seat }
 import ./flight { Flight, FlightId }
 import ./roles { Role }
+import ./sighting_log { SightingLog }
 import ./state { State }
 
 pub fn is_ecologist(user: User) -> Bool { user.role >= Role.ecologist.rank() }
@@ -15,3 +19,31 @@ fn may_see(user: User, saved: Flight) -> Bool {
 pub fn flights(db: State, user: User) -> List<(FlightId, Flight)> {
   db.flights.all().to_list().filter(((_, saved)) => may_see(user, saved))
 }
+
+// Someone who isn't on a flight can't tell that it exists.
+pub fn flight(db: State, user: User, id: FlightId) -> Flight {
+  if db.flights.get(id) is some(saved) and may_see(user, saved) { return saved }
+  fail calls.not_found("There's no such flight, or you aren't on it.")
+}
+
+pub fn own_seat(user: User, saved: Flight) -> Seat {
+  saved.plan.seat_of(user.id) else fail calls.forbidden("You aren't an observer on this flight.")
+}
+
+// Returns none if the user may not read it. This is the only way into a saved log (see main.stet).
+pub fn read_log(db: State, user: User, id: FlightId, seat: Seat) -> SightingLog? {
+  claim if result is not none { db.flights.row(id)?.plan.observer_id(seat) == user.id }
+
+  saved = try db.flights.get(id)
+  observer_id = saved.plan.observer_id(seat)
+  if observer_id != user.id { return none }
+  stored = db.logs.get((id, observer_id)) else return SightingLog {}
+  stored.read(private_rows.read_as(observer_id))
+}
+
+pub fn own_log(db: State, user: User, id: FlightId) -> SightingLog {
+  seat = own_seat(user, flight(db, user, id))
+  read_log(db, user, id, seat) else panic("an observer may read their own log")
+}
+
+pub fn log_to_write(db: State, user: User, id: FlightId) -> SightingLog { own_log(db, user, id) }

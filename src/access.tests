@@ -1,10 +1,14 @@
+import calls { Edit, Seen }
 import server/access_test { Customer }
-import server/scenarios { anonymous }
+import server/scenarios { TestClient, anonymous }
 import server/two_worlds
+import ../share/sighting { Sighting, seen }
+import ../share/survey { Species }
 import ./account { joined, signed_in }
 import ./main { play }
 import ./people { id_of, invited }
 import ./flights { plan_for }
+import ./logs
 
 // This fails if a user can see or change what's another's, or use what's only for staff. It finds
 // each export by itself.
@@ -45,9 +49,10 @@ fn set_up_users(name: Str) -> Customer {
   expect signed_out.post("/_calls/sign_out", "").status() == 204
   ((clerk, _), (leaver, leaver_id)) =
     (invited("clerk-{name}", :ecologist), invited("left-{name}", :ecologist))
-  _ = admin.send(
-    Server.flights.add(plan_for(id_of(admin, name), leaver_id, strip: "{name} plain"), ["Zebra"])
-  )
+  plan = plan_for(id_of(admin, name), leaver_id, strip: "{name} plain")
+  species = Species.of("{name} zebra") else panic("that's short enough")
+  flight_id = admin.send(Server.flights.add(plan, [species]))
+  fill_log(user, flight_id, seen("07:10", species))
   Customer {
     people: [user],
     staff: [copy admin, copy clerk],  // They may see every user's data.
@@ -55,4 +60,13 @@ fn set_up_users(name: Str) -> Customer {
     refused: [(signed_out, "/_calls/account/my_name"), (clerk, only_for_admins)],
     leavers: [(leaver, admin.new_call(Server.people.set_disabled(leaver_id, true)))],
   }
+}
+
+// Sends each call that writes in a log, for the test to copy.
+fn fill_log(observer: TestClient, flight_id: Int, sighting: Sighting) {
+  for _ in 0..3 { observer.send(Server.logs.add(flight_id, sighting)) }
+  entries = observer.send(Server.logs.mine(flight_id)).entries
+  corrected = Sighting { ..sighting, size: 11 }
+  _ = observer.send(Server.logs.correct(flight_id, entries[1].id, Edit.of(sighting, corrected)))
+  observer.send(Server.logs.remove(flight_id, Seen.of(entries[2])))
 }

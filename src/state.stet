@@ -1,10 +1,12 @@
 // What the server saves, and the rules that it follows. Rows are held in memory, and each change is
 // synced to a log on disk before the reply is sent.
 import server/members
+import server/private_rows { Private }
 import server/saved_state
 import server/store
 import ./flight { Flight, FlightId }
 import ./roles { Role }
+import ./sighting_log { SightingLog }
 
 // A form shows the message that follows each `where`.
 pub type UserName = Text
@@ -14,6 +16,9 @@ pub type State {
   // By user id. Show these to others, and not email addresses.
   pub names: store.Table<Text, UserName> = store.Table(),
   pub flights: store.Table<FlightId, Flight> = store.Table(),
+
+  // By flight and observer. A log has no row until it's first written in.
+  pub logs: store.Table<(FlightId, Text), Private<SightingLog>> = store.Table(),
 }
 
 pub State is store.Tables
@@ -39,7 +44,7 @@ pub State is saved_state.Stored {
   // This runs after every change, and nothing is saved if a rule is broken. Each `proved require`
   // has the prover show that no mutation can break that rule.
   fn rules(before: State, after: State, edit tx: saved_state.Tx) {
-    State { names, flights } = after
+    State { names, flights, logs } = after
     is_ecologist = tx.role >= Role.ecologist.rank()
 
     only_own_name = names.all_changes(before.names, (member_id, _, _) => member_id == tx.user_id)
@@ -48,5 +53,14 @@ pub State is saved_state.Stored {
     only_planners = flights.all_changes(before.flights, (_, _, _) => is_ecologist)
     kept_planners = tx.keeps_rule("only an ecologist plans or changes a flight", only_planners)
     proved require kept_planners
+
+    only_own_log = logs.all_changes(before.logs, ((flight_id, observer_id), _, _) => {
+      observer_id == tx.user_id
+        and before.flights.get(flight_id) is some(saved)
+        and saved.plan.seat_of(observer_id) is not none
+    })
+
+    kept_own_log = tx.keeps_rule("only its observer writes in a log", only_own_log)
+    proved require kept_own_log
   }
 }

@@ -34,3 +34,13 @@ test "only an ecologist plans or changes a flight" {
   expect is_allowed(planned(), user_id, db => db.flights.put(each(1, 2), another))
     == (user_id == "eve")
 }
+
+fn write_log(edit db: State, observer_id: Str) {
+  db.logs.put((1, observer_id), Private(observer_id, SightingLog { revision: 9 }))
+}
+
+test "only its observer writes in a log" {
+  expect is_allowed(planned(), "ann", db => write_log(edit db, "ann"))
+  expect not is_allowed(planned(), each("bo", "eve"), db => write_log(edit db, "ann"))
+  expect not is_allowed(planned(), "cy", db => write_log(edit db, "cy"))
+}

@@ -1,0 +1,69 @@
+// An observer's own log. Nothing here reads the other observer's, so no answer or refusal can give
+// it away.
+import calls { Edit, Seen }
+import server/backend { User }
+import server/private_rows { Private }
+import ../share/sighting { Sighting }
+import ./access
+import ./flight { Flight }
+import ./sighting_log { Entry, SightingLog, max_entries }
+import ./state { State }
+
+// The entries are in order of time.
+pub data OwnLog { entries: List<Entry>, revision: Int }
+
+export query mine(user: User, db: State, flight_id: Int) -> OwnLog {
+  log = access.own_log(db, user, flight_id)
+  OwnLog {
+    entries: log.entries.sorted_by(entry => entry.sighting.time.seconds),
+    revision: log.revision,
+  }
+}
+
+export mutation add(user: User, edit db: State, flight_id: Int, sighting: Sighting) {
+  var log = access.log_to_write(db, user, flight_id)
+  check_species(access.flight(db, user, flight_id), sighting)
+  check_room(log, 1)
+  log.add(sighting)
+  save(edit db, user, flight_id, log)
+}
+
+export mutation correct(
+  user: User,
+  edit db: State,
+  flight_id: Int,
+  entry_id: Int,
+  change: Edit<Sighting>,
+) -> Sighting {
+  var log = access.log_to_write(db, user, flight_id)
+  entry = log.find(entry_id) else fail calls.not_found("That sighting has been removed.")
+  sighting = change.over(entry.sighting)
+  check_species(access.flight(db, user, flight_id), sighting)
+  log.correct(entry_id, sighting)
+  save(edit db, user, flight_id, log)
+  sighting
+}
+
+export mutation remove(user: User, edit db: State, flight_id: Int, seen: Seen<Entry>) {
+  var log = access.log_to_write(db, user, flight_id)
+  entry = log.find(seen.value.id) else fail calls.not_found("That sighting has been removed.")
+  seen.check_unchanged(entry)
+  log.remove(entry.id)
+  save(edit db, user, flight_id, log)
+}
+
+fn check_species(saved: Flight, sighting: Sighting) {
+  if not saved.species.has(sighting.species) {
+    fail calls.invalid("{sighting.species} isn't on this flight's list.", field: "species")
+  }
+}
+
+fn check_room(log: SightingLog, count: Size) {
+  if log.entries.size + count > max_entries {
+    fail calls.invalid("A log can hold up to {max_entries.with_commas()} sightings.")
+  }
+}
+
+fn save(edit db: State, user: User, flight_id: Int, take log: SightingLog) {
+  db.logs.put((flight_id, user.id), Private(user.id, log))
+}
