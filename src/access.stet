@@ -46,4 +46,11 @@ pub fn own_log(db: State, user: User, id: FlightId) -> SightingLog {
   read_log(db, user, id, seat) else panic("an observer may read their own log")
 }
 
-pub fn log_to_write(db: State, user: User, id: FlightId) -> SightingLog { own_log(db, user, id) }
+pub fn log_to_write(db: State, user: User, id: FlightId) -> SightingLog {
+  saved = flight(db, user, id)
+  if saved.is_sealed(own_seat(user, saved)) {
+    fail calls.forbidden("Your log is sealed, so it can't be changed.")
+  }
+
+  own_log(db, user, id)
+}

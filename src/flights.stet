@@ -11,12 +11,15 @@ import ./state { State }
 
 const max_species = 60
 
-pub data Observer { name: Text }
+pub data Observer { name: Text, sealed_at: Moment? }
 
 pub data ListedFlight { key id: Int, strip: Text, date: time.Date, front: Observer, rear: Observer }
 
 fn observer(db: State, saved: Flight, seat: Seat) -> Observer {
-  Observer { name: account.name_of(db, saved.plan.observer_id(seat)) }
+  Observer {
+    name: account.name_of(db, saved.plan.observer_id(seat)),
+    sealed_at: saved.sealed_at(seat),
+  }
 }
 
 // Gives the latest flight first.

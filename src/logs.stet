@@ -1,7 +1,7 @@
 // An observer's own log. Nothing here reads the other observer's, so no answer or refusal can give
 // it away.
 import calls { Edit, Seen }
-import server/backend { User }
+import server/backend { Tx, User }
 import server/private_rows { Private }
 import ../share/sighting { Sighting }
 import ./access
@@ -50,6 +50,18 @@ export mutation remove(user: User, edit db: State, flight_id: Int, seen: Seen<En
   seen.check_unchanged(entry)
   log.remove(entry.id)
   save(edit db, user, flight_id, log)
+}
+
+// Sealing is for good, so it's refused if the log has changed since the observer last saw it.
+export mutation seal(user: User, edit db: State, edit tx: Tx, flight_id: Int, revision: Seen<Int>) {
+  log = access.log_to_write(db, user, flight_id)
+  revision.check_unchanged(
+    log.revision,
+    message: "Your log has changed. Check it, and seal it again.",
+  )
+  var saved = access.flight(db, user, flight_id)
+  saved.seal(access.own_seat(user, saved), tx.now)
+  db.flights.put(flight_id, saved)
 }
 
 fn check_species(saved: Flight, sighting: Sighting) {

@@ -1,3 +1,4 @@
+import tasks
 import server/scenarios { TestClient, kill, start }
 import ../share/sighting { seen }
 import ./account { joined }
@@ -10,6 +11,10 @@ pub fn log_of(observer: TestClient) -> OwnLog { observer.send(Server.logs.mine(1
 
 pub fn sightings_of(observer: TestClient) -> List<Sighting> {
   log_of(observer).entries.map(entry => entry.sighting)
+}
+
+pub fn seal_log(observer: TestClient) {
+  observer.send(Server.logs.seal(1, Seen.of(log_of(observer).revision)))
 }
 
 test "each observer adds to, corrects and removes from a log of their own" {
@@ -73,5 +78,54 @@ test "a sighting is saved once, even if the server crashes or its disk fails" {
     kill()
     start([])
     expect sightings_of(ann) == [zebra]
+  })
+}
+
+// ## Sealing
+
+test "a sealed log refuses every change, even after a restart, and the other stays open" {
+  play(() => {
+    (Crew { ann, bo, .. }, zebra) = (crew(), seen("07:20", "Zebra"))
+    ann.send(Server.logs.add(1, zebra))
+    seal_log(ann)
+    kill()
+    start([])
+
+    (entry, refusal) = (log_of(ann).entries[0], "Your log is sealed, so it can't be changed.")
+    expect ann.send(Server.logs.add(1, zebra)) fails e and e.message == refusal
+    expect ann.send(
+      Server.logs.correct(1, entry.id, Edit.of(zebra, seen("07:21", "Eland")))
+    ) fails e and e.message == refusal
+    expect ann.send(Server.logs.remove(1, Seen.of(entry))) fails e and e.message == refusal
+    expect seal_log(ann) fails e and e.message == refusal
+    expect sightings_of(ann) == [zebra]
+    bo.send(Server.logs.add(1, zebra))
+  })
+}
+
+test "when a sighting and a seal are sent at once, just one of them is saved" {
+  play(() => {
+    ann = crew().ann
+    racing = [Server.logs.add(1, seen("07:20", "Zebra")), Server.logs.seal(1, Seen.of(0))]
+    simulate(only: [], () => {
+      replies = tasks.map_index(2, i => ann.post_call(racing[i]))
+      expect replies.count(reply => reply.status() == 200) == 1
+    })
+
+    is_sealed = ann.send(Server.flights.list())[0].front.sealed_at is not none
+    expect is_sealed == sightings_of(ann).is_empty()
+  })
+}
+
+test "two observers who seal at once both succeed" {
+  play(() => {
+    Crew { eve, ann, bo, .. } = crew()
+    observers = [ann, bo]
+    _ = simulate(only: [], () => {
+      tasks.map_index(2, i => observers[i].post_call(Server.logs.seal(1, Seen.of(0))))
+    })
+
+    listed = eve.send(Server.flights.list())[0]
+    expect listed.front.sealed_at is not none and listed.rear.sealed_at is not none
   })
 }

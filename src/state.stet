@@ -4,6 +4,7 @@ import server/members
 import server/private_rows { Private }
 import server/saved_state
 import server/store
+import ../share/survey { Seat }
 import ./flight { Flight, FlightId }
 import ./roles { Role }
 import ./sighting_log { SightingLog }
@@ -50,7 +51,10 @@ pub State is saved_state.Stored {
     only_own_name = names.all_changes(before.names, (member_id, _, _) => member_id == tx.user_id)
     tx.guard_rule("only an ecologist can set someone else's name", only_own_name or is_ecologist)
 
-    only_planners = flights.all_changes(before.flights, (_, _, _) => is_ecologist)
+    only_planners = flights.all_changes(before.flights, (_, old_flight, new_flight) => {
+      is_ecologist or without_seals(old_flight) == without_seals(new_flight)
+    })
+
     kept_planners = tx.keeps_rule("only an ecologist plans or changes a flight", only_planners)
     proved require kept_planners
 
@@ -62,5 +66,53 @@ pub State is saved_state.Stored {
 
     kept_own_log = tx.keeps_rule("only its observer writes in a log", only_own_log)
     proved require kept_own_log
+
+    only_own_seal = flights.all_changes(before.flights, (_, old_flight, new_flight) => {
+      may_seal(tx.user_id, :front, old_flight, new_flight)
+        and may_seal(tx.user_id, :rear, old_flight, new_flight)
+    })
+
+    kept_own_seal = tx.keeps_rule("only its observer seals a log", only_own_seal)
+    proved require kept_own_seal
+
+    only_open_logs = logs.all_changes(before.logs, ((flight_id, observer_id), _, _) => {
+      not has_sealed(before.flights.get(flight_id), observer_id)
+    })
+
+    kept_open_logs = tx.keeps_rule("a sealed log never changes", only_open_logs)
+    proved require kept_open_logs
+
+    seals_last = flights.all_changes(before.flights, (_, old_flight, new_flight) => {
+      keeps_seal(:front, old_flight, new_flight) and keeps_seal(:rear, old_flight, new_flight)
+    })
+
+    kept_seals = tx.keeps_rule("a sealed log isn't reopened, replaced or deleted", seals_last)
+    proved require kept_seals
   }
+}
+
+// In these, a flight is none before it's planned, and would be if it were deleted.
+
+fn without_seals(saved: Flight?) -> Flight? {
+  Flight { ..(try saved), front_sealed_at: none, rear_sealed_at: none }
+}
+
+fn may_seal(user_id: Str, seat: Seat, old_flight: Flight?, new_flight: Flight?) -> Bool {
+  changed = new_flight else return true
+  changed.sealed_at(seat) == old_flight?.sealed_at(seat)
+    or changed.plan.observer_id(seat) == user_id
+}
+
+fn has_sealed(saved: Flight?, observer_id: Str) -> Bool {
+  Flight { plan, front_sealed_at, rear_sealed_at, .. } = saved else return false
+  (plan.front_id == observer_id and front_sealed_at is not none)
+    or (plan.rear_id == observer_id and rear_sealed_at is not none)
+}
+
+fn keeps_seal(seat: Seat, old_flight: Flight?, new_flight: Flight?) -> Bool {
+  previous = old_flight else return true
+  if not previous.is_sealed(seat) { return true }
+  changed = new_flight else return false
+  changed.sealed_at(seat) == previous.sealed_at(seat)
+    and changed.plan.observer_id(seat) == previous.plan.observer_id(seat)
 }

@@ -44,3 +44,47 @@ test "only its observer writes in a log" {
   expect not is_allowed(planned(), each("bo", "eve"), db => write_log(edit db, "ann"))
   expect not is_allowed(planned(), "cy", db => write_log(edit db, "cy"))
 }
+
+fn seal(edit db: State, seat: Seat) { change_flight(edit db, it => it.seal(seat, Moment.epoch())) }
+
+fn sealed(seat: Seat) -> State {
+  var sample = planned()
+  for observer_id in ["ann", "bo"] {
+    sample.logs.put((1, observer_id), Private(observer_id, SightingLog {}))
+  }
+
+  seal(edit sample, seat)
+  sample
+}
+
+test "only its observer seals a log" {
+  user_id = each("ann", "bo", "eve")
+  expect is_allowed(planned(), user_id, db => seal(edit db, :front)) == (user_id == "ann")
+  expect is_allowed(planned(), user_id, db => seal(edit db, :rear)) == (user_id == "bo")
+}
+
+test "a sealed log never changes" {
+  (seat, sealer, other) = each((Seat.front, "ann", "bo"), (Seat.rear, "bo", "ann"))
+  expect is_allowed(sealed(seat), other, db => write_log(edit db, other))
+  expect not is_allowed(sealed(seat), sealer, db => write_log(edit db, sealer))
+  expect not is_allowed(sealed(seat), sealer, db => db.logs.remove((1, sealer)))
+}
+
+test "a sealed log isn't reopened, replaced or deleted" {
+  expect not is_allowed(
+    sealed(:front),
+    "ann",
+    db => change_flight(edit db, it => it.front_sealed_at = none),
+  )
+  expect not is_allowed(sealed(each(Seat.front, Seat.rear)), "eve", db => db.flights.remove(1))
+  expect not is_allowed(
+    sealed(:rear),
+    "eve",
+    db => change_flight(edit db, it => it.plan.rear_id = "cy"),
+  )
+  expect is_allowed(
+    sealed(:front),
+    "eve",
+    db => change_flight(edit db, it => it.plan.rear_id = "cy"),
+  )
+}
