@@ -1,7 +1,7 @@
 // Who may see and do what. Queries and mutations get their rows from these functions, and don't
 // test the user themselves.
 import calls
-import server/backend { User }
+import server/backend { Staff, User }
 import server/private_rows
 import ../share/survey { Seat }
 import ./flight { Flight, FlightId }
@@ -11,8 +11,10 @@ import ./state { State }
 
 pub fn is_ecologist(user: User) -> Bool { user.role >= Role.ecologist.rank() }
 
+pub fn seat_of(user: User, saved: Flight) -> Seat? { saved.plan.seat_of(user.id) }
+
 fn may_see(user: User, saved: Flight) -> Bool {
-  is_ecologist(user) or saved.plan.seat_of(user.id) is not none
+  is_ecologist(user) or seat_of(user, saved) is not none
 }
 
 // An ecologist sees every flight, and an observer only those that they're on.
@@ -26,8 +28,12 @@ pub fn flight(db: State, user: User, id: FlightId) -> Flight {
   fail calls.not_found("There's no such flight, or you aren't on it.")
 }
 
+pub fn flight_to_change(db: State, _ecologist: Staff, id: FlightId) -> Flight {
+  db.flights.get(id) else fail calls.not_found("There's no such flight.")
+}
+
 pub fn own_seat(user: User, saved: Flight) -> Seat {
-  saved.plan.seat_of(user.id) else fail calls.forbidden("You aren't an observer on this flight.")
+  seat_of(user, saved) else fail calls.forbidden("You aren't an observer on this flight.")
 }
 
 // Returns none if the user may not read it. This is the only way into a saved log (see main.stet).
@@ -50,6 +56,10 @@ pub fn log_to_write(db: State, user: User, id: FlightId) -> SightingLog {
   saved = flight(db, user, id)
   if saved.is_sealed(own_seat(user, saved)) {
     fail calls.forbidden("Your log is sealed, so it can't be changed.")
+  }
+
+  if saved.is_archived {
+    fail calls.forbidden("This flight is archived. Ask an ecologist to restore it.")
   }
 
   own_log(db, user, id)

@@ -9,6 +9,7 @@ import ./main { play }
 import ./people { id_of, invited }
 import ./flights { plan_for }
 import ./logs
+import ./planning
 
 // This fails if a user can see or change what's another's, or use what's only for staff. It finds
 // each export by itself.
@@ -49,14 +50,14 @@ fn set_up_users(name: Str) -> Customer {
   expect signed_out.post("/_calls/sign_out", "").status() == 204
   ((clerk, _), (leaver, leaver_id)) =
     (invited("clerk-{name}", :ecologist), invited("left-{name}", :ecologist))
-  plan = plan_for(id_of(admin, name), leaver_id, strip: "{name} plain")
+  plan = plan_for(id_of(admin, name), id_of(admin, "old-{name}"), strip: "{name} plain")
   species = Species.of("{name} zebra") else panic("that's short enough")
-  flight_id = admin.send(Server.flights.add(plan, [species]))
+  flight_id = admin.send(Server.planning.add(plan, [species]))
   fill_log(user, flight_id, seen("07:10", species))
   Customer {
     people: [user],
     staff: [copy admin, copy clerk],  // They may see every user's data.
-    staff_only: ["/_calls/people/*", "/_calls/flights/add"],
+    staff_only: ["/_calls/people/*", "/_calls/planning/*"],
     refused: [(signed_out, "/_calls/account/my_name"), (clerk, only_for_admins)],
     leavers: [(leaver, admin.new_call(Server.people.set_disabled(leaver_id, true)))],
   }

@@ -10,6 +10,7 @@ pub data Flight {
   species: List<Species>,
   front_sealed_at: Moment? = none,
   rear_sealed_at: Moment? = none,
+  is_archived: Bool = false,
 } where plan.front_id != plan.rear_id
 
 pub fn Flight.sealed_at(self, seat: Seat) -> Moment? {

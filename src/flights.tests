@@ -5,6 +5,7 @@ import ../share/clock_time { clock }
 import ./account { joined }
 import ./main { play }
 import ./people { invited }
+import ./planning
 
 with scenarios
 
@@ -20,7 +21,7 @@ pub fn crew() -> Crew {
   ((eve, _), (ann, ann_id), (bo, bo_id)) =
     (invited("Eve", :ecologist), invited("Ann"), invited("Bo"))
   plan = plan_for(ann_id, bo_id)
-  expect eve.send(Server.flights.add(plan, ["Zebra", "Wildebeest", "Eland"])) == 1
+  expect eve.send(Server.planning.add(plan, ["Zebra", "Wildebeest", "Eland"])) == 1
   Crew { eve, ann, bo, plan }
 }
 
@@ -34,30 +35,4 @@ test "a flight is listed for its observers and the ecologists, and nobody else" 
     expect joined("Cy").send(Server.flights.list()).is_empty()
     expect anonymous().send(Server.flights.list()) fails e and e.kind is :signed_out
   })
-}
-
-test "a plan needs an ecologist, two real observers, times in order and a species" {
-  play(() => {
-    Crew { eve, ann, plan, .. } = crew()
-    expect ann.send(Server.flights.add(plan, ["Zebra"])) fails e and e.kind is :forbidden
-    expect eve.send(Server.flights.add(plan, [])) fails e and e.field == "species"
-
-    for (wrong, field) in [
-      (Plan { ..plan, rear_id: plan.front_id }, "rear_id"),
-      (Plan { ..plan, front_id: "nobody" }, "front_id"),
-      (Plan { ..plan, ends: plan.starts }, "ends"),
-    ] {
-      expect eve.send(Server.flights.add(wrong, ["Zebra"])) fails e and e.field == field
-    }
-
-    eve.send(Server.people.set_disabled(plan.rear_id, true))
-    expect eve.send(Server.flights.add(plan, ["Zebra"])) fails e and e.field == "rear_id"
-  })
-}
-
-test "a species is listed once, and the list has a limit" {
-  expect with_more(["Zebra"], [" zebra ", "Eland ", "ELAND"]) == ["Zebra", "Eland"]
-  many: List<Species> = List.filled_by(60, i => "Species {i}")
-  expect with_more([], many).size == 60
-  expect with_more(many, ["Zebra"]) fails e and e.message == "A flight can list up to 60 species."
 }

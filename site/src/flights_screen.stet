@@ -8,7 +8,7 @@ view FlightsScreen() at "/" in Layout {
   <h1>"Flights"</h1>
   <ul class="list">
     for flight in @listed {
-      <li>"{flight.strip}: {flight.front.name} and {flight.rear.name}"</li>
+      <li>"{flight.plan.strip}: {flight.front.name} and {flight.rear.name}"</li>
     }
   </ul>
   <button on.click={Server.sign_out("/")}>"Sign out"</button>

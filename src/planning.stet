@@ -1,0 +1,110 @@
+// What an ecologist does to a flight. Nothing here reads a log, since she may be an observer too.
+import calls { Edit }
+import unicode
+import server/backend { Staff, Tx }
+import ../share/survey { Plan, Seat, Species }
+import ./access
+import ./account
+import ./flight { Flight }
+import ./state { State }
+
+const max_species = 60
+
+export mutation add(
+  _: Staff,
+  edit db: State,
+  edit tx: Tx,
+  plan: Plan,
+  species: List<Species>,
+) -> Int {
+  check_plan(plan)
+  for seat in Seat.all { check_can_observe(tx, plan, seat) }
+  if species.is_empty() {
+    fail calls.invalid("Choose at least one species.", field: "species")
+  }
+
+  id = db.flights.size() + 1
+  db.flights.insert(id, Flight { plan, species: with_more([], species) })
+  id
+}
+
+export mutation change(
+  staff: Staff,
+  edit db: State,
+  edit tx: Tx,
+  id: Int,
+  change: Edit<Plan>,
+) -> Plan {
+  saved = access.flight_to_change(db, staff, id)
+  plan = change.over(saved.plan)
+  check_plan(plan)
+  for seat in Seat.all {
+    seated_id = saved.plan.observer_id(seat)
+    if plan.observer_id(seat) == seated_id { continue }
+    if saved.is_sealed(seat) {
+      fail calls.invalid(
+        "{account.name_of(db, seated_id)} has sealed their log, and can't be replaced.",
+        field: "{seat.name}_id",
+      )
+    }
+
+    check_can_observe(tx, plan, seat)
+  }
+
+  db.flights.put(id, Flight { ..saved, plan })
+  plan
+}
+
+// A species is never taken off the list, since a log that nobody may look in could have it.
+export mutation add_species(staff: Staff, edit db: State, id: Int, species: Species) {
+  saved = access.flight_to_change(db, staff, id)
+  db.flights.put(id, Flight { ..saved, species: with_more(saved.species, [species]) })
+}
+
+export mutation set_archived(staff: Staff, edit db: State, id: Int, is_archived: Bool) {
+  db.flights.put(id, Flight { ..access.flight_to_change(db, staff, id), is_archived })
+}
+
+// The species on any flight's list, to suggest for the next.
+export query known_species(_: Staff, db: State) -> List<Text> {
+  var names = Set<Text>()
+  for row in db.flights.all() {
+    for species in row.value().species { names.add(species) }
+  }
+
+  names.into_list().sorted()
+}
+
+fn check_plan(plan: Plan) {
+  if plan.ends <= plan.starts {
+    fail calls.invalid("The count has to end after it starts.", field: "ends")
+  }
+
+  if plan.front_id == plan.rear_id {
+    fail calls.invalid("Choose two different observers.", field: "rear_id")
+  }
+}
+
+fn check_can_observe(tx: Tx, plan: Plan, seat: Seat) {
+  if tx.members.get(plan.observer_id(seat))?.disabled != false {
+    fail calls.invalid("Choose someone who has an active account.", field: "{seat.name}_id")
+  }
+}
+
+// Leaves out a name that's already listed, however it's capitalized.
+fn with_more(listed: [Species], more: [Species]) -> List<Species> {
+  var all = List<Species>()
+  all.extend(listed)
+  for typed in more {
+    name = Species.of(unicode.trim(typed))
+      else fail calls.invalid("Name a species in up to 40 characters.", field: "species")
+    if all.any(known => unicode.name_key(known) == unicode.name_key(name)) { continue }
+    if all.size >= max_species {
+      fail calls.invalid("A flight can list up to {max_species} species.", field: "species")
+    }
+
+    all.push(name)
+  }
+
+  all
+}

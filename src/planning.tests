@@ -1,0 +1,104 @@
+import server/scenarios
+import ../share/sighting { seen }
+import ./flights { Crew, crew }
+import ./logs { seal_log, sightings_of }
+import ./main { play }
+import ./people { invited }
+
+with scenarios
+
+test "a plan needs an ecologist, two real observers, times in order and a species" {
+  play(() => {
+    Crew { eve, ann, plan, .. } = crew()
+    expect ann.send(Server.planning.add(plan, ["Zebra"])) fails e and e.kind is :forbidden
+    expect eve.send(Server.planning.add(plan, [])) fails e and e.field == "species"
+
+    for (wrong, field) in [
+      (Plan { ..plan, rear_id: plan.front_id }, "rear_id"),
+      (Plan { ..plan, front_id: "nobody" }, "front_id"),
+      (Plan { ..plan, ends: plan.starts }, "ends"),
+    ] {
+      expect eve.send(Server.planning.add(wrong, ["Zebra"])) fails e and e.field == field
+    }
+
+    eve.send(Server.people.set_disabled(plan.rear_id, true))
+    expect eve.send(Server.planning.add(plan, ["Zebra"])) fails e and e.field == "rear_id"
+  })
+}
+
+test "a species is listed once, and the list has a limit" {
+  expect with_more(["Zebra"], [" zebra ", "Eland ", "ELAND"]) == ["Zebra", "Eland"]
+  many: List<Species> = List.filled_by(60, i => "Species {i}")
+  expect with_more([], many).size == 60
+  expect with_more(many, ["Zebra"]) fails e and e.message == "A flight can list up to 60 species."
+}
+
+test "an observer can't change a flight, even their own" {
+  play(() => {
+    Crew { ann, plan, .. } = crew()
+    expect ann.send(Server.planning.change(1, Edit.of(plan, plan))) fails e and e.kind is :forbidden
+    expect ann.send(Server.planning.add_species(1, "Oryx")) fails e and e.kind is :forbidden
+    expect ann.send(Server.planning.set_archived(1, true)) fails e and e.kind is :forbidden
+  })
+}
+
+test "a replaced observer loses the flight, their successor starts afresh, and nothing is lost" {
+  play(() => {
+    (Crew { eve, bo, plan, .. }, (cy, cy_id), zebra) =
+      (crew(), invited("Cy"), seen("07:20", "Zebra"))
+    bo.send(Server.logs.add(1, zebra))
+    with_cy = eve.send(Server.planning.change(1, Edit.of(plan, Plan { ..plan, rear_id: cy_id })))
+    expect bo.send(Server.flights.one(1)) fails e and e.kind is :not_found
+    expect bo.send(Server.logs.add(1, zebra)) fails e and e.kind is :not_found
+    expect sightings_of(cy).is_empty()
+
+    _ = eve.send(Server.planning.change(1, Edit.of(with_cy, plan)))
+    expect sightings_of(bo) == [zebra]
+  })
+}
+
+test "a log follows its observer to the other seat, and once it's sealed they can't be moved" {
+  play(() => {
+    (Crew { eve, ann, bo, plan }, zebra) = (crew(), seen("07:20", "Zebra"))
+    ann.send(Server.logs.add(1, zebra))
+    swapped = Plan { ..plan, front_id: plan.rear_id, rear_id: plan.front_id }
+    _ = eve.send(Server.planning.change(1, Edit.of(plan, swapped)))
+    expect sightings_of(ann) == [zebra] and sightings_of(bo).is_empty()
+
+    seal_log(ann)
+    expect eve.send(Server.planning.change(1, Edit.of(swapped, plan))) fails e
+      and e.message == "Ann has sealed their log, and can't be replaced."
+  })
+}
+
+test "an ecologist can't overwrite a change that she hasn't seen" {
+  play(() => {
+    (Crew { eve, plan, .. }, (flo, _)) = (crew(), invited("Flo", :ecologist))
+    _ = flo.send(Server.planning.change(1, Edit.of(plan, Plan { ..plan, strip: "Gol Kopjes" })))
+    expect eve.send(Server.planning.change(1, Edit.of(plan, Plan {
+      ..plan,
+      strip: "Ndutu",
+    }))) fails e and e.code == "changed_elsewhere"
+  })
+}
+
+test "an added species can be logged, and is suggested for later flights" {
+  play(() => {
+    Crew { eve, ann, .. } = crew()
+    eve.send(Server.planning.add_species(1, "Oryx"))
+    ann.send(Server.logs.add(1, seen("07:20", "Oryx")))
+    expect eve.send(Server.planning.known_species()) == ["Eland", "Oryx", "Wildebeest", "Zebra"]
+  })
+}
+
+test "an archived flight's logs wait until it's restored" {
+  play(() => {
+    Crew { eve, ann, .. } = crew()
+    adding = Server.logs.add(1, seen("07:20", "Zebra"))
+    eve.send(Server.planning.set_archived(1, true))
+    expect ann.send(adding) fails e and e.message.starts_with("This flight is archived.")
+    expect seal_log(ann) fails e and e.message.starts_with("This flight is archived.")
+    eve.send(Server.planning.set_archived(1, false))
+    ann.send(adding)
+  })
+}
