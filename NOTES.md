@@ -35,3 +35,4 @@ Results:
 - An archived flight is set apart in the list, and its logs can't be written or sealed until it's restored.
 - The tolerance is from 0 to 300 seconds, and starts at 20. It can be changed after sealing, and the observers see the result for the one that's saved.
 - If sightings could pair in several ways, the way with the most pairs wins, then the closest times, and then the closest herd sizes.
+- The animals seen are summed over the distinct herds. Where both observers counted a herd, its size is their average, with a half rounded up.

@@ -16,3 +16,24 @@ pub fn Herd.seen_from(self, seat: Seat) -> Sighting? {
     else => none
   }
 }
+
+pub fn Herd.species(self) -> Str {
+  match self {
+    :both(seen, _) | :front_only(seen) | :rear_only(seen) => seen.species
+  }
+}
+
+pub fn Herd.first_seen(self) -> ClockTime {
+  match self {
+    :both(front, rear) => if front.time <= rear.time { front.time } else { rear.time }
+    :front_only(seen) | :rear_only(seen) => seen.time
+  }
+}
+
+// Two counts of one herd are averaged, and a half is rounded up.
+pub fn Herd.size(self) -> Int {
+  match self {
+    :both(front, rear) => (front.size + rear.size + 1) / 2
+    :front_only(seen) | :rear_only(seen) => seen.size
+  }
+}

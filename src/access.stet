@@ -4,6 +4,7 @@ import calls
 import server/backend { Staff, User }
 import server/private_rows
 import ../share/survey { Seat }
+import ./comparison { Logs }
 import ./flight { Flight, FlightId }
 import ./roles { Role }
 import ./sighting_log { SightingLog }
@@ -38,11 +39,21 @@ pub fn own_seat(user: User, saved: Flight) -> Seat {
 
 // Returns none if the user may not read it. This is the only way into a saved log (see main.stet).
 pub fn read_log(db: State, user: User, id: FlightId, seat: Seat) -> SightingLog? {
-  claim if result is not none { db.flights.row(id)?.plan.observer_id(seat) == user.id }
+  // A log is only read by its observer, until both are sealed. Then the other observer and the
+  // ecologists can read it too.
+  claim if result is not none {
+    db.flights.row(id) is some(row)
+      and (row.plan.observer_id(seat) == user.id
+        or (row.front_sealed_at is not none
+          and row.rear_sealed_at is not none
+          and (user.id == row.plan.front_id
+            or user.id == row.plan.rear_id
+            or user.role >= Role.ecologist.rank())))
+  }
 
   saved = try db.flights.get(id)
   observer_id = saved.plan.observer_id(seat)
-  if observer_id != user.id { return none }
+  if observer_id != user.id and not (saved.is_revealed() and may_see(user, saved)) { return none }
   stored = db.logs.get((id, observer_id)) else return SightingLog {}
   stored.read(private_rows.read_as(observer_id))
 }
@@ -63,4 +74,11 @@ pub fn log_to_write(db: State, user: User, id: FlightId) -> SightingLog {
   }
 
   own_log(db, user, id)
+}
+
+// Returns none until both are sealed.
+pub fn both_logs(db: State, user: User, id: FlightId) -> Logs? {
+  front = try read_log(db, user, id, :front)
+  rear = try read_log(db, user, id, :rear)
+  Logs { front: front.sightings(), rear: rear.sightings() }
 }

@@ -3,13 +3,14 @@ import server/access_test { Customer }
 import server/scenarios { TestClient, anonymous }
 import server/two_worlds
 import ../share/sighting { Sighting, seen }
-import ../share/survey { Species }
+import ../share/survey { Method, Plan, Species }
 import ./account { joined, signed_in }
 import ./main { play }
 import ./people { id_of, invited }
 import ./flights { plan_for }
 import ./logs
 import ./planning
+import ./results
 
 // This fails if a user can see or change what's another's, or use what's only for staff. It finds
 // each export by itself.
@@ -54,10 +55,19 @@ fn set_up_users(name: Str) -> Customer {
   species = Species.of("{name} zebra") else panic("that's short enough")
   flight_id = admin.send(Server.planning.add(plan, [species]))
   fill_log(user, flight_id, seen("07:10", species))
+  (partner, partner_id) = invited("partner-{name}")
+  finished_id = admin.send(Server.planning.add(Plan { ..plan, rear_id: partner_id }, [species]))
+  for observer in [copy user, partner] {
+    observer.send(Server.logs.add(finished_id, seen("07:10", species)))
+    observer.send(Server.logs.seal(finished_id, Seen.of(1)))
+  }
+
+  stricter = Edit.of(Method {}, Method { tolerance: 10, min_shared: 9 })
+  _ = admin.send(Server.results.set_method(finished_id, stricter))
   Customer {
     people: [user],
     staff: [copy admin, copy clerk],  // They may see every user's data.
-    staff_only: ["/_calls/people/*", "/_calls/planning/*"],
+    staff_only: ["/_calls/people/*", "/_calls/planning/*", "/_calls/results/set_method"],
     refused: [(signed_out, "/_calls/account/my_name"), (clerk, only_for_admins)],
     leavers: [(leaver, admin.new_call(Server.people.set_disabled(leaver_id, true)))],
   }

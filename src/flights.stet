@@ -1,6 +1,6 @@
 // What people see of a flight, apart from its logs and its results.
 import server/backend { User }
-import ../share/survey { Plan, Seat, Species }
+import ../share/survey { Method, Plan, Seat, Species }
 import ./access
 import ./account
 import ./flight { Flight, FlightId }
@@ -12,6 +12,7 @@ pub data ShownFlight {
   key id: Int,
   plan: Plan,
   species: List<Species>,
+  method: Method,
   front: Observer,
   rear: Observer,
   is_archived: Bool,
@@ -35,6 +36,7 @@ fn shown(db: State, user: User, id: FlightId, saved: Flight) -> ShownFlight {
     id,
     plan: saved.plan,
     species: saved.species,
+    method: saved.method,
     front: observer(db, saved, :front),
     rear: observer(db, saved, :rear),
     is_archived: saved.is_archived,

@@ -1,0 +1,112 @@
+import server/scenarios { TestClient }
+import ../share/sighting { Sighting, seen }
+import ../share/tally { Tally }
+import ./account { joined }
+import ./flights { Crew, crew }
+import ./logs { seal_log }
+import ./main { play }
+import ./people { invited }
+import ./planning
+
+with scenarios
+
+// Ann saw 12 herds and Bo 11. Within 20 seconds they share seven of zebra and one of wildebeest,
+// and within 30 a second of wildebeest. At 07:45 they saw different species.
+pub fn anns_log() -> List<Sighting> {
+  zebras("00", 10) + [
+    seen("07:10:00", "Zebra", 4),
+    seen("07:20:00", "Wildebeest", 100),
+    seen("07:30:00", "Wildebeest", 60),
+    seen("07:40:00", "Zebra", 2),
+    seen("07:45:00", "Eland", 3),
+  ]
+}
+
+pub fn bos_log() -> List<Sighting> {
+  zebras("05", 12) + [
+    seen("07:19:45", "Wildebeest", 121),
+    seen("07:30:25", "Wildebeest", 50),
+    seen("07:45:00", "Wildebeest", 9),
+    seen("07:50:00", "Zebra", 6),
+  ]
+}
+
+fn zebras(second: Str, size: sighting.HerdSize) -> List<Sighting> {
+  List.filled_by(7, i => seen("07:0{i + 1}:{second}", "Zebra", size))
+}
+
+pub fn type_in(observer: TestClient, log: [Sighting]) {
+  for sighting in log { observer.send(Server.logs.add(1, sighting)) }
+}
+
+// The crew of a flight on which both of those logs are sealed.
+pub fn finished_crew() -> Crew {
+  flown = crew()
+  type_in(flown.ann, anns_log())
+  type_in(flown.bo, bos_log())
+  seal_log(flown.ann)
+  seal_log(flown.bo)
+  flown
+}
+
+fn results_for(person: TestClient, trying: Tolerance? = none) -> Comparison {
+  person.send(Server.results.of_flight(1, trying)) else panic("both logs are sealed")
+}
+
+test "nobody has results until the second seal, and then only the flight's people do" {
+  play(() => {
+    Crew { eve, ann, bo, .. } = crew()
+    (first, second) = each((copy ann, copy bo), (copy bo, copy ann))
+    people = [eve, ann, bo]
+    asking = Server.results.of_flight(1, none)
+    seal_log(first)
+    for person in people { expect person.send(asking) is none }
+    seal_log(second)
+    for person in people { expect person.send(asking) is not none }
+    expect joined("Cy").send(asking) fails e and e.kind is :not_found
+  })
+}
+
+test "the results count each herd once, for the flight and for each species" {
+  play(() => {
+    found = results_for(finished_crew().eve)
+    expect found.outcome.tally == Tally { shared: 8, front_only: 4, rear_only: 3 }
+    expect found.outcome.estimate?.herds == 16  // 13 * 12 / 9 - 1 is 16.3.
+    expect found.by_species.map(it => "{it.species} {it.outcome.tally.distinct()} {it.animals}")
+      == ["Zebra 10 89", "Wildebeest 4 230", "Eland 1 3"]
+    expect found.by_species.map(it => it.outcome.estimate?.herds) == [some(10), none, none]
+  })
+}
+
+test "anyone on the flight can try a tolerance, but only an ecologist saves one" {
+  play(() => {
+    Crew { eve, ann, .. } = finished_crew()
+    expect results_for(ann, trying: 30).outcome.tally.shared == 9
+    expect results_for(eve).outcome.tally.shared == 8
+
+    widening = Server.results.set_method(1, Edit.of(Method {}, Method { tolerance: 30 }))
+    expect ann.send(widening) fails e and e.kind is :forbidden
+    _ = eve.send(widening)
+    expect results_for(ann).outcome.tally.shared == 9
+  })
+}
+
+test "the ecologist's minimum decides whether there's an estimate" {
+  play(() => {
+    eve = finished_crew().eve
+    min_shared: survey.MinShared = each(8, 9)
+    _ = eve.send(Server.results.set_method(1, Edit.of(Method {}, Method { min_shared })))
+    expect (results_for(eve).outcome.estimate is none) == (min_shared == 9)
+  })
+}
+
+test "an ecologist who takes the other seat gets no early look" {
+  play(() => {
+    (Crew { ann, plan, .. }, (flo, flo_id)) = (crew(), invited("Flo", :ecologist))
+    type_in(ann, anns_log())
+    seal_log(ann)
+    _ = flo.send(Server.planning.change(1, Edit.of(plan, survey.Plan { ..plan, rear_id: flo_id })))
+    expect flo.send(Server.results.of_flight(1, none)) is none
+    expect flo.send(Server.logs.mine(1)).entries.is_empty()
+  })
+}
