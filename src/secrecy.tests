@@ -1,0 +1,58 @@
+// Each of these plays a scene twice, changing only Ann's log, and then has Bo and the ecologist
+// call every export. It fails if either is sent anything different.
+import calls { Edit, Seen }
+import server/scenarios { TestClient, anonymous }
+import server/two_worlds
+import ../share/sighting { seen }
+import ../share/survey { Method, Plan }
+import ./flights { Crew, crew }
+import ./logs { log_of, seal_log }
+import ./main { play }
+import ./planning
+
+with scenarios
+
+// These are the writes that the test can't make up by itself.
+fn carry_on(eve: TestClient, bo: TestClient, plan: Plan) {
+  (zebra, eland) = (seen("07:20", "Zebra"), seen("07:20", "Eland"))
+  for _ in 0..2 { bo.send(Server.logs.add(1, zebra)) }
+  _ = bo.send(Server.logs.correct(1, 1, Edit.of(zebra, eland)))
+  bo.send(Server.logs.remove(1, Seen.of(log_of(bo).entries[1])))
+  _ = eve.send(Server.results.set_method(1, Edit.of(Method {}, Method { tolerance: 30 })))
+  _ = eve.send(Server.planning.change(1, Edit.of(plan, Plan { ..plan, strip: "Ndutu" })))
+  _ = eve.send(Server.planning.add(plan, ["Zebra"]))
+}
+
+test "nobody can tell whether Ann has logged anything, even once Bo has sealed" {
+  set_time_limit(5m)
+  two_worlds.run(play, worlds => {
+    Crew { eve, ann, bo, plan } = crew()
+    _ = worlds.secretly(
+      owner: ann,
+      outsiders: [copy bo, copy eve, anonymous()],
+      () => ann.post_call(Server.logs.add(1, seen("07:20", "Zebra"))),
+    )
+    carry_on(eve, bo, plan)
+    seal_log(bo)
+  })
+}
+
+// Bo's seal is the one call that's meant to tell.
+test "nobody can tell what's in Ann's sealed log while Bo's is open" {
+  set_time_limit(5m)
+  two_worlds.run(
+    play,
+    worlds => {
+      Crew { eve, ann, bo, plan } = crew()
+      _ = worlds.secretly_either(
+        owner: ann,
+        outsiders: [copy bo, copy eve, anonymous()],
+        () => ann.post_call(Server.logs.add(1, seen("07:20", "Zebra", 10))),
+        () => ann.post_call(Server.logs.add(1, seen("07:40", "Eland", 3))),
+      )
+      seal_log(ann)
+      carry_on(eve, bo, plan)
+    },
+    except: ["POST /_calls/logs/seal"],
+  )
+}
