@@ -3,6 +3,7 @@ import server/backend { User }
 import ../share/survey { Method, Plan, Seat, Species }
 import ./access
 import ./account
+import ./comparison { Outcome }
 import ./flight { Flight, FlightId }
 import ./state { State }
 
@@ -20,15 +21,21 @@ pub data ShownFlight {
   may_change: Bool,
 }
 
+// `outcome` is none until both logs are sealed.
+pub data ListedFlight { flight: ShownFlight, outcome: Outcome? }
+
 export query one(user: User, db: State, id: Int) -> ShownFlight {
   shown(db, user, id, access.flight(db, user, id))
 }
 
 // Gives the latest flight first.
-export query list(user: User, db: State) -> List<ShownFlight> {
+export query list(user: User, db: State) -> List<ListedFlight> {
   var visible = access.flights(db, user)
   visible.sort_by(((id, saved)) => (saved.plan.date, saved.plan.starts, id))
-  visible.reversed().map(((id, saved)) => shown(db, user, id, saved))
+  visible.reversed().map(((id, saved)) => ListedFlight {
+    flight: shown(db, user, id, saved),
+    outcome: access.both_logs(db, user, id).map(logs => comparison.outcome(logs, saved.method)),
+  })
 }
 
 fn shown(db: State, user: User, id: FlightId, saved: Flight) -> ShownFlight {

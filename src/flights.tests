@@ -1,11 +1,14 @@
-import test_tabs { css }
+import calls { Seen }
+import test_tabs { BrowserTab, css }
 import time
 import server/scenarios { TestClient, anonymous }
 import ../share/clock_time { clock }
 import ./account { joined }
+import ./logs { seal_log }
 import ./main { play }
 import ./people { invited }
 import ./planning
+import ./results { finished_crew }
 
 with scenarios
 
@@ -25,14 +28,60 @@ pub fn crew() -> Crew {
   Crew { eve, ann, bo, plan }
 }
 
+// The rows of the table that has this label, each as its cells with bars between them.
+pub fn cells(tab: BrowserTab, label: Str) -> List<Text> {
+  table = "table[aria-label='{label}']"
+  width = tab.count(css("{table} thead th"))
+  tab.texts(css("{table} tbody td, {table} tbody th")).chunks(width).map(row => row.join(" | "))
+}
+
 test "a flight is listed for its observers and the ecologists, and nobody else" with test_tabs {
   play(() => {
     Crew { eve, ann, bo, .. } = crew()
     for person in [eve, ann, bo] {
-      expect person.open_tab("/").texts(css("main li")) == ["Naabi Plain: Ann and Bo"]
+      expect cells(person.open_tab("/"), "Flights")
+        == ["Naabi Plain | Mar 1, 2027 | Ann and Bo | Both open |  | "]
     }
 
-    expect joined("Cy").send(Server.flights.list()).is_empty()
+    expect joined("Cy").open_tab("/").has_text(css("main"), "You aren't on a flight yet.")
     expect anonymous().send(Server.flights.list()) fails e and e.kind is :signed_out
+  })
+}
+
+test "an observer is reminded of a log until they've sealed it" with test_tabs {
+  play(() => {
+    Crew { eve, ann, bo, .. } = crew()
+    reminder = "Open your log for Naabi Plain"
+    expect ann.open_tab("/").is_visible(reminder) and not eve.open_tab("/").is_visible(reminder)
+    seal_log(ann)
+    tab = ann.open_tab("/")
+    expect not tab.is_visible(reminder) and tab.is_visible("One sealed")
+    expect bo.open_tab("/").is_visible(reminder)
+  })
+}
+
+test "the list has the latest flight first, with its figures, and leaves out archived ones"
+    with test_tabs {
+  play(() => {
+    Crew { eve, ann, bo, plan } = finished_crew()
+    earlier = Plan {
+      ..plan,
+      strip: "Ndutu",
+      date: time.Date.of(2027, 2, 20) else panic("that's a date"),
+    }
+
+    for added in [earlier, Plan { ..plan, strip: "Gol", starts: clock("07:30") }] {
+      _ = eve.send(Server.planning.add(added, ["Zebra"]))
+    }
+
+    for observer in [ann, bo] { observer.send(Server.logs.seal(2, Seen.of(0))) }
+    eve.send(Server.planning.set_archived(3, true))
+    tab = eve.open_tab("/")
+    expect cells(tab, "Flights") == [
+      "Naabi Plain | Mar 1, 2027 | Ann and Bo | Both sealed | 15 | 16",
+      "Ndutu | Feb 20, 2027 | Ann and Bo | Both sealed | 0 | Too few shared",
+    ]
+    tab.click("Show 1 archived flight")
+    expect cells(tab, "Flights")[0] == "Gol | Mar 1, 2027 | Ann and Bo | Archived |  | "
   })
 }

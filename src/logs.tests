@@ -112,7 +112,7 @@ test "when a sighting and a seal are sent at once, just one of them is saved" {
       expect replies.count(reply => reply.status() == 200) == 1
     })
 
-    is_sealed = ann.send(Server.flights.list())[0].front.sealed_at is not none
+    is_sealed = ann.send(Server.flights.one(1)).front.sealed_at is not none
     expect is_sealed == sightings_of(ann).is_empty()
   })
 }
@@ -125,7 +125,7 @@ test "two observers who seal at once both succeed" {
       tasks.map_index(2, i => observers[i].post_call(Server.logs.seal(1, Seen.of(0))))
     })
 
-    listed = eve.send(Server.flights.list())[0]
+    listed = eve.send(Server.flights.one(1))
     expect listed.front.sealed_at is not none and listed.rear.sealed_at is not none
   })
 }

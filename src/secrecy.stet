@@ -49,6 +49,16 @@ pub fn flight_tells_nothing(edit db: State, user: User, id: Int, swap: Swap) -> 
   proof_only(identical(before, after))
 }
 
+pub fn list_tells_nothing(edit db: State, user: User, swap: Swap) -> ProofOnly<Bool> fails nothing {
+  claim result
+
+  if not swap.is_secret_from(db, user) { return proof_only(true) }
+  before = answer(() => flights.list(user, db))
+  swap.apply(edit db)
+  after = answer(() => flights.list(user, db))
+  proof_only(identical(before, after))
+}
+
 pub fn results_tell_nothing(
   edit db: State,
   user: User,

@@ -1,16 +1,11 @@
 // A user's own account.
 import ../../src/account
-import ./layout { Field, Layout }
+import ./layout { Field, Shell }
 
-view AccountScreen() at "/account" in Layout {
-  live is_ecologist = await Server.account.is_ecologist()
+view AccountScreen() at "/account" in Shell {
   var is_changed = false
 
   <title>"Your account"</title>
-  <nav class="row">
-    <a href="/">"Back"</a>
-    if @is_ecologist { <a href="/people">"People"</a> }
-  </nav>
   <h1>"Your account"</h1>
   <form
     class="card"

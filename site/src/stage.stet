@@ -1,0 +1,28 @@
+// How far a flight has got.
+import ../../share/survey { Seat }
+import ../../src/flights { Observer, ShownFlight }
+
+pub table Stage | title: Str    | tone: Literal {
+  open          | "Both open"   | ""
+  waiting       | "One sealed"  | "warning"
+  sealed        | "Both sealed" | "success"
+  archived      | "Archived"    | "muted"
+}
+
+pub fn stage_of(flight: ShownFlight) -> Stage {
+  if flight.is_archived { return :archived }
+  match (flight.front.sealed_at, flight.rear.sealed_at) {
+    (none, none) => :open
+    (some(_), some(_)) => :sealed
+    else => :waiting
+  }
+}
+
+pub fn observer_in(flight: ShownFlight, seat: Seat) -> Observer {
+  match seat {
+    :front => flight.front
+    :rear => flight.rear
+  }
+}
+
+pub view StageBadge(stage: Stage) { <span class="badge {stage.tone}">{stage.title}</span> }
