@@ -12,6 +12,12 @@
   --both: light-dark(#55702c, #a0bf6c);
 }
 
+.seat-front { --seat: var(--front) }
+.seat-rear { --seat: var(--rear) }
+
+.plan { max-width: 44rem }
+.fields { display: grid; grid-template-columns: repeat(auto-fit, minmax(min(100%, 10rem), 1fr)); gap: 1rem }
+fieldset.bare { display: block; margin: 0; padding: 0; border: 0 }
 .hint { display: block; margin-top: 0.25rem; color: var(--muted-foreground) }
 
 .sign-in { width: 100%; max-width: 24rem; margin-inline: auto }

@@ -1,3 +1,4 @@
+import test_tabs { css }
 import server/scenarios
 import ../share/sighting { seen }
 import ./flights { Crew, crew }
@@ -100,5 +101,65 @@ test "an archived flight's logs wait until it's restored" {
     expect seal_log(ann) fails e and e.message.starts_with("This flight is archived.")
     eve.send(Server.planning.set_archived(1, false))
     ann.send(adding)
+  })
+}
+
+// ## Through the page
+
+test "an ecologist plans a flight, and is told of each mistake" with test_tabs {
+  play(() => {
+    Crew { eve, ann, plan, .. } = crew()
+    tab = eve.open_tab("/")
+    tab.click("Plan a flight")
+    expect tab.value("Date") == "2027-03-01"
+    tab.type("Strip", "Ndutu")
+    tab.type("Count starts", "630")
+    tab.type("Count ends", "8 am")
+    tab.type("Front observer", plan.rear_id)
+    tab.type("Rear observer", plan.rear_id)
+    tab.type("Briefing (optional)", "Fly at 300 feet.")
+    tab.click("Plan the flight")
+    expect tab.has_text(css("form"), "24-hour time")
+    tab.type("Count ends", "08:15")
+    tab.click("Plan the flight")
+    expect tab.is_visible("Choose two different observers.")
+    tab.type("Rear observer", plan.front_id)
+    tab.click("Plan the flight")
+    expect tab.is_visible("Choose at least one species.")
+    for species in ["Oryx", "Zebra"] {
+      tab.type("Species to count", species)
+      tab.press_in("Species to count", "enter")
+    }
+
+    tab.click("Plan the flight")
+    expect tab.address() == "/flights/2"
+
+    shown = ann.open_tab("/flights/2")
+    expect shown.is_visible("Flight 2 · Mar 1, 2027 · 06:30 to 08:15")
+      and shown.is_visible("Fly at 300 feet.")
+    expect shown.texts(css(".seats strong")) == ["Bo", "Ann (you)"]
+    expect shown.texts(css(".species li")) == ["Oryx", "Zebra"]
+    expect not shown.is_visible(each("Change", "Archive", "Add species"))
+  })
+}
+
+test "an ecologist replaces the observer who hasn't sealed, adds a species and archives"
+    with test_tabs {
+  play(() => {
+    (Crew { eve, ann, .. }, (_, cy_id)) = (crew(), invited("Cy"))
+    seal_log(ann)
+    tab = eve.open_tab("/flights/1")
+    tab.click("Change")
+    expect tab.is_disabled("Front observer")
+    tab.type("Rear observer", cy_id)
+    tab.click("Save")
+    expect tab.texts(css(".seats strong")) == ["Ann", "Cy"]
+    expect tab.texts(css(".seats .badge")) == ["Sealed Mar 1, 2027, 9:00 AM", "Log open"]
+
+    tab.type("Another species", "Oryx")
+    tab.click("Add species")
+    expect tab.texts(css(".species li")) == ["Zebra", "Wildebeest", "Eland", "Oryx"]
+    tab.click("Archive")
+    expect tab.has_text(css("main"), "This flight is archived.") and tab.is_visible("Restore")
   })
 }

@@ -3,8 +3,10 @@ import calls { CallError }
 import site
 import ./layout { Layout }
 import ./account_screen
+import ./flight_screen
 import ./flights_screen
 import ./people_screen
+import ./plan_screens
 import ./reset_screens
 import ./welcome { Welcome }
 

@@ -1,0 +1,96 @@
+// One flight, with its plan and the state of its two logs.
+import icons { Icon }
+import locale
+import ../../share/survey { Seat }
+import ../../src/flights { ShownFlight }
+import ../../src/planning
+import ./layout { Shell }
+import ./stage { observer_in }
+
+view FlightScreen(id: Int) at "/flights/{id}" in Shell {
+  live flight = await Server.flights.one(id)
+  live plan = @flight.plan
+
+  <title>"{@plan.strip} · Herd Count"</title>
+  <header>
+    <hgroup>
+      <h1>{@plan.strip}</h1>
+      <p>
+        "Flight {id} · {locale.date(@plan.date)} · {@plan.starts.short()} to {@plan.ends.short()}"
+      </p>
+    </hgroup>
+    if @flight.may_change { <FlightButtons flight={@flight}/> }
+  </header>
+  if @flight.is_archived {
+    <p class="alert warning">
+      "This flight is archived. Its logs can't be written or sealed until an ecologist restores it."
+    </p>
+  }
+  if not @plan.briefing.is_blank() { <p class="briefing">{@plan.briefing}</p> }
+  <ul class="seats" aria-label="Observers">
+    for seat in Seat.all { <SeatCard flight={@flight} seat={seat}/> }
+  </ul>
+  <SpeciesList flight={@flight}/>
+}
+
+view FlightButtons(flight: ShownFlight) {
+  <div class="row">
+    <a class="button ghost" href="/flights/{flight.id}/plan"><Icon name={icons.pencil}/>"Change"</a>
+    <button
+      class="ghost"
+      on.click={await Server.planning.set_archived(flight.id, not flight.is_archived)}
+    >
+      <Icon name={icons.archive}/>
+      if flight.is_archived { "Restore" } else { "Archive" }
+    </button>
+  </div>
+}
+
+view SeatCard(flight: ShownFlight, seat: Seat) {
+  live observer = observer_in(flight, seat)
+
+  <li class="card seat-{seat.name}">
+    <div>
+      <strong>
+        {@observer.name}
+        if flight.my_seat == seat { " (you)" }
+      </strong>
+      <small class="muted">"{seat.title} seat"</small>
+    </div>
+    if @observer.sealed_at is some(moment) {
+      <span class="badge success">
+        <Icon name={icons.lock}/>"Sealed {locale.date_time(moment)}"
+      </span>
+    } else {
+      <span class="badge"><Icon name={icons.lock_open}/>"Log open"</span>
+    }
+  </li>
+}
+
+view SpeciesList(flight: ShownFlight) {
+  <div class="row species">
+    <span class="muted">"Counting"</span>
+    <ul aria-label="Species">
+      for species in flight.species { <li class="badge">{species}</li> }
+    </ul>
+    if flight.may_change {
+      <form
+        class="row"
+        on.submit={
+          await Server.planning.add_species(flight.id, form)
+          form.reset()
+        }
+      >
+        <div>
+          <input
+            name="species"
+            aria-label="Another species"
+            placeholder="Another species"
+            required
+          />
+        </div>
+        <button>"Add species"</button>
+      </form>
+    }
+  </div>
+}

@@ -1,0 +1,158 @@
+// The forms in which an ecologist plans a flight, and changes one.
+import editing { Draft }
+import locale
+import router
+import text_search
+import widgets/combobox { Option }
+import ../../share/survey { Plan }
+import ../../src/flights
+import ../../src/people { Person }
+import ../../src/planning
+import ./layout { Field, Shell }
+
+view NewFlight() at "/plan" in Shell {
+  live everyone = await Server.people.list()
+  live known_species = await Server.planning.known_species()
+  var today = locale.local_date(Clock.now())
+  var draft =
+    Draft<Plan>.blank().preset((edit new) => if @today is some(date) { new.date.set(date) })
+
+  <title>"Plan a flight · Herd Count"</title>
+  <h1>"Plan a flight"</h1>
+  <form
+    class="card plan"
+    edits={edit @draft}
+    key={1}
+    on.submit={
+      id = await Server.planning.add(form)
+      form.reset()
+      router.push("/flights/{id}")
+    }
+  >
+    <WhereAndWhen plan={edit @draft}/>
+    <div class="fields">
+      <ObserverField label="Front observer" id={edit @draft.front_id} everyone={@everyone}/>
+      <ObserverField label="Rear observer" id={edit @draft.rear_id} everyone={@everyone}/>
+    </div>
+    <SpeciesPicker known={@known_species}/>
+    <BriefingField plan={edit @draft}/>
+    <footer>
+      <button class="primary">"Plan the flight"</button>
+      <button
+        type="button"
+        on.click={
+          form.reset()
+          router.push("/")
+        }
+      >
+        "Cancel"
+      </button>
+    </footer>
+  </form>
+}
+
+view ChangeFlight(id: Int) at "/flights/{id}/plan" in Shell {
+  live everyone = await Server.people.list()
+  live flight = await Server.flights.one(id)
+  var draft = Draft.of(@flight.plan)
+
+  <title>"Change the flight · Herd Count"</title>
+  <h1>"Change the flight"</h1>
+  <form
+    class="card plan"
+    edits={edit @draft}
+    key={id}
+    on.submit={
+      await Server.planning.change(id, form)
+      router.push("/flights/{id}")
+    }
+  >
+    <WhereAndWhen plan={edit @draft}/>
+    <div class="fields">
+      <ObserverField
+        label="Front observer"
+        id={edit @draft.front_id}
+        everyone={@everyone}
+        sealed_by={@flight.front.sealed_at.map(_ => @flight.plan.front_id)}
+      />
+      <ObserverField
+        label="Rear observer"
+        id={edit @draft.rear_id}
+        everyone={@everyone}
+        sealed_by={@flight.rear.sealed_at.map(_ => @flight.plan.rear_id)}
+      />
+    </div>
+    <small class="muted">
+      "A new observer starts with an empty log, and nobody sees what the old one typed. An observer who has sealed can't be replaced."
+    </small>
+    <BriefingField plan={edit @draft}/>
+    <footer>
+      <button class="primary">"Save"</button>
+      <button type="button" on.click={router.push("/flights/{id}")}>"Cancel"</button>
+    </footer>
+  </form>
+}
+
+view WhereAndWhen(edit plan: Draft<Plan>) {
+  <Field label="Strip" placeholder="Naabi Plain, transect 4" value={edit @plan.strip} required/>
+  <div class="fields">
+    <Field label="Date" type="date" value={edit @plan.date} required/>
+    <Field label="Count starts" placeholder="07:00" value={edit @plan.starts} required/>
+    <Field label="Count ends" placeholder="08:30" value={edit @plan.ends} required/>
+  </div>
+}
+
+view BriefingField(edit plan: Draft<Plan>) {
+  <label>
+    "Briefing (optional)"
+    <textarea
+      placeholder="Height, strip width, what counts as one herd"
+      value={edit @plan.briefing}
+    ></textarea>
+  </label>
+}
+
+// If the observer seals while someone else is picked here, the field stays open to be put back.
+view ObserverField(
+  label: Str,
+  edit id: Draft<Text>,
+  everyone: List<Person>,
+  sealed_by: Text? = none,
+) {
+  <div>
+    <label>
+      {label}
+      <select value={edit @id} disabled={sealed_by == @id.text()} required>
+        <option value="">"Choose…"</option>
+        for person in everyone if not person.is_disabled or person.id == @id.text() {
+          <option value={person.id}>"{person.name} ({person.email})"</option>
+        }
+      </select>
+    </label>
+  </div>
+}
+
+view SpeciesPicker(known: List<Text>) {
+  var chosen = List<Option>()
+  var words = ""
+  live options = known
+    .filter(name => text_search.contains(name, @words))
+    .map(name => Option { value: name, label: name })
+
+  // The fieldset's name has a refusal shown here, and not at the end of the form.
+  <fieldset name="species" class="bare">
+    <label for="species">"Species to count"</label>
+    <combobox.MultiSelect
+      id="species"
+      name="species"
+      allows_custom={true}
+      options={@options}
+      chosen={@chosen}
+      on.search={@words = value}
+      on.change={@chosen = value}
+    />
+    <small class="hint">
+      "Press Enter after each. Observers pick from this list, and you can add to it later."
+    </small>
+  </fieldset>
+}
