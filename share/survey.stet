@@ -39,6 +39,8 @@ pub fn Plan.observer_id(self, seat: Seat) -> Str {
   }
 }
 
+pub fn Plan.covers(self, time_of_day: ClockTime) -> Bool { @starts <= time_of_day <= @ends }
+
 pub fn Plan.seat_of(self, person_id: Str) -> Seat? {
   claim if result is some(seat) {
     @observer_id(seat) == person_id

@@ -1,8 +1,9 @@
 import tasks
-import server/scenarios { TestClient, kill, start }
+import test_tabs { BrowserTab, css, role }
+import server/scenarios { TestClient, becomes_true, kill, start, wait }
 import ../share/sighting { seen }
 import ./account { joined }
-import ./flights { Crew, crew }
+import ./flights { Crew, cells, crew }
 import ./main { play }
 
 with scenarios
@@ -127,5 +128,105 @@ test "two observers who seal at once both succeed" {
 
     listed = eve.send(Server.flights.one(1))
     expect listed.front.sealed_at is not none and listed.rear.sealed_at is not none
+  })
+}
+
+// ## Through the page
+
+// The table's headers have the same words as the form's labels.
+fn field(label: Str) -> Text { role(:field, label) }
+
+fn fill_in(tab: BrowserTab, time: Str, species: Str, size: Str) {
+  tab.type(field("Time"), time)
+  tab.type(field("Species"), species)
+  tab.type(field("Herd size"), size)
+}
+
+pub fn add_by_form(tab: BrowserTab, time: Str, species: Str, size: Str) {
+  fill_in(tab, time, species, size)
+  tab.click("Add sighting")
+}
+
+test "an observer types sightings, corrects one, and removes one by mistake" with test_tabs {
+  play(() => {
+    tab = crew().ann.open_tab("/flights/1")
+    expect tab.is_visible("0 herds, 0 animals")
+    add_by_form(tab, "071530", "Zebra", "14")
+    expect tab.is_focused(field("Time"))
+      and tab.value(field("Time")) == ""
+      and tab.value(field("Species")) == ""
+    add_by_form(tab, "19:20", "Wildebeest", "1200")
+    expect cells(tab, "Your sightings")
+      == ["19:20:00Outside the flight | Wildebeest | 1,200 | ", "07:15:30 | Zebra | 14 | "]
+    expect tab.is_visible("2 herds, 1,214 animals")
+
+    tab.click("Correct Wildebeest at 19:20:00")
+    tab.type(css("dialog input[placeholder]"), "0710")
+    tab.click("Save")
+    tab.click("Remove Zebra at 07:15:30")
+    expect cells(tab, "Your sightings") == ["07:10:00 | Wildebeest | 1,200 | "]
+    tab.click("Undo")
+    expect cells(tab, "Your sightings")
+      == ["07:15:30 | Zebra | 14 | ", "07:10:00 | Wildebeest | 1,200 | "]
+  })
+}
+
+test "a mistyped sighting is explained, and what was typed stays" with test_tabs {
+  play(() => {
+    tab = crew().ann.open_tab("/flights/1")
+    add_by_form(tab, "7:75", "Zebra", "0")
+    expect tab.has_text(css("#new-sighting"), "a 24-hour time, such as 07:15:30")
+    expect tab.is_visible("Enter a herd size from 1 to 100,000.")
+      and tab.value(field("Time")) == "7:75"
+  })
+}
+
+test "a sighting is added once, whatever the network does" with test_tabs {
+  play(() => {
+    ann = crew().ann
+    tab = ann.open_tab("/flights/1")
+    fill_in(tab, "0715", "Zebra", "10")
+    tab.set_network(each(:lost_request(1), :lost_reply(1), :repeat(5s)))
+    tab.click("Add sighting")
+    wait(45s)
+    expect sightings_of(ann) == [seen("07:15", "Zebra")] and tab.value(field("Time")) == ""
+  })
+}
+
+test "sealing asks first, names likely slips, and leaves nothing to edit" with test_tabs {
+  play(() => {
+    Crew { ann, bo, .. } = crew()
+    (tab, other) = (ann.open_tab("/flights/1"), bo.open_tab("/flights/1"))
+    for time in ["0700", "0800", "080001"] { add_by_form(tab, time, "Zebra", "5") }
+    tab.type(field("Time"), "0750")
+    tab.click("Seal my log")
+    expect tab.has_text(
+      css("dialog"),
+      "It has 3 herds, 15 animals. 1 sighting is outside the flight's times.",
+    )
+    expect tab.has_text(css("dialog"), "The sighting that you were typing hasn't been added.")
+    tab.click("Not yet")
+    expect tab.has_text(css(".waiting"), "Waiting for you and Bo.")
+
+    tab.click("Seal my log")
+    tab.click("Seal it")
+    expect tab.has_text(css(".waiting"), "Waiting for Bo.")
+      and cells(tab, "Your sightings").size == 3
+    expect not tab.is_visible(each("Add sighting", "Seal my log", "Remove Zebra at 07:00:00"))
+    expect becomes_true(5s, () => other.has_text(css(".waiting"), "Waiting for you."))
+    expect not other.received_text().contains("08:00:01")
+  })
+}
+
+test "a log isn't sealed if another device adds to it while the question is open" with test_tabs {
+  play(() => {
+    ann = crew().ann
+    tab = ann.open_tab("/flights/1")
+    tab.click("Seal my log")
+    ann.send(Server.logs.add(1, seen("07:15", "Zebra")))
+    wait(each(0s, 2s))
+    tab.click("Seal it")
+    expect tab.has_text(css("body"), "changed")
+    expect ann.send(Server.flights.one(1)).front.sealed_at is none
   })
 }

@@ -24,3 +24,5 @@
 .species ul { display: flex; flex-wrap: wrap; gap: 0.375rem; padding: 0 }
 .species li { margin: 0 }
 .species form { margin-inline-start: auto; flex-wrap: nowrap }
+
+.waiting { display: flex; align-items: center; gap: 0.75rem }

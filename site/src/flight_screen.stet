@@ -5,7 +5,8 @@ import ../../share/survey { Seat }
 import ../../src/flights { ShownFlight }
 import ../../src/planning
 import ./layout { Shell }
-import ./stage { observer_in }
+import ./log_panel { LogPanel }
+import ./stage { is_mine_to_seal, observer_in }
 
 view FlightScreen(id: Int) at "/flights/{id}" in Shell {
   live flight = await Server.flights.one(id)
@@ -31,6 +32,18 @@ view FlightScreen(id: Int) at "/flights/{id}" in Shell {
     for seat in Seat.all { <SeatCard flight={@flight} seat={seat}/> }
   </ul>
   <SpeciesList flight={@flight}/>
+  <p class="alert waiting"><Icon name={icons.eye_off}/>{waiting_note(@flight)}</p>
+  if @flight.my_seat is not none {
+    <LogPanel flight={@flight} is_open={is_mine_to_seal(@flight)}/>
+  }
+}
+
+// Says whose seal the results are waiting for.
+fn waiting_note(flight: ShownFlight) -> Text {
+  names = Seat.all
+    .filter(seat => observer_in(flight, seat).sealed_at is none)
+    .map(seat => if flight.my_seat == seat { Text("you") } else { observer_in(flight, seat).name })
+  "Each log is hidden from everyone else until both are sealed. Waiting for {names.join(" and ")}."
 }
 
 view FlightButtons(flight: ShownFlight) {

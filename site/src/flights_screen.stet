@@ -7,7 +7,7 @@ import extra/data_table { DataTable }
 import ../../src/account
 import ../../src/flights { ListedFlight, ShownFlight }
 import ./layout { Shell }
-import ./stage { Stage, StageBadge, stage_of }
+import ./stage { Stage, StageBadge, is_mine_to_seal, stage_of }
 
 view FlightsScreen(edit archived: Bool = false) at "/" in Shell {
   live listed = await Server.flights.list()
@@ -38,11 +38,6 @@ view FlightsScreen(edit archived: Bool = false) at "/" in Shell {
       "Show {@archived_count.with_noun("archived flight", "archived flights")}"
     </label>
   }
-}
-
-fn is_mine_to_seal(flight: ShownFlight) -> Bool {
-  seat = flight.my_seat else return false
-  not flight.is_archived and stage.observer_in(flight, seat).sealed_at is none
 }
 
 view OpenLogCard(flight: ShownFlight) {

@@ -25,4 +25,9 @@ pub fn observer_in(flight: ShownFlight, seat: Seat) -> Observer {
   }
 }
 
+pub fn is_mine_to_seal(flight: ShownFlight) -> Bool {
+  seat = flight.my_seat else return false
+  not flight.is_archived and observer_in(flight, seat).sealed_at is none
+}
+
 pub view StageBadge(stage: Stage) { <span class="badge {stage.tone}">{stage.title}</span> }

@@ -1,0 +1,1 @@
+.number { margin-inline-end: 0.5rem }

@@ -1,0 +1,81 @@
+// The forms that add a sighting and correct one.
+import editing { Draft }
+import widgets/dialog
+import ../../share/sighting { Sighting }
+import ../../share/survey { Species }
+import ../../src/flights { ShownFlight }
+import ../../src/logs
+import ../../src/sighting_log { Entry }
+import ./layout { Field }
+
+// A whole log can be typed without the mouse, since the focus goes back to the time after each.
+pub view NewSightingForm(flight: ShownFlight) {
+  var draft = Draft<Sighting>.blank()
+
+  <form
+    id="new-sighting"
+    class="card entry"
+    edits={edit @draft}
+    key={flight.id}
+    on.submit={
+      await Server.logs.add(flight.id, form)
+      form.reset()
+      Window.focus_match("#new-sighting input", 0)
+    }
+  >
+    <SightingFields sighting={edit @draft} species={flight.species}/>
+    <button class="primary">"Add sighting"</button>
+    <small class="muted">
+      "Type 071530 for 07:15:30, Tab to the species and type its first letters, then the size and Enter."
+    </small>
+  </form>
+}
+
+pub view SightingEditor(flight: ShownFlight, entry: Entry, on.close) {
+  var draft = Draft.of(entry.sighting)
+
+  <dialog.Dialog aria-label="Correct a sighting" on.close={on.close()}>
+    <form
+      edits={edit @draft}
+      key={entry.id}
+      on.submit={
+        await Server.logs.correct(flight.id, entry.id, form)
+        on.close()
+      }
+    >
+      <h2>"Correct a sighting"</h2>
+      <SightingFields sighting={edit @draft} species={flight.species}/>
+      <footer>
+        <button class="primary">"Save"</button>
+        <button type="button" on.click={on.close()}>"Cancel"</button>
+      </footer>
+    </form>
+  </dialog.Dialog>
+}
+
+view SightingFields(edit sighting: Draft<Sighting>, species: [Species]) {
+  <Field
+    label="Time"
+    placeholder="hh:mm:ss"
+    inputmode="numeric"
+    autocomplete="off"
+    value={edit @sighting.time}
+    required
+  />
+  <div>
+    <label>
+      "Species"
+      <select value={edit @sighting.species} required>
+        <option value="">"Choose…"</option>
+        for name in species { <option value={name}>{name}</option> }
+      </select>
+    </label>
+  </div>
+  <Field
+    label="Herd size"
+    inputmode="numeric"
+    autocomplete="off"
+    value={edit @sighting.size}
+    required
+  />
+}
