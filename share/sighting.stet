@@ -6,6 +6,10 @@ pub type HerdSize = Int where 1 <= it <= 100_000, "Enter a herd size from 1 to 1
 
 pub data Sighting { time: ClockTime, species: Species, size: HerdSize }
 
+pub fn Sighting.seconds_from(self, other: Sighting) -> Int {
+  (@time.seconds - other.time.seconds).abs()
+}
+
 // One distinct herd, with what each observer who saw it wrote down.
 pub type Herd = both(front: Sighting, rear: Sighting) | front_only(Sighting) | rear_only(Sighting)
 

@@ -15,6 +15,19 @@
 .seat-front { --seat: var(--front) }
 .seat-rear { --seat: var(--rear) }
 
+.fill-front { background: var(--front); fill: var(--front) }
+.fill-rear { background: var(--rear); fill: var(--rear) }
+.fill-both { background: var(--both); fill: var(--both) }
+.fill-missed {
+  background: repeating-linear-gradient(135deg, var(--muted-foreground) 0 1.5px, transparent 1.5px 6px);
+  box-shadow: inset 0 0 0 1px var(--muted-foreground);
+}
+
+.swatch { display: inline-block; width: 0.7em; height: 0.7em; margin-inline-end: 0.5em; border-radius: 3px }
+.legend { display: flex; flex-wrap: wrap; gap: 0.25rem 1.5rem; padding: 0; list-style: none }
+.legend li { margin: 0 }
+.prose { max-width: 46rem }
+
 .plan { max-width: 44rem }
 .fields { display: grid; grid-template-columns: repeat(auto-fit, minmax(min(100%, 10rem), 1fr)); gap: 1rem }
 fieldset.bare { display: block; margin: 0; padding: 0; border: 0 }

@@ -61,10 +61,8 @@ fn align(front: [Sighting], rear: [Sighting], tolerance: Tolerance) -> List<Herd
 }
 
 fn can_pair(front: Sighting, rear: Sighting, tolerance: Tolerance) -> Bool {
-  seconds_apart(front, rear) <= tolerance and front.species == rear.species
+  front.seconds_from(rear) <= tolerance and front.species == rear.species
 }
-
-fn seconds_apart(a: Sighting, b: Sighting) -> Int { (a.time.seconds - b.time.seconds).abs() }
 
 // What to do with the first sighting that's left in each log.
 type Step = pair | skip_front | skip_rear
@@ -79,7 +77,7 @@ fn Score.beats(self, other: Score) -> Bool {
 fn Score.with_pair(self, front: Sighting, rear: Sighting) -> Score {
   Score {
     pairs: @pairs + 1,
-    time_gap: @time_gap + seconds_apart(front, rear),
+    time_gap: @time_gap + front.seconds_from(rear),
     size_gap: @size_gap + (front.size - rear.size).abs(),
   }
 }

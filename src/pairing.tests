@@ -68,7 +68,7 @@ test "no pairing has more pairs, or as many with closer times" (
   tolerance: Small,
 ) {
   pairs = pairs_in(pair_up(log_of(front), log_of(rear), tolerance))
-  gaps = pairs.sum(herd => if herd is :both(a, b) { seconds_apart(a, b) } else { 0 })
+  gaps = pairs.sum(herd => if herd is :both(a, b) { a.seconds_from(b) } else { 0 })
   expect (pairs.size, -gaps) == best_by_trying_all(log_of(front), log_of(rear), tolerance)
 }
 

@@ -1,8 +1,9 @@
-import server/scenarios { TestClient }
+import test_tabs { css }
+import server/scenarios { TestClient, becomes_true }
 import ../share/sighting { Sighting, seen }
 import ../share/tally { Tally }
 import ./account { joined }
-import ./flights { Crew, crew }
+import ./flights { Crew, cells, crew }
 import ./logs { seal_log }
 import ./main { play }
 import ./people { invited }
@@ -108,5 +109,72 @@ test "an ecologist who takes the other seat gets no early look" {
     _ = flo.send(Server.planning.change(1, Edit.of(plan, survey.Plan { ..plan, rear_id: flo_id })))
     expect flo.send(Server.results.of_flight(1, none)) is none
     expect flo.send(Server.logs.mine(1)).entries.is_empty()
+  })
+}
+
+// ## Through the page
+
+test "the results appear on every open screen at the second seal" with test_tabs {
+  play(() => {
+    Crew { eve, ann, bo, .. } = crew()
+    type_in(ann, anns_log())
+    type_in(bo, bos_log())
+    seal_log(ann)
+    tabs = [eve, ann, copy bo].map(person => person.open_tab("/flights/1"))
+    for tab in tabs { expect not tab.is_visible("Estimated herds") }
+    seal_log(bo)
+    for tab in tabs {
+      expect becomes_true(5s, () => tab.count(css(".figures")) == 1)
+    }
+  })
+}
+
+test "the figures, the bar and the tables show what was worked out by hand" with test_tabs {
+  play(() => {
+    tab = finished_crew().eve.open_tab("/flights/1")
+    expect tab.texts(css(".figures dt, .figures dd")).chunks(3).map(it => it.join(" | ")) == [
+      "Estimated herds | 16 | 95% range 15 to 23",
+      "Missed by both | 1 | beyond the 15 seen",
+      "Ann's detection rate | 73% | saw 8 of Bo's 11",
+      "Bo's detection rate | 67% | saw 8 of Ann's 12",
+    ]
+    expect tab.texts(css("[aria-label='Who saw the herds'] li"))
+      == ["Only Ann 4", "Both 8", "Only Bo 3", "Neither (estimated) 1"]
+    for (tone, count) in [("front", 4), ("both", 8), ("rear", 3), ("missed", 1)] {
+      expect (tab.attribute(css(".overlap .fill-{tone}"), "style") else "").contains(
+        "flex-grow: {count}"
+      )
+    }
+
+    expect cells(tab, "Species") == [
+      "Zebra | 88% detected · 9 | 78% detected · 8 | 7 | 10 | 89 | 10 | 10 to 14",
+      "Wildebeest | 2 | 3 | 1 | 4 | 230 | Too few shared | ",
+      "Eland | 1 | 0 | 0 | 1 | 3 | Too few shared | ",
+    ]
+
+    herds = cells(tab, "Herds")
+    expect herds.size == 15
+      and herds[0] == "07:01:00 | Zebra | Both | 10 at 07:01:00 | 12 at 07:01:05 | 5"
+    expect herds[7..11] == [
+      "07:10:00 | Zebra | Only Ann | 4 at 07:10:00 | — | ",
+      "07:19:45 | Wildebeest | Both | 100 at 07:20:00 | 121 at 07:19:45 | 15",
+      "07:30:00 | Wildebeest | Only Ann | 60 at 07:30:00 | — | ",
+      "07:30:25 | Wildebeest | Only Bo | — | 50 at 07:30:25 | ",
+    ]
+  })
+}
+
+test "with too few shared there's no estimate and no rate, even if both logs are empty"
+    with test_tabs {
+  play(() => {
+    (Crew { eve, ann, bo, .. }, count) = (crew(), each(0, 6))
+    type_in(ann, anns_log()[..count])
+    type_in(bo, bos_log()[..count])
+    for observer in [ann, bo] { seal_log(observer) }
+    tab = eve.open_tab("/flights/1")
+    expect tab.is_visible(
+      "The observers shared {count}, and this flight needs 7. Between them they saw {count} herds."
+    )
+    expect tab.count(css(".figures")) == 0 and not tab.screen().contains("% detected")
   })
 }

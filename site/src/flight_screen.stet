@@ -1,15 +1,19 @@
-// One flight, with its plan and the state of its two logs.
+// One flight, with its plan and its observers. Below those is the reader's own log, and once both
+// are sealed, the results.
 import icons { Icon }
 import locale
 import ../../share/survey { Seat }
 import ../../src/flights { ShownFlight }
 import ../../src/planning
+import ../../src/results
 import ./layout { Shell }
 import ./log_panel { LogPanel }
+import ./results_panel { ResultsPanel }
 import ./stage { is_mine_to_seal, observer_in }
 
 view FlightScreen(id: Int) at "/flights/{id}" in Shell {
   live flight = await Server.flights.one(id)
+  live found = await Server.results.of_flight(id, none)
   live plan = @flight.plan
 
   <title>"{@plan.strip} · Herd Count"</title>
@@ -31,10 +35,14 @@ view FlightScreen(id: Int) at "/flights/{id}" in Shell {
   <ul class="seats" aria-label="Observers">
     for seat in Seat.all { <SeatCard flight={@flight} seat={seat}/> }
   </ul>
-  <SpeciesList flight={@flight}/>
-  <p class="alert waiting"><Icon name={icons.eye_off}/>{waiting_note(@flight)}</p>
-  if @flight.my_seat is not none {
-    <LogPanel flight={@flight} is_open={is_mine_to_seal(@flight)}/>
+  if @found is some(found) {
+    <ResultsPanel flight={@flight} found={found}/>
+  } else {
+    <SpeciesList flight={@flight}/>
+    <p class="alert waiting"><Icon name={icons.eye_off}/>{waiting_note(@flight)}</p>
+    if @flight.my_seat is not none {
+      <LogPanel flight={@flight} is_open={is_mine_to_seal(@flight)}/>
+    }
   }
 }
 
