@@ -3,7 +3,7 @@ import calls { Edit }
 import server/backend { Staff, User }
 import ../share/survey { Method, Tolerance }
 import ./access
-import ./comparison { Comparison, compare }
+import ./comparison { Comparison, Outcome, compare }
 import ./flight { Flight }
 import ./state { State }
 
@@ -13,6 +13,22 @@ export query of_flight(user: User, db: State, id: Int, trying: Tolerance?) -> Co
   saved = access.flight(db, user, id)
   logs = try access.both_logs(db, user, id)
   compare(logs, Method { ..saved.method, tolerance: trying else saved.method.tolerance })
+}
+
+pub data Trial { tolerance: Tolerance, outcome: Outcome }
+
+const usual_tolerances: List<Tolerance> = [0, 5, 10, 15, 20, 30, 45, 60, 90, 120, 180, 300]
+
+// How the figures depend on the tolerance. It's empty until both logs are sealed.
+export query trials(user: User, db: State, id: Int) -> List<Trial> {
+  method = access.flight(db, user, id).method
+  logs = access.both_logs(db, user, id) else return []
+  var tolerances = copy usual_tolerances
+  if not tolerances.has(method.tolerance) { tolerances.push(method.tolerance) }
+  tolerances.sorted().map(tolerance => Trial {
+    tolerance,
+    outcome: comparison.outcome(logs, Method { ..method, tolerance }),
+  })
 }
 
 export mutation set_method(staff: Staff, edit db: State, id: Int, change: Edit<Method>) -> Method {

@@ -1,4 +1,4 @@
-import test_tabs { css }
+import test_tabs { BrowserTab, css }
 import server/scenarios { TestClient, becomes_true }
 import ../share/sighting { Sighting, seen }
 import ../share/tally { Tally }
@@ -176,5 +176,56 @@ test "with too few shared there's no estimate and no rate, even if both logs are
       "The observers shared {count}, and this flight needs 7. Between them they saw {count} herds."
     )
     expect tab.count(css(".figures")) == 0 and not tab.screen().contains("% detected")
+  })
+}
+
+fn headline(tab: BrowserTab) -> Text { tab.texts(css(".headline dd"))[0] }
+
+test "the chart has the pairs and the estimate for each tolerance" with test_tabs {
+  play(() => {
+    tab = finished_crew().eve.open_tab("/flights/1")
+    expect tab.texts(css(".chart strong")).join(" ") == "– 19 19 16 16 15 15 15 15 15 15 15"
+    for column in [
+      "0 s: 0 pairs, no estimate",
+      "15 s: 8 pairs, 16 herds",
+      "300 s: 9 pairs, 15 herds",
+    ] {
+      expect tab.is_visible(column)
+    }
+  })
+}
+
+test "a tolerance is tried first, and only changes the others' figures once it's saved"
+    with test_tabs {
+  play(() => {
+    Crew { eve, ann, .. } = finished_crew()
+    (tab, anns) = (eve.open_tab("/flights/1"), ann.open_tab("/flights/1"))
+    for it in [tab, anns] {
+      it.click("30 s: 9 pairs, 15 herds")
+      expect headline(it) == "15"
+        and it.is_visible("You're trying 30 s. The saved tolerance is 20 s.")
+    }
+
+    expect not anns.is_visible("Save 30 s")
+    anns.click("Back to 20 s")
+    expect headline(anns) == "16"
+    tab.click("Save 30 s")
+    expect tab.count(css(".trial")) == 0 and tab.address() == "/flights/1"
+    expect becomes_true(5s, () => headline(anns) == "15")
+  })
+}
+
+test "an ecologist types an exact tolerance and a minimum" with test_tabs {
+  play(() => {
+    tab = finished_crew().eve.open_tab("/flights/1?trying=5")
+    tab.click("Tolerance: 20 s")
+    tab.type("Time tolerance in seconds", "301")
+    tab.click("Save")
+    expect tab.is_visible("Choose a tolerance from 0 to 300 seconds.")
+    tab.type("Time tolerance in seconds", "24")
+    tab.type("Fewest shared sightings for an estimate", "9")
+    tab.click("Save")
+    expect tab.has_text(css(".too-few"), "The observers shared 8, and this flight needs 9.")
+    expect tab.attribute("24 s: 8 pairs, no estimate", "aria-pressed") == "true"
   })
 }

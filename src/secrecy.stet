@@ -74,3 +74,14 @@ pub fn results_tell_nothing(
   after = answer(() => results.of_flight(user, db, id, trying))
   proof_only(identical(before, after))
 }
+
+pub fn trials_tell_nothing(edit db: State, user: User, id: Int, swap: Swap) -> ProofOnly<Bool>
+    fails nothing {
+  claim result
+
+  if not swap.is_secret_from(db, user) { return proof_only(true) }
+  before = answer(() => results.trials(user, db, id))
+  swap.apply(edit db)
+  after = answer(() => results.trials(user, db, id))
+  proof_only(identical(before, after))
+}

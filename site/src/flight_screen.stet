@@ -2,7 +2,7 @@
 // are sealed, the results.
 import icons { Icon }
 import locale
-import ../../share/survey { Seat }
+import ../../share/survey { Seat, Tolerance }
 import ../../src/flights { ShownFlight }
 import ../../src/planning
 import ../../src/results
@@ -10,10 +10,13 @@ import ./layout { Shell }
 import ./log_panel { LogPanel }
 import ./results_panel { ResultsPanel }
 import ./stage { is_mine_to_seal, observer_in }
+import ./tolerance_panel { MethodEditor }
 
-view FlightScreen(id: Int) at "/flights/{id}" in Shell {
+// `trying` is a tolerance to show the results for, in place of the saved one.
+view FlightScreen(id: Int, edit trying: Tolerance? = none) at "/flights/{id}" in Shell {
   live flight = await Server.flights.one(id)
-  live found = await Server.results.of_flight(id, none)
+  live found = await Server.results.of_flight(id, @trying)
+  live trials = await Server.results.trials(id)
   live plan = @flight.plan
 
   <title>"{@plan.strip} · Herd Count"</title>
@@ -24,7 +27,9 @@ view FlightScreen(id: Int) at "/flights/{id}" in Shell {
         "Flight {id} · {locale.date(@plan.date)} · {@plan.starts.short()} to {@plan.ends.short()}"
       </p>
     </hgroup>
-    if @flight.may_change { <FlightButtons flight={@flight}/> }
+    if @flight.may_change {
+      <FlightButtons flight={@flight} on.new_method={@trying = none}/>
+    }
   </header>
   if @flight.is_archived {
     <p class="alert warning">
@@ -36,7 +41,12 @@ view FlightScreen(id: Int) at "/flights/{id}" in Shell {
     for seat in Seat.all { <SeatCard flight={@flight} seat={seat}/> }
   </ul>
   if @found is some(found) {
-    <ResultsPanel flight={@flight} found={found}/>
+    <ResultsPanel
+      flight={@flight}
+      found={found}
+      trials={@trials}
+      on.trial={@trying = if value == @flight.method.tolerance { none } else { value }}
+    />
   } else {
     <SpeciesList flight={@flight}/>
     <p class="alert waiting"><Icon name={icons.eye_off}/>{waiting_note(@flight)}</p>
@@ -54,8 +64,16 @@ fn waiting_note(flight: ShownFlight) -> Text {
   "Each log is hidden from everyone else until both are sealed. Waiting for {names.join(" and ")}."
 }
 
-view FlightButtons(flight: ShownFlight) {
+view FlightButtons(flight: ShownFlight, on.new_method) {
+  var is_choosing = false
+
   <div class="row">
+    <button class="ghost" on.click={@is_choosing = true}>
+      <Icon name={icons.timer}/>"Tolerance: {flight.method.tolerance} s"
+    </button>
+    if @is_choosing {
+      <MethodEditor flight={flight} on.saved={on.new_method()} on.close={@is_choosing = false}/>
+    }
     <a class="button ghost" href="/flights/{flight.id}/plan"><Icon name={icons.pencil}/>"Change"</a>
     <button
       class="ghost"

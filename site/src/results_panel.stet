@@ -1,20 +1,40 @@
 // What a flight shows once both logs are sealed.
+import ../../share/survey { Tolerance }
 import ../../src/comparison { Comparison }
 import ../../src/flights { ShownFlight }
+import ../../src/results { Trial }
 import ./figures { Figures, OverlapBar }
 import ./result_tables { HerdTable, SpeciesTable }
+import ./tolerance_panel { ToleranceChart, TrialNotice }
 
-pub view ResultsPanel(flight: ShownFlight, found: Comparison) {
+pub view ResultsPanel(
+  flight: ShownFlight,
+  found: Comparison,
+  trials: List<Trial>,
+  on.trial: Tolerance?,
+) {
+  live shown = found.method.tolerance
+
+  if @shown != flight.method.tolerance {
+    <TrialNotice flight={flight} trying={@shown} on.finish={on.trial(none)}/>
+  }
   <section class="stack">
     <hgroup>
       <h2>"How many herds were there?"</h2>
-      <p>
-        "Sightings of one species are paired if they're at most {found.method.tolerance} s apart."
-      </p>
+      <p>"Sightings of one species are paired if they're at most {@shown} s apart."</p>
     </hgroup>
     <Figures flight={flight} found={found}/>
     <OverlapBar flight={flight} outcome={found.outcome}/>
     <Explanation/>
+  </section>
+  <section class="stack">
+    <hgroup>
+      <h2>"Time tolerance"</h2>
+      <p>
+        "Too tight, and one herd counts as two. Too loose, and two count as one. Look for where the estimate levels off, and press a column to try it."
+      </p>
+    </hgroup>
+    <ToleranceChart flight={flight} trials={trials} shown={@shown} on.pick={on.trial(value)}/>
   </section>
   <section class="stack">
     <hgroup>
