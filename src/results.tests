@@ -229,3 +229,17 @@ test "an ecologist types an exact tolerance and a minimum" with test_tabs {
     expect tab.attribute("24 s: 8 pairs, no estimate", "aria-pressed") == "true"
   })
 }
+
+test "the timeline puts each sighting at its time, and joins just the pairs" with test_tabs {
+  play(() => {
+    tab = finished_crew().eve.open_tab("/flights/1")
+    expect tab.texts(css(".axis text")).join(" ") == "07:00 07:10 07:20 07:30 07:40 07:50 08:00"
+    expect tab.count(css(".timeline .pair")) == 8 and tab.count(css(".timeline circle")) == 23
+    expect tab.count(css(".alone .seat-front")) == 4 and tab.count(css(".alone .seat-rear")) == 3
+
+    eland = css("[aria-label='Eland sightings'] .seat-front")
+    expect tab.attribute(eland, "cx") == "75%" and tab.attribute(eland, "cy") == "16"
+    pair = css("[aria-label='Wildebeest sightings'] .pair")
+    expect tab.attribute(pair, "x1") == "33.3%" and tab.attribute(pair, "x2") == "32.9%"
+  })
+}

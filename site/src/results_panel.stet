@@ -5,6 +5,7 @@ import ../../src/flights { ShownFlight }
 import ../../src/results { Trial }
 import ./figures { Figures, OverlapBar }
 import ./result_tables { HerdTable, SpeciesTable }
+import ./timeline { Timeline }
 import ./tolerance_panel { ToleranceChart, TrialNotice }
 
 pub view ResultsPanel(
@@ -36,6 +37,12 @@ pub view ResultsPanel(
     </hgroup>
     <ToleranceChart flight={flight} trials={trials} shown={@shown} on.pick={on.trial(value)}/>
   </section>
+  if not found.herds.is_empty() {
+    <section class="stack">
+      <h2>"Along the strip"</h2>
+      <Timeline flight={flight} found={found}/>
+    </section>
+  }
   <section class="stack">
     <hgroup>
       <h2>"By species"</h2>
