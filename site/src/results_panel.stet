@@ -1,4 +1,5 @@
 // What a flight shows once both logs are sealed.
+import icons { Icon }
 import ../../share/survey { Tolerance }
 import ../../src/comparison { Comparison }
 import ../../src/flights { ShownFlight }
@@ -53,7 +54,15 @@ pub view ResultsPanel(
     <SpeciesTable flight={flight} found={found}/>
   </section>
   <section class="stack">
-    <h2>"Both logs, side by side"</h2>
+    <div class="row">
+      <h2>"Both logs, side by side"</h2>
+      // The sheet always uses the saved tolerance.
+      if @shown == flight.method.tolerance {
+        <a class="button ghost end" href="/downloads/{flight.id}" rel="external">
+          <Icon name={icons.download}/>"Download CSV"
+        </a>
+      }
+    </div>
     <HerdTable flight={flight} herds={found.herds}/>
   </section>
 }
