@@ -29,6 +29,7 @@ Results:
 - A sighting outside the flight's times is marked in the log, but is accepted and counted.
 - A sighting's species comes from the flight's list, so spelling can't break a pair. An ecologist can add to that list, but can't take from it.
 - A log holds up to 1,000 sightings, a herd up to 100,000 animals, and a flight's list up to 60 species.
+- Pasted lines are added all together or not at all. A line that repeats a sighting already in the log is refused, though the form accepts one.
 - An empty log can be sealed, since an observer may have seen nothing. A flight's date doesn't limit when its logs are typed.
 - A log isn't sealed if it has changed, as on another device, since its observer last saw it.
 - An observer who hasn't sealed can be replaced. Nobody sees what they had typed, and they get it back if they're put on the flight again.

@@ -76,6 +76,7 @@ fn set_up_users(name: Str) -> Customer {
 // Sends each call that writes in a log, for the test to copy.
 fn fill_log(observer: TestClient, flight_id: Int, sighting: Sighting) {
   for _ in 0..3 { observer.send(Server.logs.add(flight_id, sighting)) }
+  _ = observer.send(Server.logs.paste(flight_id, "07:30 {sighting.species} 5"))
   entries = observer.send(Server.logs.mine(flight_id)).entries
   corrected = Sighting { ..sighting, size: 11 }
   _ = observer.send(Server.logs.correct(flight_id, entries[1].id, Edit.of(sighting, corrected)))

@@ -6,6 +6,7 @@ import server/private_rows { Private }
 import ../share/sighting { Sighting }
 import ./access
 import ./flight { Flight }
+import ./pasted_lines
 import ./sighting_log { Entry, SightingLog, max_entries }
 import ./state { State }
 
@@ -26,6 +27,26 @@ export mutation add(user: User, edit db: State, flight_id: Int, sighting: Sighti
   check_room(log, 1)
   log.add(sighting)
   save(edit db, user, flight_id, log)
+}
+
+pub type PastedText = Text where it.size <= 200_000, "That's too much to paste at once."
+
+// Adds every line or none, and returns how many.
+export mutation paste(user: User, edit db: State, flight_id: Int, lines: PastedText) -> Int {
+  var log = access.log_to_write(db, user, flight_id)
+  listed = access.flight(db, user, flight_id).species
+  sightings = pasted_lines.read(lines, listed, log.sightings()) catch bad {
+    fail calls.invalid("Line {bad.number} {bad.problem}. Nothing was added.", field: "lines")
+  }
+
+  if sightings.is_empty() {
+    fail calls.invalid("Paste at least one sighting.", field: "lines")
+  }
+
+  check_room(log, sightings.size)
+  for sighting in sightings { log.add(sighting) }
+  save(edit db, user, flight_id, log)
+  sightings.size
 }
 
 export mutation correct(

@@ -82,6 +82,16 @@ test "a sighting is saved once, even if the server crashes or its disk fails" {
   })
 }
 
+test "a log holds 1,000 sightings and no more" {
+  play(() => {
+    (ann, refusal) = (crew().ann, "A log can hold up to 1,000 sightings.")
+    expect ann.send(Server.logs.paste(1, "0720 Zebra 5\n".repeat(1_001))) fails e
+      and e.message == refusal
+    expect ann.send(Server.logs.paste(1, "0720 Zebra 5\n".repeat(1_000))) == 1_000
+    expect ann.send(Server.logs.add(1, seen("07:30", "Eland"))) fails e and e.message == refusal
+  })
+}
+
 // ## Sealing
 
 test "a sealed log refuses every change, even after a restart, and the other stays open" {
@@ -98,6 +108,7 @@ test "a sealed log refuses every change, even after a restart, and the other sta
       Server.logs.correct(1, entry.id, Edit.of(zebra, seen("07:21", "Eland")))
     ) fails e and e.message == refusal
     expect ann.send(Server.logs.remove(1, Seen.of(entry))) fails e and e.message == refusal
+    expect ann.send(Server.logs.paste(1, "0730 Eland 2")) fails e and e.message == refusal
     expect seal_log(ann) fails e and e.message == refusal
     expect sightings_of(ann) == [zebra]
     bo.send(Server.logs.add(1, zebra))
@@ -228,5 +239,20 @@ test "a log isn't sealed if another device adds to it while the question is open
     tab.click("Seal it")
     expect tab.has_text(css("body"), "changed")
     expect ann.send(Server.flights.one(1)).front.sealed_at is none
+  })
+}
+
+test "pasted lines are added all together, or not at all" with test_tabs {
+  play(() => {
+    tab = crew().ann.open_tab("/flights/1")
+    tab.click("Paste many")
+    tab.type("One sighting to a line", "0715\tZebra\t14\n0716\tOryx\t2")
+    tab.click("Add them")
+    expect tab.is_visible(
+      "Line 2 has “Oryx”, which isn't on this flight's list. Nothing was added."
+    )
+    tab.type("One sighting to a line", "0715\tZebra\t14\n0716\tEland\t2")
+    tab.click("Add them")
+    expect cells(tab, "Your sightings") == ["07:16:00 | Eland | 2 | ", "07:15:00 | Zebra | 14 | "]
   })
 }

@@ -16,6 +16,7 @@ with scenarios
 fn carry_on(eve: TestClient, bo: TestClient, plan: Plan) {
   (zebra, eland) = (seen("07:20", "Zebra"), seen("07:20", "Eland"))
   for _ in 0..2 { bo.send(Server.logs.add(1, zebra)) }
+  _ = bo.send(Server.logs.paste(1, "07:40 Eland 3"))
   _ = bo.send(Server.logs.correct(1, 1, Edit.of(zebra, eland)))
   bo.send(Server.logs.remove(1, Seen.of(log_of(bo).entries[1])))
   _ = eve.send(Server.results.set_method(1, Edit.of(Method {}, Method { tolerance: 30 })))

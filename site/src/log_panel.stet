@@ -6,21 +6,32 @@ import widgets/dialog
 import ../../src/flights { ShownFlight }
 import ../../src/logs { OwnLog }
 import ./log_table { LogTable }
-import ./sighting_forms { NewSightingForm }
+import ./sighting_forms { NewSightingForm, PasteDialog }
 
 pub view LogPanel(flight: ShownFlight, is_open: Bool) {
   live loaded = Server.logs.mine(flight.id)
+  var is_pasting = false
 
   <section class="stack">
     if @loaded is some(log) {
-      <header class="row">
+      <div class="row">
         <hgroup>
           <h2>"Your log"</h2>
           <p role="status">{totals(log)}</p>
         </hgroup>
-        if is_open { <SealButton flight={flight} log={log}/> }
-      </header>
+        if is_open {
+          <div class="row end">
+            <button class="ghost" on.click={@is_pasting = true}>
+              <Icon name={icons.clipboard_paste}/>"Paste many"
+            </button>
+            <SealButton flight={flight} log={log}/>
+          </div>
+        }
+      </div>
       if is_open { <NewSightingForm flight={flight}/> }
+      if is_open and @is_pasting {
+        <PasteDialog flight={flight} on.close={@is_pasting = false}/>
+      }
       <LogTable flight={flight} entries={log.entries} is_open={is_open} key={is_open}/>
     }
   </section>
@@ -35,7 +46,6 @@ view SealButton(flight: ShownFlight, log: OwnLog) {
   live decision = calls.deciding_on(log.revision)
 
   <button
-    class="end"
     on.click={
       detail = seal_warning(flight, log, has_unsent: form_state.is_dirty("new-sighting"))
       if await dialog.confirm(

@@ -15,3 +15,5 @@
   .entry > button { margin-top: 0.25rem }
   .entry > small { display: none }
 }
+
+textarea { min-height: 10rem; max-height: 45vh }

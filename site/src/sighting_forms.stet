@@ -1,6 +1,7 @@
-// The forms that add a sighting and correct one.
+// The forms that add sightings and correct one.
 import editing { Draft }
 import widgets/dialog
+import widgets/toasts
 import ../../share/sighting { Sighting }
 import ../../share/survey { Species }
 import ../../src/flights { ShownFlight }
@@ -47,6 +48,35 @@ pub view SightingEditor(flight: ShownFlight, entry: Entry, on.close) {
       <SightingFields sighting={edit @draft} species={flight.species}/>
       <footer>
         <button class="primary">"Save"</button>
+        <button type="button" on.click={on.close()}>"Cancel"</button>
+      </footer>
+    </form>
+  </dialog.Dialog>
+}
+
+pub view PasteDialog(flight: ShownFlight, on.close) {
+  live example = "07:15:30, {flight.species.first() else ""}, 14"
+
+  <dialog.Dialog aria-label="Paste sightings" on.close={on.close()}>
+    <form
+      on.submit={
+        count = await Server.logs.paste(flight.id, form)
+        toasts.show("Added {count.with_noun("sighting", "sightings")}", kind: :success)
+        on.close()
+      }
+    >
+      <h2>"Paste sightings"</h2>
+      <p class="muted">
+        "Copy the time, species and herd size from a spreadsheet, without its headings, or type them as below."
+      </p>
+      <div>
+        <label>
+          "One sighting to a line"
+          <textarea name="lines" placeholder={@example} required></textarea>
+        </label>
+      </div>
+      <footer>
+        <button class="primary">"Add them"</button>
         <button type="button" on.click={on.close()}>"Cancel"</button>
       </footer>
     </form>

@@ -1,0 +1,32 @@
+import ../share/sighting { seen }
+
+const listed: List<Species> = ["Zebra", "Thomson's gazelle"]
+
+test "lines are read whatever separates their parts, and however a species is capitalized" {
+  text = "07:15:30\tZebra\t14\r\n\r\n0716, thomson's  GAZELLE, 30\n7.17;zebra;2\n071800 Zebra 1"
+  expect read(text, listed, []) == [
+    seen("07:15:30", "Zebra", 14),
+    seen("07:16", "Thomson's gazelle", 30),
+    seen("07:17", "Zebra", 2),
+    seen("07:18", "Zebra", 1),
+  ]
+}
+
+test "a bad line is named by its number, counting blank ones" {
+  (line, problem) = each(
+    ("0715 Zebra", "needs a time"),
+    ("Time Species Size", "begin with a time"),
+    ("0715 Zebra 0", "herd size from 1"),
+    ("0715 Zebar 4", "“Zebar”"),
+    ("0715 Zebra 1,200", "“Zebra 1”"),
+    ("0700 Zebra 10", "already in your log"),
+  )
+  expect read("0701 Zebra 3\n\n{line}", listed, [seen("07:00", "Zebra", 10)]) fails e
+    and e.number == 3
+    and e.problem.contains(problem)
+}
+
+test "a sighting reads back from its line" (time: ClockTime, size: HerdSize) {
+  species = listed[each(0, 1)]
+  expect read("{time}\t{species}\t{size}", listed, []) == [Sighting { time, species, size }]
+}
