@@ -82,3 +82,13 @@ test "nobody joins without the code that was mailed to their address" with scena
     expect anonymous().send(Server.account.sign_in("bo@example.com", "a-password")) fails _
   })
 }
+
+test "the first admin can give themselves a real name" with scenarios, test_tabs {
+  play(() => {
+    admin = signed_in("admin")
+    tab = admin.open_tab("/account")
+    tab.type("Name", "Neema Mollel")
+    tab.click("Save name")
+    expect admin.send(Server.account.my_name()) == "Neema Mollel"
+  })
+}

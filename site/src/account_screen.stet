@@ -1,14 +1,36 @@
 // A user's own account.
+import editing { Draft }
+import widgets/toasts
 import ../../src/account
 import ./layout { Field, Shell }
 
 view AccountScreen() at "/account" in Shell {
+  live name = await Server.account.my_name()
+  var draft = Draft.of(@name)
   var is_changed = false
 
   <title>"Your account"</title>
   <h1>"Your account"</h1>
   <form
-    class="card"
+    class="card plan"
+    edits={edit @draft}
+    key={1}
+    on.submit={
+      await Server.account.rename(form)
+      toasts.show("Your name has been saved.", kind: :success)
+    }
+  >
+    <Field
+      label="Name"
+      hint="This is how you appear on flights."
+      value={edit @draft}
+      required
+      autocomplete="name"
+    />
+    <button>"Save name"</button>
+  </form>
+  <form
+    class="card plan"
     on.submit={
       @is_changed = false
       await Server.account.change_password(form)
@@ -30,7 +52,7 @@ view AccountScreen() at "/account" in Shell {
       required
       autocomplete="new-password"
     />
-    <button class="primary">"Change password"</button>
+    <button>"Change password"</button>
     <p role="status">
       if @is_changed { "Your password has been changed." }
     </p>
