@@ -19,7 +19,8 @@ pub type StripName = Text
 pub type Briefing = Text where it.char_count() <= 1_000, "Keep the briefing to 1,000 characters."
 
 pub type Species = Text
-  where not it.is_blank() and it.char_count() <= 40, "Name a species in up to 40 characters."
+  where not it.is_blank(), "Choose a species.",
+    it.char_count() <= 40, "Name a species in up to 40 characters."
 
 // Where and when a flight is, and who is on it.
 pub data Plan {

@@ -28,8 +28,9 @@
 .legend li { margin: 0 }
 .prose { max-width: 46rem }
 
-.plan { max-width: 44rem }
+.form-page { max-width: 44rem }
 .fields { display: grid; grid-template-columns: repeat(auto-fit, minmax(min(100%, 10rem), 1fr)); gap: 1rem }
+fieldset.bare > label { margin-bottom: 0.375rem }
 fieldset.bare { display: block; margin: 0; padding: 0; border: 0 }
 .hint { display: block; margin-top: 0.25rem; color: var(--muted-foreground) }
 

@@ -40,7 +40,7 @@ test "a flight is listed for its observers and the ecologists, and nobody else" 
     Crew { eve, ann, bo, .. } = crew()
     for person in [eve, ann, bo] {
       expect cells(person.open_tab("/"), "Flights")
-        == ["Naabi Plain | Mar 1, 2027 | Ann and Bo | Both open |  | "]
+        == ["Naabi Plain | Mar 1, 2027, 07:00 | Ann and Bo | Both open |  | "]
     }
 
     expect joined("Cy").open_tab("/").has_text(css("main"), "You aren't on a flight yet.")
@@ -78,10 +78,10 @@ test "the list has the latest flight first, with its figures, and leaves out arc
     eve.send(Server.planning.set_archived(3, true))
     tab = eve.open_tab("/")
     expect cells(tab, "Flights") == [
-      "Naabi Plain | Mar 1, 2027 | Ann and Bo | Both sealed | 15 | 16",
-      "Ndutu | Feb 20, 2027 | Ann and Bo | Both sealed | 0 | Too few shared",
+      "Naabi Plain | Mar 1, 2027, 07:00 | Ann and Bo | Both sealed | 15 | 16",
+      "Ndutu | Feb 20, 2027, 07:00 | Ann and Bo | Both sealed | 0 | Too few shared",
     ]
     tab.click("Show 1 archived flight")
-    expect cells(tab, "Flights")[0] == "Gol | Mar 1, 2027 | Ann and Bo | Archived |  | "
+    expect cells(tab, "Flights")[0] == "Gol | Mar 1, 2027, 07:30 | Ann and Bo | Archived |  | "
   })
 }

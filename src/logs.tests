@@ -168,7 +168,7 @@ test "an observer types sightings, corrects one, and removes one by mistake" wit
       and tab.value(field("Species")) == ""
     add_by_form(tab, "19:20", "Wildebeest", "1200")
     expect cells(tab, "Your sightings")
-      == ["19:20:00Outside the flight | Wildebeest | 1,200 | ", "07:15:30 | Zebra | 14 | "]
+      == ["19:20:00Outside flight | Wildebeest | 1,200 | ", "07:15:30 | Zebra | 14 | "]
     expect tab.is_visible("2 herds, 1,214 animals")
 
     tab.click("Correct Wildebeest at 19:20:00")

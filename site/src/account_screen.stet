@@ -9,10 +9,10 @@ view AccountScreen() at "/account" in Shell {
   var draft = Draft.of(@name)
   var is_changed = false
 
-  <title>"Your account"</title>
+  <title>"Your account · Herd Count"</title>
   <h1>"Your account"</h1>
   <form
-    class="card plan"
+    class="card form-page"
     edits={edit @draft}
     key={1}
     on.submit={
@@ -30,7 +30,7 @@ view AccountScreen() at "/account" in Shell {
     <button>"Save name"</button>
   </form>
   <form
-    class="card plan"
+    class="card form-page"
     on.submit={
       @is_changed = false
       await Server.account.change_password(form)

@@ -25,4 +25,4 @@
 .species li { margin: 0 }
 .species form { margin-inline-start: auto; flex-wrap: nowrap }
 
-.waiting { display: flex; align-items: center; gap: 0.75rem }
+.waiting { display: flex; align-items: center; gap: 0.75rem; max-width: none }

@@ -2,6 +2,7 @@
   display: grid;
   grid-template-columns: repeat(auto-fill, minmax(min(100%, 19rem), 1fr));
   gap: 0.75rem;
+  margin-bottom: 2rem;
   padding: 0;
   list-style: none;
 }

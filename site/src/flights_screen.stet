@@ -46,7 +46,9 @@ view OpenLogCard(flight: ShownFlight) {
       <Icon name={icons.notebook_pen}/>
       <span>
         <strong>{flight.plan.strip}</strong>
-        <small class="muted">"{locale.date(flight.plan.date)} · Your log is open"</small>
+        <small class="muted">
+          "{locale.date(flight.plan.date)}, {flight.plan.starts.short()} · Your log is open"
+        </small>
       </span>
       <Icon name={icons.arrow_right} class="end"/>
     </a>
@@ -70,6 +72,7 @@ data Row {
   id: Int,
   strip: Text,
   date: time.Date,
+  starts: Text,
   observers: Text,
   stage: Stage,
   seen: Int?,
@@ -84,6 +87,7 @@ fn row_for(listed: ListedFlight) -> Row {
     id: flight.id,
     strip: flight.plan.strip,
     date: flight.plan.date,
+    starts: flight.plan.starts.short(),
     observers: "{flight.front.name} and {flight.rear.name}",
     stage: stage_of(flight),
     seen: listed.outcome?.tally.distinct(),
@@ -109,7 +113,7 @@ view FlightTable(listed: List<ListedFlight>) {
     view cell(row, field) {
       match field {
         "strip" => <a class="row-link" href="/flights/{row.id}">{row.strip}</a>
-        "date" => "{locale.date(row.date)}"
+        "date" => "{locale.date(row.date)}, {row.starts}"
         "stage" => <StageBadge stage={row.stage}/>
         "estimate" if row.seen is not none and row.estimate is none => <span class="muted">
           "Too few shared"

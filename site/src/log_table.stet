@@ -33,7 +33,7 @@ pub view LogTable(flight: ShownFlight, entries: List<Entry>, is_open: Bool) {
         "entry.sighting.time" => {
           <span class="number">"{entry.sighting.time}"</span>
           if not flight.plan.covers(entry.sighting.time) {
-            <span class="badge warning">"Outside the flight"</span>
+            <span class="badge warning">"Outside flight"</span>
           }
         }
         "entry.sighting.size" => "{entry.sighting.size.with_commas()}"
@@ -54,12 +54,12 @@ pub view LogTable(flight: ShownFlight, entries: List<Entry>, is_open: Bool) {
 
 fn columns_for(is_open: Bool) -> List<data_table.Column> {
   var columns: List<data_table.Column> = [
-    data_table.column("entry.sighting.time", "Time", cell_class: "wrap"),
-    data_table.column("entry.sighting.species", "Species", cell_class: "wrap"),
-    data_table.column("entry.sighting.size", "Herd size"),
+    data_table.column("entry.sighting.time", "Time"),
+    data_table.column("entry.sighting.species", "Species"),
+    data_table.column("entry.sighting.size", "Size"),
   ]
   if is_open {
-    columns.push(data_table.actions_column("Actions", width: 96))
+    columns.push(data_table.actions_column("Actions", width: 80))
   }
 
   columns

@@ -20,7 +20,7 @@ view NewFlight() at "/plan" in Shell {
   <title>"Plan a flight · Herd Count"</title>
   <h1>"Plan a flight"</h1>
   <form
-    class="card plan"
+    class="card form-page"
     edits={edit @draft}
     key={1}
     on.submit={
@@ -59,7 +59,7 @@ view ChangeFlight(id: Int) at "/flights/{id}/plan" in Shell {
   <title>"Change the flight · Herd Count"</title>
   <h1>"Change the flight"</h1>
   <form
-    class="card plan"
+    class="card form-page"
     edits={edit @draft}
     key={id}
     on.submit={

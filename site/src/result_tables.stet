@@ -69,8 +69,10 @@ pub view SpeciesTable(flight: ShownFlight, found: Comparison) {
 }
 
 view Count(herds: Int, rate: Int?) {
-  if rate is some(percent) { <small class="muted">"{percent}% detected · "</small> }
-  "{herds}"
+  <span>
+    if rate is some(percent) { <span class="muted">"{percent}% detected · "</span> }
+    "{herds}"
+  </span>
 }
 
 type SeenBy = both | front | rear
@@ -112,11 +114,11 @@ pub view HerdTable(flight: ShownFlight, herds: List<Herd>) {
   ]
   live columns = [
     data_table.column("time", "First seen"),
-    data_table.column("species", "Species", filter: true),
-    data_table.column("seen_by", "Seen by", options: @seen_by),
+    data_table.column("species", "Species", filter: true, cell_class: "card-top"),
+    data_table.column("seen_by", "Seen by", options: @seen_by, cell_class: "wide-only"),
     data_table.column("front_log", flight.front.name, has_data: false),
     data_table.column("rear_log", flight.rear.name, has_data: false),
-    data_table.column("gap", "Seconds apart"),
+    data_table.column("gap", "Seconds apart", cell_class: "wide-only"),
   ]
   live table = data_table.table(@rows, row => "{row.id}", @columns, default_sort: "time")
 

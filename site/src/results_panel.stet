@@ -23,7 +23,9 @@ pub view ResultsPanel(
   <section class="stack">
     <hgroup>
       <h2>"How many herds were there?"</h2>
-      <p>"Sightings of one species are paired if they're at most {@shown} s apart."</p>
+      <p>
+        "Sightings of one species are paired if they're at most {@shown.with_noun("second", "seconds")} apart."
+      </p>
     </hgroup>
     <Figures flight={flight} found={found}/>
     <OverlapBar flight={flight} outcome={found.outcome}/>
