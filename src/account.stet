@@ -8,7 +8,8 @@ import ./state { database, State }
 
 pub type UserName = state.UserName
 
-pub fn name_of(db: State, user_id: Str) -> Text { db.names.get(user_id) else "" }
+// A flight may still have a seat for someone whose invitation has been withdrawn.
+pub fn name_of(db: State, user_id: Str) -> Text { db.names.get(user_id) else "(no longer invited)" }
 
 export query my_name(user: User, db: State) -> UserName {
   db.names.get(user.id) else panic("every account is given a name")

@@ -4,7 +4,7 @@ import ../share/sighting { seen }
 import ./flights { Crew, crew }
 import ./logs { seal_log, sightings_of }
 import ./main { play }
-import ./people { invited }
+import ./people { id_of, invited }
 
 with scenarios
 
@@ -105,6 +105,23 @@ test "an archived flight's logs wait until it's restored" {
 }
 
 // ## Through the page
+
+test "a seat whose invitation was withdrawn says so, and can be filled again" with test_tabs {
+  play(() => {
+    Crew { eve, plan, .. } = crew()
+    eve.send(Server.people.invite("Cy", "cy@example.com", :observer))
+    cy_id = id_of(eve, "Cy")
+    _ = eve.send(Server.planning.change(1, Edit.of(plan, Plan { ..plan, rear_id: cy_id })))
+    eve.send(Server.people.withdraw(cy_id))
+
+    tab = eve.open_tab("/flights/1")
+    expect tab.texts(css(".seats strong")) == ["Ann", "(no longer invited)"]
+    tab.click("Change")
+    tab.type("Rear observer", plan.rear_id)
+    tab.click("Save")
+    expect tab.texts(css(".seats strong")) == ["Ann", "Bo"]
+  })
+}
 
 test "an ecologist plans a flight, and is told of each mistake" with test_tabs {
   play(() => {
