@@ -1,0 +1,118 @@
+#!/usr/bin/env python3
+# Runs two full logs through the built server, and checks its figures against a plain calculation.
+import json
+import os
+import random
+import re
+import subprocess
+import time
+import urllib.request
+import uuid
+
+URL = os.environ["URL"]
+PASSWORD = "a-long-password"
+SPECIES = ["Zebra", "Wildebeest"]
+
+
+class Person:
+    def __init__(self, email):
+        self.opener = urllib.request.build_opener(
+            urllib.request.ProxyHandler({}), urllib.request.HTTPCookieProcessor()
+        )
+        self.email = email
+
+    def call(self, export, **arguments):
+        headers = {"content-type": "application/json", "idempotency-key": str(uuid.uuid4())}
+        request = urllib.request.Request(
+            f"{URL}/_calls/{export}", json.dumps(arguments).encode(), headers
+        )
+        return json.load(self.opener.open(request, timeout=30))
+
+    def sign_in(self):
+        self.call("account/sign_in", email=self.email, password=PASSWORD)
+        return True
+
+
+def wait_for(attempt):
+    for _ in range(300):
+        try:
+            if found := attempt():
+                return found
+        except OSError:
+            pass
+        time.sleep(0.1)
+    raise TimeoutError("the server didn't get there in 30 seconds")
+
+
+def random_log():
+    return [(random.choice(SPECIES), random.randrange(6 * 3600, 12 * 3600)) for _ in range(1000)]
+
+
+def as_lines(log):
+    return "\n".join(f"{time.strftime('%H:%M:%S', time.gmtime(at))} {name} 9" for name, at in log)
+
+
+# Pairing the earliest two that fit always gives the most pairs, though not the closest ones.
+def count_pairs(front, rear, tolerance):
+    front, rear, pairs = sorted(front), sorted(rear), 0
+    while front and rear:
+        if front[0][0] == rear[0][0] and abs(front[0][1] - rear[0][1]) <= tolerance:
+            front, rear, pairs = front[1:], rear[1:], pairs + 1
+        elif front[0] < rear[0]:
+            front = front[1:]
+        else:
+            rear = rear[1:]
+    return pairs
+
+
+def invite_observer(admin):
+    observer = Person("bo@example.com")
+    admin.call("people/invite", name="Bo", email=observer.email, role="observer")
+    code = wait_for(lambda: re.search(r"/reset#([\w.-]+)", open("server.log").read()))[1]
+    observer.call("reset/set_password", code=code, password=PASSWORD)
+    observer.sign_in()
+    return observer
+
+
+def fly(admin, observer, logs):
+    front_id, rear_id = (person["id"] for person in admin.call("people/list"))
+    plan = {"strip": "Naabi", "date": "2027-03-01", "starts": "06:00", "ends": "12:00"}
+    plan |= {"front_id": front_id, "rear_id": rear_id}
+    flight_id = admin.call("planning/add", plan=plan, species=SPECIES)
+    for person, log in zip([admin, observer], logs):
+        count = person.call("logs/paste", flight_id=flight_id, lines=as_lines(log))
+        person.call("logs/seal", flight_id=flight_id, revision=count)
+    return flight_id
+
+
+def check():
+    admin = Person("admin@example.com")
+    wait_for(admin.sign_in)
+    observer = invite_observer(admin)
+    logs = [random_log(), random_log()]
+    flight_id = fly(admin, observer, logs)
+
+    trials = admin.call("results/trials", id=flight_id)
+    assert len(trials) == 12
+    for trial in trials:
+        shared = count_pairs(*logs, trial["tolerance"])
+        assert trial["outcome"]["tally"]["shared"] == shared, trial
+        if shared >= 7:
+            chapman = 1001 * 1001 / (shared + 1) - 1
+            assert abs(trial["outcome"]["estimate"]["herds"] - chapman) <= 0.5, trial
+
+    herds = observer.call("results/of_flight", id=flight_id, trying=None)["herds"]
+    assert len(herds) == 2000 - count_pairs(*logs, 20)
+
+
+random.seed(1)
+settings = {"ADMIN_EMAIL": "admin@example.com", "ADMIN_PASSWORD": PASSWORD, "SMTP": "log"}
+with open("server.log", "w") as output:
+    server = subprocess.Popen(
+        [os.environ["PROGRAM"]], env=os.environ | settings, stdout=output, stderr=output
+    )
+    try:
+        check()
+    finally:
+        server.terminate()
+        server.wait()
