@@ -195,6 +195,15 @@ test "the chart has the pairs and the estimate for each tolerance" with test_tab
   })
 }
 
+test "the chart's columns are drawn to one scale" with test_tabs {
+  play(() => {
+    // The tallest has the 23 herds that nothing pairs at 0 s, and is 140 pixels high.
+    tab = finished_crew().eve.open_tab("/flights/1")
+    expect tab.bounding_box(css(".chart button:first-child .seen")).height == 140.0
+    expect tab.bounding_boxes(css("[aria-pressed=true] .bar")).map(box => box.height) == [6.0, 91.0]
+  })
+}
+
 test "a tolerance is tried first, and only changes the others' figures once it's saved"
     with test_tabs {
   play(() => {
@@ -206,9 +215,9 @@ test "a tolerance is tried first, and only changes the others' figures once it's
         and it.is_visible("You're trying 30 s. The saved tolerance is 20 s.")
     }
 
-    expect not anns.is_visible("Save 30 s")
+    expect not anns.is_visible("Save 30 s") and not anns.is_visible("Download CSV")
     anns.click("Back to 20 s")
-    expect headline(anns) == "16"
+    expect headline(anns) == "16" and anns.attribute("Download CSV", "href") == "/downloads/1"
     tab.click("Save 30 s")
     expect tab.count(css(".trial")) == 0 and tab.address() == "/flights/1"
     expect becomes_true(5s, () => headline(anns) == "15")
