@@ -12,8 +12,8 @@ import ./logs
 import ./planning
 import ./results
 
-// This fails if a user can see or change what's another's, or use what's only for staff. It finds
-// each export by itself.
+// This fails if a user can see or change what's another's, or use what's only for ecologists. It
+// finds each export by itself.
 test "each route keeps users apart" with scenarios {
   set_time_limit(5m)
   access_test.run(play, set_up_users, [
@@ -23,9 +23,9 @@ test "each route keeps users apart" with scenarios {
 }
 
 // The test above lets a `:shared` route send anything. This one plays a scene twice, changing only
-// a secret, and fails if any route then sends an outsider something different. Copy it for each
-// thing that your app hides, such as a private title or a bid.
-test "only staff can tell what a member's email address is" with scenarios {
+// a secret, and fails if any route then sends an outsider something different. secrecy.tests does
+// the same for logs.
+test "only an ecologist can tell what someone's email address is" with scenarios {
   set_time_limit(5m)
   two_worlds.run(play, worlds => {
     (admin, (bo, _)) = (signed_in("admin"), invited("bo"))
