@@ -85,3 +85,14 @@ test "the list has the latest flight first, with its figures, and leaves out arc
     expect cells(tab, "Flights")[0] == "Gol | Mar 1, 2027, 07:30 | Ann and Bo | Archived |  | "
   })
 }
+
+test "an archived flight doesn't ask its observers for a log" with test_tabs {
+  play(() => {
+    Crew { eve, ann, .. } = crew()
+    eve.send(Server.planning.set_archived(1, true))
+    tab = ann.open_tab("/")
+    expect not tab.is_visible("Open your log for Naabi Plain")
+    tab.visit("/flights/1")
+    expect tab.is_visible("Your log") and not tab.is_visible("Add sighting")
+  })
+}

@@ -252,3 +252,23 @@ test "the timeline puts each sighting at its time, and joins just the pairs" wit
     expect tab.attribute(pair, "x1") == "33.3%" and tab.attribute(pair, "x2") == "32.9%"
   })
 }
+
+test "a sighting outside the flight's times widens the timeline" with test_tabs {
+  play(() => {
+    Crew { eve, ann, bo, .. } = crew()
+    type_in(ann, [seen("06:00", "Zebra")])
+    type_in(bo, [seen("10:00", "Zebra")])
+    for observer in [ann, bo] { seal_log(observer) }
+    tab = eve.open_tab("/flights/1")
+    expect tab.attribute(css("circle.seat-front"), "cx") == "0%"
+    expect tab.attribute(css("circle.seat-rear"), "cx") == "100%"
+  })
+}
+
+test "the list of flights uses each one's saved tolerance" with test_tabs {
+  play(() => {
+    eve = finished_crew().eve
+    _ = eve.send(Server.results.set_method(1, Edit.of(Method {}, Method { tolerance: 5 })))
+    expect cells(eve.open_tab("/"), "Flights")[0].ends_with("| 16 | 19")
+  })
+}
