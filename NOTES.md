@@ -1,9 +1,7 @@
 # Notes
 
 ## Open questions
-- **How few shared sightings are too few?** The brief doesn't say. The ecologist chooses for each flight, from 3 to 50. It starts at 7, the usual advice for this kind of estimate. Below that, the detection rates are withheld too.
-- **May the ecologist read a log early?** The brief only keeps the observers apart. Here nobody reads another person's log until both are sealed, so an ecologist can safely take a seat herself.
-- **Is there one estimate, or one for each species?** There are both. The headline pools all species, and a species gets its own if enough of its herds were shared. They needn't add up.
+There are none.
 
 ## Rules that always hold
 Who may see and do what:
@@ -13,7 +11,7 @@ Who may see and do what:
 - An admin is an ecologist who also gives out roles.
 
 Logs:
-- Nobody learns anything about another person's log, not even its length, until both logs are sealed. They can only see whether it's sealed, and when.
+- Nobody learns anything about another person's log, not even its length, until both logs are sealed. That goes for an ecologist too, so she can take a seat herself. Others can only see whether it's sealed, and when.
 - Only its observer writes in a log, and only they seal it.
 - A sealed log never changes. It can't be reopened, its observer can't be replaced, and its flight can't be deleted.
 - A flight has two different observers.
@@ -22,7 +20,7 @@ Results:
 - Each sighting pairs with at most one from the other observer, and none is lost or counted twice.
 - Two sightings pair only if they're of the same species and no further apart than the tolerance.
 - The estimate is never below the number of distinct herds seen, and nor is the low end of its range.
-- There's no estimate if too few sightings were shared.
+- There's no estimate, and no detection rate, if too few sightings were shared.
 
 ## Other rules that a user would notice
 - Times are clock times on the flight's day, to the second. A flight can't cross midnight.
@@ -35,5 +33,7 @@ Results:
 - An observer who hasn't sealed can be replaced. Nobody sees what they had typed, and they get it back if they're put on the flight again.
 - An archived flight is set apart in the list, and its logs can't be written or sealed until it's restored.
 - The tolerance is from 0 to 300 seconds, and starts at 20. It can be changed after sealing, and the observers see the result for the one that's saved.
+- The ecologist sets how few shared sightings are too few, for each flight. The fewest that will do is from 3 to 50, and starts at 7.
+- There's an estimate for the flight, which pools all species, and one for each species that has enough shared herds. They needn't add up.
 - If sightings could pair in several ways, the way with the most pairs wins, then the closest times, and then the closest herd sizes.
 - The animals seen are summed over the distinct herds. Where both observers counted a herd, its size is their average, with a half rounded up.

@@ -5,7 +5,7 @@ Two observers watch the same strip from a survey flight. Each types in a log of 
 - **An ecologist** plans a flight, with its two observers and its species. Once both logs are sealed she sees each observer's detection rate and the estimate, for the flight and for each species. She can try other time tolerances on a chart, check the pairs on a timeline, and download them.
 - **An observer** types or pastes their sightings, corrects them, and seals the log. They see the results too.
 
-The estimate is Chapman's, with Chao's 95% interval. NOTES.md has the rules, and the questions that the brief left open.
+The estimate is Chapman's, with Chao's 95% interval. NOTES.md has the rules.
 
 ## Starting it
 
