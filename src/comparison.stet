@@ -3,7 +3,7 @@ import ../share/sighting { Herd, Sighting }
 import ../share/survey { Method, MinShared, Tolerance }
 import ../share/tally { Tally }
 import ./estimate { Estimate, estimate }
-import ./pairing { is_fair, pair_up }
+import ./pairing { is_fair, pair_earliest, pair_up }
 
 pub data Logs { front: List<Sighting>, rear: List<Sighting> }
 
@@ -32,9 +32,9 @@ pub fn compare(logs: Logs, method: Method) -> Comparison {
   Comparison { method, by_species: by_species(herds, method.min_shared), herds, outcome }
 }
 
-// Just the figures for the whole flight.
+// Just the figures for the whole flight. They depend on how many pairs there are, and not on which.
 pub fn outcome(logs: Logs, method: Method) -> Outcome {
-  outcome_of(pair_up(logs.front, logs.rear, method.tolerance), method.min_shared)
+  outcome_of(pair_earliest(logs.front, logs.rear, method.tolerance), method.min_shared)
 }
 
 fn outcome_of(herds: [Herd], min_shared: MinShared) -> Outcome {

@@ -17,6 +17,16 @@ pub fn pair_up(front: [Sighting], rear: [Sighting], tolerance: Tolerance) -> Lis
   align(in_order(front), in_order(rear), tolerance)
 }
 
+// Makes as many pairs as `pair_up` in far less time, but not the closest ones, so it's only for
+// counting. In sorted logs, pairing the earliest two sightings that fit never loses a pair.
+pub fn pair_earliest(front: [Sighting], rear: [Sighting], tolerance: Tolerance) -> List<Herd> {
+  claim is_permutation(result.filter_map(herd => herd.seen_from(:front)), front)
+  claim is_permutation(result.filter_map(herd => herd.seen_from(:rear)), rear)
+  claim every herd in result { is_fair(herd, tolerance) }
+
+  merge(in_order(front), in_order(rear), tolerance)
+}
+
 // A pair is of one species, and within the tolerance.
 pub spec fn is_fair(herd: Herd, tolerance: Int) -> Bool {
   :both(front, rear) = herd else return true
@@ -26,6 +36,33 @@ pub spec fn is_fair(herd: Herd, tolerance: Int) -> Bool {
 
 fn in_order(log: [Sighting]) -> List<Sighting> {
   log.sorted_by(seen => (seen.species[..], seen.time.seconds, seen.size))
+}
+
+fn comes_before(one: Sighting, other: Sighting) -> Bool {
+  (one.species[..], one.time.seconds) < (other.species[..], other.time.seconds)
+}
+
+fn merge(front: [Sighting], rear: [Sighting], tolerance: Tolerance) -> List<Herd> {
+  claim result.filter_map(herd => herd.seen_from(:front)) == front
+  claim result.filter_map(herd => herd.seen_from(:rear)) == rear
+  claim every herd in result { is_fair(herd, tolerance) }
+
+  var herds = List<Herd>(), i = 0, j = 0
+  while i < front.size or j < rear.size {
+    if i < front.size and j < rear.size and can_pair(front[i], rear[j], tolerance) {
+      herds.push(:both(front[i], rear[j]))
+      i += 1
+      j += 1
+    } else if j == rear.size or (i < front.size and comes_before(front[i], rear[j])) {
+      herds.push(:front_only(front[i]))
+      i += 1
+    } else {
+      herds.push(:rear_only(rear[j]))
+      j += 1
+    }
+  }
+
+  herds
 }
 
 fn align(front: [Sighting], rear: [Sighting], tolerance: Tolerance) -> List<Herd> {

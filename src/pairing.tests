@@ -72,6 +72,15 @@ test "no pairing has more pairs, or as many with closer times" (
   expect (pairs.size, -gaps) == best_by_trying_all(log_of(front), log_of(rear), tolerance)
 }
 
+test "pairing the earliest makes the most pairs too" (
+  front: ShortLog,
+  rear: ShortLog,
+  tolerance: Small,
+) {
+  pairs = pairs_in(pair_earliest(log_of(front), log_of(rear), tolerance))
+  expect pairs.size == best_by_trying_all(log_of(front), log_of(rear), tolerance).0
+}
+
 test "the order of typing makes no difference" (front: ShortLog, rear: ShortLog, tolerance: Small) {
   expect pair_up(log_of(front).reversed(), log_of(rear).reversed(), tolerance)
     == pair_up(log_of(front), log_of(rear), tolerance)
