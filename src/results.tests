@@ -1,8 +1,10 @@
+import csv
 import test_tabs { BrowserTab, css }
 import server/scenarios { TestClient, becomes_true }
 import ../share/sighting { Sighting, seen }
 import ../share/tally { Tally }
 import ./account { joined }
+import ./comparison { zebra_log }
 import ./flights { Crew, cells, crew }
 import ./logs { seal_log }
 import ./main { play }
@@ -160,6 +162,30 @@ test "the figures, the bar and the tables show what was worked out by hand" with
       "07:19:45 | Wildebeest | Both | 100 at 07:20:00 | 121 at 07:19:45 | 15",
       "07:30:00 | Wildebeest | Only Ann | 60 at 07:30:00 | — | ",
       "07:30:25 | Wildebeest | Only Bo | — | 50 at 07:30:25 | ",
+    ]
+  })
+}
+
+test "the tables, the timeline and the sheet all show the pairs with the closest sizes"
+    with test_tabs {
+  play(() => {
+    Crew { eve, ann, bo, .. } = crew()
+    type_in(ann, zebra_log([(100, 0), (5, 12)]))
+    type_in(bo, zebra_log([(5, 15), (100, 18), (4, 18)]))
+    for observer in [ann, bo] { seal_log(observer) }
+    tab = eve.open_tab("/flights/1")
+    expect cells(tab, "Herds") == [
+      "07:00:00 | Zebra | Both | 100 at 07:00:00 | 100 at 07:00:18 | 18",
+      "07:00:12 | Zebra | Both | 5 at 07:00:12 | 5 at 07:00:15 | 3",
+      "07:00:18 | Zebra | Only Bo | — | 4 at 07:00:18 | ",
+    ]
+    expect cells(tab, "Species") == ["Zebra | 2 | 3 | 2 | 3 | 109 | Too few shared | "]
+    expect tab.attribute(css(".timeline .pair[x1='0%']"), "x2") == "0.5%"
+    expect tab.attribute(css(".timeline .pair[x1='0.3%']"), "x2") == "0.4%"
+    expect csv.rows(eve.get("/downloads/1").body, ',')[1..].map(row => row[4..].join("|")) == [
+      "Ann|07:00:00|100|Bo|07:00:18|100",
+      "Ann|07:00:12|5|Bo|07:00:15|5",
+      "Ann|||Bo|07:00:18|4",
     ]
   })
 }

@@ -44,12 +44,19 @@ def wait_for(attempt):
     raise TimeoutError("the server didn't get there in 30 seconds")
 
 
+# A sighting is its species, its second of the day and its size.
 def random_log():
-    return [(random.choice(SPECIES), random.randrange(6 * 3600, 12 * 3600)) for _ in range(1000)]
+    return [(random.choice(SPECIES), random.randrange(6 * 3600, 12 * 3600), 9) for _ in range(1000)]
+
+
+def ten_a_second(start, sizes):
+    return [("Zebra", start + i // 10, size) for i, size in enumerate(sizes)]
 
 
 def as_lines(log):
-    return "\n".join(f"{time.strftime('%H:%M:%S', time.gmtime(at))} {name} 9" for name, at in log)
+    return "\n".join(
+        f"{time.strftime('%H:%M:%S', time.gmtime(at))} {name} {size}" for name, at, size in log
+    )
 
 
 # Pairing the earliest two that fit always gives the most pairs, though not the closest ones.
@@ -85,10 +92,7 @@ def fly(admin, observer, logs):
     return flight_id
 
 
-def check():
-    admin = Person("admin@example.com")
-    wait_for(admin.sign_in)
-    observer = invite_observer(admin)
+def check_spread_out_flight(admin, observer):
     logs = [random_log(), random_log()]
     flight_id = fly(admin, observer, logs)
 
@@ -103,6 +107,30 @@ def check():
 
     herds = observer.call("results/of_flight", id=flight_id, trying=None)["herds"]
     assert len(herds) == 2000 - count_pairs(*logs, 20)
+
+
+# Any sighting here can pair with any other, and the times are level whichever way they do.
+def check_crowded_flight(admin, observer):
+    front = ten_a_second(7 * 3600, range(1, 1001))
+    rear = ten_a_second(7 * 3600 + 120, range(1000, 0, -1))
+    flight_id = fly(admin, observer, [front, rear])
+
+    started = time.monotonic()
+    found = observer.call("results/of_flight", id=flight_id, trying=300)
+    observer.call("results/trials", id=flight_id)
+    assert time.monotonic() - started < 10
+
+    sizes = [[seen["size"] for seen in herd["both"]] for herd in found["herds"]]
+    assert sorted(sizes) == [[size, size] for size in range(1, 1001)], sizes[:5]
+    assert [species["animals"] for species in found["by_species"]] == [500_500]
+
+
+def check():
+    admin = Person("admin@example.com")
+    wait_for(admin.sign_in)
+    observer = invite_observer(admin)
+    check_spread_out_flight(admin, observer)
+    check_crowded_flight(admin, observer)
 
 
 random.seed(1)

@@ -1,0 +1,49 @@
+import ../share/sighting { HerdSize, seen }
+
+// Each sighting is a size, and its seconds after 07:00:00.
+pub fn zebra_log(sightings: [(HerdSize, Int)]) -> List<Sighting> {
+  sightings.map(((size, second)) => seen("07:00:{second.zero_pad(2)}", "Zebra", size))
+}
+
+// The sizes that each herd was given from the front and the rear, and then the animals seen.
+fn summary(front: [Sighting], rear: [Sighting], tolerance: Tolerance = 20) -> Text {
+  found = compare(Logs { front, rear }, Method { tolerance })
+  herds = found.herds.map(herd => match herd {
+    :both(ahead, behind) => "{ahead.size} with {behind.size}"
+    :front_only(alone) => "{alone.size} alone in front"
+    :rear_only(alone) => "{alone.size} alone in the rear"
+  })
+
+  "{herds.sorted().join(", ")}: {found.by_species.sum(it => it.animals)} animals"
+}
+
+test "where the times are level, the closest sizes pair" {
+  expect summary(zebra_log([(100, 0), (5, 2)]), zebra_log([(5, 5), (100, 5)]))
+    == "100 with 100, 5 with 5: 105 animals"
+}
+
+test "pairs cross if the seconds apart add up to the same" {
+  (anns, bos) = (zebra_log([(100, 0), (5, 2)]), zebra_log([(5, 5), (100, 7)]))
+  expect summary(anns, bos) == "100 with 100, 5 with 5: 105 animals"
+  expect summary(bos, anns) == "100 with 100, 5 with 5: 105 animals"
+}
+
+test "the sizes decide which sighting is left without a partner" {
+  expect summary(zebra_log([(100, 0), (5, 2)]), zebra_log([(5, 5), (100, 7), (4, 7)]))
+    == "100 with 100, 4 alone in the rear, 5 with 5: 109 animals"
+}
+
+test "three herds change partners at once" {
+  expect summary(zebra_log([(40, 0), (6, 1), (200, 2)]), zebra_log([(190, 4), (42, 5), (6, 6)]))
+    == "200 with 190, 40 with 42, 6 with 6: 242 animals"
+}
+
+test "equal sizes don't stretch the tolerance" {
+  expect summary(zebra_log([(100, 0), (5, 2)]), zebra_log([(5, 5), (100, 7)]), tolerance: 6)
+    == "100 with 5, 5 with 100: 106 animals"
+}
+
+test "times come before sizes" {
+  expect summary(zebra_log([(100, 0), (5, 10)]), zebra_log([(5, 1), (100, 11)]))
+    == "100 with 5, 5 with 100: 106 animals"
+}
