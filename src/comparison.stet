@@ -3,7 +3,7 @@ import ../share/sighting { Herd, Sighting }
 import ../share/survey { Method, MinShared, Tolerance }
 import ../share/tally { Tally }
 import ./estimate { Estimate, estimate }
-import ./pairing { is_fair, pair_earliest, pair_up }
+import ./pairing { is_fair, is_unbeaten, pair_earliest, pair_up }
 
 pub data Logs { front: List<Sighting>, rear: List<Sighting> }
 
@@ -23,6 +23,7 @@ pub fn compare(logs: Logs, method: Method) -> Comparison {
   claim is_permutation(result.herds.filter_map(herd => herd.seen_from(:front)), logs.front)
   claim is_permutation(result.herds.filter_map(herd => herd.seen_from(:rear)), logs.rear)
   claim every herd in result.herds { is_fair(herd, method.tolerance) }
+  claim is_unbeaten(result.herds, logs.front, logs.rear, method.tolerance)
   claim if result.outcome.estimate is some(found) { found.herds >= result.herds.size }
   claim (result.outcome.estimate is none)
     == (result.herds.count(herd => herd is :both(_, _)) < method.min_shared)

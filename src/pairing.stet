@@ -13,6 +13,7 @@ pub fn pair_up(front: [Sighting], rear: [Sighting], tolerance: Tolerance) -> Lis
   claim is_permutation(result.filter_map(herd => herd.seen_from(:front)), front)
   claim is_permutation(result.filter_map(herd => herd.seen_from(:rear)), rear)
   claim every herd in result { is_fair(herd, tolerance) }
+  claim is_unbeaten(result, front, rear, tolerance)
 
   align(in_order(front), in_order(rear), tolerance)
 }
@@ -32,6 +33,42 @@ pub spec fn is_fair(herd: Herd, tolerance: Int) -> Bool {
   :both(front, rear) = herd else return true
   front.species == rear.species
     and -tolerance <= front.time.seconds - rear.time.seconds <= tolerance
+}
+
+// Whether `herds` is one of the ways to pair the two logs.
+spec fn is_pairing(herds: [Herd], front: [Sighting], rear: [Sighting], tolerance: Int) -> Bool {
+  is_permutation(herds.filter_map(herd => herd.seen_from(:front)), front)
+    and is_permutation(herds.filter_map(herd => herd.seen_from(:rear)), rear)
+    and every herd in herds { is_fair(herd, tolerance) }
+}
+
+// No way of pairing the two logs is better than `herds`.
+pub spec fn is_unbeaten(
+  herds: [Herd],
+  front: [Sighting],
+  rear: [Sighting],
+  tolerance: Int,
+) -> Bool {
+  every other: List<Herd> {
+    if is_pairing(other, front, rear, tolerance) { not is_better(other, herds) }
+  }
+}
+
+// The most pairs win, then the fewest seconds apart in all, and then the least difference in size.
+spec fn is_better(one: [Herd], other: [Herd]) -> Bool {
+  if pair_count(one) != pair_count(other) { return pair_count(one) > pair_count(other) }
+  if one.sum(time_gap) != other.sum(time_gap) { return one.sum(time_gap) < other.sum(time_gap) }
+  one.sum(size_gap) < other.sum(size_gap)
+}
+
+spec fn pair_count(herds: [Herd]) -> Int { herds.count(herd => herd is :both(_, _)) }
+
+spec fn time_gap(herd: Herd) -> Int {
+  if herd is :both(front, rear) { (front.time.seconds - rear.time.seconds).abs() } else { 0 }
+}
+
+spec fn size_gap(herd: Herd) -> Int {
+  if herd is :both(front, rear) { (front.size - rear.size).abs() } else { 0 }
 }
 
 fn in_order(log: [Sighting]) -> List<Sighting> {

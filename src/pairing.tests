@@ -36,40 +36,56 @@ test "of two possible partners the nearer in time wins, and then the nearer in s
 // ## Against a slow model
 
 type Small = Int where 0 <= it <= 12
-data Drawn { second: Small, is_zebra: Bool, size: Small }
+data Drawn { second: Small, is_zebra: Bool, size: sighting.HerdSize }
 type ShortLog = List<Drawn> where it.size <= 6
 
 fn log_of(drawn: ShortLog) -> List<Sighting> {
   drawn.map(it => Sighting {
     time: ClockTime { seconds: it.second },
     species: if it.is_zebra { "Zebra" } else { "Eland" },
-    size: it.size + 1,
+    size: it.size,
   })
 }
 
-// Tries every pairing, even those that cross. Returns the most pairs, and their least total gap as
-// a negative number.
-fn best_by_trying_all(front: [Sighting], rear: [Sighting], tolerance: Int) -> (Int, Int) {
-  first = front.first() else return (0, 0)
+// A pairing's pairs, and then its total gaps in time and in size as negative numbers. So the
+// greater rank is the better one.
+type Rank = (Int, Int, Int)
+
+fn with_pair(rank: Rank, one: Sighting, other: Sighting) -> Rank {
+  seconds = (one.time.seconds - other.time.seconds).abs()
+  (rank.0 + 1, rank.1 - seconds, rank.2 - (one.size - other.size).abs())
+}
+
+fn rank_of(herds: [Herd]) -> Rank {
+  var rank: Rank = (0, 0, 0)
+  for herd in herds {
+    if herd is :both(front, rear) { rank = with_pair(rank, front, rear) }
+  }
+
+  rank
+}
+
+// Tries every pairing, even those that cross.
+fn best_by_trying_all(front: [Sighting], rear: [Sighting], tolerance: Int) -> Rank {
+  first = front.first() else return (0, 0, 0)
   var best = best_by_trying_all(front[1..], rear, tolerance)
   for j, other in rear {
     gap = (first.time.seconds - other.time.seconds).abs()
     if other.species != first.species or gap > tolerance { continue }
-    (pairs, gaps) = best_by_trying_all(front[1..], rear[..j] + rear[j + 1..], tolerance)
-    if (pairs + 1, gaps - gap) > best { best = (pairs + 1, gaps - gap) }
+    rest = best_by_trying_all(front[1..], rear[..j] + rear[j + 1..], tolerance)
+    if with_pair(rest, first, other) > best { best = with_pair(rest, first, other) }
   }
 
   best
 }
 
-test "no pairing has more pairs, or as many with closer times" (
+test "no pairing has more pairs, or else closer times, or else closer sizes" (
   front: ShortLog,
   rear: ShortLog,
   tolerance: Small,
 ) {
-  pairs = pairs_in(pair_up(log_of(front), log_of(rear), tolerance))
-  gaps = pairs.sum(herd => if herd is :both(a, b) { a.seconds_from(b) } else { 0 })
-  expect (pairs.size, -gaps) == best_by_trying_all(log_of(front), log_of(rear), tolerance)
+  expect rank_of(pair_up(log_of(front), log_of(rear), tolerance))
+    == best_by_trying_all(log_of(front), log_of(rear), tolerance)
 }
 
 test "pairing the earliest makes the most pairs too" (
