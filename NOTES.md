@@ -19,6 +19,7 @@ Logs:
 Results:
 - Each sighting pairs with at most one from the other observer, and none is lost or counted twice.
 - Two sightings pair only if they're of the same species and no further apart than the tolerance.
+- No other way of pairing the two logs is better. The most pairs win, then the least total of the pairs' seconds apart, and then the least total of their differences in herd size. If several ways are still level, any will do, but the order of typing doesn't decide it.
 - The estimate is never below the number of distinct herds seen, and nor is the low end of its range.
 - There's no estimate, and no detection rate, if too few sightings were shared.
 
@@ -35,5 +36,4 @@ Results:
 - The tolerance is from 0 to 300 seconds, and starts at 20. It can be changed after sealing, and the observers see the result for the one that's saved.
 - The ecologist sets how few shared sightings are too few, for each flight. The fewest that will do is from 3 to 50, and starts at 7.
 - There's an estimate for the flight, which pools all species, and one for each species that has enough shared herds. They needn't add up.
-- If sightings could pair in several ways, the way with the most pairs wins, then the closest times, and then the closest herd sizes.
 - The animals seen are summed over the distinct herds. Where both observers counted a herd, its size is their average, with a half rounded up.

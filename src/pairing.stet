@@ -1,21 +1,43 @@
 // Works out which sightings in two logs are of the same herd.
 //
 // Giving each sighting its nearest partner isn't good enough, since that can take the only partner
-// of another sighting, and every lost pair inflates the estimate. So both logs are sorted, and then
-// aligned as a diff aligns two texts. In that order, there's always a best pairing in which no two
-// pairs cross.
+// of another sighting, and every lost pair inflates the estimate. Nor is keeping the pairs in order
+// of time, since two that cross may be as close in time, and closer in size. So each possible pair
+// is given a worth, and matching.stet searches for the pairing that's worth the most.
 import ../share/sighting { Herd, Sighting }
-import ../share/survey { Tolerance }
+import ../share/survey { Seat, Tolerance }
+import ./matching { best_matching }
+import ./sighting_log { max_entries }
 
-// Returns the distinct herds, in no order that a caller should rely on.
+part proofs/pairing
+
+// Returns the distinct herds, by species and then by time.
 pub fn pair_up(front: [Sighting], rear: [Sighting], tolerance: Tolerance) -> List<Herd> {
+  require front.size <= max_entries
+
   // Each sighting is in exactly one herd, so it has at most one partner, and none is lost.
   claim is_permutation(result.filter_map(herd => herd.seen_from(:front)), front)
   claim is_permutation(result.filter_map(herd => herd.seen_from(:rear)), rear)
   claim every herd in result { is_fair(herd, tolerance) }
   claim is_unbeaten(result, front, rear, tolerance)
 
-  align(in_order(front), in_order(rear), tolerance)
+  // Sorting keeps the order of typing from settling a tie.
+  (rows, columns) = (in_order(front), in_order(rear))
+  found = best_matching(rows.size, columns.size, (i, j) => worth(rows[i], columns[j], tolerance))
+  var herds = herds_of(rows, columns, found.columns, tolerance)
+  spec unsorted = herds
+  herds.sort_by(herd => (herd.species(), herd.first_seen().seconds, herd.size()))
+  proof reordering_keeps_log(herds, unsorted, :front)
+  proof reordering_keeps_log(herds, unsorted, :rear)
+
+  // The search isn't proved, so its answer is checked.
+  var prices = Prices()
+  for j, seen in columns { prices[seen] = Size(found.prices[j]) }
+  if not is_surely_best(herds, front, rear, tolerance, prices) {
+    panic("the search missed the best pairing")
+  }
+
+  herds
 }
 
 // Makes as many pairs as `pair_up` in far less time, but not the closest ones, so it's only for
@@ -27,6 +49,8 @@ pub fn pair_earliest(front: [Sighting], rear: [Sighting], tolerance: Tolerance) 
 
   merge(in_order(front), in_order(rear), tolerance)
 }
+
+// ## The rule
 
 // A pair is of one species, and within the tolerance.
 pub spec fn is_fair(herd: Herd, tolerance: Int) -> Bool {
@@ -71,6 +95,8 @@ spec fn size_gap(herd: Herd) -> Int {
   if herd is :both(front, rear) { (front.size - rear.size).abs() } else { 0 }
 }
 
+// ## Making the herds
+
 fn in_order(log: [Sighting]) -> List<Sighting> {
   log.sorted_by(seen => (seen.species[..], seen.time.seconds, seen.size))
 }
@@ -102,75 +128,106 @@ fn merge(front: [Sighting], rear: [Sighting], tolerance: Tolerance) -> List<Herd
   herds
 }
 
-fn align(front: [Sighting], rear: [Sighting], tolerance: Tolerance) -> List<Herd> {
-  claim result.filter_map(herd => herd.seen_from(:front)) == front
-  claim result.filter_map(herd => herd.seen_from(:rear)) == rear
-  claim every herd in result { is_fair(herd, tolerance) }
-
-  steps = best_steps(front, rear, tolerance)
-  var herds = List<Herd>(), i = 0, j = 0
-  while i < front.size or j < rear.size {
-    step: Step = if i == front.size {
-      :skip_rear
-    } else if j == rear.size {
-      :skip_front
-    } else {
-      steps[i][j]
-    }
-
-    if step is :pair and can_pair(front[i], rear[j], tolerance) {
-      herds.push(:both(front[i], rear[j]))
-      i += 1
-      j += 1
-    } else if step is :skip_rear {
-      herds.push(:rear_only(rear[j]))
-      j += 1
-    } else {
-      herds.push(:front_only(front[i]))
-      i += 1
-    }
-  }
-
-  herds
-}
-
 fn can_pair(front: Sighting, rear: Sighting, tolerance: Tolerance) -> Bool {
   front.seconds_from(rear) <= tolerance and front.species == rear.species
 }
 
-// What to do with the first sighting that's left in each log.
-type Step = pair | skip_front | skip_rear
+// `partners` has the place in `rear` of each front sighting's partner. Nothing is proved of those,
+// so a pair is only made if it's fair, and its rear sighting is still free.
+fn herds_of(
+  front: [Sighting],
+  rear: [Sighting],
+  partners: [Int?],
+  tolerance: Tolerance,
+) -> List<Herd> {
+  claim result.filter_map(herd => herd.seen_from(:front)) == front
+  claim is_permutation(result.filter_map(herd => herd.seen_from(:rear)), rear)
+  claim every herd in result { is_fair(herd, tolerance) }
 
-// How good a pairing is. The gaps are summed over its pairs.
-data Score { pairs: Int = 0, time_gap: Int = 0, size_gap: Int = 0 }
+  var herds = List<Herd>(), unpaired = rear.map(seen => some(seen))
+  for i, seen in front {
+    invariant is_permutation(
+      herds.filter_map(herd => herd.seen_from(:rear)) + unpaired.filter_map(it => it),
+      rear,
+    )
 
-fn Score.beats(self, other: Score) -> Bool {
-  (@pairs, other.time_gap, other.size_gap) > (other.pairs, @time_gap, @size_gap)
-}
-
-fn Score.with_pair(self, front: Sighting, rear: Sighting) -> Score {
-  Score {
-    pairs: @pairs + 1,
-    time_gap: @time_gap + front.seconds_from(rear),
-    size_gap: @size_gap + (front.size - rear.size).abs(),
-  }
-}
-
-// `result[i][j]` is the first step of the best pairing of `front[i..]` with `rear[j..]`.
-fn best_steps(front: [Sighting], rear: [Sighting], tolerance: Tolerance) -> List<List<Step>> {
-  var steps = List.filled(front.size, List.filled(rear.size, Step.skip_front))
-  var scores_below = List.filled(rear.size + 1, Score {})
-  for i in reverse 0..front.size {
-    var scores = copy scores_below
-    for j in reverse 0..rear.size {
-      if scores[j + 1].beats(scores[j]) { (scores[j], steps[i][j]) = (scores[j + 1], :skip_rear) }
-      if not can_pair(front[i], rear[j], tolerance) { continue }
-      paired = scores_below[j + 1].with_pair(front[i], rear[j])
-      if not scores[j].beats(paired) { (scores[j], steps[i][j]) = (paired, :pair) }
+    if partners[i] is some(j) and unpaired[j] is some(other) and can_pair(seen, other, tolerance) {
+      proof taking_one_out(unpaired, j, other)
+      herds.push(:both(seen, other))
+      unpaired[j] = none
+    } else {
+      herds.push(:front_only(seen))
     }
-
-    scores_below = scores
   }
 
-  steps
+  left_over = unpaired.filter_map(it => it)
+  alone = left_over.map(seen => Herd.rear_only(seen))
+  prove alone.filter_map(herd => herd.seen_from(:rear)) == left_over
+  herds + alone
+}
+
+// ## The rule as one number
+
+// One second outweighs all of a flight's differences in size, and one pair outweighs all of its
+// gaps of both kinds. `better_is_worth_more` proves that, for the largest herd and tolerance.
+const second_worth = max_entries * 100_000
+const pair_worth = max_entries * 301 * second_worth
+
+// It's 0 if the two can't pair.
+fn worth(front: Sighting, rear: Sighting, tolerance: Tolerance) -> Int {
+  if not can_pair(front, rear, tolerance) { return 0 }
+  pair_worth - second_worth * front.seconds_from(rear) - (front.size - rear.size).abs()
+}
+
+fn herd_worth(herd: Herd, tolerance: Tolerance) -> Int {
+  if herd is :both(front, rear) { worth(front, rear, tolerance) } else { 0 }
+}
+
+// ## Checking the search
+
+// The search's price for each sighting in the rear log. Equal sightings end up at equal prices.
+type Prices = Map<Sighting, Size>
+
+// Whatever the prices, a pair is worth at most its rear sighting's price plus its front sighting's
+// best gain. So the sum of all those is a ceiling, and a pairing that reaches it can't be beaten.
+fn is_surely_best(
+  herds: [Herd],
+  front: [Sighting],
+  rear: [Sighting],
+  tolerance: Tolerance,
+  prices: Prices,
+) -> Bool {
+  proved require front.size <= max_entries and is_pairing(herds, front, rear, tolerance)
+  claim if result { is_unbeaten(herds, front, rear, tolerance) }
+
+  gains = front.sum(seen => best_gain(seen, rear, tolerance, prices))
+  ceiling = gains + rear.sum(seen => price(prices, seen))
+  prove every other: List<Herd> {
+    if is_pairing(other, front, rear, tolerance) and is_better(other, herds) {
+      total_worth(herds, tolerance) < ceiling
+    }
+  } by {
+    better_is_worth_more(other, herds, front, rear, tolerance)
+    ceiling_holds(other, front, rear, tolerance, prices)
+  }
+
+  herds.sum(herd => herd_worth(herd, tolerance)) >= ceiling
+}
+
+fn price(prices: Prices, rear: Sighting) -> Size { prices.get(rear) else 0 }
+
+// The most by which a pair with `front` is worth more than its partner's price.
+fn best_gain(front: Sighting, rear: [Sighting], tolerance: Tolerance, prices: Prices) -> Int {
+  claim result >= 0
+  claim every other in rear {
+    worth(front, other, tolerance) - price(prices, other) <= result
+  }
+
+  var best = 0
+  for other in rear {
+    offered = worth(front, other, tolerance)
+    if offered > best { best = max(best, offered - price(prices, other)) }
+  }
+
+  best
 }

@@ -1,0 +1,106 @@
+// The lemmas that pairing.stet's proofs use.
+part of pairing
+
+// ## No pairing is better
+
+spec fn total_worth(herds: [Herd], tolerance: Tolerance) -> Int {
+  herds.sum(herd => herd_worth(herd, tolerance))
+}
+
+// The weights put pairings in the same order as the rule does.
+proof fn better_is_worth_more(
+  one: [Herd],
+  other: [Herd],
+  front: [Sighting],
+  rear: [Sighting],
+  tolerance: Tolerance,
+) {
+  require front.size <= max_entries
+  require is_pairing(one, front, rear, tolerance) and is_pairing(other, front, rear, tolerance)
+  claim if is_better(one, other) { total_worth(one, tolerance) > total_worth(other, tolerance) }
+
+  worth_by_parts(one, tolerance)
+  worth_by_parts(other, tolerance)
+}
+
+proof fn worth_by_parts(herds: [Herd], tolerance: Tolerance) {
+  require every herd in herds { is_fair(herd, tolerance) }
+  claim total_worth(herds, tolerance)
+    == pair_worth * pair_count(herds) - second_worth * herds.sum(time_gap) - herds.sum(size_gap)
+  claim 0 <= herds.sum(time_gap) <= 300 * pair_count(herds)
+  claim 0 <= herds.sum(size_gap) <= 99_999 * pair_count(herds)
+  claim pair_count(herds) <= herds.filter_map(herd => herd.seen_from(:front)).size
+}
+
+// No pairing is worth more than the front log's best gains and the rear log's prices.
+proof fn ceiling_holds(
+  herds: [Herd],
+  front: [Sighting],
+  rear: [Sighting],
+  tolerance: Tolerance,
+  prices: Prices,
+) {
+  require is_pairing(herds, front, rear, tolerance)
+  claim total_worth(herds, tolerance)
+    <= front.sum(seen => best_gain(seen, rear, tolerance, prices))
+      + rear.sum(seen => price(prices, seen))
+
+  herd_by_herd(herds, rear, tolerance, prices)
+  permutation_sum(
+    herds.filter_map(herd => herd.seen_from(:front)),
+    front,
+    seen => best_gain(seen, rear, tolerance, prices),
+  )
+  permutation_sum(
+    herds.filter_map(herd => herd.seen_from(:rear)),
+    rear,
+    seen => price(prices, seen),
+  )
+}
+
+proof fn herd_by_herd(herds: [Herd], rear: [Sighting], tolerance: Tolerance, prices: Prices) {
+  require every herd in herds {
+    if herd is :both(_, seen) { rear.has(seen) }
+  }
+
+  claim total_worth(herds, tolerance)
+    <= herds
+        .filter_map(herd => herd.seen_from(:front))
+        .sum(seen => best_gain(seen, rear, tolerance, prices))
+      + herds.filter_map(herd => herd.seen_from(:rear)).sum(seen => price(prices, seen))
+}
+
+// ## No sighting is lost or used twice
+
+proof fn reordering_keeps_log(one: [Herd], other: [Herd], seat: Seat) {
+  require is_permutation(one, other)
+  claim is_permutation(
+    one.filter_map(herd => herd.seen_from(seat)),
+    other.filter_map(herd => herd.seen_from(seat)),
+  )
+
+  prove every seen: Sighting {
+    one.filter_map(herd => herd.seen_from(seat)).count_of(seen)
+      == other.filter_map(herd => herd.seen_from(seat)).count_of(seen)
+  } by {
+    times_seen(one, seat, seen)
+    times_seen(other, seat, seen)
+    permutation_sum(one, other, herd => if herd.seen_from(seat) == seen { 1 } else { 0 })
+  }
+}
+
+proof fn times_seen(herds: [Herd], seat: Seat, seen: Sighting) {
+  claim herds.filter_map(herd => herd.seen_from(seat)).count_of(seen)
+    == herds.sum(herd => if herd.seen_from(seat) == seen { 1 } else { 0 })
+}
+
+proof fn taking_one_out(slots: [Sighting?], at: Int, seen: Sighting) {
+  require 0 <= at < slots.size and slots[at] == seen
+  claim is_permutation(
+    slots.with_item_at(at, none).filter_map(it => it) + [seen],
+    slots.filter_map(it => it),
+  )
+
+  prove slots == slots[..at] + [some(seen)] + slots[at + 1..]
+  prove slots.with_item_at(at, none) == slots[..at] + [none] + slots[at + 1..]
+}
