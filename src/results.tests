@@ -190,6 +190,18 @@ test "the tables, the timeline and the sheet all show the pairs with the closest
   })
 }
 
+test "the explanation gives the three steps of pairing, in order" with test_tabs {
+  play(() => {
+    tab = finished_crew().eve.open_tab("/flights/1")
+    tab.click("How this is worked out")
+    expect tab.texts(css("details .prose p"))[0].split_text(". ").list()[1..] == [
+      "Of all the ways to do that, those with the most pairs come first",
+      "Of those, the ones whose pairs' seconds apart add up to the least are kept",
+      "Of those, one whose pairs' differences in herd size add up to the least is used.",
+    ]
+  })
+}
+
 test "with too few shared there's no estimate and no rate, even if both logs are empty"
     with test_tabs {
   play(() => {

@@ -74,7 +74,7 @@ view Explanation() {
     <summary>"How this is worked out"</summary>
     <div class="stack prose">
       <p>
-        "Each sighting pairs with at most one from the other log. Of all the ways to do that, the one with the most pairs is used, and then the one with the closest times."
+        "Each sighting pairs with at most one from the other log. Of all the ways to do that, those with the most pairs come first. Of those, the ones whose pairs' seconds apart add up to the least are kept. Of those, one whose pairs' differences in herd size add up to the least is used."
       </p>
       <p>
         "An observer's detection rate is the share of the other's herds that they saw too. If the two saw F and R herds and shared S, the estimate is Chapman's: (F + 1) × (R + 1) ÷ (S + 1) − 1, to the nearest herd. The range is Chao's log-normal 95% interval."
