@@ -1,5 +1,6 @@
-import ../share/clock_time { ClockTime }
-import ../share/sighting { seen }
+import random
+import ../share/clock_time { ClockTime, Seconds }
+import ../share/sighting { HerdSize, seen }
 
 fn pairs_in(herds: [Herd]) -> List<Herd> { herds.filter(herd => herd is :both(_, _)) }
 
@@ -33,10 +34,32 @@ test "of two possible partners the nearer in time wins, and then the nearer in s
   expect pairs_in(pair_up([herd], [small, alike], 20)) == [Herd.both(herd, alike)]
 }
 
+test "one second outweighs any difference in size, and one pair any gaps" {
+  herd = seen("07:05:00", "Zebra", 100_000)
+  (near, alike) = (seen("07:05:00", "Zebra", 1), seen("07:05:01", "Zebra", 100_000))
+  expect pairs_in(pair_up([herd], [near, alike], 300)) == [Herd.both(herd, near)]
+
+  // There could be 49 exact pairs, or else 50 that are each 300 seconds apart.
+  front = List.filled_by(50, i => zebra_at(300 * i, if i % 2 == 0 { 1 } else { 100_000 }))
+  rear = List.filled_by(50, i => zebra_at(300 * (i + 1), if i % 2 == 0 { 100_000 } else { 1 }))
+  expect pairs_in(pair_up(front, rear, 300)).size == 50
+}
+
+fn zebra_at(second: Int, size: Int) -> Sighting {
+  Sighting { time: ClockTime { seconds: Seconds(second) }, species: "Zebra", size: HerdSize(size) }
+}
+
+test "herds that are first seen in the same second are listed by species, and then by size" {
+  (zebra, eland) = (seen("07:00:00", "Zebra", 9), seen("07:00:00", "Eland", 20))
+  small = seen("07:00:00", "Zebra", 2)
+  expect pair_up([zebra], [zebra, small, eland], 20)
+    == [Herd.rear_only(eland), Herd.rear_only(small), Herd.both(zebra, zebra)]
+}
+
 // ## Against a slow model
 
 type Small = Int where 0 <= it <= 12
-data Drawn { second: Small, is_zebra: Bool, size: sighting.HerdSize }
+data Drawn { second: Small, is_zebra: Bool, size: HerdSize }
 type ShortLog = List<Drawn> where it.size <= 6
 
 fn log_of(drawn: ShortLog) -> List<Sighting> {
@@ -100,4 +123,28 @@ test "pairing the earliest makes the most pairs too" (
 test "the order of typing makes no difference" (front: ShortLog, rear: ShortLog, tolerance: Small) {
   expect pair_up(log_of(front).reversed(), log_of(rear).reversed(), tolerance)
     == pair_up(log_of(front), log_of(rear), tolerance)
+}
+
+// ## Longer logs
+
+// Up to 60 sightings in one minute, with so few sizes that ties and repeated lines are common.
+fn crowded_log(edit rng: random.Rng) -> List<Sighting> {
+  List.filled_by(rng.below(61), _ => zebra_at(rng.below(60), 1 + rng.below(5)))
+}
+
+// These are too long to try every pairing, but `pair_up` panics unless it can show that it has the
+// best one.
+test "crowded logs pair the same in any order, and as well from either seat" (
+  seed: u32,
+  tolerance: Small,
+) {
+  var rng = random.new(seed)
+  var front = crowded_log(edit rng), rear = crowded_log(edit rng)
+  herds = pair_up(front, rear, tolerance)
+  expect pairs_in(herds).size == pairs_in(pair_earliest(front, rear, tolerance)).size
+  expect rank_of(herds) == rank_of(pair_up(rear, front, tolerance))
+
+  rng.shuffle(edit front)
+  rng.shuffle(edit rear)
+  expect pair_up(front, rear, tolerance) == herds
 }
