@@ -1,5 +1,6 @@
 #!/usr/bin/env python3
 # Runs two full logs through the built server, and checks its figures against a plain calculation.
+import csv
 import json
 import os
 import random
@@ -114,15 +115,24 @@ def check_crowded_flight(admin, observer):
     front = ten_a_second(7 * 3600, range(1, 1001))
     rear = ten_a_second(7 * 3600 + 120, range(1000, 0, -1))
     flight_id = fly(admin, observer, [front, rear])
+    change = {"was": {"tolerance": 20, "min_shared": 7}, "now": {"tolerance": 300, "min_shared": 7}}
+    admin.call("results/set_method", id=flight_id, change=change)
 
     started = time.monotonic()
-    found = observer.call("results/of_flight", id=flight_id, trying=300)
+    found = observer.call("results/of_flight", id=flight_id, trying=None)
     observer.call("results/trials", id=flight_id)
     assert time.monotonic() - started < 10
 
     sizes = [[seen["size"] for seen in herd["both"]] for herd in found["herds"]]
     assert sorted(sizes) == [[size, size] for size in range(1, 1001)], sizes[:5]
     assert [species["animals"] for species in found["by_species"]] == [500_500]
+
+    listed = {it["flight"]["id"]: it["outcome"] for it in observer.call("flights/list")}
+    assert listed[flight_id] == found["outcome"]
+
+    sheet = observer.opener.open(f"{URL}/downloads/{flight_id}", timeout=30).read().decode()
+    rows = csv.DictReader(sheet.splitlines())
+    assert [[int(row["front_size"]), int(row["rear_size"])] for row in rows] == sorted(sizes)
 
 
 def check():
