@@ -24,6 +24,7 @@ It needs Node 22.15 or later, and a few tests need Chromium. To check it all, ru
 | No call changes a sealed log, reopens it, replaces its observer or deletes its flight | src/state.stet |
 | Only its observer writes in a log or seals it, and only an ecologist changes the rest of a flight | src/state.stet |
 | Each sighting is in exactly one herd, so it has at most one partner. A pair is of one species, and within the tolerance | src/pairing.stet, src/comparison.stet |
+| The results never use a pairing that another beats on the most pairs, then the closest times, and then the closest sizes. The search isn't proved, so this is checked on every call, by a check that is | src/pairing.stet, src/comparison.stet |
 | There's an estimate exactly when enough sightings were shared, and it's never below the number of distinct herds | src/comparison.stet |
 | Given the counts of herds, the estimate is Chapman's to the nearest herd, each rate is right to the nearest percent, and the range holds the estimate and doesn't go below the herds seen | src/estimate.stet |
 
@@ -31,7 +32,9 @@ The proofs take the word of Stet's store and sign-in, and say nothing of how lon
 
 ## What's only tested
 
-- That the pairing has the most pairs possible, and then the closest times. It's compared with a search of every pairing on small logs, and with a count of pairs on two full ones.
+- That the search always finds the best pairing. If it didn't, the results would fail to open. It's compared with a search of every pairing on small logs, and run on crowded and full ones.
+- That the order of typing doesn't settle a tie.
+- That the list of flights and the tolerance chart, which count pairs in a quicker way, get as many as the results do.
 - That the saved logs and the flight's settings are what gets compared, the grouping by species, and the width of the range.
 - That no write or download gives a log away, and that an observer sees only their own flights.
 - That what's typed or pasted is saved, and only once, through lost replies, races and crashes.
@@ -41,7 +44,7 @@ The app can't stop observers from talking, or one person from having two account
 
 ## The code
 
-src/ is the server. Start at state.stet and access.stet, and then pairing.stet and estimate.stet. site/ is the page, and share/ has the types that both use.
+src/ is the server. Start at state.stet and access.stet, and then pairing.stet and estimate.stet. matching.stet has the search for the best pairing, which takes about a second if each sighting in two full logs could pair with any in the other. site/ is the page, and share/ has the types that both use.
 
 The page uses Stet's look, data tables, dialogs, toasts and MultiSelect. It leaves these parts:
 - **combobox, for a sighting's species and a flight's observers.** Both lists are short, and a plain select takes a first letter and Tab, which is quicker over a long log.
