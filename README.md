@@ -24,7 +24,7 @@ It needs Node 22.15 or later, and a few tests need Chromium. To check it all, ru
 | No call changes a sealed log, reopens it, replaces its observer or deletes its flight | src/state.stet |
 | Only its observer writes in a log or seals it, and only an ecologist changes the rest of a flight | src/state.stet |
 | Each sighting is in exactly one herd, so it has at most one partner. A pair is of one species, and within the tolerance | src/pairing.stet, src/comparison.stet |
-| The results never use a pairing that another beats on the most pairs, then the closest times, and then the closest sizes. The search isn't proved, so this is checked on every call, by a check that is | src/pairing.stet, src/comparison.stet |
+| The results never use a pairing that another beats on the most pairs, then the closest times, and then the closest sizes. This is checked on every call. The check is proved, and the search that it checks is only tested | src/pairing.stet, src/comparison.stet |
 | There's an estimate exactly when enough sightings were shared, and it's never below the number of distinct herds | src/comparison.stet |
 | Given the counts of herds, the estimate is Chapman's to the nearest herd, each rate is right to the nearest percent, and the range holds the estimate and doesn't go below the herds seen | src/estimate.stet |
 
