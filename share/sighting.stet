@@ -36,6 +36,11 @@ pub fn Herd.first_seen(self) -> ClockTime {
 
 // Two counts of one herd are averaged, and a half is rounded up.
 pub fn Herd.size(self) -> Int {
+  claim match self {
+    :both(front, rear) => 0 <= 2 * result - (front.size + rear.size) <= 1
+    :front_only(seen) | :rear_only(seen) => result == seen.size
+  }
+
   match self {
     :both(front, rear) => (front.size + rear.size + 1) / 2
     :front_only(seen) | :rear_only(seen) => seen.size

@@ -49,9 +49,9 @@ pub fn estimate(tally: Tally, min_shared: MinShared) -> Estimate? {
   }
 }
 
-// Whether `whole` is within a half of the fraction.
+// Whether `whole` is the nearest to the fraction. A half rounds up, so only one number is.
 spec fn is_nearest(whole: Int, numerator: Int, denominator: Int) -> Bool {
-  -denominator <= 2 * (whole * denominator - numerator) <= denominator
+  -denominator < 2 * (whole * denominator - numerator) <= denominator
 }
 
 fn divide_to_nearest(numerator: Int, denominator: Int) -> Int {

@@ -22,6 +22,16 @@ test "the estimate and the rates are rounded to the nearest" {
   }
 }
 
+test "a half rounds up, in the estimate and in the rates" {
+  // 10 * 10 / 8 - 1 is 11.5, and 10 * 14 / 8 - 1 is 16.5.
+  expect estimate(Tally { shared: 7, front_only: 2, rear_only: 2 }, 7)?.herds == 12
+  expect estimate(Tally { shared: 7, front_only: 2, rear_only: 6 }, 7)?.herds == 17
+
+  // 5 of 8 is 62.5%, and 5 of 40 is 12.5%.
+  found = estimate(Tally { shared: 5, front_only: 35, rear_only: 3 }, 5)
+  expect found?.front_rate == 63 and found?.rear_rate == 13
+}
+
 test "a small overlap gives a wide range" {
   expect estimate(Tally { shared: 3, front_only: 40, rear_only: 50 }, 3)?.range
     == Range { low: 295, high: 1_329 }
