@@ -15,6 +15,7 @@ Logs:
 - Only its observer writes in a log, and only they seal it.
 - A sealed log never changes. It can't be reopened, its observer can't be replaced, and its flight can't be deleted.
 - A flight has two different observers.
+- No saved log has more than 1,000 sightings, which is the most that can be paired.
 
 Results:
 - Each sighting pairs with at most one from the other observer, and none is lost or counted twice.
@@ -28,7 +29,7 @@ Results:
 - Times are clock times on the flight's day, to the second. A flight can't cross midnight.
 - A sighting outside the flight's times is marked in the log, but is accepted and counted.
 - A sighting's species comes from the flight's list, so spelling can't break a pair. An ecologist can add to that list, but can't take from it.
-- A log holds up to 1,000 sightings, a herd up to 100,000 animals, and a flight's list up to 60 species.
+- A herd has up to 100,000 animals, and a flight's list up to 60 species.
 - Pasted lines are added all together or not at all. A line that repeats a sighting already in the log is refused, though the form accepts one.
 - An empty log can be sealed, since an observer may have seen nothing. A flight's date doesn't limit when its logs are typed.
 - A log isn't sealed if it has changed, as on another device, since its observer last saw it.

@@ -54,7 +54,7 @@ pub fn read_log(db: State, user: User, id: FlightId, seat: Seat) -> SightingLog?
   saved = try db.flights.get(id)
   observer_id = saved.plan.observer_id(seat)
   if observer_id != user.id and not (saved.is_revealed() and may_see(user, saved)) { return none }
-  stored = db.logs.get((id, observer_id)) else return SightingLog {}
+  stored = db.logs.get((id, observer_id)) else return SightingLog()
   stored.read(private_rows.read_as(observer_id))
 }
 

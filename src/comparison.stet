@@ -4,6 +4,7 @@ import ../share/survey { Method, MinShared, Tolerance }
 import ../share/tally { Tally }
 import ./estimate { Estimate, estimate }
 import ./pairing { is_fair, is_unbeaten, pair_earliest, pair_up }
+import ./sighting_log { max_entries }
 
 pub data Logs { front: List<Sighting>, rear: List<Sighting> }
 
@@ -20,6 +21,7 @@ pub data Comparison {
 }
 
 pub fn compare(logs: Logs, method: Method) -> Comparison {
+  proved require logs.front.size <= max_entries
   claim is_permutation(result.herds.filter_map(herd => herd.seen_from(:front)), logs.front)
   claim is_permutation(result.herds.filter_map(herd => herd.seen_from(:rear)), logs.rear)
   claim every herd in result.herds { is_fair(herd, method.tolerance) }

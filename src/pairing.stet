@@ -13,7 +13,7 @@ part proofs/pairing
 
 // Returns the distinct herds, by species and then by time.
 pub fn pair_up(front: [Sighting], rear: [Sighting], tolerance: Tolerance) -> List<Herd> {
-  require front.size <= max_entries
+  proved require front.size <= max_entries
 
   // Each sighting is in exactly one herd, so it has at most one partner, and none is lost.
   claim is_permutation(result.filter_map(herd => herd.seen_from(:front)), front)

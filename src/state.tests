@@ -1,5 +1,6 @@
 // These tests break each rule in `State.rules` on purpose. The mutations never do, so nothing else
 // would notice if a rule were weakened or removed.
+import ../share/sighting { seen }
 import ./flights { plan_for }
 
 // Ann sits in the front on flight 1, and Bo in the rear. Eve is the ecologist.
@@ -36,7 +37,9 @@ test "only an ecologist plans or changes a flight" {
 }
 
 fn write_log(edit db: State, observer_id: Str) {
-  db.logs.put((1, observer_id), Private(observer_id, SightingLog { revision: 9 }))
+  var log = SightingLog()
+  log.add(seen("07:20", "Zebra"))
+  db.logs.put((1, observer_id), Private(observer_id, log))
 }
 
 test "only its observer writes in a log" {
@@ -50,7 +53,7 @@ fn seal(edit db: State, seat: Seat) { change_flight(edit db, it => it.seal(seat,
 fn sealed(seat: Seat) -> State {
   var sample = planned()
   for observer_id in ["ann", "bo"] {
-    sample.logs.put((1, observer_id), Private(observer_id, SightingLog {}))
+    sample.logs.put((1, observer_id), Private(observer_id, SightingLog()))
   }
 
   seal(edit sample, seat)
