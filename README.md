@@ -26,6 +26,7 @@ It needs Node 22.15 or later, and a few tests need Chromium. To check it all, ru
 | No call makes a log of more than 1,000 sightings, or gives the pairing a longer one | src/sighting_log.stet, src/pairing.stet |
 | Each sighting is in exactly one herd, so it has at most one partner. A pair is of one species, and within the tolerance | src/pairing.stet, src/comparison.stet |
 | The results never use a pairing that another beats on the most pairs, then the closest times, and then the closest sizes. This is checked on every call. The check is proved, and the search that it checks is only tested | src/pairing.stet, src/comparison.stet |
+| The quicker pairing, which the list of flights and the tolerance chart use, makes the most pairs too | src/pairing.stet |
 | There's an estimate exactly when enough sightings were shared, and it's never below the number of distinct herds | src/comparison.stet |
 | Given the counts of herds, the estimate is Chapman's to the nearest herd, each rate is right to the nearest percent, a half rounds up in both, and the range holds the estimate and doesn't go below the herds seen | src/estimate.stet |
 
@@ -35,7 +36,6 @@ The proofs take the word of Stet's store and sign-in, and say nothing of how lon
 
 - That the search always finds the best pairing. If it didn't, the results would fail to open. It's compared with a search of every pairing on small logs, and run on crowded and full ones.
 - That the order of typing doesn't settle a tie.
-- That the list of flights and the tolerance chart, which count pairs in a quicker way, get as many as the results do.
 - That the saved logs and the flight's settings are what gets compared, the grouping by species, and the width of the range.
 - That no write or download gives a log away, and that an observer sees only their own flights.
 - That what's typed or pasted is saved, and only once, through lost replies, races and crashes.

@@ -9,6 +9,7 @@ import ../share/survey { Seat, Tolerance }
 import ./matching { best_matching }
 import ./sighting_log { max_entries }
 
+part proofs/earliest
 part proofs/pairing
 
 // Returns the distinct herds, by species and then by time.
@@ -46,8 +47,21 @@ pub fn pair_earliest(front: [Sighting], rear: [Sighting], tolerance: Tolerance) 
   claim is_permutation(result.filter_map(herd => herd.seen_from(:front)), front)
   claim is_permutation(result.filter_map(herd => herd.seen_from(:rear)), rear)
   claim every herd in result { is_fair(herd, tolerance) }
+  claim has_most_pairs(result, front, rear, tolerance)
 
-  merge(in_order(front), in_order(rear), tolerance)
+  (rows, columns) = (in_order(front), in_order(rear))
+  prove every other: List<Herd> {
+    if is_pairing(other, front, rear, tolerance) {
+      pair_count(other) <= earliest_pairs(rows, columns, tolerance)
+    }
+  } by {
+    // Any other pairing takes its pairs from the same two logs.
+    log_supplies_its_pairs(other, :front, rows)
+    log_supplies_its_pairs(other, :rear, columns)
+    earliest_makes_most(other, rows, columns, tolerance)
+  }
+
+  merge(rows, columns, tolerance)
 }
 
 // ## The rule
@@ -78,6 +92,18 @@ pub spec fn is_unbeaten(
   }
 }
 
+// No way of pairing the two logs has more pairs than `herds`.
+pub spec fn has_most_pairs(
+  herds: [Herd],
+  front: [Sighting],
+  rear: [Sighting],
+  tolerance: Int,
+) -> Bool {
+  every other: List<Herd> {
+    if is_pairing(other, front, rear, tolerance) { pair_count(other) <= pair_count(herds) }
+  }
+}
+
 // The most pairs win, then the fewest seconds apart in all, and then the least difference in size.
 spec fn is_better(one: [Herd], other: [Herd]) -> Bool {
   if pair_count(one) != pair_count(other) { return pair_count(one) > pair_count(other) }
@@ -98,6 +124,8 @@ spec fn size_gap(herd: Herd) -> Int {
 // ## Making the herds
 
 fn in_order(log: [Sighting]) -> List<Sighting> {
+  claim is_permutation(result, log) and is_in_order(result)
+
   log.sorted_by(seen => (seen.species[..], seen.time.seconds, seen.size))
 }
 
@@ -109,9 +137,16 @@ fn merge(front: [Sighting], rear: [Sighting], tolerance: Tolerance) -> List<Herd
   claim result.filter_map(herd => herd.seen_from(:front)) == front
   claim result.filter_map(herd => herd.seen_from(:rear)) == rear
   claim every herd in result { is_fair(herd, tolerance) }
+  claim pair_count(result) == earliest_pairs(front, rear, tolerance)
 
   var herds = List<Herd>(), i = 0, j = 0
   while i < front.size or j < rear.size {
+    invariant 0 <= i <= front.size and 0 <= j <= rear.size
+    invariant herds.filter_map(herd => herd.seen_from(:front)) == front[..i]
+    invariant herds.filter_map(herd => herd.seen_from(:rear)) == rear[..j]
+    invariant pair_count(herds) + earliest_pairs(front[i..], rear[j..], tolerance)
+      == earliest_pairs(front, rear, tolerance)
+
     if i < front.size and j < rear.size and can_pair(front[i], rear[j], tolerance) {
       herds.push(:both(front[i], rear[j]))
       i += 1
