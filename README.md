@@ -27,7 +27,7 @@ It needs Node 22.15 or later, and a few tests need Chromium. To check it all, ru
 | Each sighting is in exactly one herd, so it has at most one partner. A pair is of one species, and within the tolerance | src/pairing.stet, src/comparison.stet |
 | The results never use a pairing that another beats on the most pairs, then the closest times, and then the closest sizes. This is checked on every call. The check is proved, and the search that it checks is only tested | src/pairing.stet, src/comparison.stet |
 | The quicker pairing, which the list of flights and the tolerance chart use, makes the most pairs too | src/pairing.stet |
-| There's an estimate exactly when enough sightings were shared, and it's never below the number of distinct herds | src/comparison.stet |
+| The results and the quicker pairing give the same figures for a flight. In both, there's an estimate exactly when enough sightings were shared, and neither it nor its range is below the number of distinct herds | src/comparison.stet |
 | Given the counts of herds, the estimate is Chapman's to the nearest herd, each rate is right to the nearest percent, a half rounds up in both, and the range holds the estimate and doesn't go below the herds seen | src/estimate.stet |
 
 The proofs take the word of Stet's store and sign-in, and say nothing of how long a reply takes.

@@ -7,7 +7,10 @@ pub data Tally { shared: Size = 0, front_only: Size = 0, rear_only: Size = 0 }
 pub fn Tally.of(herds: [Herd]) -> Tally {
   claim result.shared == herds.count(herd => herd is :both(_, _))
   claim result.front_only == herds.count(herd => herd is :front_only(_))
+  claim result.rear_only == herds.count(herd => herd is :rear_only(_))
   claim result.distinct() == herds.size
+  claim result.seen_from(:front) == herds.filter_map(herd => herd.seen_from(:front)).size
+  claim result.seen_from(:rear) == herds.filter_map(herd => herd.seen_from(:rear)).size
 
   var tally = Tally {}
   for herd in herds {

@@ -3,7 +3,7 @@ import ../share/sighting { Herd, Sighting }
 import ../share/survey { Method, MinShared, Tolerance }
 import ../share/tally { Tally }
 import ./estimate { Estimate, estimate }
-import ./pairing { is_fair, is_unbeaten, pair_earliest, pair_up }
+import ./pairing { has_most_pairs, is_fair, is_pairing, is_unbeaten, pair_earliest, pair_up }
 import ./sighting_log { max_entries }
 
 pub data Logs { front: List<Sighting>, rear: List<Sighting> }
@@ -22,10 +22,12 @@ pub data Comparison {
 
 pub fn compare(logs: Logs, method: Method) -> Comparison {
   proved require logs.front.size <= max_entries
+  claim result.method == method
   claim is_permutation(result.herds.filter_map(herd => herd.seen_from(:front)), logs.front)
   claim is_permutation(result.herds.filter_map(herd => herd.seen_from(:rear)), logs.rear)
   claim every herd in result.herds { is_fair(herd, method.tolerance) }
   claim is_unbeaten(result.herds, logs.front, logs.rear, method.tolerance)
+  claim is_outcome_of(result.outcome, result.herds, method.min_shared)
   claim if result.outcome.estimate is some(found) { found.herds >= result.herds.size }
   claim (result.outcome.estimate is none)
     == (result.herds.count(herd => herd is :both(_, _)) < method.min_shared)
@@ -37,10 +39,56 @@ pub fn compare(logs: Logs, method: Method) -> Comparison {
 
 // Just the figures for the whole flight. They depend on how many pairs there are, and not on which.
 pub fn outcome(logs: Logs, method: Method) -> Outcome {
+  claim result.tally.seen_from(:front) == logs.front.size
+  claim result.tally.seen_from(:rear) == logs.rear.size
+  claim is_safe_to_show(result, method.min_shared)
+  claim is_outcome_for(result, logs, method)
+
   outcome_of(pair_earliest(logs.front, logs.rear, method.tolerance), method.min_shared)
 }
 
+// The list of flights and the tolerance chart can't disagree with the results.
+pub proof fn outcomes_agree(logs: Logs, method: Method) {
+  require logs.front.size <= max_entries
+  claim if compare(logs, method) returns full and outcome(logs, method) returns quick {
+    quick == full.outcome
+  }
+}
+
+// ## The rules
+
+// There's an estimate just when enough were shared, and it's never below the distinct herds seen.
+// Nor is the low end of its range.
+pub spec fn is_safe_to_show(outcome: Outcome, min_shared: Int) -> Bool {
+  seen = outcome.tally.shared + outcome.tally.front_only + outcome.tally.rear_only
+  found = outcome.estimate else return outcome.tally.shared < min_shared
+  outcome.tally.shared >= min_shared
+    and found.herds >= seen
+    and (found.range?.low else seen) >= seen
+}
+
+// Whether `outcome` has the figures for a pairing of the two logs that has the most pairs.
+pub spec fn is_outcome_for(outcome: Outcome, logs: Logs, method: Method) -> Bool {
+  any herds: List<Herd> {
+    is_pairing(herds, logs.front, logs.rear, method.tolerance)
+      and has_most_pairs(herds, logs.front, logs.rear, method.tolerance)
+      and is_outcome_of(outcome, herds, method.min_shared)
+  }
+}
+
+// Whether `outcome` counts just these herds, and has the estimate for those counts.
+spec fn is_outcome_of(outcome: Outcome, herds: [Herd], min_shared: MinShared) -> Bool {
+  outcome.tally.shared == herds.count(herd => herd is :both(_, _))
+    and outcome.tally.front_only == herds.count(herd => herd is :front_only(_))
+    and outcome.tally.rear_only == herds.count(herd => herd is :rear_only(_))
+    and outcome.estimate == estimate(outcome.tally, min_shared)
+    and is_safe_to_show(outcome, min_shared)
+}
+
+// ## Counting
+
 fn outcome_of(herds: [Herd], min_shared: MinShared) -> Outcome {
+  claim is_outcome_of(result, herds, min_shared)
   claim if result.estimate is some(found) { found.herds >= herds.size }
 
   tally = Tally.of(herds)

@@ -74,7 +74,7 @@ pub spec fn is_fair(herd: Herd, tolerance: Int) -> Bool {
 }
 
 // Whether `herds` is one of the ways to pair the two logs.
-spec fn is_pairing(herds: [Herd], front: [Sighting], rear: [Sighting], tolerance: Int) -> Bool {
+pub spec fn is_pairing(herds: [Herd], front: [Sighting], rear: [Sighting], tolerance: Int) -> Bool {
   is_permutation(herds.filter_map(herd => herd.seen_from(:front)), front)
     and is_permutation(herds.filter_map(herd => herd.seen_from(:rear)), rear)
     and every herd in herds { is_fair(herd, tolerance) }
