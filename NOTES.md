@@ -21,6 +21,8 @@ Results:
 - Each sighting pairs with at most one from the other observer, and none is lost or counted twice.
 - Two sightings pair only if they're of the same species and no further apart than the tolerance.
 - No other way of pairing the two logs is better. The most pairs win, then the least total of the pairs' seconds apart, and then the least total of their differences in herd size. If several ways are still level, any will do, but the order of typing doesn't decide it.
+- The herds of each species add up to the flight's.
+- The list of flights and the tolerance chart show the same figures as the results do.
 - The estimate is never below the number of distinct herds seen, and nor is the low end of its range.
 - The estimate is rounded to the nearest herd, and each detection rate to the nearest percent. A half rounds up.
 - There's no estimate, and no detection rate, if too few sightings were shared.

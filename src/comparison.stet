@@ -6,6 +6,8 @@ import ./estimate { Estimate, estimate }
 import ./pairing { has_most_pairs, is_fair, is_pairing, is_unbeaten, pair_earliest, pair_up }
 import ./sighting_log { max_entries }
 
+part proofs/comparison
+
 pub data Logs { front: List<Sighting>, rear: List<Sighting> }
 
 pub data Outcome { tally: Tally, estimate: Estimate? }
@@ -28,6 +30,8 @@ pub fn compare(logs: Logs, method: Method) -> Comparison {
   claim every herd in result.herds { is_fair(herd, method.tolerance) }
   claim is_unbeaten(result.herds, logs.front, logs.rear, method.tolerance)
   claim is_outcome_of(result.outcome, result.herds, method.min_shared)
+  claim is_split_by_species(result.by_species, result.herds, method.min_shared)
+  claim adds_up_to(result.by_species, result.outcome.tally)
   claim if result.outcome.estimate is some(found) { found.herds >= result.herds.size }
   claim (result.outcome.estimate is none)
     == (result.herds.count(herd => herd is :both(_, _)) < method.min_shared)
@@ -85,6 +89,27 @@ spec fn is_outcome_of(outcome: Outcome, herds: [Herd], min_shared: MinShared) ->
     and is_safe_to_show(outcome, min_shared)
 }
 
+// Each species that was seen has one row, with the figures for its own herds.
+spec fn is_split_by_species(rows: [SpeciesOutcome], herds: [Herd], min_shared: MinShared) -> Bool {
+  (every herd in herds { rows.any(row => row.species == herd.species()) })
+    and (every i, row in rows {
+      every j, other in rows { i == j or row.species != other.species }
+    })
+    and every row in rows {
+      own = herds.filter(herd => herd.species() == row.species)
+      not own.is_empty()
+        and is_outcome_of(row.outcome, own, min_shared)
+        and row.animals == own.sum(herd => herd.size())
+    }
+}
+
+// The species' herds add up to the flight's, whoever saw them.
+spec fn adds_up_to(rows: [SpeciesOutcome], whole: Tally) -> Bool {
+  rows.sum(row => row.outcome.tally.shared) == whole.shared
+    and rows.sum(row => row.outcome.tally.front_only) == whole.front_only
+    and rows.sum(row => row.outcome.tally.rear_only) == whole.rear_only
+}
+
 // ## Counting
 
 fn outcome_of(herds: [Herd], min_shared: MinShared) -> Outcome {
@@ -96,15 +121,18 @@ fn outcome_of(herds: [Herd], min_shared: MinShared) -> Outcome {
 }
 
 fn by_species(herds: [Herd], min_shared: MinShared) -> List<SpeciesOutcome> {
-  var groups = Map<Text, List<Herd>>()
-  for herd in herds { groups.get_or_insert(herd.species(), []).push(herd) }
+  claim is_split_by_species(result, herds, min_shared)
+  claim adds_up_to(result, Tally.of(herds))
 
+  groups = herds.group_by(herd => Text(herd.species()))
   var outcomes = groups.map((species, group) => SpeciesOutcome {
     species,
     animals: group.sum(herd => herd.size()),
     outcome: outcome_of(group, min_shared),
   })
 
+  proof rows_add_up(outcomes, herds, groups, min_shared)
+  prove is_split_by_species(outcomes, herds, min_shared)
   outcomes.sort_by(it => (-it.outcome.tally.distinct(), it.species[..]))
   outcomes
 }

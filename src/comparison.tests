@@ -47,3 +47,10 @@ test "times come before sizes" {
   expect summary(zebra_log([(100, 0), (5, 10)]), zebra_log([(5, 1), (100, 11)]))
     == "100 with 5, 5 with 100: 106 animals"
 }
+
+test "species are listed with the most herds first, and then by name" {
+  front = [seen("07:00", "Zebra"), seen("07:10", "Eland"), seen("07:20", "Oryx")]
+  rear = [seen("07:00", "Zebra"), seen("07:30", "Oryx")]
+  expect compare(Logs { front, rear }, Method {}).by_species.map(it => it.species)
+    == ["Oryx", "Eland", "Zebra"]
+}
