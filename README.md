@@ -29,6 +29,7 @@ It needs Node 22.15 or later, and a few tests need Chromium. To check it all, ru
 | The quicker pairing, which the list of flights and the tolerance chart use, makes the most pairs too | src/pairing.stet |
 | The results and the quicker pairing give the same figures for a flight. In both, there's an estimate exactly when enough sightings were shared, and neither it nor its range is below the number of distinct herds | src/comparison.stet |
 | Each species that was seen has one row, with the counts, the animals and the estimate for its own herds, under the same two rules. The rows' herds add up to the flight's | src/comparison.stet |
+| The results, the list of flights and the chart use the saved logs, each in its own seat, and the flight's own settings, or the tolerance that's being tried. Once both logs are sealed, the flight's people aren't refused them | src/results.stet, src/flights.stet, src/access.stet |
 | Given the counts of herds, the estimate is Chapman's to the nearest herd, each rate is right to the nearest percent, a half rounds up in both, and the range holds the estimate and doesn't go below the herds seen | src/estimate.stet |
 
 The proofs take the word of Stet's store and sign-in, and say nothing of how long a reply takes.
@@ -37,7 +38,7 @@ The proofs take the word of Stet's store and sign-in, and say nothing of how lon
 
 - That the search always finds the best pairing. If it didn't, the results would fail to open. It's compared with a search of every pairing on small logs, and run on crowded and full ones.
 - That the order of typing doesn't settle a tie.
-- That the saved logs and the flight's settings are what gets compared, and the width of the range.
+- The width of the range.
 - That no write or download gives a log away, and that an observer sees only their own flights.
 - That what's typed or pasted is saved, and only once, through lost replies, races and crashes.
 - Everything on the page. The figures, tables and drawings are read back against answers that were worked out by hand.

@@ -3,6 +3,7 @@
 import calls
 import server/backend { Staff, User }
 import server/private_rows
+import ../share/sighting { Sighting }
 import ../share/survey { Seat }
 import ./comparison { Logs }
 import ./flight { Flight, FlightId }
@@ -25,6 +26,9 @@ pub fn flights(db: State, user: User) -> List<(FlightId, Flight)> {
 
 // Someone who isn't on a flight can't tell that it exists.
 pub fn flight(db: State, user: User, id: FlightId) -> Flight {
+  claim succeeds == (db.flights.row(id) is some(saved) and is_theirs(user, saved))
+  claim if succeeds { db.flights.row(id) == result }
+
   if db.flights.get(id) is some(saved) and may_see(user, saved) { return saved }
   fail calls.not_found("There's no such flight, or you aren't on it.")
 }
@@ -78,7 +82,38 @@ pub fn log_to_write(db: State, user: User, id: FlightId) -> SightingLog {
 
 // Returns none until both are sealed.
 pub fn both_logs(db: State, user: User, id: FlightId) -> Logs? {
+  claim if result is some(logs) {
+    db.flights.row(id) is some(saved)
+      and logs.front == saved_log(db, id, saved.plan.front_id)
+      and logs.rear == saved_log(db, id, saved.plan.rear_id)
+  }
+
+  claim if db.is_valid() {
+    (result is not none)
+      == (db.flights.row(id) is some(saved) and is_theirs(user, saved) and is_both_sealed(saved))
+  }
+
   front = try read_log(db, user, id, :front)
   rear = try read_log(db, user, id, :rear)
   Logs { front: front.sightings(), rear: rear.sightings() }
+}
+
+// ## What the claims mean
+// These don't call the code above, or a slip there would change the rules along with it.
+
+pub spec fn is_theirs(user: User, saved: Flight) -> Bool {
+  user.role >= Role.ecologist.rank()
+    or user.id == saved.plan.front_id
+    or user.id == saved.plan.rear_id
+}
+
+// What this observer has saved for this flight.
+pub spec fn saved_log(db: State, id: FlightId, observer_id: Str) -> [Sighting] {
+  stored = db.logs.row((id, observer_id)) else return []
+  log = stored.read(private_rows.read_as(stored.owner)) else return []
+  log.entries.map(entry => entry.sighting)
+}
+
+pub spec fn is_both_sealed(saved: Flight) -> Bool {
+  saved.front_sealed_at is not none and saved.rear_sealed_at is not none
 }

@@ -3,7 +3,7 @@ import ../share/sighting { Herd, Sighting }
 import ../share/survey { Method, MinShared, Tolerance }
 import ../share/tally { Tally }
 import ./estimate { Estimate, estimate }
-import ./pairing { has_most_pairs, is_fair, is_pairing, is_unbeaten, pair_earliest, pair_up }
+import ./pairing { has_most_pairs, is_pairing, is_unbeaten, pair_earliest, pair_up }
 import ./sighting_log { max_entries }
 
 part proofs/comparison
@@ -24,14 +24,7 @@ pub data Comparison {
 
 pub fn compare(logs: Logs, method: Method) -> Comparison {
   proved require logs.front.size <= max_entries
-  claim result.method == method
-  claim is_permutation(result.herds.filter_map(herd => herd.seen_from(:front)), logs.front)
-  claim is_permutation(result.herds.filter_map(herd => herd.seen_from(:rear)), logs.rear)
-  claim every herd in result.herds { is_fair(herd, method.tolerance) }
-  claim is_unbeaten(result.herds, logs.front, logs.rear, method.tolerance)
-  claim is_outcome_of(result.outcome, result.herds, method.min_shared)
-  claim is_split_by_species(result.by_species, result.herds, method.min_shared)
-  claim adds_up_to(result.by_species, result.outcome.tally)
+  claim is_comparison_of(result, logs.front, logs.rear, method)
   claim if result.outcome.estimate is some(found) { found.herds >= result.herds.size }
   claim (result.outcome.estimate is none)
     == (result.herds.count(herd => herd is :both(_, _)) < method.min_shared)
@@ -46,7 +39,7 @@ pub fn outcome(logs: Logs, method: Method) -> Outcome {
   claim result.tally.seen_from(:front) == logs.front.size
   claim result.tally.seen_from(:rear) == logs.rear.size
   claim is_safe_to_show(result, method.min_shared)
-  claim is_outcome_for(result, logs, method)
+  claim is_outcome_for(result, logs.front, logs.rear, method)
 
   outcome_of(pair_earliest(logs.front, logs.rear, method.tolerance), method.min_shared)
 }
@@ -61,6 +54,21 @@ pub proof fn outcomes_agree(logs: Logs, method: Method) {
 
 // ## The rules
 
+// Whether `found` has the best pairing of the two logs, and all of that pairing's figures.
+pub spec fn is_comparison_of(
+  found: Comparison,
+  front: [Sighting],
+  rear: [Sighting],
+  method: Method,
+) -> Bool {
+  found.method == method
+    and is_pairing(found.herds, front, rear, method.tolerance)
+    and is_unbeaten(found.herds, front, rear, method.tolerance)
+    and is_outcome_of(found.outcome, found.herds, method.min_shared)
+    and is_split_by_species(found.by_species, found.herds, method.min_shared)
+    and adds_up_to(found.by_species, found.outcome.tally)
+}
+
 // There's an estimate just when enough were shared, and it's never below the distinct herds seen.
 // Nor is the low end of its range.
 pub spec fn is_safe_to_show(outcome: Outcome, min_shared: Int) -> Bool {
@@ -72,10 +80,15 @@ pub spec fn is_safe_to_show(outcome: Outcome, min_shared: Int) -> Bool {
 }
 
 // Whether `outcome` has the figures for a pairing of the two logs that has the most pairs.
-pub spec fn is_outcome_for(outcome: Outcome, logs: Logs, method: Method) -> Bool {
+pub spec fn is_outcome_for(
+  outcome: Outcome,
+  front: [Sighting],
+  rear: [Sighting],
+  method: Method,
+) -> Bool {
   any herds: List<Herd> {
-    is_pairing(herds, logs.front, logs.rear, method.tolerance)
-      and has_most_pairs(herds, logs.front, logs.rear, method.tolerance)
+    is_pairing(herds, front, rear, method.tolerance)
+      and has_most_pairs(herds, front, rear, method.tolerance)
       and is_outcome_of(outcome, herds, method.min_shared)
   }
 }

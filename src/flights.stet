@@ -1,9 +1,9 @@
 // What people see of a flight, apart from its logs and its results.
 import server/backend { User }
 import ../share/survey { Method, Plan, Seat, Species }
-import ./access
+import ./access { is_both_sealed, saved_log }
 import ./account
-import ./comparison { Outcome }
+import ./comparison { Outcome, is_outcome_for }
 import ./flight { Flight, FlightId }
 import ./state { State }
 
@@ -30,12 +30,28 @@ export query one(user: User, db: State, id: Int) -> ShownFlight {
 
 // Gives the latest flight first.
 export query list(user: User, db: State) -> List<ListedFlight> {
+  claim succeeds and every listed in result { has_own_figures(listed, db) }
+
   var visible = access.flights(db, user)
   visible.sort_by(((id, saved)) => (saved.plan.date, saved.plan.starts, id))
   visible.reversed().map(((id, saved)) => ListedFlight {
     flight: shown(db, user, id, saved),
     outcome: access.both_logs(db, user, id).map(logs => comparison.outcome(logs, saved.method)),
   })
+}
+
+// A flight's figures are those of its saved logs and settings, and it has them once both are
+// sealed.
+spec fn has_own_figures(listed: ListedFlight, db: State) -> Bool {
+  id = listed.flight.id
+  saved = db.flights.row(id) else return false
+  outcome = listed.outcome else return not (db.is_valid() and is_both_sealed(saved))
+  is_outcome_for(
+    outcome,
+    saved_log(db, id, saved.plan.front_id),
+    saved_log(db, id, saved.plan.rear_id),
+    saved.method,
+  )
 }
 
 fn shown(db: State, user: User, id: FlightId, saved: Flight) -> ShownFlight {

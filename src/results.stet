@@ -2,14 +2,28 @@
 import calls { Edit }
 import server/backend { Staff, User }
 import ../share/survey { Method, Tolerance }
-import ./access
-import ./comparison { Comparison, Outcome, compare }
+import ./access { is_both_sealed, is_theirs, saved_log }
+import ./comparison { Comparison, Outcome, compare, is_comparison_of, is_outcome_for }
 import ./flight { Flight }
 import ./state { State }
 
 // Gives none until both logs are sealed. With `trying`, it uses that tolerance in place of the
 // saved one, and saves nothing.
 export query of_flight(user: User, db: State, id: Int, trying: Tolerance?) -> Comparison? {
+  claim succeeds == (db.flights.row(id) is some(row) and is_theirs(user, row))
+  claim if succeeds and db.flights.row(id) is some(row) {
+    if result is some(found) {
+      is_comparison_of(
+        found,
+        saved_log(db, id, row.plan.front_id),
+        saved_log(db, id, row.plan.rear_id),
+        Method { tolerance: trying else row.method.tolerance, min_shared: row.method.min_shared },
+      )
+    } else {
+      not (db.is_valid() and is_both_sealed(row))
+    }
+  }
+
   saved = access.flight(db, user, id)
   logs = try access.both_logs(db, user, id)
   compare(logs, Method { ..saved.method, tolerance: trying else saved.method.tolerance })
@@ -21,6 +35,22 @@ const usual_tolerances: List<Tolerance> = [0, 5, 10, 15, 20, 30, 45, 60, 90, 120
 
 // How the figures depend on the tolerance. It's empty until both logs are sealed.
 export query trials(user: User, db: State, id: Int) -> List<Trial> {
+  claim succeeds == (db.flights.row(id) is some(row) and is_theirs(user, row))
+  claim if succeeds and db.flights.row(id) is some(row) {
+    every trial in result {
+      is_outcome_for(
+        trial.outcome,
+        saved_log(db, id, row.plan.front_id),
+        saved_log(db, id, row.plan.rear_id),
+        Method { tolerance: trial.tolerance, min_shared: row.method.min_shared },
+      )
+    }
+  }
+
+  claim if succeeds and db.is_valid() and db.flights.row(id) is some(row) and is_both_sealed(row) {
+    result.any(trial => trial.tolerance == row.method.tolerance)
+  }
+
   method = access.flight(db, user, id).method
   logs = access.both_logs(db, user, id) else return []
   var tolerances = copy usual_tolerances

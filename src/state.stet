@@ -88,7 +88,29 @@ pub State is saved_state.Stored {
     kept_seals = tx.keeps_rule("a sealed log isn't reopened, replaced or deleted", seals_last)
     proved require kept_seals
   }
+
+  // This also runs on all the rows when a new release starts.
+  fn invariants(before: State, after: State, edit checks: saved_state.Checks) {
+    has_right_owner = after.logs.all_changes(before.logs, ((_, observer_id), _, stored) => {
+      stored is none or stored?.owner == observer_id
+    })
+
+    kept_owner = checks.keeps_rule("a log belongs to its observer", has_right_owner)
+    proved require kept_owner
+    proved require if before.is_valid() and checks.have_passed() { after.is_valid() }
+  }
 }
+
+// A log with any other owner couldn't be opened, even for the results.
+pub spec fn State.is_valid(self) -> Bool {
+  every flight_id: FlightId {
+    every observer_id: Text {
+      if @logs.row((flight_id, observer_id)) is some(stored) { stored.owner == observer_id }
+    }
+  }
+}
+
+pub proof fn new_state_is_valid() { claim State {}.is_valid() }
 
 // In these, a flight is none before it's planned, and would be if it were deleted.
 

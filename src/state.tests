@@ -48,6 +48,12 @@ test "only its observer writes in a log" {
   expect not is_allowed(planned(), "cy", db => write_log(edit db, "cy"))
 }
 
+test "a log belongs to its observer" {
+  owner = each("ann", "bo")
+  expect is_allowed(planned(), "ann", db => db.logs.put((1, "ann"), Private(owner, SightingLog())))
+    == (owner == "ann")
+}
+
 fn seal(edit db: State, seat: Seat) { change_flight(edit db, it => it.seal(seat, Moment.epoch())) }
 
 fn sealed(seat: Seat) -> State {
