@@ -21,6 +21,11 @@ fn may_see(user: User, saved: Flight) -> Bool {
 
 // An ecologist sees every flight, and an observer only those that they're on.
 pub fn flights(db: State, user: User) -> List<(FlightId, Flight)> {
+  claim every (id, saved) in result { db.flights.row(id) == saved and is_theirs(user, saved) }
+  claim every id: FlightId {
+    if db.flights.row(id) is some(saved) and is_theirs(user, saved) { result.has((id, saved)) }
+  }
+
   db.flights.all().to_list().filter(((_, saved)) => may_see(user, saved))
 }
 

@@ -1,7 +1,7 @@
 // What people see of a flight, apart from its logs and its results.
 import server/backend { User }
 import ../share/survey { Method, Plan, Seat, Species }
-import ./access { is_both_sealed, saved_log }
+import ./access { is_both_sealed, is_theirs, saved_log }
 import ./account
 import ./comparison { Outcome, is_outcome_for }
 import ./flight { Flight, FlightId }
@@ -25,19 +25,46 @@ pub data ShownFlight {
 pub data ListedFlight { flight: ShownFlight, outcome: Outcome? }
 
 export query one(user: User, db: State, id: Int) -> ShownFlight {
+  claim succeeds == (db.flights.row(id) is some(saved) and is_theirs(user, saved))
+  claim if succeeds { result.id == id and is_their_flight(result, db, user) }
+
   shown(db, user, id, access.flight(db, user, id))
 }
 
-// Gives the latest flight first.
 export query list(user: User, db: State) -> List<ListedFlight> {
+  claim succeeds and every listed in result { is_their_flight(listed.flight, db, user) }
+  claim succeeds and every id: FlightId {
+    if db.flights.row(id) is some(saved) and is_theirs(user, saved) {
+      result.any(listed => listed.flight.id == id)
+    }
+  }
+
   claim succeeds and every listed in result { has_own_figures(listed, db) }
 
-  var visible = access.flights(db, user)
-  visible.sort_by(((id, saved)) => (saved.plan.date, saved.plan.starts, id))
-  visible.reversed().map(((id, saved)) => ListedFlight {
+  visible = latest_first(access.flights(db, user))
+  entries = visible.map(((id, saved)) => ListedFlight {
     flight: shown(db, user, id, saved),
     outcome: access.both_logs(db, user, id).map(logs => comparison.outcome(logs, saved.method)),
   })
+
+  prove every i, it in visible { entries[i].flight.id == it.0 }
+  entries
+}
+
+fn latest_first(found: [(FlightId, Flight)]) -> List<(FlightId, Flight)> {
+  claim every it in result { found.has(it) }
+  claim every it in found { result.has(it) }
+
+  found.sorted_by(((id, saved)) => (saved.plan.date, saved.plan.starts, id)).reversed()
+}
+
+// Whether this is a flight that the user may see, as it's saved.
+spec fn is_their_flight(sent: ShownFlight, db: State, user: User) -> Bool {
+  saved = db.flights.row(sent.id) else return false
+  is_theirs(user, saved)
+    and (sent.plan, sent.species, sent.method) == (saved.plan, saved.species, saved.method)
+    and sent.front.sealed_at == saved.front_sealed_at
+    and sent.rear.sealed_at == saved.rear_sealed_at
 }
 
 // A flight's figures are those of its saved logs and settings, and it has them once both are
