@@ -11,20 +11,23 @@ import ../share/survey { Seat }
 import ./comparison { Comparison }
 import ./flights { ShownFlight }
 import ./results
-import ./state { database }
+import ./state { database, State }
 
 pub fn add_route(edit router: backend.Router) { router.read("GET /downloads/:id", herds_sheet) }
 
-// This asks the page's own queries, so it can't show more than the page does.
+// Put any new logic in `reply`, which secrecy.stet's proof covers.
 fn herds_sheet(user: User, request: Request, id: Int) -> http.Response {
-  database.read(request, db => {
-    flight = flights.one(user, db, id)
-    found = results.of_flight(user, db, id, none)
-      else fail error.conflict("There's nothing to download until both logs are sealed.")
-    sheets.download("flight-{id}-herds.csv", sheet_of(flight, found))
-  }) catch calls.CallError(_) {
+  database.read(request, db => reply(user, db, id)) catch calls.CallError(_) {
     fail error.not_found()
   }
+}
+
+// This asks the page's own queries, so it can't show more than the page does.
+pub fn reply(user: User, db: State, id: Int) -> http.Response {
+  flight = flights.one(user, db, id)
+  found = results.of_flight(user, db, id, none)
+    else fail error.conflict("There's nothing to download until both logs are sealed.")
+  sheets.download("flight-{id}-herds.csv", sheet_of(flight, found))
 }
 
 const header: List<Text> = [
