@@ -23,6 +23,7 @@ It needs Node 22.15 or later, and a few tests need Chromium. To check it all, ru
 | Nobody can open another person's log until both are sealed, and then only the other observer and the ecologists can | src/access.stet, src/main.stet |
 | A log that you may not open makes no difference to the list of flights, a flight, your own log, the results, the chart or the download, or to how they're refused. That includes the log of an observer who was replaced | src/secrecy.stet |
 | Nor does a flight that you aren't on make any difference to those, apart from the list, which the first row covers. So you can't tell that it exists | src/secrecy.stet |
+| No write to a log or a flight is answered differently because of a log that you may not open, or a flight that you aren't on. Nor does it copy anything from one | src/secrecy.stet |
 | No call changes a sealed log, reopens it, replaces its observer or deletes its flight | src/state.stet |
 | Only its observer writes in a log or seals it, and only an ecologist changes the rest of a flight | src/state.stet |
 | No call makes a log of more than 1,000 sightings, or gives the pairing a longer one | src/sighting_log.stet, src/pairing.stet |
@@ -41,7 +42,7 @@ The proofs take the word of Stet's store and sign-in, and say nothing of how lon
 - That the search always finds the best pairing. If it didn't, the results would fail to open. It's compared with a search of every pairing on small logs, and run on crowded and full ones.
 - That the order of typing doesn't settle a tie.
 - The width of the range.
-- That no write gives a log away.
+- That the calls about accounts and people, and the list of known species, give no log away.
 - That what's typed or pasted is saved, and only once, through lost replies, races and crashes.
 - Everything on the page. The figures, tables and drawings are read back against answers that were worked out by hand.
 

@@ -44,7 +44,7 @@ export mutation paste(user: User, edit db: State, flight_id: Int, lines: PastedT
   }
 
   check_room(log, sightings.size)
-  for sighting in sightings { log.add(sighting) }
+  log.add_all(sightings)
   save(edit db, user, flight_id, log)
   sightings.size
 }

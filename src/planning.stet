@@ -17,14 +17,9 @@ export mutation add(
   plan: Plan,
   species: List<Species>,
 ) -> Int {
-  check_plan(plan)
-  for seat in Seat.all { check_can_observe(tx, plan, seat) }
-  if species.is_empty() {
-    fail calls.invalid("Choose at least one species.", field: "species")
-  }
-
+  planned = new_flight(tx, plan, species)
   id = db.flights.size() + 1
-  db.flights.insert(id, Flight { plan, species: with_more([], species) })
+  db.flights.insert(id, planned)
   id
 }
 
@@ -73,6 +68,16 @@ export query known_species(_: Staff, db: State) -> List<Text> {
   }
 
   names.into_list().sorted()
+}
+
+fn new_flight(tx: Tx, plan: Plan, species: [Species]) -> Flight {
+  check_plan(plan)
+  for seat in Seat.all { check_can_observe(tx, plan, seat) }
+  if species.is_empty() {
+    fail calls.invalid("Choose at least one species.", field: "species")
+  }
+
+  Flight { plan, species: with_more([], species) }
 }
 
 fn check_plan(plan: Plan) {

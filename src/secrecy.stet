@@ -1,15 +1,18 @@
 // Proofs that nobody learns what's hidden from them. Nothing calls these functions. Each makes a
 // call, swaps a hidden row for any other, calls again, and claims the same answer or refusal.
-import server/backend { User }
+import calls { Edit, Seen }
+import server/backend { Staff, Tx, User }
 import server/private_rows { Private }
-import ../share/survey { Tolerance }
+import ../share/sighting { Sighting }
+import ../share/survey { Method, Plan, Species, Tolerance }
 import ./access { is_both_sealed, is_theirs }
 import ./download
 import ./flight { Flight, FlightId }
 import ./flights
 import ./logs
+import ./planning
 import ./results
-import ./sighting_log { SightingLog }
+import ./sighting_log { Entry, SightingLog }
 import ./state { State }
 
 // Any row, and anything to put in its place. None removes it.
@@ -117,4 +120,197 @@ pub fn download_tells_nothing(edit db: State, user: User, id: Int, swap: Swap) -
   claim result
 
   read_tells_nothing(edit db, user, swap, it => download.reply(user, it, id))
+}
+
+// ## Writes
+
+// All that a mutation can change.
+pub data World { db: State, tx: Tx }
+
+// It makes no difference whether the swap comes before the write or after it. So the write neither
+// tells of that row, nor copies any of it to where a later call could.
+fn ignores<T: Owned, E>(
+  swap: Swap,
+  start: World,
+  write: fn(edit World) -> T fails E,
+) -> ProofOnly<Bool> {
+  (plain, plain_answer) = after_write(copy start, write)
+  (other, other_answer) = after_write(swapped(copy start, swap), write)
+  expected = swapped(plain, swap)
+  proof_only(identical(plain_answer, other_answer) and is_same(expected, other))
+}
+
+fn after_write<T: Owned, E>(
+  take world: World,
+  write: fn(edit World) -> T fails E,
+) -> (World, Answer<T, E>) {
+  given = answer(() => write(edit world))
+  (world, given)
+}
+
+fn swapped(take world: World, swap: Swap) -> World {
+  swap.apply(edit world.db)
+  world
+}
+
+spec fn is_same(one: World, other: World) -> Bool {
+  State { names, flights, logs } = one.db  // A new table won't compile until it's listed here.
+  identical(one.tx, other.tx)
+    and (every id: Text { names.row(id) == other.db.names.row(id) })
+    and (every id: FlightId { flights.row(id) == other.db.flights.row(id) })
+    and (every key: (FlightId, Text) { logs.row(key) == other.db.logs.row(key) })
+}
+
+// ## An observer's writes
+
+fn write_tells_nothing<T: Owned, E>(
+  start: World,
+  user: User,
+  swap: Swap,
+  write: fn(edit World) -> T fails E,
+) -> ProofOnly<Bool> {
+  is_ignored = ignores(swap, start, write)
+  proof_only(not swap.is_hidden_from(start.db, user) or is_ignored)
+}
+
+pub fn adding_tells_nothing(
+  start: World,
+  user: User,
+  id: Int,
+  sighting: Sighting,
+  swap: Swap,
+) -> ProofOnly<Bool> fails nothing {
+  claim result
+
+  write_tells_nothing(start, user, swap, (edit it) => logs.add(user, edit it.db, id, sighting))
+}
+
+pub fn pasting_tells_nothing(
+  start: World,
+  user: User,
+  id: Int,
+  lines: logs.PastedText,
+  swap: Swap,
+) -> ProofOnly<Bool> fails nothing {
+  claim result
+
+  write_tells_nothing(start, user, swap, (edit it) => logs.paste(user, edit it.db, id, lines))
+}
+
+pub fn correcting_tells_nothing(
+  start: World,
+  user: User,
+  id: Int,
+  entry_id: Int,
+  change: Edit<Sighting>,
+  swap: Swap,
+) -> ProofOnly<Bool> fails nothing {
+  claim result
+
+  write_tells_nothing(
+    start,
+    user,
+    swap,
+    (edit it) => logs.correct(user, edit it.db, id, entry_id, change),
+  )
+}
+
+pub fn removing_tells_nothing(
+  start: World,
+  user: User,
+  id: Int,
+  seen: Seen<Entry>,
+  swap: Swap,
+) -> ProofOnly<Bool> fails nothing {
+  claim result
+
+  write_tells_nothing(start, user, swap, (edit it) => logs.remove(user, edit it.db, id, seen))
+}
+
+pub fn sealing_tells_nothing(
+  start: World,
+  user: User,
+  id: Int,
+  revision: Seen<Int>,
+  swap: Swap,
+) -> ProofOnly<Bool> fails nothing {
+  claim result
+
+  write_tells_nothing(
+    start,
+    user,
+    swap,
+    (edit it) => logs.seal(user, edit it.db, edit it.tx, id, revision),
+  )
+}
+
+// ## An ecologist's writes
+
+// No flight is hidden from her. Her writes depend on no log at all, even one that she may open.
+fn ignores_logs<T: Owned, E>(
+  start: World,
+  swap: Swap,
+  write: fn(edit World) -> T fails E,
+) -> ProofOnly<Bool> {
+  if swap is :log(_, _, _) { ignores(swap, start, write) } else { proof_only(true) }
+}
+
+pub fn planning_tells_nothing(
+  start: World,
+  staff: Staff,
+  plan: Plan,
+  species: List<Species>,
+  swap: Swap,
+) -> ProofOnly<Bool> fails nothing {
+  claim result
+
+  ignores_logs(start, swap, (edit it) => planning.add(staff, edit it.db, edit it.tx, plan, species))
+}
+
+pub fn replanning_tells_nothing(
+  start: World,
+  staff: Staff,
+  id: Int,
+  change: Edit<Plan>,
+  swap: Swap,
+) -> ProofOnly<Bool> fails nothing {
+  claim result
+
+  ignores_logs(start, swap, (edit it) => planning.change(staff, edit it.db, edit it.tx, id, change))
+}
+
+pub fn adding_species_tells_nothing(
+  start: World,
+  staff: Staff,
+  id: Int,
+  species: Species,
+  swap: Swap,
+) -> ProofOnly<Bool> fails nothing {
+  claim result
+
+  ignores_logs(start, swap, (edit it) => planning.add_species(staff, edit it.db, id, species))
+}
+
+pub fn archiving_tells_nothing(
+  start: World,
+  staff: Staff,
+  id: Int,
+  is_archived: Bool,
+  swap: Swap,
+) -> ProofOnly<Bool> fails nothing {
+  claim result
+
+  ignores_logs(start, swap, (edit it) => planning.set_archived(staff, edit it.db, id, is_archived))
+}
+
+pub fn setting_method_tells_nothing(
+  start: World,
+  staff: Staff,
+  id: Int,
+  change: Edit<Method>,
+  swap: Swap,
+) -> ProofOnly<Bool> fails nothing {
+  claim result
+
+  ignores_logs(start, swap, (edit it) => results.set_method(staff, edit it.db, id, change))
 }

@@ -27,6 +27,12 @@ pub fn SightingLog.add(edit self, sighting: Sighting) {
   @entries.push(Entry { id: @revision, sighting })
 }
 
+pub fn SightingLog.add_all(edit self, sightings: [Sighting]) {
+  proved require @entries.size + sightings.size <= max_entries
+
+  for sighting in sightings { @add(sighting) }
+}
+
 pub fn SightingLog.correct(edit self, id: Int, sighting: Sighting) {
   @revision += 1
   for edit entry in @entries {
