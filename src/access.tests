@@ -28,14 +28,34 @@ test "each route keeps users apart" with scenarios {
 test "only an ecologist can tell what someone's email address is" with scenarios {
   set_time_limit(5m)
   two_worlds.run(play, worlds => {
-    (admin, (bo, _)) = (signed_in("admin"), invited("bo"))
+    (admin, (bo, bo_id)) = (signed_in("admin"), invited("bo"))
     _ = worlds.secretly_either(
       owner: admin,
-      outsiders: [bo, anonymous()],
+      outsiders: [copy bo, anonymous()],
       () => admin.post_call(Server.people.invite("Ann", "ann@example.com", :observer)),
       () => admin.post_call(Server.people.invite("Ann", "amy@example.com", :observer)),
     )
+
+    // Bo then flies with Ann. These are the writes that the test can't make up by itself.
+    everyone = admin.send(Server.people.list())
+    ann = everyone.first_where(it => it.name == "Ann") else panic("she was invited")
+    plan = plan_for(ann.id, bo_id)
+    flight_id = admin.send(Server.planning.add(plan, ["Zebra"]))
+    fill_log(bo, flight_id, seen("07:10", "Zebra"))
+    expect try_planning(bo, flight_id, plan) == [403, 403, 403]
+    expect try_planning(anonymous(), flight_id, plan) == [401, 401, 401]
   })
+}
+
+// Returns each call's status.
+fn try_planning(outsider: TestClient, flight_id: Int, plan: Plan) -> List<Int> {
+  moving = Edit.of(plan, Plan { ..plan, strip: "Ndutu" })
+  widening = Edit.of(Method {}, Method { tolerance: 30 })
+  [
+    outsider.post_call(Server.planning.add(plan, ["Zebra"])).status(),
+    outsider.post_call(Server.planning.change(flight_id, moving)).status(),
+    outsider.post_call(Server.results.set_method(flight_id, widening)).status(),
+  ]
 }
 
 // List what a lower role may use after `except`, so that a route that's added later is refused too.
