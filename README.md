@@ -42,6 +42,7 @@ The proofs take the word of Stet's store and sign-in, and say nothing of how lon
 - That the search always finds the best pairing. If it didn't, the results would fail to open. It's compared with a search of every pairing on small logs, and run on crowded and full ones.
 - That the order of typing doesn't settle a tie.
 - The width of the range.
+- That a visitor can only join, sign in or reset a password, that only an admin gives out roles, and that an observer can't learn anyone's email address. These tests find each route by themselves, even one that's added later.
 - That the calls about accounts and people, and the list of known species, give no log away.
 - That what's typed or pasted is saved, and only once, through lost replies, races and crashes.
 - Everything on the page. The figures, tables and drawings are read back against answers that were worked out by hand.

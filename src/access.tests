@@ -64,6 +64,11 @@ const only_for_admins = """
   /_calls/people/set_disabled
   """
 
+const not_for_visitors = """
+  /_calls/* /downloads/* except /_calls/account/join /_calls/account/sign_in
+  /_calls/reset/send_link /_calls/reset/set_password
+  """
+
 // This is called for each of two users, on one server. If the test can't make an export work, it
 // prints a line to add here, and a release waits for that.
 fn set_up_users(name: Str) -> Customer {
@@ -88,7 +93,11 @@ fn set_up_users(name: Str) -> Customer {
     people: [user],
     staff: [copy admin, copy clerk],  // They may see every user's data.
     staff_only: ["/_calls/people/*", "/_calls/planning/*", "/_calls/results/set_method"],
-    refused: [(signed_out, "/_calls/account/my_name"), (clerk, only_for_admins)],
+    refused: [
+      (anonymous(), not_for_visitors),
+      (signed_out, "/_calls/account/my_name"),
+      (clerk, only_for_admins),
+    ],
     leavers: [(leaver, admin.new_call(Server.people.set_disabled(leaver_id, true)))],
   }
 }
