@@ -29,6 +29,7 @@ It needs Node 22.15 or later, and a few tests need Chromium. To check it all, ru
 | No call makes a log of more than 1,000 sightings, or gives the pairing a longer one | src/sighting_log.stet, src/pairing.stet |
 | Each sighting is in exactly one herd, so it has at most one partner. A pair is of one species, and within the tolerance | src/pairing.stet, src/comparison.stet |
 | The results never use a pairing that another beats on the most pairs, then the closest times, and then the closest sizes. This is checked on every call. The check is proved, and the search that it checks is only tested | src/pairing.stet, src/comparison.stet |
+| Two logs are paired the same way in whatever order they were typed | src/pairing.stet |
 | The quicker pairing, which the list of flights and the tolerance chart use, makes the most pairs too | src/pairing.stet |
 | The results and the quicker pairing give the same figures for a flight. In both, there's an estimate exactly when enough sightings were shared, and neither it nor its range is below the number of distinct herds | src/comparison.stet |
 | Each species that was seen has one row, with the counts, the animals and the estimate for its own herds, under the same two rules. The rows' herds add up to the flight's | src/comparison.stet |
@@ -40,7 +41,6 @@ The proofs take the word of Stet's store and sign-in, and say nothing of how lon
 ## What's only tested
 
 - That the search always finds the best pairing. If it didn't, the results would fail to open. It's compared with a search of every pairing on small logs, and run on crowded and full ones.
-- That the order of typing doesn't settle a tie.
 - The width of the range.
 - That a visitor can only join, sign in or reset a password, that only an admin gives out roles, and that an observer can't learn anyone's email address. These tests find each route by themselves, even one that's added later.
 - That the calls about accounts and people, and the list of known species, give no log away.

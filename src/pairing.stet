@@ -23,22 +23,34 @@ pub fn pair_up(front: [Sighting], rear: [Sighting], tolerance: Tolerance) -> Lis
   claim is_unbeaten(result, front, rear, tolerance)
 
   // Sorting keeps the order of typing from settling a tie.
-  (rows, columns) = (in_order(front), in_order(rear))
-  found = best_matching(rows.size, columns.size, (i, j) => worth(rows[i], columns[j], tolerance))
-  var herds = herds_of(rows, columns, found.columns, tolerance)
-  spec unsorted = herds
-  herds.sort_by(herd => (herd.species(), herd.first_seen().seconds, herd.size()))
-  proof reordering_keeps_log(herds, unsorted, :front)
-  proof reordering_keeps_log(herds, unsorted, :rear)
+  claim result == search(in_order(front), in_order(rear), tolerance).herds
 
-  // The search isn't proved, so its answer is checked.
-  var prices = Prices()
-  for j, seen in columns { prices[seen] = Size(found.prices[j]) }
+  // The search isn't proved to find the best, so its answer is checked.
+  Found { herds, prices } = search(in_order(front), in_order(rear), tolerance)
   if not is_surely_best(herds, front, rear, tolerance, prices) {
     panic("the search missed the best pairing")
   }
 
   herds
+}
+
+// The order of typing never settles a tie.
+pub proof fn typing_order_is_ignored(
+  front: [Sighting],
+  rear: [Sighting],
+  retyped_front: [Sighting],
+  retyped_rear: [Sighting],
+  tolerance: Tolerance,
+) {
+  require front.size <= max_entries
+  require is_permutation(front, retyped_front) and is_permutation(rear, retyped_rear)
+  claim if pair_up(front, rear, tolerance) returns herds
+      and pair_up(retyped_front, retyped_rear, tolerance) returns others {
+    herds == others
+  }
+
+  one_order(front, retyped_front)
+  one_order(rear, retyped_rear)
 }
 
 // Makes as many pairs as `pair_up` in far less time, but not the closest ones, so it's only for
@@ -125,12 +137,33 @@ spec fn size_gap(herd: Herd) -> Int {
 
 fn in_order(log: [Sighting]) -> List<Sighting> {
   claim is_permutation(result, log) and is_in_order(result)
+  claim result.sorted((one, other) => sort_key(one) < sort_key(other))
 
-  log.sorted_by(seen => (seen.species[..], seen.time.seconds, seen.size))
+  log.sorted_by(seen => sort_key(seen))
 }
+
+// Sightings only tie in this if they're equal.
+fn sort_key(seen: Sighting) -> (Str, Int, Int) { (seen.species, seen.time.seconds, seen.size) }
 
 fn comes_before(one: Sighting, other: Sighting) -> Bool {
   (one.species[..], one.time.seconds) < (other.species[..], other.time.seconds)
+}
+
+data Found { herds: List<Herd>, prices: Prices }
+
+fn search(front: [Sighting], rear: [Sighting], tolerance: Tolerance) -> Found {
+  claim is_pairing(result.herds, front, rear, tolerance)
+
+  found = best_matching(front.size, rear.size, (i, j) => worth(front[i], rear[j], tolerance))
+  var herds = herds_of(front, rear, found.columns, tolerance)
+  spec unsorted = herds
+  herds.sort_by(herd => (herd.species(), herd.first_seen().seconds, herd.size()))
+  proof reordering_keeps_log(herds, unsorted, :front)
+  proof reordering_keeps_log(herds, unsorted, :rear)
+
+  var prices = Prices()
+  for j, seen in rear { prices[seen] = Size(found.prices[j]) }
+  Found { herds, prices }
 }
 
 fn merge(front: [Sighting], rear: [Sighting], tolerance: Tolerance) -> List<Herd> {

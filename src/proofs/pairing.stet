@@ -104,3 +104,16 @@ proof fn taking_one_out(slots: [Sighting?], at: Int, seen: Sighting) {
   prove slots == slots[..at] + [some(seen)] + slots[at + 1..]
   prove slots.with_item_at(at, none) == slots[..at] + [none] + slots[at + 1..]
 }
+
+// ## The order of typing is ignored
+
+proof fn one_order(log: [Sighting], retyped: [Sighting]) {
+  require is_permutation(log, retyped)
+  claim identical(in_order(log), in_order(retyped))
+
+  permutation_sorted(
+    in_order(log),
+    in_order(retyped),
+    (one, other) => sort_key(one) < sort_key(other),
+  )
+}
