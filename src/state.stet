@@ -87,6 +87,24 @@ pub State is saved_state.Stored {
 
     kept_seals = tx.keeps_rule("a sealed log isn't reopened, replaced or deleted", seals_last)
     proved require kept_seals
+
+    archive_rests = logs.all_changes(before.logs, ((flight_id, _), _, _) => {
+      before.flights.get(flight_id)?.is_archived != true
+    })
+      and flights.all_changes(before.flights, (_, old_flight, new_flight) => {
+        old_flight?.is_archived != true or seals_of(old_flight) == seals_of(new_flight)
+      })
+
+    kept_archive =
+      tx.keeps_rule("an archived flight's logs aren't written or sealed", archive_rests)
+    proved require kept_archive
+
+    species_stay = flights.all_changes(before.flights, (_, old_flight, new_flight) => {
+      keeps_species(old_flight, new_flight)
+    })
+
+    kept_species = tx.keeps_rule("a species isn't taken off a flight's list", species_stay)
+    proved require kept_species
   }
 
   // This also runs on all the rows when a new release starts.
@@ -136,4 +154,14 @@ fn keeps_seal(seat: Seat, old_flight: Flight?, new_flight: Flight?) -> Bool {
   changed = new_flight else return false
   changed.sealed_at(seat) == previous.sealed_at(seat)
     and changed.plan.observer_id(seat) == previous.plan.observer_id(seat)
+}
+
+fn seals_of(saved: Flight?) -> (Moment?, Moment?) {
+  (saved?.front_sealed_at, saved?.rear_sealed_at)
+}
+
+fn keeps_species(old_flight: Flight?, new_flight: Flight?) -> Bool {
+  previous = old_flight else return true
+  changed = new_flight else return true
+  previous.species.all(species => changed.species.has(species))
 }

@@ -97,3 +97,17 @@ test "a sealed log isn't reopened, replaced or deleted" {
     db => change_flight(edit db, it => it.plan.rear_id = "cy"),
   )
 }
+
+test "an archived flight's logs aren't written or sealed" {
+  var archived = planned()
+  change_flight(edit archived, it => it.is_archived = true)
+  expect not is_allowed(archived, "ann", db => write_log(edit db, "ann"))
+  expect not is_allowed(archived, "ann", db => seal(edit db, :front))
+  expect not is_allowed(archived, "bo", db => seal(edit db, :rear))
+  expect is_allowed(archived, "eve", db => change_flight(edit db, it => it.is_archived = false))
+}
+
+test "a species isn't taken off a flight's list" {
+  expect is_allowed(planned(), "eve", db => change_flight(edit db, it => it.species.push("Oryx")))
+  expect not is_allowed(planned(), "eve", db => change_flight(edit db, it => it.species = ["Oryx"]))
+}
