@@ -27,6 +27,7 @@ It needs Node 22.15 or later, and a few tests need Chromium. To check it all, ru
 | No call changes a sealed log, reopens it, replaces its observer or deletes its flight | src/state.stet |
 | Only its observer writes in a log or seals it, and only an ecologist changes the rest of a flight | src/state.stet |
 | No call writes in or seals a log while its flight is archived, or takes a species off a flight's list | src/state.stet |
+| A sighting from the form is accepted exactly when its observer's log is open, has room and is of a flight that lists the species. It's then saved at that log's end, and the observer is shown all that's saved. A seal that's accepted is saved | src/logs.stet |
 | No call makes a log of more than 1,000 sightings, or gives the pairing a longer one | src/sighting_log.stet, src/pairing.stet |
 | Each sighting is in exactly one herd, so it has at most one partner. A pair is of one species, and within the tolerance | src/pairing.stet, src/comparison.stet |
 | The results never use a pairing that another beats on the most pairs, then the closest times, and then the closest sizes. This is checked on every call. The check is proved, and the search that it checks is only tested | src/pairing.stet, src/comparison.stet |

@@ -4,7 +4,7 @@ import calls { Edit, Seen }
 import server/backend { Tx, User }
 import server/private_rows { Private }
 import ../share/sighting { Sighting }
-import ./access
+import ./access { saved_log }
 import ./flight { Flight }
 import ./pasted_lines
 import ./sighting_log { Entry, SightingLog, max_entries }
@@ -14,6 +14,10 @@ import ./state { State }
 pub data OwnLog { entries: List<Entry>, revision: Int }
 
 export query mine(user: User, db: State, flight_id: Int) -> OwnLog {
+  claim if succeeds {
+    is_permutation(result.entries.map(entry => entry.sighting), saved_log(db, flight_id, user.id))
+  }
+
   log = access.own_log(db, user, flight_id)
   OwnLog {
     entries: log.entries.sorted_by(entry => entry.sighting.time.seconds),
@@ -22,6 +26,14 @@ export query mine(user: User, db: State, flight_id: Int) -> OwnLog {
 }
 
 export mutation add(user: User, edit db: State, flight_id: Int, sighting: Sighting) {
+  spec logged = saved_log(old db, flight_id, user.id)
+  claim succeeds
+    == ((old db).flights.row(flight_id) is some(saved)
+      and is_open_for(user, saved)
+      and saved.species.has(sighting.species)
+      and logged.size < max_entries)
+  claim if succeeds { saved_log(db, flight_id, user.id) == logged + [sighting] }
+
   var log = access.log_to_write(db, user, flight_id)
   check_species(access.flight(db, user, flight_id), sighting)
   check_room(log, 1)
@@ -75,6 +87,15 @@ export mutation remove(user: User, edit db: State, flight_id: Int, seen: Seen<En
 
 // Sealing is for good, so it's refused if the log has changed since the observer last saw it.
 export mutation seal(user: User, edit db: State, edit tx: Tx, flight_id: Int, revision: Seen<Int>) {
+  claim if succeeds {
+    db.flights.row(flight_id) is some(saved)
+      and (if user.id == saved.plan.front_id {
+        saved.front_sealed_at
+      } else {
+        saved.rear_sealed_at
+      }) is not none
+  }
+
   log = access.log_to_write(db, user, flight_id)
   revision.check_unchanged(
     log.revision,
@@ -83,6 +104,13 @@ export mutation seal(user: User, edit db: State, edit tx: Tx, flight_id: Int, re
   var saved = access.flight(db, user, flight_id)
   saved.seal(access.own_seat(user, saved), tx.now)
   db.flights.put(flight_id, saved)
+}
+
+// Whether the user has a log on this flight that they can still write in.
+spec fn is_open_for(user: User, saved: Flight) -> Bool {
+  not saved.is_archived
+    and ((user.id == saved.plan.front_id and saved.front_sealed_at is none)
+      or (user.id == saved.plan.rear_id and saved.rear_sealed_at is none))
 }
 
 fn check_species(saved: Flight, sighting: Sighting) {

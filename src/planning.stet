@@ -98,7 +98,9 @@ fn check_can_observe(tx: Tx, plan: Plan, seat: Seat) {
 
 // Leaves out a name that's already listed, however it's capitalized.
 fn with_more(listed: [Species], more: [Species]) -> List<Species> {
-  claim if succeeds { every species in listed { result.has(species) } }
+  claim if succeeds {
+    every species in listed { result.has(species) }
+  }
 
   var all = List<Species>()
   all.extend(listed)
