@@ -49,8 +49,8 @@ pub proof fn typing_order_is_ignored(
     herds == others
   }
 
-  one_order(front, retyped_front)
-  one_order(rear, retyped_rear)
+  one_order(front, retyped_front)  // The search is given the same front log either way,
+  one_order(rear, retyped_rear)    // and the same rear log.
 }
 
 // Makes as many pairs as `pair_up` in far less time, but not the closest ones, so it's only for

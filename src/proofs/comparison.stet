@@ -49,5 +49,4 @@ proof fn counts_add_up(
   claim rows.sum(count) == herds.count(is_counted)
 
   sum_by_groups(herds, herd => Text(herd.species()), groups, herd => Int(is_counted(herd)))
-  prove rows.sum(count) == entries.sum(group => group.value.count(is_counted))
 }

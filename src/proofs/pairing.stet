@@ -46,11 +46,15 @@ proof fn ceiling_holds(
       + rear.sum(seen => price(prices, seen))
 
   herd_by_herd(herds, rear, tolerance, prices)
+
+  // The herds have the front log's sightings in another order, which doesn't change a sum.
   permutation_sum(
     herds.filter_map(herd => herd.seen_from(:front)),
     front,
     seen => best_gain(seen, rear, tolerance, prices),
   )
+
+  // The same goes for the rear log's.
   permutation_sum(
     herds.filter_map(herd => herd.seen_from(:rear)),
     rear,
@@ -84,7 +88,9 @@ proof fn reordering_keeps_log(one: [Herd], other: [Herd], seat: Seat) {
       == other.filter_map(herd => herd.seen_from(seat)).count_of(seen)
   } by {
     times_seen(one, seat, seen)
-    times_seen(other, seat, seen)
+    times_seen(other, seat, seen)  // Both counts are sums over the herds,
+
+    // and a sum is the same in any order.
     permutation_sum(one, other, herd => if herd.seen_from(seat) == seen { 1 } else { 0 })
   }
 }
@@ -111,6 +117,7 @@ proof fn one_order(log: [Sighting], retyped: [Sighting]) {
   require is_permutation(log, retyped)
   claim identical(in_order(log), in_order(retyped))
 
+  // Different sightings never tie, so there's only one way to sort them.
   permutation_sorted(
     in_order(log),
     in_order(retyped),
