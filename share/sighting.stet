@@ -22,6 +22,8 @@ pub fn Herd.seen_from(self, seat: Seat) -> Sighting? {
 }
 
 pub fn Herd.species(self) -> Str {
+  claim (@seen_from(:front) else @seen_from(:rear))?.species == result
+
   match self {
     :both(seen, _) | :front_only(seen) | :rear_only(seen) => seen.species
   }

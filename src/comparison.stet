@@ -23,7 +23,7 @@ pub data Comparison {
 }
 
 pub fn compare(logs: Logs, method: Method) -> Comparison {
-  proved require logs.front.size <= max_entries
+  proved require logs.front.size <= max_entries and logs.rear.size <= max_entries
   claim is_comparison_of(result, logs.front, logs.rear, method)
   claim if result.outcome.estimate is some(found) { found.herds >= result.herds.size }
   claim (result.outcome.estimate is none)
@@ -46,7 +46,7 @@ pub fn outcome(logs: Logs, method: Method) -> Outcome {
 
 // The list of flights and the tolerance chart can't disagree with the results.
 pub proof fn outcomes_agree(logs: Logs, method: Method) {
-  require logs.front.size <= max_entries
+  require logs.front.size <= max_entries and logs.rear.size <= max_entries
   claim if compare(logs, method) returns full and outcome(logs, method) returns quick {
     quick == full.outcome
   }

@@ -14,7 +14,7 @@ part proofs/pairing
 
 // Returns the distinct herds, by species and then by time.
 pub fn pair_up(front: [Sighting], rear: [Sighting], tolerance: Tolerance) -> List<Herd> {
-  proved require front.size <= max_entries
+  proved require front.size <= max_entries and rear.size <= max_entries
 
   // Each sighting is in exactly one herd, so it has at most one partner, and none is lost.
   claim is_permutation(result.filter_map(herd => herd.seen_from(:front)), front)
@@ -42,7 +42,7 @@ pub proof fn typing_order_is_ignored(
   retyped_rear: [Sighting],
   tolerance: Tolerance,
 ) {
-  require front.size <= max_entries
+  require front.size <= max_entries and rear.size <= max_entries
   require is_permutation(front, retyped_front) and is_permutation(rear, retyped_rear)
   claim if pair_up(front, rear, tolerance) returns herds
       and pair_up(retyped_front, retyped_rear, tolerance) returns others {
