@@ -17,43 +17,60 @@ It needs Node 22.15 or later, and a few tests need Chromium. To check it all, ru
 
 ## What's proved
 
-| Rule | Where |
+| Who sees what | Where |
 |-|-|
-| An observer's list has just the flights that they're on, and any other is refused. An ecologist's has them all | src/flights.stet, src/access.stet |
+| An observer's list has just the flights that they're on, and they're refused any other. An ecologist's has them all | src/flights.stet, src/access.stet |
 | Nobody can open another person's log until both are sealed, and then only the other observer and the ecologists can | src/access.stet, src/main.stet |
 | A log that you may not open makes no difference to the list of flights, a flight, your own log, the results, the chart or the download, or to how they're refused. That includes the log of an observer who was replaced | src/secrecy.stet |
-| Nor does a flight that you aren't on make any difference to those, apart from the list, which the first row covers. So you can't tell that it exists | src/secrecy.stet |
-| No write to a log or a flight is answered differently because of a log that you may not open, or a flight that you aren't on. Nor does it copy anything from one | src/secrecy.stet |
+| If you ask for any of those of a flight that you aren't on, you're answered as if it didn't exist | src/secrecy.stet |
+| No write to a log or a flight is answered differently because of a log or a flight that's hidden from you, or copies anything from one | src/secrecy.stet |
+
+| What's saved | Where |
+|-|-|
 | No call changes a sealed log, reopens it, replaces its observer or deletes its flight | src/state.stet |
 | Only its observer writes in a log or seals it, and only an ecologist changes the rest of a flight | src/state.stet |
 | No call writes in or seals a log while its flight is archived, or takes a species off a flight's list | src/state.stet |
-| A sighting from the form is accepted exactly when its observer's log is open, has room and is of a flight that lists the species. It's then saved at that log's end, and the observer is shown all that's saved. A seal that's accepted is saved | src/logs.stet |
-| No call makes a log of more than 1,000 sightings, or gives the pairing a longer one | src/sighting_log.stet, src/pairing.stet |
+| No call makes a log of more than 1,000 sightings, or gives the search for the best pairing a longer one | src/sighting_log.stet, src/pairing.stet |
+| A sighting from the form is accepted exactly when its observer's log is open and has room, and its species is listed. It's then added to that log, and the observer is sent all that's in it. A seal that's accepted is saved | src/logs.stet |
+
+| The results | Where |
+|-|-|
+| The results, the list of flights and the chart use the saved logs, each in its own seat, and the flight's own settings, apart from a tolerance that's being tried. Once both logs are sealed, the flight's people aren't refused them | src/results.stet, src/flights.stet, src/access.stet |
 | Each sighting is in exactly one herd, so it has at most one partner. A pair is of one species, and within the tolerance | src/pairing.stet, src/comparison.stet |
 | The results never use a pairing that another beats on the most pairs, then the closest times, and then the closest sizes. This is checked on every call. The check is proved, and the search that it checks is only tested | src/pairing.stet, src/comparison.stet |
 | Two logs are paired the same way in whatever order they were typed | src/pairing.stet |
-| The quicker pairing, which the list of flights and the tolerance chart use, makes the most pairs too | src/pairing.stet |
-| The results and the quicker pairing give the same figures for a flight. In both, there's an estimate exactly when enough sightings were shared, and neither it nor its range is below the number of distinct herds | src/comparison.stet |
-| Each species that was seen has one row, with the counts, the animals and the estimate for its own herds, under the same two rules. The rows' herds add up to the flight's | src/comparison.stet |
-| The results, the list of flights and the chart use the saved logs, each in its own seat, and the flight's own settings, or the tolerance that's being tried. Once both logs are sealed, the flight's people aren't refused them | src/results.stet, src/flights.stet, src/access.stet |
-| Given the counts of herds, the estimate is Chapman's to the nearest herd, each rate is right to the nearest percent, a half rounds up in both, and the range holds the estimate and doesn't go below the herds seen | src/estimate.stet |
+| The list and the chart count pairs in a quicker way, which makes the most pairs too. So they have the same figures as the results | src/pairing.stet, src/comparison.stet |
+| Each species that was seen has one row, with the counts, the animals and the estimate for its own herds. The rows' herds add up to the flight's | src/comparison.stet |
+| In the results, a species' row, the list and the chart, there's an estimate exactly when enough sightings were shared. Neither it nor its range is below the number of distinct herds | src/comparison.stet |
+| The estimate is Chapman's to the nearest herd, and its range holds it. Each rate is right to the nearest percent. A half rounds up in both, and in the size of a herd that both observers counted | src/estimate.stet, share/sighting.stet |
 
-The proofs take the word of Stet's store and sign-in, and say nothing of how long a reply takes.
+Where the proofs stop:
+- They take the word of Stet's store and sign-in, and end at what the server's functions return. They say nothing of a call that panics, or of how long a reply takes.
+- The proofs in src/secrecy.stet each name one call, so a new call needs its own. The rules in src/state.stet cover every call, even a new one.
+- Flights are numbered in order, so an observer can tell from their own that others exist.
+
+## What's checked as it runs
+
+- That the pairing is the best, as above.
+- That only an ecologist sets someone else's name. A change that breaks this isn't saved, and nor is one that breaks any of the proved rules in src/state.stet.
+- That each saved log belongs to its observer, and has at most 1,000 sightings. Both are proved of every call, and checked of what an earlier release saved.
+- That a flight has two different observers.
 
 ## What's only tested
 
 - That the search always finds the best pairing. If it didn't, the results would fail to open. It's compared with a search of every pairing on small logs, and run on crowded and full ones.
-- The width of the range.
+- The width of the range, what's in the download's rows, and the order of each list.
 - That a visitor can only join, sign in or reset a password, that only an admin gives out roles, and that an observer can't learn anyone's email address. These tests find each route by themselves, even one that's added later.
 - That the calls about accounts and people, and the list of known species, give no log away.
-- That what's typed or pasted is saved, and only once, through lost replies, races and crashes.
+- That a valid paste, correction, removal, seal or plan is accepted, and how pasted lines and times are read.
+- That what's typed or pasted is saved only once, through lost replies, races and crashes.
 - Everything on the page. The figures, tables and drawings are read back against answers that were worked out by hand.
 
 The app can't stop observers from talking, or one person from having two accounts.
 
 ## The code
 
-src/ is the server. Start at state.stet and access.stet, and then pairing.stet and estimate.stet. matching.stet has the search for the best pairing, which takes about a second if each sighting in two full logs could pair with any in the other. site/ is the page, and share/ has the types that both use.
+src/ is the server. Start at state.stet and access.stet, and then pairing.stet and estimate.stet. matching.stet has the search for the best pairing, which takes about a second if each sighting in two full logs could pair with any in the other. src/proofs/ has the lemmas, site/ is the page, and share/ has the types that both use.
 
 The page uses Stet's look, data tables, dialogs, toasts and MultiSelect. It leaves these parts:
 - **combobox, for a sighting's species and a flight's observers.** Both lists are short, and a plain select takes a first letter and Tab, which is quicker over a long log.
