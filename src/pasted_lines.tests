@@ -30,3 +30,9 @@ test "a sighting reads back from its line" (time: ClockTime, size: HerdSize) {
   species = listed[each(0, 1)]
   expect read("{time}\t{species}\t{size}", listed, []) == [Sighting { time, species, size }]
 }
+
+// An earlier release could save such a list.
+test "if a list has two spellings of a species, a line gets the one that it has" {
+  both: List<Species> = ["Gazelle, Grant's", "Gazelle Grant's"]
+  expect read("0715 Gazelle Grant's 4", both, []) == [seen("07:15", "Gazelle Grant's", 4)]
+}

@@ -5,6 +5,7 @@ import ./flights { Crew, crew }
 import ./logs { seal_log, sightings_of }
 import ./main { play }
 import ./people { id_of, invited }
+import ./results
 
 with scenarios
 
@@ -32,6 +33,19 @@ test "a species is listed once, and the list has a limit" {
   many: List<Species> = List.filled_by(60, i => "Species {i}")
   expect with_more([], many).size == 60
   expect with_more(many, ["Zebra"]) fails e and e.message == "A flight can list up to 60 species."
+}
+
+test "a herd pairs whether it's pasted or picked, though its species was added twice" {
+  play(() => {
+    Crew { eve, ann, bo, .. } = crew()
+    spellings: [Species] = ["Plains  zebra", "Plains zebra"]
+    for species in spellings { eve.send(Server.planning.add_species(1, species)) }
+    picked = bo.send(Server.flights.one(1)).species.last() else panic("it has species")
+    _ = ann.send(Server.logs.paste(1, "0715 {picked} 10"))
+    bo.send(Server.logs.add(1, seen("07:15", picked)))
+    for observer in [ann, bo] { seal_log(observer) }
+    expect eve.send(Server.results.of_flight(1, none))?.outcome.tally.shared == 1
+  })
 }
 
 test "an observer can't change a flight, even their own" {
