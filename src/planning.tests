@@ -4,6 +4,7 @@ import ../share/sighting { seen }
 import ./flights { Crew, crew }
 import ./logs { seal_log, sightings_of }
 import ./main { play }
+import ./pasted_lines
 import ./people { id_of, invited }
 import ./results
 
@@ -33,6 +34,38 @@ test "a species is listed once, and the list has a limit" {
   many: List<Species> = List.filled_by(60, i => "Species {i}")
   expect with_more([], many).size == 60
   expect with_more(many, ["Zebra"]) fails e and e.message == "A flight can list up to 60 species."
+}
+
+// What might come between two words of a name that's typed, or copied from a document.
+table Gap         | text: Str {
+  space           | " "
+  two_spaces      | "  "
+  no_break_space  | "\u{a0}"
+  invisible_space | " \u{200b}"
+  soft_hyphen     | "\u{ad} "
+  comma           | ", "
+  semicolon       | ";"
+}
+
+data Spelling { is_plains: Bool, gap: Gap, is_in_capitals: Bool }
+
+fn Spelling.text(self) -> Species {
+  name: Text = "{if @is_plains { "Plains" } else { "Grévy's" }}{@gap.text}zebra"
+  Species(if @is_in_capitals { unicode.upper(name) } else { name })
+}
+
+test "however a species is spelled, it's listed once, and a pasted line finds it" (
+  first: List<Spelling>,
+  later: List<Spelling>,
+  pasted: Spelling,
+) {
+  typed = first + later + [pasted]
+  listed = with_more(with_more([], first.map(it => it.text())), typed.map(it => it.text()))
+  expect listed.size == Set.of(typed.map(it => it.is_plains)).size
+
+  earliest = typed.first_where(it => it.is_plains == pasted.is_plains) else panic("it's the last")
+  expect pasted_lines.read("0715 {pasted.text()} 10", listed, [])
+    == [seen("07:15", earliest.text())]
 }
 
 test "a herd pairs whether it's pasted or picked, though its species was added twice" {
