@@ -31,6 +31,7 @@ Results:
 - Times are clock times on the flight's day, to the second. A flight can't cross midnight.
 - A sighting outside the flight's times is marked in the log, but is accepted and counted.
 - A sighting's species comes from the flight's list, so spelling can't break a pair. An ecologist can add to that list, but can't take from it.
+- Names that differ only in capitals, spacing, commas, semicolons or invisible characters are one species, on the list and in a pasted line.
 - A herd has up to 100,000 animals, and a flight's list up to 60 species.
 - Pasted lines are added all together or not at all. A line that repeats a sighting already in the log is refused, though the form accepts one.
 - An empty log can be sealed, since an observer may have seen nothing. A flight's date doesn't limit when its logs are typed.

@@ -1,8 +1,8 @@
 // Reads sightings that were pasted from a spreadsheet or a transcript, one to a line.
-import unicode
 import ../share/clock_time { ClockTime }
 import ../share/sighting { HerdSize, Sighting }
 import ../share/survey { Species }
+import ./spelling { key_of, words_of }
 
 // `number` counts from 1, and `problem` finishes a sentence that begins with it.
 pub data BadLine { number: Int, problem: Text }
@@ -36,12 +36,12 @@ fn read_line(number: Int, words: [Text], listed: [Species]) -> Sighting {
   size = HerdSize.of(words[last].to_int() else 0)
     else fail BadLine { number, problem: "doesn't end with a herd size from 1 to 100,000" }
   name = words[1..last].join(" ")
-  species = listed.first_where(
-    it => unicode.name_key(words_of(it).join(" ")) == unicode.name_key(name)
-  ) else fail BadLine { number, problem: "has “{name}”, which isn't on this flight's list" }
+  species = species_named(name, listed)
+    else fail BadLine { number, problem: "has “{name}”, which isn't on this flight's list" }
   Sighting { time, species, size }
 }
 
-fn words_of(line: Str) -> List<Text> {
-  line.replace(",", " ").replace(";", " ").words().list().map(word => Text(word))
+// The exact name comes first, since a list that an earlier release saved may have two spellings.
+fn species_named(name: Str, listed: [Species]) -> Species? {
+  listed.first_where(it => it == name) else listed.first_where(it => key_of(it) == key_of(name))
 }

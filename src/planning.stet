@@ -6,6 +6,7 @@ import ../share/survey { Plan, Seat, Species }
 import ./access
 import ./account
 import ./flight { Flight }
+import ./spelling { key_of }
 import ./state { State }
 
 const max_species = 60
@@ -96,7 +97,7 @@ fn check_can_observe(tx: Tx, plan: Plan, seat: Seat) {
   }
 }
 
-// Leaves out a name that's already listed, however it's capitalized.
+// Leaves out a name that's already listed, however it's spaced or capitalized.
 fn with_more(listed: [Species], more: [Species]) -> List<Species> {
   claim if succeeds {
     every species in listed { result.has(species) }
@@ -107,7 +108,7 @@ fn with_more(listed: [Species], more: [Species]) -> List<Species> {
   for typed in more {
     name = Species.of(unicode.trim(typed))
       else fail calls.invalid("Name a species in up to 40 characters.", field: "species")
-    if all.any(known => unicode.name_key(known) == unicode.name_key(name)) { continue }
+    if all.any(known => key_of(known) == key_of(name)) { continue }
     if all.size >= max_species {
       fail calls.invalid("A flight can list up to {max_species} species.", field: "species")
     }
