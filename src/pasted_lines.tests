@@ -36,3 +36,16 @@ test "if a list has two spellings of a species, a line gets the one that it has"
   both: List<Species> = ["Gazelle, Grant's", "Gazelle Grant's"]
   expect read("0715 Gazelle Grant's 4", both, []) == [seen("07:15", "Gazelle Grant's", 4)]
 }
+
+// ## Rows from a spreadsheet
+
+const numbered: List<Species> = ["Zebra", "Unknown", "Unknown 1"]
+
+test "a spreadsheet's size may have a comma, as the form's may" {
+  species = numbered[each(0, 1)]
+  expect read("07:15:00\t{species}\t1,200", numbered, []) == [seen("07:15", species, 1_200)]
+}
+
+test "a number in a species' name isn't taken for a size that was left out" {
+  expect read("07:15:00\tUnknown 1\t", numbered, []) fails e and e.problem.starts_with("needs a")
+}
