@@ -49,3 +49,36 @@ test "a spreadsheet's size may have a comma, as the form's may" {
 test "a number in a species' name isn't taken for a size that was left out" {
   expect read("07:15:00\tUnknown 1\t", numbered, []) fails e and e.problem.starts_with("needs a")
 }
+
+// Names that could be taken for another and a size, or that have a separator in them.
+table Awkward | species: Str {
+  plain       | "Unknown"
+  one         | "Unknown 1"
+  twelve      | "Unknown 12"
+  thousand    | "Unknown 1,000"
+  comma       | "Gazelle, Grant's"
+  digits      | "7"
+}
+
+type Cell = blank | plain(HerdSize) | with_commas(HerdSize) | decimal(HerdSize)
+
+test "a row is read as just what's in its cells, and refused unless it has a whole size" (
+  time: ClockTime,
+  name: Awkward,
+  cell: Cell,
+) {
+  (written, size): (Text, HerdSize?) = match cell {
+    :blank => ("", none)
+    :plain(size) => ("{size}", size)
+    :with_commas(size) => (size.with_commas(), size)
+    :decimal(size) => ("{size},5", none)
+  }
+
+  row = "{time}\t{name.species}\t{written}{each("", "\t", "\r\n")}"
+  all = Awkward.all.map(it => Species(it.species))
+  if size is some(whole) {
+    expect read(row, all, []) == [Sighting { time, species: Species(name.species), size: whole }]
+  } else {
+    expect read(row, all, []) fails BadLine { number: 1, .. }
+  }
+}
