@@ -1,4 +1,5 @@
 // Reads sightings that were pasted from a spreadsheet or a transcript, one to a line.
+import unicode
 import ../share/clock_time { ClockTime }
 import ../share/sighting { HerdSize, Sighting }
 import ../share/survey { Species }
@@ -12,9 +13,9 @@ pub data BadLine { number: Int, problem: Text }
 pub fn read(text: Str, listed: [Species], logged: [Sighting]) -> List<Sighting> {
   var sightings = List<Sighting>()
   for index, line in text.lines() {
-    words = words_of(line)
-    if words.is_empty() { continue }
-    sighting = read_line(index + 1, words, listed)
+    fields = fields_of(line)
+    if fields.is_empty() { continue }
+    sighting = read_line(index + 1, fields, listed)
     if logged.has(sighting) {
       fail BadLine { number: index + 1, problem: "is already in your log" }
     }
@@ -25,20 +26,38 @@ pub fn read(text: Str, listed: [Species], logged: [Sighting]) -> List<Sighting> 
   sightings
 }
 
-fn read_line(number: Int, words: [Text], listed: [Species]) -> Sighting {
-  if words.size < 3 {
-    fail BadLine { number, problem: "needs a time, a species and a herd size" }
+// A spreadsheet's row is only cut at its tabs, since a name or a size may have a comma or a space.
+// In any other line, the species is all the words between the first and the last.
+fn fields_of(line: Str) -> List<Text> {
+  cells = line.split('\t').list().map(cell => Text(unicode.trim(cell)))
+  if cells.size >= 3 {
+    filled = cells.filter(cell => not cell.is_empty())
+    if filled.first() is some(first) and ClockTime.read(first) is not none { return filled }
   }
 
+  words = words_of(line)
+  if words.size <= 3 { return words }
   last = words.size - 1
-  time = ClockTime.read(words[0])
+  [words[0], words[1..last].join(" "), words[last]]
+}
+
+fn read_line(number: Int, fields: [Text], listed: [Species]) -> Sighting {
+  [typed_time, name, typed_size] = fields
+    else fail BadLine { number, problem: "needs a time, a species and a herd size, and no more" }
+  time = ClockTime.read(typed_time)
     else fail BadLine { number, problem: "doesn't begin with a time, such as 07:15:30" }
-  size = HerdSize.of(words[last].to_int() else 0)
+  size = read_size(typed_size)
     else fail BadLine { number, problem: "doesn't end with a herd size from 1 to 100,000" }
-  name = words[1..last].join(" ")
   species = species_named(name, listed)
     else fail BadLine { number, problem: "has “{name}”, which isn't on this flight's list" }
   Sighting { time, species, size }
+}
+
+// A comma may only set off the thousands, so that 12,5 isn't taken for 125.
+fn read_size(typed: Str) -> HerdSize? {
+  size = try typed.replace(",", "").to_int()
+  if typed.has(',') and typed != size.with_commas() { return none }
+  HerdSize.of(size)
 }
 
 // The exact name comes first, since a list that an earlier release saved may have two spellings.

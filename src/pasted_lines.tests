@@ -50,6 +50,15 @@ test "a number in a species' name isn't taken for a size that was left out" {
   expect read("07:15:00\tUnknown 1\t", numbered, []) fails e and e.problem.starts_with("needs a")
 }
 
+test "a row with a fourth column is refused" {
+  expect read("07:15:00\tUnknown\t1\t40", numbered, []) fails e and e.problem.ends_with("no more")
+}
+
+test "blank cells are ignored, and so are tabs round a typed line" {
+  line = each("\t0715\t\tZebra\t4\t", "0715, Zebra, 4\t\t", "0715,\tZebra,\t4", "0715\tZebra 4")
+  expect read("{line}\n\t\t\n", numbered, []) == [seen("07:15", "Zebra", 4)]
+}
+
 // Names that could be taken for another and a size, or that have a separator in them.
 table Awkward | species: Str {
   plain       | "Unknown"
