@@ -1,3 +1,4 @@
+import sim
 import ../share/sighting { seen }
 
 const listed: List<Species> = ["Zebra", "Thomson's gazelle"]
@@ -90,4 +91,23 @@ test "a row is read as just what's in its cells, and refused unless it has a who
   } else {
     expect read(row, all, []) fails BadLine { number: 1, .. }
   }
+}
+
+// ## Cost
+// Everyone else's saves wait while a paste is read. These count the bytes that it allocates, which
+// follow its work and, unlike its time, are the same on every machine.
+
+pub fn many_species(count: Size) -> List<Species> {
+  List.filled_by(count, i => Species("Éland à grandes cornes {i}")) + ["Gnu"]
+}
+
+fn cost_of(text: Str, species: [Species]) -> Int {
+  sim.bytes_allocated(() => {
+    _ = read(text, species, []) catch _ { [] }
+  })
+}
+
+test "a long paste costs little more on a flight with 60 species than on one with 1" {
+  text = "715 gnu 1\n".repeat(1_000)
+  expect cost_of(text, many_species(59)) <= 2 * cost_of(text, many_species(0))
 }
