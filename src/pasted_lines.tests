@@ -111,3 +111,20 @@ test "a long paste costs little more on a flight with 60 species than on one wit
   text = "715 gnu 1\n".repeat(1_000)
   expect cost_of(text, many_species(59)) <= 2 * cost_of(text, many_species(0))
 }
+
+type Repeats = Int where 1 <= it <= 100
+
+test "the costs of a paste and of the species list add up, and don't multiply" (
+  repeats: Repeats,
+  name: Text,
+) {
+  text = each(
+    "715 gnu 1\n".repeat(repeats),
+    "715\tGNU\t1\n".repeat(repeats),
+    "715 {"{name} É ".repeat(repeats)} 1",
+    "715 {name} 1\n".repeat(repeats),
+  )
+
+  list_alone = cost_of("715 gnu 1", many_species(59))
+  expect cost_of(text, many_species(59)) <= cost_of(text, many_species(0)) + list_alone
+}
