@@ -3,7 +3,7 @@ import unicode
 import ../share/clock_time { ClockTime }
 import ../share/sighting { HerdSize, Sighting }
 import ../share/survey { Species }
-import ./spelling { key_of, words_of }
+import ./spelling { SpeciesIndex, words_of }
 
 // `number` counts from 1, and `problem` finishes a sentence that begins with it.
 pub data BadLine { number: Int, problem: Text }
@@ -11,12 +11,13 @@ pub data BadLine { number: Int, problem: Text }
 // A line has a time, a species and a size, with tabs, commas, semicolons or spaces between them.
 // One that's among `logged` is refused, since pasting a sheet twice would double its herds.
 pub fn read(text: Str, listed: [Species], logged: [Sighting]) -> List<Sighting> {
+  (species, known) = (SpeciesIndex(listed), Set.of(logged))
   var sightings = List<Sighting>()
   for index, line in text.lines() {
     fields = fields_of(line)
     if fields.is_empty() { continue }
-    sighting = read_line(index + 1, fields, listed)
-    if logged.has(sighting) {
+    sighting = read_line(index + 1, fields, species)
+    if known.has(sighting) {
       fail BadLine { number: index + 1, problem: "is already in your log" }
     }
 
@@ -41,14 +42,14 @@ fn fields_of(line: Str) -> List<Text> {
   [words[0], words[1..last].join(" "), words[last]]
 }
 
-fn read_line(number: Int, fields: [Text], listed: [Species]) -> Sighting {
+fn read_line(number: Int, fields: [Text], listed: SpeciesIndex) -> Sighting {
   [typed_time, name, typed_size] = fields
     else fail BadLine { number, problem: "needs a time, a species and a herd size, and no more" }
   time = ClockTime.read(typed_time)
     else fail BadLine { number, problem: "doesn't begin with a time, such as 07:15:30" }
   size = read_size(typed_size)
     else fail BadLine { number, problem: "doesn't end with a herd size from 1 to 100,000" }
-  species = species_named(name, listed)
+  species = listed.find(name)
     else fail BadLine { number, problem: "has “{name}”, which isn't on this flight's list" }
   Sighting { time, species, size }
 }
@@ -58,9 +59,4 @@ fn read_size(typed: Str) -> HerdSize? {
   size = try typed.replace(",", "").to_int()
   if typed.has(',') and typed != size.with_commas() { return none }
   HerdSize.of(size)
-}
-
-// The exact name comes first, since a list that an earlier release saved may have two spellings.
-fn species_named(name: Str, listed: [Species]) -> Species? {
-  listed.first_where(it => it == name) else listed.first_where(it => key_of(it) == key_of(name))
 }

@@ -6,7 +6,7 @@ import ../share/survey { Plan, Seat, Species }
 import ./access
 import ./account
 import ./flight { Flight }
-import ./spelling { key_of }
+import ./spelling { SpeciesIndex }
 import ./state { State }
 
 const max_species = 60
@@ -103,16 +103,17 @@ fn with_more(listed: [Species], more: [Species]) -> List<Species> {
     every species in listed { result.has(species) }
   }
 
-  var all = List<Species>()
+  var all = List<Species>(), index = SpeciesIndex(listed)
   all.extend(listed)
   for typed in more {
     name = Species.of(unicode.trim(typed))
       else fail calls.invalid("Name a species in up to 40 characters.", field: "species")
-    if all.any(known => key_of(known) == key_of(name)) { continue }
+    if index.find(name) is not none { continue }
     if all.size >= max_species {
       fail calls.invalid("A flight can list up to {max_species} species.", field: "species")
     }
 
+    index.add(name)
     all.push(name)
   }
 

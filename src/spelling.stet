@@ -1,10 +1,31 @@
 // When two names are of the same species. A flight's list and a pasted line both go by this, since
 // sightings under two spellings would never pair.
 import unicode
+import ../share/survey { Species }
+
+// Finds a listed species by any of its spellings. Making a key is slow, and other people's saves
+// wait for it, so each listed name's is made only once.
+pub type SpeciesIndex { exact: Set<Text> = Set(), by_key: Map<Text, Species> = Map() }
+
+pub fn SpeciesIndex.new(listed: [Species]) -> SpeciesIndex {
+  var index = SpeciesIndex {}
+  for species in listed { index.add(species) }
+  index
+}
+
+pub fn SpeciesIndex.add(edit self, species: Species) {
+  @exact.add(species)
+  _ = @by_key.get_or_insert(key_of(species), species)
+}
+
+// The exact name comes first, since a list that an earlier release saved may have two spellings.
+pub fn SpeciesIndex.find(self, name: Str) -> Species? {
+  if @exact.has(name) { Species(name) } else { @by_key.get(key_of(name)) }
+}
 
 // Names have the same key if they differ only in capitals, in characters that can't be seen, or in
 // what separates their words.
-pub fn key_of(name: Str) -> Text {
+fn key_of(name: Str) -> Text {
   var visible = ""
   for character in name.chars {
     if not unicode.is_default_ignorable(character) { visible.push_char(character) }
