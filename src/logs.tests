@@ -256,3 +256,20 @@ test "pasted lines are added all together, or not at all" with test_tabs {
     expect cells(tab, "Your sightings") == ["07:16:00 | Eland | 2 | ", "07:15:00 | Zebra | 14 | "]
   })
 }
+
+// The backdrop counts as a part of its dialog.
+pub fn click_outside(tab: BrowserTab) {
+  tab.point_at(css("dialog"), -5.0, -5.0)
+  tab.pointer_down()
+  tab.pointer_up()
+}
+
+test "a stray click doesn't wipe the lines that were being typed" with test_tabs {
+  play(() => {
+    tab = crew().ann.open_tab("/flights/1")
+    tab.click("Paste many")
+    tab.type("One sighting to a line", "0715 Zebra 14\n0716 Eland 2")
+    click_outside(tab)
+    expect tab.count(css("textarea")) == 1
+  })
+}
