@@ -258,7 +258,7 @@ test "pasted lines are added all together, or not at all" with test_tabs {
 }
 
 // The backdrop counts as a part of its dialog.
-pub fn click_outside(tab: BrowserTab) {
+fn click_outside(tab: BrowserTab) {
   tab.point_at(css("dialog"), -5.0, -5.0)
   tab.pointer_down()
   tab.pointer_up()
@@ -272,4 +272,35 @@ test "a stray click doesn't wipe the lines that were being typed" with test_tabs
     click_outside(tab)
     expect tab.count(css("textarea")) == 1
   })
+}
+
+test "a dialog that's been typed in asks before Escape or a click outside closes it"
+    with test_tabs {
+  play(() => {
+    Crew { eve, ann, .. } = crew()
+    ann.send(Server.logs.add(1, seen("07:20", "Zebra")))
+    (person, button, input) = each(
+      (copy ann, "Paste many", css("dialog textarea")),
+      (copy ann, "Correct Zebra at 07:20:00", css("dialog input[placeholder]")),
+      (copy eve, "Tolerance: 20 s", field("Time tolerance in seconds")),
+    )
+
+    (tab, by_key) = (person.open_tab("/flights/1"), each(true, false))
+    tab.click(button)
+    dismiss(tab, by_key)
+    expect tab.count(input) == 0
+
+    tab.click(button)
+    tab.type(input, "0715")
+    dismiss(tab, by_key)
+    tab.click("Keep typing")
+    expect tab.value(input) == "0715"
+    dismiss(tab, by_key)
+    tab.click("Discard")
+    expect tab.count(input) == 0
+  })
+}
+
+fn dismiss(tab: BrowserTab, by_key: Bool) {
+  if by_key { tab.press("escape") } else { click_outside(tab) }
 }
