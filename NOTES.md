@@ -35,6 +35,7 @@ Results:
 - A herd has up to 100,000 animals, and a flight's list up to 60 species.
 - Pasted lines are added all together or not at all. A line that repeats a sighting already in the log is refused, though the form accepts one.
 - A row that's pasted from a spreadsheet needs just three filled cells, and its size may be written as 1,200. In a line without tabs, a comma always ends a word.
+- Once something has been typed in a dialog, Escape or a click outside asks before closing it. Cancel doesn't ask.
 - An empty log can be sealed, since an observer may have seen nothing. A flight's date doesn't limit when its logs are typed.
 - A log isn't sealed if it has changed, as on another device, since its observer last saw it.
 - An observer who hasn't sealed can be replaced. Nobody sees what they had typed, and they get it back if they're put on the flight again.

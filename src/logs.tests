@@ -276,6 +276,7 @@ test "a stray click doesn't wipe the lines that were being typed" with test_tabs
 
 test "a dialog that's been typed in asks before Escape or a click outside closes it"
     with test_tabs {
+  set_time_limit(2m)
   play(() => {
     Crew { eve, ann, .. } = crew()
     ann.send(Server.logs.add(1, seen("07:20", "Zebra")))

@@ -69,3 +69,26 @@ pub view Field(label: Str, hint: Str = "", ...input) {
     if not hint.is_empty() { <small class="hint">{hint}</small> }
   </div>
 }
+
+// A dialog with a form in it. Escape and a click outside are often slips, so once something has
+// been typed, they ask first.
+pub view FormDialog(label: Str, children: view(), on.close) {
+  var has_typing = false
+
+  <dialog.Dialog
+    aria-label={label}
+    on.input={@has_typing = true}
+    on.close={
+      if not @has_typing or await dialog.confirm(
+        "Discard what you typed?",
+        accept: "Discard",
+        decline: "Keep typing",
+        is_destructive: true,
+      ) {
+        await on.close()
+      }
+    }
+  >
+    children()
+  </dialog.Dialog>
+}

@@ -1,13 +1,12 @@
 // The forms that add sightings and correct one.
 import editing { Draft }
-import widgets/dialog
 import widgets/toasts
 import ../../share/sighting { Sighting }
 import ../../share/survey { Species }
 import ../../src/flights { ShownFlight }
 import ../../src/logs
 import ../../src/sighting_log { Entry }
-import ./layout { Field }
+import ./layout { Field, FormDialog }
 
 // A whole log can be typed without the mouse, since the focus goes back to the time after each.
 pub view NewSightingForm(flight: ShownFlight) {
@@ -35,7 +34,7 @@ pub view NewSightingForm(flight: ShownFlight) {
 pub view SightingEditor(flight: ShownFlight, entry: Entry, on.close) {
   var draft = Draft.of(entry.sighting)
 
-  <dialog.Dialog aria-label="Correct a sighting" on.close={on.close()}>
+  <FormDialog label="Correct a sighting" on.close={on.close()}>
     <form
       edits={edit @draft}
       key={entry.id}
@@ -51,13 +50,13 @@ pub view SightingEditor(flight: ShownFlight, entry: Entry, on.close) {
         <button type="button" on.click={on.close()}>"Cancel"</button>
       </footer>
     </form>
-  </dialog.Dialog>
+  </FormDialog>
 }
 
 pub view PasteDialog(flight: ShownFlight, on.close) {
   live example = "07:15:30, {flight.species.first() else ""}, 14"
 
-  <dialog.Dialog aria-label="Paste sightings" on.close={on.close()}>
+  <FormDialog label="Paste sightings" on.close={on.close()}>
     <form
       on.submit={
         count = await Server.logs.paste(flight.id, form)
@@ -80,7 +79,7 @@ pub view PasteDialog(flight: ShownFlight, on.close) {
         <button type="button" on.click={on.close()}>"Cancel"</button>
       </footer>
     </form>
-  </dialog.Dialog>
+  </FormDialog>
 }
 
 view SightingFields(edit sighting: Draft<Sighting>, species: [Species]) {

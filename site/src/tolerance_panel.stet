@@ -1,11 +1,10 @@
 // Choosing the time tolerance, with a chart of how the estimate depends on it.
 import calls { Edit }
 import editing { Draft }
-import widgets/dialog
 import ../../share/survey { Method, Tolerance }
 import ../../src/flights { ShownFlight }
 import ../../src/results { Trial }
-import ./layout { Field }
+import ./layout { Field, FormDialog }
 
 const plot_height = 140  // in pixels
 
@@ -86,7 +85,7 @@ pub view TrialNotice(flight: ShownFlight, trying: Tolerance, on.finish) {
 pub view MethodEditor(flight: ShownFlight, on.saved, on.close) {
   var draft = Draft.of(flight.method)
 
-  <dialog.Dialog aria-label="Pairing" on.close={on.close()}>
+  <FormDialog label="Pairing" on.close={on.close()}>
     <form
       edits={edit @draft}
       key={flight.id}
@@ -116,5 +115,5 @@ pub view MethodEditor(flight: ShownFlight, on.saved, on.close) {
         <button type="button" on.click={on.close()}>"Cancel"</button>
       </footer>
     </form>
-  </dialog.Dialog>
+  </FormDialog>
 }
