@@ -181,6 +181,21 @@ test "a seat whose invitation was withdrawn says so, and can be filled again" wi
   })
 }
 
+test "a flight can be corrected while a seat's invitation is withdrawn" with test_tabs {
+  play(() => {
+    Crew { eve, plan, .. } = crew()
+    eve.send(Server.people.invite("Cy", "cy@example.com", :observer))
+    cy_id = id_of(eve, "Cy")
+    _ = eve.send(Server.planning.change(1, Edit.of(plan, Plan { ..plan, rear_id: cy_id })))
+    eve.send(Server.people.withdraw(cy_id))
+
+    tab = eve.open_tab("/flights/1/plan")
+    tab.type("Strip", "Ndutu")
+    tab.click("Save")
+    expect eve.send(Server.flights.one(1)).plan.strip == "Ndutu"
+  })
+}
+
 test "an ecologist plans a flight, and is told of each mistake" with test_tabs {
   play(() => {
     Crew { eve, ann, plan, .. } = crew()
