@@ -196,6 +196,36 @@ test "a flight can be corrected while a seat's invitation is withdrawn" with tes
   })
 }
 
+type Standing = invited | disabled | withdrawn
+
+test "whatever has become of an observer, the form shows them, and can put them back"
+    with test_tabs {
+  set_time_limit(2m)
+  play(() => {
+    Crew { eve, plan, .. } = crew()
+    eve.send(Server.people.invite("Cy", "cy@example.com", :observer))
+    (cy_id, seat) = (id_of(eve, "Cy"), each(Seat.front, Seat.rear))
+    with_cy = match seat {
+      :front => Plan { ..plan, front_id: cy_id }
+      :rear => Plan { ..plan, rear_id: cy_id }
+    }
+
+    _ = eve.send(Server.planning.change(1, Edit.of(plan, with_cy)))
+    match each(Standing.invited, Standing.disabled, Standing.withdrawn) {
+      :invited => {}
+      :disabled => eve.send(Server.people.set_disabled(cy_id, true))
+      :withdrawn => eve.send(Server.people.withdraw(cy_id))
+    }
+
+    (tab, label) = (eve.open_tab("/flights/1/plan"), "{seat.title} observer")
+    expect tab.value(label) == cy_id
+    for id in [Text(plan.observer_id(seat)), cy_id] { tab.type(label, id) }
+    tab.type("Strip", "Ndutu")
+    tab.click("Save")
+    expect eve.send(Server.flights.one(1)).plan == Plan { ..with_cy, strip: "Ndutu" }
+  })
+}
+
 test "an ecologist plans a flight, and is told of each mistake" with test_tabs {
   play(() => {
     Crew { eve, ann, plan, .. } = crew()
