@@ -4,11 +4,12 @@ import locale
 import router
 import text_search
 import widgets/combobox { Option }
-import ../../share/survey { Plan }
-import ../../src/flights
+import ../../share/survey { Plan, Seat }
+import ../../src/flights { ShownFlight }
 import ../../src/people { Person }
 import ../../src/planning
 import ./layout { Field, Shell }
+import ./stage { observer_in }
 
 view NewFlight() at "/plan" in Shell {
   live everyone = await Server.people.list()
@@ -73,13 +74,13 @@ view ChangeFlight(id: Int) at "/flights/{id}/plan" in Shell {
         label="Front observer"
         id={edit @draft.front_id}
         everyone={@everyone}
-        sealed_by={@flight.front.sealed_at.map(_ => @flight.plan.front_id)}
+        seated={seated_in(@flight, :front)}
       />
       <ObserverField
         label="Rear observer"
         id={edit @draft.rear_id}
         everyone={@everyone}
-        sealed_by={@flight.rear.sealed_at.map(_ => @flight.plan.rear_id)}
+        seated={seated_in(@flight, :rear)}
       />
     </div>
     <small class="muted">
@@ -112,19 +113,38 @@ view BriefingField(edit plan: Draft<Plan>) {
   </label>
 }
 
-// If the observer seals while someone else is picked here, the field stays open to be put back.
+// Whoever has a seat in the saved plan.
+data Seated { id: Text, name: Text, has_sealed: Bool }
+
+fn seated_in(flight: ShownFlight, seat: Seat) -> Seated {
+  observer = observer_in(flight, seat)
+  Seated {
+    id: flight.plan.observer_id(seat),
+    name: observer.name,
+    has_sealed: observer.sealed_at is not none,
+  }
+}
+
+// Whoever is seated is always a choice, even if they've been disabled or are no longer invited. If
+// they seal while someone else is picked here, the field stays open for them to be put back.
 view ObserverField(
   label: Str,
   edit id: Draft<Text>,
   everyone: List<Person>,
-  sealed_by: Text? = none,
+  seated: Seated? = none,
 ) {
+  live is_fixed = seated is some(it) and it.has_sealed and it.id == @id.text()
+  live choices = everyone.filter(it => not it.is_disabled or it.id == @id.text() or seated?.id == it.id)
+
   <div>
     <label>
       {label}
-      <select value={edit @id} disabled={sealed_by == @id.text()} required>
+      <select value={edit @id} disabled={@is_fixed} required>
         <option value="">"Choose…"</option>
-        for person in everyone if not person.is_disabled or person.id == @id.text() {
+        if seated is some(it) and not everyone.any(person => person.id == it.id) {
+          <option value={it.id}>{it.name}</option>
+        }
+        for person in @choices {
           <option value={person.id}>"{person.name} ({person.email})"</option>
         }
       </select>
