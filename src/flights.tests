@@ -86,6 +86,20 @@ test "the list has the latest flight first, with its figures, and leaves out arc
   })
 }
 
+test "sorting by date puts a day's flights in order of their start" with test_tabs {
+  play(() => {
+    Crew { eve, plan, .. } = crew()
+    _ = eve.send(Server.planning.add(Plan { ..plan, starts: clock("07:30") }, ["Zebra"]))
+    tab = eve.open_tab("/")
+    tab.click("Date")
+    expect dates_in(tab) == ["Mar 1, 2027, 07:00", "Mar 1, 2027, 07:30"]
+  })
+}
+
+fn dates_in(tab: BrowserTab) -> List<Text> {
+  cells(tab, "Flights").map(row => Text(row.split_text(" | ").list()[1]))
+}
+
 test "an archived flight doesn't ask its observers for a log" with test_tabs {
   play(() => {
     Crew { eve, ann, .. } = crew()
