@@ -1,7 +1,7 @@
 import calls { Seen }
 import test_tabs { BrowserTab, css }
 import time
-import server/scenarios { TestClient, anonymous }
+import server/scenarios { TestClient, anonymous, becomes_true }
 import ../share/clock_time { clock }
 import ./account { joined }
 import ./logs { seal_log }
@@ -93,6 +93,33 @@ test "sorting by date puts a day's flights in order of their start" with test_ta
     tab = eve.open_tab("/")
     tab.click("Date")
     expect dates_in(tab) == ["Mar 1, 2027, 07:00", "Mar 1, 2027, 07:30"]
+  })
+}
+
+type Day = Int where 9 <= it <= 11
+type Hour = Int where 8 <= it <= 11
+type Departures = List<(Day, Hour)> where 2 <= it.size <= 5
+
+test "flights sort by when they were flown, either way, and are found by it" (drawn: Departures)
+    with test_tabs {
+  set_time_limit(2m)
+  play(() => {
+    Crew { eve, plan, .. } = crew()
+    for (day, hour) in drawn {
+      date = time.Date.of(2027, 3, day) else panic("that's a date")
+      planned = Plan { ..plan, date, starts: clock("{hour}:00"), ends: clock("12:00") }
+      _ = eve.send(Server.planning.add(planned, ["Zebra"]))
+    }
+
+    later = drawn.sorted().map(((day, hour)) => Text("Mar {day}, 2027, {hour.zero_pad(2)}:00"))
+    in_order = [Text("Mar 1, 2027, 07:00")] + later
+    tab = eve.open_tab("/")
+    tab.click("Date")
+    expect dates_in(tab) == in_order
+    tab.click("Date")
+    expect dates_in(tab) == in_order.reversed()
+    tab.type("Search", "Mar 07:00")
+    expect becomes_true(2s, () => dates_in(tab) == in_order[..1])
   })
 }
 
