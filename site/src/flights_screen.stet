@@ -73,6 +73,7 @@ data Row {
   strip: Text,
   date: time.Date,
   starts: Text,
+  departure: Text,  // The date and the start together, to sort by.
   observers: Text,
   stage: Stage,
   seen: Int?,
@@ -88,6 +89,7 @@ fn row_for(listed: ListedFlight) -> Row {
     strip: flight.plan.strip,
     date: flight.plan.date,
     starts: flight.plan.starts.short(),
+    departure: "{flight.plan.date} {flight.plan.starts}",
     observers: "{flight.front.name} and {flight.rear.name}",
     stage: stage_of(flight),
     seen: listed.outcome?.tally.distinct(),
@@ -98,7 +100,7 @@ fn row_for(listed: ListedFlight) -> Row {
 view FlightTable(listed: List<ListedFlight>) {
   live columns = [
     data_table.column("strip", "Strip", cell_class: "wrap"),
-    data_table.column("date", "Date"),
+    data_table.column("departure", "Date", also_shows: ["date", "starts"]),
     data_table.column("observers", "Observers", cell_class: "wrap"),
     data_table.column("stage", "Logs", options: Stage.all.map(it => data_table.FilterOption {
       value: it.name,
@@ -113,7 +115,7 @@ view FlightTable(listed: List<ListedFlight>) {
     view cell(row, field) {
       match field {
         "strip" => <a class="row-link" href="/flights/{row.id}">{row.strip}</a>
-        "date" => "{locale.date(row.date)}, {row.starts}"
+        "departure" => "{locale.date(row.date)}, {row.starts}"
         "stage" => <StageBadge stage={row.stage}/>
         "estimate" if row.seen is not none and row.estimate is none => <span class="muted">
           "Too few shared"
