@@ -182,6 +182,24 @@ test "an observer types sightings, corrects one, and removes one by mistake" wit
   })
 }
 
+// Returns Ann's tab, on which she has just removed a herd of 37.
+fn removed_by_mistake(ann: TestClient) -> BrowserTab {
+  ann.send(Server.logs.add(1, seen("07:20", "Eland", 37)))
+  tab = ann.open_tab("/flights/1")
+  tab.click("Remove Eland at 07:20:00")
+  tab
+}
+
+test "if Undo can't reach the server, the sighting is still there to type again" with test_tabs {
+  play(() => {
+    tab = removed_by_mistake(crew().ann)
+    tab.set_network(:offline)
+    tab.click("Undo")
+    wait(2m)
+    expect tab.screen().contains("37 Eland at 07:20:00")
+  })
+}
+
 test "a mistyped sighting is explained, and what was typed stays" with test_tabs {
   play(() => {
     tab = crew().ann.open_tab("/flights/1")
