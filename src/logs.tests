@@ -5,6 +5,7 @@ import ../share/sighting { seen }
 import ./account { joined }
 import ./flights { Crew, cells, crew }
 import ./main { play }
+import ./planning
 
 with scenarios
 
@@ -197,6 +198,31 @@ test "if Undo can't reach the server, the sighting is still there to type again"
     tab.click("Undo")
     wait(2m)
     expect tab.screen().contains("37 Eland at 07:20:00")
+  })
+}
+
+type Trouble = no_trouble | lost_reply | lost_requests | archived | sealed | full
+
+test "after Undo, whatever happens, a sighting is back in the log once or is quoted in full"
+    with test_tabs {
+  set_time_limit(2m)
+  play(() => {
+    Crew { eve, ann, .. } = crew()
+    tab = removed_by_mistake(ann)
+    match Trouble.all[each(0..Trouble.all.size)] {
+      :no_trouble => {}
+      :lost_reply => tab.set_network(:lost_reply(1))
+      :lost_requests => tab.set_network(:lost_request(1_000))
+      :archived => eve.send(Server.planning.set_archived(1, true))
+      :sealed => seal_log(ann)
+      :full => _ = ann.send(Server.logs.paste(1, "0715 Zebra 5\n".repeat(1_000)))
+    }
+
+    wait(1s)
+    tab.click("Undo")
+    wait(2m)
+    copies = sightings_of(ann).count(it => it == seen("07:20", "Eland", 37))
+    expect copies == if tab.screen().contains("37 Eland at 07:20:00") { 0 } else { 1 }
   })
 }
 
