@@ -89,6 +89,15 @@ action offer_undo(flight_id: Int, removed: Sighting) {
   overlap if running
 
   if await toasts.show_with_button("Removed {removed.species} at {removed.time}", "Undo") {
-    await Server.logs.add(flight_id, removed)
+    await Server.logs.add(flight_id, removed) catch error {
+      // This is the only copy that's left, so it stays until it's dismissed.
+      herd = "{removed.size.with_commas()} {removed.species} at {removed.time}"
+      verdict = if error.kind is :uncertain { "may not be" } else { "isn't" }
+      toasts.show(
+        "The herd of {herd} {verdict} back in your log. {error.message}",
+        kind: :error,
+        duration: 0s,
+      )
+    }
   }
 }
