@@ -1,7 +1,8 @@
 // Each of these plays a scene twice, changing only Ann's log, and then has Bo and the ecologist
 // call every export. It fails if either is sent anything different.
 import calls { Edit, Seen }
-import server/scenarios { TestClient, anonymous }
+import test_tabs
+import server/scenarios { TestClient, anonymous, wait }
 import server/two_worlds
 import ../share/sighting { seen }
 import ../share/survey { Method, Plan }
@@ -56,4 +57,24 @@ test "nobody can tell what's in Ann's sealed log while Bo's is open" {
     },
     except: ["POST /_calls/logs/seal"],
   )
+}
+
+// The tests above don't watch the stream that keeps an open page up to date. If it sent anything
+// at each save, Bo could count Ann's sightings.
+test "an open page is sent nothing while someone else types, until they seal" with test_tabs {
+  play(() => {
+    Crew { eve, ann, bo, .. } = crew()
+    tabs = [bo.open_tab("/flights/1"), eve.open_tab("/flights/1"), eve.open_tab("/")]
+    wait(3s)
+    before = tabs.map(tab => tab.received_text())
+    for _ in 0..3 {
+      ann.send(Server.logs.add(1, seen("07:20", "Zebra")))
+      wait(1s)
+    }
+
+    expect tabs.map(tab => tab.received_text()) == before
+    seal_log(ann)
+    wait(3s)
+    for i, tab in tabs { expect tab.received_text() != before[i] }
+  })
 }
