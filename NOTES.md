@@ -1,7 +1,12 @@
 # Notes
 
 ## Open questions
-There are none.
+The spec doesn't settle these. The first two can spoil a sealed result, so please answer them before a release.
+1. **Should sealing also fix a flight's strip, date and times?** Today an ecologist can change them at any time, which lets her mend a typo. But the sealed sightings then appear under another day and place, in the download too, and nothing shows that it was changed. They could be locked at the first seal instead.
+2. **May an ecologist replace an observer after the other has sealed?** Today she may, so that a flight isn't stuck if someone leaves. But she can take the seat herself and seal an empty log. That opens the first log to her without the real observer's seal, and what that observer had typed can never be reached again. Instead it could need that observer's consent, or their account to be disabled.
+3. **Should a paste that repeats its own lines be refused?** Today it's accepted, since two herds can have the same time, species and size. So a sheet that's pasted twice into the box doubles its herds, and only the count that's shown before sealing gives that away.
+4. **Should a flight keep its observers' names as they were?** Today it shows their current names, and anyone can take any name. So an observer can give both detection rates the same name, even after sealing.
+5. **May an observer know how many flights there are?** Flights are numbered in order, so they can tell roughly. Random ids would hide that, but are harder to quote.
 
 ## Rules that always hold
 Who may see and do what:

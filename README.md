@@ -22,7 +22,7 @@ It needs Node 22.15 or later, and a few tests need Chromium. To check it all, ru
 | An observer's list has just the flights that they're on, and they're refused any other. An ecologist's has them all | src/flights.stet, src/access.stet |
 | Nobody can open another person's log until both are sealed, and then only the other observer and the ecologists can | src/access.stet, src/main.stet |
 | A log that you may not open makes no difference to the list of flights, a flight, your own log, the results, the chart or the download, or to how they're refused. That includes the log of an observer who was replaced | src/secrecy.stet |
-| If you ask for any of those of a flight that you aren't on, you're answered as if it didn't exist | src/secrecy.stet |
+| An observer who asks for any of those of a flight that they aren't on is answered as if it didn't exist | src/secrecy.stet |
 | No write to a log or a flight is answered differently because of a log or a flight that's hidden from you, or copies anything from one | src/secrecy.stet |
 
 | What's saved | Where |
@@ -47,6 +47,8 @@ It needs Node 22.15 or later, and a few tests need Chromium. To check it all, ru
 Where the proofs stop:
 - They take the word of Stet's store and sign-in, and end at what the server's functions return. They say nothing of a call that panics, or of how long a reply takes.
 - The proofs in src/secrecy.stet each name one call, so a new call needs its own. The rules in src/state.stet cover every call, even a new one.
+- A sealed log is its sightings and its observer's account. The flight's strip, date and times can still be changed, and so can the observer's name.
+- An observer is whoever has the seat now, and an ecologist can give an unsealed seat to anyone, including herself.
 - Flights are numbered in order, so an observer can tell from their own that others exist.
 
 ## What's checked as it runs
@@ -61,8 +63,10 @@ Where the proofs stop:
 - That the search always finds the best pairing. If it didn't, the results would fail to open. It's compared with a search of every pairing on small logs, and run on crowded and full ones.
 - The width of the range, what's in the download's rows, and the order of each list.
 - That a visitor can only join, sign in or reset a password, that only an admin gives out roles, and that an observer can't learn anyone's email address. These tests find each route by themselves, even one that's added later.
-- That the calls about accounts and people, and the list of known species, give no log away.
+- That the calls about accounts and people, the list of known species and an open page's live updates give no log away.
 - That a valid paste, correction, removal, seal or plan is accepted, and how pasted lines and times are read.
+- That a species isn't listed under two spellings. Pairing compares names exactly, so on a list that an earlier release saved with two, they're still two species.
+- That the work of reading a paste doesn't multiply with the length of the species list.
 - That what's typed or pasted is saved only once, through lost replies, races and crashes.
 - Everything on the page. The figures, tables and drawings are read back against answers that were worked out by hand.
 
