@@ -79,12 +79,13 @@ pub view FormDialog(label: Str, children: view(), on.close) {
     aria-label={label}
     on.input={@has_typing = true}
     on.close={
-      if not @has_typing or await dialog.confirm(
-        "Discard what you typed?",
-        accept: "Discard",
-        decline: "Keep typing",
-        is_destructive: true,
-      ) {
+      if not @has_typing
+          or await dialog.confirm(
+            "Discard what you typed?",
+            accept: "Discard",
+            decline: "Keep typing",
+            is_destructive: true,
+          ) {
         await on.close()
       }
     }

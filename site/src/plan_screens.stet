@@ -134,7 +134,8 @@ view ObserverField(
   seated: Seated? = none,
 ) {
   live is_fixed = seated is some(it) and it.has_sealed and it.id == @id.text()
-  live choices = everyone.filter(it => not it.is_disabled or it.id == @id.text() or seated?.id == it.id)
+  live choices =
+    everyone.filter(it => not it.is_disabled or it.id == @id.text() or seated?.id == it.id)
 
   <div>
     <label>
