@@ -125,6 +125,9 @@ test "the costs of a paste and of the species list add up, and don't multiply" (
     "715 {name} 1\n".repeat(repeats),
   )
 
-  list_alone = cost_of("715 gnu 1", many_species(59))
-  expect cost_of(text, many_species(59)) <= cost_of(text, many_species(0)) + list_alone
+  // The short list has the species that the text uses, or it would be refused at its first line.
+  long = many_species(59)
+  used = (read(text, long, []) catch _ { [] }).map(it => it.species)
+  short = long.filter(it => it == "Gnu" or used.has(it))
+  expect cost_of(text, long) <= cost_of(text, short) + cost_of("715 gnu 1", long)
 }
