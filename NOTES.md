@@ -20,6 +20,7 @@ Logs:
 - Only its observer writes in a log, and only they seal it.
 - A sealed log never changes. It can't be reopened, its observer can't be replaced, and its flight can't be deleted.
 - A flight has two different observers.
+- Only an observer who hasn't sealed can offer to give up their seat, or take the offer back. It ends when they seal or are replaced.
 - No saved log has more than 1,000 sightings, which is the most that can be paired.
 
 Results:
@@ -44,6 +45,7 @@ Results:
 - An empty log can be sealed, since an observer may have seen nothing. A flight's date doesn't limit when its logs are typed.
 - A log isn't sealed if it has changed, as on another device, since its observer last saw it.
 - An observer who hasn't sealed can be replaced. Nobody sees what they had typed, and they get it back if they're put on the flight again.
+- Everyone who can open a flight sees an offer of a seat, and its observer can still write and seal. It can be made or taken back before any seal, and on an archived flight. Moving to the other seat ends it.
 - An archived flight is set apart in the list, and its logs can't be written or sealed until it's restored.
 - The tolerance is from 0 to 300 seconds, and starts at 20. It can be changed after sealing, and the observers see the result for the one that's saved.
 - The ecologist sets how few shared sightings are too few, for each flight. The fewest that will do is from 3 to 50, and starts at 7.

@@ -12,6 +12,10 @@ pub data Flight {
   front_sealed_at: Moment? = none,
   rear_sealed_at: Moment? = none,
   is_archived: Bool = false,
+
+  // Whether the seat's observer has offered to give it up.
+  front_is_offered: Bool = false,
+  rear_is_offered: Bool = false,
 } where plan.front_id != plan.rear_id
 
 pub fn Flight.sealed_at(self, seat: Seat) -> Moment? {
@@ -29,5 +33,31 @@ pub fn Flight.seal(edit self, seat: Seat, now: Moment) {
   match seat {
     :front => @front_sealed_at = now
     :rear => @rear_sealed_at = now
+  }
+
+  @set_offered(seat, false)
+}
+
+pub fn Flight.is_offered(self, seat: Seat) -> Bool {
+  match seat {
+    :front => @front_is_offered
+    :rear => @rear_is_offered
+  }
+}
+
+pub fn Flight.set_offered(edit self, seat: Seat, is_offered: Bool) {
+  match seat {
+    :front => @front_is_offered = is_offered
+    :rear => @rear_is_offered = is_offered
+  }
+}
+
+// An offer ends when its observer is replaced, even if they only move to the other seat.
+pub fn Flight.with_plan(self, plan: Plan) -> Flight {
+  Flight {
+    ..self,
+    plan,
+    front_is_offered: @front_is_offered and plan.front_id == @plan.front_id,
+    rear_is_offered: @rear_is_offered and plan.rear_id == @plan.rear_id,
   }
 }

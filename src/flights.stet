@@ -7,7 +7,7 @@ import ./comparison { Outcome, is_outcome_for }
 import ./flight { Flight, FlightId }
 import ./state { State }
 
-pub data Observer { name: Text, sealed_at: Moment? }
+pub data Observer { name: Text, sealed_at: Moment?, has_offered_seat: Bool }
 
 pub data ShownFlight {
   key id: Int,
@@ -65,6 +65,8 @@ spec fn is_their_flight(sent: ShownFlight, db: State, user: User) -> Bool {
     and (sent.plan, sent.species, sent.method) == (saved.plan, saved.species, saved.method)
     and sent.front.sealed_at == saved.front_sealed_at
     and sent.rear.sealed_at == saved.rear_sealed_at
+    and sent.front.has_offered_seat == saved.front_is_offered
+    and sent.rear.has_offered_seat == saved.rear_is_offered
 }
 
 // A flight's figures are those of its saved logs and settings, and it has them once both are
@@ -99,5 +101,6 @@ fn observer(db: State, saved: Flight, seat: Seat) -> Observer {
   Observer {
     name: account.name_of(db, saved.plan.observer_id(seat)),
     sealed_at: saved.sealed_at(seat),
+    has_offered_seat: saved.is_offered(seat),
   }
 }

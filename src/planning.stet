@@ -47,7 +47,7 @@ export mutation change(
     check_can_observe(tx, plan, seat)
   }
 
-  db.flights.put(id, Flight { ..saved, plan })
+  db.flights.put(id, saved.with_plan(plan))
   plan
 }
 

@@ -10,6 +10,7 @@ import ./people
 import ./planning
 import ./reset
 import ./results
+import ./seats
 import ./state { database }
 
 // To keep one user from filling the server, add `calls_per_tenant` (`stet doc OVERLOAD`).
@@ -29,6 +30,7 @@ pub fn add(edit router: backend.Router) {
   planning.add_routes(edit router)
   reset.add_routes(edit router)
   results.add_routes(edit router)
+  seats.add_routes(edit router)
   backend.add_sign_out(edit router, database)
   router.background(() => account_mail.send_codes(database))
   router.background(() => account_mail.send_links(database))

@@ -12,6 +12,7 @@ import ./flights
 import ./logs
 import ./planning
 import ./results
+import ./seats
 import ./sighting_log { Entry, SightingLog }
 import ./state { State }
 
@@ -241,6 +242,23 @@ pub fn sealing_tells_nothing(
     user,
     swap,
     (edit it) => logs.seal(user, edit it.db, edit it.tx, id, revision),
+  )
+}
+
+pub fn offering_tells_nothing(
+  start: World,
+  user: User,
+  id: Int,
+  is_offered: Bool,
+  swap: Swap,
+) -> ProofOnly<Bool> fails nothing {
+  claim result
+
+  write_tells_nothing(
+    start,
+    user,
+    swap,
+    (edit it) => seats.set_offered(user, edit it.db, id, is_offered),
   )
 }
 

@@ -51,7 +51,7 @@ pub State is saved_state.Stored {
     tx.guard_rule("only an ecologist can set someone else's name", only_own_name or is_ecologist)
 
     only_planners = flights.all_changes(before.flights, (_, old_flight, new_flight) => {
-      is_ecologist or without_seals(old_flight) == without_seals(new_flight)
+      is_ecologist or ecologists_part(old_flight) == ecologists_part(new_flight)
     })
 
     kept_planners = tx.keeps_rule("only an ecologist plans or changes a flight", only_planners)
@@ -73,6 +73,15 @@ pub State is saved_state.Stored {
 
     kept_own_seal = tx.keeps_rule("only its observer seals a log", only_own_seal)
     proved require kept_own_seal
+
+    only_own_offer = flights.all_changes(before.flights, (_, old_flight, new_flight) => {
+      may_offer(tx.user_id, :front, old_flight, new_flight)
+        and may_offer(tx.user_id, :rear, old_flight, new_flight)
+    })
+
+    kept_own_offer =
+      tx.keeps_rule("only its observer offers a seat, until they seal or leave it", only_own_offer)
+    proved require kept_own_offer
 
     only_open_logs = logs.all_changes(before.logs, ((flight_id, observer_id), _, _) => {
       not has_sealed(before.flights.get(flight_id), observer_id)
@@ -132,14 +141,34 @@ pub proof fn new_state_is_valid() { claim State {}.is_valid() }
 
 // In these, a flight is none before it's planned, and would be if it were deleted.
 
-fn without_seals(saved: Flight?) -> Flight? {
-  Flight { ..(try saved), front_sealed_at: none, rear_sealed_at: none }
+// All but the seals and the offers, which are the observers'.
+fn ecologists_part(saved: Flight?) -> Flight? {
+  Flight {
+    ..(try saved),
+    front_sealed_at: none,
+    rear_sealed_at: none,
+    front_is_offered: false,
+    rear_is_offered: false,
+  }
 }
 
 fn may_seal(user_id: Str, seat: Seat, old_flight: Flight?, new_flight: Flight?) -> Bool {
   changed = new_flight else return true
   changed.sealed_at(seat) == old_flight?.sealed_at(seat)
     or changed.plan.observer_id(seat) == user_id
+}
+
+fn may_offer(user_id: Str, seat: Seat, old_flight: Flight?, new_flight: Flight?) -> Bool {
+  changed = new_flight else return true
+  previous = old_flight else return not changed.is_offered(seat)
+  observer_id = previous.plan.observer_id(seat)
+  if changed.plan.observer_id(seat) != observer_id
+      or changed.sealed_at(seat) != previous.sealed_at(seat) {
+    return not changed.is_offered(seat)
+  }
+
+  changed.is_offered(seat) == previous.is_offered(seat)
+    or (observer_id == user_id and not previous.is_sealed(seat))
 }
 
 fn has_sealed(saved: Flight?, observer_id: Str) -> Bool {

@@ -18,8 +18,10 @@ fn is_allowed(before: State, user_id: Str, make_edit: fn(edit State)) -> Bool {
   tx.broken_rule is none
 }
 
+fn flight_in(db: State) -> Flight { db.flights.get(1) else panic("it was planned") }
+
 fn change_flight(edit db: State, change: fn(edit Flight)) {
-  var changed = db.flights.get(1) else panic("it was planned")
+  var changed = flight_in(db)
   change(edit changed)
   db.flights.put(1, changed)
 }
@@ -70,6 +72,32 @@ test "only its observer seals a log" {
   user_id = each("ann", "bo", "eve")
   expect is_allowed(planned(), user_id, db => seal(edit db, :front)) == (user_id == "ann")
   expect is_allowed(planned(), user_id, db => seal(edit db, :rear)) == (user_id == "bo")
+}
+
+fn offer(edit db: State, seat: Seat, is_offered: Bool = true) {
+  change_flight(edit db, it => it.set_offered(seat, is_offered))
+}
+
+test "only its observer offers a seat, until they seal or leave it" {
+  ((seat, owner), user_id) =
+    (each((Seat.front, "ann"), (Seat.rear, "bo")), each("ann", "bo", "eve"))
+  var offered = planned()
+  offer(edit offered, seat)
+  expect is_allowed(planned(), user_id, db => offer(edit db, seat)) == (user_id == owner)
+  expect is_allowed(offered, user_id, db => offer(edit db, seat, is_offered: false))
+    == (user_id == owner)
+  expect not is_allowed(sealed(seat), user_id, db => offer(edit db, seat))
+  expect not is_allowed(offered, user_id, db => {
+    seal(edit db, seat)
+    offer(edit db, seat)
+  })
+
+  expect not is_allowed(
+    offered,
+    user_id,
+    db => change_flight(edit db, it => it.plan = plan_for("bo", "ann")),
+  )
+  expect not is_allowed(State {}, user_id, db => db.flights.put(1, flight_in(offered)))
 }
 
 test "a sealed log never changes" {

@@ -11,6 +11,7 @@
 .seats li {
   display: flex;
   flex-wrap: wrap;
+  align-content: start;
   align-items: center;
   justify-content: space-between;
   gap: 0.25rem 1rem;
@@ -20,6 +21,7 @@
 }
 
 .seats li > div { display: grid; overflow-wrap: anywhere }
+.seats .offer { flex-basis: 100%; margin: 0; overflow-wrap: anywhere }
 
 .species ul { display: flex; flex-wrap: wrap; gap: 0.375rem; padding: 0 }
 .species li { margin: 0 }

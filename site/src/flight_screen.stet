@@ -6,6 +6,7 @@ import ../../share/survey { Seat, Tolerance }
 import ../../src/flights { ShownFlight }
 import ../../src/planning
 import ../../src/results
+import ../../src/seats
 import ./layout { Shell }
 import ./log_panel { LogPanel }
 import ./results_panel { ResultsPanel }
@@ -102,8 +103,26 @@ view SeatCard(flight: ShownFlight, seat: Seat) {
       </span>
     } else {
       <span class="badge"><Icon name={icons.lock_open}/>"Log open"</span>
+      if flight.my_seat == seat {
+        <OwnOffer flight_id={flight.id} is_offered={@observer.has_offered_seat}/>
+      } else if @observer.has_offered_seat {
+        <p class="offer warning">"{@observer.name} has offered to give up this seat."</p>
+      }
     }
   </li>
+}
+
+view OwnOffer(flight_id: Int, is_offered: Bool) {
+  if is_offered {
+    <p class="offer warning">
+      "You've offered to give up this seat. You can still write and seal, until an ecologist replaces you."
+    </p>
+  }
+  <p class="offer">
+    <button class="small" on.click={await Server.seats.set_offered(flight_id, not is_offered)}>
+      if is_offered { "Take back my offer" } else { "Offer to give up my seat" }
+    </button>
+  </p>
 }
 
 view SpeciesList(flight: ShownFlight) {
