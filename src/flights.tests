@@ -20,10 +20,17 @@ pub fn plan_for(front_id: Str, rear_id: Str, strip: Str = "Naabi Plain") -> Plan
 // Eve is the ecologist. On flight 1, Ann sits in the front and Bo in the rear.
 pub data Crew { eve: TestClient, ann: TestClient, bo: TestClient, plan: Plan }
 
-pub fn crew() -> Crew {
+pub fn crew() -> Crew { crew_with(plan => plan) }
+
+// The same people, on Naabi from 06:00 to 12:00.
+pub fn morning_crew() -> Crew {
+  crew_with(plan => Plan { ..plan, strip: "Naabi", starts: clock("06:00"), ends: clock("12:00") })
+}
+
+fn crew_with(adjust: fn(Plan) -> Plan) -> Crew {
   ((eve, _), (ann, ann_id), (bo, bo_id)) =
     (invited("Eve", :ecologist), invited("Ann"), invited("Bo"))
-  plan = plan_for(ann_id, bo_id)
+  plan = adjust(plan_for(ann_id, bo_id))
   expect eve.send(Server.planning.add(plan, ["Zebra", "Wildebeest", "Eland"])) == 1
   Crew { eve, ann, bo, plan }
 }

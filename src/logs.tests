@@ -1,6 +1,7 @@
 import tasks
 import test_tabs { BrowserTab, css, role }
 import server/scenarios { TestClient, becomes_true, kill, start, wait }
+import ../share/clock_time { ClockTime, clock }
 import ../share/sighting { seen }
 import ./account { joined }
 import ./flights { Crew, cells, crew }
@@ -17,6 +18,18 @@ pub fn sightings_of(observer: TestClient) -> List<Sighting> {
 
 pub fn seal_log(observer: TestClient) {
   observer.send(Server.logs.seal(1, Seen.of(log_of(observer).revision)))
+}
+
+// Lines to paste, with a herd of 10 Zebra each minute.
+pub fn sheet(from: Str, lines: Size = 10) -> PastedText {
+  times = List.filled_by(lines, i => ClockTime { seconds: clock(from).seconds + 60 * i })
+  PastedText(times.map(time => "{time} Zebra 10\n").join(""))
+}
+
+// Each has ten herds, of which they share eight.
+pub fn paste_sheets(front: TestClient, rear: TestClient) {
+  expect front.send(Server.logs.paste(1, sheet(from: "07:00"))) == 10
+  expect rear.send(Server.logs.paste(1, sheet(from: "07:02"))) == 10
 }
 
 test "each observer adds to, corrects and removes from a log of their own" {

@@ -3,12 +3,13 @@ import test_tabs { css }
 import server/scenarios { TestClient, becomes_true, kill, start }
 import ../share/sighting { seen }
 import ../share/survey { Plan }
-import ./account { joined }
-import ./flights { Crew, crew }
-import ./logs { seal_log }
+import ./account { joined, signed_in }
+import ./flights { Crew, crew, morning_crew }
+import ./logs { paste_sheets, seal_log }
 import ./main { play }
-import ./people { invited }
+import ./people { id_of, invited }
 import ./planning
+import ./results
 
 with scenarios
 
@@ -66,6 +67,26 @@ test "an offer ends when its observer is replaced or moved, and doesn't come bac
     expect offers(eve) == left
     _ = eve.send(Server.planning.change(1, Edit.of(changed, plan)))
     expect offers(eve) == left
+  })
+}
+
+// ## Replacing an observer
+
+test "once Ann has sealed, neither an ecologist nor an admin can take Bo's seat" {
+  play(() => {
+    Crew { eve, ann, bo, plan } = morning_crew()
+    paste_sheets(ann, bo)
+    seal_log(ann)
+    taking = Edit.of(plan, Plan { ..plan, strip: "Ndutu", rear_id: id_of(eve, "Eve") })
+    for staff in [copy eve, signed_in("admin")] {
+      expect staff.send(Server.planning.change(1, taking)) fails e and e.field == "rear_id"
+    }
+
+    expect eve.send(Server.flights.one(1)).plan == plan
+    seal_log(bo)
+    outcome = eve.send(Server.results.of_flight(1, none))?.outcome else panic("both are sealed")
+    expect outcome.tally.shared == 8
+    expect outcome.estimate.map(it => (it.herds, it.front_rate, it.rear_rate)) == (12, 80, 80)
   })
 }
 
