@@ -97,6 +97,17 @@ pub State is saved_state.Stored {
     kept_seals = tx.keeps_rule("a sealed log isn't reopened, replaced or deleted", seals_last)
     proved require kept_seals
 
+    nobody_pushed_out = flights.all_changes(before.flights, (_, old_flight, new_flight) => {
+      not is_pushed_out(tx.members, :front, old_flight, new_flight)
+        and not is_pushed_out(tx.members, :rear, old_flight, new_flight)
+    })
+
+    kept_seats = tx.keeps_rule(
+      "after a seal, an observer with a working account only leaves by their own offer",
+      nobody_pushed_out,
+    )
+    proved require kept_seats
+
     archive_rests = logs.all_changes(before.logs, ((flight_id, _), _, _) => {
       before.flights.get(flight_id)?.is_archived != true
     })
@@ -183,6 +194,22 @@ fn keeps_seal(seat: Seat, old_flight: Flight?, new_flight: Flight?) -> Bool {
   changed = new_flight else return false
   changed.sealed_at(seat) == previous.sealed_at(seat)
     and changed.plan.observer_id(seat) == previous.plan.observer_id(seat)
+}
+
+// Withdrawing an invitation removes its account.
+fn is_pushed_out(
+  accounts: members.Members,
+  seat: Seat,
+  old_flight: Flight?,
+  new_flight: Flight?,
+) -> Bool {
+  previous = old_flight else return false
+  observer_id = previous.plan.observer_id(seat)
+  account = accounts.get(observer_id) else return false
+  seals_of(previous) != (none, none)
+    and not account.disabled
+    and not previous.is_offered(seat)
+    and new_flight?.plan.observer_id(seat) != observer_id
 }
 
 fn seals_of(saved: Flight?) -> (Moment?, Moment?) {

@@ -12,7 +12,12 @@ fn planned() -> State {
 
 fn is_allowed(before: State, user_id: Str, make_edit: fn(edit State)) -> Bool {
   role: Role = if user_id == "eve" { :ecologist } else { :observer }
-  var after = copy before, tx = saved_state.fake_tx(user_id, Moment.epoch(), role.rank())
+  var tx = saved_state.fake_tx(user_id, Moment.epoch(), role.rank())
+  passes_rules(before, edit tx, make_edit)
+}
+
+fn passes_rules(before: State, edit tx: saved_state.Tx, make_edit: fn(edit State)) -> Bool {
+  var after = copy before
   make_edit(edit after)
   saved_state.run_rules(before, after, edit tx)
   tx.broken_rule is none
@@ -124,6 +129,42 @@ test "a sealed log isn't reopened, replaced or deleted" {
     "eve",
     db => change_flight(edit db, it => it.plan.rear_id = "cy"),
   )
+}
+
+type Standing = working | disabled | withdrawn
+
+// Returns the id of a new account.
+fn account_that_is(standing: Standing, edit tx: saved_state.Tx) -> Text {
+  if standing is :withdrawn { return "gone" }
+  id = members.add_account(edit tx, "di@example.com", members.no_password(), database).id
+  if standing is :disabled {
+    members.disable(edit tx, id, members.allowed_by_app(), database)
+  }
+
+  id
+}
+
+fn put_in(edit db: State, seat: Seat, observer_id: Str) {
+  change_flight(edit db, it => match seat {
+    :front => it.plan.front_id = observer_id
+    :rear => it.plan.rear_id = observer_id
+  })
+}
+
+test "after a seal, an observer with a working account only leaves by their own offer" {
+  (seat, standing) = (each(Seat.front, Seat.rear), Standing.all[each(0..3)])
+  (has_seal, is_offered) = (each(false, true), each(false, true))
+  var tx = saved_state.fake_tx("eve", Moment.epoch(), each(Role.ecologist, Role.admin).rank())
+  var before = if has_seal { sealed(seat.other()) } else { planned() }
+  put_in(edit before, seat, account_that_is(standing, edit tx))
+  offer(edit before, seat, is_offered: is_offered)
+
+  is_passed = passes_rules(before, edit tx, db => {
+    put_in(edit db, seat, "cy")
+    offer(edit db, seat, is_offered: false)
+  })
+
+  expect is_passed == (not has_seal or is_offered or standing is not :working)
 }
 
 test "an archived flight's logs aren't written or sealed" {
