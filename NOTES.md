@@ -1,12 +1,11 @@
 # Notes
 
 ## Open questions
-The spec doesn't settle these. The first two can spoil a sealed result, so please answer them before a release.
+The spec doesn't settle these. The first can spoil a sealed result, so please answer it before a release.
 1. **Should sealing also fix a flight's strip, date and times?** Today an ecologist can change them at any time, which lets her mend a typo. But the sealed sightings then appear under another day and place, in the download too, and nothing shows that it was changed. They could be locked at the first seal instead.
-2. **May an ecologist replace an observer after the other has sealed?** Today she may, so that a flight isn't stuck if someone leaves. But she can take the seat herself and seal an empty log. That opens the first log to her without the real observer's seal, and what that observer had typed can never be reached again. Instead it could need that observer's consent, or their account to be disabled.
-3. **Should a paste that repeats its own lines be refused?** Today it's accepted, since two herds can have the same time, species and size. So a sheet that's pasted twice into the box doubles its herds, and only the count that's shown before sealing gives that away.
-4. **Should a flight keep its observers' names as they were?** Today it shows their current names, and anyone can take any name. So an observer can give both detection rates the same name, even after sealing.
-5. **May an observer know how many flights there are?** Flights are numbered in order, so they can tell roughly. Random ids would hide that, but are harder to quote.
+2. **Should a paste that repeats its own lines be refused?** Today it's accepted, since two herds can have the same time, species and size. So a sheet that's pasted twice into the box doubles its herds, and only the count that's shown before sealing gives that away.
+3. **Should a flight keep its observers' names as they were?** Today it shows their current names, and anyone can take any name. So an observer can give both detection rates the same name, even after sealing.
+4. **May an observer know how many flights there are?** Flights are numbered in order, so they can tell roughly. Random ids would hide that, but are harder to quote.
 
 ## Rules that always hold
 Who may see and do what:
@@ -20,6 +19,7 @@ Logs:
 - Only its observer writes in a log, and only they seal it.
 - A sealed log never changes. It can't be reopened, its observer can't be replaced, and its flight can't be deleted.
 - A flight has two different observers.
+- Once one log is sealed, the other observer can be replaced only if they've offered to give up their seat, their account is disabled, or their invitation was withdrawn. That binds an admin too, and what they've typed makes no difference.
 - Only an observer who hasn't sealed can offer to give up their seat, or take the offer back. It ends when they seal or are replaced.
 - No saved log has more than 1,000 sightings, which is the most that can be paired.
 
@@ -44,7 +44,8 @@ Results:
 - Once something has been typed in a dialog, Escape or a click outside asks before closing it. Cancel doesn't ask.
 - An empty log can be sealed, since an observer may have seen nothing. A flight's date doesn't limit when its logs are typed.
 - A log isn't sealed if it has changed, as on another device, since its observer last saw it.
-- An observer who hasn't sealed can be replaced. Nobody sees what they had typed, and they get it back if they're put on the flight again.
+- Before any seal, either observer can be replaced. After one, a save that replaces an observer who may stay is refused whole, with a message by their seat.
+- Nobody sees what a replaced observer had typed, and they get it back if they're put on the flight again.
 - Everyone who can open a flight sees an offer of a seat, and its observer can still write and seal. It can be made or taken back before any seal, and on an archived flight. Moving to the other seat ends it.
 - An archived flight is set apart in the list, and its logs can't be written or sealed until it's restored.
 - The tolerance is from 0 to 300 seconds, and starts at 20. It can be changed after sealing, and the observers see the result for the one that's saved.

@@ -47,6 +47,8 @@ export mutation change(
     check_can_observe(tx, plan, seat)
   }
 
+  check_keeps_seat(db, tx, saved, plan, :front)
+  check_keeps_seat(db, tx, saved, plan, :rear)
   db.flights.put(id, saved.with_plan(plan))
   plan
 }
@@ -92,10 +94,26 @@ fn check_plan(plan: Plan) {
 }
 
 fn check_can_observe(tx: Tx, plan: Plan, seat: Seat) {
-  if tx.members.get(plan.observer_id(seat))?.disabled != false {
+  if not is_active(tx, plan.observer_id(seat)) {
     fail calls.invalid("Choose someone who has an active account.", field: "{seat.name}_id")
   }
 }
+
+// Whoever took the seat could seal an empty log, which would open the other one and spoil the
+// count.
+fn check_keeps_seat(db: State, tx: Tx, saved: Flight, plan: Plan, seat: Seat) {
+  seated_id = saved.plan.observer_id(seat)
+  if plan.observer_id(seat) == seated_id or not saved.is_sealed(seat.other()) { return }
+  if is_active(tx, seated_id) and not saved.is_offered(seat) {
+    fail calls.invalid(
+      "The other log is sealed, so {account.name_of(db, seated_id)} can only be replaced if they offer to give up their seat, their account is disabled, or their invitation is withdrawn.",
+      field: "{seat.name}_id",
+    )
+  }
+}
+
+// Someone whose invitation was withdrawn has no account.
+fn is_active(tx: Tx, person_id: Str) -> Bool { tx.members.get(person_id)?.disabled == false }
 
 // Leaves out a name that's already listed, however it's spaced or capitalized.
 fn with_more(listed: [Species], more: [Species]) -> List<Species> {

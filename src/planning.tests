@@ -8,6 +8,7 @@ import ./main { play }
 import ./pasted_lines { many_species }
 import ./people { id_of, invited }
 import ./results
+import ./seats { offer_seat }
 
 with scenarios
 
@@ -266,8 +267,9 @@ test "an ecologist plans a flight, and is told of each mistake" with test_tabs {
 test "an ecologist replaces the observer who hasn't sealed, adds a species and archives"
     with test_tabs {
   play(() => {
-    (Crew { eve, ann, .. }, (_, cy_id)) = (crew(), invited("Cy"))
+    (Crew { eve, ann, bo, .. }, (_, cy_id)) = (crew(), invited("Cy"))
     seal_log(ann)
+    offer_seat(bo)
     tab = eve.open_tab("/flights/1")
     tab.click("Change")
     expect tab.is_disabled("Front observer")

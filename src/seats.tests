@@ -1,4 +1,5 @@
-import calls { Edit }
+import calls { Edit, Seen }
+import tasks
 import test_tabs { css }
 import server/scenarios { TestClient, becomes_true, kill, start }
 import ../share/sighting { seen }
@@ -90,7 +91,105 @@ test "once Ann has sealed, neither an ecologist nor an admin can take Bo's seat"
   })
 }
 
+// Has Eve put this person in the rear seat.
+pub fn replace_rear(eve: TestClient, person_id: Str) {
+  plan = eve.send(Server.flights.one(1)).plan
+  _ = eve.send(Server.planning.change(1, Edit.of(plan, Plan { ..plan, rear_id: person_id })))
+}
+
+fn refusal_for(name: Str) -> Text {
+  "The other log is sealed, so {name} can only be replaced if they offer to give up their seat, their account is disabled, or their invitation is withdrawn."
+}
+
+test "the refusal is the same for either seat, whether or not its observer has typed anything" {
+  play(() => {
+    (Crew { eve, ann, bo, plan }, (_, cy_id)) = (morning_crew(), invited("Cy"))
+    if each(false, true) { paste_sheets(ann, bo) }
+    (sealer, with_cy, field, name) = each(
+      (copy ann, Plan { ..plan, rear_id: cy_id }, "rear_id", "Bo"),
+      (copy bo, Plan { ..plan, front_id: cy_id }, "front_id", "Ann"),
+    )
+
+    seal_log(sealer)
+    expect eve.send(Server.planning.change(1, Edit.of(plan, with_cy))) fails e
+      and e.field == field
+      and e.message == refusal_for(name)
+  })
+}
+
+test "Bo can be replaced only while his offer stands, and his successor doesn't inherit it" {
+  play(() => {
+    (Crew { eve, ann, bo, plan }, (_, cy_id)) = (morning_crew(), invited("Cy"))
+    seal_log(ann)
+    for person in [copy eve, ann] { expect offer_seat(person) fails e and e.kind is :forbidden }
+    offer_seat(bo)
+    offer_seat(bo, is_offered: false)
+    expect replace_rear(eve, cy_id) fails e and e.message == refusal_for("Bo")
+    offer_seat(bo)
+    replace_rear(eve, cy_id)
+    expect replace_rear(eve, plan.rear_id) fails e and e.message == refusal_for("Cy")
+  })
+}
+
+test "an observer needn't offer while they're disabled, or once their invitation is withdrawn" {
+  play(() => {
+    (Crew { eve, ann, plan, .. }, (_, cy_id), admin) =
+      (morning_crew(), invited("Cy"), signed_in("admin"))
+    if each(false, true) {
+      seal_log(ann)
+      for is_disabled in [true, false] {
+        admin.send(Server.people.set_disabled(plan.rear_id, is_disabled))
+      }
+
+      expect replace_rear(eve, cy_id) fails e and e.message == refusal_for("Bo")
+      admin.send(Server.people.set_disabled(plan.rear_id, true))
+    } else {
+      eve.send(Server.people.invite("Di", "di@example.com", :observer))
+      replace_rear(eve, id_of(eve, "Di"))
+      seal_log(ann)
+      expect replace_rear(eve, cy_id) fails e and e.message == refusal_for("Di")
+      eve.send(Server.people.withdraw(id_of(eve, "Di")))
+    }
+
+    replace_rear(eve, cy_id)
+    expect eve.send(Server.flights.one(1)).rear.name == "Cy"
+  })
+}
+
+test "when Bo is replaced just as he seals or takes his offer back, just one of those is saved" {
+  play(() => {
+    (Crew { eve, ann, bo, plan }, (_, cy_id)) = (crew(), invited("Cy"))
+    seal_log(ann)
+    offer_seat(bo)
+    staying = each(Server.seats.set_offered(1, false), Server.logs.seal(1, Seen.of(0)))
+    replacing = Server.planning.change(1, Edit.of(plan, Plan { ..plan, rear_id: cy_id }))
+    simulate(only: [], () => {
+      statuses = tasks.map_index(2, i => {
+        (if i == 0 { bo.post_call(staying) } else { eve.post_call(replacing) }).status()
+      })
+
+      shown = eve.send(Server.flights.one(1))
+      expect (shown.rear.name, statuses) is ("Bo", [200, 400]) | ("Cy", [404, 200])
+      expect not shown.rear.has_offered_seat
+    })
+  })
+}
+
 // ## Through the page
+
+test "the form says by the seat why its observer can't be replaced" with test_tabs {
+  play(() => {
+    (Crew { eve, ann, bo, .. }, (_, cy_id)) = (crew(), invited("Cy"))
+    seal_log(ann)
+    tab = eve.open_tab("/flights/1/plan")
+    tab.type("Rear observer", cy_id)
+    tab.click("Save")
+    expect tab.has_text(css(".fields > div", showing: "Rear observer"), refusal_for("Bo"))
+    offer_seat(bo)
+    tab.click("Save")
+    expect tab.texts(css(".seats strong")) == ["Ann", "Cy"]
+  })
+}
 
 test "an observer offers their seat on the flight's page, and the others see it" with test_tabs {
   play(() => {
