@@ -4,7 +4,7 @@ import server/scenarios { TestClient, becomes_true, kill, start, wait }
 import ../share/clock_time { ClockTime, clock }
 import ../share/sighting { seen }
 import ./account { joined }
-import ./flights { Crew, cells, crew }
+import ./flights { Crew, cells, crew, morning_crew }
 import ./main { play }
 import ./planning
 
@@ -103,6 +103,20 @@ test "a log holds 1,000 sightings and no more" {
       and e.message == refusal
     expect ann.send(Server.logs.paste(1, "0720 Zebra 5\n".repeat(1_000))) == 1_000
     expect ann.send(Server.logs.add(1, seen("07:30", "Eland"))) fails e and e.message == refusal
+  })
+}
+
+test "a sheet that's pasted twice into one box is refused, and the form still takes a repeat" {
+  play(() => {
+    (ann, lines) = (morning_crew().ann, sheet(from: "07:00"))
+    expect ann.send(Server.logs.paste(1, "{lines}{lines}")) fails e
+      and e.field == "lines"
+      and e.message
+        == "Line 11 repeats line 1. A second herd just like it can be added in the form. Nothing was added."
+    expect sightings_of(ann).is_empty()
+    expect ann.send(Server.logs.paste(1, lines)) == 10 and sightings_of(ann).size == 10
+    ann.send(Server.logs.add(1, seen("07:00:00", "Zebra", 10)))
+    expect sightings_of(ann).size == 11
   })
 }
 

@@ -27,6 +27,14 @@ test "a bad line is named by its number, counting blank ones" {
     and e.problem.contains(problem)
 }
 
+test "a line that repeats another is refused, but not one that differs in size" {
+  expect read("07:00:00 Zebra 10\n\n07:00:00, zebra, 10", listed, []) fails e
+    and e.number == 3
+    and e.problem.starts_with("repeats line 1.")
+  expect read("07:00:00 Zebra 10\n07:00:00 Zebra 11", listed, [])
+    == [seen("07:00", "Zebra", 10), seen("07:00", "Zebra", 11)]
+}
+
 test "a sighting reads back from its line" (time: ClockTime, size: HerdSize) {
   species = listed[each(0, 1)]
   expect read("{time}\t{species}\t{size}", listed, []) == [Sighting { time, species, size }]
