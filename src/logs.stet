@@ -45,6 +45,10 @@ pub type PastedText = Text where it.size <= 200_000, "That's too much to paste a
 
 // Adds every line or none, and returns how many.
 export mutation paste(user: User, edit db: State, flight_id: Int, lines: PastedText) -> Int {
+  claim if succeeds {
+    only_adds_new(saved_log(old db, flight_id, user.id), saved_log(db, flight_id, user.id), result)
+  }
+
   var log = access.log_to_write(db, user, flight_id)
   listed = access.flight(db, user, flight_id).species
   sightings = pasted_lines.read(lines, listed, log.sightings()) catch bad {
@@ -111,6 +115,15 @@ spec fn is_open_for(user: User, saved: Flight) -> Bool {
   not saved.is_archived
     and ((user.id == saved.plan.front_id and saved.front_sealed_at is none)
       or (user.id == saved.plan.rear_id and saved.rear_sealed_at is none))
+}
+
+// Whether a log has kept all that it had, and gained `count` sightings that it has just once each.
+spec fn only_adds_new(before: [Sighting], after: [Sighting], count: Int) -> Bool {
+  after.size == before.size + count
+    and (every i in 0..before.size { after[i] == before[i] })
+    and (every later in before.size..after.size {
+      every earlier in 0..later { after[earlier] != after[later] }
+    })
 }
 
 fn check_species(saved: Flight, sighting: Sighting) {

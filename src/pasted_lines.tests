@@ -46,6 +46,47 @@ test "if a list has two spellings of a species, a line gets the one that it has"
   expect read("0715 Gazelle Grant's 4", both, []) == [seen("07:15", "Gazelle Grant's", 4)]
 }
 
+// ## Repeats
+
+// There are few of these, so that they often repeat, or differ in just one part.
+data Drawn { is_late: Bool, is_gazelle: Bool, is_large: Bool }
+
+fn Drawn.sighting(self) -> Sighting {
+  seen(
+    if @is_late { "07:15:01" } else { "07:15:00" },
+    listed[if @is_gazelle { 1 } else { 0 }],
+    if @is_large { 1_200 } else { 12 },
+  )
+}
+
+type Style = spaces | commas | spreadsheet
+
+fn Style.line(self, it: Sighting) -> Text {
+  match self {
+    :spaces => "{it.time} {it.species} {it.size}"
+    :commas => "{"{it.time}".replace(":", "")}, {unicode.upper(it.species)}; 0{it.size}"
+    :spreadsheet => "{"{it.time}"[1..].replace(":", ".")}\t{it.species}\t{it.size.with_commas()}\t"
+  }
+}
+
+// A none is a blank line.
+test "the first repeat is named with its original, however they're written" (
+  lines: List<(Drawn, Style)?>,
+) {
+  meant = lines.map(line => line.map(it => it.0.sighting()))
+  text = lines.map(line => line.map(it => it.1.line(it.0.sighting())) else "").join("\n")
+  for later, sighting in meant {
+    if sighting is not none and meant[..later].find(sighting) is some(earlier) {
+      expect read(text, listed, []) fails e
+        and e.number == later + 1
+        and e.problem.starts_with("repeats line {earlier + 1}.")
+      return
+    }
+  }
+
+  expect read(text, listed, []) == meant.filter_map(it => it)
+}
+
 // ## Rows from a spreadsheet
 
 const numbered: List<Species> = ["Zebra", "Unknown", "Unknown 1"]
