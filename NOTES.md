@@ -3,9 +3,8 @@
 ## Open questions
 The spec doesn't settle these. The first can spoil a sealed result, so please answer it before a release.
 1. **Should sealing also fix a flight's strip, date and times?** Today an ecologist can change them at any time, which lets her mend a typo. But the sealed sightings then appear under another day and place, in the download too, and nothing shows that it was changed. They could be locked at the first seal instead.
-2. **Should a paste that repeats its own lines be refused?** Today it's accepted, since two herds can have the same time, species and size. So a sheet that's pasted twice into the box doubles its herds, and only the count that's shown before sealing gives that away.
-3. **Should a flight keep its observers' names as they were?** Today it shows their current names, and anyone can take any name. So an observer can give both detection rates the same name, even after sealing.
-4. **May an observer know how many flights there are?** Flights are numbered in order, so they can tell roughly. Random ids would hide that, but are harder to quote.
+2. **Should a flight keep its observers' names as they were?** Today it shows their current names, and anyone can take any name. So an observer can give both detection rates the same name, even after sealing.
+3. **May an observer know how many flights there are?** Flights are numbered in order, so they can tell roughly. Random ids would hide that, but are harder to quote.
 
 ## Rules that always hold
 Who may see and do what:
@@ -39,7 +38,7 @@ Results:
 - A sighting's species comes from the flight's list, so spelling can't break a pair. An ecologist can add to that list, but can't take from it.
 - Names that differ only in capitals, spacing, commas, semicolons or invisible characters are one species, on the list and in a pasted line.
 - A herd has up to 100,000 animals, and a flight's list up to 60 species.
-- Pasted lines are added all together or not at all. A line that repeats a sighting already in the log is refused, though the form accepts one.
+- Pasted lines are added all together or not at all. A line is refused if it has the same time, species and size as a sighting in the log or an earlier line, however they're written. The first such line is named, along with the line that it repeats. The form accepts such a herd.
 - A row that's pasted from a spreadsheet needs just three filled cells, and its size may be written as 1,200. In a line without tabs, a comma always ends a word.
 - Once something has been typed in a dialog, Escape or a click outside asks before closing it. Cancel doesn't ask.
 - An empty log can be sealed, since an observer may have seen nothing. A flight's date doesn't limit when its logs are typed.

@@ -99,9 +99,9 @@ test "a sighting is saved once, even if the server crashes or its disk fails" {
 test "a log holds 1,000 sightings and no more" {
   play(() => {
     (ann, refusal) = (crew().ann, "A log can hold up to 1,000 sightings.")
-    expect ann.send(Server.logs.paste(1, "0720 Zebra 5\n".repeat(1_001))) fails e
+    expect ann.send(Server.logs.paste(1, sheet(from: "07:00", lines: 1_001))) fails e
       and e.message == refusal
-    expect ann.send(Server.logs.paste(1, "0720 Zebra 5\n".repeat(1_000))) == 1_000
+    expect ann.send(Server.logs.paste(1, sheet(from: "07:00", lines: 1_000))) == 1_000
     expect ann.send(Server.logs.add(1, seen("07:30", "Eland"))) fails e and e.message == refusal
   })
 }
@@ -242,7 +242,7 @@ test "after Undo, whatever happens, a sighting is back in the log once or is quo
       :lost_requests => tab.set_network(:lost_request(1_000))
       :archived => eve.send(Server.planning.set_archived(1, true))
       :sealed => seal_log(ann)
-      :full => _ = ann.send(Server.logs.paste(1, "0715 Zebra 5\n".repeat(1_000)))
+      :full => _ = ann.send(Server.logs.paste(1, sheet(from: "07:00", lines: 1_000)))
     }
 
     wait(1s)

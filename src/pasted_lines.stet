@@ -9,11 +9,16 @@ import ./spelling { SpeciesIndex, words_of }
 pub data BadLine { number: Int, problem: Text }
 
 // A line has a time, a species and a size, with tabs, commas, semicolons or spaces between them.
-// One that's among `logged` is refused, since pasting a sheet twice would double its herds.
+// One that's among `logged` or repeats an earlier line is refused, since pasting a sheet twice
+// would double its herds.
 pub fn read(text: Str, listed: [Species], logged: [Sighting]) -> List<Sighting> {
+  claim if succeeds { are_all_new(result, logged) }
+
   (species, known) = (SpeciesIndex(listed), Set.of(logged))
-  var sightings = List<Sighting>()
+  var sightings = List<Sighting>(), line_numbers = Map<Sighting, Int>()
   for index, line in text.lines() {
+    invariant are_all_new(sightings, logged) and every it in sightings { line_numbers.has(it) }
+
     fields = fields_of(line)
     if fields.is_empty() { continue }
     sighting = read_line(index + 1, fields, species)
@@ -21,10 +26,24 @@ pub fn read(text: Str, listed: [Species], logged: [Sighting]) -> List<Sighting> 
       fail BadLine { number: index + 1, problem: "is already in your log" }
     }
 
+    if line_numbers.get(sighting) is some(earlier) {
+      fail BadLine {
+        number: index + 1,
+        problem: "repeats line {earlier}. A second herd just like it can be added in the form",
+      }
+    }
+
+    line_numbers[sighting] = index + 1
     sightings.push(sighting)
   }
 
   sightings
+}
+
+spec fn are_all_new(sightings: [Sighting], logged: [Sighting]) -> Bool {
+  every later, sighting in sightings {
+    not logged.has(sighting) and every earlier in 0..later { sightings[earlier] != sighting }
+  }
 }
 
 // A spreadsheet's row is only cut at its tabs, since a name or a size may have a comma or a space.

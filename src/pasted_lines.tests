@@ -156,8 +156,14 @@ fn cost_of(text: Str, species: [Species]) -> Int {
   })
 }
 
+// Each line ends with its own size, since a paste is only read as far as its first repeat.
+fn lines_of(start: Str, count: Size) -> Text {
+  List.filled_by(count, i => Text("{start}{i + 1}\n")).join("")
+}
+
 test "a long paste costs little more on a flight with 60 species than on one with 1" {
-  text = "715 gnu 1\n".repeat(1_000)
+  text = lines_of("715 gnu ", 1_000)
+  expect read(text, many_species(59), []).size == 1_000
   expect cost_of(text, many_species(59)) <= 2 * cost_of(text, many_species(0))
 }
 
@@ -168,10 +174,10 @@ test "the costs of a paste and of the species list add up, and don't multiply" (
   name: Text,
 ) {
   text = each(
-    "715 gnu 1\n".repeat(repeats),
-    "715\tGNU\t1\n".repeat(repeats),
+    lines_of("715 gnu ", repeats),
+    lines_of("715\tGNU\t", repeats),
     "715 {"{name} É ".repeat(repeats)} 1",
-    "715 {name} 1\n".repeat(repeats),
+    lines_of("715 {name} ", repeats),
   )
 
   // The short list has the species that the text uses, or it would be refused at its first line.

@@ -29,8 +29,13 @@ pub fn SightingLog.add(edit self, sighting: Sighting) {
 
 pub fn SightingLog.add_all(edit self, sightings: [Sighting]) {
   proved require @entries.size + sightings.size <= max_entries
+  claim @sightings() == (old self).sightings() + sightings
 
-  for sighting in sightings { @add(sighting) }
+  for at, sighting in sightings {
+    invariant @sightings() == (old self).sightings() + sightings[..at]
+
+    @add(sighting)
+  }
 }
 
 pub fn SightingLog.correct(edit self, id: Int, sighting: Sighting) {

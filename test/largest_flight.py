@@ -1,5 +1,6 @@
 #!/usr/bin/env python3
 # Runs two full logs through the built server, and checks its figures against a plain calculation.
+import collections
 import csv
 import json
 import os
@@ -54,10 +55,19 @@ def ten_a_second(start, sizes):
     return [("Zebra", start + i // 10, size) for i, size in enumerate(sizes)]
 
 
-def as_lines(log):
-    return "\n".join(
-        f"{time.strftime('%H:%M:%S', time.gmtime(at))} {name} {size}" for name, at, size in log
-    )
+def clock(second):
+    return time.strftime("%H:%M:%S", time.gmtime(second))
+
+
+# A paste can't repeat a line, so a second herd just like another goes in by the form.
+def enter(person, flight_id, log):
+    copies = collections.Counter(log)
+    lines = "\n".join(f"{clock(at)} {name} {size}" for name, at, size in copies)
+    assert person.call("logs/paste", flight_id=flight_id, lines=lines) == len(copies)
+    for (name, at, size), count in copies.items():
+        for _ in range(count - 1):
+            sighting = {"time": clock(at), "species": name, "size": size}
+            person.call("logs/add", flight_id=flight_id, sighting=sighting)
 
 
 # Pairing the earliest two that fit always gives the most pairs, though not the closest ones.
@@ -88,8 +98,8 @@ def fly(admin, observer, logs):
     plan |= {"front_id": front_id, "rear_id": rear_id}
     flight_id = admin.call("planning/add", plan=plan, species=SPECIES)
     for person, log in zip([admin, observer], logs):
-        count = person.call("logs/paste", flight_id=flight_id, lines=as_lines(log))
-        person.call("logs/seal", flight_id=flight_id, revision=count)
+        enter(person, flight_id, log)
+        person.call("logs/seal", flight_id=flight_id, revision=len(log))
     return flight_id
 
 
