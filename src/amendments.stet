@@ -1,0 +1,1 @@
+// The record of what has been changed on a flight since its first seal.
