@@ -155,11 +155,13 @@ fn swapped(take world: World, swap: Swap) -> World {
 }
 
 spec fn is_same(one: World, other: World) -> Bool {
-  State { names, flights, logs } = one.db  // A new table won't compile until it's listed here.
+  // A new table won't compile until it's listed here.
+  State { names, flights, logs, amendments } = one.db
   identical(one.tx, other.tx)
     and (every id: Text { names.row(id) == other.db.names.row(id) })
     and (every id: FlightId { flights.row(id) == other.db.flights.row(id) })
     and (every key: (FlightId, Text) { logs.row(key) == other.db.logs.row(key) })
+    and (every key: (FlightId, Int) { amendments.row(key) == other.db.amendments.row(key) })
 }
 
 // ## An observer's writes

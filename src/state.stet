@@ -4,7 +4,8 @@ import server/members
 import server/private_rows { Private }
 import server/saved_state
 import server/store
-import ../share/survey { Seat }
+import ../share/survey { Plan, Seat }
+import ./amendment { Amendment, Change }
 import ./flight { Flight, FlightId }
 import ./roles { Role }
 import ./sighting_log { SightingLog }
@@ -20,6 +21,9 @@ pub type State {
 
   // By flight and observer. A log has no row until it's first written in.
   pub logs: store.Table<(FlightId, Text), Private<SightingLog>> = store.Table(),
+
+  // Each flight's record of changes since its first seal, by flight and then in order from 0.
+  pub amendments: store.Table<(FlightId, Int), Amendment> = store.Table(),
 }
 
 pub State is store.Tables
@@ -44,7 +48,7 @@ pub State is saved_state.Stored {
   // This runs after every change, and nothing is saved if a rule is broken. Each `proved require`
   // has the prover show that no mutation can break that rule.
   fn rules(before: State, after: State, edit tx: saved_state.Tx) {
-    State { names, flights, logs } = after
+    State { names, flights, logs, amendments } = after
     is_ecologist = tx.role >= Role.ecologist.rank()
 
     only_own_name = names.all_changes(before.names, (member_id, _, _) => member_id == tx.user_id)
@@ -107,6 +111,31 @@ pub State is saved_state.Stored {
       nobody_pushed_out,
     )
     proved require kept_seats
+
+    all_recorded = flights.all_changes(before.flights, (id, old_flight, new_flight) => {
+      next = (id, before.amendments.count_under(id))
+      added = if before.amendments.has(next) { none } else { amendments.get(next) }
+      is_recorded(old_flight, new_flight, added?.changes else [])
+    })
+
+    kept_recorded = tx.keeps_rule(
+      "after a seal, each change of strip, date, times or observer is added to the record",
+      all_recorded,
+    )
+    proved require kept_recorded
+
+    only_true_entries = amendments.all_changes(before.amendments, ((id, _), _, added) => {
+      added is some(it)
+        and (it.author.id, it.at) == (tx.user_id, tx.now)
+        and is_true_record(before.flights.get(id), flights.get(id), it.changes)
+    })
+
+    kept_true = tx.keeps_rule("the record only says what happened after a seal", only_true_entries)
+    proved require kept_true
+
+    record_stays = amendments.all_old_rows(before.amendments, _ => false)
+    kept_record = tx.keeps_rule("nothing in the record is altered or removed", record_stays)
+    proved require kept_record
 
     archive_rests = logs.all_changes(before.logs, ((flight_id, _), _, _) => {
       before.flights.get(flight_id)?.is_archived != true
@@ -210,6 +239,38 @@ fn is_pushed_out(
     and not account.disabled
     and not previous.is_offered(seat)
     and new_flight?.plan.observer_id(seat) != observer_id
+}
+
+fn is_recorded(old_flight: Flight?, new_flight: Flight?, changes: [Change]) -> Bool {
+  if seals_of(old_flight) == (none, none) { return true }
+  was = old_flight?.plan else return true
+  now = new_flight?.plan else return false
+  (was.strip == now.strip or changes.any(it => it is :strip(_, _)))
+    and (was.date == now.date or changes.any(it => it is :date(_, _)))
+    and (was.starts == now.starts or changes.any(it => it is :starts(_, _)))
+    and (was.ends == now.ends or changes.any(it => it is :ends(_, _)))
+    and (was.front_id == now.front_id or changes.any(it => it is :observer(:front, _, _)))
+    and (was.rear_id == now.rear_id or changes.any(it => it is :observer(:rear, _, _)))
+}
+
+fn is_true_record(old_flight: Flight?, new_flight: Flight?, changes: [Change]) -> Bool {
+  was = old_flight?.plan else return false
+  now = new_flight?.plan else return false
+  seals_of(old_flight) != (none, none)
+    and not changes.is_empty()
+    and changes.all(change => has_happened(change, was, now))
+}
+
+fn has_happened(change: Change, was: Plan, now: Plan) -> Bool {
+  match change {
+    :strip(first, last) => first != last and first == was.strip and last == now.strip
+    :date(first, last) => first != last and first == was.date and last == now.date
+    :starts(first, last) => first != last and first == was.starts and last == now.starts
+    :ends(first, last) => first != last and first == was.ends and last == now.ends
+    :observer(seat, first, last) => {
+      first.id != last.id and first.id == was.observer_id(seat) and last.id == now.observer_id(seat)
+    }
+  }
 }
 
 fn seals_of(saved: Flight?) -> (Moment?, Moment?) {

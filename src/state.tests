@@ -1,6 +1,9 @@
 // These tests break each rule in `State.rules` on purpose. The mutations never do, so nothing else
 // would notice if a rule were weakened or removed.
+import time
+import ../share/clock_time { clock }
 import ../share/sighting { seen }
+import ./amendment { Named }
 import ./flights { plan_for }
 
 // Ann sits in the front on flight 1, and Bo in the rear. Eve is the ecologist.
@@ -112,6 +115,23 @@ test "a sealed log never changes" {
   expect not is_allowed(sealed(seat), sealer, db => db.logs.remove((1, sealer)))
 }
 
+fn named(id: Str) -> Named { Named { id, name: id } }
+
+fn by_eve(changes: List<Change>) -> Amendment {
+  Amendment { author: named("eve"), at: Moment.epoch(), changes }
+}
+
+// Has Eve give this seat to Cy, and record that if there's a seal.
+fn give_to_cy(edit db: State, seat: Seat) {
+  saved = flight_in(db)
+  put_in(edit db, seat, "cy")
+  offer(edit db, seat, is_offered: false)
+  if seals_of(saved) != (none, none) {
+    change = Change.observer(seat, named(saved.plan.observer_id(seat)), named("cy"))
+    db.amendments.put((1, 0), by_eve([change]))
+  }
+}
+
 test "a sealed log isn't reopened, replaced or deleted" {
   expect not is_allowed(
     sealed(:front),
@@ -119,16 +139,8 @@ test "a sealed log isn't reopened, replaced or deleted" {
     db => change_flight(edit db, it => it.front_sealed_at = none),
   )
   expect not is_allowed(sealed(each(Seat.front, Seat.rear)), "eve", db => db.flights.remove(1))
-  expect not is_allowed(
-    sealed(:rear),
-    "eve",
-    db => change_flight(edit db, it => it.plan.rear_id = "cy"),
-  )
-  expect is_allowed(
-    sealed(:front),
-    "eve",
-    db => change_flight(edit db, it => it.plan.rear_id = "cy"),
-  )
+  expect not is_allowed(sealed(:rear), "eve", db => give_to_cy(edit db, :rear))
+  expect is_allowed(sealed(:front), "eve", db => give_to_cy(edit db, :rear))
 }
 
 type Standing = working | disabled | withdrawn
@@ -159,12 +171,63 @@ test "after a seal, an observer with a working account only leaves by their own 
   put_in(edit before, seat, account_that_is(standing, edit tx))
   offer(edit before, seat, is_offered: is_offered)
 
-  is_passed = passes_rules(before, edit tx, db => {
-    put_in(edit db, seat, "cy")
-    offer(edit db, seat, is_offered: false)
-  })
+  expect passes_rules(before, edit tx, db => give_to_cy(edit db, seat))
+    == (not has_seal or is_offered or standing is not :working)
+}
 
-  expect is_passed == (not has_seal or is_offered or standing is not :working)
+// Each has a plan with one thing changed, the entry for that, and a seat that can be sealed.
+fn amended_plans() -> List<(Plan, Change, Seat)> {
+  (plan, noon) = (plan_for("ann", "bo"), clock("12:00"))
+  date = time.Date.of(2027, 4, 9) else panic("that's a date")
+  [
+    (Plan { ..plan, strip: "Ndutu" }, :strip(plan.strip, "Ndutu"), :front),
+    (Plan { ..plan, date }, :date(plan.date, date), :rear),
+    (Plan { ..plan, starts: noon }, :starts(plan.starts, noon), :front),
+    (Plan { ..plan, ends: noon }, :ends(plan.ends, noon), :rear),
+    (Plan { ..plan, front_id: "cy" }, :observer(:front, named("ann"), named("cy")), :rear),
+    (Plan { ..plan, rear_id: "cy" }, :observer(:rear, named("bo"), named("cy")), :front),
+  ]
+}
+
+fn may_amend(before: State, plan: Plan, added: Amendment?, number: Int = 0) -> Bool {
+  is_allowed(before, "eve", db => {
+    change_flight(edit db, it => it.plan = plan)
+    if added is some(it) { db.amendments.put((1, number), it) }
+  })
+}
+
+test "after a seal, each change of strip, date, times or observer is added to the record" {
+  (plan, change, seat) = amended_plans()[each(0..6)]
+  expect may_amend(planned(), plan, none) and may_amend(sealed(seat), plan, by_eve([change]))
+  expect not may_amend(sealed(seat), plan, none)
+  expect not may_amend(sealed(seat), plan, by_eve([change]), number: -1)
+
+  var changed_before = sealed(seat)
+  changed_before.amendments.put((1, 0), by_eve([change]))
+  expect not may_amend(changed_before, plan, none)
+  expect may_amend(changed_before, plan, by_eve([change]), number: 1)
+}
+
+test "the record only says what happened after a seal" {
+  (plan, change, seat) = amended_plans()[each(0..6)]
+  (unchanged, honest) = (plan_for("ann", "bo"), by_eve([change]))
+  expect not may_amend(planned(), plan, honest)
+  expect not may_amend(sealed(seat), plan, Amendment { ..honest, author: named("ann") })
+  expect not may_amend(sealed(seat), plan, Amendment { ..honest, at: Moment.epoch() + 1s })
+  for changes in [[change], [:strip(unchanged.strip, unchanged.strip)], List<Change>()] {
+    expect not may_amend(sealed(seat), unchanged, by_eve(changes))
+  }
+}
+
+test "nothing in the record is altered or removed" {
+  (plan, change, seat) = amended_plans()[0]
+  var before = sealed(seat)
+  before.amendments.put((1, 0), by_eve([:strip("Gol", "Naabi Plain")]))
+  expect not is_allowed(before, "eve", db => db.amendments.remove((1, 0)))
+  expect not is_allowed(before, "eve", db => {
+    change_flight(edit db, it => it.plan = plan)
+    for number in 0..2 { db.amendments.put((1, number), by_eve([change])) }
+  })
 }
 
 test "an archived flight's logs aren't written or sealed" {

@@ -1,0 +1,17 @@
+// What one save changed on a flight that had a sealed log, as it's saved.
+import time
+import ../share/clock_time { ClockTime }
+import ../share/survey { Seat }
+
+// Someone, with the name that they had then. Renaming or removing them mustn't alter the record.
+pub data Named { id: Text, name: Text }
+
+// Each is one entry in the flight's record.
+pub type Change =
+  | strip(was: Text, became: Text)
+  | date(was: time.Date, became: time.Date)
+  | starts(was: ClockTime, became: ClockTime)
+  | ends(was: ClockTime, became: ClockTime)
+  | observer(seat: Seat, was: Named, became: Named)
+
+pub data Amendment { author: Named, at: Moment, changes: List<Change> }
