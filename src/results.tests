@@ -10,6 +10,7 @@ import ./logs { seal_log }
 import ./main { play }
 import ./people { invited }
 import ./planning
+import ./seats { offer_seat }
 
 with scenarios
 
@@ -105,9 +106,10 @@ test "the ecologist's minimum decides whether there's an estimate" {
 
 test "an ecologist who takes the other seat gets no early look" {
   play(() => {
-    (Crew { ann, plan, .. }, (flo, flo_id)) = (crew(), invited("Flo", :ecologist))
+    (Crew { ann, bo, plan, .. }, (flo, flo_id)) = (crew(), invited("Flo", :ecologist))
     type_in(ann, anns_log())
     seal_log(ann)
+    offer_seat(bo)
     _ = flo.send(Server.planning.change(1, Edit.of(plan, survey.Plan { ..plan, rear_id: flo_id })))
     expect flo.send(Server.results.of_flight(1, none)) is none
     expect flo.send(Server.logs.mine(1)).entries.is_empty()
