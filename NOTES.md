@@ -1,10 +1,9 @@
 # Notes
 
 ## Open questions
-The spec doesn't settle these. The first can spoil a sealed result, so please answer it before a release.
-1. **Should sealing also fix a flight's strip, date and times?** Today an ecologist can change them at any time, which lets her mend a typo. But the sealed sightings then appear under another day and place, in the download too, and nothing shows that it was changed. They could be locked at the first seal instead.
-2. **Should a flight keep its observers' names as they were?** Today it shows their current names, and anyone can take any name. So an observer can give both detection rates the same name, even after sealing.
-3. **May an observer know how many flights there are?** Flights are numbered in order, so they can tell roughly. Random ids would hide that, but are harder to quote.
+The spec doesn't settle these.
+1. **Should a flight keep its observers' names as they were?** Today it shows their current names, and anyone can take any name. So an observer can give both detection rates the same name, even after sealing.
+2. **May an observer know how many flights there are?** Flights are numbered in order, so they can tell roughly. Random ids would hide that, but are harder to quote.
 
 ## Rules that always hold
 Who may see and do what:
@@ -21,6 +20,11 @@ Logs:
 - Once one log is sealed, the other observer can be replaced only if they've offered to give up their seat, their account is disabled, or their invitation was withdrawn. That binds an admin too, and what they've typed makes no difference.
 - Only an observer who hasn't sealed can offer to give up their seat, or take the offer back. It ends when they seal or are replaced.
 - No saved log has more than 1,000 sightings, which is the most that can be paired.
+
+The record of changes:
+- From the first seal on, each change to a flight's strip, date, start, end or an observer adds an entry, with who made it, when, and the old and new value. Nothing else adds one, and nor does a refused save.
+- Nobody can alter or remove an entry. Changing a value back adds another.
+- Neither an offer, a refusal nor the record tells anyone anything about a log that they may not open.
 
 Results:
 - Each sighting pairs with at most one from the other observer, and none is lost or counted twice.
@@ -46,6 +50,8 @@ Results:
 - Before any seal, either observer can be replaced. After one, a save that replaces an observer who may stay is refused whole, with a message by their seat.
 - Nobody sees what a replaced observer had typed, and they get it back if they're put on the flight again.
 - Everyone who can open a flight sees an offer of a seat, and its observer can still write and seal. It can be made or taken back before any seal, and on an archived flight. Moving to the other seat ends it.
+- Everyone who can open a flight sees its record there, oldest first, if it has any entry. The download's last column, `changed_after_sealing`, is then `yes` on each row, and otherwise `no`. A flight that an earlier release saved starts with no entries and no offers.
+- An entry keeps the names that people had at the time. If someone's is different today, that's shown beside it, as in "Ann (now Eve)". An observer whose invitation was already withdrawn is recorded as "(no longer invited)".
 - An archived flight is set apart in the list, and its logs can't be written or sealed until it's restored.
 - The tolerance is from 0 to 300 seconds, and starts at 20. It can be changed after sealing, and the observers see the result for the one that's saved.
 - The ecologist sets how few shared sightings are too few, for each flight. The fewest that will do is from 3 to 50, and starts at 7.

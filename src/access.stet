@@ -5,6 +5,7 @@ import server/backend { Staff, User }
 import server/private_rows
 import ../share/sighting { Sighting }
 import ../share/survey { Seat }
+import ./amendment { Amendment }
 import ./comparison { Logs }
 import ./flight { Flight, FlightId }
 import ./roles { Role }
@@ -36,6 +37,18 @@ pub fn flight(db: State, user: User, id: FlightId) -> Flight {
 
   if db.flights.get(id) is some(saved) and may_see(user, saved) { return saved }
   fail calls.not_found("There's no such flight, or you aren't on it.")
+}
+
+// Anyone who can open a flight can read its record.
+pub fn amendment_count(db: State, user: User, id: FlightId) -> Int {
+  _ = flight(db, user, id)
+  db.amendments.count_under(id)
+}
+
+pub fn amendments(db: State, user: User, id: FlightId) -> List<Amendment> {
+  List.filled_by(amendment_count(db, user, id), number => {
+    db.amendments.get((id, number)) else panic("a flight's amendments are numbered from 0")
+  })
 }
 
 pub fn flight_to_change(db: State, _ecologist: Staff, id: FlightId) -> Flight {

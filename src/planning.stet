@@ -5,6 +5,7 @@ import server/backend { Staff, Tx }
 import ../share/survey { Plan, Seat, Species }
 import ./access
 import ./account
+import ./amendments
 import ./flight { Flight }
 import ./spelling { SpeciesIndex }
 import ./state { State }
@@ -49,6 +50,7 @@ export mutation change(
 
   check_keeps_seat(db, tx, saved, plan, :front)
   check_keeps_seat(db, tx, saved, plan, :rear)
+  amendments.record(edit db, tx, id, saved, plan)
   db.flights.put(id, saved.with_plan(plan))
   plan
 }

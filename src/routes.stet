@@ -3,6 +3,7 @@ import server/backend
 import server/http
 import ./account
 import ./account_mail
+import ./amendments
 import ./download
 import ./flights
 import ./logs
@@ -23,6 +24,7 @@ pub fn config() -> http.Config {
 // A file's add_routes serves its queries and mutations.
 pub fn add(edit router: backend.Router) {
   account.add_routes(edit router)
+  amendments.add_routes(edit router)
   download.add_route(edit router)
   flights.add_routes(edit router)
   logs.add_routes(edit router)

@@ -5,6 +5,7 @@ import server/scenarios { TestClient, becomes_true, kill, start }
 import ../share/sighting { seen }
 import ../share/survey { Plan }
 import ./account { joined, signed_in }
+import ./amendments { record_for }
 import ./flights { Crew, crew, morning_crew }
 import ./logs { paste_sheets, seal_log }
 import ./main { play }
@@ -83,7 +84,7 @@ test "once Ann has sealed, neither an ecologist nor an admin can take Bo's seat"
       expect staff.send(Server.planning.change(1, taking)) fails e and e.field == "rear_id"
     }
 
-    expect eve.send(Server.flights.one(1)).plan == plan
+    expect eve.send(Server.flights.one(1)).plan == plan and record_for(eve).is_empty()
     seal_log(bo)
     outcome = eve.send(Server.results.of_flight(1, none))?.outcome else panic("both are sealed")
     expect outcome.tally.shared == 8
@@ -128,6 +129,7 @@ test "Bo can be replaced only while his offer stands, and his successor doesn't 
     offer_seat(bo)
     replace_rear(eve, cy_id)
     expect replace_rear(eve, plan.rear_id) fails e and e.message == refusal_for("Cy")
+    expect record_for(eve) == ["Eve: Rear observer from Bo to Cy"]
   })
 }
 
@@ -135,7 +137,8 @@ test "an observer needn't offer while they're disabled, or once their invitation
   play(() => {
     (Crew { eve, ann, plan, .. }, (_, cy_id), admin) =
       (morning_crew(), invited("Cy"), signed_in("admin"))
-    if each(false, true) {
+    leaver = each("Bo", "(no longer invited)")
+    if leaver == "Bo" {
       seal_log(ann)
       for is_disabled in [true, false] {
         admin.send(Server.people.set_disabled(plan.rear_id, is_disabled))
@@ -153,6 +156,7 @@ test "an observer needn't offer while they're disabled, or once their invitation
 
     replace_rear(eve, cy_id)
     expect eve.send(Server.flights.one(1)).rear.name == "Cy"
+    expect record_for(eve) == ["Eve: Rear observer from {leaver} to Cy"]
   })
 }
 

@@ -6,6 +6,8 @@ import server/private_rows { Private }
 import ../share/sighting { Sighting }
 import ../share/survey { Method, Plan, Species, Tolerance }
 import ./access { is_both_sealed, is_theirs }
+import ./amendment { Amendment }
+import ./amendments
 import ./download
 import ./flight { Flight, FlightId }
 import ./flights
@@ -20,6 +22,7 @@ import ./state { State }
 pub type Swap =
   | log(flight_id: FlightId, observer_id: Text, log: SightingLog?)
   | flight(id: FlightId, flight: Flight?)
+  | amendment(flight_id: FlightId, number: Int, amendment: Amendment?)
 
 spec fn Swap.is_hidden_from(self, db: State, user: User) -> Bool {
   match self {
@@ -27,6 +30,7 @@ spec fn Swap.is_hidden_from(self, db: State, user: User) -> Bool {
       observer_id != user.id and not is_open_to(user, db.flights.row(flight_id), observer_id)
     }
     :flight(id, other) => is_stranger_to(user, db.flights.row(id)) and is_stranger_to(user, other)
+    :amendment(flight_id, _, _) => is_stranger_to(user, db.flights.row(flight_id))
   }
 }
 
@@ -51,6 +55,8 @@ fn Swap.apply(self, edit db: State) {
     :log(flight_id, observer_id, none) => _ = db.logs.remove((flight_id, observer_id))
     :flight(id, some(other)) => db.flights.put(id, other)
     :flight(id, none) => _ = db.flights.remove(id)
+    :amendment(flight_id, number, some(other)) => db.amendments.put((flight_id, number), other)
+    :amendment(flight_id, number, none) => _ = db.amendments.remove((flight_id, number))
   }
 }
 
@@ -87,6 +93,13 @@ pub fn flight_tells_nothing(edit db: State, user: User, id: Int, swap: Swap) -> 
   claim result
 
   read_tells_nothing(edit db, user, swap, it => flights.one(user, it, id))
+}
+
+pub fn record_tells_nothing(edit db: State, user: User, id: Int, swap: Swap) -> ProofOnly<Bool>
+    fails nothing {
+  claim result
+
+  read_tells_nothing(edit db, user, swap, it => amendments.of_flight(user, it, id))
 }
 
 // The list's own claims say that it has nobody else's flights.

@@ -124,8 +124,9 @@ pub State is saved_state.Stored {
     )
     proved require kept_recorded
 
-    only_true_entries = amendments.all_changes(before.amendments, ((id, _), _, added) => {
+    only_true_entries = amendments.all_changes(before.amendments, ((id, number), _, added) => {
       added is some(it)
+        and number == before.amendments.count_under(id)
         and (it.author.id, it.at) == (tx.user_id, tx.now)
         and is_true_record(before.flights.get(id), flights.get(id), it.changes)
     })

@@ -3,10 +3,12 @@
 import icons { Icon }
 import locale
 import ../../share/survey { Seat, Tolerance }
+import ../../src/amendments
 import ../../src/flights { ShownFlight }
 import ../../src/planning
 import ../../src/results
 import ../../src/seats
+import ./change_record { ChangeRecord }
 import ./layout { Shell }
 import ./log_panel { LogPanel }
 import ./results_panel { ResultsPanel }
@@ -18,6 +20,7 @@ view FlightScreen(id: Int, edit trying: Tolerance? = none) at "/flights/{id}" in
   live flight = await Server.flights.one(id)
   live found = await Server.results.of_flight(id, @trying)
   live trials = await Server.results.trials(id)
+  live changes = await Server.amendments.of_flight(id)
   live plan = @flight.plan
 
   <title>"{@plan.strip} · Herd Count"</title>
@@ -41,6 +44,7 @@ view FlightScreen(id: Int, edit trying: Tolerance? = none) at "/flights/{id}" in
   <ul class="seats" aria-label="Observers">
     for seat in Seat.all { <SeatCard flight={@flight} seat={seat}/> }
   </ul>
+  if not @changes.is_empty() { <ChangeRecord changes={@changes}/> }
   if @found is some(found) {
     <ResultsPanel
       flight={@flight}

@@ -58,7 +58,12 @@ view ChangeFlight(id: Int) at "/flights/{id}/plan" in Shell {
   var draft = Draft.of(@flight.plan)
 
   <title>"Change the flight · Herd Count"</title>
-  <h1>"Change the flight"</h1>
+  <hgroup>
+    <h1>"Change the flight"</h1>
+    <p>
+      "Once a log is sealed, the flight shows each change to its strip, date, times or observers."
+    </p>
+  </hgroup>
   <form
     class="card form-page"
     edits={edit @draft}

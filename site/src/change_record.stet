@@ -1,0 +1,35 @@
+// What has been changed on a flight since its first seal.
+import fields
+import locale
+import extra/data_table
+import ../../src/amendments { ShownChange }
+
+data Row { number: Int, change: ShownChange }
+
+Row is fields.Fields
+
+// It can't be sorted, so the oldest is always first.
+pub view ChangeRecord(changes: List<ShownChange>) {
+  live columns = [
+    data_table.column("change.what", "Changed", sortable: false),
+    data_table.column("change.was", "From", sortable: false),
+    data_table.column("change.became", "To", sortable: false),
+    data_table.column("change.author", "By", sortable: false),
+    data_table.column("when", "When", has_data: false),
+  ]
+  live rows = List.filled_by(changes.size, number => Row { number, change: changes[number] })
+  live table = data_table.table(@rows, row => "{row.number}", @columns)
+
+  <section class="stack">
+    <h2>"Changed after sealing"</h2>
+    <data_table.Table table={@table} label="Changes">
+      view cell(row, field) {
+        match field {
+          "when" => "{locale.date_time(row.change.at)}"
+          else => "{@table.cell_text(row, field)}"
+        }
+      }
+    </data_table.Table>
+    if @table.page_count > 1 { <data_table.Footer table={@table}/> }
+  </section>
+}
