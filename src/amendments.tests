@@ -1,16 +1,19 @@
 import calls { Edit, Seen }
 import csv
+import tasks
 import test_tabs { css }
 import time
 import server/scenarios { TestClient, kill, start, wait }
-import ../share/survey { Method, Plan }
-import ./account { joined }
+import ../share/clock_time { clock }
+import ../share/survey { Method, Plan, Seat, StripName }
+import ./account { joined, signed_in }
 import ./flights { Crew, cells, morning_crew }
 import ./logs { paste_sheets, seal_log }
 import ./main { play }
 import ./people { invited }
 import ./planning
 import ./results
+import ./seats
 
 with scenarios
 
@@ -108,5 +111,148 @@ test "a change can't be pinned on someone else by borrowing their name" {
     replan(eve, plan => Plan { ..plan, strip: "Ndutu" })
     _ = eve.send(Server.account.rename(Edit.of("Ann", "Eve")))
     expect record_for(eve) == ["Ann (now Eve): Strip from Naabi to Ndutu"]
+  })
+}
+
+test "of two ecologists' changes that are sent at once, the one that's saved is recorded" {
+  play(() => {
+    (Crew { eve, plan, .. }, (flo, _)) = (sealed_crew(), invited("Flo", :ecologist))
+    (staff, strips): ([TestClient], [StripName]) = ([copy eve, flo], ["Ndutu", "Gol"])
+    simulate(only: [], () => {
+      _ = tasks.map_index(2, i => {
+        staff[i].post_call(Server.planning.change(1, Edit.of(plan, Plan {
+          ..plan,
+          strip: strips[i],
+        })))
+      })
+
+      strip = eve.send(Server.flights.one(1)).plan.strip
+      expect record_for(eve)
+        == ["{if strip == "Ndutu" { "Eve" } else { "Flo" }}: Strip from Naabi to {strip}"]
+    })
+  })
+}
+
+// ## Against a plain model
+
+table Flier | title: Str {
+  ann       | "Ann"
+  bo        | "Bo"
+  cy        | "Cy"
+}
+
+// Each flag chooses between the value that the flight began with and another.
+data Wish { strip: Bool, date: Bool, starts: Bool, ends: Bool, briefing: Bool }
+
+type Step =
+  | save(Wish, seating: (Seat, Flier)?)
+  | offer(Seat, Bool)
+  | seal(Seat)
+  | disable(Flier, Bool)
+
+type Steps = List<Step> where 4 <= it.size <= 16
+
+// The lists of two are by seat.
+data Model {
+  wish: Wish = Wish { strip: false, date: false, starts: false, ends: false, briefing: false },
+  seated: List<Flier> = [:ann, :bo],
+  sealed: List<Bool> = [false, false],
+  offered: List<Bool> = [false, false],
+  disabled: Set<Flier> = Set(),
+  record: List<Text> = [],
+}
+
+fn Model.may_seat(self, seat: Int, flier: Flier) -> Bool {
+  if @seated[seat] == flier { return true }
+  if @seated.has(flier) or @disabled.has(flier) or @sealed[seat] { return false }
+  not @sealed.has(true) or @offered[seat] or @disabled.has(@seated[seat])
+}
+
+fn Model.save(edit self, wish: Wish, seated: List<Flier>) {
+  for (what, was, became) in wishes_compared(@wish, wish) {
+    if was != became and @sealed.has(true) { @record.push("Eve: {what} from {was} to {became}") }
+  }
+
+  for seat, title in ["Front", "Rear"] {
+    if seated[seat] == @seated[seat] { continue }
+    @offered[seat] = false
+    if @sealed.has(true) {
+      @record.push("Eve: {title} observer from {@seated[seat].title} to {seated[seat].title}")
+    }
+  }
+
+  (@wish, @seated) = (wish, seated)
+}
+
+fn wishes_compared(was: Wish, became: Wish) -> List<(Text, Text, Text)> {
+  (before, after) = (was.texts(), became.texts())
+  names = ["Strip", "Date", "Start", "End"]
+  List.filled_by(4, i => (Text(names[i]), copy before[i], copy after[i]))
+}
+
+// The strip, the date, the start and the end.
+fn Wish.texts(self) -> List<Text> {
+  [
+    if @strip { "Ndutu" } else { "Naabi" },
+    if @date { "2027-04-09" } else { "2027-03-01" },
+    if @starts { "06:00:01" } else { "06:00:00" },
+    if @ends { "11:00:00" } else { "12:00:00" },
+  ]
+}
+
+fn Wish.plan(self, front_id: Str, rear_id: Str) -> Plan {
+  texts = @texts()
+  Plan {
+    strip: StripName(texts[0]),
+    date: time.Date.parse(texts[1]) else panic("that's a date"),
+    starts: clock(texts[2]),
+    ends: clock(texts[3]),
+    front_id,
+    rear_id,
+    briefing: if @briefing { "Fly low." } else { "" },
+  }
+}
+
+test "the seats, the offers and the record follow a plain model" (steps: Steps) {
+  set_time_limit(2m)
+  play(() => {
+    (Crew { eve, plan, .. }, (_, cy_id)) = (morning_crew(), invited("Cy"))
+    ids = [plan.front_id, plan.rear_id, cy_id]
+    var model = Model {}
+    for step in steps {
+      match step {
+        :save(wish, seating) => {
+          var seated = copy model.seated
+          if seating is some((seat, flier)) { seated[Int(seat)] = flier }
+          wished = wish.plan(ids[Int(seated[0])], ids[Int(seated[1])])
+          saving = Edit.of(eve.send(Server.flights.one(1)).plan, wished)
+          is_allowed = model.may_seat(0, seated[0]) and model.may_seat(1, seated[1])
+          expect eve.post_call(Server.planning.change(1, saving)).status()
+            == if is_allowed { 200 } else { 400 }
+          if is_allowed { model.save(wish, seated) }
+        }
+        :offer(seat, is_offered) => {
+          flier = model.seated[Int(seat)]
+          if model.disabled.has(flier) { continue }
+          _ = signed_in(flier.title).post_call(Server.seats.set_offered(1, is_offered))
+          model.offered[Int(seat)] = is_offered and not model.sealed[Int(seat)]
+        }
+        :seal(seat) => {
+          flier = model.seated[Int(seat)]
+          if model.disabled.has(flier) or model.sealed[Int(seat)] { continue }
+          seal_log(signed_in(flier.title))
+          (model.sealed[Int(seat)], model.offered[Int(seat)]) = (true, false)
+        }
+        :disable(flier, is_disabled) => {
+          eve.send(Server.people.set_disabled(ids[Int(flier)], is_disabled))
+          if is_disabled { model.disabled.add(flier) } else { model.disabled.swap_remove(flier) }
+        }
+      }
+
+      shown = eve.send(Server.flights.one(1))
+      expect shown.plan == model.wish.plan(ids[Int(model.seated[0])], ids[Int(model.seated[1])])
+      expect [shown.front.has_offered_seat, shown.rear.has_offered_seat] == model.offered
+      expect record_for(eve) == model.record
+    }
   })
 }

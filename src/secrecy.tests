@@ -9,7 +9,9 @@ import ../share/survey { Method, Plan }
 import ./flights { Crew, crew }
 import ./logs { log_of, seal_log }
 import ./main { play }
+import ./people { invited }
 import ./planning
+import ./seats { offer_seat }
 
 with scenarios
 
@@ -57,6 +59,28 @@ test "nobody can tell what's in Ann's sealed log while Bo's is open" {
     },
     except: ["POST /_calls/logs/seal"],
   )
+}
+
+// Eve can't replace Ann until she offers her seat. The flight is then finished without her.
+test "neither a refusal, an offer nor the record tells whether Ann had logged anything" {
+  set_time_limit(5m)
+  two_worlds.run(play, worlds => {
+    (Crew { eve, ann, bo, plan }, (cy, cy_id)) = (crew(), invited("Cy"))
+    _ = worlds.secretly(
+      owner: ann,
+      outsiders: [copy bo, copy eve, copy cy],
+      () => ann.post_call(Server.logs.add(1, seen("07:20", "Zebra"))),
+    )
+    carry_on(eve, bo, plan)
+    seal_log(bo)
+    moved = eve.send(Server.flights.one(1)).plan
+    replacing = Server.planning.change(1, Edit.of(moved, Plan { ..moved, front_id: cy_id }))
+    expect eve.post_call(replacing).status() == 400
+    _ = log_of(ann)  // The test needs her to see the secret while she still can.
+    offer_seat(ann)
+    _ = eve.send(replacing)
+    seal_log(cy)
+  })
 }
 
 // The tests above don't watch the stream that keeps an open page up to date. If it sent anything
