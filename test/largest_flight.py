@@ -103,6 +103,11 @@ def fly(admin, observer, logs):
     return flight_id
 
 
+def download(person, flight_id):
+    sheet = person.opener.open(f"{URL}/downloads/{flight_id}", timeout=30).read().decode()
+    return csv.DictReader(sheet.splitlines())
+
+
 def check_spread_out_flight(admin, observer):
     logs = [random_log(), random_log()]
     flight_id = fly(admin, observer, logs)
@@ -140,9 +145,22 @@ def check_crowded_flight(admin, observer):
     listed = {it["flight"]["id"]: it["outcome"] for it in observer.call("flights/list")}
     assert listed[flight_id] == found["outcome"]
 
-    sheet = observer.opener.open(f"{URL}/downloads/{flight_id}", timeout=30).read().decode()
-    rows = csv.DictReader(sheet.splitlines())
+    rows = download(observer, flight_id)
     assert [[int(row["front_size"]), int(row["rear_size"])] for row in rows] == sorted(sizes)
+
+
+# The record has no limit, so this is only far longer than a real one.
+def check_long_record(admin, observer):
+    flight_id = fly(admin, observer, [random_log(), random_log()])
+    plan = admin.call("flights/one", id=flight_id)["plan"]
+    strips = [plan["strip"]] + [f"{number:080}" for number in range(500)]
+    for was, now in zip(strips, strips[1:]):
+        change = {"was": plan | {"strip": was}, "now": plan | {"strip": now}}
+        admin.call("planning/change", id=flight_id, change=change)
+
+    record = observer.call("amendments/of_flight", id=flight_id)
+    assert [(it["was"], it["became"]) for it in record] == list(zip(strips, strips[1:]))
+    assert {row["changed_after_sealing"] for row in download(observer, flight_id)} == {"yes"}
 
 
 def check():
@@ -151,6 +169,7 @@ def check():
     observer = invite_observer(admin)
     check_spread_out_flight(admin, observer)
     check_crowded_flight(admin, observer)
+    check_long_record(admin, observer)
 
 
 random.seed(1)
