@@ -88,6 +88,24 @@ test "the flight's people see each change in order, with who made it and when" w
   })
 }
 
+test "an open page gets each new entry, and a long record keeps its order over pages"
+    with test_tabs {
+  play(() => {
+    Crew { eve, ann, .. } = morning_crew()
+    seal_log(ann)
+    tab = ann.open_tab("/flights/1")
+    for number in 1..=26 {
+      replan(eve, plan => Plan { ..plan, strip: StripName("{number}") })
+    }
+
+    wait(3s)
+    expect cells(tab, "Changes").map(row => row.split_text(" | ").list()[2].to_int())
+      == List.filled_by(25, i => some(i + 1))
+    tab.click("Next page")
+    expect cells(tab, "Changes") == ["Strip | 25 | 26 | Eve | Mar 1, 2027, 9:00 AM"]
+  })
+}
+
 test "what's changed before any seal, or on another flight, isn't in a flight's record" {
   play(() => {
     (Crew { eve, ann, plan, .. }, (cy, cy_id)) = (morning_crew(), invited("Cy"))

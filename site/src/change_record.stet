@@ -26,7 +26,7 @@ pub view ChangeRecord(changes: List<ShownChange>) {
       view cell(row, field) {
         match field {
           "when" => "{locale.date_time(row.change.at)}"
-          else => "{@table.cell_text(row, field)}"
+          else => <span class="value">{@table.cell_text(row, field)}</span>
         }
       }
     </data_table.Table>

@@ -44,6 +44,10 @@ view FlightScreen(id: Int, edit trying: Tolerance? = none) at "/flights/{id}" in
   <ul class="seats" aria-label="Observers">
     for seat in Seat.all { <SeatCard flight={@flight} seat={seat}/> }
   </ul>
+  if @found is none {
+    <SpeciesList flight={@flight}/>
+    <p class="alert waiting"><Icon name={icons.eye_off}/>{waiting_note(@flight)}</p>
+  }
   if not @changes.is_empty() { <ChangeRecord changes={@changes}/> }
   if @found is some(found) {
     <ResultsPanel
@@ -52,12 +56,8 @@ view FlightScreen(id: Int, edit trying: Tolerance? = none) at "/flights/{id}" in
       trials={@trials}
       on.trial={@trying = if value == @flight.method.tolerance { none } else { value }}
     />
-  } else {
-    <SpeciesList flight={@flight}/>
-    <p class="alert waiting"><Icon name={icons.eye_off}/>{waiting_note(@flight)}</p>
-    if @flight.my_seat is not none {
-      <LogPanel flight={@flight} is_open={is_mine_to_seal(@flight)}/>
-    }
+  } else if @flight.my_seat is not none {
+    <LogPanel flight={@flight} is_open={is_mine_to_seal(@flight)}/>
   }
 }
 
