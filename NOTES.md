@@ -1,9 +1,9 @@
 # Notes
 
 ## Open questions
-The spec doesn't settle these.
-1. **Should a flight keep its observers' names as they were?** Today it shows their current names, and anyone can take any name. So an observer can give both detection rates the same name, even after sealing.
-2. **May an observer know how many flights there are?** Flights are numbered in order, so they can tell roughly. Random ids would hide that, but are harder to quote.
+**Should it take an admin to disable an observer whose seat is protected?** An ecologist can disable any observer. So after Ann seals, she can disable Bo, take his seat, and enable him again. The record shows that she replaced him, but not that he hadn't offered. It could also give the reason for each replacement.
+
+The owner has settled five others, and their rules are below: replacing an observer after a seal, a paste that repeats its own lines, changing a flight after a seal, the observers' names, and the flights' numbers.
 
 ## Rules that always hold
 Who may see and do what:
@@ -37,6 +37,8 @@ Results:
 - There's no estimate, and no detection rate, if too few sightings were shared.
 
 ## Other rules that a user would notice
+- Flights are numbered in order, so an observer can tell roughly how many there are.
+- A flight shows its observers' current names, even after sealing, and anyone can take any name.
 - Times are clock times on the flight's day, to the second. A flight can't cross midnight.
 - A sighting outside the flight's times is marked in the log, but is accepted and counted.
 - A sighting's species comes from the flight's list, so spelling can't break a pair. An ecologist can add to that list, but can't take from it.

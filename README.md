@@ -3,7 +3,9 @@
 Two observers watch the same strip from a survey flight. Each types in a log of herds and seals it. The app then pairs their sightings, and estimates how many herds both of them missed.
 
 - **An ecologist** plans a flight, with its two observers and its species. Once both logs are sealed she sees each observer's detection rate and the estimate, for the flight and for each species. She can try other time tolerances on a chart, check the pairs on a timeline, and download them.
-- **An observer** types or pastes their sightings, corrects them, and seals the log. They see the results too.
+- **An observer** types or pastes their sightings, corrects them, and seals the log. They see the results too. If they can't finish, they can offer to give up their seat.
+
+From its first seal on, a flight shows each change to its strip, date, times or observers.
 
 The estimate is Chapman's, with Chao's 95% interval. NOTES.md has the rules.
 
@@ -21,17 +23,21 @@ It needs Node 22.15 or later, and a few tests need Chromium. To check it all, ru
 |-|-|
 | An observer's list has just the flights that they're on, and they're refused any other. An ecologist's has them all | src/flights.stet, src/access.stet |
 | Nobody can open another person's log until both are sealed, and then only the other observer and the ecologists can | src/access.stet, src/main.stet |
-| A log that you may not open makes no difference to the list of flights, a flight, your own log, the results, the chart or the download, or to how they're refused. That includes the log of an observer who was replaced | src/secrecy.stet |
+| A log that you may not open makes no difference to the list of flights, a flight, its record of changes, your own log, the results, the chart or the download, or to how they're refused. That includes the log of an observer who was replaced | src/secrecy.stet |
 | An observer who asks for any of those of a flight that they aren't on is answered as if it didn't exist | src/secrecy.stet |
-| No write to a log or a flight is answered differently because of a log or a flight that's hidden from you, or copies anything from one | src/secrecy.stet |
+| No write to a log or a flight, including an offer of a seat, is answered differently because of a log or a flight that's hidden from you, or copies anything from one | src/secrecy.stet |
 
 | What's saved | Where |
 |-|-|
 | No call changes a sealed log, reopens it, replaces its observer or deletes its flight | src/state.stet |
-| Only its observer writes in a log or seals it, and only an ecologist changes the rest of a flight | src/state.stet |
+| Only its observer writes in a log, seals it, or offers its seat, and only an ecologist changes the rest of a flight | src/state.stet |
+| An observer can make or take back an offer exactly while they haven't sealed. Nobody else can take it back, and it ends when they seal or are replaced | src/seats.stet, src/state.stet |
+| Once one log is sealed, no call takes the seat of an observer who hasn't offered it, unless their account is disabled or gone | src/state.stet |
+| From the first seal on, no call changes a flight's strip, date, times or observers without adding that to the end of its record. Each new entry is of such a change, with the caller's account, the time, and the true old and new value. No call alters or removes one | src/state.stet |
 | No call writes in or seals a log while its flight is archived, or takes a species off a flight's list | src/state.stet |
 | No call makes a log of more than 1,000 sightings, or gives the search for the best pairing a longer one | src/sighting_log.stet, src/pairing.stet |
 | A sighting from the form is accepted exactly when its observer's log is open and has room, and its species is listed. It's then added to that log, and the observer is sent all that's in it. A seal that's accepted is saved | src/logs.stet |
+| A paste that's accepted keeps what was in the log, and adds no sighting that was there already, and none twice | src/logs.stet |
 
 | The results | Where |
 |-|-|
@@ -47,8 +53,8 @@ It needs Node 22.15 or later, and a few tests need Chromium. To check it all, ru
 Where the proofs stop:
 - They take the word of Stet's store and sign-in, and end at what the server's functions return. They say nothing of a call that panics, or of how long a reply takes.
 - The proofs in src/secrecy.stet each name one call, so a new call needs its own. The rules in src/state.stet cover every call, even a new one.
-- A sealed log is its sightings and its observer's account. The flight's strip, date and times can still be changed, and so can the observer's name.
-- An observer is whoever has the seat now, and an ecologist can give an unsealed seat to anyone, including herself.
+- A sealed log is its sightings and its observer's account. The flight's strip, date and times can still be changed, which is recorded, and so can the observer's name, which isn't.
+- An observer is whoever has the seat now, and an ecologist can take one that's free to be given. She can also free an observer's by disabling their account (see NOTES.md).
 - Flights are numbered in order, so an observer can tell from their own that others exist.
 
 ## What's checked as it runs
@@ -64,7 +70,8 @@ Where the proofs stop:
 - The width of the range, what's in the download's rows, and the order of each list.
 - That a visitor can only join, sign in or reset a password, that only an admin gives out roles, and that an observer can't learn anyone's email address. These tests find each route by themselves, even one that's added later.
 - That the calls about accounts and people, the list of known species and an open page's live updates give no log away.
-- That a valid paste, correction, removal, seal or plan is accepted, and how pasted lines and times are read.
+- That a valid paste, correction, removal, seal, plan or replacement is accepted, how pasted lines and times are read, and which lines or seat a refusal names.
+- The names in the record, that it has each change just once, and how its saved entries become the page's rows and the download's last column. The seats, the offers and the record are compared with a plain model.
 - That a species isn't listed under two spellings. Pairing compares names exactly, so on a list that an earlier release saved with two, they're still two species.
 - That the work of reading a paste doesn't multiply with the length of the species list.
 - That what's typed or pasted is saved only once, through lost replies, races and crashes.
