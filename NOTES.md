@@ -1,15 +1,14 @@
 # Notes
 
 ## Open questions
-**Should it take an admin to disable an observer whose seat is protected?** An ecologist can disable any observer. So after Ann seals, she can disable Bo, take his seat, and enable him again. The record shows that she replaced him, but not that he hadn't offered. It could also give the reason for each replacement.
-
-The owner has settled five others, and their rules are below: replacing an observer after a seal, a paste that repeats its own lines, changing a flight after a seal, the observers' names, and the flights' numbers.
+**Should a species with no estimate still name its flights that have no area?** The ticket names them in place of a density, and gives no density without an estimate. So they're named only once there's an estimate. The survey's table of flights shows every blank area either way.
 
 ## Rules that always hold
 Who may see and do what:
 - A visitor can only join, sign in or reset a password.
 - An observer sees only the flights that they're on. They keep their own log there, and seal it.
-- An ecologist sees every flight. Only an ecologist plans one, changes it, archives it, or chooses its time tolerance.
+- An ecologist sees every flight. Only an ecologist plans one, changes it, archives it, gives its area, or chooses its time tolerance.
+- Only an ecologist sees, makes, changes or deletes a survey. An observer learns nothing of surveys, not even that their flight is in one.
 - An admin is an ecologist who also gives out roles.
 
 Logs:
@@ -23,6 +22,7 @@ Logs:
 
 The record of changes:
 - From the first seal on, each change to a flight's strip, date, start, end or an observer adds an entry, with who made it, when, and the old and new value. Nothing else adds one, and nor does a refused save.
+- A new entry for a replaced observer gives the first reason that applied then: "offered", "account disabled" or "invitation withdrawn". One that an earlier release saved gives none.
 - Nobody can alter or remove an entry. Changing a value back adds another.
 - Neither an offer, a refusal nor the record tells anyone anything about a log that they may not open.
 
@@ -35,6 +35,16 @@ Results:
 - The estimate is never below the number of distinct herds seen, and nor is the low end of its range.
 - The estimate is rounded to the nearest herd, and each detection rate to the nearest percent. A half rounds up.
 - There's no estimate, and no detection rate, if too few sightings were shared.
+
+Surveys:
+- A survey has up to 200 flights, each once. Nothing that's done to a survey changes a flight, a log or a record.
+- A flight counts once both logs are sealed, even if it's archived. Until then it adds nothing, not even its area, its species or its observers.
+- A survey's herds are exactly those of its counted flights, each paired by itself at its saved tolerance. None is paired across flights, lost or counted twice, and the species add up to the whole.
+- Its estimates of herds are worked out as a flight's are, from the summed counts and the survey's own fewest shared.
+- A species' estimate of animals is those seen, plus its whole number of missed herds times the average size of its herds that only one observer saw. Only the result is rounded, a half up.
+- No estimate, of herds or animals, is below what was seen.
+- A species' density is its whole number of estimated animals over the area of the counted flights that list it, to two decimals, a half up. There's none without an estimate, or if any of those flights has no area.
+- A survey tells nobody anything about a log or a flight that they may not open.
 
 ## Other rules that a user would notice
 - Flights are numbered in order, so an observer can tell roughly how many there are.
@@ -50,6 +60,7 @@ Results:
 - An empty log can be sealed, since an observer may have seen nothing. A flight's date doesn't limit when its logs are typed.
 - A log isn't sealed if it has changed, as on another device, since its observer last saw it.
 - Before any seal, either observer can be replaced. After one, a save that replaces an observer who may stay is refused whole, with a message by their seat.
+- An ecologist can disable any observer, even one whose seat is protected, and then replace them. The record says so.
 - Nobody sees what a replaced observer had typed, and they get it back if they're put on the flight again.
 - Everyone who can open a flight sees an offer of a seat, and its observer can still write and seal. It can be made or taken back before any seal, and on an archived flight. Moving to the other seat ends it.
 - Everyone who can open a flight sees its record there, oldest first, if it has any entry. The download's last column, `changed_after_sealing`, is then `yes` on each row, and otherwise `no`. A flight that an earlier release saved starts with no entries and no offers.
@@ -59,3 +70,11 @@ Results:
 - The ecologist sets how few shared sightings are too few, for each flight. The fewest that will do is from 3 to 50, and starts at 7.
 - There's an estimate for the flight, which pools all species, and one for each species that has enough shared herds. They needn't add up.
 - The animals seen are summed over the distinct herds. Where both observers counted a herd, its size is their average, with a half rounded up.
+- A flight's area is from 0.01 to 10,000 km², with at most two decimals, or blank. It's given in the flight's plan, and everyone who can open the flight sees it. It can change after sealing, which isn't recorded.
+- Every ecologist can see and change every survey. A survey's name has up to 80 characters, and needn't be unique. A deleted survey's number isn't used again.
+- A flight can be in several surveys. Adding one that's there already, or removing one that isn't, changes nothing, even in a full survey.
+- A survey isn't deleted if its name, its fewest shared or its choice of flights has changed since the ecologist last saw it.
+- A survey's fewest shared is from 3 to 50, and starts at 7. A flight's own makes no difference to it.
+- Every species on a counted flight's list has a row in the survey, with the most herds first. Names that would be one species on a list are one row, spelled as on the lowest-numbered counted flight that lists it.
+- Each account has one row among a survey's observers, under its current name, whichever seats it had. It has a detection rate once the herds that it shared reach the survey's fewest.
+- A survey's download has each counted flight's own rows, in order of flight number, between the columns `flight` and `area_km2`.
