@@ -14,4 +14,13 @@ pub type Change =
   | ends(was: ClockTime, became: ClockTime)
   | observer(seat: Seat, was: Named, became: Named)
 
-pub data Amendment { author: Named, at: Moment, changes: List<Change> }
+// Why an observer could be replaced after a seal.
+pub table Reason | title: Str {
+  offered        | "offered"
+  disabled       | "account disabled"
+  withdrawn      | "invitation withdrawn"
+}
+
+// A save replaces at most one observer, since the other has sealed. It has no `reason` if it
+// replaced nobody, or if an earlier release saved it.
+pub data Amendment { author: Named, at: Moment, changes: List<Change>, reason: Reason? = none }

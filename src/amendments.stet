@@ -1,10 +1,10 @@
 // The record of what has been changed on a flight since its first seal. Nothing here reads a log.
 import server/backend { Tx, User }
 import server/store
-import ../share/survey { Plan }
+import ../share/survey { Plan, Seat }
 import ./access { is_theirs }
 import ./account
-import ./amendment { Amendment, Change, Named }
+import ./amendment { Amendment, Change, Named, Reason }
 import ./flight { Flight, FlightId }
 import ./state { State, UserName }
 
@@ -13,7 +13,8 @@ pub fn record(edit db: State, tx: Tx, id: FlightId, saved: Flight, plan: Plan) {
   if not saved.is_sealed(:front) and not saved.is_sealed(:rear) { return }
   changes = changes_between(db, saved.plan, plan)
   if changes.is_empty() { return }
-  added = Amendment { author: named(db, tx.user_id), at: tx.now, changes }
+  reason = why_replaced(tx, saved, plan, :front) else why_replaced(tx, saved, plan, :rear)
+  added = Amendment { author: named(db, tx.user_id), at: tx.now, changes, reason }
   db.amendments.insert((id, db.amendments.count_under(id)), added)
 }
 
@@ -34,9 +35,24 @@ fn changes_between(db: State, was: Plan, now: Plan) -> List<Change> {
   changes
 }
 
+fn why_replaced(tx: Tx, saved: Flight, plan: Plan, seat: Seat) -> Reason? {
+  seated_id = saved.plan.observer_id(seat)
+  if plan.observer_id(seat) == seated_id { return none }
+  if saved.is_offered(seat) { return :offered }
+  member = tx.members.get(seated_id) else return :withdrawn
+  if member.disabled { :disabled } else { none }
+}
+
 fn named(db: State, id: Str) -> Named { Named { id, name: account.name_of(db, id) } }
 
-pub data ShownChange { at: Moment, author: Text, what: Text, was: Text, became: Text }
+pub data ShownChange {
+  at: Moment,
+  author: Text,
+  what: Text,
+  was: Text,
+  became: Text,
+  reason: Text?,
+}
 
 // The oldest is first.
 export query of_flight(user: User, db: State, id: Int) -> List<ShownChange> {
@@ -62,7 +78,8 @@ fn shown(names: Names, saved: Amendment, change: Change) -> ShownChange {
     }
   }
 
-  ShownChange { at: saved.at, author: shown_name(names, saved.author), what, was, became }
+  reason = if change is :observer(_, _, _) { saved.reason.map(it => Text(it.title)) } else { none }
+  ShownChange { at: saved.at, author: shown_name(names, saved.author), what, was, became, reason }
 }
 
 // Anyone can take any name for a moment, so the one that was recorded may not say who it was.

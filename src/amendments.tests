@@ -10,10 +10,10 @@ import ./account { joined, signed_in }
 import ./flights { Crew, cells, morning_crew }
 import ./logs { paste_sheets, seal_log }
 import ./main { play }
-import ./people { invited }
+import ./people { id_of, invited }
 import ./planning
 import ./results
-import ./seats
+import ./seats { offer_seat, replace_rear }
 
 with scenarios
 
@@ -54,8 +54,12 @@ test "a finished flight that's moved says so on its page and in its download" wi
 }
 
 pub fn record_for(person: TestClient) -> List<Text> {
-  changes = person.send(Server.amendments.of_flight(1))
-  changes.map(it => Text("{it.author}: {it.what} from {it.was} to {it.became}"))
+  person.send(Server.amendments.of_flight(1)).map(entry_text)
+}
+
+fn entry_text(it: ShownChange) -> Text {
+  entry: Text = "{it.author}: {it.what} from {it.was} to {it.became}"
+  if it.reason is some(reason) { "{entry}, {reason}" } else { entry }
 }
 
 test "the flight's people see each change in order, with who made it and when" with test_tabs {
@@ -151,6 +155,28 @@ test "of two ecologists' changes that are sent at once, the one that's saved is 
   })
 }
 
+test "an entry says why Bo could be replaced, even once he's enabled again" with test_tabs {
+  play(() => {
+    Crew { eve, ann, bo, plan } = morning_crew()
+    reason = each("account disabled", "offered")
+    seal_log(ann)
+    if reason == "offered" { offer_seat(bo) }
+    eve.send(Server.people.set_disabled(plan.rear_id, true))
+    replace_rear(eve, id_of(eve, "Eve"))
+    for is_disabled in [true, false] {
+      eve.send(Server.people.set_disabled(plan.rear_id, is_disabled))
+      expect cells(ann.open_tab("/flights/1"), "Changes")
+        == ["Rear observer ({reason}) | Bo | Eve | Eve | Mar 1, 2027, 9:00 AM"]
+    }
+  })
+}
+
+test "an entry that was saved with no reason is given none" {
+  (eve, bo) = (Named { id: "eve", name: "Eve" }, Named { id: "bo", name: "Bo" })
+  saved = Amendment { author: eve, at: Moment.epoch(), changes: [:observer(:rear, bo, eve)] }
+  expect all_shown(store.Table(), [saved]).map(entry_text) == ["Eve: Rear observer from Bo to Eve"]
+}
+
 // ## Against a plain model
 
 table Flier | title: Str {
@@ -193,10 +219,14 @@ fn Model.save(edit self, wish: Wish, seated: List<Flier>) {
 
   for seat, title in ["Front", "Rear"] {
     if seated[seat] == @seated[seat] { continue }
-    @offered[seat] = false
     if @sealed.has(true) {
-      @record.push("Eve: {title} observer from {@seated[seat].title} to {seated[seat].title}")
+      why = if @offered[seat] { "offered" } else { "account disabled" }
+      @record.push(
+        "Eve: {title} observer from {@seated[seat].title} to {seated[seat].title}, {why}"
+      )
     }
+
+    @offered[seat] = false
   }
 
   (@wish, @seated) = (wish, seated)

@@ -129,7 +129,7 @@ test "Bo can be replaced only while his offer stands, and his successor doesn't 
     offer_seat(bo)
     replace_rear(eve, cy_id)
     expect replace_rear(eve, plan.rear_id) fails e and e.message == refusal_for("Cy")
-    expect record_for(eve) == ["Eve: Rear observer from Bo to Cy"]
+    expect record_for(eve) == ["Eve: Rear observer from Bo to Cy, offered"]
   })
 }
 
@@ -137,7 +137,8 @@ test "an observer needn't offer while they're disabled, or once their invitation
   play(() => {
     (Crew { eve, ann, plan, .. }, (_, cy_id), admin) =
       (morning_crew(), invited("Cy"), signed_in("admin"))
-    leaver = each("Bo", "(no longer invited)")
+    (leaver, reason) =
+      each(("Bo", "account disabled"), ("(no longer invited)", "invitation withdrawn"))
     if leaver == "Bo" {
       seal_log(ann)
       for is_disabled in [true, false] {
@@ -156,7 +157,7 @@ test "an observer needn't offer while they're disabled, or once their invitation
 
     replace_rear(eve, cy_id)
     expect eve.send(Server.flights.one(1)).rear.name == "Cy"
-    expect record_for(eve) == ["Eve: Rear observer from {leaver} to Cy"]
+    expect record_for(eve) == ["Eve: Rear observer from {leaver} to Cy, {reason}"]
   })
 }
 

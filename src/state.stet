@@ -5,7 +5,7 @@ import server/private_rows { Private }
 import server/saved_state
 import server/store
 import ../share/survey { Plan, Seat }
-import ./amendment { Amendment, Change }
+import ./amendment { Amendment, Change, Reason }
 import ./flight { Flight, FlightId }
 import ./roles { Role }
 import ./sighting_log { SightingLog }
@@ -133,6 +133,16 @@ pub State is saved_state.Stored {
 
     kept_true = tx.keeps_rule("the record only says what happened after a seal", only_true_entries)
     proved require kept_true
+
+    has_reasons = amendments.all_changes(before.amendments, ((id, _), _, added) => {
+      added is some(it)
+        and before.flights.get(id) is some(previous)
+        and it.changes.all(change => is_explained(change, it.reason, tx.members, previous))
+    })
+
+    kept_reasons =
+      tx.keeps_rule("a replacement's entry gives the first reason that applied", has_reasons)
+    proved require kept_reasons
 
     record_stays = amendments.all_old_rows(before.amendments, _ => false)
     kept_record = tx.keeps_rule("nothing in the record is altered or removed", record_stays)
@@ -271,6 +281,21 @@ fn has_happened(change: Change, was: Plan, now: Plan) -> Bool {
     :observer(seat, first, last) => {
       first.id != last.id and first.id == was.observer_id(seat) and last.id == now.observer_id(seat)
     }
+  }
+}
+
+fn is_explained(
+  change: Change,
+  reason: Reason?,
+  accounts: members.Members,
+  previous: Flight,
+) -> Bool {
+  :observer(seat, leaver, _) = change else return true
+  match reason {
+    some(:offered) => previous.is_offered(seat)
+    some(:disabled) => not previous.is_offered(seat) and accounts.get(leaver.id)?.disabled == true
+    some(:withdrawn) => not previous.is_offered(seat) and accounts.get(leaver.id) is none
+    none => false
   }
 }
 

@@ -117,18 +117,19 @@ test "a sealed log never changes" {
 
 fn named(id: Str) -> Named { Named { id, name: id } }
 
-fn by_eve(changes: List<Change>) -> Amendment {
-  Amendment { author: named("eve"), at: Moment.epoch(), changes }
+// Unless a test makes one, nobody here has an account, as if their invitations had been withdrawn.
+fn by_eve(changes: List<Change>, reason: Reason? = some(:withdrawn)) -> Amendment {
+  Amendment { author: named("eve"), at: Moment.epoch(), changes, reason }
 }
 
 // Has Eve give this seat to Cy, and record that if there's a seal.
-fn give_to_cy(edit db: State, seat: Seat) {
+fn give_to_cy(edit db: State, seat: Seat, reason: Reason? = some(:withdrawn)) {
   saved = flight_in(db)
   put_in(edit db, seat, "cy")
   offer(edit db, seat, is_offered: false)
   if seals_of(saved) != (none, none) {
     change = Change.observer(seat, named(saved.plan.observer_id(seat)), named("cy"))
-    db.amendments.put((1, 0), by_eve([change]))
+    db.amendments.put((1, 0), by_eve([change], reason: reason))
   }
 }
 
@@ -171,8 +172,30 @@ test "after a seal, an observer with a working account only leaves by their own 
   put_in(edit before, seat, account_that_is(standing, edit tx))
   offer(edit before, seat, is_offered: is_offered)
 
-  expect passes_rules(before, edit tx, db => give_to_cy(edit db, seat))
-    == (not has_seal or is_offered or standing is not :working)
+  is_possible = Reason.all.any(reason => {
+    var attempt = copy tx
+    passes_rules(before, edit attempt, db => give_to_cy(edit db, seat, reason: reason))
+  })
+
+  expect is_possible == (not has_seal or is_offered or standing is not :working)
+}
+
+test "a replacement's entry gives the first reason that applied" {
+  (standing, is_offered, first) = each(
+    (Standing.working, true, Reason.offered),
+    (Standing.disabled, true, Reason.offered),
+    (Standing.withdrawn, true, Reason.offered),
+    (Standing.disabled, false, Reason.disabled),
+    (Standing.withdrawn, false, Reason.withdrawn),
+  )
+
+  (seat, given) = (each(Seat.front, Seat.rear), Reason.all.get(each(0..4)))
+  var tx = saved_state.fake_tx("eve", Moment.epoch(), Role.ecologist.rank())
+  var before = sealed(seat.other())
+  put_in(edit before, seat, account_that_is(standing, edit tx))
+  offer(edit before, seat, is_offered: is_offered)
+  expect passes_rules(before, edit tx, db => give_to_cy(edit db, seat, reason: given))
+    == (given == first)
 }
 
 // Each has a plan with one thing changed, the entry for that, and a seat that can be sealed.

@@ -25,6 +25,9 @@ pub view ChangeRecord(changes: List<ShownChange>) {
     <data_table.Table table={@table} label="Changes">
       view cell(row, field) {
         match field {
+          "change.what" if row.change.reason is some(reason) => <span class="value">
+            "{row.change.what} ({reason})"
+          </span>
           "when" => "{locale.date_time(row.change.at)}"
           else => <span class="value">{@table.cell_text(row, field)}</span>
         }
