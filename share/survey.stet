@@ -22,6 +22,11 @@ pub type Species = Text
   where not it.is_blank(), "Choose a species.",
     it.char_count() <= 40, "Name a species in up to 40 characters."
 
+pub type SquareKm = Decimal(2)
+
+// How much ground a flight searched.
+pub type Area = SquareKm where 0.01 <= it <= 10_000, "Enter an area from 0.01 to 10,000 km²."
+
 // Where and when a flight is, and who is on it.
 pub data Plan {
   strip: StripName,
@@ -31,6 +36,7 @@ pub data Plan {
   front_id: Text,
   rear_id: Text,
   briefing: Briefing = "",
+  area: Area? = none,
 }
 
 pub fn Plan.observer_id(self, seat: Seat) -> Str {

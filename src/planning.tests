@@ -2,12 +2,13 @@ import sim
 import test_tabs { css }
 import server/scenarios
 import ../share/sighting { seen }
+import ./amendments { record_for }
 import ./flights { Crew, crew }
 import ./logs { seal_log, sightings_of }
 import ./main { play }
 import ./pasted_lines { many_species }
 import ./people { id_of, invited }
-import ./results
+import ./results { finished_crew }
 import ./seats { offer_seat }
 
 with scenarios
@@ -283,5 +284,45 @@ test "an ecologist replaces the observer who hasn't sealed, adds a species and a
     expect tab.texts(css(".species li")) == ["Zebra", "Wildebeest", "Eland", "Oryx"]
     tab.click("Archive")
     expect tab.has_text(css("main"), "This flight is archived.") and tab.is_visible("Restore")
+  })
+}
+
+// ## The area
+
+const area_label = "Area searched in km² (optional)"
+
+test "an area can be given and cleared after sealing, which isn't recorded" with test_tabs {
+  play(() => {
+    Crew { eve, bo, .. } = finished_crew()
+    sheet = eve.get("/downloads/1").body
+    for (typed, shown) in [
+      ("12.25", " · 12.25 km²"), ("0.01", " · 0.01 km²"), ("10,000", " · 10,000.00 km²"), ("", ""),
+    ] {
+      tab = eve.open_tab("/flights/1/plan")
+      tab.type(area_label, typed)
+      tab.click("Save")
+      expect bo.open_tab("/flights/1").is_visible("Flight 1 · Mar 1, 2027 · 07:00 to 08:00{shown}")
+      expect record_for(eve).is_empty() and eve.get("/downloads/1").body == sheet
+    }
+  })
+}
+
+test "an area is refused if it's out of range, too exact or from an observer" with test_tabs {
+  play(() => {
+    Crew { eve, bo, plan, .. } = crew()
+    tab = eve.open_tab("/flights/1/plan")
+    for (typed, why) in [
+      ("0", "from 0.01 to 10,000"),
+      ("1.234", "at most 2 decimal places"),
+      ("10,000.01", "from 0.01 to 10,000"),
+    ] {
+      tab.type(area_label, typed)
+      tab.click("Save")
+      expect tab.has_text(css("main form"), why)
+    }
+
+    giving = Server.planning.change(1, Edit.of(plan, Plan { ..plan, area: 10 }))
+    expect bo.send(giving) fails e and e.kind is :forbidden
+    expect eve.send(Server.flights.one(1)).plan.area is none
   })
 }

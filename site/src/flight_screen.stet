@@ -29,6 +29,7 @@ view FlightScreen(id: Int, edit trying: Tolerance? = none) at "/flights/{id}" in
       <h1>{@plan.strip}</h1>
       <p>
         "Flight {id} · {locale.date(@plan.date)} · {@plan.starts.short()} to {@plan.ends.short()}"
+        if @plan.area is some(area) { " · {area.text().with_commas()} km²" }
       </p>
     </hgroup>
     if @flight.may_change {

@@ -106,6 +106,12 @@ view WhereAndWhen(edit plan: Draft<Plan>) {
     <Field label="Count starts" placeholder="07:00" value={edit @plan.starts} required/>
     <Field label="Count ends" placeholder="08:30" value={edit @plan.ends} required/>
   </div>
+  <Field
+    label="Area searched in km² (optional)"
+    hint="A survey needs this to work out densities."
+    inputmode="decimal"
+    value={edit @plan.area}
+  />
 }
 
 view BriefingField(edit plan: Draft<Plan>) {
