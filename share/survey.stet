@@ -65,3 +65,9 @@ pub type MinShared = Int where 3 <= it <= 50, "Choose a number from 3 to 50."
 
 // How a flight's logs are compared. With fewer than `min_shared` pairs there's no estimate.
 pub data Method { tolerance: Tolerance = 20, min_shared: MinShared = 7 }
+
+pub type SurveyName = Text
+  where not it.is_blank() and it.char_count() <= 80, "Name the survey, in up to 80 characters."
+
+// A survey pools several flights, and goes by its own `min_shared` in place of theirs.
+pub data SurveySettings { name: SurveyName, min_shared: MinShared = 7 }

@@ -9,6 +9,7 @@ import ./amendment { Amendment }
 import ./comparison { Logs }
 import ./flight { Flight, FlightId }
 import ./roles { Role }
+import ./saved_survey { Survey, SurveyId }
 import ./sighting_log { SightingLog }
 import ./state { State }
 
@@ -115,6 +116,25 @@ pub fn both_logs(db: State, user: User, id: FlightId) -> Logs? {
   rear = try read_log(db, user, id, :rear)
   Logs { front: front.sightings(), rear: rear.sightings() }
 }
+
+// ## Surveys
+
+pub fn surveys(db: State, user: User) -> List<(SurveyId, Survey)> {
+  check_sees_surveys(user)
+  db.surveys.all().to_list()
+}
+
+// An observer is refused first, so they can't tell whether it exists.
+pub fn survey(db: State, user: User, id: SurveyId) -> Survey {
+  check_sees_surveys(user)
+  db.surveys.get(id) else fail calls.not_found("There's no such survey.")
+}
+
+pub fn survey_to_change(db: State, _ecologist: Staff, id: SurveyId) -> Survey {
+  db.surveys.get(id) else fail calls.not_found("There's no such survey.")
+}
+
+fn check_sees_surveys(user: User) { roles.check_at_least(user.role, :ecologist) }
 
 // ## What the claims mean
 // These don't call the code above, or a slip there would change the rules along with it.

@@ -3,7 +3,7 @@ import server/access_test { Customer }
 import server/scenarios { TestClient, anonymous }
 import server/two_worlds
 import ../share/sighting { Sighting, seen }
-import ../share/survey { Method, Plan, Species }
+import ../share/survey { Method, Plan, Species, SurveyName, SurveySettings }
 import ./account { joined, signed_in }
 import ./main { play }
 import ./people { id_of, invited }
@@ -11,6 +11,7 @@ import ./flights { plan_for }
 import ./logs
 import ./planning
 import ./results
+import ./surveys { survey_of }
 
 // This fails if a user can see or change what's another's, or use what's only for ecologists. It
 // finds each export by itself.
@@ -89,10 +90,19 @@ fn set_up_users(name: Str) -> Customer {
 
   stricter = Edit.of(Method {}, Method { tolerance: 10, min_shared: 9 })
   _ = admin.send(Server.results.set_method(finished_id, stricter))
+  season = SurveySettings { name: SurveyName("{name} season") }
+  survey_id = survey_of(admin, season.name, [flight_id, finished_id])
+  _ = admin.send(Server.surveys.change(survey_id, Edit.of(season, SurveySettings {
+    ..season,
+    min_shared: 9,
+  })))
+
   Customer {
     people: [user],
     staff: [copy admin, copy clerk],  // They may see every user's data.
-    staff_only: ["/_calls/people/*", "/_calls/planning/*", "/_calls/results/set_method"],
+    staff_only: [
+      "/_calls/people/*", "/_calls/planning/*", "/_calls/results/set_method", "/_calls/surveys/*",
+    ],
     refused: [
       (anonymous(), not_for_visitors),
       (signed_out, "/_calls/account/my_name"),

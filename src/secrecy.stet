@@ -14,6 +14,7 @@ import ./flights
 import ./logs
 import ./planning
 import ./results
+import ./saved_survey { SurveyId }
 import ./seats
 import ./sighting_log { Entry, SightingLog }
 import ./state { State }
@@ -169,12 +170,14 @@ fn swapped(take world: World, swap: Swap) -> World {
 
 spec fn is_same(one: World, other: World) -> Bool {
   // A new table won't compile until it's listed here.
-  State { names, flights, logs, amendments } = one.db
+  State { names, flights, logs, amendments, surveys, last_survey_id } = one.db
   identical(one.tx, other.tx)
     and (every id: Text { names.row(id) == other.db.names.row(id) })
     and (every id: FlightId { flights.row(id) == other.db.flights.row(id) })
     and (every key: (FlightId, Text) { logs.row(key) == other.db.logs.row(key) })
     and (every key: (FlightId, Int) { amendments.row(key) == other.db.amendments.row(key) })
+    and (every id: SurveyId { surveys.row(id) == other.db.surveys.row(id) })
+    and last_survey_id == other.db.last_survey_id
 }
 
 // ## An observer's writes

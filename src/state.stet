@@ -8,6 +8,7 @@ import ../share/survey { Plan, Seat }
 import ./amendment { Amendment, Change, Reason }
 import ./flight { Flight, FlightId }
 import ./roles { Role }
+import ./saved_survey { Survey, SurveyId }
 import ./sighting_log { SightingLog }
 
 // A form shows the message that follows each `where`.
@@ -24,6 +25,10 @@ pub type State {
 
   // Each flight's record of changes since its first seal, by flight and then in order from 0.
   pub amendments: store.Table<(FlightId, Int), Amendment> = store.Table(),
+  pub surveys: store.Table<SurveyId, Survey> = store.Table(),
+
+  // A deleted survey's number isn't used again, or a page that's still open could change another.
+  pub last_survey_id: SurveyId = 0,
 }
 
 pub State is store.Tables
@@ -48,7 +53,7 @@ pub State is saved_state.Stored {
   // This runs after every change, and nothing is saved if a rule is broken. Each `proved require`
   // has the prover show that no mutation can break that rule.
   fn rules(before: State, after: State, edit tx: saved_state.Tx) {
-    State { names, flights, logs, amendments } = after
+    State { names, flights, logs, amendments, surveys, last_survey_id: _ } = after
     is_ecologist = tx.role >= Role.ecologist.rank()
 
     only_own_name = names.all_changes(before.names, (member_id, _, _) => member_id == tx.user_id)
@@ -165,6 +170,22 @@ pub State is saved_state.Stored {
 
     kept_species = tx.keeps_rule("a species isn't taken off a flight's list", species_stay)
     proved require kept_species
+
+    same_surveys = surveys.all_changes(before.surveys, (_, _, _) => false)
+    kept_surveyors = tx.keeps_rule(
+      "only an ecologist makes, changes or deletes a survey",
+      same_surveys or is_ecologist,
+    )
+    proved require kept_surveyors
+
+    same_flights = flights.all_changes(before.flights, (_, _, _) => false)
+      and logs.all_changes(before.logs, (_, _, _) => false)
+      and amendments.all_changes(before.amendments, (_, _, _) => false)
+    kept_apart = tx.keeps_rule(
+      "a change to a survey changes no flight, log or record",
+      same_surveys or same_flights,
+    )
+    proved require kept_apart
   }
 
   // This also runs on all the rows when a new release starts.

@@ -3,6 +3,7 @@
 import time
 import ../share/clock_time { clock }
 import ../share/sighting { seen }
+import ../share/survey { SurveySettings }
 import ./amendment { Named }
 import ./flights { plan_for }
 
@@ -265,4 +266,38 @@ test "an archived flight's logs aren't written or sealed" {
 test "a species isn't taken off a flight's list" {
   expect is_allowed(planned(), "eve", db => change_flight(edit db, it => it.species.push("Oryx")))
   expect not is_allowed(planned(), "eve", db => change_flight(edit db, it => it.species = ["Oryx"]))
+}
+
+fn put_survey(edit db: State, id: SurveyId, settings: SurveySettings) {
+  db.surveys.put(id, Survey(settings))
+}
+
+test "only an ecologist makes, changes or deletes a survey" {
+  user_id = each("ann", "eve")
+  var before = planned()
+  put_survey(edit before, 1, SurveySettings { name: "Dry season" })
+  expect is_allowed(before, user_id, db => put_survey(edit db, each(1, 2), SurveySettings {
+    name: "Wet season",
+  })) == (user_id == "eve")
+
+  expect is_allowed(before, user_id, db => db.surveys.remove(1)) == (user_id == "eve")
+}
+
+test "a change to a survey changes no flight, log or record" {
+  (has_survey, is_log) = (each(false, true), each(false, true))
+  var before = planned()
+  put_in(edit before, :front, "eve")
+  is_saved = is_allowed(before, "eve", db => {
+    if has_survey {
+      put_survey(edit db, 1, SurveySettings { name: "Dry season" })
+    }
+
+    if is_log {
+      write_log(edit db, "eve")
+    } else {
+      change_flight(edit db, it => it.is_archived = true)
+    }
+  })
+
+  expect is_saved != has_survey
 }
