@@ -94,7 +94,7 @@ pub spec fn is_outcome_for(
 }
 
 // Whether `outcome` counts just these herds, and has the estimate for those counts.
-spec fn is_outcome_of(outcome: Outcome, herds: [Herd], min_shared: MinShared) -> Bool {
+pub spec fn is_outcome_of(outcome: Outcome, herds: [Herd], min_shared: MinShared) -> Bool {
   outcome.tally.shared == herds.count(herd => herd is :both(_, _))
     and outcome.tally.front_only == herds.count(herd => herd is :front_only(_))
     and outcome.tally.rear_only == herds.count(herd => herd is :rear_only(_))
@@ -125,7 +125,7 @@ spec fn adds_up_to(rows: [SpeciesOutcome], whole: Tally) -> Bool {
 
 // ## Counting
 
-fn outcome_of(herds: [Herd], min_shared: MinShared) -> Outcome {
+pub fn outcome_of(herds: [Herd], min_shared: MinShared) -> Outcome {
   claim is_outcome_of(result, herds, min_shared)
   claim if result.estimate is some(found) { found.herds >= herds.size }
 

@@ -54,7 +54,7 @@ spec fn is_nearest(whole: Int, numerator: Int, denominator: Int) -> Bool {
   -denominator < 2 * (whole * denominator - numerator) <= denominator
 }
 
-fn divide_to_nearest(numerator: Int, denominator: Int) -> Int {
+pub fn divide_to_nearest(numerator: Int, denominator: Int) -> Int {
   (2 * numerator + denominator) / (2 * denominator)
 }
 

@@ -1,5 +1,5 @@
 // When two names are of the same species. A flight's list and a pasted line both go by this, since
-// sightings under two spellings would never pair.
+// sightings under two spellings would never pair. So do a survey's rows.
 import unicode
 import ../share/survey { Species }
 
@@ -22,6 +22,20 @@ pub fn SpeciesIndex.add(edit self, species: Species) {
 pub fn SpeciesIndex.find(self, name: Str) -> Species? {
   if @exact.has(name) { Species(name) } else { @by_key.get(key_of(name)) }
 }
+
+// The keys of several flights' lists, so that a survey needn't make one for each herd.
+pub type SpeciesKeys { known: Map<Text, Text> }
+
+pub fn SpeciesKeys.new(names: [Species]) -> SpeciesKeys {
+  var known = Map<Text, Text>()
+  for name in names {
+    if not known.has(name) { known[name] = key_of(name) }
+  }
+
+  SpeciesKeys { known }
+}
+
+pub fn SpeciesKeys.of(self, name: Str) -> Text { @known.get(name) else key_of(name) }
 
 // Names have the same key if they differ only in capitals, in characters that can't be seen, or in
 // what separates their words.

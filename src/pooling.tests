@@ -1,0 +1,150 @@
+import ../share/sighting { HerdSize, seen }
+import ./flights { plan_for }
+
+pub type Saw = both | front | rear
+
+// So many herds of one size and species.
+pub type Run = (Saw, Size, HerdSize, Species)
+
+// The herds are on successive minutes from 07:00.
+pub fn herds_of(runs: [Run]) -> List<Herd> {
+  var herds = List<Herd>()
+  for (saw, count, size, species) in runs {
+    for _ in 0..count {
+      it = seen("{7 + herds.size / 60}:{(herds.size % 60).zero_pad(2)}", species, size)
+      herds.push(match saw {
+        :both => :both(it, it)
+        :front => :front_only(it)
+        :rear => :rear_only(it)
+      })
+    }
+  }
+
+  herds
+}
+
+// The ticket's three flights. An observer's id here is their name.
+pub fn sample(id: FlightId) -> PairedFlight {
+  match id {
+    1 => PairedFlight {
+      id,
+      plan: Plan { ..plan_for("Ann", "Bo"), area: 10 },
+      species: ["Zebra", "Eland"],
+      herds: herds_of([(:both, 4, 10, "Zebra"), (:front, 3, 4, "Zebra"), (:rear, 2, 2, "Zebra")])
+        + [Herd.both(seen("07:09", "Eland", 6), seen("07:09", "Eland", 7))],
+    }
+    2 => PairedFlight {
+      id,
+      plan: Plan { ..plan_for("Bo", "Cy", strip: "Gol"), area: 15 },
+      species: ["zebra", "Giraffe"],
+      herds: herds_of([(:both, 4, 20, "zebra"), (:front, 2, 5, "zebra"), (:rear, 3, 1, "zebra")]),
+    }
+    else => PairedFlight {
+      id,
+      plan: Plan { ..plan_for("Ann", "Bo", strip: "Moru"), area: 5 },
+      species: ["Eland"],
+      herds: herds_of([(:both, 6, 3, "Eland"), (:front, 2, 2, "Eland"), (:rear, 2, 1, "Eland")]),
+    }
+  }
+}
+
+test "no flights give no estimate and no rows" {
+  expect pool([], 3) == Pooled {
+    outcome: Outcome { tally: Tally {}, estimate: none },
+    by_species: [],
+    observers: [],
+  }
+}
+
+test "two flights that each share too few have an estimate together" {
+  found = pool([sample(1), sample(2)], 7)
+  expect found.outcome.tally == Tally { shared: 9, front_only: 5, rear_only: 5 }
+  expect found.outcome.estimate?.herds == 22
+  expect found.by_species.map(it => "{it.species} {it.outcome.tally.distinct()}")
+    == ["Zebra 18", "Eland 1", "Giraffe 0"]
+}
+
+// ## Against a plain model
+
+// Names of the same kind are one species.
+table Name   | text: Str         | kind: Int {
+  zebra      | "Zebra"           | 0
+  shouted    | "ZEBRA"           | 0
+  gazelle    | "Grant gazelle"   | 1
+  with_comma | "grant,  Gazelle" | 1
+  eland      | "Eland"           | 2
+}
+
+type Few = Int where 0 <= it <= 5
+type Small = Int where 1 <= it <= 30
+type Runs = List<(Saw, Few, Small, Name)> where it.size <= 8
+
+// A flight lists its runs' names, even one that has no herds. So it may list two spellings of a
+// species, as one that an earlier release saved can.
+data Drawn { crew: Few, runs: Runs }
+type DrawnFlights = List<Drawn> where it.size <= 5
+
+const crews = [("a", "b"), ("b", "a"), ("a", "c"), ("c", "a"), ("b", "c"), ("c", "b")]
+
+fn Drawn.paired(self, id: FlightId) -> PairedFlight {
+  PairedFlight {
+    id,
+    plan: plan_for(crews[@crew].0, crews[@crew].1),
+    species: @runs.map(run => Species(run.3.text)),
+    herds: herds_of(
+      @runs.map(
+        ((saw, count, size, name)) => (saw, Size(count), HerdSize(size), Species(name.text))
+      )
+    ),
+  }
+}
+
+fn herds_seen_by(runs: [(Saw, Few, Small, Name)], saw: Saw) -> Size {
+  Size(runs.filter(run => run.0 == saw).sum(run => Int(run.1)))
+}
+
+fn plain_outcome(runs: [(Saw, Few, Small, Name)], fewest: MinShared) -> Outcome {
+  tally = Tally {
+    shared: herds_seen_by(runs, :both),
+    front_only: herds_seen_by(runs, :front),
+    rear_only: herds_seen_by(runs, :rear),
+  }
+
+  Outcome { tally, estimate: estimate.estimate(tally, fewest) }
+}
+
+// Rounds by looking at the remainder.
+fn nearest(numerator: Int, denominator: Int) -> Int {
+  numerator / denominator + if 2 * (numerator % denominator) >= denominator { 1 } else { 0 }
+}
+
+fn plain_species(drawn: [Drawn], kind: Int, fewest: MinShared) -> PooledSpecies? {
+  runs = drawn.flat_map(it => it.runs).filter(run => run.3.kind == kind)
+  species = (try runs.first()).3.text
+  outcome = plain_outcome(runs, fewest)
+  PooledSpecies { species, outcome }
+}
+
+fn plain_observer(drawn: [Drawn], id: Str, fewest: MinShared) -> PooledObserver? {
+  in_front = drawn.filter(it => crews[it.crew].0 == id)
+  in_rear = drawn.filter(it => crews[it.crew].1 == id)
+  if in_front.is_empty() and in_rear.is_empty() { return none }
+  shared = (in_front + in_rear).sum(it => herds_seen_by(it.runs, :both))
+  partners_herds = shared
+    + in_front.sum(it => herds_seen_by(it.runs, :rear))
+    + in_rear.sum(it => herds_seen_by(it.runs, :front))
+  rate: Int? = if shared < fewest { none } else { nearest(100 * shared, partners_herds) }
+  PooledObserver { id, shared, partners_herds, rate }
+}
+
+test "a pool's figures follow a plain model" (drawn: DrawnFlights, more: Few) {
+  fewest = MinShared(3 + more)
+  found = pool(List.filled_by(drawn.size, i => drawn[i].paired(i + 1)), fewest)
+  expect found.outcome == plain_outcome(drawn.flat_map(it => it.runs), fewest)
+  expect found.by_species
+    == [0, 1, 2]
+      .filter_map(kind => plain_species(drawn, kind, fewest))
+      .sorted_by(it => (-it.outcome.tally.distinct(), it.species[..]))
+  expect found.observers.sorted_by(it => it.id[..])
+    == ["a", "b", "c"].filter_map(id => plain_observer(drawn, id, fewest))
+}
