@@ -54,8 +54,9 @@ spec fn is_nearest(whole: Int, numerator: Int, denominator: Int) -> Bool {
   -denominator < 2 * (whole * denominator - numerator) <= denominator
 }
 
-pub fn divide_to_nearest(numerator: Int, denominator: Int) -> Int {
-  (2 * numerator + denominator) / (2 * denominator)
+// The largest surveys' numerators need more than 64 bits.
+pub fn divide_to_nearest(numerator: i128, denominator: Int) -> Int {
+  Int((2 * numerator + denominator) / (2 * denominator))
 }
 
 // Chao's log-normal interval, with Seber's variance. It's an interval for the missed herds, so

@@ -1,6 +1,6 @@
 // Everything that a survey's counted flights show together, as a pure function of their herds.
 import ../share/sighting { Herd }
-import ../share/survey { MinShared, Plan, Species }
+import ../share/survey { MinShared, Plan, Species, SquareKm }
 import ../share/tally { Tally }
 import ./comparison { Outcome, outcome_of }
 import ./estimate { divide_to_nearest }
@@ -10,7 +10,18 @@ import ./spelling { SpeciesKeys }
 // A counted flight, whose two logs have been paired with each other.
 pub data PairedFlight { id: FlightId, plan: Plan, species: List<Species>, herds: List<Herd> }
 
-pub data PooledSpecies { species: Text, outcome: Outcome }
+pub type PerSquareKm = Decimal(2)
+
+pub type Density = known(PerSquareKm) | needs_area(flight_ids: List<FlightId>)
+
+// The last two are none if there's no estimate of herds.
+pub data PooledSpecies {
+  species: Text,
+  outcome: Outcome,
+  animals_seen: Int,
+  estimated_animals: Int?,
+  density: Density?,
+}
 
 // They saw `shared` of their partners' herds too. `rate` is a whole percentage.
 pub data PooledObserver { id: Text, shared: Int, partners_herds: Int, rate: Int? }
@@ -45,13 +56,58 @@ fn by_species(
   var groups = herds.group_by(herd => keys.of(herd.species()))
   for name in names { _ = groups.get_or_insert(keys.of(name), []) }
 
+  lists = flights.map(it => Set.of(it.species.map(name => keys.of(name))))
   var rows = groups.map((key, own) => {
     listed = spellings.get(key) else panic("a sighting's species is on its flight's list")
-    PooledSpecies { species: listed[0], outcome: outcome_of(own, min_shared) }
+    species_row(listed[0], own, searched_for(key, flights, lists), min_shared)
   })
 
   rows.sort_by(it => (-it.outcome.tally.distinct(), it.species[..]))
   rows
+}
+
+fn species_row(
+  species: Str,
+  herds: [Herd],
+  searched: Searched,
+  min_shared: MinShared,
+) -> PooledSpecies {
+  outcome = outcome_of(herds, min_shared)
+  animals_seen = herds.sum(herd => herd.size())
+  estimated_animals = outcome.estimate.map(it => animals_seen + animals_missed(herds, it.missed))
+  density = estimated_animals.map(animals => density_of(animals, searched))
+  PooledSpecies { species, outcome, animals_seen, estimated_animals, density }
+}
+
+// A herd that both observers missed is taken to be like those that one of them missed.
+fn animals_missed(herds: [Herd], missed_herds: Int) -> Int {
+  // Unless some were missed, there may be no sizes to average.
+  if missed_herds == 0 { return 0 }
+  seen_once = herds.filter(herd => herd is not :both(_, _))
+  divide_to_nearest(i128(missed_herds) * seen_once.sum(herd => herd.size()), seen_once.size)
+}
+
+// ## Density
+
+// The total area of the flights that list a species, and those of them that have none.
+data Searched { area: SquareKm = 0, unmeasured: List<FlightId> = [] }
+
+// `lists` has the keys of each flight's species.
+fn searched_for(key: Str, flights: [PairedFlight], lists: [Set<Text>]) -> Searched {
+  var searched = Searched {}
+  for at, it in flights {
+    if not lists[at].has(key) { continue }
+    if it.plan.area is some(area) { searched.area += area } else { searched.unmeasured.push(it.id) }
+  }
+
+  searched
+}
+
+fn density_of(animals: Int, searched: Searched) -> Density {
+  if not searched.unmeasured.is_empty() { return :needs_area(searched.unmeasured) }
+
+  // The area and the density are both counted in hundredths.
+  :known(PerSquareKm.units(divide_to_nearest(i128(animals) * 10_000, searched.area.units)))
 }
 
 // ## Observers

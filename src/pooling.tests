@@ -1,4 +1,5 @@
 import ../share/sighting { HerdSize, seen }
+import ../share/survey { Area }
 import ./flights { plan_for }
 
 pub type Saw = both | front | rear
@@ -64,6 +65,54 @@ test "two flights that each share too few have an estimate together" {
     == ["Zebra 18", "Eland 1", "Giraffe 0"]
 }
 
+// A flight that lists only Zebra.
+fn zebra_flight(area: Area?, runs: [(Saw, Size, HerdSize)]) -> PairedFlight {
+  herds = herds_of(runs.map(((saw, count, size)) => (saw, count, size, Species("Zebra"))))
+  PairedFlight { id: 1, plan: Plan { ..plan_for("Ann", "Bo"), area }, species: ["Zebra"], herds }
+}
+
+test "only the estimate of animals is rounded, and a half rounds up there and in the density" {
+  // One herd was missed, and those that were seen once average 1.5. 11 over 8 is 1.375.
+  row = pool([zebra_flight(8, [(:both, 3, 1), (:front, 2, 2), (:rear, 2, 1)])], 3).by_species[0]
+  expect (row.animals_seen, row.estimated_animals, row.density) == (9, 11, :known(1.38))
+
+  // Four were missed, which makes six animals and not eight.
+  more = pool([zebra_flight(8, [(:both, 3, 1), (:front, 4, 2), (:rear, 4, 1)])], 3).by_species[0]
+  expect (more.animals_seen, more.estimated_animals) == (15, 21)
+}
+
+test "if both saw every herd, no animals were missed" {
+  row = pool([zebra_flight(10, [(:both, 7, 5)])], 7).by_species[0]
+  expect (row.animals_seen, row.estimated_animals, row.density) == (35, 35, :known(3.50))
+}
+
+test "a flight that lists a species adds its area, or is named, even if it saw none" {
+  (area, density): (Area?, Density) = if each(false, true) {
+    (10, :known(1.75))
+  } else {
+    (none, :needs_area([2]))
+  }
+
+  empty = PairedFlight { ..zebra_flight(area, []), id: 2 }
+  expect pool([zebra_flight(10, [(:both, 7, 5)]), empty], 7).by_species[0].density == density
+}
+
+test "the most animals on the least ground are worked out exactly" {
+  it = seen("07:00", "Zebra", 100_000)
+  flights = List.filled_by(200, i => {
+    shared = if i == 0 { 3 } else { 0 }
+    herds = List.filled(shared, Herd.both(it, it))
+      + List.filled(1_000 - shared, Herd.front_only(it))
+      + List.filled(1_000 - shared, Herd.rear_only(it))
+    PairedFlight { ..zebra_flight(0.01, []), id: i + 1, herds }
+  })
+
+  row = pool(flights, 3).by_species[0]
+  expect row.outcome.estimate?.herds == 10_000_099_999  // 200,001 squared over 4, less 1
+  expect row.estimated_animals == 1_000_009_999_900_000
+  expect row.density == :known(500_004_999_950_000)
+}
+
 // ## Against a plain model
 
 // Names of the same kind are one species.
@@ -81,7 +130,7 @@ type Runs = List<(Saw, Few, Small, Name)> where it.size <= 8
 
 // A flight lists its runs' names, even one that has no herds. So it may list two spellings of a
 // species, as one that an earlier release saved can.
-data Drawn { crew: Few, runs: Runs }
+data Drawn { crew: Few, area: Area?, runs: Runs }
 type DrawnFlights = List<Drawn> where it.size <= 5
 
 const crews = [("a", "b"), ("b", "a"), ("a", "c"), ("c", "a"), ("b", "c"), ("c", "b")]
@@ -89,7 +138,7 @@ const crews = [("a", "b"), ("b", "a"), ("a", "c"), ("c", "a"), ("b", "c"), ("c",
 fn Drawn.paired(self, id: FlightId) -> PairedFlight {
   PairedFlight {
     id,
-    plan: plan_for(crews[@crew].0, crews[@crew].1),
+    plan: Plan { ..plan_for(crews[@crew].0, crews[@crew].1), area: @area },
     species: @runs.map(run => Species(run.3.text)),
     herds: herds_of(
       @runs.map(
@@ -122,7 +171,25 @@ fn plain_species(drawn: [Drawn], kind: Int, fewest: MinShared) -> PooledSpecies?
   runs = drawn.flat_map(it => it.runs).filter(run => run.3.kind == kind)
   species = (try runs.first()).3.text
   outcome = plain_outcome(runs, fewest)
-  PooledSpecies { species, outcome }
+  animals_seen = runs.sum(run => run.1 * run.2)
+  alone = runs.filter(run => run.0 != :both)
+  count = max(1, alone.sum(run => Int(run.1)))
+  estimated_animals = outcome.estimate.map(it => {
+    nearest(animals_seen * count + it.missed * alone.sum(run => run.1 * run.2), count)
+  })
+
+  density = estimated_animals.map(animals => plain_density(drawn, kind, animals))
+  PooledSpecies { species, outcome, animals_seen, estimated_animals, density }
+}
+
+fn plain_density(drawn: [Drawn], kind: Int, animals: Int) -> Density {
+  ids = List
+    .filled_by(drawn.size, i => i + 1)
+    .filter(id => drawn[id - 1].runs.any(run => run.3.kind == kind))
+  blank = ids.filter(id => drawn[id - 1].area is none)
+  if not blank.is_empty() { return :needs_area(blank) }
+  hundredths = ids.filter_map(id => drawn[id - 1].area).sum(area => area.units)
+  :known(PerSquareKm.from_ratio(100 * animals, hundredths, :half_up) else panic("that fits"))
 }
 
 fn plain_observer(drawn: [Drawn], id: Str, fewest: MinShared) -> PooledObserver? {
