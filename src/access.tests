@@ -102,6 +102,7 @@ fn set_up_users(name: Str) -> Customer {
     staff: [copy admin, copy clerk],  // They may see every user's data.
     staff_only: [
       "/_calls/people/*", "/_calls/planning/*", "/_calls/results/set_method", "/_calls/surveys/*",
+      "/_calls/survey_results/*",
     ],
     refused: [
       (anonymous(), not_for_visitors),

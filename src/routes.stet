@@ -13,6 +13,7 @@ import ./reset
 import ./results
 import ./seats
 import ./state { database }
+import ./survey_results
 import ./surveys
 
 // To keep one user from filling the server, add `calls_per_tenant` (`stet doc OVERLOAD`).
@@ -34,6 +35,7 @@ pub fn add(edit router: backend.Router) {
   reset.add_routes(edit router)
   results.add_routes(edit router)
   seats.add_routes(edit router)
+  survey_results.add_routes(edit router)
   surveys.add_routes(edit router)
   backend.add_sign_out(edit router, database)
   router.background(() => account_mail.send_codes(database))

@@ -6,6 +6,7 @@ import ./main { play }
 import ./people { invited }
 import ./planning
 import ./results { finished_crew }
+import ./survey_results
 
 with scenarios
 
@@ -102,6 +103,7 @@ fn refusals(bo: TestClient, it: ShownSurvey) -> List<Text> {
   replies = [
     bo.post_call(Server.surveys.list()),
     bo.post_call(Server.surveys.one(it.id)),
+    bo.post_call(Server.survey_results.of_survey(it.id)),
     bo.post_call(Server.surveys.add("Mine")),
     bo.post_call(Server.surveys.change(it.id, renaming)),
     bo.post_call(Server.surveys.add_flight(it.id, 1)),

@@ -1,0 +1,197 @@
+import calls { Edit, Seen }
+import server/scenarios { TestClient }
+import ../share/survey { Method, MinShared, Plan, Seat }
+import ./account { signed_in }
+import ./comparison { Outcome }
+import ./flights
+import ./logs { PastedText }
+import ./main { play }
+import ./people { id_of, invited }
+import ./planning
+import ./pooling { herds_of, sample }
+import ./surveys { survey_of }
+
+with scenarios
+
+pub fn plan_flight(eve: TestClient, flown: PairedFlight) {
+  (front_id, rear_id) = (id_of(eve, flown.plan.front_id), id_of(eve, flown.plan.rear_id))
+  expect eve.send(Server.planning.add(Plan { ..flown.plan, front_id, rear_id }, flown.species))
+    == flown.id
+}
+
+// Has the observer in this seat paste their log and seal it.
+pub fn hand_in(flown: PairedFlight, seat: Seat) {
+  observer = signed_in(flown.plan.observer_id(seat))
+  log = flown.herds.filter_map(herd => herd.seen_from(seat))
+  lines = PastedText(log.map(it => "{it.time} {it.species} {it.size}\n").join(""))
+  observer.send(
+    Server.logs.seal(flown.id, Seen.of(observer.send(Server.logs.paste(flown.id, lines))))
+  )
+}
+
+// Returns Eve, whose first survey has these flights, all sealed.
+pub fn surveyed(flown: [PairedFlight]) -> TestClient {
+  (eve, _) = invited("Eve", :ecologist)
+  for name in ["Ann", "Bo", "Cy"] { _ = invited(name) }
+  for it in flown {
+    plan_flight(eve, it)
+    for seat in Seat.all { hand_in(it, seat) }
+  }
+
+  expect survey_of(eve, "Dry season", flown.map(it => it.id).reversed()) == 1
+  eve
+}
+
+pub fn dry_season() -> TestClient { surveyed([sample(1), sample(2)]) }
+
+pub fn change_plan(eve: TestClient, id: Int, adjust: fn(Plan) -> Plan) {
+  plan = eve.send(Server.flights.one(id)).plan
+  _ = eve.send(Server.planning.change(id, Edit.of(plan, adjust(plan))))
+}
+
+fn results_for(eve: TestClient) -> SurveyResults { eve.send(Server.survey_results.of_survey(1)) }
+
+fn with_fewest(eve: TestClient, min_shared: MinShared) -> SurveyResults {
+  was = results_for(eve).settings
+  _ = eve.send(Server.surveys.change(1, Edit.of(was, SurveySettings { ..was, min_shared })))
+  results_for(eve)
+}
+
+fn herds_text(outcome: Outcome) -> Text {
+  found = outcome.estimate else return "{outcome.tally.distinct()} herds"
+  range = found.range else panic("each observer missed some")
+  "{outcome.tally.distinct()} of {found.herds} herds ({range.low} to {range.high})"
+}
+
+fn species_texts(found: SurveyResults) -> List<Text> {
+  found.pooled.by_species.map(it => {
+    start: Text = "{it.species}: {herds_text(it.outcome)}, {it.animals_seen}"
+    Text(match (it.estimated_animals, it.density) {
+      (none, none) => "{start} animals"
+      (some(all), some(:known(density))) => "{start} of {all} animals, {density}"
+      (some(all), some(:needs_area([id]))) => "{start} of {all} animals, no area on {id}"
+      else => panic("no test here expects that")
+    })
+  })
+}
+
+fn observer_texts(found: SurveyResults) -> List<Text> {
+  List.filled_by(found.observer_names.size, i => {
+    it = found.pooled.observers[i]
+    Text(
+      "{found.observer_names[i]} {it.shared} of {it.partners_herds}{it.rate.map(rate => ", {rate}%") else ""}"
+    )
+  })
+}
+
+test "two flights with no estimate of their own have one together, by the survey's fewest" {
+  play(() => {
+    eve = dry_season()
+    expect eve.send(Server.flights.list()).all(it => it.outcome?.estimate is none)
+    found = results_for(eve)
+    expect found.pooled.outcome.tally == Tally { shared: 9, front_only: 5, rear_only: 5 }
+    expect herds_text(found.pooled.outcome) == "19 of 22 herds (19 to 31)"
+    expect species_texts(found) == [
+      "Zebra: 18 of 21 herds (18 to 31), 149 of 158 animals, 6.32",
+      "Eland: 1 herds, 7 animals",
+      "Giraffe: 0 herds, 0 animals",
+    ]
+    expect observer_texts(found) == ["Ann 5 of 7", "Bo 9 of 15, 60%", "Cy 4 of 6"]
+    expect observer_texts(with_fewest(eve, 4))
+      == ["Ann 5 of 7, 71%", "Bo 9 of 15, 60%", "Cy 4 of 6, 67%"]
+
+    at_nine = with_fewest(eve, 9)
+    expect at_nine.pooled.outcome == found.pooled.outcome
+    expect species_texts(at_nine)[0] == "Zebra: 18 herds, 149 animals"
+    expect with_fewest(eve, 10).pooled.outcome.estimate is none
+  })
+}
+
+test "a flight adds nothing until both of its logs are sealed" {
+  play(() => {
+    (eve, third) = (dry_season(), sample(3))
+    before = results_for(eve).pooled
+    plan_flight(eve, third)
+    eve.send(Server.surveys.add_flight(1, 3))
+    hand_in(third, :front)
+    expect results_for(eve).pooled == before and results_for(eve).flights[2].tally is none
+
+    hand_in(third, :rear)
+    found = results_for(eve)
+    expect herds_text(found.pooled.outcome) == "29 of 32 herds (29 to 42)"
+    expect species_texts(found)[..2] == [
+      "Zebra: 18 of 21 herds (18 to 31), 149 of 158 animals, 6.32",
+      "Eland: 11 of 12 herds (11 to 16), 31 of 33 animals, 2.20",
+    ]
+    expect observer_texts(found) == ["Ann 11 of 15, 73%", "Bo 15 of 23, 65%", "Cy 4 of 6"]
+  })
+}
+
+test "a waiting flight adds no area, species or observer, even for an ecologist who is on it" {
+  play(() => {
+    eve = dry_season()
+    before = results_for(eve).pooled
+    waiting = PairedFlight {
+      id: 3,
+      plan: Plan { ..sample(3).plan, front_id: "Eve" },
+      species: ["Zebra", "Oryx"],
+      herds: herds_of([(:both, 9, 5, "Zebra")]),
+    }
+
+    plan_flight(eve, waiting)
+    eve.send(Server.surveys.add_flight(1, 3))
+    hand_in(waiting, each(Seat.front, Seat.rear))
+    expect results_for(eve).pooled == before and results_for(eve).flights[2].tally is none
+  })
+}
+
+test "a survey follows a flight's saved tolerance, and not one that's being tried" {
+  play(() => {
+    eve = dry_season()
+    before = results_for(eve)
+    expect eve.send(Server.results.of_flight(1, 60))?.outcome.tally.shared == 6
+    expect results_for(eve) == before
+
+    _ = eve.send(Server.results.set_method(1, Edit.of(Method {}, Method { tolerance: 60 })))
+    found = results_for(eve)
+    expect found.pooled.outcome.tally.shared == 10
+    expect herds_text(found.pooled.outcome) == "18 of 19 herds (18 to 27)"
+    expect species_texts(found)[0].ends_with("146 of 152 animals, 6.08")
+  })
+}
+
+test "a survey follows a flight's area, and still counts one that's changed and archived" {
+  play(() => {
+    eve = dry_season()
+    change_plan(eve, 2, plan => Plan { ..plan, area: none })
+    expect species_texts(results_for(eve))[0].ends_with("158 animals, no area on 2")
+    change_plan(eve, 2, plan => Plan { ..plan, area: 12.25 })
+    before = results_for(eve)
+    expect species_texts(before)[0].ends_with("158 animals, 7.10")
+    expect not before.flights[1].is_changed_after_sealing
+
+    change_plan(eve, 2, plan => Plan { ..plan, strip: "Ndutu" })
+    eve.send(Server.planning.set_archived(2, true))
+    found = results_for(eve)
+    expect found.pooled == before.pooled
+    expect found.flights.map(it => (it.is_archived, it.is_changed_after_sealing))
+      == [(false, false), (true, true)]
+  })
+}
+
+test "a flight that's removed takes its herds and its spellings with it" {
+  play(() => {
+    eve = dry_season()
+    eve.send(Server.surveys.remove_flight(1, 1))
+    expect species_texts(results_for(eve))
+      == ["zebra: 9 herds, 93 animals", "Giraffe: 0 herds, 0 animals"]
+  })
+}
+
+test "two observers who have the same name keep a row each" {
+  play(() => {
+    eve = dry_season()
+    _ = signed_in("Cy").send(Server.account.rename(Edit.of("Cy", "Ann")))
+    expect observer_texts(results_for(eve)) == ["Ann 5 of 7", "Bo 9 of 15, 60%", "Ann 4 of 6"]
+  })
+}
