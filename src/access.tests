@@ -97,12 +97,13 @@ fn set_up_users(name: Str) -> Customer {
     min_shared: 9,
   })))
 
+  expect admin.get("/downloads/surveys/{survey_id}").status() == 200
   Customer {
     people: [user],
     staff: [copy admin, copy clerk],  // They may see every user's data.
     staff_only: [
       "/_calls/people/*", "/_calls/planning/*", "/_calls/results/set_method", "/_calls/surveys/*",
-      "/_calls/survey_results/*",
+      "/_calls/survey_results/*", "/downloads/surveys/*",
     ],
     refused: [
       (anonymous(), not_for_visitors),

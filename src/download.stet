@@ -1,4 +1,4 @@
-// A flight's paired logs as a spreadsheet, for analysis elsewhere.
+// The paired logs of a flight or a survey as a spreadsheet, for analysis elsewhere.
 import calls
 import csv
 import error
@@ -14,7 +14,10 @@ import ./flights { ShownFlight }
 import ./results
 import ./state { database, State }
 
-pub fn add_route(edit router: backend.Router) { router.read("GET /downloads/:id", herds_sheet) }
+pub fn add_route(edit router: backend.Router) {
+  router.read("GET /downloads/:id", herds_sheet)
+  router.read("GET /downloads/surveys/:id", survey_sheet)
+}
 
 // Put any new logic in `reply`, which secrecy.stet's proof covers.
 fn herds_sheet(user: User, request: Request, id: Int) -> http.Response {
@@ -23,13 +26,42 @@ fn herds_sheet(user: User, request: Request, id: Int) -> http.Response {
   }
 }
 
-// This asks what the page's own queries do, so it can't show more than the page does.
 pub fn reply(user: User, db: State, id: Int) -> http.Response {
-  flight = flights.one(user, db, id)
-  found = results.of_flight(user, db, id, none)
+  rows = flight_rows(user, db, id)
     else fail error.conflict("There's nothing to download until both logs are sealed.")
-  is_changed = access.amendment_count(db, user, id) > 0
-  sheets.download("flight-{id}-herds.csv", sheet_of(flight, found, is_changed))
+  var sheet = csv.Writer.for_people(',')
+  sheet.write_row(header)
+  for row in rows { sheet.write_row(row) }
+  sheets.download("flight-{id}-herds.csv", sheet)
+}
+
+// The same goes for `survey_reply`.
+fn survey_sheet(user: User, request: Request, id: Int) -> http.Response {
+  database.read(request, db => survey_reply(user, db, id)) catch calls.CallError(_) {
+    fail error.not_found()
+  }
+}
+
+pub fn survey_reply(user: User, db: State, id: Int) -> http.Response {
+  var sheet = csv.Writer.for_people(',')
+  sheet.write_row([Text("flight")] + header + [Text("area_km2")])
+  for flight_id in access.survey(db, user, id).flight_ids {
+    rows = flight_rows(user, db, flight_id) else continue
+    area = access.flight(db, user, flight_id).plan.area?.text() else ""
+    for row in rows { sheet.write_row([Text("{flight_id}")] + row + [area]) }
+  }
+
+  sheets.download("survey-{id}-herds.csv", sheet)
+}
+
+type Row = List<Text>
+
+// This asks what the page's own queries do, so it can't show more than the page does. It gives none
+// until both logs are sealed.
+fn flight_rows(user: User, db: State, id: Int) -> List<Row>? {
+  flight = flights.one(user, db, id)
+  found = try results.of_flight(user, db, id, none)
+  rows_of(flight, found, access.amendment_count(db, user, id) > 0)
 }
 
 const header: List<Text> = [
@@ -40,11 +72,9 @@ const header: List<Text> = [
 ]
 
 // There's a row for each distinct herd. Each names its flight, so that sheets can be stacked.
-fn sheet_of(flight: ShownFlight, found: Comparison, is_changed: Bool) -> csv.Writer {
-  var sheet = csv.Writer.for_people(',')
-  sheet.write_row(header)
-  for herd in found.herds.sorted_by(herd => herd.first_seen().seconds) {
-    var row: List<Text> = [
+fn rows_of(flight: ShownFlight, found: Comparison, is_changed: Bool) -> List<Row> {
+  found.herds.sorted_by(herd => herd.first_seen().seconds).map(herd => {
+    var row: Row = [
       flight.plan.strip,
       "{flight.plan.date}",
       "{found.method.tolerance}",
@@ -53,10 +83,8 @@ fn sheet_of(flight: ShownFlight, found: Comparison, is_changed: Bool) -> csv.Wri
     row.extend(seat_cells(flight.front.name, herd, :front))
     row.extend(seat_cells(flight.rear.name, herd, :rear))
     row.push(if is_changed { "yes" } else { "no" })
-    sheet.write_row(row)
-  }
-
-  sheet
+    row
+  })
 }
 
 fn seat_cells(observer: Str, herd: Herd, seat: Seat) -> List<Text> {

@@ -1,9 +1,14 @@
-import server/scenarios { anonymous }
-import ./account { joined }
+import server/scenarios { TestClient, anonymous }
+import ../share/survey { Plan }
+import ./account { joined, signed_in }
 import ./flights { Crew, crew }
 import ./logs { seal_log }
 import ./main { play }
+import ./planning
+import ./pooling { sample }
 import ./results { anns_log, finished_crew, type_in }
+import ./survey_results { change_plan, dry_season, hand_in, plan_flight }
+import ./surveys { survey_of }
 
 with scenarios
 
@@ -32,5 +37,53 @@ test "there's no sheet before the second seal, or for a stranger" {
     expect bo.get("/downloads/1").status() == 200
     expect joined("Cy").get("/downloads/1").status() == 404
     expect anonymous().get("/downloads/1").status() == 401
+  })
+}
+
+// ## Of a survey
+
+fn lines_at(eve: TestClient, path: Str) -> List<Text> {
+  csv.rows(eve.get("/downloads/{path}").body, ',').map(row => row.join("|"))
+}
+
+// A flight's own rows, as a survey's sheet should have them.
+fn framed(eve: TestClient, id: Int, area: Str) -> List<Text> {
+  lines_at(eve, "{id}")[1..].map(line => Text("{id}|{line}|{area}"))
+}
+
+test "a survey's sheet has its flights' own rows in order, between their numbers and areas" {
+  play(() => {
+    eve = dry_season()
+    heading: List<Text> = ["flight|{lines_at(eve, "1")[0]}|area_km2"]
+    (first, second) = (framed(eve, 1, "10.00"), framed(eve, 2, "15.00"))
+    expect (first.size, second.size) == (10, 9)
+    expect lines_at(eve, "surveys/1") == heading + first + second
+    expect lines_at(eve, "surveys/{survey_of(eve, "Wet season", [])}") == heading
+
+    change_plan(eve, 2, plan => Plan { ..plan, strip: "=Gol, north", area: none })
+    eve.send(Server.planning.set_archived(2, true))
+    expect lines_at(eve, "surveys/1") == heading + first + framed(eve, 2, "")
+  })
+}
+
+test "a survey's sheet has nothing of a flight until both of its logs are sealed" {
+  play(() => {
+    eve = dry_season()
+    before = lines_at(eve, "surveys/1")
+    plan_flight(eve, sample(3))
+    eve.send(Server.surveys.add_flight(1, 3))
+    hand_in(sample(3), :front)
+    expect lines_at(eve, "surveys/1") == before
+    hand_in(sample(3), :rear)
+    expect lines_at(eve, "surveys/1") == before + framed(eve, 3, "5.00")
+  })
+}
+
+test "an observer is refused a survey's sheet just as if it didn't exist" {
+  play(() => {
+    (_, bo) = (dry_season(), signed_in("Bo"))
+    (real, missing) = (bo.get("/downloads/surveys/1"), bo.get("/downloads/surveys/2"))
+    expect real.status() == 404 and missing.status() == 404 and real.body == missing.body
+    expect anonymous().get("/downloads/surveys/1").status() == 401
   })
 }
