@@ -1,5 +1,6 @@
 #!/usr/bin/env python3
-# Runs two full logs through the built server, and checks its figures against a plain calculation.
+# Runs two full logs and a full survey through the built server, and checks its figures against a
+# plain calculation.
 import collections
 import csv
 import json
@@ -8,6 +9,7 @@ import random
 import re
 import subprocess
 import time
+import urllib.error
 import urllib.request
 import uuid
 
@@ -92,10 +94,10 @@ def invite_observer(admin):
     return observer
 
 
-def fly(admin, observer, logs):
+def fly(admin, observer, logs, area=None):
     front_id, rear_id = (person["id"] for person in admin.call("people/list"))
     plan = {"strip": "Naabi", "date": "2027-03-01", "starts": "06:00", "ends": "12:00"}
-    plan |= {"front_id": front_id, "rear_id": rear_id}
+    plan |= {"front_id": front_id, "rear_id": rear_id, "area": area}
     flight_id = admin.call("planning/add", plan=plan, species=SPECIES)
     for person, log in zip([admin, observer], logs):
         enter(person, flight_id, log)
@@ -103,8 +105,8 @@ def fly(admin, observer, logs):
     return flight_id
 
 
-def download(person, flight_id):
-    sheet = person.opener.open(f"{URL}/downloads/{flight_id}", timeout=30).read().decode()
+def download(person, path):
+    sheet = person.opener.open(f"{URL}/downloads/{path}", timeout=30).read().decode()
     return csv.DictReader(sheet.splitlines())
 
 
@@ -163,6 +165,49 @@ def check_long_record(admin, observer):
     assert {row["changed_after_sealing"] for row in download(observer, flight_id)} == {"yes"}
 
 
+def is_invalid(attempt):
+    try:
+        attempt()
+    except urllib.error.HTTPError as error:
+        return error.code == 400
+    return False
+
+
+def survey_of_200(admin, observer, logs, area):
+    survey_id = admin.call("surveys/add", name="Dry season")
+    for _ in range(200):
+        admin.call("surveys/add_flight", id=survey_id, flight_id=fly(admin, observer, logs, area))
+    return survey_id
+
+
+def each_minute(first, count, size):
+    return [("Zebra", 7 * 3600 + 60 * (first + i), size) for i in range(count)]
+
+
+def check_full_survey(admin, observer):
+    shared = each_minute(0, 80, 10)
+    logs = [shared + each_minute(80, 20, 4), shared + each_minute(100, 20, 2)]
+    survey_id = survey_of_200(admin, observer, logs, 10)
+
+    started = time.monotonic()
+    zebra = admin.call("survey_results/of_survey", id=survey_id)["pooled"]["by_species"][0]
+    assert time.monotonic() - started < 2
+
+    estimate = zebra["outcome"]["estimate"]
+    assert (estimate["herds"], estimate["range"]) == (25_000, {"low": 24_925, "high": 25_081})
+    assert (zebra["estimated_animals"], zebra["density"]) == (187_000, {"known": 93.5}), zebra
+    assert len(list(download(admin, f"surveys/{survey_id}"))) == 24_000
+
+    extra = fly(admin, observer, logs)
+    assert is_invalid(lambda: admin.call("surveys/add_flight", id=survey_id, flight_id=extra))
+
+
+# The page refuses these too, but a caller needn't use the page.
+def check_bad_areas(admin, observer):
+    for area in [0, 1.234, 10_000.01]:
+        assert is_invalid(lambda: fly(admin, observer, [], area)), area
+
+
 def check():
     admin = Person("admin@example.com")
     wait_for(admin.sign_in)
@@ -170,6 +215,8 @@ def check():
     check_spread_out_flight(admin, observer)
     check_crowded_flight(admin, observer)
     check_long_record(admin, observer)
+    check_full_survey(admin, observer)
+    check_bad_areas(admin, observer)
 
 
 random.seed(1)
