@@ -1,9 +1,10 @@
 import calls { Edit, Seen }
-import server/scenarios { TestClient }
-import ../share/survey { Method, MinShared, Plan, Seat }
+import test_tabs { css }
+import server/scenarios { TestClient, wait }
+import ../share/survey { Method, MinShared, Plan, Seat, Species, StripName, SurveyName }
 import ./account { signed_in }
 import ./comparison { Outcome }
-import ./flights
+import ./flights { cells }
 import ./logs { PastedText }
 import ./main { play }
 import ./people { id_of, invited }
@@ -193,5 +194,84 @@ test "two observers who have the same name keep a row each" {
     eve = dry_season()
     _ = signed_in("Cy").send(Server.account.rename(Edit.of("Cy", "Ann")))
     expect observer_texts(results_for(eve)) == ["Ann 5 of 7", "Bo 9 of 15, 60%", "Ann 4 of 6"]
+  })
+}
+
+// ## Through the page
+
+test "a survey's page shows its figures, its observers and its flights" with test_tabs {
+  play(() => {
+    tab = dry_season().open_tab("/surveys/1")
+    expect tab.texts(css(".stats dt, .stats dd")).join(" | ")
+      == "Estimated herds | 22 | 95% range 19 to 31 | Shared | 9 | Front only | 5 | Rear only | 5"
+    expect cells(tab, "Species") == [
+      "Zebra | 8 | 18 | 21 | 18 to 31 | 149 | 158 | 6.32",
+      "Eland | 1 | 1 | Too few shared |  | 7 |  | ",
+      "Giraffe | 0 | 0 | Too few shared |  | 0 |  | ",
+    ]
+    expect cells(tab, "Observers")
+      == ["Ann | 5 of 7 | Too few shared", "Bo | 9 of 15 | 60%", "Cy | 4 of 6 | Too few shared"]
+    expect cells(tab, "Flights") == [
+      "Naabi Plain | 1 | Mar 1, 2027 | 20 s | 10.00 km² | 5 | 3 | 2 | Counted",
+      "Gol | 2 | Mar 1, 2027 | 20 s | 15.00 km² | 4 | 2 | 3 | Counted",
+    ]
+    for caution in [
+      "cover only the strips",
+      "were flown alike",
+      "too few herds if some are harder",
+    ] {
+      expect tab.has_text(css("main"), caution)
+    }
+
+    expect tab.attribute("Download CSV", "href") == "/downloads/surveys/1"
+    tab.click("Gol")
+    expect tab.address() == "/flights/2"
+  })
+}
+
+test "an open survey follows its flights, and marks them" with test_tabs {
+  play(() => {
+    eve = dry_season()
+    tab = eve.open_tab("/surveys/1")
+    plan_flight(eve, sample(3))
+    eve.send(Server.surveys.add_flight(1, 3))
+    change_plan(eve, 2, plan => Plan { ..plan, strip: "Ndutu", area: none })
+    eve.send(Server.planning.set_archived(2, true))
+    wait(3s)
+    expect tab.is_visible("2 flights counted · 1 waiting")
+    expect cells(tab, "Species")[0].ends_with("158 | No area for flight 2")
+    expect cells(tab, "Flights")[1..] == [
+      "Ndutu | 2 | Mar 1, 2027 | 20 s | Not given | 4 | 2 | 3 | Counted Archived Changed after sealing",
+      "Moru | 3 | Mar 1, 2027 | 20 s | 5.00 km² |  |  |  | Waiting",
+    ]
+
+    change_plan(eve, 1, plan => Plan { ..plan, area: none })
+    wait(3s)
+    expect cells(tab, "Species")[0].ends_with("158 | No area for flights 1 and 2")
+  })
+}
+
+test "a survey with no flights has no estimate and no rows" with test_tabs {
+  play(() => {
+    tab = surveyed([]).open_tab("/surveys/1")
+    expect tab.texts(css(".stats dd")) == ["0", "0", "0"]
+    expect tab.has_text(css(".alert"), "The counted flights have 0, and this survey needs 7.")
+    expect ["Species", "Observers", "Flights"].flat_map(label => cells(tab, label)).is_empty()
+    expect tab.is_visible("This survey has no flights yet.")
+  })
+}
+
+test "a survey's page fits on a phone, even with the longest names" with test_tabs {
+  play(() => {
+    (long, species) = ("W".repeat(80), Species("W".repeat(40)))
+    herds =
+      herds_of([(:both, 7, 100_000, species), (:front, 4, 9, species), (:rear, 4, 9, species)])
+    eve = surveyed([PairedFlight { ..sample(1), species: [species], herds }])
+    change_plan(eve, 1, plan => Plan { ..plan, strip: StripName(long) })
+    tab = eve.open_tab("/surveys/{survey_of(eve, SurveyName(long), [1])}")
+    expect cells(tab, "Species")[0].ends_with("700,072 | 700,090 | 70,009.00")
+    tab.resize(360, 800)
+    expect tab.bounding_boxes(css("main h1, main dd, main td, main a"))
+      .all(box => box.x + box.width <= 360.0)
   })
 }

@@ -8,6 +8,7 @@ import ./flights_screen
 import ./people_screen
 import ./plan_screens
 import ./reset_screens
+import ./survey_screen
 import ./welcome { Welcome }
 
 const config = site.Config {}

@@ -1,0 +1,2 @@
+h1 { overflow-wrap: anywhere }
+.headline dd:first-of-type { color: var(--primary-text) }

@@ -1,0 +1,1 @@
+.marks, .no-area { display: inline-block; white-space: normal }
