@@ -1,7 +1,8 @@
 import tasks
+import test_tabs { css }
 import server/scenarios { TestClient, kill, start }
 import ./amendments { record_for }
-import ./flights { Crew, crew }
+import ./flights { Crew, cells, crew }
 import ./main { play }
 import ./people { invited }
 import ./planning
@@ -120,5 +121,47 @@ test "an observer is refused a survey of their own flight just as one that doesn
     dry = eve.send(Server.surveys.one(survey_of(eve, "Dry season", [1])))
     expect refusals(bo, dry) == refusals(bo, ShownSurvey { ..dry, id: 2 })
     expect eve.send(Server.surveys.list()) == [dry]
+  })
+}
+
+// ## Through the page
+
+test "an ecologist makes a survey, chooses its flights, renames it and deletes it" with test_tabs {
+  play(() => {
+    Crew { eve, plan, .. } = finished_crew()
+    _ = eve.send(Server.planning.add(plan, ["Zebra"]))
+    eve.send(Server.planning.set_archived(1, true))
+    tab = eve.open_tab("/")
+    tab.click("Surveys")
+    tab.type("Name", "Dry")
+    tab.click("Make the survey")
+    for button in ["Add flight 1", "Add flight 2", "Remove flight 2"] { tab.click(button) }
+    expect cells(tab, "Flights to choose from") == [
+      "Naabi Plain | 2 | Mar 1, 2027 | Both open | No | Add",
+      "Naabi Plain | 1 | Mar 1, 2027 | Archived | Yes | Remove",
+    ]
+
+    tab.type("Name", "Dry season")
+    tab.type("Fewest shared herds for an estimate", "9")
+    tab.click("Save")
+    tab.click("See the results")
+    expect tab.has_text(css(".alert"), "The counted flights have 8, and this survey needs 9.")
+    expect cells(eve.open_tab("/surveys"), "Surveys") == ["Dry season | 1 | "]
+
+    for button in ["Change", "Delete", "Delete the survey"] { tab.click(button) }
+    expect tab.address() == "/surveys" and tab.is_visible("There are no surveys yet.")
+  })
+}
+
+test "an observer's page has no link to surveys, and refuses their addresses" with test_tabs {
+  play(() => {
+    Crew { eve, bo, .. } = finished_crew()
+    _ = survey_of(eve, "Dry season", [1])
+    tab = bo.open_tab("/")
+    expect not tab.is_visible("Surveys")
+    for address in ["/surveys", "/surveys/1", "/surveys/2", "/surveys/1/change"] {
+      tab.visit(address)
+      expect tab.texts(css("h1")) == ["You aren't allowed to do that."]
+    }
   })
 }

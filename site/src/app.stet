@@ -9,6 +9,7 @@ import ./people_screen
 import ./plan_screens
 import ./reset_screens
 import ./survey_screen
+import ./surveys_screens
 import ./welcome { Welcome }
 
 const config = site.Config {}

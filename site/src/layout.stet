@@ -43,6 +43,9 @@ pub view Shell(children: view()) in Layout {
           <Icon name={icons.plane}/>"Flights"
         </a>
         if @is_ecologist {
+          <a href="/surveys" aria-current={if @section == "surveys" { "page" }}>
+            <Icon name={icons.layers}/>"Surveys"
+          </a>
           <a href="/people" aria-current={if @section == "people" { "page" }}>
             <Icon name={icons.users}/>"People"
           </a>

@@ -21,6 +21,7 @@ view SurveyScreen(id: Int) at "/surveys/{id}" in Shell {
       </p>
     </hgroup>
     <div class="row">
+      <a class="button ghost" href="/surveys/{id}/change"><Icon name={icons.pencil}/>"Change"</a>
       <a class="button ghost" href="/downloads/surveys/{id}" rel="external">
         <Icon name={icons.download}/>"Download CSV"
       </a>
