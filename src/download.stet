@@ -27,12 +27,9 @@ fn herds_sheet(user: User, request: Request, id: Int) -> http.Response {
 }
 
 pub fn reply(user: User, db: State, id: Int) -> http.Response {
-  rows = flight_rows(user, db, id)
+  it = finished(user, db, id)
     else fail error.conflict("There's nothing to download until both logs are sealed.")
-  var sheet = csv.Writer.for_people(',')
-  sheet.write_row(header)
-  for row in rows { sheet.write_row(row) }
-  sheets.download("flight-{id}-herds.csv", sheet)
+  sheets.download("flight-{id}-herds.csv", sheet_of(it))
 }
 
 // The same goes for `survey_reply`.
@@ -43,25 +40,18 @@ fn survey_sheet(user: User, request: Request, id: Int) -> http.Response {
 }
 
 pub fn survey_reply(user: User, db: State, id: Int) -> http.Response {
-  var sheet = csv.Writer.for_people(',')
-  sheet.write_row([Text("flight")] + header + [Text("area_km2")])
-  for flight_id in access.survey(db, user, id).flight_ids {
-    rows = flight_rows(user, db, flight_id) else continue
-    area = access.flight(db, user, flight_id).plan.area?.text() else ""
-    for row in rows { sheet.write_row([Text("{flight_id}")] + row + [area]) }
-  }
-
-  sheets.download("survey-{id}-herds.csv", sheet)
+  counted = access.survey(db, user, id).flight_ids.filter_map(it => finished(user, db, it))
+  sheets.download("survey-{id}-herds.csv", stacked_sheet(counted))
 }
 
-type Row = List<Text>
+data Finished { flight: ShownFlight, found: Comparison, is_changed: Bool }
 
 // This asks what the page's own queries do, so it can't show more than the page does. It gives none
 // until both logs are sealed.
-fn flight_rows(user: User, db: State, id: Int) -> List<Row>? {
+fn finished(user: User, db: State, id: Int) -> Finished? {
   flight = flights.one(user, db, id)
   found = try results.of_flight(user, db, id, none)
-  rows_of(flight, found, access.amendment_count(db, user, id) > 0)
+  Finished { flight, found, is_changed: access.amendment_count(db, user, id) > 0 }
 }
 
 const header: List<Text> = [
@@ -71,10 +61,29 @@ const header: List<Text> = [
   "changed_after_sealing",
 ]
 
+fn sheet_of(it: Finished) -> csv.Writer {
+  var sheet = csv.Writer.for_people(',')
+  sheet.write_row(header)
+  for row in rows_of(it) { sheet.write_row(row) }
+  sheet
+}
+
+fn stacked_sheet(counted: [Finished]) -> csv.Writer {
+  var sheet = csv.Writer.for_people(',')
+  sheet.write_row([Text("flight")] + header + [Text("area_km2")])
+  for it in counted {
+    area = it.flight.plan.area?.text() else ""
+    for row in rows_of(it) { sheet.write_row([Text("{it.flight.id}")] + row + [area]) }
+  }
+
+  sheet
+}
+
 // There's a row for each distinct herd. Each names its flight, so that sheets can be stacked.
-fn rows_of(flight: ShownFlight, found: Comparison, is_changed: Bool) -> List<Row> {
+fn rows_of(it: Finished) -> List<List<Text>> {
+  Finished { flight, found, is_changed } = it
   found.herds.sorted_by(herd => herd.first_seen().seconds).map(herd => {
-    var row: Row = [
+    var row: List<Text> = [
       flight.plan.strip,
       "{flight.plan.date}",
       "{found.method.tolerance}",
