@@ -50,7 +50,7 @@ pub fn estimate(tally: Tally, min_shared: MinShared) -> Estimate? {
 }
 
 // Whether `whole` is the nearest to the fraction. A half rounds up, so only one number is.
-spec fn is_nearest(whole: Int, numerator: Int, denominator: Int) -> Bool {
+pub spec fn is_nearest(whole: Int, numerator: Int, denominator: Int) -> Bool {
   -denominator < 2 * (whole * denominator - numerator) <= denominator
 }
 

@@ -25,6 +25,7 @@ pub fn SpeciesIndex.find(self, name: Str) -> Species? {
 
 // The keys of several flights' lists, so that a survey needn't make one for each herd.
 pub type SpeciesKeys { known: Map<Text, Text> }
+  claim every name, key in @known { key == key_of(name) }
 
 pub fn SpeciesKeys.new(names: [Species]) -> SpeciesKeys {
   var known = Map<Text, Text>()
@@ -35,11 +36,15 @@ pub fn SpeciesKeys.new(names: [Species]) -> SpeciesKeys {
   SpeciesKeys { known }
 }
 
-pub fn SpeciesKeys.of(self, name: Str) -> Text { @known.get(name) else key_of(name) }
+pub fn SpeciesKeys.of(self, name: Str) -> Text {
+  claim result == key_of(name)
+
+  @known.get(name) else key_of(name)
+}
 
 // Names have the same key if they differ only in capitals, in characters that can't be seen, or in
 // what separates their words.
-fn key_of(name: Str) -> Text {
+pub fn key_of(name: Str) -> Text {
   var visible = ""
   for character in name.chars {
     if not unicode.is_default_ignorable(character) { visible.push_char(character) }
