@@ -10,7 +10,7 @@ import ./comparison { Logs }
 import ./flight { Flight, FlightId }
 import ./roles { Role }
 import ./saved_survey { Survey, SurveyId }
-import ./sighting_log { SightingLog }
+import ./sighting_log { SightingLog, max_entries }
 import ./state { State }
 
 pub fn is_ecologist(user: User) -> Bool { user.role >= Role.ecologist.rank() }
@@ -128,6 +128,28 @@ pub fn surveys(db: State, user: User) -> List<(SurveyId, Survey)> {
 pub fn survey(db: State, user: User, id: SurveyId) -> Survey {
   check_sees_surveys(user)
   db.surveys.get(id) else fail calls.not_found("There's no such survey.")
+}
+
+// All that a survey reads of a flight. `logs` is none until both are sealed.
+pub type Surveyed {
+  pub readonly id: FlightId,
+  pub readonly saved: Flight,
+  pub readonly is_changed: Bool,
+  pub readonly logs: Logs?,
+}
+  claim if @logs is some(both) {
+    both.front.size <= max_entries and both.rear.size <= max_entries
+  }
+
+pub fn surveyed_flights(db: State, user: User, ids: [FlightId]) -> List<Surveyed> {
+  proved require is_ecologist(user)
+
+  ids.map(id => Surveyed {
+    id,
+    saved: db.flights.get(id) else panic("a flight is never deleted"),
+    is_changed: db.amendments.has((id, 0)),
+    logs: both_logs(db, user, id),
+  })
 }
 
 pub fn survey_to_change(db: State, _ecologist: Staff, id: SurveyId) -> Survey {

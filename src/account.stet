@@ -1,6 +1,7 @@
 // Joining, signing in, and a user's own account.
 import calls { Edit }
 import server/backend { Password, Session, User }
+import server/store
 import ../share/joining { anyone_may_join }
 import ./account_mail
 import ./roles { Role }
@@ -8,8 +9,12 @@ import ./state { database, State }
 
 pub type UserName = state.UserName
 
+pub type Names = store.Table<Text, UserName>
+
+pub fn name_of(db: State, user_id: Str) -> Text { name_in(db.names, user_id) }
+
 // A flight may still have a seat for someone whose invitation has been withdrawn.
-pub fn name_of(db: State, user_id: Str) -> Text { db.names.get(user_id) else "(no longer invited)" }
+pub fn name_in(names: Names, user_id: Str) -> Text { names.get(user_id) else "(no longer invited)" }
 
 export query my_name(user: User, db: State) -> UserName {
   db.names.get(user.id) else panic("every account is given a name")

@@ -1,12 +1,11 @@
 // The record of what has been changed on a flight since its first seal. Nothing here reads a log.
 import server/backend { Tx, User }
-import server/store
 import ../share/survey { Plan, Seat }
 import ./access { is_theirs }
-import ./account
+import ./account { Names }
 import ./amendment { Amendment, Change, Named, Reason }
 import ./flight { Flight, FlightId }
-import ./state { State, UserName }
+import ./state { State }
 
 // Call this in the change that gives the saved flight this plan.
 pub fn record(edit db: State, tx: Tx, id: FlightId, saved: Flight, plan: Plan) {
@@ -60,8 +59,6 @@ export query of_flight(user: User, db: State, id: Int) -> List<ShownChange> {
 
   all_shown(db.names, access.amendments(db, user, id))
 }
-
-type Names = store.Table<Text, UserName>
 
 fn all_shown(names: Names, saved: [Amendment]) -> List<ShownChange> {
   saved.flat_map(it => it.changes.map(change => shown(names, it, change)))

@@ -4,6 +4,7 @@ import tasks
 import test_tabs { css }
 import time
 import server/scenarios { TestClient, kill, start, wait }
+import server/store
 import ../share/clock_time { clock }
 import ../share/survey { Method, Plan, Seat, StripName }
 import ./account { joined, signed_in }

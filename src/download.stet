@@ -8,10 +8,11 @@ import server/sheets
 import server/verbs { Verbs }
 import ../share/sighting { Herd }
 import ../share/survey { Seat }
-import ./access
-import ./comparison { Comparison }
-import ./flights { ShownFlight }
-import ./results
+import ./access { Surveyed }
+import ./account { Names }
+import ./comparison { Logs, compare }
+import ./flight { Flight }
+import ./sighting_log { max_entries }
 import ./state { database, State }
 
 pub fn add_route(edit router: backend.Router) {
@@ -27,9 +28,11 @@ fn herds_sheet(user: User, request: Request, id: Int) -> http.Response {
 }
 
 pub fn reply(user: User, db: State, id: Int) -> http.Response {
-  it = finished(user, db, id)
+  saved = access.flight(db, user, id)
+  logs = access.both_logs(db, user, id)
     else fail error.conflict("There's nothing to download until both logs are sealed.")
-  sheets.download("flight-{id}-herds.csv", sheet_of(it))
+  is_changed = access.amendment_count(db, user, id) > 0
+  sheets.download("flight-{id}-herds.csv", sheet_of(saved, logs, db.names, is_changed))
 }
 
 // The same goes for `survey_reply`.
@@ -40,18 +43,8 @@ fn survey_sheet(user: User, request: Request, id: Int) -> http.Response {
 }
 
 pub fn survey_reply(user: User, db: State, id: Int) -> http.Response {
-  counted = access.survey(db, user, id).flight_ids.filter_map(it => finished(user, db, it))
-  sheets.download("survey-{id}-herds.csv", stacked_sheet(counted))
-}
-
-data Finished { flight: ShownFlight, found: Comparison, is_changed: Bool }
-
-// This asks what the page's own queries do, so it can't show more than the page does. It gives none
-// until both logs are sealed.
-fn finished(user: User, db: State, id: Int) -> Finished? {
-  flight = flights.one(user, db, id)
-  found = try results.of_flight(user, db, id, none)
-  Finished { flight, found, is_changed: access.amendment_count(db, user, id) > 0 }
+  surveyed = access.surveyed_flights(db, user, access.survey(db, user, id).flight_ids)
+  sheets.download("survey-{id}-herds.csv", stacked_sheet(surveyed, db.names))
 }
 
 const header: List<Text> = [
@@ -61,36 +54,40 @@ const header: List<Text> = [
   "changed_after_sealing",
 ]
 
-fn sheet_of(it: Finished) -> csv.Writer {
+fn sheet_of(saved: Flight, logs: Logs, names: Names, is_changed: Bool) -> csv.Writer {
+  proved require logs.front.size <= max_entries and logs.rear.size <= max_entries
+
   var sheet = csv.Writer.for_people(',')
   sheet.write_row(header)
-  for row in rows_of(it) { sheet.write_row(row) }
+  for row in rows_of(saved, logs, names, is_changed) { sheet.write_row(row) }
   sheet
 }
 
-fn stacked_sheet(counted: [Finished]) -> csv.Writer {
+fn stacked_sheet(surveyed: [Surveyed], names: Names) -> csv.Writer {
   var sheet = csv.Writer.for_people(',')
   sheet.write_row([Text("flight")] + header + [Text("area_km2")])
-  for it in counted {
-    area = it.flight.plan.area?.text() else ""
-    for row in rows_of(it) { sheet.write_row([Text("{it.flight.id}")] + row + [area]) }
+  for it in surveyed {
+    logs = it.logs else continue
+    area = it.saved.plan.area?.text() else ""
+    for row in rows_of(it.saved, logs, names, it.is_changed) {
+      sheet.write_row([Text("{it.id}")] + row + [area])
+    }
   }
 
   sheet
 }
 
 // There's a row for each distinct herd. Each names its flight, so that sheets can be stacked.
-fn rows_of(it: Finished) -> List<List<Text>> {
-  Finished { flight, found, is_changed } = it
+fn rows_of(saved: Flight, logs: Logs, names: Names, is_changed: Bool) -> List<List<Text>> {
+  proved require logs.front.size <= max_entries and logs.rear.size <= max_entries
+
+  plan = saved.plan
+  found = compare(logs, saved.method)
+  (front, rear) = (account.name_in(names, plan.front_id), account.name_in(names, plan.rear_id))
   found.herds.sorted_by(herd => herd.first_seen().seconds).map(herd => {
-    var row: List<Text> = [
-      flight.plan.strip,
-      "{flight.plan.date}",
-      "{found.method.tolerance}",
-      herd.species(),
-    ]
-    row.extend(seat_cells(flight.front.name, herd, :front))
-    row.extend(seat_cells(flight.rear.name, herd, :rear))
+    var row: List<Text> = [plan.strip, "{plan.date}", "{found.method.tolerance}", herd.species()]
+    row.extend(seat_cells(front, herd, :front))
+    row.extend(seat_cells(rear, herd, :rear))
     row.push(if is_changed { "yes" } else { "no" })
     row
   })

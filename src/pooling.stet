@@ -286,10 +286,14 @@ spec fn is_listed(key: Str, flight: PairedFlight) -> Bool {
 }
 
 spec fn area_for(key: Str, flights: [PairedFlight]) -> Int {
+  opaque
+
   flights.sum(it => if is_listed(key, it) and it.plan.area is some(area) { area.units } else { 0 })
 }
 
 spec fn unmeasured_for(key: Str, flights: [PairedFlight]) -> [FlightId] {
+  opaque
+
   flights.filter(it => is_listed(key, it) and it.plan.area is none).map(it => it.id)
 }
 

@@ -14,16 +14,20 @@ import ./flights
 import ./logs
 import ./planning
 import ./results
-import ./saved_survey { SurveyId }
+import ./roles { Role }
+import ./saved_survey { Survey, SurveyId }
 import ./seats
 import ./sighting_log { Entry, SightingLog }
 import ./state { State }
+import ./survey_results
+import ./surveys
 
 // Any row, and anything to put in its place. None removes it.
 pub type Swap =
   | log(flight_id: FlightId, observer_id: Text, log: SightingLog?)
   | flight(id: FlightId, flight: Flight?)
   | amendment(flight_id: FlightId, number: Int, amendment: Amendment?)
+  | survey(id: SurveyId, survey: Survey?)
 
 spec fn Swap.is_hidden_from(self, db: State, user: User) -> Bool {
   match self {
@@ -32,6 +36,7 @@ spec fn Swap.is_hidden_from(self, db: State, user: User) -> Bool {
     }
     :flight(id, other) => is_stranger_to(user, db.flights.row(id)) and is_stranger_to(user, other)
     :amendment(flight_id, _, _) => is_stranger_to(user, db.flights.row(flight_id))
+    :survey(_, _) => user.role < Role.ecologist.rank()
   }
 }
 
@@ -58,6 +63,8 @@ fn Swap.apply(self, edit db: State) {
     :flight(id, none) => _ = db.flights.remove(id)
     :amendment(flight_id, number, some(other)) => db.amendments.put((flight_id, number), other)
     :amendment(flight_id, number, none) => _ = db.amendments.remove((flight_id, number))
+    :survey(id, some(other)) => db.surveys.put(id, other)
+    :survey(id, none) => _ = db.surveys.remove(id)
   }
 }
 
@@ -135,6 +142,42 @@ pub fn download_tells_nothing(edit db: State, user: User, id: Int, swap: Swap) -
   claim result
 
   read_tells_nothing(edit db, user, swap, it => download.reply(user, it, id))
+}
+
+pub fn survey_list_tells_nothing(edit db: State, user: User, swap: Swap) -> ProofOnly<Bool>
+    fails nothing {
+  claim result
+
+  read_tells_nothing(edit db, user, swap, it => surveys.list(user, it))
+}
+
+pub fn survey_tells_nothing(edit db: State, user: User, id: Int, swap: Swap) -> ProofOnly<Bool>
+    fails nothing {
+  claim result
+
+  read_tells_nothing(edit db, user, swap, it => surveys.one(user, it, id))
+}
+
+pub fn survey_results_tell_nothing(
+  edit db: State,
+  user: User,
+  id: Int,
+  swap: Swap,
+) -> ProofOnly<Bool> fails nothing {
+  claim result
+
+  read_tells_nothing(edit db, user, swap, it => survey_results.of_survey(user, it, id))
+}
+
+pub fn survey_download_tells_nothing(
+  edit db: State,
+  user: User,
+  id: Int,
+  swap: Swap,
+) -> ProofOnly<Bool> fails nothing {
+  claim result
+
+  read_tells_nothing(edit db, user, swap, it => download.survey_reply(user, it, id))
 }
 
 // ## Writes

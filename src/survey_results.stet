@@ -1,14 +1,15 @@
-// What an ecologist sees of a survey. It's worked out afresh each time, from the flights' own
-// results.
+// What an ecologist sees of a survey. It's worked out afresh each time, from the saved logs.
 import time
 import server/backend { User }
+import ../share/sighting { Sighting }
 import ../share/survey { Area, SurveySettings, Tolerance }
 import ../share/tally { Tally }
-import ./access
-import ./account
-import ./flight { FlightId }
-import ./pooling { PairedFlight, Pooled, pool }
-import ./results
+import ./access { Surveyed, is_both_sealed, saved_log }
+import ./account { Names }
+import ./flight { Flight, FlightId }
+import ./pairing { is_pairing, is_unbeaten, pair_up }
+import ./pooling { PairedFlight, Pooled, PooledObserver, is_never_below_seen, is_pool_of, pool }
+import ./roles { Role }
 import ./state { State }
 
 // `tally` is none while the flight is waiting for a seal.
@@ -32,34 +33,123 @@ pub data SurveyResults {
 }
 
 export query of_survey(user: User, db: State, id: Int) -> SurveyResults {
-  saved = access.survey(db, user, id)
-  counted = saved.flight_ids.filter_map(flight_id => paired(user, db, flight_id))
-  pooled = pool(counted, saved.settings.min_shared)
-  SurveyResults {
-    settings: saved.settings,
-    flights: saved.flight_ids.map(flight_id => shown(user, db, flight_id, counted)),
-    observer_names: pooled.observers.map(it => account.name_of(db, it.id)),
-    pooled,
+  claim succeeds == (user.role >= Role.ecologist.rank() and db.surveys.row(id) is not none)
+  claim if succeeds { is_never_below_seen(result.pooled) }
+  claim if succeeds and db.is_valid() {
+    db.surveys.row(id) is some(row) and any flown: List<PairedFlight> {
+      is_counted_from(flown, row.flight_ids, db)
+        and is_pool_of(result.pooled, flown, row.settings.min_shared)
+    }
   }
+
+  saved = access.survey(db, user, id)
+  surveyed = access.surveyed_flights(db, user, saved.flight_ids)
+  counted = counted_flights(surveyed)
+  prove if db.is_valid() { is_counted_from(counted, saved.flight_ids, db) } by {
+    same_flights_count(surveyed, saved.flight_ids, db)
+  }
+
+  pooled = pool(counted, saved.settings.min_shared)
+  shown(saved.settings, surveyed, counted, pooled, db.names)
 }
 
-// Gives none until both logs are sealed.
-fn paired(user: User, db: State, id: FlightId) -> PairedFlight? {
-  saved = access.flight(db, user, id)
-  found = try results.of_flight(user, db, id, none)
-  PairedFlight { id, plan: saved.plan, species: saved.species, herds: found.herds }
+fn counted_flights(surveyed: [Surveyed]) -> List<PairedFlight> {
+  claim result.map(it => it.id) == surveyed.filter(it => it.logs is not none).map(it => it.id)
+  claim every it in result {
+    any source in surveyed { is_paired_from(it, source) }
+  }
+
+  var counted = List<PairedFlight>()
+  for at, it in surveyed {
+    invariant counted.map(flown => flown.id)
+      == surveyed[..at].filter(done => done.logs is not none).map(done => done.id)
+    invariant every flown in counted {
+      any source in surveyed { is_paired_from(flown, source) }
+    }
+
+    logs = it.logs else continue
+    herds = pair_up(logs.front, logs.rear, it.saved.method.tolerance)
+    paired = PairedFlight { id: it.id, plan: it.saved.plan, species: it.saved.species, herds }
+    prove is_paired_from(paired, it)
+    counted.push(paired)
+  }
+
+  counted
 }
 
-fn shown(user: User, db: State, id: FlightId, counted: [PairedFlight]) -> SurveyFlight {
-  saved = access.flight(db, user, id)
-  SurveyFlight {
-    id,
-    strip: saved.plan.strip,
-    date: saved.plan.date,
-    tolerance: saved.method.tolerance,
-    area: saved.plan.area,
-    is_archived: saved.is_archived,
-    is_changed_after_sealing: access.amendment_count(db, user, id) > 0,
-    tally: counted.first_where(it => it.id == id).map(it => Tally.of(it.herds)),
+fn shown(
+  settings: SurveySettings,
+  surveyed: [Surveyed],
+  counted: [PairedFlight],
+  take pooled: Pooled,
+  names: Names,
+) -> SurveyResults {
+  flights = surveyed.map(it => SurveyFlight {
+    id: it.id,
+    strip: it.saved.plan.strip,
+    date: it.saved.plan.date,
+    tolerance: it.saved.method.tolerance,
+    area: it.saved.plan.area,
+    is_archived: it.saved.is_archived,
+    is_changed_after_sealing: it.is_changed,
+    tally: counted.first_where(flown => flown.id == it.id).map(flown => Tally.of(flown.herds)),
+  })
+
+  observer_names = pooled.observers.map(it => account.name_in(names, it.id))
+  SurveyResults { settings, flights, pooled, observer_names }
+}
+
+// ## The rules
+
+// Whether `flown` has just those of these flights whose logs are both sealed, in the same order.
+spec fn is_counted_from(flown: [PairedFlight], ids: [FlightId], db: State) -> Bool {
+  flown.map(it => it.id) == ids.filter(id => is_finished(id, db))
+    and every it in flown { is_paired_alone(it, db) }
+}
+
+spec fn is_finished(id: FlightId, db: State) -> Bool {
+  db.flights.row(id) is some(saved) and is_both_sealed(saved)
+}
+
+// Whether it's the saved flight, with the best pairing of its own two logs at its saved tolerance.
+spec fn is_paired_alone(it: PairedFlight, db: State) -> Bool {
+  saved = db.flights.row(it.id) else return false
+  front = saved_log(db, it.id, saved.plan.front_id)
+  rear = saved_log(db, it.id, saved.plan.rear_id)
+  is_best_pairing(it, saved, front, rear)
+}
+
+spec fn is_paired_from(it: PairedFlight, source: Surveyed) -> Bool {
+  opaque
+
+  logs = source.logs else return false
+  it.id == source.id and is_best_pairing(it, source.saved, logs.front, logs.rear)
+}
+
+spec fn is_best_pairing(
+  it: PairedFlight,
+  saved: Flight,
+  front: [Sighting],
+  rear: [Sighting],
+) -> Bool {
+  opaque
+
+  it.plan == saved.plan
+    and it.species == saved.species
+    and is_pairing(it.herds, front, rear, saved.method.tolerance)
+    and is_unbeaten(it.herds, front, rear, saved.method.tolerance)
+}
+
+proof fn same_flights_count(surveyed: [Surveyed], ids: [FlightId], db: State) {
+  require surveyed.size == ids.size
+  require every i, it in surveyed {
+    it.id == ids[i] and (it.logs is not none) == is_finished(ids[i], db)
+  }
+
+  claim surveyed.filter(it => it.logs is not none).map(it => it.id)
+    == ids.filter(id => is_finished(id, db))
+
+  if ids.size > 0 {
+    same_flights_count(surveyed[..ids.size - 1], ids[..ids.size - 1], db)
   }
 }

@@ -10,6 +10,7 @@ import ./main { play }
 import ./people { id_of, invited }
 import ./planning
 import ./pooling { herds_of, sample }
+import ./results
 import ./surveys { survey_of }
 
 with scenarios
