@@ -4,7 +4,7 @@ import calls { Edit, Seen }
 import server/backend { Staff, Tx, User }
 import server/private_rows { Private }
 import ../share/sighting { Sighting }
-import ../share/survey { Method, Plan, Species, Tolerance }
+import ../share/survey { Method, Plan, Species, SurveyName, SurveySettings, Tolerance }
 import ./access { is_both_sealed, is_theirs }
 import ./amendment { Amendment }
 import ./amendments
@@ -392,4 +392,62 @@ pub fn setting_method_tells_nothing(
   claim result
 
   ignores_logs(start, swap, (edit it) => results.set_method(staff, edit it.db, id, change))
+}
+
+pub fn making_survey_tells_nothing(
+  start: World,
+  staff: Staff,
+  name: SurveyName,
+  swap: Swap,
+) -> ProofOnly<Bool> fails nothing {
+  claim result
+
+  ignores_logs(start, swap, (edit it) => surveys.add(staff, edit it.db, name))
+}
+
+pub fn changing_survey_tells_nothing(
+  start: World,
+  staff: Staff,
+  id: Int,
+  change: Edit<SurveySettings>,
+  swap: Swap,
+) -> ProofOnly<Bool> fails nothing {
+  claim result
+
+  ignores_logs(start, swap, (edit it) => surveys.change(staff, edit it.db, id, change))
+}
+
+pub fn deleting_survey_tells_nothing(
+  start: World,
+  staff: Staff,
+  seen: Seen<surveys.ShownSurvey>,
+  swap: Swap,
+) -> ProofOnly<Bool> fails nothing {
+  claim result
+
+  ignores_logs(start, swap, (edit it) => surveys.delete(staff, edit it.db, seen))
+}
+
+pub fn adding_flight_tells_nothing(
+  start: World,
+  staff: Staff,
+  id: Int,
+  flight_id: Int,
+  swap: Swap,
+) -> ProofOnly<Bool> fails nothing {
+  claim result
+
+  ignores_logs(start, swap, (edit it) => surveys.add_flight(staff, edit it.db, id, flight_id))
+}
+
+pub fn removing_flight_tells_nothing(
+  start: World,
+  staff: Staff,
+  id: Int,
+  flight_id: Int,
+  swap: Swap,
+) -> ProofOnly<Bool> fails nothing {
+  claim result
+
+  ignores_logs(start, swap, (edit it) => surveys.remove_flight(staff, edit it.db, id, flight_id))
 }

@@ -5,13 +5,14 @@ import test_tabs
 import server/scenarios { TestClient, anonymous, wait }
 import server/two_worlds
 import ../share/sighting { seen }
-import ../share/survey { Method, Plan }
+import ../share/survey { Method, Plan, SurveySettings }
 import ./flights { Crew, crew }
 import ./logs { log_of, seal_log }
 import ./main { play }
 import ./people { invited }
 import ./planning
 import ./seats { offer_seat }
+import ./surveys { survey_of }
 
 with scenarios
 
@@ -25,6 +26,12 @@ fn carry_on(eve: TestClient, bo: TestClient, plan: Plan) {
   _ = eve.send(Server.results.set_method(1, Edit.of(Method {}, Method { tolerance: 30 })))
   _ = eve.send(Server.planning.change(1, Edit.of(plan, Plan { ..plan, strip: "Ndutu" })))
   _ = eve.send(Server.planning.add(plan, ["Zebra"]))
+  dry = SurveySettings { name: "Dry season" }
+  survey_id = survey_of(eve, dry.name, [1, 2])
+  _ = eve.send(Server.surveys.change(survey_id, Edit.of(dry, SurveySettings {
+    ..dry,
+    min_shared: 3,
+  })))
 }
 
 test "nobody can tell whether Ann has logged anything, even once Bo has sealed" {
@@ -83,12 +90,29 @@ test "neither a refusal, an offer nor the record tells whether Ann had logged an
   })
 }
 
+// Here the secret is a survey's choice of flights.
+test "an observer can't tell whether their flight is in a survey" {
+  set_time_limit(5m)
+  two_worlds.run(play, worlds => {
+    Crew { eve, ann, bo, plan } = crew()
+    survey_id = survey_of(eve, "Wet season", [])
+    _ = worlds.secretly(
+      owner: eve,
+      outsiders: [copy ann, copy bo, anonymous()],
+      () => eve.post_call(Server.surveys.add_flight(survey_id, 1)),
+    )
+    carry_on(eve, bo, plan)
+    for observer in [ann, bo] { seal_log(observer) }
+  })
+}
+
 // The tests above don't watch the stream that keeps an open page up to date. If it sent anything
 // at each save, Bo could count Ann's sightings.
 test "an open page is sent nothing while someone else types, until they seal" with test_tabs {
   play(() => {
     Crew { eve, ann, bo, .. } = crew()
-    tabs = [bo.open_tab("/flights/1"), eve.open_tab("/flights/1"), eve.open_tab("/")]
+    survey_tab = eve.open_tab("/surveys/{survey_of(eve, "Dry season", [1])}")
+    tabs = [bo.open_tab("/flights/1"), eve.open_tab("/flights/1"), eve.open_tab("/"), survey_tab]
     wait(3s)
     before = tabs.map(tab => tab.received_text())
     for _ in 0..3 {
@@ -100,5 +124,17 @@ test "an open page is sent nothing while someone else types, until they seal" wi
     seal_log(ann)
     wait(3s)
     for i, tab in tabs { expect tab.received_text() != before[i] }
+  })
+}
+
+test "an observer's open page is sent nothing when their flight is put in a survey" with test_tabs {
+  play(() => {
+    Crew { eve, bo, .. } = crew()
+    tabs = [bo.open_tab("/flights/1"), bo.open_tab("/")]
+    wait(3s)
+    before = tabs.map(tab => tab.received_text())
+    _ = survey_of(eve, "Dry season", [1])
+    wait(3s)
+    expect tabs.map(tab => tab.received_text()) == before
   })
 }
