@@ -5,7 +5,9 @@ Two observers watch the same strip from a survey flight. Each types in a log of 
 - **An ecologist** plans a flight, with its two observers and its species. Once both logs are sealed she sees each observer's detection rate and the estimate, for the flight and for each species. She can try other time tolerances on a chart, check the pairs on a timeline, and download them.
 - **An observer** types or pastes their sightings, corrects them, and seals the log. They see the results too. If they can't finish, they can offer to give up their seat.
 
-From its first seal on, a flight shows each change to its strip, date, times or observers.
+From its first seal on, a flight shows each change to its strip, date, times or observers, and why an observer could be replaced.
+
+Under **Surveys**, an ecologist pools up to 200 flights. A survey estimates its herds, and each species' herds, animals and density. It also has each observer's detection rate, and one download. A density needs each flight's area, which she gives when she plans or changes it. Observers don't see surveys.
 
 The estimate is Chapman's, with Chao's 95% interval. NOTES.md has the rules.
 
@@ -26,6 +28,8 @@ It needs Node 22.15 or later, and a few tests need Chromium. To check it all, ru
 | A log that you may not open makes no difference to the list of flights, a flight, its record of changes, your own log, the results, the chart or the download, or to how they're refused. That includes the log of an observer who was replaced | src/secrecy.stet |
 | An observer who asks for any of those of a flight that they aren't on is answered as if it didn't exist | src/secrecy.stet |
 | No write to a log or a flight, including an offer of a seat, is answered differently because of a log or a flight that's hidden from you, or copies anything from one | src/secrecy.stet |
+| A log or a flight that you may not open makes no difference to the list of surveys, or to a survey's results or download. No write to a survey depends on any log | src/secrecy.stet |
+| No survey makes a difference to how an observer is answered in any of those reads, or when they write in a log, seal it or offer their seat | src/secrecy.stet |
 
 | What's saved | Where |
 |-|-|
@@ -34,6 +38,9 @@ It needs Node 22.15 or later, and a few tests need Chromium. To check it all, ru
 | An observer can make or take back an offer exactly while they haven't sealed. Nobody else can take it back, and it ends when they seal or are replaced | src/seats.stet, src/state.stet |
 | Once one log is sealed, no call takes the seat of an observer who hasn't offered it, unless their account is disabled or gone | src/state.stet |
 | From the first seal on, no call changes a flight's strip, date, times or observers without adding that to the end of its record. Each new entry is of such a change, with the caller's account, the time, and the true old and new value. No call alters or removes one | src/state.stet |
+| Each new entry for a replaced observer gives the first reason that applied: an offer, a disabled account or a withdrawn invitation | src/state.stet |
+| Only an ecologist makes, changes or deletes a survey, and no call that does so changes a flight, a log or a record | src/state.stet |
+| A survey has at most 200 flights, in order, and none twice | src/saved_survey.stet |
 | No call writes in or seals a log while its flight is archived, or takes a species off a flight's list | src/state.stet |
 | No call makes a log of more than 1,000 sightings, or gives the search for the best pairing a longer one | src/sighting_log.stet, src/pairing.stet |
 | A sighting from the form is accepted exactly when its observer's log is open and has room, and its species is listed. It's then added to that log, and the observer is sent all that's in it. A seal that's accepted is saved | src/logs.stet |
@@ -50,11 +57,20 @@ It needs Node 22.15 or later, and a few tests need Chromium. To check it all, ru
 | In the results, a species' row, the list and the chart, there's an estimate exactly when enough sightings were shared. Neither it nor its range is below the number of distinct herds | src/comparison.stet |
 | The estimate is Chapman's to the nearest herd, and its range holds it. Each rate is right to the nearest percent. A half rounds up in both, and in the size of a herd that both observers counted | src/estimate.stet, share/sighting.stet |
 
+| A survey's figures | Where |
+|-|-|
+| They come from just those of its flights whose logs are both sealed, each once. Each has the best pairing of its own two logs at its saved tolerance, which is checked on every call, as above. An ecologist isn't refused them, and anyone else is | src/survey_results.stet |
+| The survey and each of its species have the counts of their own herds, and the estimate that a flight would for those counts and the survey's fewest. Each listed species has one row, and the rows' herds add up to the survey's | src/pooling.stet |
+| A species' estimated animals are those seen, plus its missed herds at the average size of those that only one observer saw. Its density is those animals over the area of the counted flights that list it, or else names just those that have no area. It has both exactly when it has an estimate of herds, and a half rounds up | src/pooling.stet |
+| No estimate, of herds or of animals, is below what was seen | src/survey_results.stet |
+| Each counted flight's observers have one row each, with how many of their partners' herds they saw, out of how many. They have a rate, to the nearest percent, exactly when the first reaches the survey's fewest | src/pooling.stet |
+
 Where the proofs stop:
+- A survey's proofs take the code's word for which names are one species. That's only tested.
 - They take the word of Stet's store and sign-in, and end at what the server's functions return. They say nothing of a call that panics, or of how long a reply takes.
 - The proofs in src/secrecy.stet each name one call, so a new call needs its own. The rules in src/state.stet cover every call, even a new one.
 - A sealed log is its sightings and its observer's account. The flight's strip, date and times can still be changed, which is recorded, and so can the observer's name, which isn't.
-- An observer is whoever has the seat now, and an ecologist can take one that's free to be given. She can also free an observer's by disabling their account (see NOTES.md).
+- An observer is whoever has the seat now, and an ecologist can take one that's free to be given. She can also free an observer's by disabling their account, which the record then says.
 - Flights are numbered in order, so an observer can tell from their own that others exist.
 
 ## What's checked as it runs
@@ -67,7 +83,10 @@ Where the proofs stop:
 ## What's only tested
 
 - That the search always finds the best pairing. If it didn't, the results would fail to open. It's compared with a search of every pairing on small logs, and run on crowded and full ones.
-- The width of the range, what's in the download's rows, and the order of each list.
+- The width of the range, what's in the downloads' rows, and the order of each list.
+- A survey's table of flights, its observers' names, and which spelling a species' row has. Its figures are also compared with a plain model.
+- That a survey's name, fewest and flights are saved as they were asked for, and that an observer's writes to one are refused alike whether or not it exists.
+- That an area is refused if it's out of range or too exact.
 - That a visitor can only join, sign in or reset a password, that only an admin gives out roles, and that an observer can't learn anyone's email address. These tests find each route by themselves, even one that's added later.
 - That the calls about accounts and people, the list of known species and an open page's live updates give no log away.
 - That a valid paste, correction, removal, seal, plan or replacement is accepted, how pasted lines and times are read, and which lines or seat a refusal names.
@@ -77,14 +96,19 @@ Where the proofs stop:
 - That what's typed or pasted is saved only once, through lost replies, races and crashes.
 - Everything on the page. The figures, tables and drawings are read back against answers that were worked out by hand.
 
+A survey's flights are paired afresh each time that it's opened. With 200 flights, that takes a few hundredths of a second at 100 sightings a log, and about a second at 1,000. Two extremes that the limits allow don't work:
+- Some 50 flights on which each of 1,000 sightings could pair with any other run past the 30 seconds that a request has. The survey can still be changed or deleted from the list.
+- A download of much over 100 MB runs out of memory. That takes 200 flights of full logs, with names that are hundreds of bytes long.
+
 The app can't stop observers from talking, or one person from having two accounts.
 
 ## The code
 
-src/ is the server. Start at state.stet and access.stet, and then pairing.stet and estimate.stet. matching.stet has the search for the best pairing, which takes about a second if each sighting in two full logs could pair with any in the other. src/proofs/ has the lemmas, site/ is the page, and share/ has the types that both use.
+src/ is the server. Start at state.stet and access.stet, and then pairing.stet and estimate.stet. matching.stet has the search for the best pairing, which takes about a second if each sighting in two full logs could pair with any in the other. pooling.stet works out a survey's figures. src/proofs/ has the lemmas, site/ is the page, and share/ has the types that both use.
 
 The page uses Stet's look, data tables, dialogs, toasts and MultiSelect. It leaves these parts:
 - **combobox, for a sighting's species and a flight's observers.** Both lists are short, and a plain select takes a first letter and Tab, which is quicker over a long log.
+- **MultiSelect, for a survey's flights.** Many flights have the same strip, so they're chosen from a table that has their numbers and dates.
 - **data_table's grid, for the log.** It edits and pastes over rows that exist, and a log is mostly new rows.
 - **zoomable, for the timeline.** It scales the dots along with the gaps between them. The table below has the exact times.
 
