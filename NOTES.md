@@ -1,13 +1,13 @@
 # Notes
 
 ## Open questions
-**Should a species with no estimate still name its flights that have no area?** The ticket names them in place of a density, and gives no density without an estimate. So they're named only once there's an estimate. The survey's table of flights shows every blank area either way.
+**May everyone see how many sightings a watch correction moves before both logs are sealed?** The ticket shows the two counts to all of a flight's people, but the first is the length of the rear log, which nobody else may learn until then. So until the second seal only the rear observer sees the counts, and the others see just the correction.
 
 ## Rules that always hold
 Who may see and do what:
 - A visitor can only join, sign in or reset a password.
 - An observer sees only the flights that they're on. They keep their own log there, and seal it.
-- An ecologist sees every flight. Only an ecologist plans one, changes it, archives it, gives its area, or chooses its time tolerance.
+- An ecologist sees every flight. Only an ecologist plans one, changes it, archives it, gives its area, or chooses its time tolerance or its watch correction.
 - Only an ecologist sees, makes, changes or deletes a survey. An observer learns nothing of surveys, not even that their flight is in one.
 - An admin is an ecologist who also gives out roles.
 
@@ -26,10 +26,15 @@ The record of changes:
 - Nobody can alter or remove an entry. Changing a value back adds another.
 - Neither an offer, a refusal nor the record tells anyone anything about a log that they may not open.
 
+The watch correction:
+- It's how far the rear observer's watch was ahead of the front's, in whole seconds from -3,600 to 3,600. It starts at 0, and returns to 0 when either observer is replaced.
+- A rear sighting's corrected time is its time less the correction, which neither stops nor wraps at midnight. The log keeps the time as typed, so at 0 every figure is as if there had never been a correction.
+- The results, the chart, the list of flights, surveys and downloads all go by the same saved correction.
+
 Results:
 - Each sighting pairs with at most one from the other observer, and none is lost or counted twice.
-- Two sightings pair only if they're of the same species and no further apart than the tolerance.
-- No other way of pairing the two logs is better. The most pairs win, then the least total of the pairs' seconds apart, and then the least total of their differences in herd size. If several ways are still level, any will do, but the order of typing doesn't decide it.
+- Two sightings pair only if they're of the same species and their corrected times are no further apart than the tolerance.
+- No other way of pairing the two logs is better. The most pairs win, then the least total of the pairs' seconds apart by corrected times, and then the least total of their differences in herd size. If several ways are still level, any will do, but the order of typing doesn't decide it.
 - The herds of each species add up to the flight's.
 - The list of flights and the tolerance chart show the same figures as the results do.
 - The estimate is never below the number of distinct herds seen, and nor is the low end of its range.
@@ -39,7 +44,7 @@ Results:
 Surveys:
 - A survey has up to 200 flights, each once. Nothing that's done to a survey changes a flight, a log or a record.
 - A flight counts once both logs are sealed, even if it's archived. Until then it adds nothing, not even its area, its species or its observers.
-- A survey's herds are exactly those of its counted flights, each paired by itself at its saved tolerance. None is paired across flights, lost or counted twice, and the species add up to the whole.
+- A survey's herds are exactly those of its counted flights, each paired by itself at its saved tolerance and watch correction. None is paired across flights, lost or counted twice, and the species add up to the whole.
 - Its estimates of herds are worked out as a flight's are, from the summed counts and the survey's own fewest shared.
 - A species' estimate of animals is those seen, plus its whole number of missed herds times the average size of its herds that only one observer saw. Only the result is rounded, a half up.
 - No estimate, of herds or animals, is below what was seen.
@@ -50,7 +55,7 @@ Surveys:
 - Flights are numbered in order, so an observer can tell roughly how many there are.
 - A flight shows its observers' current names, even after sealing, and anyone can take any name.
 - Times are clock times on the flight's day, to the second. A flight can't cross midnight.
-- A sighting outside the flight's times is marked in the log, but is accepted and counted.
+- A sighting that's typed with a time outside the flight's is marked in the log, whatever the watch correction, but is accepted and counted.
 - A sighting's species comes from the flight's list, so spelling can't break a pair. An ecologist can add to that list, but can't take from it.
 - Names that differ only in capitals, spacing, commas, semicolons or invisible characters are one species, on the list and in a pasted line.
 - A herd has up to 100,000 animals, and a flight's list up to 60 species.
@@ -63,10 +68,14 @@ Surveys:
 - An ecologist can disable any observer, even one whose seat is protected, and then replace them. The record says so.
 - Nobody sees what a replaced observer had typed, and they get it back if they're put on the flight again.
 - Everyone who can open a flight sees an offer of a seat, and its observer can still write and seal. It can be made or taken back before any seal, and on an archived flight. Moving to the other seat ends it.
-- Everyone who can open a flight sees its record there, oldest first, if it has any entry. The download's last column, `changed_after_sealing`, is then `yes` on each row, and otherwise `no`. A flight that an earlier release saved starts with no entries and no offers.
+- Everyone who can open a flight sees its record there, oldest first, if it has any entry. The download's column `changed_after_sealing` is then `yes` on each row, and otherwise `no`. A flight that an earlier release saved starts with no entries and no offers.
 - An entry keeps the names that people had at the time. If someone's is different today, that's shown beside it, as in "Ann (now Eve)". An observer whose invitation was already withdrawn is recorded as "(no longer invited)".
 - An archived flight is set apart in the list, and its logs can't be written or sealed until it's restored.
 - The tolerance is from 0 to 300 seconds, and starts at 20. It can be changed after sealing, and the observers see the result for the one that's saved.
+- The watch correction can be set at any time, even on an archived flight, and isn't recorded. Swapping the two seats also returns it to 0, and putting an observer back doesn't restore it.
+- The pairing, the seconds apart and the timeline use corrected times. Tables and downloads show, and order by, the times as typed, and so does a dot's label. Past either midnight, the timeline's axis reads as a clock would.
+- A flight's page shows any correction but 0 to all of its people, near the top. Whoever may read the rear log is also told how many sightings that moves, and how many of those are then outside the flight's times.
+- A flight's download ends with `watch_correction_seconds`. A survey's table of flights shows the correction too.
 - The ecologist sets how few shared sightings are too few, for each flight. The fewest that will do is from 3 to 50, and starts at 7.
 - There's an estimate for the flight, which pools all species, and one for each species that has enough shared herds. They needn't add up.
 - The animals seen are summed over the distinct herds. Where both observers counted a herd, its size is their average, with a half rounded up.
@@ -76,5 +85,6 @@ Surveys:
 - A survey isn't deleted if its name, its fewest shared or its choice of flights has changed since the ecologist last saw it.
 - A survey's fewest shared is from 3 to 50, and starts at 7. A flight's own makes no difference to it.
 - Every species on a counted flight's list has a row in the survey, with the most herds first. Names that would be one species on a list are one row, spelled as on the lowest-numbered counted flight that lists it.
+- A species with no estimate doesn't name its flights that have no area.
 - Each account has one row among a survey's observers, under its current name, whichever seats it had. It has a detection rate once the herds that it shared reach the survey's fewest.
 - A survey's download has each counted flight's own rows, in order of flight number, between the columns `flight` and `area_km2`.
