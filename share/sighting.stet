@@ -1,13 +1,21 @@
 // One line of an observer's log, and what two logs make when they're laid side by side.
 import ./clock_time { ClockTime }
-import ./survey { Seat, Species }
+import ./survey { Seat, Species, WatchCorrection }
 
 pub type HerdSize = Int where 1 <= it <= 100_000, "Enter a herd size from 1 to 100,000."
 
 pub data Sighting { time: ClockTime, species: Species, size: HerdSize }
 
-pub fn Sighting.seconds_from(self, other: Sighting) -> Int {
-  (@time.seconds - other.time.seconds).abs()
+// The seconds from midnight by the front observer's watch. They can be before or after the day.
+pub fn Sighting.corrected_time(self, seat: Seat, correction: WatchCorrection) -> Int {
+  match seat {
+    :front => @time.seconds
+    :rear => @time.seconds - correction
+  }
+}
+
+pub fn seconds_apart(front: Sighting, rear: Sighting, correction: WatchCorrection) -> Int {
+  (front.corrected_time(:front, correction) - rear.corrected_time(:rear, correction)).abs()
 }
 
 // One distinct herd, with what each observer who saw it wrote down.
@@ -29,6 +37,7 @@ pub fn Herd.species(self) -> Str {
   }
 }
 
+// By the times as they were typed.
 pub fn Herd.first_seen(self) -> ClockTime {
   match self {
     :both(front, rear) => if front.time <= rear.time { front.time } else { rear.time }

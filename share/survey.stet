@@ -63,8 +63,16 @@ pub type Tolerance = Int where 0 <= it <= 300, "Choose a tolerance from 0 to 300
 
 pub type MinShared = Int where 3 <= it <= 50, "Choose a number from 3 to 50."
 
+// How many seconds the rear observer's watch was ahead of the front's.
+pub type WatchCorrection = Int
+  where -3_600 <= it <= 3_600, "Choose a correction from -3,600 to 3,600 seconds."
+
 // How a flight's logs are compared. With fewer than `min_shared` pairs there's no estimate.
-pub data Method { tolerance: Tolerance = 20, min_shared: MinShared = 7 }
+pub data Method {
+  tolerance: Tolerance = 20,
+  min_shared: MinShared = 7,
+  watch_correction: WatchCorrection = 0,
+}
 
 pub type SurveyName = Text
   where not it.is_blank() and it.char_count() <= 80, "Name the survey, in up to 80 characters."

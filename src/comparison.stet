@@ -1,6 +1,6 @@
 // Everything that two sealed logs show together, as a pure function of them.
 import ../share/sighting { Herd, Sighting }
-import ../share/survey { Method, MinShared, Tolerance }
+import ../share/survey { Method, MinShared }
 import ../share/tally { Tally }
 import ./estimate { Estimate, estimate }
 import ./pairing { has_most_pairs, is_pairing, is_unbeaten, pair_earliest, pair_up }
@@ -29,7 +29,7 @@ pub fn compare(logs: Logs, method: Method) -> Comparison {
   claim (result.outcome.estimate is none)
     == (result.herds.count(herd => herd is :both(_, _)) < method.min_shared)
 
-  herds = pair_up(logs.front, logs.rear, method.tolerance)
+  herds = pair_up(logs.front, logs.rear, method)
   outcome = outcome_of(herds, method.min_shared)
   Comparison { method, by_species: by_species(herds, method.min_shared), herds, outcome }
 }
@@ -41,7 +41,7 @@ pub fn outcome(logs: Logs, method: Method) -> Outcome {
   claim is_safe_to_show(result, method.min_shared)
   claim is_outcome_for(result, logs.front, logs.rear, method)
 
-  outcome_of(pair_earliest(logs.front, logs.rear, method.tolerance), method.min_shared)
+  outcome_of(pair_earliest(logs.front, logs.rear, method), method.min_shared)
 }
 
 // The list of flights and the tolerance chart can't disagree with the results.
@@ -62,8 +62,8 @@ pub spec fn is_comparison_of(
   method: Method,
 ) -> Bool {
   found.method == method
-    and is_pairing(found.herds, front, rear, method.tolerance)
-    and is_unbeaten(found.herds, front, rear, method.tolerance)
+    and is_pairing(found.herds, front, rear, method)
+    and is_unbeaten(found.herds, front, rear, method)
     and is_outcome_of(found.outcome, found.herds, method.min_shared)
     and is_split_by_species(found.by_species, found.herds, method.min_shared)
     and adds_up_to(found.by_species, found.outcome.tally)
@@ -87,8 +87,8 @@ pub spec fn is_outcome_for(
   method: Method,
 ) -> Bool {
   any herds: List<Herd> {
-    is_pairing(herds, front, rear, method.tolerance)
-      and has_most_pairs(herds, front, rear, method.tolerance)
+    is_pairing(herds, front, rear, method)
+      and has_most_pairs(herds, front, rear, method)
       and is_outcome_of(outcome, herds, method.min_shared)
   }
 }

@@ -1,4 +1,5 @@
 import ../share/sighting { HerdSize, seen }
+import ../share/survey { Tolerance, WatchCorrection }
 
 // Each sighting is a size, and its seconds after 07:00:00.
 pub fn zebra_log(sightings: [(HerdSize, Int)]) -> List<Sighting> {
@@ -6,8 +7,13 @@ pub fn zebra_log(sightings: [(HerdSize, Int)]) -> List<Sighting> {
 }
 
 // The sizes that each herd was given from the front and the rear, and then the animals seen.
-fn summary(front: [Sighting], rear: [Sighting], tolerance: Tolerance = 20) -> Text {
-  found = compare(Logs { front, rear }, Method { tolerance })
+fn summary(
+  front: [Sighting],
+  rear: [Sighting],
+  tolerance: Tolerance = 20,
+  watch_correction: WatchCorrection = 0,
+) -> Text {
+  found = compare(Logs { front, rear }, Method { tolerance, watch_correction })
   herds = found.herds.map(herd => match herd {
     :both(ahead, behind) => "{ahead.size} with {behind.size}"
     :front_only(alone) => "{alone.size} alone in front"
@@ -46,6 +52,30 @@ test "equal sizes don't stretch the tolerance" {
 test "times come before sizes" {
   expect summary(zebra_log([(100, 0), (5, 10)]), zebra_log([(5, 1), (100, 11)]))
     == "100 with 5, 5 with 100: 106 animals"
+}
+
+test "the closest times are the corrected ones" {
+  (anns, bos) = (
+    [seen("07:10:00", "Zebra", 100), seen("07:10:10", "Zebra", 5)],
+    [seen("07:10:10", "Zebra", 100)],
+  )
+  expect summary(anns, bos) == "100 alone in front, 5 with 100: 153 animals"
+  expect summary(anns, bos, watch_correction: 10) == "100 with 100, 5 alone in front: 105 animals"
+}
+
+test "a corrected time neither stops nor wraps at either midnight" {
+  (first, last) = (seen("00:00:00", "Zebra", 1), seen("23:59:59", "Zebra", 2))
+  (anns, early, late) = (
+    [first, seen("23:59:40", "Zebra", 2)],
+    [seen("00:00:10", "Zebra", 3)],
+    [seen("23:59:49", "Zebra", 3)],
+  )
+  unpaired = "1 alone in front, 2 alone in front, 3 alone in the rear: 6 animals"
+  expect summary(anns, early, watch_correction: 30) == "1 with 3, 2 alone in front: 4 animals"
+  expect summary(anns, early, watch_correction: 31) == unpaired
+  expect summary([first, last], late, watch_correction: -30)
+    == "1 alone in front, 2 with 3: 4 animals"
+  expect summary([first, last], late, watch_correction: -31) == unpaired
 }
 
 test "species are listed with the most herds first, and then by name" {

@@ -4,8 +4,10 @@
 // of another sighting, and every lost pair inflates the estimate. Nor is keeping the pairs in order
 // of time, since two that cross may be as close in time, and closer in size. So each possible pair
 // is given a worth, and matching.stet searches for the pairing that's worth the most.
-import ../share/sighting { Herd, Sighting }
-import ../share/survey { Seat, Tolerance }
+//
+// The two logs' times are compared after the watch correction, but the herds keep them as typed.
+import ../share/sighting { Herd, Sighting, seconds_apart }
+import ../share/survey { Method, Seat }
 import ./matching { best_matching }
 import ./sighting_log { max_entries }
 
@@ -13,21 +15,21 @@ part proofs/earliest
 part proofs/pairing
 
 // Returns the distinct herds, by species and then by time.
-pub fn pair_up(front: [Sighting], rear: [Sighting], tolerance: Tolerance) -> List<Herd> {
+pub fn pair_up(front: [Sighting], rear: [Sighting], method: Method) -> List<Herd> {
   proved require front.size <= max_entries and rear.size <= max_entries
 
   // Each sighting is in exactly one herd, so it has at most one partner, and none is lost.
   claim is_permutation(result.filter_map(herd => herd.seen_from(:front)), front)
   claim is_permutation(result.filter_map(herd => herd.seen_from(:rear)), rear)
-  claim every herd in result { is_fair(herd, tolerance) }
-  claim is_unbeaten(result, front, rear, tolerance)
+  claim every herd in result { is_fair(herd, method) }
+  claim is_unbeaten(result, front, rear, method)
 
   // Sorting keeps the order of typing from settling a tie.
-  claim result == search(in_order(front), in_order(rear), tolerance).herds
+  claim result == search(in_order(front), in_order(rear), method).herds
 
   // The search isn't proved to find the best, so its answer is checked.
-  Found { herds, prices } = search(in_order(front), in_order(rear), tolerance)
-  if not is_surely_best(herds, front, rear, tolerance, prices) {
+  Found { herds, prices } = search(in_order(front), in_order(rear), method)
+  if not is_surely_best(herds, front, rear, method, prices) {
     panic("the search missed the best pairing")
   }
 
@@ -40,12 +42,12 @@ pub proof fn typing_order_is_ignored(
   rear: [Sighting],
   retyped_front: [Sighting],
   retyped_rear: [Sighting],
-  tolerance: Tolerance,
+  method: Method,
 ) {
   require front.size <= max_entries and rear.size <= max_entries
   require is_permutation(front, retyped_front) and is_permutation(rear, retyped_rear)
-  claim if pair_up(front, rear, tolerance) returns herds
-      and pair_up(retyped_front, retyped_rear, tolerance) returns others {
+  claim if pair_up(front, rear, method) returns herds
+      and pair_up(retyped_front, retyped_rear, method) returns others {
     herds == others
   }
 
@@ -55,41 +57,46 @@ pub proof fn typing_order_is_ignored(
 
 // Makes as many pairs as `pair_up` in far less time, but not the closest ones, so it's only for
 // counting. In sorted logs, pairing the earliest two sightings that fit never loses a pair.
-pub fn pair_earliest(front: [Sighting], rear: [Sighting], tolerance: Tolerance) -> List<Herd> {
+pub fn pair_earliest(front: [Sighting], rear: [Sighting], method: Method) -> List<Herd> {
   claim is_permutation(result.filter_map(herd => herd.seen_from(:front)), front)
   claim is_permutation(result.filter_map(herd => herd.seen_from(:rear)), rear)
-  claim every herd in result { is_fair(herd, tolerance) }
-  claim has_most_pairs(result, front, rear, tolerance)
+  claim every herd in result { is_fair(herd, method) }
+  claim has_most_pairs(result, front, rear, method)
 
   (rows, columns) = (in_order(front), in_order(rear))
   prove every other: List<Herd> {
-    if is_pairing(other, front, rear, tolerance) {
-      pair_count(other) <= earliest_pairs(rows, columns, tolerance)
+    if is_pairing(other, front, rear, method) {
+      pair_count(other) <= earliest_pairs(rows, columns, method)
     }
   } by {
     // Any other pairing takes its pairs from the same two logs.
     log_supplies_its_pairs(other, :front, rows)
     log_supplies_its_pairs(other, :rear, columns)
-    earliest_makes_most(other, rows, columns, tolerance)
+    earliest_makes_most(other, rows, columns, method)
   }
 
-  merge(rows, columns, tolerance)
+  merge(rows, columns, method)
 }
 
 // ## The rule
 
+// A rear sighting's time, less the correction.
+spec fn corrected(rear: Sighting, method: Method) -> Int {
+  rear.time.seconds - method.watch_correction
+}
+
 // A pair is of one species, and within the tolerance.
-pub spec fn is_fair(herd: Herd, tolerance: Int) -> Bool {
+pub spec fn is_fair(herd: Herd, method: Method) -> Bool {
   :both(front, rear) = herd else return true
   front.species == rear.species
-    and -tolerance <= front.time.seconds - rear.time.seconds <= tolerance
+    and -method.tolerance <= front.time.seconds - corrected(rear, method) <= method.tolerance
 }
 
 // Whether `herds` is one of the ways to pair the two logs.
-pub spec fn is_pairing(herds: [Herd], front: [Sighting], rear: [Sighting], tolerance: Int) -> Bool {
+pub spec fn is_pairing(herds: [Herd], front: [Sighting], rear: [Sighting], method: Method) -> Bool {
   is_permutation(herds.filter_map(herd => herd.seen_from(:front)), front)
     and is_permutation(herds.filter_map(herd => herd.seen_from(:rear)), rear)
-    and every herd in herds { is_fair(herd, tolerance) }
+    and every herd in herds { is_fair(herd, method) }
 }
 
 // No way of pairing the two logs is better than `herds`.
@@ -97,10 +104,10 @@ pub spec fn is_unbeaten(
   herds: [Herd],
   front: [Sighting],
   rear: [Sighting],
-  tolerance: Int,
+  method: Method,
 ) -> Bool {
   every other: List<Herd> {
-    if is_pairing(other, front, rear, tolerance) { not is_better(other, herds) }
+    if is_pairing(other, front, rear, method) { not is_better(other, herds, method) }
   }
 }
 
@@ -109,24 +116,31 @@ pub spec fn has_most_pairs(
   herds: [Herd],
   front: [Sighting],
   rear: [Sighting],
-  tolerance: Int,
+  method: Method,
 ) -> Bool {
   every other: List<Herd> {
-    if is_pairing(other, front, rear, tolerance) { pair_count(other) <= pair_count(herds) }
+    if is_pairing(other, front, rear, method) { pair_count(other) <= pair_count(herds) }
   }
 }
 
 // The most pairs win, then the fewest seconds apart in all, and then the least difference in size.
-spec fn is_better(one: [Herd], other: [Herd]) -> Bool {
+spec fn is_better(one: [Herd], other: [Herd], method: Method) -> Bool {
   if pair_count(one) != pair_count(other) { return pair_count(one) > pair_count(other) }
-  if one.sum(time_gap) != other.sum(time_gap) { return one.sum(time_gap) < other.sum(time_gap) }
+  if time_gaps(one, method) != time_gaps(other, method) {
+    return time_gaps(one, method) < time_gaps(other, method)
+  }
+
   one.sum(size_gap) < other.sum(size_gap)
 }
 
 spec fn pair_count(herds: [Herd]) -> Int { herds.count(herd => herd is :both(_, _)) }
 
-spec fn time_gap(herd: Herd) -> Int {
-  if herd is :both(front, rear) { (front.time.seconds - rear.time.seconds).abs() } else { 0 }
+spec fn time_gaps(herds: [Herd], method: Method) -> Int {
+  herds.sum(herd => time_gap(herd, method))
+}
+
+spec fn time_gap(herd: Herd, method: Method) -> Int {
+  if herd is :both(front, rear) { (front.time.seconds - corrected(rear, method)).abs() } else { 0 }
 }
 
 spec fn size_gap(herd: Herd) -> Int {
@@ -145,17 +159,18 @@ fn in_order(log: [Sighting]) -> List<Sighting> {
 // Sightings only tie in this if they're equal.
 fn sort_key(seen: Sighting) -> (Str, Int, Int) { (seen.species, seen.time.seconds, seen.size) }
 
-fn comes_before(one: Sighting, other: Sighting) -> Bool {
-  (one.species[..], one.time.seconds) < (other.species[..], other.time.seconds)
+fn comes_first(front: Sighting, rear: Sighting, method: Method) -> Bool {
+  (front.species[..], front.time.seconds)
+    < (rear.species[..], rear.corrected_time(:rear, method.watch_correction))
 }
 
 data Found { herds: List<Herd>, prices: Prices }
 
-fn search(front: [Sighting], rear: [Sighting], tolerance: Tolerance) -> Found {
-  claim is_pairing(result.herds, front, rear, tolerance)
+fn search(front: [Sighting], rear: [Sighting], method: Method) -> Found {
+  claim is_pairing(result.herds, front, rear, method)
 
-  found = best_matching(front.size, rear.size, (i, j) => worth(front[i], rear[j], tolerance))
-  var herds = herds_of(front, rear, found.columns, tolerance)
+  found = best_matching(front.size, rear.size, (i, j) => worth(front[i], rear[j], method))
+  var herds = herds_of(front, rear, found.columns, method)
   spec unsorted = herds
   herds.sort_by(herd => (herd.species(), herd.first_seen().seconds, herd.size()))
   proof reordering_keeps_log(herds, unsorted, :front)
@@ -166,25 +181,25 @@ fn search(front: [Sighting], rear: [Sighting], tolerance: Tolerance) -> Found {
   Found { herds, prices }
 }
 
-fn merge(front: [Sighting], rear: [Sighting], tolerance: Tolerance) -> List<Herd> {
+fn merge(front: [Sighting], rear: [Sighting], method: Method) -> List<Herd> {
   claim result.filter_map(herd => herd.seen_from(:front)) == front
   claim result.filter_map(herd => herd.seen_from(:rear)) == rear
-  claim every herd in result { is_fair(herd, tolerance) }
-  claim pair_count(result) == earliest_pairs(front, rear, tolerance)
+  claim every herd in result { is_fair(herd, method) }
+  claim pair_count(result) == earliest_pairs(front, rear, method)
 
   var herds = List<Herd>(), i = 0, j = 0
   while i < front.size or j < rear.size {
     invariant 0 <= i <= front.size and 0 <= j <= rear.size
     invariant herds.filter_map(herd => herd.seen_from(:front)) == front[..i]
     invariant herds.filter_map(herd => herd.seen_from(:rear)) == rear[..j]
-    invariant pair_count(herds) + earliest_pairs(front[i..], rear[j..], tolerance)
-      == earliest_pairs(front, rear, tolerance)
+    invariant pair_count(herds) + earliest_pairs(front[i..], rear[j..], method)
+      == earliest_pairs(front, rear, method)
 
-    if i < front.size and j < rear.size and can_pair(front[i], rear[j], tolerance) {
+    if i < front.size and j < rear.size and can_pair(front[i], rear[j], method) {
       herds.push(:both(front[i], rear[j]))
       i += 1
       j += 1
-    } else if j == rear.size or (i < front.size and comes_before(front[i], rear[j])) {
+    } else if j == rear.size or (i < front.size and comes_first(front[i], rear[j], method)) {
       herds.push(:front_only(front[i]))
       i += 1
     } else {
@@ -196,21 +211,17 @@ fn merge(front: [Sighting], rear: [Sighting], tolerance: Tolerance) -> List<Herd
   herds
 }
 
-fn can_pair(front: Sighting, rear: Sighting, tolerance: Tolerance) -> Bool {
-  front.seconds_from(rear) <= tolerance and front.species == rear.species
+fn can_pair(front: Sighting, rear: Sighting, method: Method) -> Bool {
+  seconds_apart(front, rear, method.watch_correction) <= method.tolerance
+    and front.species == rear.species
 }
 
 // `partners` has the place in `rear` of each front sighting's partner. Nothing is proved of those,
 // so a pair is only made if it's fair, and its rear sighting is still free.
-fn herds_of(
-  front: [Sighting],
-  rear: [Sighting],
-  partners: [Int?],
-  tolerance: Tolerance,
-) -> List<Herd> {
+fn herds_of(front: [Sighting], rear: [Sighting], partners: [Int?], method: Method) -> List<Herd> {
   claim result.filter_map(herd => herd.seen_from(:front)) == front
   claim is_permutation(result.filter_map(herd => herd.seen_from(:rear)), rear)
-  claim every herd in result { is_fair(herd, tolerance) }
+  claim every herd in result { is_fair(herd, method) }
 
   var herds = List<Herd>(), unpaired = rear.map(seen => some(seen))
   for i, seen in front {
@@ -219,7 +230,7 @@ fn herds_of(
       rear,
     )
 
-    if partners[i] is some(j) and unpaired[j] is some(other) and can_pair(seen, other, tolerance) {
+    if partners[i] is some(j) and unpaired[j] is some(other) and can_pair(seen, other, method) {
       proof taking_one_out(unpaired, j, other)
       herds.push(:both(seen, other))
       unpaired[j] = none
@@ -242,13 +253,14 @@ const second_worth = max_entries * 100_000
 const pair_worth = max_entries * 301 * second_worth
 
 // It's 0 if the two can't pair.
-fn worth(front: Sighting, rear: Sighting, tolerance: Tolerance) -> Int {
-  if not can_pair(front, rear, tolerance) { return 0 }
-  pair_worth - second_worth * front.seconds_from(rear) - (front.size - rear.size).abs()
+fn worth(front: Sighting, rear: Sighting, method: Method) -> Int {
+  if not can_pair(front, rear, method) { return 0 }
+  seconds = seconds_apart(front, rear, method.watch_correction)
+  pair_worth - second_worth * seconds - (front.size - rear.size).abs()
 }
 
-fn herd_worth(herd: Herd, tolerance: Tolerance) -> Int {
-  if herd is :both(front, rear) { worth(front, rear, tolerance) } else { 0 }
+fn herd_worth(herd: Herd, method: Method) -> Int {
+  if herd is :both(front, rear) { worth(front, rear, method) } else { 0 }
 }
 
 // ## Checking the search
@@ -262,38 +274,36 @@ fn is_surely_best(
   herds: [Herd],
   front: [Sighting],
   rear: [Sighting],
-  tolerance: Tolerance,
+  method: Method,
   prices: Prices,
 ) -> Bool {
-  proved require front.size <= max_entries and is_pairing(herds, front, rear, tolerance)
-  claim if result { is_unbeaten(herds, front, rear, tolerance) }
+  proved require front.size <= max_entries and is_pairing(herds, front, rear, method)
+  claim if result { is_unbeaten(herds, front, rear, method) }
 
-  gains = front.sum(seen => best_gain(seen, rear, tolerance, prices))
+  gains = front.sum(seen => best_gain(seen, rear, method, prices))
   ceiling = gains + rear.sum(seen => price(prices, seen))
   prove every other: List<Herd> {
-    if is_pairing(other, front, rear, tolerance) and is_better(other, herds) {
-      total_worth(herds, tolerance) < ceiling
+    if is_pairing(other, front, rear, method) and is_better(other, herds, method) {
+      total_worth(herds, method) < ceiling
     }
   } by {
-    better_is_worth_more(other, herds, front, rear, tolerance)
-    ceiling_holds(other, front, rear, tolerance, prices)
+    better_is_worth_more(other, herds, front, rear, method)
+    ceiling_holds(other, front, rear, method, prices)
   }
 
-  herds.sum(herd => herd_worth(herd, tolerance)) >= ceiling
+  herds.sum(herd => herd_worth(herd, method)) >= ceiling
 }
 
 fn price(prices: Prices, rear: Sighting) -> Size { prices.get(rear) else 0 }
 
 // The most by which a pair with `front` is worth more than its partner's price.
-fn best_gain(front: Sighting, rear: [Sighting], tolerance: Tolerance, prices: Prices) -> Int {
+fn best_gain(front: Sighting, rear: [Sighting], method: Method, prices: Prices) -> Int {
   claim result >= 0
-  claim every other in rear {
-    worth(front, other, tolerance) - price(prices, other) <= result
-  }
+  claim every other in rear { worth(front, other, method) - price(prices, other) <= result }
 
   var best = 0
   for other in rear {
-    offered = worth(front, other, tolerance)
+    offered = worth(front, other, method)
     if offered > best { best = max(best, offered - price(prices, other)) }
   }
 

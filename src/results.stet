@@ -17,7 +17,7 @@ export query of_flight(user: User, db: State, id: Int, trying: Tolerance?) -> Co
         found,
         saved_log(db, id, row.plan.front_id),
         saved_log(db, id, row.plan.rear_id),
-        Method { tolerance: trying else row.method.tolerance, min_shared: row.method.min_shared },
+        Method { ..row.method, tolerance: trying else row.method.tolerance },
       )
     } else {
       not (db.is_valid() and is_both_sealed(row))
@@ -42,7 +42,7 @@ export query trials(user: User, db: State, id: Int) -> List<Trial> {
         trial.outcome,
         saved_log(db, id, row.plan.front_id),
         saved_log(db, id, row.plan.rear_id),
-        Method { tolerance: trial.tolerance, min_shared: row.method.min_shared },
+        Method { ..row.method, tolerance: trial.tolerance },
       )
     }
   }

@@ -68,7 +68,7 @@ fn counted_flights(surveyed: [Surveyed]) -> List<PairedFlight> {
     }
 
     logs = it.logs else continue
-    herds = pair_up(logs.front, logs.rear, it.saved.method.tolerance)
+    herds = pair_up(logs.front, logs.rear, it.saved.method)
     paired = PairedFlight { id: it.id, plan: it.saved.plan, species: it.saved.species, herds }
     prove is_paired_from(paired, it)
     counted.push(paired)
@@ -111,7 +111,7 @@ spec fn is_finished(id: FlightId, db: State) -> Bool {
   db.flights.row(id) is some(saved) and is_both_sealed(saved)
 }
 
-// Whether it's the saved flight, with the best pairing of its own two logs at its saved tolerance.
+// Whether it's the saved flight, with the best pairing of its own two logs by its saved method.
 spec fn is_paired_alone(it: PairedFlight, db: State) -> Bool {
   saved = db.flights.row(it.id) else return false
   front = saved_log(db, it.id, saved.plan.front_id)
@@ -136,8 +136,8 @@ spec fn is_best_pairing(
 
   it.plan == saved.plan
     and it.species == saved.species
-    and is_pairing(it.herds, front, rear, saved.method.tolerance)
-    and is_unbeaten(it.herds, front, rear, saved.method.tolerance)
+    and is_pairing(it.herds, front, rear, saved.method)
+    and is_unbeaten(it.herds, front, rear, saved.method)
 }
 
 proof fn same_flights_count(surveyed: [Surveyed], ids: [FlightId], db: State) {

@@ -1,7 +1,8 @@
 // The tables of species and of distinct herds.
 import fields
 import extra/data_table { DataTable, FilterOption }
-import ../../share/sighting { Herd, Sighting }
+import ../../share/sighting { Herd, Sighting, seconds_apart }
+import ../../share/survey { WatchCorrection }
 import ../../src/comparison { Comparison, SpeciesOutcome }
 import ../../src/flights { ShownFlight }
 import ./figures { range_text }
@@ -89,7 +90,7 @@ data HerdRow {
 
 HerdRow is fields.Fields
 
-fn herd_row(id: Int, herd: Herd) -> HerdRow {
+fn herd_row(id: Int, herd: Herd, correction: WatchCorrection) -> HerdRow {
   HerdRow {
     id,
     time: "{herd.first_seen()}",
@@ -101,12 +102,15 @@ fn herd_row(id: Int, herd: Herd) -> HerdRow {
     },
     front: herd.seen_from(:front),
     rear: herd.seen_from(:rear),
-    gap: if herd is :both(front, rear) { front.seconds_from(rear) } else { none },
+    gap: if herd is :both(front, rear) { seconds_apart(front, rear, correction) } else { none },
   }
 }
 
-pub view HerdTable(flight: ShownFlight, herds: List<Herd>) {
-  live rows = List.filled_by(herds.size, i => herd_row(i, herds[i]))
+pub view HerdTable(flight: ShownFlight, found: Comparison) {
+  live rows = List.filled_by(
+    found.herds.size,
+    i => herd_row(i, found.herds[i], found.method.watch_correction),
+  )
   live seen_by = [
     FilterOption { value: "both", label: "Both" },
     FilterOption { value: "front", label: "Only {flight.front.name}" },

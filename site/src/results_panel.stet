@@ -65,7 +65,7 @@ pub view ResultsPanel(
         </a>
       }
     </div>
-    <HerdTable flight={flight} herds={found.herds}/>
+    <HerdTable flight={flight} found={found}/>
   </section>
 }
 

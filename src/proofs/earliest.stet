@@ -2,6 +2,11 @@
 // changed, a step at a time, to make the same choices, and no step costs it more than it gains.
 part of pairing
 
+// Of two sightings in the same log.
+spec fn comes_before(one: Sighting, other: Sighting) -> Bool {
+  (one.species[..], one.time.seconds) < (other.species[..], other.time.seconds)
+}
+
 spec fn is_in_order(log: [Sighting]) -> Bool {
   every i in 0..log.size {
     every j in i..log.size { not comes_before(log[j], log[i]) }
@@ -9,14 +14,14 @@ spec fn is_in_order(log: [Sighting]) -> Bool {
 }
 
 // How many pairs `merge` makes.
-spec fn earliest_pairs(front: [Sighting], rear: [Sighting], tolerance: Tolerance) -> Int {
+spec fn earliest_pairs(front: [Sighting], rear: [Sighting], method: Method) -> Int {
   if front.is_empty() or rear.is_empty() { return 0 }
-  if can_pair(front[0], rear[0], tolerance) {
-    1 + earliest_pairs(front[1..], rear[1..], tolerance)
-  } else if comes_before(front[0], rear[0]) {
-    earliest_pairs(front[1..], rear, tolerance)
+  if can_pair(front[0], rear[0], method) {
+    1 + earliest_pairs(front[1..], rear[1..], method)
+  } else if comes_first(front[0], rear[0], method) {
+    earliest_pairs(front[1..], rear, method)
   } else {
-    earliest_pairs(front, rear[1..], tolerance)
+    earliest_pairs(front, rear[1..], method)
   }
 }
 
@@ -33,10 +38,10 @@ spec fn supplies(log: [Sighting], seat: Seat, herds: [Herd]) -> Bool {
   every seen: Sighting { times_paired(herds, seat, seen) <= log.count_of(seen) }
 }
 
-spec fn can_make(herds: [Herd], front: [Sighting], rear: [Sighting], tolerance: Int) -> Bool {
+spec fn can_make(herds: [Herd], front: [Sighting], rear: [Sighting], method: Method) -> Bool {
   supplies(front, :front, herds)
     and supplies(rear, :rear, herds)
-    and every herd in herds { is_fair(herd, tolerance) }
+    and every herd in herds { is_fair(herd, method) }
 }
 
 proof fn log_supplies_its_pairs(herds: [Herd], seat: Seat, log: [Sighting]) {
@@ -94,16 +99,16 @@ proof fn freeing_costs_one_pair(
   herds: [Herd],
   front: [Sighting],
   rear: [Sighting],
-  tolerance: Tolerance,
+  method: Method,
 ) {
-  require is_in_order(front) and is_in_order(rear) and can_make(herds, front, rear, tolerance)
-  require not front.is_empty() and not rear.is_empty() and can_pair(front[0], rear[0], tolerance)
+  require is_in_order(front) and is_in_order(rear) and can_make(herds, front, rear, method)
+  require not front.is_empty() and not rear.is_empty() and can_pair(front[0], rear[0], method)
 
   spec rest = freeing(herds, front[0], rear[0])
   claim pair_count(rest) >= pair_count(herds) - 1
   claim supplies(front[1..], :front, rest)
   claim supplies(rear[1..], :rear, rest)
-  claim every herd in rest { is_fair(herd, tolerance) }
+  claim every herd in rest { is_fair(herd, method) }
 
   pairs_are_from_log(herds, :front, front)
   pairs_are_from_log(herds, :rear, rear)
@@ -125,8 +130,8 @@ proof fn freeing_costs_one_pair(
       // Each partner is no earlier than the sighting that it stands in for, so the two fit.
       prove front.has(later_front) and rear.has(later_rear)
       prove not comes_before(later_front, front[0]) and not comes_before(later_rear, rear[0])
-      prove is_fair(herds[undone], tolerance) and is_fair(herds[remade], tolerance)
-      prove is_fair(Herd.both(later_front, later_rear), tolerance)
+      prove is_fair(herds[undone], method) and is_fair(herds[remade], method)
+      prove is_fair(Herd.both(later_front, later_rear), method)
       replacing(herds, remade, Herd.both(later_front, later_rear))
       replacing(
         herds.with_item_at(remade, Herd.both(later_front, later_rear)),
@@ -137,32 +142,27 @@ proof fn freeing_costs_one_pair(
   }
 }
 
-proof fn earliest_makes_most(
-  herds: [Herd],
-  front: [Sighting],
-  rear: [Sighting],
-  tolerance: Tolerance,
-) {
-  require is_in_order(front) and is_in_order(rear) and can_make(herds, front, rear, tolerance)
-  claim pair_count(herds) <= earliest_pairs(front, rear, tolerance)
+proof fn earliest_makes_most(herds: [Herd], front: [Sighting], rear: [Sighting], method: Method) {
+  require is_in_order(front) and is_in_order(rear) and can_make(herds, front, rear, method)
+  claim pair_count(herds) <= earliest_pairs(front, rear, method)
   decreases front.size + rear.size
 
   pairs_are_from_log(herds, :front, front)
   pairs_are_from_log(herds, :rear, rear)
   if front.is_empty() or rear.is_empty() {
     prove pair_count(herds) == 0  // Every pair needs a sighting from each log.
-  } else if can_pair(front[0], rear[0], tolerance) {
-    freeing_costs_one_pair(herds, front, rear, tolerance)
-    earliest_makes_most(freeing(herds, front[0], rear[0]), front[1..], rear[1..], tolerance)
-  } else if comes_before(front[0], rear[0]) {
+  } else if can_pair(front[0], rear[0], method) {
+    freeing_costs_one_pair(herds, front, rear, method)
+    earliest_makes_most(freeing(herds, front[0], rear[0]), front[1..], rear[1..], method)
+  } else if comes_first(front[0], rear[0], method) {
     // It's too early for the first in the rear, and so for all the rest.
-    prove every seen in rear { not can_pair(front[0], seen, tolerance) }
+    prove every seen in rear { not can_pair(front[0], seen, method) }
     first_is_spare(herds, :front, front)
-    earliest_makes_most(herds, front[1..], rear, tolerance)
+    earliest_makes_most(herds, front[1..], rear, method)
   } else {
     // The same goes the other way round.
-    prove every seen in front { not can_pair(seen, rear[0], tolerance) }
+    prove every seen in front { not can_pair(seen, rear[0], method) }
     first_is_spare(herds, :rear, rear)
-    earliest_makes_most(herds, front, rear[1..], tolerance)
+    earliest_makes_most(herds, front, rear[1..], method)
   }
 }

@@ -3,8 +3,8 @@ part of pairing
 
 // ## No pairing is better
 
-spec fn total_worth(herds: [Herd], tolerance: Tolerance) -> Int {
-  herds.sum(herd => herd_worth(herd, tolerance))
+spec fn total_worth(herds: [Herd], method: Method) -> Int {
+  herds.sum(herd => herd_worth(herd, method))
 }
 
 // The weights put pairings in the same order as the rule does.
@@ -13,21 +13,23 @@ proof fn better_is_worth_more(
   other: [Herd],
   front: [Sighting],
   rear: [Sighting],
-  tolerance: Tolerance,
+  method: Method,
 ) {
   require front.size <= max_entries
-  require is_pairing(one, front, rear, tolerance) and is_pairing(other, front, rear, tolerance)
-  claim if is_better(one, other) { total_worth(one, tolerance) > total_worth(other, tolerance) }
+  require is_pairing(one, front, rear, method) and is_pairing(other, front, rear, method)
+  claim if is_better(one, other, method) { total_worth(one, method) > total_worth(other, method) }
 
-  worth_by_parts(one, tolerance)
-  worth_by_parts(other, tolerance)
+  worth_by_parts(one, method)
+  worth_by_parts(other, method)
 }
 
-proof fn worth_by_parts(herds: [Herd], tolerance: Tolerance) {
-  require every herd in herds { is_fair(herd, tolerance) }
-  claim total_worth(herds, tolerance)
-    == pair_worth * pair_count(herds) - second_worth * herds.sum(time_gap) - herds.sum(size_gap)
-  claim 0 <= herds.sum(time_gap) <= 300 * pair_count(herds)
+proof fn worth_by_parts(herds: [Herd], method: Method) {
+  require every herd in herds { is_fair(herd, method) }
+  claim total_worth(herds, method)
+    == pair_worth * pair_count(herds)
+      - second_worth * time_gaps(herds, method)
+      - herds.sum(size_gap)
+  claim 0 <= time_gaps(herds, method) <= 300 * pair_count(herds)
   claim 0 <= herds.sum(size_gap) <= 99_999 * pair_count(herds)
   claim pair_count(herds) <= herds.filter_map(herd => herd.seen_from(:front)).size
 }
@@ -37,21 +39,21 @@ proof fn ceiling_holds(
   herds: [Herd],
   front: [Sighting],
   rear: [Sighting],
-  tolerance: Tolerance,
+  method: Method,
   prices: Prices,
 ) {
-  require is_pairing(herds, front, rear, tolerance)
-  claim total_worth(herds, tolerance)
-    <= front.sum(seen => best_gain(seen, rear, tolerance, prices))
+  require is_pairing(herds, front, rear, method)
+  claim total_worth(herds, method)
+    <= front.sum(seen => best_gain(seen, rear, method, prices))
       + rear.sum(seen => price(prices, seen))
 
-  herd_by_herd(herds, rear, tolerance, prices)
+  herd_by_herd(herds, rear, method, prices)
 
   // The herds have the front log's sightings in another order, which doesn't change a sum.
   permutation_sum(
     herds.filter_map(herd => herd.seen_from(:front)),
     front,
-    seen => best_gain(seen, rear, tolerance, prices),
+    seen => best_gain(seen, rear, method, prices),
   )
 
   // The same goes for the rear log's.
@@ -62,15 +64,15 @@ proof fn ceiling_holds(
   )
 }
 
-proof fn herd_by_herd(herds: [Herd], rear: [Sighting], tolerance: Tolerance, prices: Prices) {
+proof fn herd_by_herd(herds: [Herd], rear: [Sighting], method: Method, prices: Prices) {
   require every herd in herds {
     if herd is :both(_, seen) { rear.has(seen) }
   }
 
-  claim total_worth(herds, tolerance)
+  claim total_worth(herds, method)
     <= herds
         .filter_map(herd => herd.seen_from(:front))
-        .sum(seen => best_gain(seen, rear, tolerance, prices))
+        .sum(seen => best_gain(seen, rear, method, prices))
       + herds.filter_map(herd => herd.seen_from(:rear)).sum(seen => price(prices, seen))
 }
 

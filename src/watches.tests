@@ -1,0 +1,103 @@
+// The watch correction, from end to end.
+import calls { Edit }
+import test_tabs { BrowserTab, css }
+import server/scenarios { TestClient }
+import ../share/clock_time { ClockTime, clock }
+import ../share/sighting { Sighting }
+import ../share/survey { Method, Plan, WatchCorrection }
+import ./comparison { Comparison }
+import ./flights { Crew, cells, crew }
+import ./logs { seal_log }
+import ./main { play }
+import ./planning
+import ./results { type_in }
+import ./survey_results { change_plan }
+
+with scenarios
+
+// Ten herds of 10 Zebra, two minutes apart.
+fn ten_herds(from: Str) -> List<Sighting> {
+  List.filled_by(10, i => Sighting {
+    time: ClockTime { seconds: clock(from).seconds + 120 * i },
+    species: "Zebra",
+    size: 10,
+  })
+}
+
+fn crew_who_saw(anns: [Sighting], bos: [Sighting]) -> Crew {
+  flown = crew()
+  change_plan(flown.eve, 1, plan => Plan { ..plan, area: 10 })
+  type_in(flown.ann, anns)
+  type_in(flown.bo, bos)
+  seal_log(flown.ann)
+  seal_log(flown.bo)
+  flown
+}
+
+// They share eight herds, and Bo's watch was 40 seconds ahead.
+fn fast_watch_crew() -> Crew { crew_who_saw(ten_herds("07:00:00"), ten_herds("07:04:40")) }
+
+fn method_of(person: TestClient) -> Method { person.send(Server.flights.one(1)).method }
+
+pub fn correct_watch(person: TestClient, watch_correction: WatchCorrection) {
+  was = method_of(person)
+  _ = person.send(Server.results.set_method(1, Edit.of(was, Method { ..was, watch_correction })))
+}
+
+fn results_for(person: TestClient) -> Comparison {
+  person.send(Server.results.of_flight(1, none)) else panic("both logs are sealed")
+}
+
+// The seconds apart of each pair, as the table of herds shows them.
+fn gaps_in(tab: BrowserTab) -> List<Text> {
+  cells(tab, "Herds")
+    .filter(row => row.contains("| Both |"))
+    .map(row => Text(row.split_text(" | ").list()[5]))
+}
+
+test "sightings pair if their corrected times are within the tolerance" with test_tabs {
+  play(() => {
+    eve = fast_watch_crew().eve
+    corrections: [(WatchCorrection, Size, Str)] = [
+      (0, 0, ""), (40, 8, "0"), (20, 8, "20"), (60, 8, "20"), (19, 0, ""), (61, 0, ""),
+      (-40, 0, ""), (-80, 7, "0"), (280, 10, "0"), (281, 10, "1"), (3_600, 0, ""), (-3_600, 0, ""),
+    ]
+    for (correction, pairs, gap) in corrections {
+      correct_watch(eve, correction)
+      expect gaps_in(eve.open_tab("/flights/1")) == List.filled(pairs, Text(gap))
+
+      outcome = results_for(eve).outcome
+      expect outcome.tally.shared == pairs and outcome.tally.distinct() == 20 - pairs
+      expect eve.send(Server.flights.list())[0].outcome == outcome
+      expect eve.send(Server.results.trials(1)).first_where(it => it.tolerance == 20)?.outcome
+        == outcome
+    }
+  })
+}
+
+test "only an ecologist sets the correction, which she can on an archived flight too" {
+  play(() => {
+    Crew { eve, ann, bo, .. } = crew()
+    eve.send(Server.planning.set_archived(1, each(false, true)))
+    for observer in [ann, copy bo] {
+      expect correct_watch(observer, 40) fails e and e.kind is :forbidden
+    }
+
+    expect method_of(bo).watch_correction == 0
+    correct_watch(eve, 40)
+    expect method_of(bo).watch_correction == 40
+  })
+}
+
+test "a tolerance is tried and saved with the same correction" with test_tabs {
+  play(() => {
+    eve = fast_watch_crew().eve
+    correct_watch(eve, 40)
+    tab = eve.open_tab("/flights/1")
+    tab.click("5 s: 8 pairs, 12 herds")
+    expect gaps_in(tab).size == 8 and tab.count(css(".trial")) == 1
+    tab.click("Save 5 s")
+    expect gaps_in(tab).size == 8 and tab.count(css(".trial")) == 0
+    expect method_of(eve) == Method { tolerance: 5, watch_correction: 40 }
+  })
+}
