@@ -52,12 +52,19 @@ pub fn Flight.set_offered(edit self, seat: Seat, is_offered: Bool) {
   }
 }
 
-// An offer ends when its observer is replaced, even if they only move to the other seat.
+// An offer ends when its observer is replaced, even if they only move to the other seat. So does
+// the watch correction, which was between those two people's watches.
 pub fn Flight.with_plan(self, plan: Plan) -> Flight {
+  (front_stays, rear_stays) = (plan.front_id == @plan.front_id, plan.rear_id == @plan.rear_id)
   Flight {
     ..self,
     plan,
-    front_is_offered: @front_is_offered and plan.front_id == @plan.front_id,
-    rear_is_offered: @rear_is_offered and plan.rear_id == @plan.rear_id,
+    method: if front_stays and rear_stays {
+      @method
+    } else {
+      Method { ..@method, watch_correction: 0 }
+    },
+    front_is_offered: @front_is_offered and front_stays,
+    rear_is_offered: @rear_is_offered and rear_stays,
   }
 }

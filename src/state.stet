@@ -171,6 +171,13 @@ pub State is saved_state.Stored {
     kept_species = tx.keeps_rule("a species isn't taken off a flight's list", species_stay)
     proved require kept_species
 
+    fresh_watches = flights.all_changes(before.flights, (_, old_flight, new_flight) => {
+      observers_of(old_flight) == observers_of(new_flight) or is_uncorrected(new_flight)
+    })
+
+    kept_watches = tx.keeps_rule("a new observer starts with no watch correction", fresh_watches)
+    proved require kept_watches
+
     same_surveys = surveys.all_changes(before.surveys, (_, _, _) => false)
     kept_surveyors = tx.keeps_rule(
       "only an ecologist makes, changes or deletes a survey",
@@ -329,3 +336,10 @@ fn keeps_species(old_flight: Flight?, new_flight: Flight?) -> Bool {
   changed = new_flight else return true
   previous.species.all(species => changed.species.has(species))
 }
+
+fn observers_of(saved: Flight?) -> (Text, Text)? {
+  plan = try saved?.plan
+  (plan.front_id, plan.rear_id)
+}
+
+fn is_uncorrected(saved: Flight?) -> Bool { saved is none or saved?.method.watch_correction == 0 }

@@ -268,6 +268,19 @@ test "a species isn't taken off a flight's list" {
   expect not is_allowed(planned(), "eve", db => change_flight(edit db, it => it.species = ["Oryx"]))
 }
 
+test "a new observer starts with no watch correction" {
+  var corrected = planned()
+  change_flight(edit corrected, it => it.method.watch_correction = each(40, -40))
+  (seat, is_reset) = (each(Seat.front, Seat.rear), each(false, true))
+  is_saved = is_allowed(corrected, "eve", db => {
+    put_in(edit db, seat, "cy")
+    if is_reset { change_flight(edit db, it => it.method.watch_correction = 0) }
+  })
+
+  expect is_saved == is_reset
+  expect not is_allowed(State {}, "eve", db => db.flights.put(1, flight_in(corrected)))
+}
+
 fn put_survey(edit db: State, id: SurveyId, settings: SurveySettings) {
   db.surveys.put(id, Survey(settings))
 }

@@ -1,5 +1,6 @@
 // The watch correction, from end to end.
 import calls { Edit }
+import tasks
 import test_tabs { BrowserTab, css }
 import server/scenarios { TestClient }
 import ../share/clock_time { ClockTime, clock }
@@ -9,8 +10,10 @@ import ./comparison { Comparison }
 import ./flights { Crew, cells, crew }
 import ./logs { seal_log }
 import ./main { play }
+import ./people { invited }
 import ./planning
 import ./results { type_in }
+import ./seats { offer_seat }
 import ./survey_results { change_plan }
 
 with scenarios
@@ -99,5 +102,57 @@ test "a tolerance is tried and saved with the same correction" with test_tabs {
     tab.click("Save 5 s")
     expect gaps_in(tab).size == 8 and tab.count(css(".trial")) == 0
     expect method_of(eve) == Method { tolerance: 5, watch_correction: 40 }
+  })
+}
+
+// ## When an observer is replaced
+
+test "the correction returns to 0 when either observer is replaced, and nothing else does" {
+  play(() => {
+    (Crew { eve, plan, .. }, (_, cy_id)) = (crew(), invited("Cy"))
+    strict = Method { tolerance: 5, min_shared: 9 }
+    _ = eve.send(Server.results.set_method(1, Edit.of(Method {}, strict)))
+    correct_watch(eve, 40)
+    change_plan(eve, 1, it => Plan { ..it, strip: "Ndutu", ends: clock("09:00"), area: 3 })
+    expect method_of(eve).watch_correction == 40
+
+    (front_id, rear_id) =
+      each((plan.front_id, cy_id), (cy_id, plan.rear_id), (plan.rear_id, plan.front_id))
+    change_plan(eve, 1, it => Plan { ..it, front_id, rear_id })
+    expect method_of(eve) == strict
+    change_plan(eve, 1, _ => plan)
+    expect method_of(eve) == strict
+  })
+}
+
+test "after a seal, a replacement that's refused keeps the correction" {
+  play(() => {
+    (Crew { eve, ann, bo, .. }, (_, cy_id)) = (crew(), invited("Cy"))
+    seal_log(ann)
+    correct_watch(eve, 40)
+    expect change_plan(eve, 1, it => Plan { ..it, rear_id: cy_id }) fails e and e.kind is :invalid
+    expect method_of(eve).watch_correction == 40
+    offer_seat(bo)
+    change_plan(eve, 1, it => Plan { ..it, rear_id: cy_id })
+    expect method_of(eve).watch_correction == 0
+  })
+}
+
+test "a save that races with a replacement doesn't hand the old correction to the new observer" {
+  play(() => {
+    (Crew { eve, plan, .. }, (flo, _), (_, cy_id)) =
+      (crew(), invited("Flo", :ecologist), invited("Cy"))
+    correct_watch(eve, 40)
+    was = method_of(eve)
+    widening = Server.results.set_method(1, Edit.of(was, Method { ..was, tolerance: 30 }))
+    replacing = Server.planning.change(1, Edit.of(plan, Plan { ..plan, rear_id: cy_id }))
+    simulate(only: [], () => {
+      statuses = tasks.map_index(2, i => {
+        (if i == 0 { eve.post_call(widening) } else { flo.post_call(replacing) }).status()
+      })
+
+      expect (method_of(eve).tolerance, statuses) is (30, [200, 200]) | (20, [400, 200])
+      expect method_of(eve).watch_correction == 0
+    })
   })
 }

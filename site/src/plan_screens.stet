@@ -89,7 +89,7 @@ view ChangeFlight(id: Int) at "/flights/{id}/plan" in Shell {
       />
     </div>
     <small class="muted">
-      "A new observer starts with an empty log, and nobody sees what the old one typed. An observer who has sealed can't be replaced, and the other then has to offer their seat first, unless their account is disabled or their invitation withdrawn."
+      "A new observer starts with an empty log, and nobody sees what the old one typed. The watch correction returns to 0. An observer who has sealed can't be replaced, and the other then has to offer their seat first, unless their account is disabled or their invitation withdrawn."
     </small>
     <BriefingField plan={edit @draft}/>
     <footer>
