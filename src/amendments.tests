@@ -36,9 +36,9 @@ fn move_to_ndutu(eve: TestClient) {
   replan(eve, plan => Plan { ..plan, strip: "Ndutu", date })
 }
 
-// The download's last column, with its heading.
-fn last_column(person: TestClient) -> List<Text> {
-  csv.rows(person.get("/downloads/1").body, ',').map(row => Text(row.last() else ""))
+// The download's last column but one, with its heading.
+fn changed_column(person: TestClient) -> List<Text> {
+  csv.rows(person.get("/downloads/1").body, ',').map(row => Text(row[row.size - 2]))
 }
 
 fn twelve_rows_of(cell: Str) -> List<Text> {
@@ -49,7 +49,7 @@ test "a finished flight that's moved says so on its page and in its download" wi
   play(() => {
     Crew { eve, ann, .. } = sealed_crew()
     move_to_ndutu(eve)
-    expect last_column(eve) == twelve_rows_of("yes")
+    expect changed_column(eve) == twelve_rows_of("yes")
     expect ann.open_tab("/flights/1").has_text(css("main"), "Naabi")
   })
 }
@@ -69,7 +69,7 @@ test "the flight's people see each change in order, with who made it and when" w
     replan(eve, plan => Plan { ..plan, briefing: "Fly at 300 feet." })
     _ = eve.send(Server.results.set_method(1, Edit.of(Method {}, Method { tolerance: 30 })))
     expect not eve.open_tab("/flights/1").is_visible("Changed after sealing")
-    expect last_column(eve) == twelve_rows_of("no")
+    expect changed_column(eve) == twelve_rows_of("no")
 
     move_to_ndutu(eve)
     wait(5m)
@@ -88,7 +88,7 @@ test "the flight's people see each change in order, with who made it and when" w
     }
 
     expect eve.send(Server.results.of_flight(1, none))?.outcome.estimate?.herds == 12
-    expect last_column(eve) == twelve_rows_of("yes")
+    expect changed_column(eve) == twelve_rows_of("yes")
     expect record_for(joined("Cy")) fails e and e.kind is :not_found
   })
 }
@@ -123,7 +123,7 @@ test "what's changed before any seal, or on another flight, isn't in a flight's 
     ann.send(Server.logs.seal(2, Seen.of(0)))
     _ = eve.send(Server.planning.change(2, Edit.of(plan, Plan { ..plan, strip: "Gol" })))
     expect eve.send(Server.amendments.of_flight(2)).size == 1
-    expect record_for(eve).is_empty() and last_column(eve) == twelve_rows_of("no")
+    expect record_for(eve).is_empty() and changed_column(eve) == twelve_rows_of("no")
   })
 }
 

@@ -51,7 +51,7 @@ const header: List<Text> = [
   "strip", "date", "tolerance_seconds", "species",
   "front_observer", "front_time", "front_size",
   "rear_observer", "rear_time", "rear_size",
-  "changed_after_sealing",
+  "changed_after_sealing", "watch_correction_seconds",
 ]
 
 fn sheet_of(saved: Flight, logs: Logs, names: Names, is_changed: Bool) -> csv.Writer {
@@ -89,6 +89,7 @@ fn rows_of(saved: Flight, logs: Logs, names: Names, is_changed: Bool) -> List<Li
     row.extend(seat_cells(front, herd, :front))
     row.extend(seat_cells(rear, herd, :rear))
     row.push(if is_changed { "yes" } else { "no" })
+    row.push("{found.method.watch_correction}")
     row
   })
 }

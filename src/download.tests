@@ -17,12 +17,14 @@ test "the sheet has each distinct herd once, in order of time" {
     reply = finished_crew().eve.get("/downloads/1")
     rows = csv.rows(reply.body, ',').map(row => row.join("|"))
     expect rows.size == 16
-      and rows[0].ends_with("rear_observer|rear_time|rear_size|changed_after_sealing")
+      and rows[0].ends_with(
+        "rear_observer|rear_time|rear_size|changed_after_sealing|watch_correction_seconds"
+      )
     expect rows[8..12] == [
-      "Naabi Plain|2027-03-01|20|Zebra|Ann|07:10:00|4|Bo|||no",
-      "Naabi Plain|2027-03-01|20|Wildebeest|Ann|07:20:00|100|Bo|07:19:45|121|no",
-      "Naabi Plain|2027-03-01|20|Wildebeest|Ann|07:30:00|60|Bo|||no",
-      "Naabi Plain|2027-03-01|20|Wildebeest|Ann|||Bo|07:30:25|50|no",
+      "Naabi Plain|2027-03-01|20|Zebra|Ann|07:10:00|4|Bo|||no|0",
+      "Naabi Plain|2027-03-01|20|Wildebeest|Ann|07:20:00|100|Bo|07:19:45|121|no|0",
+      "Naabi Plain|2027-03-01|20|Wildebeest|Ann|07:30:00|60|Bo|||no|0",
+      "Naabi Plain|2027-03-01|20|Wildebeest|Ann|||Bo|07:30:25|50|no|0",
     ]
   })
 }

@@ -185,9 +185,9 @@ test "the tables, the timeline and the sheet all show the pairs with the closest
     expect tab.attribute(css(".timeline .pair[x1='0%']"), "x2") == "0.5%"
     expect tab.attribute(css(".timeline .pair[x1='0.3%']"), "x2") == "0.4%"
     expect csv.rows(eve.get("/downloads/1").body, ',')[1..].map(row => row[4..].join("|")) == [
-      "Ann|07:00:00|100|Bo|07:00:18|100|no",
-      "Ann|07:00:12|5|Bo|07:00:15|5|no",
-      "Ann|||Bo|07:00:18|4|no",
+      "Ann|07:00:00|100|Bo|07:00:18|100|no|0",
+      "Ann|07:00:12|5|Bo|07:00:15|5|no|0",
+      "Ann|||Bo|07:00:18|4|no|0",
     ]
   })
 }

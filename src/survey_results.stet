@@ -2,7 +2,7 @@
 import time
 import server/backend { User }
 import ../share/sighting { Sighting }
-import ../share/survey { Area, SurveySettings, Tolerance }
+import ../share/survey { Area, SurveySettings, Tolerance, WatchCorrection }
 import ../share/tally { Tally }
 import ./access { Surveyed, is_both_sealed, saved_log }
 import ./account { Names }
@@ -18,6 +18,7 @@ pub data SurveyFlight {
   strip: Text,
   date: time.Date,
   tolerance: Tolerance,
+  watch_correction: WatchCorrection,
   area: Area?,
   is_archived: Bool,
   is_changed_after_sealing: Bool,
@@ -89,6 +90,7 @@ fn shown(
     strip: it.saved.plan.strip,
     date: it.saved.plan.date,
     tolerance: it.saved.method.tolerance,
+    watch_correction: it.saved.method.watch_correction,
     area: it.saved.plan.area,
     is_archived: it.saved.is_archived,
     is_changed_after_sealing: it.is_changed,

@@ -213,8 +213,8 @@ test "a survey's page shows its figures, its observers and its flights" with tes
     expect cells(tab, "Observers")
       == ["Ann | 5 of 7 | Too few shared", "Bo | 9 of 15 | 60%", "Cy | 4 of 6 | Too few shared"]
     expect cells(tab, "Flights") == [
-      "Naabi Plain | 1 | Mar 1, 2027 | 20 s | 10.00 km² | 5 | 3 | 2 | Counted",
-      "Gol | 2 | Mar 1, 2027 | 20 s | 15.00 km² | 4 | 2 | 3 | Counted",
+      "Naabi Plain | 1 | Mar 1, 2027 | 20 s | 0 s | 10.00 km² | 5 | 3 | 2 | Counted",
+      "Gol | 2 | Mar 1, 2027 | 20 s | 0 s | 15.00 km² | 4 | 2 | 3 | Counted",
     ]
     for caution in [
       "cover only the strips",
@@ -242,8 +242,8 @@ test "an open survey follows its flights, and marks them" with test_tabs {
     expect tab.is_visible("2 flights counted · 1 waiting")
     expect cells(tab, "Species")[0].ends_with("158 | No area for flight 2")
     expect cells(tab, "Flights")[1..] == [
-      "Ndutu | 2 | Mar 1, 2027 | 20 s | Not given | 4 | 2 | 3 | Counted Archived Changed after sealing",
-      "Moru | 3 | Mar 1, 2027 | 20 s | 5.00 km² |  |  |  | Waiting",
+      "Ndutu | 2 | Mar 1, 2027 | 20 s | 0 s | Not given | 4 | 2 | 3 | Counted Archived Changed after sealing",
+      "Moru | 3 | Mar 1, 2027 | 20 s | 0 s | 5.00 km² |  |  |  | Waiting",
     ]
 
     change_plan(eve, 1, plan => Plan { ..plan, area: none })

@@ -1,10 +1,11 @@
 // The watch correction, from end to end.
 import calls { Edit }
+import csv
 import tasks
 import test_tabs { BrowserTab, css }
-import server/scenarios { TestClient }
+import server/scenarios { TestClient, wait }
 import ../share/clock_time { ClockTime, clock }
-import ../share/sighting { Sighting }
+import ../share/sighting { Sighting, seen }
 import ../share/survey { Method, Plan, WatchCorrection }
 import ./comparison { Comparison }
 import ./flights { Crew, cells, crew }
@@ -15,6 +16,7 @@ import ./planning
 import ./results { type_in }
 import ./seats { offer_seat }
 import ./survey_results { change_plan }
+import ./surveys { survey_of }
 
 with scenarios
 
@@ -102,6 +104,59 @@ test "a tolerance is tried and saved with the same correction" with test_tabs {
     tab.click("Save 5 s")
     expect gaps_in(tab).size == 8 and tab.count(css(".trial")) == 0
     expect method_of(eve) == Method { tolerance: 5, watch_correction: 40 }
+  })
+}
+
+// ## Surveys and downloads
+
+fn lines_at(person: TestClient, path: Str) -> List<Text> {
+  csv.rows(person.get("/downloads/{path}").body, ',').map(row => row.join(","))
+}
+
+test "a survey and both downloads follow the saved correction" with test_tabs {
+  play(() => {
+    eve = fast_watch_crew().eve
+    tab = eve.open_tab("/surveys/{survey_of(eve, "Dry season", [1])}")
+    expect cells(tab, "Species")[0] == "Zebra | 0 | 20 | Too few shared |  | 200 |  | "
+    correct_watch(eve, 40)
+    wait(3s)
+    expect cells(tab, "Species")[0] == "Zebra | 8 | 12 | 12 | 12 to 17 | 120 | 120 | 12.00"
+    expect cells(tab, "Flights")
+      == ["Naabi Plain | 1 | Mar 1, 2027 | 20 s | 40 s | 10.00 km² | 8 | 2 | 2 | Counted"]
+
+    (own, stacked) = (lines_at(eve, "1"), lines_at(eve, "surveys/1"))
+    expect own[0].ends_with(",changed_after_sealing,watch_correction_seconds")
+    expect stacked[0].ends_with(",changed_after_sealing,watch_correction_seconds,area_km2")
+    expect own.size == 13 and own[1..].all(line => line.ends_with(",no,40"))
+    expect stacked.size == 13 and stacked[1..].all(line => line.ends_with(",no,40,10.00"))
+  })
+}
+
+test "a negative correction is downloaded as a plain number" {
+  play(() => {
+    eve = fast_watch_crew().eve
+    correct_watch(eve, -80)
+    lines = lines_at(eve, "1")  // This would keep a ' that marked the cell as text.
+    expect lines.size == 14 and lines[1..].all(line => line.ends_with(",no,-80"))
+  })
+}
+
+test "the table and the sheet show, and are in order of, the times as typed" with test_tabs {
+  play(() => {
+    // Bo's Eland was really the first herd of all.
+    anns = [seen("07:04:00", "Zebra"), seen("07:04:10", "Wildebeest")]
+    eve = crew_who_saw(anns, [seen("07:04:20", "Eland"), seen("07:04:40", "Zebra")]).eve
+    correct_watch(eve, 40)
+    expect cells(eve.open_tab("/flights/1"), "Herds") == [
+      "07:04:00 | Zebra | Both | 10 at 07:04:00 | 10 at 07:04:40 | 0",
+      "07:04:10 | Wildebeest | Only Ann | 10 at 07:04:10 | — | ",
+      "07:04:20 | Eland | Only Bo | — | 10 at 07:04:20 | ",
+    ]
+    expect lines_at(eve, "1")[1..] == [
+      "Naabi Plain,2027-03-01,20,Zebra,Ann,07:04:00,10,Bo,07:04:40,10,no,40",
+      "Naabi Plain,2027-03-01,20,Wildebeest,Ann,07:04:10,10,Bo,,,no,40",
+      "Naabi Plain,2027-03-01,20,Eland,Ann,,,Bo,07:04:20,10,no,40",
+    ]
   })
 }
 

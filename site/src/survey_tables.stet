@@ -118,6 +118,7 @@ pub view FlightTable(flights: List<SurveyFlight>) {
     data_table.column("flight.id", "Flight"),
     data_table.column("flight.date", "Date"),
     data_table.column("flight.tolerance", "Tolerance"),
+    data_table.column("flight.watch_correction", "Watch correction"),
     data_table.column("flight.area", "Area"),
     data_table.column("shared", "Shared"),
     data_table.column("front_only", "Front only"),
@@ -133,6 +134,7 @@ pub view FlightTable(flights: List<SurveyFlight>) {
         "flight.strip" => <a class="row-link" href="/flights/{flight.id}">{flight.strip}</a>
         "flight.date" => "{locale.date(flight.date)}"
         "flight.tolerance" => "{flight.tolerance} s"
+        "flight.watch_correction" => "{flight.watch_correction.with_commas()} s"
         "flight.area" => if flight.area is some(area) {
           "{area.text().with_commas()} km²"
         } else {
