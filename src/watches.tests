@@ -107,6 +107,58 @@ test "a tolerance is tried and saved with the same correction" with test_tabs {
   })
 }
 
+// ## The timeline
+
+test "the timeline draws each sighting at its corrected time, and labels it as typed"
+    with test_tabs {
+  play(() => {
+    eve = crew_who_saw([seen("07:04:00", "Zebra")], [seen("07:04:40", "Zebra")]).eve
+    correct_watch(eve, 40)
+    tab = eve.open_tab("/flights/1")
+    for end in ["x1", "x2"] { expect tab.attribute(css(".timeline .pair"), end) == "6.7%" }
+    for seat in ["front", "rear"] {
+      expect tab.attribute(css("circle.seat-{seat}"), "cx") == "6.7%"
+    }
+
+    expect tab.name_of(css("circle.seat-rear")) == "Bo: 10 at 07:04:40"
+    expect tab.is_visible("Bo, below, at corrected times")
+  })
+}
+
+test "a sighting that's corrected to before midnight pairs, and is shown as typed" with test_tabs {
+  play(() => {
+    anns = [seen("00:00:00", "Zebra"), seen("23:59:40", "Zebra")]
+    eve = crew_who_saw(anns, [seen("00:00:10", "Zebra")]).eve
+    change_plan(eve, 1, plan => Plan { ..plan, starts: clock("00:00"), ends: clock("01:00") })
+    correct_watch(eve, 30)
+    expect cells(eve.open_tab("/flights/1"), "Herds") == [
+      "00:00:00 | Zebra | Both | 10 at 00:00:00 | 10 at 00:00:10 | 20",
+      "23:59:40 | Zebra | Only Ann | 10 at 23:59:40 | — | ",
+    ]
+
+    correct_watch(eve, 31)
+    tab = eve.open_tab("/flights/1")
+    expect cells(tab, "Herds").size == 3 and gaps_in(tab).is_empty()
+    expect tab.count(css(".alone circle")) == 3
+    expect tab.attribute(css("circle.seat-rear"), "cx") == "0%"
+  })
+}
+
+test "the timeline runs on past either midnight" with test_tabs {
+  play(() => {
+    (typed, starts, ends, correction, place) = each(
+      ("00:00", "00:00", "00:30", WatchCorrection(3_600), "0%"),
+      ("23:30", "23:00", "23:30", WatchCorrection(-3_600), "100%"),
+    )
+    eve = crew_who_saw([], [seen(typed, "Zebra")]).eve
+    change_plan(eve, 1, plan => Plan { ..plan, starts: clock(starts), ends: clock(ends) })
+    correct_watch(eve, correction)
+    tab = eve.open_tab("/flights/1")
+    expect tab.attribute(css("circle.seat-rear"), "cx") == place
+    expect tab.texts(css(".axis text")).join(" ") == "23:00 23:15 23:30 23:45 00:00 00:15 00:30"
+  })
+}
+
 // ## Surveys and downloads
 
 fn lines_at(person: TestClient, path: Str) -> List<Text> {
