@@ -3,7 +3,7 @@ import server/access_test { Customer }
 import server/scenarios { TestClient, anonymous }
 import server/two_worlds
 import ../share/sighting { Sighting, seen }
-import ../share/survey { Method, Plan, Species, SurveyName, SurveySettings }
+import ../share/survey { Method, Plan, Species, SurveyName, SurveySettings, WatchCorrection }
 import ./account { joined, signed_in }
 import ./main { play }
 import ./people { id_of, invited }
@@ -88,7 +88,9 @@ fn set_up_users(name: Str) -> Customer {
     observer.send(Server.logs.seal(finished_id, Seen.of(1)))
   }
 
-  stricter = Edit.of(Method {}, Method { tolerance: 10, min_shared: 9 })
+  // This puts one user's sighting outside the flight's times, so that their counts differ.
+  watch_correction: WatchCorrection = if name == access_test.names[0] { 5 } else { 3_600 }
+  stricter = Edit.of(Method {}, Method { tolerance: 10, min_shared: 9, watch_correction })
   _ = admin.send(Server.results.set_method(finished_id, stricter))
   season = SurveySettings { name: SurveyName("{name} season") }
   survey_id = survey_of(admin, season.name, [flight_id, finished_id])

@@ -15,6 +15,7 @@ import ./seats
 import ./state { database }
 import ./survey_results
 import ./surveys
+import ./watches
 
 // To keep one user from filling the server, add `calls_per_tenant` (`stet doc OVERLOAD`).
 pub fn config() -> http.Config {
@@ -37,6 +38,7 @@ pub fn add(edit router: backend.Router) {
   seats.add_routes(edit router)
   survey_results.add_routes(edit router)
   surveys.add_routes(edit router)
+  watches.add_routes(edit router)
   backend.add_sign_out(edit router, database)
   router.background(() => account_mail.send_codes(database))
   router.background(() => account_mail.send_links(database))

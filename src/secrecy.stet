@@ -21,6 +21,7 @@ import ./sighting_log { Entry, SightingLog }
 import ./state { State }
 import ./survey_results
 import ./surveys
+import ./watches
 
 // Any row, and anything to put in its place. None removes it.
 pub type Swap =
@@ -135,6 +136,13 @@ pub fn trials_tell_nothing(edit db: State, user: User, id: Int, swap: Swap) -> P
   claim result
 
   read_tells_nothing(edit db, user, swap, it => results.trials(user, it, id))
+}
+
+pub fn moved_tells_nothing(edit db: State, user: User, id: Int, swap: Swap) -> ProofOnly<Bool>
+    fails nothing {
+  claim result
+
+  read_tells_nothing(edit db, user, swap, it => watches.moved(user, it, id))
 }
 
 pub fn download_tells_nothing(edit db: State, user: User, id: Int, swap: Swap) -> ProofOnly<Bool>

@@ -13,6 +13,7 @@ import ./people { invited }
 import ./planning
 import ./seats { offer_seat }
 import ./surveys { survey_of }
+import ./watches { correct_watch }
 
 with scenarios
 
@@ -23,7 +24,9 @@ fn carry_on(eve: TestClient, bo: TestClient, plan: Plan) {
   _ = bo.send(Server.logs.paste(1, "07:40 Eland 3"))
   _ = bo.send(Server.logs.correct(1, 1, Edit.of(zebra, eland)))
   bo.send(Server.logs.remove(1, Seen.of(log_of(bo).entries[1])))
-  _ = eve.send(Server.results.set_method(1, Edit.of(Method {}, Method { tolerance: 30 })))
+  _ = eve.send(
+    Server.results.set_method(1, Edit.of(Method {}, Method { tolerance: 30, watch_correction: 40 }))
+  )
   _ = eve.send(Server.planning.change(1, Edit.of(plan, Plan { ..plan, strip: "Ndutu" })))
   _ = eve.send(Server.planning.add(plan, ["Zebra"]))
   dry = SurveySettings { name: "Dry season" }
@@ -90,6 +93,23 @@ test "neither a refusal, an offer nor the record tells whether Ann had logged an
   })
 }
 
+// Here Ann sits in the rear, so hers are the sightings that the watch correction moves.
+test "a watch correction doesn't tell whether Ann has logged anything" {
+  set_time_limit(5m)
+  two_worlds.run(play, worlds => {
+    Crew { eve, ann, bo, plan } = crew()
+    swapped = Plan { ..plan, front_id: plan.rear_id, rear_id: plan.front_id }
+    _ = eve.send(Server.planning.change(1, Edit.of(plan, swapped)))
+    _ = worlds.secretly(
+      owner: ann,
+      outsiders: [copy bo, copy eve, anonymous()],
+      () => ann.post_call(Server.logs.add(1, seen("07:00", "Zebra"))),
+    )
+    carry_on(eve, bo, swapped)
+    seal_log(bo)
+  })
+}
+
 // Here the secret is a survey's choice of flights.
 test "an observer can't tell whether their flight is in a survey" {
   set_time_limit(5m)
@@ -124,6 +144,19 @@ test "an open page is sent nothing while someone else types, until they seal" wi
     seal_log(ann)
     wait(3s)
     for i, tab in tabs { expect tab.received_text() != before[i] }
+  })
+}
+
+test "nor is it while the rear observer types sightings that a correction moves" with test_tabs {
+  play(() => {
+    Crew { eve, ann, bo, .. } = crew()
+    correct_watch(eve, 40)
+    tabs = [ann.open_tab("/flights/1"), eve.open_tab("/flights/1")]
+    wait(3s)
+    before = tabs.map(tab => tab.received_text())
+    bo.send(Server.logs.add(1, seen("07:00", "Zebra")))
+    wait(3s)
+    expect tabs.map(tab => tab.received_text()) == before
   })
 }
 

@@ -1,12 +1,13 @@
-// The watch correction, from end to end.
 import calls { Edit }
 import csv
 import tasks
 import test_tabs { BrowserTab, css }
-import server/scenarios { TestClient, wait }
+import server/scenarios { TestClient, kill, start, wait }
 import ../share/clock_time { ClockTime, clock }
 import ../share/sighting { Sighting, seen }
 import ../share/survey { Method, Plan, WatchCorrection }
+import ./account { joined }
+import ./amendments { record_for }
 import ./comparison { Comparison }
 import ./flights { Crew, cells, crew }
 import ./logs { seal_log }
@@ -104,6 +105,100 @@ test "a tolerance is tried and saved with the same correction" with test_tabs {
     tab.click("Save 5 s")
     expect gaps_in(tab).size == 8 and tab.count(css(".trial")) == 0
     expect method_of(eve) == Method { tolerance: 5, watch_correction: 40 }
+  })
+}
+
+// ## The sentence about watches
+
+fn notices(tab: BrowserTab) -> List<Text> { tab.texts(css(".watches")) }
+
+fn figures(tab: BrowserTab) -> Text { tab.texts(css(".figures dd")).join(" | ") }
+
+test "a correction gives an estimate, which all the flight's people see, and 0 undoes it"
+    with test_tabs {
+  play(() => {
+    Crew { eve, ann, bo, .. } = fast_watch_crew()
+    (at_first, sheet) = (eve.open_tab("/flights/1"), lines_at(eve, "1"))
+    expect notices(at_first).is_empty() and at_first.has_text(css(".too-few"), "shared 0,")
+    (found, screen) = (results_for(eve), at_first.screen())
+
+    correct_watch(eve, 40)
+    if each(false, true) {
+      kill()
+      start([])
+    }
+
+    for person in [copy eve, ann, bo] {
+      tab = person.open_tab("/flights/1")
+      expect notices(tab) == [
+        "Bo's watch was 40 s ahead of Ann's. Sightings moved: 10. Outside the flight's times: 0.",
+      ]
+      expect figures(tab)
+        == "12 | 95% range 12 to 17 | 0 | beyond the 12 seen | 80% | saw 8 of Bo's 10 | 80% | saw 8 of Ann's 10"
+      expect tab.is_visible("0 s: 8 pairs, 12 herds")
+      expect cells(tab, "Herds")[2]
+        == "07:04:00 | Zebra | Both | 10 at 07:04:00 | 10 at 07:04:40 | 0"
+      expect cells(person.open_tab("/"), "Flights")[0].ends_with("| 12 | 12")
+      expect record_for(person).is_empty()
+    }
+
+    correct_watch(eve, 0)
+    expect results_for(eve) == found and lines_at(eve, "1") == sheet
+    expect eve.open_tab("/flights/1").screen() == screen
+  })
+}
+
+test "a watch that was behind says so" with test_tabs {
+  play(() => {
+    eve = fast_watch_crew().eve
+    correct_watch(eve, -80)
+    tab = eve.open_tab("/flights/1")
+    expect notices(tab)
+      == ["Bo's watch was 80 s behind Ann's. Sightings moved: 10. Outside the flight's times: 0."]
+    expect figures(tab).starts_with("14 | 95% range 13 to 21")
+  })
+}
+
+test "a corrected time at the flight's very start or end isn't outside it" with test_tabs {
+  play(() => {
+    eve = fast_watch_crew().eve
+    tab = eve.open_tab("/flights/1")
+    counts: [(WatchCorrection, Int)] = [
+      (280, 0), (281, 1), (-2_240, 0), (-2_241, 1), (3_600, 10), (-3_600, 10),
+    ]
+    for (correction, outside) in counts {
+      correct_watch(eve, correction)
+      wait(3s)
+      expect notices(tab)[0].ends_with("moved: 10. Outside the flight's times: {outside}.")
+    }
+  })
+}
+
+test "until both logs are sealed, only the rear observer is told what a correction moves"
+    with test_tabs {
+  play(() => {
+    Crew { eve, ann, bo, .. } = crew()
+    correct_watch(eve, 40)
+    (bos, others) =
+      (bo.open_tab("/flights/1"), [eve.open_tab("/flights/1"), ann.open_tab("/flights/1")])
+    type_in(ann, [seen("07:30:00", "Zebra")])
+    type_in(bo, [seen("07:00:39", "Zebra"), seen("07:30:40", "Zebra")])
+    (first, second) = each((copy ann, copy bo), (copy bo, copy ann))
+    seal_log(first)
+    wait(3s)
+    counted =
+      "Bo's watch was 40 s ahead of Ann's. Sightings moved: 2. Outside the flight's times: 1."
+    expect notices(bos) == [counted]
+    for tab in others {
+      expect notices(tab) == [
+        "Bo's watch was 40 s ahead of Ann's. The sightings that this moves are counted once both logs are sealed.",
+      ]
+    }
+
+    seal_log(second)
+    wait(3s)
+    for tab in others { expect notices(tab) == [counted] }
+    expect joined("Cy").send(Server.watches.moved(1)) fails e and e.kind is :not_found
   })
 }
 

@@ -8,12 +8,14 @@ import ../../src/flights { ShownFlight }
 import ../../src/planning
 import ../../src/results
 import ../../src/seats
+import ../../src/watches
 import ./change_record { ChangeRecord }
 import ./layout { Shell }
 import ./log_panel { LogPanel }
 import ./results_panel { ResultsPanel }
 import ./stage { is_mine_to_seal, observer_in }
 import ./tolerance_panel { MethodEditor }
+import ./watch_panel { WatchNotice }
 
 // `trying` is a tolerance to show the results for, in place of the saved one.
 view FlightScreen(id: Int, edit trying: Tolerance? = none) at "/flights/{id}" in Shell {
@@ -21,6 +23,7 @@ view FlightScreen(id: Int, edit trying: Tolerance? = none) at "/flights/{id}" in
   live found = await Server.results.of_flight(id, @trying)
   live trials = await Server.results.trials(id)
   live changes = await Server.amendments.of_flight(id)
+  live moved = await Server.watches.moved(id)
   live plan = @flight.plan
 
   <title>"{@plan.strip} · Herd Count"</title>
@@ -41,6 +44,7 @@ view FlightScreen(id: Int, edit trying: Tolerance? = none) at "/flights/{id}" in
       "This flight is archived. Its logs can't be written or sealed until an ecologist restores it."
     </p>
   }
+  if @flight.method.watch_correction != 0 { <WatchNotice flight={@flight} moved={@moved}/> }
   if not @plan.briefing.is_blank() { <p class="briefing">{@plan.briefing}</p> }
   <ul class="seats" aria-label="Observers">
     for seat in Seat.all { <SeatCard flight={@flight} seat={seat}/> }

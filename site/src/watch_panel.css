@@ -1,0 +1,1 @@
+.watches { display: flex; align-items: center; gap: 0.75rem; max-width: none; overflow-wrap: anywhere }
