@@ -108,6 +108,59 @@ test "a tolerance is tried and saved with the same correction" with test_tabs {
   })
 }
 
+// ## Setting it on the page
+
+const field = "Seconds that Bo's watch was ahead of Ann's"
+
+test "an ecologist types a correction, even before any sighting" with test_tabs {
+  play(() => {
+    Crew { eve, bo, .. } = crew()
+    expect not bo.open_tab("/flights/1").is_visible("Watch correction: 0 s")
+    (typed, saved, shown) =
+      each(("40", 40, "40"), ("-3600", -3_600, "-3,600"), ("3600", 3_600, "3,600"))
+    tab = eve.open_tab("/flights/1")
+    tab.click("Watch correction: 0 s")
+    tab.type(field, typed)
+    tab.click("Save")
+    expect tab.is_visible("Watch correction: {shown} s") and not tab.is_visible(field)
+    expect method_of(bo).watch_correction == saved
+  })
+}
+
+test "a correction that's out of range, or isn't whole, is refused" with test_tabs {
+  play(() => {
+    eve = crew().eve
+    tab = eve.open_tab("/flights/1")
+    tab.click("Watch correction: 0 s")
+    (typed, message) = each(
+      ("3601", "Choose a correction from -3,600 to 3,600 seconds."),
+      ("-3601", "Choose a correction from -3,600 to 3,600 seconds."),
+      ("1.5", "whole number"),
+    )
+    tab.type(field, typed)
+    tab.click("Save")
+    expect tab.has_text(css("form"), message)
+    expect method_of(eve) == Method {}
+  })
+}
+
+test "a dialog that was already open doesn't undo another ecologist's save" with test_tabs {
+  play(() => {
+    (eve, (flo, _)) = (fast_watch_crew().eve, invited("Flo", :ecologist))
+    (eves, flos) = (eve.open_tab("/flights/1"), flo.open_tab("/flights/1"))
+    eves.click("Tolerance: 20 s")
+    eves.type("Time tolerance in seconds", "5")
+    flos.click("Watch correction: 0 s")
+    flos.type(field, "40")
+    (first, second) = each((eves, flos), (flos, eves))
+    first.click("Save")
+    wait(3s)
+    second.click("Save")  // This press is stopped, to say that something has changed.
+    second.click("Save")
+    expect method_of(eve) == Method { tolerance: 5, watch_correction: 40 }
+  })
+}
+
 // ## The sentence about watches
 
 fn notices(tab: BrowserTab) -> List<Text> { tab.texts(css(".watches")) }

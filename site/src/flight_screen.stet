@@ -15,7 +15,7 @@ import ./log_panel { LogPanel }
 import ./results_panel { ResultsPanel }
 import ./stage { is_mine_to_seal, observer_in }
 import ./tolerance_panel { MethodEditor }
-import ./watch_panel { WatchNotice }
+import ./watch_panel { WatchEditor, WatchNotice }
 
 // `trying` is a tolerance to show the results for, in place of the saved one.
 view FlightScreen(id: Int, edit trying: Tolerance? = none) at "/flights/{id}" in Shell {
@@ -76,6 +76,7 @@ fn waiting_note(flight: ShownFlight) -> Text {
 
 view FlightButtons(flight: ShownFlight, on.new_method) {
   var is_choosing = false
+  var is_correcting = false
 
   <div class="row">
     <button class="ghost" on.click={@is_choosing = true}>
@@ -84,6 +85,10 @@ view FlightButtons(flight: ShownFlight, on.new_method) {
     if @is_choosing {
       <MethodEditor flight={flight} on.saved={on.new_method()} on.close={@is_choosing = false}/>
     }
+    <button class="ghost" on.click={@is_correcting = true}>
+      <Icon name={icons.watch}/>"Watch correction: {flight.method.watch_correction.with_commas()} s"
+    </button>
+    if @is_correcting { <WatchEditor flight={flight} on.close={@is_correcting = false}/> }
     <a class="button ghost" href="/flights/{flight.id}/plan"><Icon name={icons.pencil}/>"Change"</a>
     <button
       class="ghost"

@@ -1,7 +1,10 @@
-// A flight's watch correction, as its people see it.
+// A flight's watch correction, as its people see it and an ecologist sets it.
+import editing { Draft }
 import icons { Icon }
 import ../../src/flights { ShownFlight }
+import ../../src/results
 import ../../src/watches { Moved }
+import ./layout { Field, FormDialog }
 
 // `moved` is none for someone who may not read the rear log yet.
 pub view WatchNotice(flight: ShownFlight, moved: Moved?) {
@@ -19,4 +22,32 @@ pub view WatchNotice(flight: ShownFlight, moved: Moved?) {
       }
     </span>
   </p>
+}
+
+pub view WatchEditor(flight: ShownFlight, on.close) {
+  var draft = Draft.of(flight.method)
+
+  <FormDialog label="Watch correction" on.close={on.close()}>
+    <form
+      edits={edit @draft}
+      key={flight.id}
+      on.submit={
+        await Server.results.set_method(flight.id, form)
+        on.close()
+      }
+    >
+      <h2>"Watch correction"</h2>
+      // This has no `inputmode`, since a phone's number pad may have no minus sign.
+      <Field
+        label="Seconds that {flight.rear.name}'s watch was ahead of {flight.front.name}'s"
+        hint="If it was behind, use a minus sign. This is taken off the rear log's times before pairing."
+        value={edit @draft.watch_correction}
+        required
+      />
+      <footer>
+        <button class="primary">"Save"</button>
+        <button type="button" on.click={on.close()}>"Cancel"</button>
+      </footer>
+    </form>
+  </FormDialog>
 }
