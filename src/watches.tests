@@ -16,6 +16,7 @@ import ./people { invited }
 import ./planning
 import ./results { type_in }
 import ./seats { offer_seat }
+import ./state { UserName }
 import ./survey_results { change_plan }
 import ./surveys { survey_of }
 
@@ -144,6 +145,19 @@ test "a correction that's out of range, or isn't whole, is refused" with test_ta
   })
 }
 
+test "the sentence and the dialog fit on a phone, even with the longest name" with test_tabs {
+  play(() => {
+    Crew { eve, bo, .. } = crew()
+    _ = bo.send(Server.account.rename(Edit.of("Bo", UserName("W".repeat(100)))))
+    correct_watch(eve, -3_600)
+    tab = eve.open_tab("/flights/1")
+    tab.resize(360, 800)
+    expect not tab.overflows_horizontally(css(".watches"))
+    tab.click("Watch correction: -3,600 s")
+    expect not tab.overflows_horizontally(css("dialog form"))
+  })
+}
+
 test "a dialog that was already open doesn't undo another ecologist's save" with test_tabs {
   play(() => {
     (eve, (flo, _)) = (fast_watch_crew().eve, invited("Flo", :ecologist))
@@ -244,7 +258,7 @@ test "until both logs are sealed, only the rear observer is told what a correcti
     expect notices(bos) == [counted]
     for tab in others {
       expect notices(tab) == [
-        "Bo's watch was 40 s ahead of Ann's. The sightings that this moves are counted once both logs are sealed.",
+        "Bo's watch was 40 s ahead of Ann's. How many sightings that moves is shown once both logs are sealed.",
       ]
     }
 

@@ -18,7 +18,7 @@ pub view WatchNotice(flight: ShownFlight, moved: Moved?) {
       if moved is some(it) {
         "Sightings moved: {it.sightings.with_commas()}. Outside the flight's times: {it.outside.with_commas()}."
       } else {
-        "The sightings that this moves are counted once both logs are sealed."
+        "How many sightings that moves is shown once both logs are sealed."
       }
     </span>
   </p>
@@ -40,7 +40,7 @@ pub view WatchEditor(flight: ShownFlight, on.close) {
       // This has no `inputmode`, since a phone's number pad may have no minus sign.
       <Field
         label="Seconds that {flight.rear.name}'s watch was ahead of {flight.front.name}'s"
-        hint="If it was behind, use a minus sign. This is taken off the rear log's times before pairing."
+        hint="They're taken off the rear log's times before pairing. If that watch was behind, use a minus sign."
         value={edit @draft.watch_correction}
         required
       />
