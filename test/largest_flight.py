@@ -173,6 +173,41 @@ def is_invalid(attempt):
     return False
 
 
+def correct_watch(admin, flight_id, seconds):
+    was = admin.call("flights/one", id=flight_id)["method"]
+    change = {"was": was, "now": was | {"watch_correction": seconds}}
+    admin.call("results/set_method", id=flight_id, change=change)
+
+
+def check_corrected_flight(admin, observer):
+    front, rear = random_log(), random_log()
+    flight_id = fly(admin, observer, [front, rear])
+    at_first = observer.call("results/of_flight", id=flight_id, trying=None)
+    for seconds in [3600, -3600, 40]:
+        correct_watch(admin, flight_id, seconds)
+        corrected = [(name, at - seconds, size) for name, at, size in rear]
+        for trial in admin.call("results/trials", id=flight_id):
+            shared = count_pairs(front, corrected, trial["tolerance"])
+            assert trial["outcome"]["tally"]["shared"] == shared, trial
+
+        outside = sum(not 6 * 3600 <= at <= 12 * 3600 for _, at, _ in corrected)
+        moved = observer.call("watches/moved", id=flight_id)
+        assert moved == {"sightings": 1000, "outside": outside}, moved
+
+        rows = list(download(observer, flight_id))
+        assert len(rows) == 2000 - count_pairs(front, corrected, 20)
+        assert {row["watch_correction_seconds"] for row in rows} == {str(seconds)}
+        typed = sorted(row["rear_time"] for row in rows if row["rear_time"])
+        assert typed == sorted(clock(at) for _, at, _ in rear)
+
+    # The page refuses these too, but a caller needn't use the page.
+    for seconds in [3601, -3601, 1.5]:
+        assert is_invalid(lambda: correct_watch(admin, flight_id, seconds)), seconds
+
+    correct_watch(admin, flight_id, 0)
+    assert observer.call("results/of_flight", id=flight_id, trying=None) == at_first
+
+
 def survey_of_200(admin, observer, logs, area):
     survey_id = admin.call("surveys/add", name="Dry season")
     for _ in range(200):
@@ -215,6 +250,7 @@ def check():
     check_spread_out_flight(admin, observer)
     check_crowded_flight(admin, observer)
     check_long_record(admin, observer)
+    check_corrected_flight(admin, observer)
     check_full_survey(admin, observer)
     check_bad_areas(admin, observer)
 
