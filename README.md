@@ -5,6 +5,8 @@ Two observers watch the same strip from a survey flight. Each types in a log of 
 - **An ecologist** plans a flight, with its two observers and its species. Once both logs are sealed she sees each observer's detection rate and the estimate, for the flight and for each species. She can try other time tolerances on a chart, check the pairs on a timeline, and download them.
 - **An observer** types or pastes their sightings, corrects them, and seals the log. They see the results too. If they can't finish, they can offer to give up their seat.
 
+If the rear observer's watch was ahead or behind, an ecologist sets the flight's **watch correction**, and sightings are paired by their corrected times. The flight's page then tells all of its people. Until both logs are sealed, only the rear observer is told how many sightings it moves.
+
 From its first seal on, a flight shows each change to its strip, date, times or observers, and why an observer could be replaced.
 
 Under **Surveys**, an ecologist pools up to 200 flights. A survey estimates its herds, and each species' herds, animals and density. It also has each observer's detection rate, and one download. A density needs each flight's area, which she gives when she plans or changes it. Observers don't see surveys.
@@ -25,7 +27,7 @@ It needs Node 22.15 or later, and a few tests need Chromium. To check it all, ru
 |-|-|
 | An observer's list has just the flights that they're on, and they're refused any other. An ecologist's has them all | src/flights.stet, src/access.stet |
 | Nobody can open another person's log until both are sealed, and then only the other observer and the ecologists can | src/access.stet, src/main.stet |
-| A log that you may not open makes no difference to the list of flights, a flight, its record of changes, your own log, the results, the chart or the download, or to how they're refused. That includes the log of an observer who was replaced | src/secrecy.stet |
+| A log that you may not open makes no difference to the list of flights, a flight, its record of changes, the counts of what its watch correction moves, your own log, the results, the chart or the download, or to how they're refused. That includes the log of an observer who was replaced | src/secrecy.stet |
 | An observer who asks for any of those of a flight that they aren't on is answered as if it didn't exist | src/secrecy.stet |
 | No write to a log or a flight, including an offer of a seat, is answered differently because of a log or a flight that's hidden from you, or copies anything from one | src/secrecy.stet |
 | A log or a flight that you may not open makes no difference to the list of surveys, or to a survey's results or download. No write to a survey depends on any log | src/secrecy.stet |
@@ -34,7 +36,8 @@ It needs Node 22.15 or later, and a few tests need Chromium. To check it all, ru
 | What's saved | Where |
 |-|-|
 | No call changes a sealed log, reopens it, replaces its observer or deletes its flight | src/state.stet |
-| Only its observer writes in a log, seals it, or offers its seat, and only an ecologist changes the rest of a flight | src/state.stet |
+| Only its observer writes in a log, seals it, or offers its seat, and only an ecologist changes the rest of a flight, including its watch correction | src/state.stet |
+| A flight's watch correction is 0 when it's planned, and whenever either observer is replaced | src/state.stet |
 | An observer can make or take back an offer exactly while they haven't sealed. Nobody else can take it back, and it ends when they seal or are replaced | src/seats.stet, src/state.stet |
 | Once one log is sealed, no call takes the seat of an observer who hasn't offered it, unless their account is disabled or gone | src/state.stet |
 | From the first seal on, no call changes a flight's strip, date, times or observers without adding that to the end of its record. Each new entry is of such a change, with the caller's account, the time, and the true old and new value. No call alters or removes one | src/state.stet |
@@ -48,9 +51,10 @@ It needs Node 22.15 or later, and a few tests need Chromium. To check it all, ru
 
 | The results | Where |
 |-|-|
-| The results, the list of flights and the chart use the saved logs, each in its own seat, and the flight's own settings, apart from a tolerance that's being tried. Once both logs are sealed, the flight's people aren't refused them | src/results.stet, src/flights.stet, src/access.stet |
-| Each sighting is in exactly one herd, so it has at most one partner. A pair is of one species, and within the tolerance | src/pairing.stet, src/comparison.stet |
-| The results never use a pairing that another beats on the most pairs, then the closest times, and then the closest sizes. This is checked on every call. The check is proved, and the search that it checks is only tested | src/pairing.stet, src/comparison.stet |
+| The results, the list of flights and the chart use the saved logs, each in its own seat, and the flight's own settings, including its watch correction, apart from a tolerance that's being tried. Once both logs are sealed, the flight's people aren't refused them | src/results.stet, src/flights.stet, src/access.stet |
+| Each sighting is in exactly one herd, so it has at most one partner. A pair is of one species, and its corrected times are within the tolerance. They neither stop nor wrap at midnight, and the herds keep the times as typed | src/pairing.stet, src/comparison.stet |
+| The results never use a pairing that another beats on the most pairs, then the closest corrected times, and then the closest sizes. This is checked on every call. The check is proved, and the search that it checks is only tested | src/pairing.stet, src/comparison.stet |
+| The sightings that a correction moves are all of the rear log's, and those outside the flight's times are counted by their corrected times. Its observer is given both counts, and the flight's other people just when both logs are sealed | src/watches.stet |
 | Two logs are paired the same way in whatever order they were typed | src/pairing.stet |
 | The list and the chart count pairs in a quicker way, which makes the most pairs too. So they have the same figures as the results | src/pairing.stet, src/comparison.stet |
 | Each species that was seen has one row, with the counts, the animals and the estimate for its own herds. The rows' herds add up to the flight's | src/comparison.stet |
@@ -59,7 +63,7 @@ It needs Node 22.15 or later, and a few tests need Chromium. To check it all, ru
 
 | A survey's figures | Where |
 |-|-|
-| They come from just those of its flights whose logs are both sealed, each once. Each has the best pairing of its own two logs at its saved tolerance, which is checked on every call, as above. An ecologist isn't refused them, and anyone else is | src/survey_results.stet |
+| They come from just those of its flights whose logs are both sealed, each once. Each has the best pairing of its own two logs at its saved tolerance and watch correction, which is checked on every call, as above. An ecologist isn't refused them, and anyone else is | src/survey_results.stet |
 | The survey and each of its species have the counts of their own herds, and the estimate that a flight would for those counts and the survey's fewest. Each listed species has one row, and the rows' herds add up to the survey's | src/pooling.stet |
 | A species' estimated animals are those seen, plus its missed herds at the average size of those that only one observer saw. Its density is those animals over the area of the counted flights that list it, or else names just those that have no area. It has both exactly when it has an estimate of herds, and a half rounds up | src/pooling.stet |
 | No estimate, of herds or of animals, is below what was seen | src/survey_results.stet |
@@ -86,7 +90,8 @@ Where the proofs stop:
 - The width of the range, what's in the downloads' rows, and the order of each list.
 - A survey's table of flights, its observers' names, and which spelling a species' row has. Its figures are also compared with a plain model.
 - That a survey's name, fewest and flights are saved as they were asked for, and that an observer's writes to one are refused alike whether or not it exists.
-- That an area is refused if it's out of range or too exact.
+- That an area or a watch correction is refused if it's out of range or too exact.
+- That a watch correction is saved as it was asked for, lasts through a change that replaces nobody, and is the one that the downloads go by.
 - That a visitor can only join, sign in or reset a password, that only an admin gives out roles, and that an observer can't learn anyone's email address. These tests find each route by themselves, even one that's added later.
 - That the calls about accounts and people, the list of known species and an open page's live updates give no log away.
 - That a valid paste, correction, removal, seal, plan or replacement is accepted, how pasted lines and times are read, and which lines or seat a refusal names.
@@ -110,7 +115,7 @@ The page uses Stet's look, data tables, dialogs, toasts and MultiSelect. It leav
 - **combobox, for a sighting's species and a flight's observers.** Both lists are short, and a plain select takes a first letter and Tab, which is quicker over a long log.
 - **MultiSelect, for a survey's flights.** Many flights have the same strip, so they're chosen from a table that has their numbers and dates.
 - **data_table's grid, for the log.** It edits and pastes over rows that exist, and a log is mostly new rows.
-- **zoomable, for the timeline.** It scales the dots along with the gaps between them. The table below has the exact times.
+- **zoomable, for the timeline.** It scales the dots along with the gaps between them. The table below has the exact times, as typed.
 
 ## Putting it online
 Stet's pages are experimental.
