@@ -1,6 +1,6 @@
 import sim
-import test_tabs { css }
-import server/scenarios
+import test_tabs { BrowserTab, css, role }
+import server/scenarios { TestClient }
 import ../share/sighting { seen }
 import ./amendments { record_for }
 import ./flights { Crew, crew }
@@ -284,6 +284,63 @@ test "an ecologist replaces the observer who hasn't sealed, adds a species and a
     expect tab.texts(css(".species li")) == ["Zebra", "Wildebeest", "Eland", "Oryx"]
     tab.click("Archive")
     expect tab.has_text(css("main"), "This flight is archived.") and tab.is_visible("Restore")
+  })
+}
+
+// ## Choosing a plan's species
+
+const picker = "Species to count"
+
+// Opens "Plan a flight", with all but the species filled in.
+fn start_plan(eve: TestClient, plan: Plan) -> BrowserTab {
+  tab = eve.open_tab("/plan")
+  tab.type("Strip", "Ndutu")
+  tab.type("Count starts", "07:00")
+  tab.type("Count ends", "08:00")
+  tab.type("Front observer", plan.front_id)
+  tab.type("Rear observer", plan.rear_id)
+  tab
+}
+
+// Sends the form, and returns what the new flight lists.
+fn finish_plan(tab: BrowserTab) -> List<Text> {
+  tab.click("Plan the flight")
+  tab.texts(css(".species li"))
+}
+
+test "Enter adds the species that was typed, and a suggestion has to be picked" with test_tabs {
+  play(() => {
+    Crew { eve, plan, .. } = crew()
+    _ = eve.send(Server.planning.add(plan, ["Eland", "Grevy's zebra", "Red hartebeest", "Zebra"]))
+    typing = start_plan(eve, plan)
+    for species in ["Zebra", "Hartebeest"] {
+      typing.type(picker, species)
+      typing.press("enter")
+    }
+
+    expect finish_plan(typing) == ["Zebra", "Hartebeest"]
+
+    picking = start_plan(eve, plan)
+    picking.type(picker, "zeb")
+    picking.click(role(:option, "Grevy's zebra"))
+    picking.type(picker, "El")
+    picking.press("down")
+    picking.press("enter")
+    expect finish_plan(picking) == ["Grevy's zebra", "Eland"]
+  })
+}
+
+test "with nothing typed, Enter adds no species and doesn't send the plan" with test_tabs {
+  play(() => {
+    Crew { eve, plan, .. } = crew()
+    tab = start_plan(eve, plan)
+    tab.click(picker)
+    tab.paste(picker, "Lion\nHyena\nCheetah")
+    for _ in 0..2 { tab.press("enter") }
+    tab.type(picker, "Oryx,")
+    tab.press("enter")
+    expect eve.send(Server.flights.list()).size == 1
+    expect finish_plan(tab) == ["Lion", "Hyena", "Cheetah", "Oryx"]
   })
 }
 
