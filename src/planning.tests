@@ -344,6 +344,95 @@ test "with nothing typed, Enter adds no species and doesn't send the plan" with 
   })
 }
 
+// Some of these are part of a known name, some are known, and some are like none.
+table Typed | name: Str {
+  zebra     | "Zebra"
+  zeb       | "zeb"
+  beest     | "Beest"
+  eland     | "Eland"
+  lion      | "Lion"
+  oryx      | "Oryx"
+}
+
+// What might come between typing a name and pressing Enter.
+type Aside = nothing | comma | hover | look_and_retype
+
+type PickerStep =
+  | enter
+  | typed(Typed, Aside)
+  | pasted(first: Typed, second: Typed, after_looking: Bool)
+  | clicked(search: Typed)
+  | arrowed(search: Typed)
+
+type PickerSteps = List<PickerStep> where 1 <= it.size <= 8
+
+// Takes the step, and returns the names that the ecologist gave or picked by it.
+fn PickerStep.take_in(self, tab: BrowserTab) -> List<Text> {
+  match self {
+    :enter => {
+      tab.press("enter")
+      []
+    }
+    :typed(it, aside) => {
+      tab.type(picker, if aside is :comma { "{it.name}," } else { it.name })
+      if aside is :hover and first_suggestion(tab) is some(name) { tab.hover(role(:option, name)) }
+      if aside is :look_and_retype {
+        tab.press("down")
+        tab.type(picker, it.name)
+      }
+
+      tab.press("enter")
+      [it.name]
+    }
+    :pasted(first, second, after_looking) => {
+      if after_looking {
+        for _ in 0..2 { tab.press("down") }
+      }
+
+      tab.paste(picker, "{first.name}\n{second.name}")
+      tab.press("enter")
+      [first.name, second.name]
+    }
+    :clicked(search) | :arrowed(search) => {
+      tab.type(picker, search.name)
+      name = first_suggestion(tab) else return PickerStep.typed(search, :nothing).take_in(tab)
+      if self is :clicked(_) {
+        tab.click(role(:option, name))
+      } else {
+        for key in ["down", "enter"] { tab.press(key) }
+      }
+
+      [name]
+    }
+  }
+}
+
+const known: List<Text> = [
+  "Aardvark", "Eland", "Grevy's zebra", "Red hartebeest", "Wildebeest", "Zebra",
+]
+
+fn first_suggestion(tab: BrowserTab) -> Text? {
+  tab.texts(css("[role=option]")).first_where(name => known.has(name) and name != tab.value(picker))
+}
+
+test "a plan lists just the species that were given or picked, and waits for its button" (
+  steps: PickerSteps,
+) with test_tabs {
+  set_time_limit(2m)
+  play(() => {
+    Crew { eve, plan, .. } = crew()
+    _ = eve.send(Server.planning.add(plan, known.map(name => Species(name))))
+    tab = start_plan(eve, plan)
+    var given = Set<Text>()
+    for step in [PickerStep.typed(:oryx, :nothing)] + steps {
+      for name in step.take_in(tab) { given.add(name) }
+    }
+
+    expect eve.send(Server.flights.list()).size == 2
+    expect finish_plan(tab) == given.into_list()
+  })
+}
+
 // ## The area
 
 const area_label = "Area searched in km² (optional)"
