@@ -11,6 +11,9 @@ Who may see and do what:
 - Only an ecologist sees, makes, changes or deletes a survey. An observer learns nothing of surveys, not even that their flight is in one.
 - An admin is an ecologist who also gives out roles.
 
+A flight's species:
+- A flight lists just the species that an ecologist gave or picked.
+
 Logs:
 - Nobody learns anything about another person's log, not even its length, until both logs are sealed. That goes for an ecologist too, so she can take a seat herself. Others can only see whether it's sealed, and when.
 - Only its observer writes in a log, and only they seal it.
@@ -57,6 +60,7 @@ Surveys:
 - Times are clock times on the flight's day, to the second. A flight can't cross midnight.
 - A sighting that's typed with a time outside the flight's is marked in the log, whatever the watch correction, but is accepted and counted.
 - A sighting's species comes from the flight's list, so spelling can't break a pair. An ecologist can add to that list, but can't take from it.
+- In a plan's "Species to count", Enter or a comma ends a name, and adds just what was typed. With nothing typed, Enter adds nothing and doesn't send the form. A suggestion is only added by a click, or by the arrow keys and then Enter.
 - Names that differ only in capitals, spacing, commas, semicolons or invisible characters are one species, on the list and in a pasted line.
 - A herd has up to 100,000 animals, and a flight's list up to 60 species.
 - Pasted lines are added all together or not at all. A line is refused if it has the same time, species and size as a sighting in the log or an earlier line, however they're written. The first such line is named, along with the line that it repeats. The form accepts such a herd.
