@@ -1,7 +1,8 @@
 import sim
 import test_tabs { BrowserTab, css, role }
-import server/scenarios { TestClient }
+import server/scenarios { TestClient, wait }
 import ../share/sighting { seen }
+import ./account { signed_in }
 import ./amendments { record_for }
 import ./flights { Crew, crew }
 import ./logs { seal_log, sightings_of }
@@ -430,6 +431,34 @@ test "a plan lists just the species that were given or picked, and waits for its
 
     expect eve.send(Server.flights.list()).size == 2
     expect finish_plan(tab) == given.into_list()
+  })
+}
+
+// ## Adding a species after a seal
+
+const list_is_fixed =
+  "A log is already sealed, and its observer couldn't count a new species. So the list is fixed."
+
+test "a species can be added until either log is sealed, and then not even by an admin"
+    with test_tabs {
+  play(() => {
+    Crew { eve, ann, bo, .. } = crew()
+    ann.send(Server.logs.add(1, seen("07:20", "Zebra")))
+    tab = eve.open_tab("/flights/1")
+    tab.type("Another species", "Oryx")
+    tab.click("Add species")
+
+    tab.type("Another species", "Lion")
+    tab.set_network(:late_request(5s))
+    tab.click("Add species")
+    seal_log(each(ann, bo))
+    wait(8s)
+    expect tab.screen().contains(list_is_fixed)
+    expect signed_in("admin").send(Server.planning.add_species(1, "Lion")) fails e
+      and e.message == list_is_fixed
+
+    expect tab.texts(css(".species li")) == ["Zebra", "Wildebeest", "Eland", "Oryx"]
+    expect record_for(eve).is_empty() and not tab.is_visible("Add species")
   })
 }
 

@@ -181,6 +181,21 @@ test "a survey follows a flight's area, and still counts one that's changed and 
   })
 }
 
+test "a finished flight can't be given a species, which would lower its density" {
+  play(() => {
+    plan = sample(1).plan
+    eve = surveyed([
+      PairedFlight { id: 1, plan, species: ["Eland"], herds: herds_of([(:both, 10, 10, "Eland")]) },
+    ])
+    plan_flight(eve, PairedFlight { id: 2, plan, species: ["Lion"], herds: [] })
+    for name in ["Ann", "Bo"] { signed_in(name).send(Server.logs.seal(2, Seen.of(0))) }
+    eve.send(Server.surveys.add_flight(1, 2))
+    expect results_for(eve).pooled.by_species[0].density == :known(10.00)
+    expect eve.send(Server.planning.add_species(2, "Eland")) fails e and e.kind is :invalid
+    expect results_for(eve).pooled.by_species[0].density == :known(10.00)
+  })
+}
+
 test "a flight that's removed takes its herds and its spellings with it" {
   play(() => {
     eve = dry_season()
