@@ -171,6 +171,13 @@ pub State is saved_state.Stored {
     kept_species = tx.keeps_rule("a species isn't taken off a flight's list", species_stay)
     proved require kept_species
 
+    lists_rest = flights.all_changes(before.flights, (_, old_flight, new_flight) => {
+      seals_of(old_flight) == (none, none) or old_flight?.species == new_flight?.species
+    })
+
+    kept_lists = tx.keeps_rule("after a seal, a flight's list of species never changes", lists_rest)
+    proved require kept_lists
+
     fresh_watches = flights.all_changes(before.flights, (_, old_flight, new_flight) => {
       observers_of(old_flight) == observers_of(new_flight) or is_uncorrected(new_flight)
     })

@@ -268,6 +268,12 @@ test "a species isn't taken off a flight's list" {
   expect not is_allowed(planned(), "eve", db => change_flight(edit db, it => it.species = ["Oryx"]))
 }
 
+test "after a seal, a flight's list of species never changes" {
+  before = sealed(each(Seat.front, Seat.rear))
+  expect not is_allowed(before, "eve", db => change_flight(edit db, it => it.species.push("Oryx")))
+  expect is_allowed(before, "eve", db => change_flight(edit db, it => it.is_archived = true))
+}
+
 test "a new observer starts with no watch correction" {
   var corrected = planned()
   change_flight(edit corrected, it => it.method.watch_correction = each(40, -40))
