@@ -13,6 +13,7 @@ Who may see and do what:
 
 A flight's species:
 - A flight lists just the species that an ecologist gave or picked.
+- Its list never changes once either log is sealed. That binds an admin too.
 
 Logs:
 - Nobody learns anything about another person's log, not even its length, until both logs are sealed. That goes for an ecologist too, so she can take a seat herself. Others can only see whether it's sealed, and when.
@@ -59,7 +60,7 @@ Surveys:
 - A flight shows its observers' current names, even after sealing, and anyone can take any name.
 - Times are clock times on the flight's day, to the second. A flight can't cross midnight.
 - A sighting that's typed with a time outside the flight's is marked in the log, whatever the watch correction, but is accepted and counted.
-- A sighting's species comes from the flight's list, so spelling can't break a pair. An ecologist can add to that list, but can't take from it.
+- A sighting's species comes from the flight's list, so spelling can't break a pair. An ecologist can add to that list until the first seal, but can't take from it.
 - In a plan's "Species to count", Enter or a comma ends a name, and adds just what was typed. With nothing typed, Enter adds nothing and doesn't send the form. A suggestion is only added by a click, or by the arrow keys and then Enter.
 - Names that differ only in capitals, spacing, commas, semicolons or invisible characters are one species, on the list and in a pasted line.
 - A herd has up to 100,000 animals, and a flight's list up to 60 species.

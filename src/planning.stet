@@ -58,6 +58,12 @@ export mutation change(
 // A species is never taken off the list, since a log that nobody may look in could have it.
 export mutation add_species(staff: Staff, edit db: State, id: Int, species: Species) {
   saved = access.flight_to_change(db, staff, id)
+  if saved.is_sealed(:front) or saved.is_sealed(:rear) {
+    fail calls.invalid(
+      "A log is already sealed, and its observer couldn't count a new species. So the list is fixed."
+    )
+  }
+
   db.flights.put(id, Flight { ..saved, species: with_more(saved.species, [species]) })
 }
 

@@ -1,4 +1,6 @@
+import calls { Seen }
 import sim
+import tasks
 import test_tabs { BrowserTab, css, role }
 import server/scenarios { TestClient, wait }
 import ../share/sighting { seen }
@@ -235,6 +237,10 @@ test "an ecologist plans a flight, and is told of each mistake" with test_tabs {
     tab = eve.open_tab("/")
     tab.click("Plan a flight")
     expect tab.value("Date") == "2027-03-01"
+    for hint in ["A comma also ends a name.", "fixed at the first seal"] {
+      expect tab.has_text(css("fieldset .hint"), hint)
+    }
+
     tab.type("Strip", "Ndutu")
     tab.type("Count starts", "630")
     tab.type("Count ends", "8 am")
@@ -266,8 +272,7 @@ test "an ecologist plans a flight, and is told of each mistake" with test_tabs {
   })
 }
 
-test "an ecologist replaces the observer who hasn't sealed, adds a species and archives"
-    with test_tabs {
+test "an ecologist replaces the observer who hasn't sealed, and archives" with test_tabs {
   play(() => {
     (Crew { eve, ann, bo, .. }, (_, cy_id)) = (crew(), invited("Cy"))
     seal_log(ann)
@@ -280,9 +285,6 @@ test "an ecologist replaces the observer who hasn't sealed, adds a species and a
     expect tab.texts(css(".seats strong")) == ["Ann", "Cy"]
     expect tab.texts(css(".seats .badge")) == ["Sealed Mar 1, 2027, 9:00 AM", "Log open"]
 
-    tab.type("Another species", "Oryx")
-    tab.click("Add species")
-    expect tab.texts(css(".species li")) == ["Zebra", "Wildebeest", "Eland", "Oryx"]
     tab.click("Archive")
     expect tab.has_text(css("main"), "This flight is archived.") and tab.is_visible("Restore")
   })
@@ -459,6 +461,36 @@ test "a species can be added until either log is sealed, and then not even by an
 
     expect tab.texts(css(".species li")) == ["Zebra", "Wildebeest", "Eland", "Oryx"]
     expect record_for(eve).is_empty() and not tab.is_visible("Add species")
+  })
+}
+
+test "the refusal is shown even if the second seal has brought the results" with test_tabs {
+  play(() => {
+    Crew { eve, ann, bo, .. } = crew()
+    tab = eve.open_tab("/flights/1")
+    tab.type("Another species", "Lion")
+    tab.set_network(:late_request(5s))
+    tab.click("Add species")
+    for observer in [ann, bo] { seal_log(observer) }
+    wait(8s)
+    expect tab.screen().contains(list_is_fixed) and tab.is_visible("By species")
+  })
+}
+
+test "a species that races with a seal is either listed before it or refused" {
+  play(() => {
+    Crew { eve, ann, .. } = crew()
+    (adding, sealing) = (Server.planning.add_species(1, "Oryx"), Server.logs.seal(1, Seen.of(0)))
+    simulate(only: [], () => {
+      answers = tasks.map_index(2, i => {
+        if i == 0 { return eve.post_call(adding).status() }
+        ann.send(sealing)
+        ann.send(Server.flights.one(1)).species.size
+      })
+
+      expect (answers, eve.send(Server.flights.one(1)).species.size) is ([200, 4], 4)
+        | ([400, 3], 3)
+    })
   })
 }
 

@@ -147,7 +147,7 @@ view SpeciesList(flight: ShownFlight) {
     <ul aria-label="Species">
       for species in flight.species { <li class="badge">{species}</li> }
     </ul>
-    if flight.may_change {
+    if flight.may_change and flight.front.sealed_at is none and flight.rear.sealed_at is none {
       <form
         class="row"
         on.submit={

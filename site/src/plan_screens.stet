@@ -203,7 +203,7 @@ view SpeciesPicker(known: List<Text>) {
       }
     </combobox.MultiSelect>
     <small class="hint">
-      "Press Enter after each. A comma also ends a name. Observers pick from this list, and you can add to it later."
+      "Press Enter after each. A comma also ends a name. Observers pick from this list. You can add to it later, but it's fixed at the first seal."
     </small>
   </fieldset>
 }
