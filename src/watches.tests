@@ -425,3 +425,76 @@ test "a save that races with a replacement doesn't hand the old correction to th
     })
   })
 }
+
+// ## When the observers change while a dialog is open
+
+fn swap_seats(eve: TestClient) {
+  change_plan(eve, 1, it => Plan { ..it, front_id: it.rear_id, rear_id: it.front_id })
+}
+
+fn start_correcting(eve: TestClient) -> BrowserTab {
+  tab = eve.open_tab("/flights/1")
+  tab.click("Watch correction: {method_of(eve).watch_correction} s")
+  tab.type(field, "40")
+  tab
+}
+
+fn is_told_of_new_crew(tab: BrowserTab) -> Bool {
+  tab.screen().contains("The observers have changed")
+}
+
+test "a correction for Bo's watch isn't saved for Cy, who can then be given his own"
+    with test_tabs {
+  play(() => {
+    (eve, (_, cy_id)) = (crew().eve, invited("Cy"))
+    tab = start_correcting(eve)
+    change_plan(eve, 1, it => Plan { ..it, rear_id: cy_id })
+    wait(3s)
+    tab.click("Save")
+    expect method_of(eve).watch_correction == 0 and is_told_of_new_crew(tab)
+
+    tab.click("Cancel")
+    tab.click("Watch correction: 0 s")
+    tab.type("Seconds that Cy's watch was ahead of Ann's", "15")
+    tab.click("Save")
+    expect notices(tab)[0].starts_with("Cy's watch was 15 s ahead of Ann's.")
+  })
+}
+
+test "a correction that arrives after the seats were swapped is refused" with test_tabs {
+  play(() => {
+    eve = crew().eve
+    tab = start_correcting(eve)
+    tab.set_network(:offline)
+    tab.click("Save")
+    swap_seats(eve)
+    tab.set_network(:ok)
+    wait(10s)
+    expect method_of(eve).watch_correction == 0 and is_told_of_new_crew(tab)
+  })
+}
+
+test "a correction is saved if only the strip's name has changed" with test_tabs {
+  play(() => {
+    eve = crew().eve
+    tab = start_correcting(eve)
+    change_plan(eve, 1, it => Plan { ..it, strip: "Ndutu" })
+    wait(3s)
+    tab.click("Save")
+    expect method_of(eve).watch_correction == 40
+  })
+}
+
+test "a swap of seats doesn't stop a tolerance, even if it ends a correction" with test_tabs {
+  play(() => {
+    eve = crew().eve
+    correct_watch(eve, 40)
+    tab = eve.open_tab("/flights/1")
+    tab.click("Tolerance: 20 s")
+    tab.type("Time tolerance in seconds", "5")
+    swap_seats(eve)
+    wait(3s)
+    tab.click("Save")
+    expect method_of(eve) == Method { tolerance: 5 }
+  })
+}
