@@ -62,6 +62,10 @@ export query trials(user: User, db: State, id: Int) -> List<Trial> {
 }
 
 export mutation set_method(staff: Staff, edit db: State, id: Int, change: Edit<Method>) -> Method {
+  // This isn't told who the observers were, so it may not change their correction.
+  claim db.flights.row(id)?.method.watch_correction
+    == (old db).flights.row(id)?.method.watch_correction
+
   saved = access.flight_to_change(db, staff, id)
   method = change.over(saved.method)
   db.flights.put(id, Flight { ..saved, method })

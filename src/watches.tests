@@ -439,6 +439,14 @@ fn start_correcting(eve: TestClient) -> BrowserTab {
   tab
 }
 
+fn start_tightening(eve: TestClient) -> BrowserTab {
+  tab = eve.open_tab("/flights/1")
+  tab.click("Tolerance: 20 s")
+  tab.type("Time tolerance in seconds", "5")
+  tab.type("Fewest shared sightings for an estimate", "9")
+  tab
+}
+
 fn is_told_of_new_crew(tab: BrowserTab) -> Bool {
   tab.screen().contains("The observers have changed")
 }
@@ -489,12 +497,78 @@ test "a swap of seats doesn't stop a tolerance, even if it ends a correction" wi
   play(() => {
     eve = crew().eve
     correct_watch(eve, 40)
-    tab = eve.open_tab("/flights/1")
-    tab.click("Tolerance: 20 s")
-    tab.type("Time tolerance in seconds", "5")
+    tab = start_tightening(eve)
     swap_seats(eve)
     wait(3s)
     tab.click("Save")
-    expect method_of(eve) == Method { tolerance: 5 }
+    expect method_of(eve) == Method { tolerance: 5, min_shared: 9 }
+  })
+}
+
+// Who is in front and at the rear, out of Ann, Bo and Cy.
+table Seating | front: Size | rear: Size {
+  ann_bo      | 0           | 1
+  bo_ann      | 1           | 0
+  ann_cy      | 0           | 2
+  cy_bo       | 2           | 1
+  cy_ann      | 2           | 0
+}
+
+type Seatings = List<Seating> where it.size <= 3
+
+// When the seats change. The page may or may not have heard of it by the time that it saves.
+type Timing = well_before_save | just_before_save | while_offline | while_in_transit
+
+// Presses Save, with `change` made at that point.
+fn Timing.save(self, tab: BrowserTab, change: fn()) {
+  match self {
+    :well_before_save | :just_before_save => {
+      change()
+      if self is :well_before_save { wait(3s) }
+      tab.click("Save")
+    }
+    :while_offline | :while_in_transit => {
+      tab.set_network(if self is :while_offline { :offline } else { :late_request(5s) })
+      tab.click("Save")
+      change()
+      tab.set_network(:ok)
+    }
+  }
+
+  wait(10s)
+}
+
+test "whenever the seats change, a correction is only saved for its crew, and the rest always is" (
+  seatings: Seatings,
+  timing: Timing,
+  had_correction: Bool,
+  is_correcting: Bool,
+) with test_tabs {
+  set_time_limit(2m)
+  play(() => {
+    (Crew { eve, plan, .. }, (_, cy_id)) = (crew(), invited("Cy"))
+    ids = [plan.front_id, plan.rear_id, cy_id]
+    if had_correction { correct_watch(eve, 30) }
+    tab = if is_correcting { start_correcting(eve) } else { start_tightening(eve) }
+    timing.save(tab, () => {
+      for it in seatings {
+        change_plan(eve, 1, _ => Plan { ..plan, front_id: ids[it.front], rear_id: ids[it.rear] })
+      }
+    })
+
+    has_new_crew = (seatings.last() else :ann_bo) != :ann_bo
+    was_reset = had_correction and seatings.any(it => it != :ann_bo)
+    expect is_told_of_new_crew(tab) == (is_correcting and has_new_crew)
+    expect method_of(eve)
+      == if not is_correcting {
+        Method {
+          tolerance: 5,
+          min_shared: 9,
+          watch_correction: if had_correction and not was_reset { 30 } else { 0 },
+        }
+      } else {
+        // If her crew is back but their correction was reset, she's asked before it's saved over.
+        Method { watch_correction: if has_new_crew or was_reset { 0 } else { 40 } }
+      }
   })
 }
