@@ -32,6 +32,7 @@ The record of changes:
 
 The watch correction:
 - It's how far the rear observer's watch was ahead of the front's, in whole seconds from -3,600 to 3,600. It starts at 0, and returns to 0 when either observer is replaced.
+- It's only ever saved for the crew that it was typed for: the same two people in the same seats as when its dialog was opened, however late the save arrives. A change of observers doesn't stop a tolerance or a fewest shared from being saved.
 - A rear sighting's corrected time is its time less the correction, which neither stops nor wraps at midnight. The log keeps the time as typed, so at 0 every figure is as if there had never been a correction.
 - The results, the chart, the list of flights, surveys and downloads all go by the same saved correction.
 
@@ -77,7 +78,7 @@ Surveys:
 - An entry keeps the names that people had at the time. If someone's is different today, that's shown beside it, as in "Ann (now Eve)". An observer whose invitation was already withdrawn is recorded as "(no longer invited)".
 - An archived flight is set apart in the list, and its logs can't be written or sealed until it's restored.
 - The tolerance is from 0 to 300 seconds, and starts at 20. It can be changed after sealing, and the observers see the result for the one that's saved.
-- The watch correction can be set at any time, even on an archived flight, and isn't recorded. Swapping the two seats also returns it to 0, and putting an observer back doesn't restore it.
+- The watch correction can be set at any time, even on an archived flight, and isn't recorded. Swapping the two seats also returns it to 0, and putting an observer back doesn't restore it. Its dialog keeps the names that it was opened with, so after a change of observers it has to be opened afresh.
 - The pairing, the seconds apart and the timeline use corrected times. Tables and downloads show, and order by, the times as typed, and so does a dot's label. Past either midnight, the timeline's axis reads as a clock would.
 - A flight's page shows any correction but 0 to all of its people, near the top. Whoever may read the rear log is also told how many sightings that moves, and how many of those are then outside the flight's times.
 - A flight's download ends with `watch_correction_seconds`. A survey's table of flights shows the correction too.

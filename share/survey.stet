@@ -1,4 +1,5 @@
 // What an ecologist plans. A form shows the message that follows each `where`.
+import calls
 import time
 import ./clock_time { ClockTime }
 
@@ -58,6 +59,20 @@ pub fn Plan.seat_of(self, person_id: Str) -> Seat? {
   if person_id == @front_id { :front } else if person_id == @rear_id { :rear } else { none }
 }
 
+// Who is in each seat.
+pub data Observers { front_id: Text, rear_id: Text }
+
+pub fn Plan.observers(self) -> Observers { Observers { front_id: @front_id, rear_id: @rear_id } }
+
+// A watch correction is between two people's watches, so it's wrong for any other crew.
+pub fn Plan.check_observers(self, typed_for: Observers) {
+  if @observers() != typed_for {
+    fail calls.invalid(
+      "The observers have changed, so this correction wasn't saved. Open “Watch correction” afresh to enter one for the new crew."
+    )
+  }
+}
+
 // How many seconds apart two sightings of one herd may be.
 pub type Tolerance = Int where 0 <= it <= 300, "Choose a tolerance from 0 to 300 seconds."
 
@@ -72,6 +87,13 @@ pub data Method {
   tolerance: Tolerance = 20,
   min_shared: MinShared = 7,
   watch_correction: WatchCorrection = 0,
+}
+
+// The part of a method that doesn't depend on who the observers are.
+pub data Thresholds { tolerance: Tolerance, min_shared: MinShared }
+
+pub fn Method.thresholds(self) -> Thresholds {
+  Thresholds { tolerance: @tolerance, min_shared: @min_shared }
 }
 
 pub type SurveyName = Text

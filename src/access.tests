@@ -3,15 +3,16 @@ import server/access_test { Customer }
 import server/scenarios { TestClient, anonymous }
 import server/two_worlds
 import ../share/sighting { Sighting, seen }
-import ../share/survey { Method, Plan, Species, SurveyName, SurveySettings, WatchCorrection }
+import ../share/survey { Plan, Species, SurveyName, SurveySettings, WatchCorrection }
 import ./account { joined, signed_in }
 import ./main { play }
 import ./people { id_of, invited }
 import ./flights { plan_for }
 import ./logs
 import ./planning
-import ./results
+import ./results { first_edit }
 import ./surveys { survey_of }
+import ./watches
 
 // This fails if a user can see or change what's another's, or use what's only for ecologists. It
 // finds each export by itself.
@@ -43,19 +44,21 @@ test "only an ecologist can tell what someone's email address is" with scenarios
     plan = plan_for(ann.id, bo_id)
     flight_id = admin.send(Server.planning.add(plan, ["Zebra"]))
     fill_log(bo, flight_id, seen("07:10", "Zebra"))
-    expect try_planning(bo, flight_id, plan) == [403, 403, 403]
-    expect try_planning(anonymous(), flight_id, plan) == [401, 401, 401]
+    expect try_planning(bo, flight_id, plan) == [403, 403, 403, 403]
+    expect try_planning(anonymous(), flight_id, plan) == [401, 401, 401, 401]
   })
 }
 
 // Returns each call's status.
 fn try_planning(outsider: TestClient, flight_id: Int, plan: Plan) -> List<Int> {
   moving = Edit.of(plan, Plan { ..plan, strip: "Ndutu" })
-  widening = Edit.of(Method {}, Method { tolerance: 30 })
+  widening = first_edit(tolerance: 30)
   [
     outsider.post_call(Server.planning.add(plan, ["Zebra"])).status(),
     outsider.post_call(Server.planning.change(flight_id, moving)).status(),
     outsider.post_call(Server.results.set_method(flight_id, widening)).status(),
+    outsider.post_call(Server.watches.set_correction(flight_id, plan.observers(), Edit.of(0, 40)))
+      .status(),
   ]
 }
 
@@ -90,8 +93,12 @@ fn set_up_users(name: Str) -> Customer {
 
   // This puts one user's sighting outside the flight's times, so that their counts differ.
   watch_correction: WatchCorrection = if name == access_test.names[0] { 5 } else { 3_600 }
-  stricter = Edit.of(Method {}, Method { tolerance: 10, min_shared: 9, watch_correction })
-  _ = admin.send(Server.results.set_method(finished_id, stricter))
+  observers = Plan { ..plan, rear_id: partner_id }.observers()
+  _ = admin.send(
+    Server.watches.set_correction(finished_id, observers, Edit.of(0, watch_correction))
+  )
+  stricter = first_edit(tolerance: 10, min_shared: 9)
+  _ = admin.send(Server.results.set_method(flight_id, stricter))
   season = SurveySettings { name: SurveyName("{name} season") }
   survey_id = survey_of(admin, season.name, [flight_id, finished_id])
   _ = admin.send(Server.surveys.change(survey_id, Edit.of(season, SurveySettings {
@@ -105,7 +112,7 @@ fn set_up_users(name: Str) -> Customer {
     staff: [copy admin, copy clerk],  // They may see every user's data.
     staff_only: [
       "/_calls/people/*", "/_calls/planning/*", "/_calls/results/set_method", "/_calls/surveys/*",
-      "/_calls/survey_results/*", "/downloads/surveys/*",
+      "/_calls/survey_results/*", "/_calls/watches/set_correction", "/downloads/surveys/*",
     ],
     refused: [
       (anonymous(), not_for_visitors),

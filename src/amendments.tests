@@ -6,14 +6,14 @@ import time
 import server/scenarios { TestClient, kill, start, wait }
 import server/store
 import ../share/clock_time { clock }
-import ../share/survey { Method, Plan, Seat, StripName }
+import ../share/survey { Plan, Seat, StripName }
 import ./account { joined, signed_in }
 import ./flights { Crew, cells, morning_crew }
 import ./logs { paste_sheets, seal_log }
 import ./main { play }
 import ./people { id_of, invited }
 import ./planning
-import ./results
+import ./results { first_edit }
 import ./seats { offer_seat, replace_rear }
 
 with scenarios
@@ -67,7 +67,7 @@ test "the flight's people see each change in order, with who made it and when" w
   play(() => {
     Crew { eve, ann, bo, .. } = sealed_crew()
     replan(eve, plan => Plan { ..plan, briefing: "Fly at 300 feet." })
-    _ = eve.send(Server.results.set_method(1, Edit.of(Method {}, Method { tolerance: 30 })))
+    _ = eve.send(Server.results.set_method(1, first_edit(tolerance: 30)))
     expect not eve.open_tab("/flights/1").is_visible("Changed after sealing")
     expect changed_column(eve) == twelve_rows_of("no")
 

@@ -1,7 +1,7 @@
 // What a flight's people see once both of its logs are sealed.
 import calls { Edit }
 import server/backend { Staff, User }
-import ../share/survey { Method, Tolerance }
+import ../share/survey { Method, Thresholds, Tolerance }
 import ./access { is_both_sealed, is_theirs, saved_log }
 import ./comparison { Comparison, Outcome, compare, is_comparison_of, is_outcome_for }
 import ./flight { Flight }
@@ -61,13 +61,19 @@ export query trials(user: User, db: State, id: Int) -> List<Trial> {
   })
 }
 
-export mutation set_method(staff: Staff, edit db: State, id: Int, change: Edit<Method>) -> Method {
+export mutation set_method(
+  staff: Staff,
+  edit db: State,
+  id: Int,
+  change: Edit<Thresholds>,
+) -> Thresholds {
   // This isn't told who the observers were, so it may not change their correction.
   claim db.flights.row(id)?.method.watch_correction
     == (old db).flights.row(id)?.method.watch_correction
 
   saved = access.flight_to_change(db, staff, id)
-  method = change.over(saved.method)
+  Thresholds { tolerance, min_shared } = change.over(saved.method.thresholds())
+  method = Method { ..saved.method, tolerance, min_shared }
   db.flights.put(id, Flight { ..saved, method })
-  method
+  method.thresholds()
 }

@@ -53,6 +53,11 @@ pub fn finished_crew() -> Crew {
   flown
 }
 
+// Changes the thresholds that a flight starts with.
+pub fn first_edit(tolerance: Tolerance = 20, min_shared: survey.MinShared = 7) -> Edit<Thresholds> {
+  Edit.of(Method {}.thresholds(), Thresholds { tolerance, min_shared })
+}
+
 fn results_for(person: TestClient, trying: Tolerance? = none) -> Comparison {
   person.send(Server.results.of_flight(1, trying)) else panic("both logs are sealed")
 }
@@ -88,7 +93,7 @@ test "anyone on the flight can try a tolerance, but only an ecologist saves one"
     expect results_for(ann, trying: 30).outcome.tally.shared == 9
     expect results_for(eve).outcome.tally.shared == 8
 
-    widening = Server.results.set_method(1, Edit.of(Method {}, Method { tolerance: 30 }))
+    widening = Server.results.set_method(1, first_edit(tolerance: 30))
     expect ann.send(widening) fails e and e.kind is :forbidden
     _ = eve.send(widening)
     expect results_for(ann).outcome.tally.shared == 9
@@ -99,7 +104,7 @@ test "the ecologist's minimum decides whether there's an estimate" {
   play(() => {
     eve = finished_crew().eve
     min_shared: survey.MinShared = each(8, 9)
-    _ = eve.send(Server.results.set_method(1, Edit.of(Method {}, Method { min_shared })))
+    _ = eve.send(Server.results.set_method(1, first_edit(min_shared: min_shared)))
     expect (results_for(eve).outcome.estimate is none) == (min_shared == 9)
   })
 }
@@ -308,7 +313,7 @@ test "a sighting outside the flight's times widens the timeline" with test_tabs 
 test "the list of flights uses each one's saved tolerance" with test_tabs {
   play(() => {
     eve = finished_crew().eve
-    _ = eve.send(Server.results.set_method(1, Edit.of(Method {}, Method { tolerance: 5 })))
+    _ = eve.send(Server.results.set_method(1, first_edit(tolerance: 5)))
     expect cells(eve.open_tab("/"), "Flights")[0].ends_with("| 16 | 19")
   })
 }

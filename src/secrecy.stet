@@ -4,7 +4,9 @@ import calls { Edit, Seen }
 import server/backend { Staff, Tx, User }
 import server/private_rows { Private }
 import ../share/sighting { Sighting }
-import ../share/survey { Method, Plan, Species, SurveyName, SurveySettings, Tolerance }
+import ../share/survey {
+  Observers, Plan, Species, SurveyName, SurveySettings, Thresholds, Tolerance, WatchCorrection,
+}
 import ./access { is_both_sealed, is_theirs }
 import ./amendment { Amendment }
 import ./amendments
@@ -394,12 +396,29 @@ pub fn setting_method_tells_nothing(
   start: World,
   staff: Staff,
   id: Int,
-  change: Edit<Method>,
+  change: Edit<Thresholds>,
   swap: Swap,
 ) -> ProofOnly<Bool> fails nothing {
   claim result
 
   ignores_logs(start, swap, (edit it) => results.set_method(staff, edit it.db, id, change))
+}
+
+pub fn setting_correction_tells_nothing(
+  start: World,
+  staff: Staff,
+  id: Int,
+  typed_for: Observers,
+  change: Edit<WatchCorrection>,
+  swap: Swap,
+) -> ProofOnly<Bool> fails nothing {
+  claim result
+
+  ignores_logs(
+    start,
+    swap,
+    (edit it) => watches.set_correction(staff, edit it.db, id, typed_for, change),
+  )
 }
 
 pub fn making_survey_tells_nothing(

@@ -5,12 +5,13 @@ import test_tabs
 import server/scenarios { TestClient, anonymous, wait }
 import server/two_worlds
 import ../share/sighting { seen }
-import ../share/survey { Method, Plan, SurveySettings }
+import ../share/survey { Plan, SurveySettings }
 import ./flights { Crew, crew }
 import ./logs { log_of, seal_log }
 import ./main { play }
 import ./people { invited }
 import ./planning
+import ./results { first_edit }
 import ./seats { offer_seat }
 import ./surveys { survey_of }
 import ./watches { correct_watch }
@@ -24,9 +25,8 @@ fn carry_on(eve: TestClient, bo: TestClient, plan: Plan) {
   _ = bo.send(Server.logs.paste(1, "07:40 Eland 3"))
   _ = bo.send(Server.logs.correct(1, 1, Edit.of(zebra, eland)))
   bo.send(Server.logs.remove(1, Seen.of(log_of(bo).entries[1])))
-  _ = eve.send(
-    Server.results.set_method(1, Edit.of(Method {}, Method { tolerance: 30, watch_correction: 40 }))
-  )
+  _ = eve.send(Server.results.set_method(1, first_edit(tolerance: 30)))
+  correct_watch(eve, 40)
   _ = eve.send(Server.planning.change(1, Edit.of(plan, Plan { ..plan, strip: "Ndutu" })))
   _ = eve.send(Server.planning.add(plan, ["Zebra"]))
   dry = SurveySettings { name: "Dry season" }

@@ -1,7 +1,7 @@
 import calls { Edit, Seen }
 import test_tabs { css }
 import server/scenarios { TestClient, wait }
-import ../share/survey { Method, MinShared, Plan, Seat, Species, StripName, SurveyName }
+import ../share/survey { MinShared, Plan, Seat, Species, StripName, SurveyName }
 import ./account { signed_in }
 import ./comparison { Outcome }
 import ./flights { cells }
@@ -10,7 +10,7 @@ import ./main { play }
 import ./people { id_of, invited }
 import ./planning
 import ./pooling { herds_of, sample }
-import ./results
+import ./results { first_edit }
 import ./surveys { survey_of }
 
 with scenarios
@@ -154,7 +154,7 @@ test "a survey follows a flight's saved tolerance, and not one that's being trie
     expect eve.send(Server.results.of_flight(1, 60))?.outcome.tally.shared == 6
     expect results_for(eve) == before
 
-    _ = eve.send(Server.results.set_method(1, Edit.of(Method {}, Method { tolerance: 60 })))
+    _ = eve.send(Server.results.set_method(1, first_edit(tolerance: 60)))
     found = results_for(eve)
     expect found.pooled.outcome.tally.shared == 10
     expect herds_text(found.pooled.outcome) == "18 of 19 herds (18 to 27)"

@@ -1,7 +1,31 @@
-// What a flight's watch correction does to the rear observer's sightings.
-import server/backend { User }
+// Setting a flight's watch correction, and what it does to the rear observer's sightings.
+import calls { Edit }
+import server/backend { Staff, User }
+import ../share/survey { Observers, WatchCorrection }
 import ./access { is_both_sealed, is_theirs, saved_log }
 import ./state { State }
+
+// `typed_for` is who had the seats when the ecologist began to enter it.
+export mutation set_correction(
+  staff: Staff,
+  edit db: State,
+  id: Int,
+  typed_for: Observers,
+  change: Edit<WatchCorrection>,
+) -> WatchCorrection {
+  claim if succeeds {
+    db.flights.row(id) is some(row)
+      and (row.plan.front_id, row.plan.rear_id) == (typed_for.front_id, typed_for.rear_id)
+      and row.method.watch_correction == result
+  }
+
+  var saved = access.flight_to_change(db, staff, id)
+  saved.plan.check_observers(typed_for)
+  correction = change.over(saved.method.watch_correction)
+  saved.method.watch_correction = correction
+  db.flights.put(id, saved)
+  correction
+}
 
 // `outside` counts those whose corrected times are outside the flight's.
 pub data Moved { sightings: Int, outside: Int }

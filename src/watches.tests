@@ -5,7 +5,7 @@ import test_tabs { BrowserTab, css }
 import server/scenarios { TestClient, kill, start, wait }
 import ../share/clock_time { ClockTime, clock }
 import ../share/sighting { Sighting, seen }
-import ../share/survey { Method, Plan, WatchCorrection }
+import ../share/survey { Method, Plan }
 import ./account { joined }
 import ./amendments { record_for }
 import ./comparison { Comparison }
@@ -14,7 +14,7 @@ import ./logs { seal_log }
 import ./main { play }
 import ./people { invited }
 import ./planning
-import ./results { type_in }
+import ./results { first_edit, type_in }
 import ./seats { offer_seat }
 import ./state { UserName }
 import ./survey_results { change_plan }
@@ -47,8 +47,9 @@ fn fast_watch_crew() -> Crew { crew_who_saw(ten_herds("07:00:00"), ten_herds("07
 fn method_of(person: TestClient) -> Method { person.send(Server.flights.one(1)).method }
 
 pub fn correct_watch(person: TestClient, watch_correction: WatchCorrection) {
-  was = method_of(person)
-  _ = person.send(Server.results.set_method(1, Edit.of(was, Method { ..was, watch_correction })))
+  flight = person.send(Server.flights.one(1))
+  change = Edit.of(flight.method.watch_correction, watch_correction)
+  _ = person.send(Server.watches.set_correction(1, flight.plan.observers(), change))
 }
 
 fn results_for(person: TestClient) -> Comparison {
@@ -158,6 +159,15 @@ test "the sentence and the dialog fit on a phone, even with the longest name" wi
   })
 }
 
+test "a correction isn't saved over another that she hasn't seen" with test_tabs {
+  play(() => {
+    (eve, (flo, _)) = (crew().eve, invited("Flo", :ecologist))
+    tab = start_correcting(eve)
+    Timing.all[each(0..4)].save(tab, () => correct_watch(flo, 25))
+    expect method_of(eve).watch_correction == 25 and not is_told_of_new_crew(tab)
+  })
+}
+
 test "a dialog that was already open doesn't undo another ecologist's save" with test_tabs {
   play(() => {
     (eve, (flo, _)) = (fast_watch_crew().eve, invited("Flo", :ecologist))
@@ -169,7 +179,6 @@ test "a dialog that was already open doesn't undo another ecologist's save" with
     (first, second) = each((eves, flos), (flos, eves))
     first.click("Save")
     wait(3s)
-    second.click("Save")  // This press is stopped, to say that something has changed.
     second.click("Save")
     expect method_of(eve) == Method { tolerance: 5, watch_correction: 40 }
   })
@@ -380,7 +389,7 @@ test "the correction returns to 0 when either observer is replaced, and nothing 
   play(() => {
     (Crew { eve, plan, .. }, (_, cy_id)) = (crew(), invited("Cy"))
     strict = Method { tolerance: 5, min_shared: 9 }
-    _ = eve.send(Server.results.set_method(1, Edit.of(Method {}, strict)))
+    _ = eve.send(Server.results.set_method(1, first_edit(tolerance: 5, min_shared: 9)))
     correct_watch(eve, 40)
     change_plan(eve, 1, it => Plan { ..it, strip: "Ndutu", ends: clock("09:00"), area: 3 })
     expect method_of(eve).watch_correction == 40
@@ -411,17 +420,20 @@ test "a save that races with a replacement doesn't hand the old correction to th
   play(() => {
     (Crew { eve, plan, .. }, (flo, _), (_, cy_id)) =
       (crew(), invited("Flo", :ecologist), invited("Cy"))
-    correct_watch(eve, 40)
-    was = method_of(eve)
-    widening = Server.results.set_method(1, Edit.of(was, Method { ..was, tolerance: 30 }))
+    was: WatchCorrection = each(0, 40)
+    correct_watch(eve, was)
+    widening = Server.results.set_method(1, first_edit(tolerance: 30))
+    correcting = Server.watches.set_correction(1, plan.observers(), Edit.of(was, 50))
     replacing = Server.planning.change(1, Edit.of(plan, Plan { ..plan, rear_id: cy_id }))
     simulate(only: [], () => {
-      statuses = tasks.map_index(2, i => {
-        (if i == 0 { eve.post_call(widening) } else { flo.post_call(replacing) }).status()
+      statuses = tasks.map_index(3, i => match i {
+        0 => eve.post_call(widening).status()
+        1 => eve.post_call(correcting).status()
+        else => flo.post_call(replacing).status()
       })
 
-      expect (method_of(eve).tolerance, statuses) is (30, [200, 200]) | (20, [400, 200])
-      expect method_of(eve).watch_correction == 0
+      expect statuses is [200, 200 | 400, 200]
+      expect method_of(eve) == Method { tolerance: 30 }
     })
   })
 }

@@ -174,9 +174,10 @@ def is_invalid(attempt):
 
 
 def correct_watch(admin, flight_id, seconds):
-    was = admin.call("flights/one", id=flight_id)["method"]
-    change = {"was": was, "now": was | {"watch_correction": seconds}}
-    admin.call("results/set_method", id=flight_id, change=change)
+    flight = admin.call("flights/one", id=flight_id)
+    typed_for = {seat: flight["plan"][seat] for seat in ["front_id", "rear_id"]}
+    change = {"was": flight["method"]["watch_correction"], "now": seconds}
+    admin.call("watches/set_correction", id=flight_id, typed_for=typed_for, change=change)
 
 
 def check_corrected_flight(admin, observer):

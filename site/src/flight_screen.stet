@@ -89,7 +89,7 @@ view FlightButtons(flight: ShownFlight, on.new_method) {
       <Icon name={icons.watch}/>"Watch correction: {flight.method.watch_correction.with_commas()} s"
     </button>
     if @is_correcting {
-      <WatchEditor flight={flight} on.close={@is_correcting = false}/>
+      <WatchEditor key={flight.id} flight={flight} on.close={@is_correcting = false}/>
     }
     <a class="button ghost" href="/flights/{flight.id}/plan"><Icon name={icons.pencil}/>"Change"</a>
     <button

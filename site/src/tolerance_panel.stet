@@ -1,7 +1,7 @@
 // Choosing the time tolerance, with a chart of how the estimate depends on it.
 import calls { Edit }
 import editing { Draft }
-import ../../share/survey { Method, Tolerance }
+import ../../share/survey { Thresholds, Tolerance }
 import ../../src/flights { ShownFlight }
 import ../../src/results { Trial }
 import ./layout { Field, FormDialog }
@@ -69,8 +69,9 @@ pub view TrialNotice(flight: ShownFlight, trying: Tolerance, on.finish) {
         <button
           class="primary"
           on.click={
-            chosen = Method { ..flight.method, tolerance: trying }
-            await Server.results.set_method(flight.id, Edit.of(flight.method, chosen))
+            saved = flight.method.thresholds()
+            chosen = Thresholds { ..saved, tolerance: trying }
+            await Server.results.set_method(flight.id, Edit.of(saved, chosen))
             await on.finish()
           }
         >
@@ -83,7 +84,7 @@ pub view TrialNotice(flight: ShownFlight, trying: Tolerance, on.finish) {
 }
 
 pub view MethodEditor(flight: ShownFlight, on.saved, on.close) {
-  var draft = Draft.of(flight.method)
+  var draft = Draft.of(flight.method.thresholds())
 
   <FormDialog label="Pairing" on.close={on.close()}>
     <form

@@ -2,7 +2,6 @@
 import editing { Draft }
 import icons { Icon }
 import ../../src/flights { ShownFlight }
-import ../../src/results
 import ../../src/watches { Moved }
 import ./layout { Field, FormDialog }
 
@@ -25,23 +24,27 @@ pub view WatchNotice(flight: ShownFlight, moved: Moved?) {
 }
 
 pub view WatchEditor(flight: ShownFlight, on.close) {
-  var draft = Draft.of(flight.method)
+  var opened = flight  // This keeps the crew that the dialog was opened for.
+  var draft = Draft.of(flight.method.watch_correction)
 
   <FormDialog label="Watch correction" on.close={on.close()}>
     <form
       edits={edit @draft}
       key={flight.id}
       on.submit={
-        await Server.results.set_method(flight.id, form)
+        // The server checks this too, but the form would first ask about the reset to 0.
+        typed_for = @opened.plan.observers()
+        flight.plan.check_observers(typed_for)
+        await Server.watches.set_correction(flight.id, typed_for, form)
         on.close()
       }
     >
       <h2>"Watch correction"</h2>
       // This has no `inputmode`, since a phone's number pad may have no minus sign.
       <Field
-        label="Seconds that {flight.rear.name}'s watch was ahead of {flight.front.name}'s"
+        label="Seconds that {@opened.rear.name}'s watch was ahead of {@opened.front.name}'s"
         hint="They're taken off the rear log's times before pairing. If that watch was behind, use a minus sign."
-        value={edit @draft.watch_correction}
+        value={edit @draft}
         required
       />
       <footer>
