@@ -97,6 +97,22 @@ test "a herd pairs whether it's pasted or picked, though its species was added t
   })
 }
 
+test "either apostrophe is the same species, in a paste and on the list" {
+  play(() => {
+    Crew { eve, ann, plan, .. } = crew()
+    id = eve.send(Server.planning.add(plan, ["Grant's gazelle"]))
+    _ = ann.send(Server.logs.paste(id, "07:00:00 Grant’s gazelle 5"))
+    expect ann.send(Server.logs.mine(id)).entries.map(it => it.sighting)
+      == [seen("07:00", "Grant's gazelle", 5)]
+    expect ann.send(Server.logs.paste(id, "07:00:00 Grant's gazelle 5")) fails e
+      and e.message.contains("already in your log")
+
+    more: [Species] = ["Grantʼs gazelle", "Grants gazelle"]
+    for species in more { eve.send(Server.planning.add_species(id, species)) }
+    expect eve.send(Server.flights.one(id)).species == ["Grant's gazelle", "Grants gazelle"]
+  })
+}
+
 test "an observer can't change a flight, even their own" {
   play(() => {
     Crew { ann, plan, .. } = crew()

@@ -1,5 +1,6 @@
 import ../share/sighting { HerdSize, seen }
-import ../share/survey { Area }
+import ../share/survey { Area, Method }
+import ./comparison { Logs, compare }
 import ./flights { plan_for }
 
 pub type Saw = both | front | rear
@@ -95,6 +96,19 @@ test "a flight that lists a species adds its area, or is named, even if it saw n
 
   empty = PairedFlight { ..zebra_flight(area, []), id: 2 }
   expect pool([zebra_flight(10, [(:both, 7, 5)]), empty], 7).by_species[0].density == density
+}
+
+// An earlier release could save such a flight.
+test "a flight that lists both apostrophes keeps its own figures, and has one row in a pool" {
+  species: List<Species> = ["Grant's gazelle", "Grant’s gazelle"]
+  logs = species.map(name => List.filled_by(10, i => seen("07:0{i}", name)))
+  own = compare(Logs { front: logs[0], rear: logs[1] }, Method {})
+  expect own.outcome.tally == Tally { shared: 0, front_only: 10, rear_only: 10 }
+  expect own.by_species.map(it => it.species) == ["Grant's gazelle", "Grant’s gazelle"]
+
+  pooled = pool([PairedFlight { ..sample(1), species, herds: own.herds }], 7)
+  expect pooled.by_species.map(it => (it.outcome.tally.distinct(), it.outcome.estimate))
+    == [(20, none)]
 }
 
 test "the most animals on the least ground are worked out exactly" {

@@ -196,6 +196,21 @@ test "a finished flight can't be given a species, which would lower its density"
   })
 }
 
+test "two flights with different apostrophes give one row" with test_tabs {
+  play(() => {
+    names: [Species] = ["Grant's gazelle", "Grant’s gazelle"]
+    eve = surveyed(List.filled_by(2, i => PairedFlight {
+      id: i + 1,
+      plan: sample(1).plan,
+      species: [names[i]],
+      herds: herds_of([(:both, 5, 10, names[i])]),
+    }))
+
+    expect cells(eve.open_tab("/surveys/1"), "Species")
+      == ["Grant's gazelle | 10 | 10 | 10 |  | 100 | 100 | 5.00"]
+  })
+}
+
 test "a flight that's removed takes its herds and its spellings with it" {
   play(() => {
     eve = dry_season()
