@@ -63,10 +63,26 @@ table Gap         | text: Str {
   semicolon       | ";"
 }
 
-data Spelling { is_plains: Bool, gap: Gap, is_in_capitals: Bool }
+table Apostrophe | text: Str {
+  straight       | "'"
+  right          | "’"
+  left           | "‘"
+  letter         | "ʼ"
+}
+
+// Each of these is a species of its own.
+type Kind = plains | grevys | grevys_without_apostrophe | darnauds
+
+data Spelling { kind: Kind, gap: Gap, marks: (Apostrophe, Apostrophe), is_in_capitals: Bool }
 
 fn Spelling.text(self) -> Species {
-  name: Text = "{if @is_plains { "Plains" } else { "Grévy's" }}{@gap.text}zebra"
+  name: Text = match @kind {
+    :plains => "Plains{@gap.text}zebra"
+    :grevys => "Grévy{@marks.0.text}s{@gap.text}zebra"
+    :grevys_without_apostrophe => "Grévys{@gap.text}zebra"
+    :darnauds => "D{@marks.0.text}Arnaud{@marks.1.text}s{@gap.text}barbet"
+  }
+
   Species(if @is_in_capitals { unicode.upper(name) } else { name })
 }
 
@@ -77,9 +93,9 @@ test "however a species is spelled, it's listed once, and a pasted line finds it
 ) {
   typed = first + later + [pasted]
   listed = with_more(with_more([], first.map(it => it.text())), typed.map(it => it.text()))
-  expect listed.size == Set.of(typed.map(it => it.is_plains)).size
+  expect listed.size == Set.of(typed.map(it => it.kind)).size
 
-  earliest = typed.first_where(it => it.is_plains == pasted.is_plains) else panic("it's the last")
+  earliest = typed.first_where(it => it.kind == pasted.kind) else panic("it's the last")
   expect pasted_lines.read("0715 {pasted.text()} 10", listed, [])
     == [seen("07:15", earliest.text())]
 }

@@ -136,6 +136,10 @@ table Name   | text: Str         | kind: Int {
   gazelle    | "Grant gazelle"   | 1
   with_comma | "grant,  Gazelle" | 1
   eland      | "Eland"           | 2
+  straight   | "Grant's gazelle" | 3
+  right      | "Grant’s gazelle" | 3
+  left       | "grant‘s gazelle" | 3
+  letter     | "GRANTʼS GAZELLE" | 3
 }
 
 type Few = Int where 0 <= it <= 5
@@ -223,7 +227,7 @@ test "a pool's figures follow a plain model" (drawn: DrawnFlights, more: Few) {
   found = pool(List.filled_by(drawn.size, i => drawn[i].paired(i + 1)), fewest)
   expect found.outcome == plain_outcome(drawn.flat_map(it => it.runs), fewest)
   expect found.by_species
-    == [0, 1, 2]
+    == [0, 1, 2, 3]
       .filter_map(kind => plain_species(drawn, kind, fewest))
       .sorted_by(it => (-it.outcome.tally.distinct(), it.species[..]))
   expect found.observers.sorted_by(it => it.id[..])
