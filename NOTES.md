@@ -63,7 +63,7 @@ Surveys:
 - A sighting that's typed with a time outside the flight's is marked in the log, whatever the watch correction, but is accepted and counted.
 - A sighting's species comes from the flight's list, so spelling can't break a pair. An ecologist can add to that list until the first seal, but can't take from it.
 - In a plan's "Species to count", Enter or a comma ends a name, and adds just what was typed. With nothing typed, Enter adds nothing and doesn't send the form. A suggestion is only added by a click, or by the arrow keys and then Enter.
-- Names that differ only in capitals, spacing, commas, semicolons or invisible characters are one species, on the list and in a pasted line.
+- Names that differ only in capitals, spacing, commas, semicolons, invisible characters or which of ' ’ ‘ and ʼ they use are one species, on the list and in a pasted line. A flight that an earlier release saved with two such names keeps both, and their herds don't pair.
 - A herd has up to 100,000 animals, and a flight's list up to 60 species.
 - Pasted lines are added all together or not at all. A line is refused if it has the same time, species and size as a sighting in the log or an earlier line, however they're written. The first such line is named, along with the line that it repeats. The form accepts such a herd.
 - A row that's pasted from a spreadsheet needs just three filled cells, and its size may be written as 1,200. In a line without tabs, a comma always ends a word.

@@ -42,8 +42,8 @@ pub fn SpeciesKeys.of(self, name: Str) -> Text {
   @known.get(name) else key_of(name)
 }
 
-// Names have the same key if they differ only in capitals, in characters that can't be seen, or in
-// what separates their words.
+// Names have the same key if they differ only in capitals, in characters that can't be seen, in
+// what separates their words, or in which apostrophes they have.
 pub fn key_of(name: Str) -> Text {
   var visible = ""
   for character in name.chars {
@@ -51,6 +51,9 @@ pub fn key_of(name: Str) -> Text {
   }
 
   unicode.name_key(words_of(visible).join(" "))
+    .replace("’", "'")
+    .replace("‘", "'")
+    .replace("ʼ", "'")
 }
 
 // Commas and semicolons separate words, as any kind of space does.
