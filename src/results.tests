@@ -1,6 +1,6 @@
 import csv
 import test_tabs { BrowserTab, css }
-import server/scenarios { TestClient, becomes_true }
+import server/scenarios { TestClient, becomes_true, wait }
 import ../share/sighting { Sighting, seen }
 import ../share/tally { Tally }
 import ./account { joined }
@@ -11,6 +11,7 @@ import ./main { play }
 import ./people { invited }
 import ./planning
 import ./seats { offer_seat }
+import ./watches { correct_watch }
 
 with scenarios
 
@@ -315,5 +316,34 @@ test "the list of flights uses each one's saved tolerance" with test_tabs {
     eve = finished_crew().eve
     _ = eve.send(Server.results.set_method(1, first_edit(tolerance: 5)))
     expect cells(eve.open_tab("/"), "Flights")[0].ends_with("| 16 | 19")
+  })
+}
+
+// ## Searching both logs
+
+// The rows of the table of herds that this search finds.
+fn search(tab: BrowserTab, words: Str) -> List<Text> {
+  tab.type("Search", words)
+  wait(1s)
+  cells(tab, "Herds").filter(row => row.contains(" at "))
+}
+
+test "a herd is found by either observer's time as typed, or either's size" with test_tabs {
+  play(() => {
+    Crew { eve, ann, bo, .. } = crew()
+    type_in(ann, [seen("07:04:00", "Zebra", 135), seen("07:20:00", "Zebra", 1_200)])
+    type_in(bo, [seen("07:04:05", "Zebra", 140), seen("07:30:00", "Zebra", 66)])
+    for observer in [ann, bo] { seal_log(observer) }
+    tab = eve.open_tab("/flights/1")
+    pair = "07:04:00 | Zebra | Both | 135 at 07:04:00 | 140 at 07:04:05 | 5"
+    anns = "07:20:00 | Zebra | Only Ann | 1,200 at 07:20:00 | — | "
+    bos = "07:30:00 | Zebra | Only Bo | — | 66 at 07:30:00 | "
+    for words in ["07:04:00", "07:04:05", "135", "140"] { expect search(tab, words) == [pair] }
+    for words in ["1200", "1,200"] { expect search(tab, words) == [anns] }
+    expect search(tab, "66") == [bos] and search(tab, "Zebra") == [pair, anns, bos]
+
+    correct_watch(eve, 10)
+    corrected = eve.open_tab("/flights/1")
+    expect search(corrected, "07:04:05") == [pair] and search(corrected, "07:03:55").is_empty()
   })
 }
