@@ -347,3 +347,30 @@ test "a herd is found by either observer's time as typed, or either's size" with
     expect search(corrected, "07:04:05") == [pair] and search(corrected, "07:03:55").is_empty()
   })
 }
+
+type Second = Int where 0 <= it <= 59
+type ShortLog = List<(sighting.HerdSize, Second)> where 1 <= it.size <= 2
+
+test "whatever a herd's row shows finds just the rows that show it, with or without commas" (
+  anns: ShortLog,
+  bos: ShortLog,
+  is_corrected: Bool,
+) with test_tabs {
+  set_time_limit(2m)
+  play(() => {
+    Crew { eve, ann, bo, .. } = crew()
+    for (observer, log) in [(ann, anns), (bo, bos)] {
+      type_in(observer, zebra_log(log.map(((size, second)) => (size, Int(second)))))
+      seal_log(observer)
+    }
+
+    if is_corrected { correct_watch(eve, 10) }
+    tab = eve.open_tab("/flights/1")
+    rows = cells(tab, "Herds")
+    shown = rows.join(" ").words().list().filter(word => word is not "|" | "—")
+    for word in Set.of(shown.flat_map(word => [Text(word), word.replace(",", "")])) {
+      expect search(tab, word)
+        == rows.filter(row => row.contains(word) or row.replace(",", "").contains(word))
+    }
+  })
+}
