@@ -80,6 +80,7 @@ Surveys:
 - The tolerance is from 0 to 300 seconds, and starts at 20. It can be changed after sealing, and the observers see the result for the one that's saved.
 - The watch correction can be set at any time, even on an archived flight, and isn't recorded. Swapping the two seats also returns it to 0, and putting an observer back doesn't restore it. Its dialog keeps the names that it was opened with, so after a change of observers it has to be opened afresh.
 - The pairing, the seconds apart and the timeline use corrected times. Tables and downloads show, and order by, the times as typed, and so does a dot's label. Past either midnight, the timeline's axis reads as a clock would.
+- A search of "Both logs, side by side" finds a row by anything that it shows, including either observer's time as typed and either's herd size, with or without its comma.
 - A flight's page shows any correction but 0 to all of its people, near the top. Whoever may read the rear log is also told how many sightings that moves, and how many of those are then outside the flight's times.
 - A flight's download ends with `watch_correction_seconds`. A survey's table of flights shows the correction too.
 - The ecologist sets how few shared sightings are too few, for each flight. The fewest that will do is from 3 to 50, and starts at 7.

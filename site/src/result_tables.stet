@@ -86,6 +86,10 @@ data HerdRow {
   front: Sighting?,
   rear: Sighting?,
   gap: Int?,
+
+  // What each observer's cell is found by.
+  front_words: Text,
+  rear_words: Text,
 }
 
 HerdRow is fields.Fields
@@ -103,7 +107,14 @@ fn herd_row(id: Int, herd: Herd, correction: WatchCorrection) -> HerdRow {
     front: herd.seen_from(:front),
     rear: herd.seen_from(:rear),
     gap: if herd is :both(front, rear) { seconds_apart(front, rear, correction) } else { none },
+    front_words: search_words(herd.seen_from(:front)),
+    rear_words: search_words(herd.seen_from(:rear)),
   }
+}
+
+fn search_words(seen: Sighting?) -> Text {
+  it = seen else return ""
+  "{it.size} {it.size.with_commas()} at {it.time}"
 }
 
 pub view HerdTable(flight: ShownFlight, found: Comparison) {
@@ -120,8 +131,8 @@ pub view HerdTable(flight: ShownFlight, found: Comparison) {
     data_table.column("time", "First seen"),
     data_table.column("species", "Species", filter: true, cell_class: "card-top"),
     data_table.column("seen_by", "Seen by", options: @seen_by, cell_class: "wide-only"),
-    data_table.column("front_log", flight.front.name, has_data: false),
-    data_table.column("rear_log", flight.rear.name, has_data: false),
+    data_table.column("front_log", flight.front.name, also_shows: ["front_words"], has_data: false),
+    data_table.column("rear_log", flight.rear.name, also_shows: ["rear_words"], has_data: false),
     data_table.column("gap", "Seconds apart", cell_class: "wide-only"),
   ]
   live table = data_table.table(@rows, row => "{row.id}", @columns, default_sort: "time")
