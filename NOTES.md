@@ -1,7 +1,7 @@
 # Notes
 
 ## Open questions
-**May everyone see how many sightings a watch correction moves before both logs are sealed?** The ticket shows the two counts to all of a flight's people, but the first is the length of the rear log, which nobody else may learn until then. So until the second seal only the rear observer sees the counts, and the others see just the correction.
+None.
 
 ## Rules that always hold
 Who may see and do what:
@@ -81,7 +81,7 @@ Surveys:
 - The watch correction can be set at any time, even on an archived flight, and isn't recorded. Swapping the two seats also returns it to 0, and putting an observer back doesn't restore it. Its dialog keeps the names that it was opened with, so after a change of observers it has to be opened afresh.
 - The pairing, the seconds apart and the timeline use corrected times. Tables and downloads show, and order by, the times as typed, and so does a dot's label. Past either midnight, the timeline's axis reads as a clock would.
 - A search of "Both logs, side by side" finds a row by anything that it shows, including either observer's time as typed and either's herd size, with or without its comma.
-- A flight's page shows any correction but 0 to all of its people, near the top. Whoever may read the rear log is also told how many sightings that moves, and how many of those are then outside the flight's times.
+- A flight's page shows any correction but 0 to all of its people, near the top. It also says how many sightings that moves, and how many of those are then outside the flight's times. Until both logs are sealed, only the rear observer sees those two counts.
 - A flight's download ends with `watch_correction_seconds`. A survey's table of flights shows the correction too.
 - The ecologist sets how few shared sightings are too few, for each flight. The fewest that will do is from 3 to 50, and starts at 7.
 - There's an estimate for the flight, which pools all species, and one for each species that has enough shared herds. They needn't add up.

@@ -2,16 +2,21 @@
 
 Two observers watch the same strip from a survey flight. Each types in a log of herds and seals it. The app then pairs their sightings, and estimates how many herds both of them missed.
 
-- **An ecologist** plans a flight, with its two observers and its species. Once both logs are sealed she sees each observer's detection rate and the estimate, for the flight and for each species. She can try other time tolerances on a chart, check the pairs on a timeline, and download them.
+- **An ecologist** plans a flight, with its two observers and its species. She can add a species until the first log is sealed. Once both logs are sealed she sees each observer's detection rate and the estimate, for the flight and for each species. She can try other time tolerances on a chart, check the pairs on a timeline, and download them.
 - **An observer** types or pastes their sightings, corrects them, and seals the log. They see the results too. If they can't finish, they can offer to give up their seat.
 
-If the rear observer's watch was ahead or behind, an ecologist sets the flight's **watch correction**, and sightings are paired by their corrected times. The flight's page then tells all of its people. Until both logs are sealed, only the rear observer is told how many sightings it moves.
+If the rear observer's watch was ahead or behind, an ecologist sets the flight's **watch correction**, and sightings are paired by their corrected times. It's refused if the observers have changed since she opened its dialog. The flight's page then tells all of its people. Until both logs are sealed, only the rear observer is told how many sightings it moves.
 
 From its first seal on, a flight shows each change to its strip, date, times or observers, and why an observer could be replaced.
 
 Under **Surveys**, an ecologist pools up to 200 flights. A survey estimates its herds, and each species' herds, animals and density. It also has each observer's detection rate, and one download. A density needs each flight's area, which she gives when she plans or changes it. Observers don't see surveys.
 
 The estimate is Chapman's, with Chao's 95% interval. NOTES.md has the rules.
+
+## Limits
+- A listed species can't be removed, even if it was a mistake. The flight's area then counts in that species' density.
+- The estimate for all species can be below one species' own, since each is worked out by itself.
+- A density has two decimals, so a very low one shows as 0.00.
 
 ## Starting it
 
@@ -38,7 +43,8 @@ These rules are about the server, and not the page. A *call* is any request to i
 |-|-|
 | No call changes a sealed log, reopens it, replaces its observer or deletes its flight | src/state.stet |
 | Only its observer writes in a log, seals it, or offers its seat, and only an ecologist changes the rest of a flight, including its watch correction | src/state.stet |
-| Planning a flight, or replacing either observer, sets its watch correction to 0. A correction that was typed for the old crew can still be saved afterward (see REVIEWS.md) | src/state.stet |
+| Planning a flight, or replacing either observer, sets its watch correction to 0. | src/state.stet |
+| The call that sets a watch correction names a crew, and only saves it if those two people are in those seats. Saving a tolerance or a fewest shared never changes it. That the page names the crew that its dialog was opened for is only tested | src/watches.stet, src/results.stet |
 | An observer can make or take back an offer exactly while they haven't sealed. Nobody else can take it back, and it ends when they seal or are replaced | src/seats.stet, src/state.stet |
 | Once one log is sealed, no call takes the seat of an observer who hasn't offered it, unless their account is disabled or gone | src/state.stet |
 | From the first seal on, no call changes a flight's strip, date, times or observers without adding that to the end of its record. Each new entry is of such a change, with the caller's account, the time, and the true old and new value. No call alters or removes one | src/state.stet |
@@ -46,6 +52,7 @@ These rules are about the server, and not the page. A *call* is any request to i
 | Only an ecologist makes, changes or deletes a survey, and no call that does so changes a flight, a log or a record | src/state.stet |
 | A survey has at most 200 flights, in order, and none twice | src/saved_survey.stet |
 | No call writes in or seals a log while its flight is archived, or takes a species off a flight's list | src/state.stet |
+| Once either log is sealed, no call changes the flight's list of species | src/state.stet |
 | No call makes a log of more than 1,000 sightings, or tries to pair a longer one | src/sighting_log.stet, src/pairing.stet |
 | A sighting from the form is accepted exactly when its observer's log is open and has room, and its species is listed. It's then added to that log, and the observer is sent all that's in it. A seal that's accepted is saved | src/logs.stet |
 | A paste that's accepted keeps what was in the log, and adds no sighting that was there already, and none twice | src/logs.stet |
@@ -75,7 +82,7 @@ Where the proofs stop:
 - A survey's proofs take the code's word for which names are one species. That's only tested.
 - The proofs trust Stet's store and sign-in, and end at what the server's functions return. They say nothing of a call that panics, or of how long a reply takes.
 - The proofs in src/secrecy.stet each name one call, so a new call needs its own. The rules in src/state.stet cover every call, even a new one.
-- A seal fixes a log's sightings and its observer's account, and not the figures. The flight's tolerance, watch correction, fewest shared and area can still be changed, species can be added, and an observer can take a new name. None of that is recorded. Changes to the strip, date and times are.
+- A seal fixes a log's sightings and its observer's account, and not the figures. The flight's tolerance, watch correction, fewest shared and area can still be changed, and an observer can take a new name. None of that is recorded. Changes to the strip, date and times are. A flight that an earlier release saved may list a species that was added after a seal.
 - An observer is whoever has the seat now. An ecologist can take either seat before the first seal, and after it one that's offered or whose observer she has disabled, which is recorded. She can then seal a log of her own, and so open the other.
 - Flights are numbered in order, so an observer can tell from their own that others exist.
 
@@ -96,17 +103,17 @@ Where the proofs stop:
 - That a watch correction is saved as it was asked for, lasts through a change that replaces nobody, and is the one that the downloads go by.
 - That a visitor can only join, sign in or reset a password, that only an admin gives out roles, and that an observer can't learn anyone's email address. These tests find each route by themselves, even one that's added later.
 - That the calls about accounts and people, the list of known species and an open page's live updates give no log away.
-- That a plan, a tolerance, a flight's fewest shared, and a sighting's correction or removal are saved as they were asked for.
-- That a valid paste, correction, removal, seal, plan or replacement is accepted, how pasted lines and times are read, and which lines or seat a refusal names.
+- That a plan, its species, a tolerance, a flight's fewest shared, and a sighting's correction or removal are saved as they were asked for, and that a change of observers stops neither a tolerance nor a fewest shared.
+- That a valid paste, correction, removal, seal, plan, species, watch correction or replacement is accepted, how pasted lines and times are read, and which lines or seat a refusal names.
 - The names in the record, that it has each change just once, and how its saved entries become the page's rows and the download's `changed_after_sealing`. The seats, the offers and the record are compared with a plain model.
-- That a species isn't listed under two spellings. Pairing compares names exactly, so on a list that an earlier release saved with two, they're still two species.
+- That a species isn't listed under two spellings, such as with two kinds of apostrophe. Pairing compares names exactly, so on a list that an earlier release saved with two, they're still two species.
 - That the work of reading a paste doesn't multiply with the length of the species list.
 - That what's typed or pasted is saved only once, through lost replies, races and crashes.
-- Everything on the page. The figures, tables and drawings are read back against answers that were worked out by hand.
+- Everything on the page. The figures, tables and drawings are read back against answers that were worked out by hand. Choosing a plan's species, changing the seats during a save and searching both logs are also tried with drawn steps and data.
 
 A survey's flights are paired afresh each time that it's opened. With 200 flights, that takes a few hundredths of a second at 100 sightings a log, and about a second at 1,000. A wide tolerance on crowded logs takes far longer, and REVIEWS.md has the times. Two extremes that the limits allow don't work:
 - Some 50 flights on which each of 1,000 sightings could pair with any other run past the 30 seconds that a request has. The survey can still be changed or deleted from the list.
-- A download of much over 100 MB runs out of memory. That takes 200 flights of full logs, with names that are hundreds of bytes long.
+- A download of much over 100 MB runs out of memory. That takes 200 flights of full logs, with names that are hundreds of bytes long. So do such a survey's results, if its species' names are over 100 bytes long.
 
 The app can't stop observers from talking, or one person from having two accounts.
 
