@@ -20,9 +20,10 @@ The estimate is Chapman's, with Chao's 95% interval. NOTES.md has the rules.
 
 ## Starting it
 
-    ADMIN_EMAIL=you@example.com ADMIN_PASSWORD=a-long-password stet run --watch
+    SMTP=log SITE_URL=http://127.0.0.1:8081 \
+      ADMIN_EMAIL=you@example.com ADMIN_PASSWORD=a-long-password stet run --watch
 
-Open http://127.0.0.1:8081 and sign in as that admin, who can also do all that an ecologist can. Invite the others under People, or let them join as observers. Mail is printed in the terminal. The server starts without those two settings too, but then nobody can plan a flight. Admins can demote or disable each other.
+Open http://127.0.0.1:8081 and sign in as that admin, who can also do all that an ecologist can. Invite the others under People, or let them join as observers. Mail is printed in the terminal. The server starts without the admin's two settings too, but then nobody can plan a flight. Admins can demote or disable each other.
 
 It needs Node 22.15 or later, and a few tests need Chromium. To check it all, run `stet prove --thorough` and `stet test --thorough --scripts`.
 
