@@ -5,12 +5,12 @@ import server/two_worlds
 import ../share/sighting { Sighting, seen }
 import ../share/survey { Plan, Species, SurveyName, SurveySettings, WatchCorrection }
 import ./account { joined, signed_in }
+import ./logs
 import ./main { play }
 import ./people { id_of, invited }
-import ./flights { plan_for }
-import ./logs
 import ./planning
 import ./results { first_edit }
+import ./samples { plan_for }
 import ./surveys { survey_of }
 import ./watches
 

@@ -1,10 +1,6 @@
-import ../share/sighting { HerdSize, seen }
+import ../share/sighting { seen }
 import ../share/survey { Tolerance, WatchCorrection }
-
-// Each sighting is a size, and its seconds after 07:00:00.
-pub fn zebra_log(sightings: [(HerdSize, Int)]) -> List<Sighting> {
-  sightings.map(((size, second)) => seen("07:00:{second.zero_pad(2)}", "Zebra", size))
-}
+import ./samples { zebra_log }
 
 // The sizes that each herd was given from the front and the rear, and then the animals seen.
 fn summary(

@@ -5,8 +5,8 @@ import ./flights { Crew, crew }
 import ./logs { seal_log }
 import ./main { play }
 import ./planning
-import ./pooling { sample }
-import ./results { anns_log, finished_crew, type_in }
+import ./results { finished_crew, type_in }
+import ./samples { anns_log, sample }
 import ./survey_results { change_plan, dry_season, hand_in, plan_flight }
 import ./surveys { survey_of }
 

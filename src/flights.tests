@@ -9,13 +9,9 @@ import ./main { play }
 import ./people { invited }
 import ./planning
 import ./results { finished_crew }
+import ./samples { plan_for }
 
 with scenarios
-
-pub fn plan_for(front_id: Str, rear_id: Str, strip: Str = "Naabi Plain") -> Plan {
-  date = time.Date.of(2027, 3, 1) else panic("that's a date")
-  Plan { strip, date, starts: clock("07:00"), ends: clock("08:00"), front_id, rear_id }
-}
 
 // Eve is the ecologist. On flight 1, Ann sits in the front and Bo in the rear.
 pub data Crew { eve: TestClient, ann: TestClient, bo: TestClient, plan: Plan }

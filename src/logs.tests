@@ -1,12 +1,12 @@
 import tasks
 import test_tabs { BrowserTab, css, role }
 import server/scenarios { TestClient, becomes_true, kill, start, wait }
-import ../share/clock_time { ClockTime, clock }
 import ../share/sighting { seen }
 import ./account { joined }
 import ./flights { Crew, cells, crew, morning_crew }
 import ./main { play }
 import ./planning
+import ./samples { zebras }
 
 with scenarios
 
@@ -22,8 +22,7 @@ pub fn seal_log(observer: TestClient) {
 
 // Lines to paste, with a herd of 10 Zebra each minute.
 pub fn sheet(from: Str, lines: Size = 10) -> PastedText {
-  times = List.filled_by(lines, i => ClockTime { seconds: clock(from).seconds + 60 * i })
-  PastedText(times.map(time => "{time} Zebra 10\n").join(""))
+  PastedText(zebras(from, count: lines).map(it => "{it.time} {it.species} {it.size}\n").join(""))
 }
 
 // Each has ten herds, of which they share eight.

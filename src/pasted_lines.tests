@@ -1,5 +1,6 @@
 import sim
 import ../share/sighting { seen }
+import ./samples { many_species }
 
 const listed: List<Species> = ["Zebra", "Thomson's gazelle"]
 
@@ -145,10 +146,6 @@ test "a row is read as just what's in its cells, and refused unless it has a who
 // ## Cost
 // Everyone else's saves wait while a paste is read. These count the bytes that it allocates, which
 // follow its work and, unlike its time, are the same on every machine.
-
-pub fn many_species(count: Size) -> List<Species> {
-  List.filled_by(count, i => Species("Éland à grandes cornes {i}")) + ["Gnu"]
-}
 
 fn cost_of(text: Str, species: [Species]) -> Int {
   sim.bytes_allocated(() => {

@@ -9,9 +9,10 @@ import ./amendments { record_for }
 import ./flights { Crew, crew }
 import ./logs { seal_log, sightings_of }
 import ./main { play }
-import ./pasted_lines { many_species }
+import ./pasted_lines
 import ./people { id_of, invited }
 import ./results { finished_crew }
+import ./samples { many_species }
 import ./seats { offer_seat }
 
 with scenarios

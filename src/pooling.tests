@@ -1,54 +1,7 @@
 import ../share/sighting { HerdSize, seen }
 import ../share/survey { Area, Method }
 import ./comparison { Logs, compare }
-import ./flights { plan_for }
-
-pub type Saw = both | front | rear
-
-// So many herds of one size and species.
-pub type Run = (Saw, Size, HerdSize, Species)
-
-// The herds are on successive minutes from 07:00.
-pub fn herds_of(runs: [Run]) -> List<Herd> {
-  var herds = List<Herd>()
-  for (saw, count, size, species) in runs {
-    for _ in 0..count {
-      it = seen("{7 + herds.size / 60}:{(herds.size % 60).zero_pad(2)}", species, size)
-      herds.push(match saw {
-        :both => :both(it, it)
-        :front => :front_only(it)
-        :rear => :rear_only(it)
-      })
-    }
-  }
-
-  herds
-}
-
-// The ticket's three flights. An observer's id here is their name.
-pub fn sample(id: FlightId) -> PairedFlight {
-  match id {
-    1 => PairedFlight {
-      id,
-      plan: Plan { ..plan_for("Ann", "Bo"), area: 10 },
-      species: ["Zebra", "Eland"],
-      herds: herds_of([(:both, 4, 10, "Zebra"), (:front, 3, 4, "Zebra"), (:rear, 2, 2, "Zebra")])
-        + [Herd.both(seen("07:09", "Eland", 6), seen("07:09", "Eland", 7))],
-    }
-    2 => PairedFlight {
-      id,
-      plan: Plan { ..plan_for("Bo", "Cy", strip: "Gol"), area: 15 },
-      species: ["zebra", "Giraffe"],
-      herds: herds_of([(:both, 4, 20, "zebra"), (:front, 2, 5, "zebra"), (:rear, 3, 1, "zebra")]),
-    }
-    else => PairedFlight {
-      id,
-      plan: Plan { ..plan_for("Ann", "Bo", strip: "Moru"), area: 5 },
-      species: ["Eland"],
-      herds: herds_of([(:both, 6, 3, "Eland"), (:front, 2, 2, "Eland"), (:rear, 2, 1, "Eland")]),
-    }
-  }
-}
+import ./samples { Saw, herds_of, plan_for, sample }
 
 test "no flights give no estimate and no rows" {
   expect pool([], 3) == Pooled {

@@ -4,41 +4,16 @@ import server/scenarios { TestClient, becomes_true, wait }
 import ../share/sighting { Sighting, seen }
 import ../share/tally { Tally }
 import ./account { joined }
-import ./comparison { zebra_log }
 import ./flights { Crew, cells, crew }
 import ./logs { seal_log }
 import ./main { play }
 import ./people { invited }
 import ./planning
+import ./samples { anns_log, bos_log, zebra_log }
 import ./seats { offer_seat }
 import ./watches { correct_watch }
 
 with scenarios
-
-// Ann saw 12 herds and Bo 11. Within 20 seconds they share seven of zebra and one of wildebeest,
-// and within 30 a second of wildebeest. At 07:45 they saw different species.
-pub fn anns_log() -> List<Sighting> {
-  zebras("00", 10) + [
-    seen("07:10:00", "Zebra", 4),
-    seen("07:20:00", "Wildebeest", 100),
-    seen("07:30:00", "Wildebeest", 60),
-    seen("07:40:00", "Zebra", 2),
-    seen("07:45:00", "Eland", 3),
-  ]
-}
-
-pub fn bos_log() -> List<Sighting> {
-  zebras("05", 12) + [
-    seen("07:19:45", "Wildebeest", 121),
-    seen("07:30:25", "Wildebeest", 50),
-    seen("07:45:00", "Wildebeest", 9),
-    seen("07:50:00", "Zebra", 6),
-  ]
-}
-
-fn zebras(second: Str, size: sighting.HerdSize) -> List<Sighting> {
-  List.filled_by(7, i => seen("07:0{i + 1}:{second}", "Zebra", size))
-}
 
 pub fn type_in(observer: TestClient, log: [Sighting]) {
   for sighting in log { observer.send(Server.logs.add(1, sighting)) }

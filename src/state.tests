@@ -5,7 +5,7 @@ import ../share/clock_time { clock }
 import ../share/sighting { seen }
 import ../share/survey { SurveySettings }
 import ./amendment { Named }
-import ./flights { plan_for }
+import ./samples { plan_for }
 
 // Ann sits in the front on flight 1, and Bo in the rear. Eve is the ecologist.
 fn planned() -> State {

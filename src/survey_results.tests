@@ -9,8 +9,8 @@ import ./logs { PastedText }
 import ./main { play }
 import ./people { id_of, invited }
 import ./planning
-import ./pooling { herds_of, sample }
 import ./results { first_edit }
+import ./samples { herds_of, sample }
 import ./surveys { survey_of }
 
 with scenarios

@@ -3,7 +3,7 @@ import csv
 import tasks
 import test_tabs { BrowserTab, css }
 import server/scenarios { TestClient, kill, start, wait }
-import ../share/clock_time { ClockTime, clock }
+import ../share/clock_time { clock }
 import ../share/sighting { Sighting, seen }
 import ../share/survey { Method, Plan }
 import ./account { joined }
@@ -15,21 +15,13 @@ import ./main { play }
 import ./people { invited }
 import ./planning
 import ./results { first_edit, type_in }
+import ./samples { zebras }
 import ./seats { offer_seat }
 import ./state { UserName }
 import ./survey_results { change_plan }
 import ./surveys { survey_of }
 
 with scenarios
-
-// Ten herds of 10 Zebra, two minutes apart.
-fn ten_herds(from: Str) -> List<Sighting> {
-  List.filled_by(10, i => Sighting {
-    time: ClockTime { seconds: clock(from).seconds + 120 * i },
-    species: "Zebra",
-    size: 10,
-  })
-}
 
 fn crew_who_saw(anns: [Sighting], bos: [Sighting]) -> Crew {
   flown = crew()
@@ -42,7 +34,9 @@ fn crew_who_saw(anns: [Sighting], bos: [Sighting]) -> Crew {
 }
 
 // They share eight herds, and Bo's watch was 40 seconds ahead.
-fn fast_watch_crew() -> Crew { crew_who_saw(ten_herds("07:00:00"), ten_herds("07:04:40")) }
+fn fast_watch_crew() -> Crew {
+  crew_who_saw(zebras(from: "07:00:00", apart: 120), zebras(from: "07:04:40", apart: 120))
+}
 
 fn method_of(person: TestClient) -> Method { person.send(Server.flights.one(1)).method }
 
