@@ -5,13 +5,14 @@ import server/two_worlds
 import ../share/sighting { Sighting, seen }
 import ../share/survey { Plan, Species, SurveyName, SurveySettings, WatchCorrection }
 import ./account { joined, signed_in }
+import ./helpers { first_edit, survey_of }
 import ./logs
 import ./main { play }
 import ./people { id_of, invited }
 import ./planning
-import ./results { first_edit }
+import ./results
 import ./samples { plan_for }
-import ./surveys { survey_of }
+import ./surveys
 import ./watches
 
 // This fails if a user can see or change what's another's, or use what's only for ecologists. It

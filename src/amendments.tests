@@ -1,5 +1,4 @@
 import calls { Edit, Seen }
-import csv
 import tasks
 import test_tabs { css }
 import time
@@ -8,13 +7,17 @@ import server/store
 import ../share/clock_time { clock }
 import ../share/survey { Plan, Seat, StripName }
 import ./account { joined, signed_in }
-import ./flights { Crew, cells, morning_crew }
-import ./logs { paste_sheets, seal_log }
+import ./flights
+import ./helpers {
+  Crew, cells, change_plan, entry_text, first_edit, lines_at, morning_crew, offer_seat, record_for,
+  seal_log,
+}
+import ./logs { paste_sheets }
 import ./main { play }
 import ./people { id_of, invited }
 import ./planning
-import ./results { first_edit }
-import ./seats { offer_seat, replace_rear }
+import ./results
+import ./seats
 
 with scenarios
 
@@ -26,19 +29,14 @@ fn sealed_crew() -> Crew {
   flown
 }
 
-fn replan(eve: TestClient, adjust: fn(Plan) -> Plan) {
-  plan = eve.send(Server.flights.one(1)).plan
-  _ = eve.send(Server.planning.change(1, Edit.of(plan, adjust(plan))))
-}
-
 fn move_to_ndutu(eve: TestClient) {
   date = time.Date.of(2027, 4, 9) else panic("that's a date")
-  replan(eve, plan => Plan { ..plan, strip: "Ndutu", date })
+  change_plan(eve, 1, plan => Plan { ..plan, strip: "Ndutu", date })
 }
 
 // The download's last column but one, with its heading.
 fn changed_column(person: TestClient) -> List<Text> {
-  csv.rows(person.get("/downloads/1").body, ',').map(row => Text(row[row.size - 2]))
+  lines_at(person, "1").map(line => Text(line.split('|').list().reversed()[1]))
 }
 
 fn twelve_rows_of(cell: Str) -> List<Text> {
@@ -54,26 +52,17 @@ test "a finished flight that's moved says so on its page and in its download" wi
   })
 }
 
-pub fn record_for(person: TestClient) -> List<Text> {
-  person.send(Server.amendments.of_flight(1)).map(entry_text)
-}
-
-fn entry_text(it: ShownChange) -> Text {
-  entry: Text = "{it.author}: {it.what} from {it.was} to {it.became}"
-  if it.reason is some(reason) { "{entry}, {reason}" } else { entry }
-}
-
 test "the flight's people see each change in order, with who made it and when" with test_tabs {
   play(() => {
     Crew { eve, ann, bo, .. } = sealed_crew()
-    replan(eve, plan => Plan { ..plan, briefing: "Fly at 300 feet." })
+    change_plan(eve, 1, plan => Plan { ..plan, briefing: "Fly at 300 feet." })
     _ = eve.send(Server.results.set_method(1, first_edit(tolerance: 30)))
     expect not eve.open_tab("/flights/1").is_visible("Changed after sealing")
     expect changed_column(eve) == twelve_rows_of("no")
 
     move_to_ndutu(eve)
     wait(5m)
-    replan(eve, plan => Plan { ..plan, strip: "Naabi" })
+    change_plan(eve, 1, plan => Plan { ..plan, strip: "Naabi" })
     if each(false, true) {
       kill()
       start([])
@@ -100,7 +89,7 @@ test "an open page gets each new entry, and a long record keeps its order over p
     seal_log(ann)
     tab = ann.open_tab("/flights/1")
     for number in 1..=26 {
-      replan(eve, plan => Plan { ..plan, strip: StripName("{number}") })
+      change_plan(eve, 1, plan => Plan { ..plan, strip: StripName("{number}") })
     }
 
     wait(3s)
@@ -114,7 +103,7 @@ test "an open page gets each new entry, and a long record keeps its order over p
 test "what's changed before any seal, or on another flight, isn't in a flight's record" {
   play(() => {
     (Crew { eve, ann, plan, .. }, (cy, cy_id)) = (morning_crew(), invited("Cy"))
-    replan(eve, it => Plan { ..it, strip: "Ndutu", rear_id: cy_id })
+    change_plan(eve, 1, it => Plan { ..it, strip: "Ndutu", rear_id: cy_id })
     expect eve.send(Server.flights.one(1)).plan == Plan { ..plan, strip: "Ndutu", rear_id: cy_id }
     paste_sheets(ann, cy)
     for observer in [copy ann, cy] { seal_log(observer) }
@@ -131,7 +120,7 @@ test "a change can't be pinned on someone else by borrowing their name" {
   play(() => {
     eve = sealed_crew().eve
     _ = eve.send(Server.account.rename(Edit.of("Eve", "Ann")))
-    replan(eve, plan => Plan { ..plan, strip: "Ndutu" })
+    change_plan(eve, 1, plan => Plan { ..plan, strip: "Ndutu" })
     _ = eve.send(Server.account.rename(Edit.of("Ann", "Eve")))
     expect record_for(eve) == ["Ann (now Eve): Strip from Naabi to Ndutu"]
   })
@@ -163,7 +152,7 @@ test "an entry says why Bo could be replaced, even once he's enabled again" with
     seal_log(ann)
     if reason == "offered" { offer_seat(bo) }
     eve.send(Server.people.set_disabled(plan.rear_id, true))
-    replace_rear(eve, id_of(eve, "Eve"))
+    change_plan(eve, 1, it => Plan { ..it, rear_id: id_of(eve, "Eve") })
     for is_disabled in [true, false] {
       eve.send(Server.people.set_disabled(plan.rear_id, is_disabled))
       expect cells(ann.open_tab("/flights/1"), "Changes")

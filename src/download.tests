@@ -1,21 +1,20 @@
 import server/scenarios { TestClient, anonymous }
 import ../share/survey { Plan }
 import ./account { joined, signed_in }
-import ./flights { Crew, crew }
-import ./logs { seal_log }
+import ./helpers {
+  Crew, change_plan, crew, dry_season, finished_crew, hand_in, lines_at, plan_flight, seal_log,
+  survey_of, type_in,
+}
 import ./main { play }
 import ./planning
-import ./results { finished_crew, type_in }
 import ./samples { anns_log, sample }
-import ./survey_results { change_plan, dry_season, hand_in, plan_flight }
-import ./surveys { survey_of }
+import ./surveys
 
 with scenarios
 
 test "the sheet has each distinct herd once, in order of time" {
   play(() => {
-    reply = finished_crew().eve.get("/downloads/1")
-    rows = csv.rows(reply.body, ',').map(row => row.join("|"))
+    rows = lines_at(finished_crew().eve, "1")
     expect rows.size == 16
       and rows[0].ends_with(
         "rear_observer|rear_time|rear_size|changed_after_sealing|watch_correction_seconds"
@@ -43,10 +42,6 @@ test "there's no sheet before the second seal, or for a stranger" {
 }
 
 // ## Of a survey
-
-fn lines_at(eve: TestClient, path: Str) -> List<Text> {
-  csv.rows(eve.get("/downloads/{path}").body, ',').map(row => row.join("|"))
-}
 
 // A flight's own rows, as a survey's sheet should have them.
 fn framed(eve: TestClient, id: Int, area: Str) -> List<Text> {

@@ -1,42 +1,15 @@
 import calls { Seen }
 import test_tabs { BrowserTab, css }
 import time
-import server/scenarios { TestClient, anonymous, becomes_true }
+import server/scenarios { anonymous, becomes_true }
 import ../share/clock_time { clock }
 import ./account { joined }
-import ./logs { seal_log }
+import ./helpers { Crew, cells, crew, finished_crew, seal_log }
+import ./logs
 import ./main { play }
-import ./people { invited }
 import ./planning
-import ./results { finished_crew }
-import ./samples { plan_for }
 
 with scenarios
-
-// Eve is the ecologist. On flight 1, Ann sits in the front and Bo in the rear.
-pub data Crew { eve: TestClient, ann: TestClient, bo: TestClient, plan: Plan }
-
-pub fn crew() -> Crew { crew_with(plan => plan) }
-
-// The same people, on Naabi from 06:00 to 12:00.
-pub fn morning_crew() -> Crew {
-  crew_with(plan => Plan { ..plan, strip: "Naabi", starts: clock("06:00"), ends: clock("12:00") })
-}
-
-fn crew_with(adjust: fn(Plan) -> Plan) -> Crew {
-  ((eve, _), (ann, ann_id), (bo, bo_id)) =
-    (invited("Eve", :ecologist), invited("Ann"), invited("Bo"))
-  plan = adjust(plan_for(ann_id, bo_id))
-  expect eve.send(Server.planning.add(plan, ["Zebra", "Wildebeest", "Eland"])) == 1
-  Crew { eve, ann, bo, plan }
-}
-
-// The rows of the table that has this label, each as its cells with bars between them.
-pub fn cells(tab: BrowserTab, label: Str) -> List<Text> {
-  table = "table[aria-label='{label}']"
-  width = tab.count(css("{table} thead th"))
-  tab.texts(css("{table} tbody td, {table} tbody th")).chunks(width).map(row => row.join(" | "))
-}
 
 test "a flight is listed for its observers and the ecologists, and nobody else" with test_tabs {
   play(() => {

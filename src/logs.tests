@@ -3,22 +3,13 @@ import test_tabs { BrowserTab, css, role }
 import server/scenarios { TestClient, becomes_true, kill, start, wait }
 import ../share/sighting { seen }
 import ./account { joined }
-import ./flights { Crew, cells, crew, morning_crew }
+import ./flights
+import ./helpers { Crew, cells, crew, log_of, morning_crew, seal_log, sightings_of }
 import ./main { play }
 import ./planning
 import ./samples { zebras }
 
 with scenarios
-
-pub fn log_of(observer: TestClient) -> OwnLog { observer.send(Server.logs.mine(1)) }
-
-pub fn sightings_of(observer: TestClient) -> List<Sighting> {
-  log_of(observer).entries.map(entry => entry.sighting)
-}
-
-pub fn seal_log(observer: TestClient) {
-  observer.send(Server.logs.seal(1, Seen.of(log_of(observer).revision)))
-}
 
 // Lines to paste, with a herd of 10 Zebra each minute.
 pub fn sheet(from: Str, lines: Size = 10) -> PastedText {

@@ -1,4 +1,4 @@
-// Scenes run the real main on a simulated network, disk and clock. flights.tests has examples.
+// Scenes run the real main on a simulated network, disk and clock. helpers.tests has their steps.
 import server/scenarios
 import ./account { joined }  // so that stet eval has it
 

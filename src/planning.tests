@@ -5,15 +5,16 @@ import test_tabs { BrowserTab, css, role }
 import server/scenarios { TestClient, wait }
 import ../share/sighting { seen }
 import ./account { signed_in }
-import ./amendments { record_for }
-import ./flights { Crew, crew }
-import ./logs { seal_log, sightings_of }
+import ./flights
+import ./helpers {
+  Crew, change_plan, crew, finished_crew, offer_seat, record_for, seal_log, sightings_of,
+}
+import ./logs
 import ./main { play }
 import ./pasted_lines
 import ./people { id_of, invited }
-import ./results { finished_crew }
+import ./results
 import ./samples { many_species }
-import ./seats { offer_seat }
 
 with scenarios
 
@@ -144,12 +145,12 @@ test "a replaced observer loses the flight, their successor starts afresh, and n
     (Crew { eve, bo, plan, .. }, (cy, cy_id), zebra) =
       (crew(), invited("Cy"), seen("07:20", "Zebra"))
     bo.send(Server.logs.add(1, zebra))
-    with_cy = eve.send(Server.planning.change(1, Edit.of(plan, Plan { ..plan, rear_id: cy_id })))
+    change_plan(eve, 1, it => Plan { ..it, rear_id: cy_id })
     expect bo.send(Server.flights.one(1)) fails e and e.kind is :not_found
     expect bo.send(Server.logs.add(1, zebra)) fails e and e.kind is :not_found
     expect sightings_of(cy).is_empty()
 
-    _ = eve.send(Server.planning.change(1, Edit.of(with_cy, plan)))
+    change_plan(eve, 1, _ => plan)
     expect sightings_of(bo) == [zebra]
   })
 }
@@ -159,7 +160,7 @@ test "a log follows its observer to the other seat, and once it's sealed they ca
     (Crew { eve, ann, bo, plan }, zebra) = (crew(), seen("07:20", "Zebra"))
     ann.send(Server.logs.add(1, zebra))
     swapped = Plan { ..plan, front_id: plan.rear_id, rear_id: plan.front_id }
-    _ = eve.send(Server.planning.change(1, Edit.of(plan, swapped)))
+    change_plan(eve, 1, _ => swapped)
     expect sightings_of(ann) == [zebra] and sightings_of(bo).is_empty()
 
     seal_log(ann)
@@ -171,7 +172,7 @@ test "a log follows its observer to the other seat, and once it's sealed they ca
 test "an ecologist can't overwrite a change that she hasn't seen" {
   play(() => {
     (Crew { eve, plan, .. }, (flo, _)) = (crew(), invited("Flo", :ecologist))
-    _ = flo.send(Server.planning.change(1, Edit.of(plan, Plan { ..plan, strip: "Gol Kopjes" })))
+    change_plan(flo, 1, it => Plan { ..it, strip: "Gol Kopjes" })
     expect eve.send(Server.planning.change(1, Edit.of(plan, Plan {
       ..plan,
       strip: "Ndutu",
@@ -207,7 +208,7 @@ test "a seat whose invitation was withdrawn says so, and can be filled again" wi
     Crew { eve, plan, .. } = crew()
     eve.send(Server.people.invite("Cy", "cy@example.com", :observer))
     cy_id = id_of(eve, "Cy")
-    _ = eve.send(Server.planning.change(1, Edit.of(plan, Plan { ..plan, rear_id: cy_id })))
+    change_plan(eve, 1, it => Plan { ..it, rear_id: cy_id })
     eve.send(Server.people.withdraw(cy_id))
 
     tab = eve.open_tab("/flights/1")
@@ -224,7 +225,7 @@ test "a flight can be corrected while a seat's invitation is withdrawn" with tes
     Crew { eve, plan, .. } = crew()
     eve.send(Server.people.invite("Cy", "cy@example.com", :observer))
     cy_id = id_of(eve, "Cy")
-    _ = eve.send(Server.planning.change(1, Edit.of(plan, Plan { ..plan, rear_id: cy_id })))
+    change_plan(eve, 1, it => Plan { ..it, rear_id: cy_id })
     eve.send(Server.people.withdraw(cy_id))
 
     tab = eve.open_tab("/flights/1/plan")
@@ -248,7 +249,7 @@ test "whatever has become of an observer, the form shows them, and can put them 
       :rear => Plan { ..plan, rear_id: cy_id }
     }
 
-    _ = eve.send(Server.planning.change(1, Edit.of(plan, with_cy)))
+    change_plan(eve, 1, _ => with_cy)
     match each(Standing.invited, Standing.disabled, Standing.withdrawn) {
       :invited => {}
       :disabled => eve.send(Server.people.set_disabled(cy_id, true))

@@ -1,42 +1,19 @@
-import csv
 import test_tabs { BrowserTab, css }
-import server/scenarios { TestClient, becomes_true, wait }
-import ../share/sighting { Sighting, seen }
+import server/scenarios { becomes_true, wait }
+import ../share/sighting { seen }
+import ../share/survey { Plan }
 import ../share/tally { Tally }
 import ./account { joined }
-import ./flights { Crew, cells, crew }
-import ./logs { seal_log }
+import ./helpers {
+  Crew, cells, change_plan, correct_watch, crew, finished_crew, first_edit, lines_at, offer_seat,
+  results_for, seal_log, type_in,
+}
+import ./logs
 import ./main { play }
 import ./people { invited }
-import ./planning
 import ./samples { anns_log, bos_log, zebra_log }
-import ./seats { offer_seat }
-import ./watches { correct_watch }
 
 with scenarios
-
-pub fn type_in(observer: TestClient, log: [Sighting]) {
-  for sighting in log { observer.send(Server.logs.add(1, sighting)) }
-}
-
-// The crew of a flight on which both of those logs are sealed.
-pub fn finished_crew() -> Crew {
-  flown = crew()
-  type_in(flown.ann, anns_log())
-  type_in(flown.bo, bos_log())
-  seal_log(flown.ann)
-  seal_log(flown.bo)
-  flown
-}
-
-// Changes the thresholds that a flight starts with.
-pub fn first_edit(tolerance: Tolerance = 20, min_shared: survey.MinShared = 7) -> Edit<Thresholds> {
-  Edit.of(Method {}.thresholds(), Thresholds { tolerance, min_shared })
-}
-
-fn results_for(person: TestClient, trying: Tolerance? = none) -> Comparison {
-  person.send(Server.results.of_flight(1, trying)) else panic("both logs are sealed")
-}
 
 test "nobody has results until the second seal, and then only the flight's people do" {
   play(() => {
@@ -91,7 +68,7 @@ test "an ecologist who takes the other seat gets no early look" {
     type_in(ann, anns_log())
     seal_log(ann)
     offer_seat(bo)
-    _ = flo.send(Server.planning.change(1, Edit.of(plan, survey.Plan { ..plan, rear_id: flo_id })))
+    change_plan(flo, 1, it => Plan { ..it, rear_id: flo_id })
     expect flo.send(Server.results.of_flight(1, none)) is none
     expect flo.send(Server.logs.mine(1)).entries.is_empty()
   })
@@ -165,10 +142,10 @@ test "the tables, the timeline and the sheet all show the pairs with the closest
     expect cells(tab, "Species") == ["Zebra | 2 | 3 | 2 | 3 | 109 | Too few shared | "]
     expect tab.attribute(css(".timeline .pair[x1='0%']"), "x2") == "0.5%"
     expect tab.attribute(css(".timeline .pair[x1='0.3%']"), "x2") == "0.4%"
-    expect csv.rows(eve.get("/downloads/1").body, ',')[1..].map(row => row[4..].join("|")) == [
-      "Ann|07:00:00|100|Bo|07:00:18|100|no|0",
-      "Ann|07:00:12|5|Bo|07:00:15|5|no|0",
-      "Ann|||Bo|07:00:18|4|no|0",
+    expect lines_at(eve, "1")[1..] == [
+      "Naabi Plain|2027-03-01|20|Zebra|Ann|07:00:00|100|Bo|07:00:18|100|no|0",
+      "Naabi Plain|2027-03-01|20|Zebra|Ann|07:00:12|5|Bo|07:00:15|5|no|0",
+      "Naabi Plain|2027-03-01|20|Zebra|Ann|||Bo|07:00:18|4|no|0",
     ]
   })
 }

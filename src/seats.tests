@@ -5,19 +5,15 @@ import server/scenarios { TestClient, becomes_true, kill, start }
 import ../share/sighting { seen }
 import ../share/survey { Plan }
 import ./account { joined, signed_in }
-import ./amendments { record_for }
-import ./flights { Crew, crew, morning_crew }
-import ./logs { paste_sheets, seal_log }
+import ./flights
+import ./helpers { Crew, change_plan, crew, morning_crew, offer_seat, record_for, seal_log }
+import ./logs { paste_sheets }
 import ./main { play }
 import ./people { id_of, invited }
 import ./planning
 import ./results
 
 with scenarios
-
-pub fn offer_seat(observer: TestClient, is_offered: Bool = true) {
-  observer.send(Server.seats.set_offered(1, is_offered))
-}
 
 // Whether the front seat is on offer, and whether the rear one is.
 fn offers(person: TestClient) -> (Bool, Bool) {
@@ -65,9 +61,9 @@ test "an offer ends when its observer is replaced or moved, and doesn't come bac
       (Plan { ..plan, front_id: plan.rear_id, rear_id: plan.front_id }, (false, false)),
     )
 
-    _ = eve.send(Server.planning.change(1, Edit.of(plan, changed)))
+    change_plan(eve, 1, _ => changed)
     expect offers(eve) == left
-    _ = eve.send(Server.planning.change(1, Edit.of(changed, plan)))
+    change_plan(eve, 1, _ => plan)
     expect offers(eve) == left
   })
 }
@@ -90,12 +86,6 @@ test "once Ann has sealed, neither an ecologist nor an admin can take Bo's seat"
     expect outcome.tally.shared == 8
     expect outcome.estimate.map(it => (it.herds, it.front_rate, it.rear_rate)) == (12, 80, 80)
   })
-}
-
-// Has Eve put this person in the rear seat.
-pub fn replace_rear(eve: TestClient, person_id: Str) {
-  plan = eve.send(Server.flights.one(1)).plan
-  _ = eve.send(Server.planning.change(1, Edit.of(plan, Plan { ..plan, rear_id: person_id })))
 }
 
 fn refusal_for(name: Str) -> Text {
@@ -125,10 +115,12 @@ test "Bo can be replaced only while his offer stands, and his successor doesn't 
     for person in [copy eve, ann] { expect offer_seat(person) fails e and e.kind is :forbidden }
     offer_seat(bo)
     offer_seat(bo, is_offered: false)
-    expect replace_rear(eve, cy_id) fails e and e.message == refusal_for("Bo")
+    expect change_plan(eve, 1, it => Plan { ..it, rear_id: cy_id }) fails e
+      and e.message == refusal_for("Bo")
     offer_seat(bo)
-    replace_rear(eve, cy_id)
-    expect replace_rear(eve, plan.rear_id) fails e and e.message == refusal_for("Cy")
+    change_plan(eve, 1, it => Plan { ..it, rear_id: cy_id })
+    expect change_plan(eve, 1, it => Plan { ..it, rear_id: plan.rear_id }) fails e
+      and e.message == refusal_for("Cy")
     expect record_for(eve) == ["Eve: Rear observer from Bo to Cy, offered"]
   })
 }
@@ -145,17 +137,19 @@ test "an observer needn't offer while they're disabled, or once their invitation
         admin.send(Server.people.set_disabled(plan.rear_id, is_disabled))
       }
 
-      expect replace_rear(eve, cy_id) fails e and e.message == refusal_for("Bo")
+      expect change_plan(eve, 1, it => Plan { ..it, rear_id: cy_id }) fails e
+        and e.message == refusal_for("Bo")
       admin.send(Server.people.set_disabled(plan.rear_id, true))
     } else {
       eve.send(Server.people.invite("Di", "di@example.com", :observer))
-      replace_rear(eve, id_of(eve, "Di"))
+      change_plan(eve, 1, it => Plan { ..it, rear_id: id_of(eve, "Di") })
       seal_log(ann)
-      expect replace_rear(eve, cy_id) fails e and e.message == refusal_for("Di")
+      expect change_plan(eve, 1, it => Plan { ..it, rear_id: cy_id }) fails e
+        and e.message == refusal_for("Di")
       eve.send(Server.people.withdraw(id_of(eve, "Di")))
     }
 
-    replace_rear(eve, cy_id)
+    change_plan(eve, 1, it => Plan { ..it, rear_id: cy_id })
     expect eve.send(Server.flights.one(1)).rear.name == "Cy"
     expect record_for(eve) == ["Eve: Rear observer from {leaver} to Cy, {reason}"]
   })

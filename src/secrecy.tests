@@ -6,15 +6,14 @@ import server/scenarios { TestClient, anonymous, wait }
 import server/two_worlds
 import ../share/sighting { seen }
 import ../share/survey { Plan, SurveySettings }
-import ./flights { Crew, crew }
-import ./logs { log_of, seal_log }
+import ./flights
+import ./helpers { Crew, correct_watch, crew, first_edit, log_of, offer_seat, seal_log, survey_of }
+import ./logs
 import ./main { play }
 import ./people { invited }
 import ./planning
-import ./results { first_edit }
-import ./seats { offer_seat }
-import ./surveys { survey_of }
-import ./watches { correct_watch }
+import ./results
+import ./surveys
 
 with scenarios
 

@@ -4,59 +4,25 @@ import server/scenarios { TestClient, wait }
 import ../share/survey { MinShared, Plan, Seat, Species, StripName, SurveyName }
 import ./account { signed_in }
 import ./comparison { Outcome }
-import ./flights { cells }
-import ./logs { PastedText }
+import ./flights
+import ./helpers {
+  cells, change_plan, dry_season, first_edit, hand_in, plan_flight, survey_of, surveyed,
+}
+import ./logs
 import ./main { play }
-import ./people { id_of, invited }
 import ./planning
-import ./results { first_edit }
+import ./results
 import ./samples { herds_of, sample }
-import ./surveys { survey_of }
+import ./surveys
 
 with scenarios
 
-pub fn plan_flight(eve: TestClient, flown: PairedFlight) {
-  (front_id, rear_id) = (id_of(eve, flown.plan.front_id), id_of(eve, flown.plan.rear_id))
-  expect eve.send(Server.planning.add(Plan { ..flown.plan, front_id, rear_id }, flown.species))
-    == flown.id
-}
-
-// Has the observer in this seat paste their log and seal it.
-pub fn hand_in(flown: PairedFlight, seat: Seat) {
-  observer = signed_in(flown.plan.observer_id(seat))
-  log = flown.herds.filter_map(herd => herd.seen_from(seat))
-  lines = PastedText(log.map(it => "{it.time} {it.species} {it.size}\n").join(""))
-  observer.send(
-    Server.logs.seal(flown.id, Seen.of(observer.send(Server.logs.paste(flown.id, lines))))
-  )
-}
-
-// Returns Eve, whose first survey has these flights, all sealed.
-pub fn surveyed(flown: [PairedFlight]) -> TestClient {
-  (eve, _) = invited("Eve", :ecologist)
-  for name in ["Ann", "Bo", "Cy"] { _ = invited(name) }
-  for it in flown {
-    plan_flight(eve, it)
-    for seat in Seat.all { hand_in(it, seat) }
-  }
-
-  expect survey_of(eve, "Dry season", flown.map(it => it.id).reversed()) == 1
-  eve
-}
-
-pub fn dry_season() -> TestClient { surveyed([sample(1), sample(2)]) }
-
-pub fn change_plan(eve: TestClient, id: Int, adjust: fn(Plan) -> Plan) {
-  plan = eve.send(Server.flights.one(id)).plan
-  _ = eve.send(Server.planning.change(id, Edit.of(plan, adjust(plan))))
-}
-
-fn results_for(eve: TestClient) -> SurveyResults { eve.send(Server.survey_results.of_survey(1)) }
+fn season_for(eve: TestClient) -> SurveyResults { eve.send(Server.survey_results.of_survey(1)) }
 
 fn with_fewest(eve: TestClient, min_shared: MinShared) -> SurveyResults {
-  was = results_for(eve).settings
+  was = season_for(eve).settings
   _ = eve.send(Server.surveys.change(1, Edit.of(was, SurveySettings { ..was, min_shared })))
-  results_for(eve)
+  season_for(eve)
 }
 
 fn herds_text(outcome: Outcome) -> Text {
@@ -90,7 +56,7 @@ test "two flights with no estimate of their own have one together, by the survey
   play(() => {
     eve = dry_season()
     expect eve.send(Server.flights.list()).all(it => it.outcome?.estimate is none)
-    found = results_for(eve)
+    found = season_for(eve)
     expect found.pooled.outcome.tally == Tally { shared: 9, front_only: 5, rear_only: 5 }
     expect herds_text(found.pooled.outcome) == "19 of 22 herds (19 to 31)"
     expect species_texts(found) == [
@@ -112,14 +78,14 @@ test "two flights with no estimate of their own have one together, by the survey
 test "a flight adds nothing until both of its logs are sealed" {
   play(() => {
     (eve, third) = (dry_season(), sample(3))
-    before = results_for(eve).pooled
+    before = season_for(eve).pooled
     plan_flight(eve, third)
     eve.send(Server.surveys.add_flight(1, 3))
     hand_in(third, :front)
-    expect results_for(eve).pooled == before and results_for(eve).flights[2].tally is none
+    expect season_for(eve).pooled == before and season_for(eve).flights[2].tally is none
 
     hand_in(third, :rear)
-    found = results_for(eve)
+    found = season_for(eve)
     expect herds_text(found.pooled.outcome) == "29 of 32 herds (29 to 42)"
     expect species_texts(found)[..2] == [
       "Zebra: 18 of 21 herds (18 to 31), 149 of 158 animals, 6.32",
@@ -132,7 +98,7 @@ test "a flight adds nothing until both of its logs are sealed" {
 test "a waiting flight adds no area, species or observer, even for an ecologist who is on it" {
   play(() => {
     eve = dry_season()
-    before = results_for(eve).pooled
+    before = season_for(eve).pooled
     waiting = PairedFlight {
       id: 3,
       plan: Plan { ..sample(3).plan, front_id: "Eve" },
@@ -143,19 +109,19 @@ test "a waiting flight adds no area, species or observer, even for an ecologist 
     plan_flight(eve, waiting)
     eve.send(Server.surveys.add_flight(1, 3))
     hand_in(waiting, each(Seat.front, Seat.rear))
-    expect results_for(eve).pooled == before and results_for(eve).flights[2].tally is none
+    expect season_for(eve).pooled == before and season_for(eve).flights[2].tally is none
   })
 }
 
 test "a survey follows a flight's saved tolerance, and not one that's being tried" {
   play(() => {
     eve = dry_season()
-    before = results_for(eve)
+    before = season_for(eve)
     expect eve.send(Server.results.of_flight(1, 60))?.outcome.tally.shared == 6
-    expect results_for(eve) == before
+    expect season_for(eve) == before
 
     _ = eve.send(Server.results.set_method(1, first_edit(tolerance: 60)))
-    found = results_for(eve)
+    found = season_for(eve)
     expect found.pooled.outcome.tally.shared == 10
     expect herds_text(found.pooled.outcome) == "18 of 19 herds (18 to 27)"
     expect species_texts(found)[0].ends_with("146 of 152 animals, 6.08")
@@ -166,15 +132,15 @@ test "a survey follows a flight's area, and still counts one that's changed and 
   play(() => {
     eve = dry_season()
     change_plan(eve, 2, plan => Plan { ..plan, area: none })
-    expect species_texts(results_for(eve))[0].ends_with("158 animals, no area on 2")
+    expect species_texts(season_for(eve))[0].ends_with("158 animals, no area on 2")
     change_plan(eve, 2, plan => Plan { ..plan, area: 12.25 })
-    before = results_for(eve)
+    before = season_for(eve)
     expect species_texts(before)[0].ends_with("158 animals, 7.10")
     expect not before.flights[1].is_changed_after_sealing
 
     change_plan(eve, 2, plan => Plan { ..plan, strip: "Ndutu" })
     eve.send(Server.planning.set_archived(2, true))
-    found = results_for(eve)
+    found = season_for(eve)
     expect found.pooled == before.pooled
     expect found.flights.map(it => (it.is_archived, it.is_changed_after_sealing))
       == [(false, false), (true, true)]
@@ -190,9 +156,9 @@ test "a finished flight can't be given a species, which would lower its density"
     plan_flight(eve, PairedFlight { id: 2, plan, species: ["Lion"], herds: [] })
     for name in ["Ann", "Bo"] { signed_in(name).send(Server.logs.seal(2, Seen.of(0))) }
     eve.send(Server.surveys.add_flight(1, 2))
-    expect results_for(eve).pooled.by_species[0].density == :known(10.00)
+    expect season_for(eve).pooled.by_species[0].density == :known(10.00)
     expect eve.send(Server.planning.add_species(2, "Eland")) fails e and e.kind is :invalid
-    expect results_for(eve).pooled.by_species[0].density == :known(10.00)
+    expect season_for(eve).pooled.by_species[0].density == :known(10.00)
   })
 }
 
@@ -215,7 +181,7 @@ test "a flight that's removed takes its herds and its spellings with it" {
   play(() => {
     eve = dry_season()
     eve.send(Server.surveys.remove_flight(1, 1))
-    expect species_texts(results_for(eve))
+    expect species_texts(season_for(eve))
       == ["zebra: 9 herds, 93 animals", "Giraffe: 0 herds, 0 animals"]
   })
 }
@@ -224,7 +190,7 @@ test "two observers who have the same name keep a row each" {
   play(() => {
     eve = dry_season()
     _ = signed_in("Cy").send(Server.account.rename(Edit.of("Cy", "Ann")))
-    expect observer_texts(results_for(eve)) == ["Ann 5 of 7", "Bo 9 of 15, 60%", "Ann 4 of 6"]
+    expect observer_texts(season_for(eve)) == ["Ann 5 of 7", "Bo 9 of 15, 60%", "Ann 4 of 6"]
   })
 }
 

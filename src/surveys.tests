@@ -1,22 +1,14 @@
 import tasks
 import test_tabs { css }
 import server/scenarios { TestClient, kill, start }
-import ./amendments { record_for }
-import ./flights { Crew, cells, crew }
+import ./flights
+import ./helpers { Crew, cells, crew, finished_crew, record_for, survey_of }
 import ./main { play }
 import ./people { invited }
 import ./planning
-import ./results { finished_crew }
 import ./survey_results
 
 with scenarios
-
-// Returns the new survey's id.
-pub fn survey_of(eve: TestClient, name: SurveyName, flight_ids: [Int]) -> Int {
-  id = eve.send(Server.surveys.add(name))
-  for flight_id in flight_ids { eve.send(Server.surveys.add_flight(id, flight_id)) }
-  id
-}
 
 fn flights_in(eve: TestClient, id: Int) -> List<Int> { eve.send(Server.surveys.one(id)).flight_ids }
 

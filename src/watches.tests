@@ -1,5 +1,4 @@
 import calls { Edit }
-import csv
 import tasks
 import test_tabs { BrowserTab, css }
 import server/scenarios { TestClient, kill, start, wait }
@@ -7,19 +6,17 @@ import ../share/clock_time { clock }
 import ../share/sighting { Sighting, seen }
 import ../share/survey { Method, Plan }
 import ./account { joined }
-import ./amendments { record_for }
-import ./comparison { Comparison }
-import ./flights { Crew, cells, crew }
-import ./logs { seal_log }
+import ./flights
+import ./helpers {
+  Crew, cells, change_plan, correct_watch, crew, first_edit, lines_at, offer_seat, record_for,
+  results_for, seal_log, survey_of, type_in,
+}
 import ./main { play }
 import ./people { invited }
 import ./planning
-import ./results { first_edit, type_in }
+import ./results
 import ./samples { zebras }
-import ./seats { offer_seat }
 import ./state { UserName }
-import ./survey_results { change_plan }
-import ./surveys { survey_of }
 
 with scenarios
 
@@ -39,16 +36,6 @@ fn fast_watch_crew() -> Crew {
 }
 
 fn method_of(person: TestClient) -> Method { person.send(Server.flights.one(1)).method }
-
-pub fn correct_watch(person: TestClient, watch_correction: WatchCorrection) {
-  flight = person.send(Server.flights.one(1))
-  change = Edit.of(flight.method.watch_correction, watch_correction)
-  _ = person.send(Server.watches.set_correction(1, flight.plan.observers(), change))
-}
-
-fn results_for(person: TestClient) -> Comparison {
-  person.send(Server.results.of_flight(1, none)) else panic("both logs are sealed")
-}
 
 // The seconds apart of each pair, as the table of herds shows them.
 fn gaps_in(tab: BrowserTab) -> List<Text> {
@@ -326,10 +313,6 @@ test "the timeline runs on past either midnight" with test_tabs {
 
 // ## Surveys and downloads
 
-fn lines_at(person: TestClient, path: Str) -> List<Text> {
-  csv.rows(person.get("/downloads/{path}").body, ',').map(row => row.join(","))
-}
-
 test "a survey and both downloads follow the saved correction" with test_tabs {
   play(() => {
     eve = fast_watch_crew().eve
@@ -342,10 +325,10 @@ test "a survey and both downloads follow the saved correction" with test_tabs {
       == ["Naabi Plain | 1 | Mar 1, 2027 | 20 s | 40 s | 10.00 km² | 8 | 2 | 2 | Counted"]
 
     (own, stacked) = (lines_at(eve, "1"), lines_at(eve, "surveys/1"))
-    expect own[0].ends_with(",changed_after_sealing,watch_correction_seconds")
-    expect stacked[0].ends_with(",changed_after_sealing,watch_correction_seconds,area_km2")
-    expect own.size == 13 and own[1..].all(line => line.ends_with(",no,40"))
-    expect stacked.size == 13 and stacked[1..].all(line => line.ends_with(",no,40,10.00"))
+    expect own[0].ends_with("|changed_after_sealing|watch_correction_seconds")
+    expect stacked[0].ends_with("|changed_after_sealing|watch_correction_seconds|area_km2")
+    expect own.size == 13 and own[1..].all(line => line.ends_with("|no|40"))
+    expect stacked.size == 13 and stacked[1..].all(line => line.ends_with("|no|40|10.00"))
   })
 }
 
@@ -354,7 +337,7 @@ test "a negative correction is downloaded as a plain number" {
     eve = fast_watch_crew().eve
     correct_watch(eve, -80)
     lines = lines_at(eve, "1")  // This would keep a ' that marked the cell as text.
-    expect lines.size == 14 and lines[1..].all(line => line.ends_with(",no,-80"))
+    expect lines.size == 14 and lines[1..].all(line => line.ends_with("|no|-80"))
   })
 }
 
@@ -370,9 +353,9 @@ test "the table and the sheet show, and are in order of, the times as typed" wit
       "07:04:20 | Eland | Only Bo | — | 10 at 07:04:20 | ",
     ]
     expect lines_at(eve, "1")[1..] == [
-      "Naabi Plain,2027-03-01,20,Zebra,Ann,07:04:00,10,Bo,07:04:40,10,no,40",
-      "Naabi Plain,2027-03-01,20,Wildebeest,Ann,07:04:10,10,Bo,,,no,40",
-      "Naabi Plain,2027-03-01,20,Eland,Ann,,,Bo,07:04:20,10,no,40",
+      "Naabi Plain|2027-03-01|20|Zebra|Ann|07:04:00|10|Bo|07:04:40|10|no|40",
+      "Naabi Plain|2027-03-01|20|Wildebeest|Ann|07:04:10|10|Bo|||no|40",
+      "Naabi Plain|2027-03-01|20|Eland|Ann|||Bo|07:04:20|10|no|40",
     ]
   })
 }
