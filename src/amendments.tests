@@ -1,4 +1,4 @@
-import calls { Edit, Seen }
+import calls { Edit }
 import tasks
 import test_tabs { css }
 import time
@@ -9,24 +9,21 @@ import ../share/survey { Plan, Seat, StripName }
 import ./account { joined, signed_in }
 import ./flights
 import ./helpers {
-  Crew, cells, change_plan, entry_text, first_edit, lines_at, morning_crew, offer_seat, record_for,
-  seal_log,
+  Crew, cells, change_plan, crew, entry_text, finished_crew, first_edit, hand_in, lines_at,
+  offer_seat, record_for, seal_log,
 }
-import ./logs { paste_sheets }
 import ./main { play }
 import ./people { id_of, invited }
 import ./planning
 import ./results
+import ./samples { zebras }
 import ./seats
 
 with scenarios
 
-fn sealed_crew() -> Crew {
-  flown = morning_crew()
-  paste_sheets(flown.ann, flown.bo)
-  seal_log(flown.ann)
-  seal_log(flown.bo)
-  flown
+// Ann and Bo each saw ten herds, of which they share eight.
+fn naabi_crew() -> Crew {
+  finished_crew(anns: zebras(from: "07:00"), bos: zebras(from: "07:02"), strip: "Naabi")
 }
 
 fn move_to_ndutu(eve: TestClient) {
@@ -45,7 +42,7 @@ fn twelve_rows_of(cell: Str) -> List<Text> {
 
 test "a finished flight that's moved says so on its page and in its download" with test_tabs {
   play(() => {
-    Crew { eve, ann, .. } = sealed_crew()
+    Crew { eve, ann, .. } = naabi_crew()
     move_to_ndutu(eve)
     expect changed_column(eve) == twelve_rows_of("yes")
     expect ann.open_tab("/flights/1").has_text(css("main"), "Naabi")
@@ -54,7 +51,7 @@ test "a finished flight that's moved says so on its page and in its download" wi
 
 test "the flight's people see each change in order, with who made it and when" with test_tabs {
   play(() => {
-    Crew { eve, ann, bo, .. } = sealed_crew()
+    Crew { eve, ann, bo, .. } = naabi_crew()
     change_plan(eve, 1, plan => Plan { ..plan, briefing: "Fly at 300 feet." })
     _ = eve.send(Server.results.set_method(1, first_edit(tolerance: 30)))
     expect not eve.open_tab("/flights/1").is_visible("Changed after sealing")
@@ -85,7 +82,7 @@ test "the flight's people see each change in order, with who made it and when" w
 test "an open page gets each new entry, and a long record keeps its order over pages"
     with test_tabs {
   play(() => {
-    Crew { eve, ann, .. } = morning_crew()
+    Crew { eve, ann, .. } = crew(strip: "Naabi")
     seal_log(ann)
     tab = ann.open_tab("/flights/1")
     for number in 1..=26 {
@@ -102,14 +99,14 @@ test "an open page gets each new entry, and a long record keeps its order over p
 
 test "what's changed before any seal, or on another flight, isn't in a flight's record" {
   play(() => {
-    (Crew { eve, ann, plan, .. }, (cy, cy_id)) = (morning_crew(), invited("Cy"))
+    (Crew { eve, ann, plan, .. }, (cy, cy_id)) = (crew(strip: "Naabi"), invited("Cy"))
     change_plan(eve, 1, it => Plan { ..it, strip: "Ndutu", rear_id: cy_id })
     expect eve.send(Server.flights.one(1)).plan == Plan { ..plan, strip: "Ndutu", rear_id: cy_id }
-    paste_sheets(ann, cy)
-    for observer in [copy ann, cy] { seal_log(observer) }
+    hand_in(ann, zebras(from: "07:00"))
+    hand_in(cy, zebras(from: "07:02"))
 
     expect eve.send(Server.planning.add(plan, ["Zebra"])) == 2
-    ann.send(Server.logs.seal(2, Seen.of(0)))
+    seal_log(ann, id: 2)
     _ = eve.send(Server.planning.change(2, Edit.of(plan, Plan { ..plan, strip: "Gol" })))
     expect eve.send(Server.amendments.of_flight(2)).size == 1
     expect record_for(eve).is_empty() and changed_column(eve) == twelve_rows_of("no")
@@ -118,7 +115,7 @@ test "what's changed before any seal, or on another flight, isn't in a flight's 
 
 test "a change can't be pinned on someone else by borrowing their name" {
   play(() => {
-    eve = sealed_crew().eve
+    eve = naabi_crew().eve
     _ = eve.send(Server.account.rename(Edit.of("Eve", "Ann")))
     change_plan(eve, 1, plan => Plan { ..plan, strip: "Ndutu" })
     _ = eve.send(Server.account.rename(Edit.of("Ann", "Eve")))
@@ -128,7 +125,7 @@ test "a change can't be pinned on someone else by borrowing their name" {
 
 test "of two ecologists' changes that are sent at once, the one that's saved is recorded" {
   play(() => {
-    (Crew { eve, plan, .. }, (flo, _)) = (sealed_crew(), invited("Flo", :ecologist))
+    (Crew { eve, plan, .. }, (flo, _)) = (naabi_crew(), invited("Flo", :ecologist))
     (staff, strips): ([TestClient], [StripName]) = ([copy eve, flo], ["Ndutu", "Gol"])
     simulate(only: [], () => {
       _ = tasks.map_index(2, i => {
@@ -147,7 +144,7 @@ test "of two ecologists' changes that are sent at once, the one that's saved is 
 
 test "an entry says why Bo could be replaced, even once he's enabled again" with test_tabs {
   play(() => {
-    Crew { eve, ann, bo, plan } = morning_crew()
+    Crew { eve, ann, bo, plan } = crew(strip: "Naabi")
     reason = each("account disabled", "offered")
     seal_log(ann)
     if reason == "offered" { offer_seat(bo) }
@@ -233,8 +230,8 @@ fn Wish.texts(self) -> List<Text> {
   [
     if @strip { "Ndutu" } else { "Naabi" },
     if @date { "2027-04-09" } else { "2027-03-01" },
-    if @starts { "06:00:01" } else { "06:00:00" },
-    if @ends { "11:00:00" } else { "12:00:00" },
+    if @starts { "07:00:01" } else { "07:00:00" },
+    if @ends { "11:00:00" } else { "08:00:00" },
   ]
 }
 
@@ -254,7 +251,7 @@ fn Wish.plan(self, front_id: Str, rear_id: Str) -> Plan {
 test "the seats, the offers and the record follow a plain model" (steps: Steps) {
   set_time_limit(2m)
   play(() => {
-    (Crew { eve, plan, .. }, (_, cy_id)) = (morning_crew(), invited("Cy"))
+    (Crew { eve, plan, .. }, (_, cy_id)) = (crew(strip: "Naabi"), invited("Cy"))
     ids = [plan.front_id, plan.rear_id, cy_id]
     var model = Model {}
     for step in steps {

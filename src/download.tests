@@ -2,8 +2,8 @@ import server/scenarios { TestClient, anonymous }
 import ../share/survey { Plan }
 import ./account { joined, signed_in }
 import ./helpers {
-  Crew, change_plan, crew, dry_season, finished_crew, hand_in, lines_at, plan_flight, seal_log,
-  survey_of, type_in,
+  Crew, change_plan, crew, dry_season, finished_crew, hand_in, hand_in_from, lines_at, plan_flight,
+  seal_log, survey_of,
 }
 import ./main { play }
 import ./planning
@@ -31,8 +31,7 @@ test "the sheet has each distinct herd once, in order of time" {
 test "there's no sheet before the second seal, or for a stranger" {
   play(() => {
     Crew { eve, ann, bo, .. } = crew()
-    type_in(ann, anns_log())
-    seal_log(ann)
+    hand_in(ann, anns_log())
     for person in [eve, ann, copy bo] { expect person.get("/downloads/1").status() == 409 }
     seal_log(bo)
     expect bo.get("/downloads/1").status() == 200
@@ -69,9 +68,9 @@ test "a survey's sheet has nothing of a flight until both of its logs are sealed
     before = lines_at(eve, "surveys/1")
     plan_flight(eve, sample(3))
     eve.send(Server.surveys.add_flight(1, 3))
-    hand_in(sample(3), :front)
+    hand_in_from(sample(3), :front)
     expect lines_at(eve, "surveys/1") == before
-    hand_in(sample(3), :rear)
+    hand_in_from(sample(3), :rear)
     expect lines_at(eve, "surveys/1") == before + framed(eve, 3, "5.00")
   })
 }

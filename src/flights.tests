@@ -1,11 +1,9 @@
-import calls { Seen }
 import test_tabs { BrowserTab, css }
 import time
 import server/scenarios { anonymous, becomes_true }
 import ../share/clock_time { clock }
 import ./account { joined }
 import ./helpers { Crew, cells, crew, finished_crew, seal_log }
-import ./logs
 import ./main { play }
 import ./planning
 
@@ -50,7 +48,7 @@ test "the list has the latest flight first, with its figures, and leaves out arc
       _ = eve.send(Server.planning.add(added, ["Zebra"]))
     }
 
-    for observer in [ann, bo] { observer.send(Server.logs.seal(2, Seen.of(0))) }
+    for observer in [ann, bo] { seal_log(observer, id: 2) }
     eve.send(Server.planning.set_archived(3, true))
     tab = eve.open_tab("/")
     expect cells(tab, "Flights") == [

@@ -4,7 +4,6 @@ import calls { Edit, Seen }
 import csv
 import test_tabs { BrowserTab, css }
 import server/scenarios { TestClient }
-import ../share/clock_time { clock }
 import ../share/sighting { Sighting }
 import ../share/survey {
   Method, MinShared, Plan, Seat, SurveyName, Thresholds, Tolerance, WatchCorrection,
@@ -13,7 +12,7 @@ import ./account { signed_in }
 import ./amendments { ShownChange }
 import ./comparison { Comparison }
 import ./flights
-import ./logs { OwnLog, PastedText }
+import ./logs { OwnLog }
 import ./people { id_of, invited }
 import ./planning
 import ./pooling { PairedFlight }
@@ -28,39 +27,39 @@ import ./watches
 // Eve is the ecologist. On flight 1, Ann sits in the front and Bo in the rear.
 pub data Crew { eve: TestClient, ann: TestClient, bo: TestClient, plan: Plan }
 
-pub fn crew() -> Crew { crew_with(plan => plan) }
-
-// The same people, on Naabi from 06:00 to 12:00.
-pub fn morning_crew() -> Crew {
-  crew_with(plan => Plan { ..plan, strip: "Naabi", starts: clock("06:00"), ends: clock("12:00") })
-}
-
-fn crew_with(adjust: fn(Plan) -> Plan) -> Crew {
+pub fn crew(strip: Str = "Naabi Plain") -> Crew {
   ((eve, _), (ann, ann_id), (bo, bo_id)) =
     (invited("Eve", :ecologist), invited("Ann"), invited("Bo"))
-  plan = adjust(plan_for(ann_id, bo_id))
+  plan = plan_for(ann_id, bo_id, strip: strip)
   expect eve.send(Server.planning.add(plan, ["Zebra", "Wildebeest", "Eland"])) == 1
   Crew { eve, ann, bo, plan }
 }
 
-// The crew of a flight on which both of those logs are sealed.
-pub fn finished_crew() -> Crew {
-  flown = crew()
-  type_in(flown.ann, anns_log())
-  type_in(flown.bo, bos_log())
-  seal_log(flown.ann)
-  seal_log(flown.bo)
+// The same crew, once Ann and Bo have handed in these logs.
+pub fn finished_crew(
+  anns: List<Sighting> = anns_log(),
+  bos: List<Sighting> = bos_log(),
+  strip: Str = "Naabi Plain",
+) -> Crew {
+  flown = crew(strip: strip)
+  hand_in(flown.ann, anns)
+  hand_in(flown.bo, bos)
   flown
 }
 
 // ## What an observer does
 
-pub fn type_in(observer: TestClient, log: [Sighting]) {
-  for sighting in log { observer.send(Server.logs.add(1, sighting)) }
+pub fn type_in(observer: TestClient, log: [Sighting], id: Int = 1) {
+  for sighting in log { observer.send(Server.logs.add(id, sighting)) }
 }
 
-pub fn seal_log(observer: TestClient) {
-  observer.send(Server.logs.seal(1, Seen.of(log_of(observer).revision)))
+pub fn seal_log(observer: TestClient, id: Int = 1) {
+  observer.send(Server.logs.seal(id, Seen.of(log_of(observer, id: id).revision)))
+}
+
+pub fn hand_in(observer: TestClient, log: [Sighting], id: Int = 1) {
+  type_in(observer, log, id: id)
+  seal_log(observer, id: id)
 }
 
 pub fn offer_seat(observer: TestClient, is_offered: Bool = true) {
@@ -100,14 +99,10 @@ pub fn plan_flight(eve: TestClient, flown: PairedFlight) {
     == flown.id
 }
 
-// Has the observer in this seat paste their log and seal it.
-pub fn hand_in(flown: PairedFlight, seat: Seat) {
-  observer = signed_in(flown.plan.observer_id(seat))
+// Has the observer in this seat hand in what they saw of the flight's herds.
+pub fn hand_in_from(flown: PairedFlight, seat: Seat) {
   log = flown.herds.filter_map(herd => herd.seen_from(seat))
-  lines = PastedText(log.map(it => "{it.time} {it.species} {it.size}\n").join(""))
-  observer.send(
-    Server.logs.seal(flown.id, Seen.of(observer.send(Server.logs.paste(flown.id, lines))))
-  )
+  hand_in(signed_in(flown.plan.observer_id(seat)), log, id: flown.id)
 }
 
 // Returns Eve, whose first survey has these flights, all sealed.
@@ -116,7 +111,7 @@ pub fn surveyed(flown: [PairedFlight]) -> TestClient {
   for name in ["Ann", "Bo", "Cy"] { _ = invited(name) }
   for it in flown {
     plan_flight(eve, it)
-    for seat in Seat.all { hand_in(it, seat) }
+    for seat in Seat.all { hand_in_from(it, seat) }
   }
 
   expect survey_of(eve, "Dry season", flown.map(it => it.id).reversed()) == 1
@@ -127,7 +122,7 @@ pub fn dry_season() -> TestClient { surveyed([sample(1), sample(2)]) }
 
 // ## Reading back
 
-pub fn log_of(observer: TestClient) -> OwnLog { observer.send(Server.logs.mine(1)) }
+pub fn log_of(observer: TestClient, id: Int = 1) -> OwnLog { observer.send(Server.logs.mine(id)) }
 
 pub fn sightings_of(observer: TestClient) -> List<Sighting> {
   log_of(observer).entries.map(entry => entry.sighting)

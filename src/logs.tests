@@ -4,7 +4,7 @@ import server/scenarios { TestClient, becomes_true, kill, start, wait }
 import ../share/sighting { seen }
 import ./account { joined }
 import ./flights
-import ./helpers { Crew, cells, crew, log_of, morning_crew, seal_log, sightings_of }
+import ./helpers { Crew, cells, crew, log_of, seal_log, sightings_of }
 import ./main { play }
 import ./planning
 import ./samples { zebras }
@@ -12,14 +12,8 @@ import ./samples { zebras }
 with scenarios
 
 // Lines to paste, with a herd of 10 Zebra each minute.
-pub fn sheet(from: Str, lines: Size = 10) -> PastedText {
+fn sheet(from: Str, lines: Size = 10) -> PastedText {
   PastedText(zebras(from, count: lines).map(it => "{it.time} {it.species} {it.size}\n").join(""))
-}
-
-// Each has ten herds, of which they share eight.
-pub fn paste_sheets(front: TestClient, rear: TestClient) {
-  expect front.send(Server.logs.paste(1, sheet(from: "07:00"))) == 10
-  expect rear.send(Server.logs.paste(1, sheet(from: "07:02"))) == 10
 }
 
 test "each observer adds to, corrects and removes from a log of their own" {
@@ -98,7 +92,7 @@ test "a log holds 1,000 sightings and no more" {
 
 test "a sheet that's pasted twice into one box is refused, and the form still takes a repeat" {
   play(() => {
-    (ann, lines) = (morning_crew().ann, sheet(from: "07:00"))
+    (ann, lines) = (crew().ann, sheet(from: "07:00"))
     expect ann.send(Server.logs.paste(1, "{lines}{lines}")) fails e
       and e.field == "lines"
       and e.message
@@ -171,7 +165,7 @@ fn fill_in(tab: BrowserTab, time: Str, species: Str, size: Str) {
   tab.type(field("Herd size"), size)
 }
 
-pub fn add_by_form(tab: BrowserTab, time: Str, species: Str, size: Str) {
+fn add_by_form(tab: BrowserTab, time: Str, species: Str, size: Str) {
   fill_in(tab, time, species, size)
   tab.click("Add sighting")
 }

@@ -5,8 +5,8 @@ import ../share/survey { Plan }
 import ../share/tally { Tally }
 import ./account { joined }
 import ./helpers {
-  Crew, cells, change_plan, correct_watch, crew, finished_crew, first_edit, lines_at, offer_seat,
-  results_for, seal_log, type_in,
+  Crew, cells, change_plan, correct_watch, crew, finished_crew, first_edit, hand_in, lines_at,
+  offer_seat, results_for, seal_log, type_in,
 }
 import ./logs
 import ./main { play }
@@ -65,8 +65,7 @@ test "the ecologist's minimum decides whether there's an estimate" {
 test "an ecologist who takes the other seat gets no early look" {
   play(() => {
     (Crew { ann, bo, plan, .. }, (flo, flo_id)) = (crew(), invited("Flo", :ecologist))
-    type_in(ann, anns_log())
-    seal_log(ann)
+    hand_in(ann, anns_log())
     offer_seat(bo)
     change_plan(flo, 1, it => Plan { ..it, rear_id: flo_id })
     expect flo.send(Server.results.of_flight(1, none)) is none
@@ -79,9 +78,8 @@ test "an ecologist who takes the other seat gets no early look" {
 test "the results appear on every open screen at the second seal" with test_tabs {
   play(() => {
     Crew { eve, ann, bo, .. } = crew()
-    type_in(ann, anns_log())
     type_in(bo, bos_log())
-    seal_log(ann)
+    hand_in(ann, anns_log())
     tabs = [eve, ann, copy bo].map(person => person.open_tab("/flights/1"))
     for tab in tabs { expect not tab.is_visible("Estimated herds") }
     seal_log(bo)
@@ -129,10 +127,8 @@ test "the figures, the bar and the tables show what was worked out by hand" with
 test "the tables, the timeline and the sheet all show the pairs with the closest sizes"
     with test_tabs {
   play(() => {
-    Crew { eve, ann, bo, .. } = crew()
-    type_in(ann, zebra_log([(100, 0), (5, 12)]))
-    type_in(bo, zebra_log([(5, 15), (100, 18), (4, 18)]))
-    for observer in [ann, bo] { seal_log(observer) }
+    (anns, bos) = (zebra_log([(100, 0), (5, 12)]), zebra_log([(5, 15), (100, 18), (4, 18)]))
+    eve = finished_crew(anns: anns, bos: bos).eve
     tab = eve.open_tab("/flights/1")
     expect cells(tab, "Herds") == [
       "07:00:00 | Zebra | Both | 100 at 07:00:00 | 100 at 07:00:18 | 18",
@@ -165,10 +161,8 @@ test "the explanation gives the three steps of pairing, in order" with test_tabs
 test "with too few shared there's no estimate and no rate, even if both logs are empty"
     with test_tabs {
   play(() => {
-    (Crew { eve, ann, bo, .. }, count) = (crew(), each(0, 6))
-    type_in(ann, anns_log()[..count])
-    type_in(bo, bos_log()[..count])
-    for observer in [ann, bo] { seal_log(observer) }
+    count = each(0, 6)
+    eve = finished_crew(anns: anns_log()[..count], bos: bos_log()[..count]).eve
     tab = eve.open_tab("/flights/1")
     expect tab.is_visible(
       "The observers shared {count}, and this flight needs 7. Between them they saw {count} herds."
@@ -253,10 +247,7 @@ test "the timeline puts each sighting at its time, and joins just the pairs" wit
 
 test "a sighting outside the flight's times widens the timeline" with test_tabs {
   play(() => {
-    Crew { eve, ann, bo, .. } = crew()
-    type_in(ann, [seen("06:00", "Zebra")])
-    type_in(bo, [seen("10:00", "Zebra")])
-    for observer in [ann, bo] { seal_log(observer) }
+    eve = finished_crew(anns: [seen("06:00", "Zebra")], bos: [seen("10:00", "Zebra")]).eve
     tab = eve.open_tab("/flights/1")
     expect tab.attribute(css("circle.seat-front"), "cx") == "0%"
     expect tab.attribute(css("circle.seat-rear"), "cx") == "100%"
@@ -282,10 +273,10 @@ fn search(tab: BrowserTab, words: Str) -> List<Text> {
 
 test "a herd is found by either observer's time as typed, or either's size" with test_tabs {
   play(() => {
-    Crew { eve, ann, bo, .. } = crew()
-    type_in(ann, [seen("07:04:00", "Zebra", 135), seen("07:20:00", "Zebra", 1_200)])
-    type_in(bo, [seen("07:04:05", "Zebra", 140), seen("07:30:00", "Zebra", 66)])
-    for observer in [ann, bo] { seal_log(observer) }
+    eve = finished_crew(
+      anns: [seen("07:04:00", "Zebra", 135), seen("07:20:00", "Zebra", 1_200)],
+      bos: [seen("07:04:05", "Zebra", 140), seen("07:30:00", "Zebra", 66)],
+    ).eve
     tab = eve.open_tab("/flights/1")
     pair = "07:04:00 | Zebra | Both | 135 at 07:04:00 | 140 at 07:04:05 | 5"
     anns = "07:20:00 | Zebra | Only Ann | 1,200 at 07:20:00 | — | "
@@ -310,12 +301,8 @@ test "whatever a herd's row shows finds just the rows that show it, with or with
 ) with test_tabs {
   set_time_limit(2m)
   play(() => {
-    Crew { eve, ann, bo, .. } = crew()
-    for (observer, log) in [(ann, anns), (bo, bos)] {
-      type_in(observer, zebra_log(log.map(((size, second)) => (size, Int(second)))))
-      seal_log(observer)
-    }
-
+    logs = [anns, bos].map(log => zebra_log(log.map(((size, second)) => (size, Int(second)))))
+    eve = finished_crew(anns: logs[0], bos: logs[1]).eve
     if is_corrected { correct_watch(eve, 10) }
     tab = eve.open_tab("/flights/1")
     rows = cells(tab, "Herds")

@@ -6,12 +6,13 @@ import ../share/sighting { seen }
 import ../share/survey { Plan }
 import ./account { joined, signed_in }
 import ./flights
-import ./helpers { Crew, change_plan, crew, morning_crew, offer_seat, record_for, seal_log }
-import ./logs { paste_sheets }
+import ./helpers { Crew, change_plan, crew, hand_in, offer_seat, record_for, seal_log, type_in }
+import ./logs
 import ./main { play }
 import ./people { id_of, invited }
 import ./planning
 import ./results
+import ./samples { zebras }
 
 with scenarios
 
@@ -72,9 +73,9 @@ test "an offer ends when its observer is replaced or moved, and doesn't come bac
 
 test "once Ann has sealed, neither an ecologist nor an admin can take Bo's seat" {
   play(() => {
-    Crew { eve, ann, bo, plan } = morning_crew()
-    paste_sheets(ann, bo)
-    seal_log(ann)
+    Crew { eve, ann, bo, plan } = crew()
+    type_in(bo, zebras(from: "07:02"))
+    hand_in(ann, zebras(from: "07:00"))
     taking = Edit.of(plan, Plan { ..plan, strip: "Ndutu", rear_id: id_of(eve, "Eve") })
     for staff in [copy eve, signed_in("admin")] {
       expect staff.send(Server.planning.change(1, taking)) fails e and e.field == "rear_id"
@@ -94,8 +95,9 @@ fn refusal_for(name: Str) -> Text {
 
 test "the refusal is the same for either seat, whether or not its observer has typed anything" {
   play(() => {
-    (Crew { eve, ann, bo, plan }, (_, cy_id)) = (morning_crew(), invited("Cy"))
-    if each(false, true) { paste_sheets(ann, bo) }
+    (Crew { eve, ann, bo, plan }, (_, cy_id)) = (crew(), invited("Cy"))
+    log = zebras(from: "07:00", count: each(0, 10))
+    for observer in [copy ann, copy bo] { type_in(observer, log) }
     (sealer, with_cy, field, name) = each(
       (copy ann, Plan { ..plan, rear_id: cy_id }, "rear_id", "Bo"),
       (copy bo, Plan { ..plan, front_id: cy_id }, "front_id", "Ann"),
@@ -110,7 +112,7 @@ test "the refusal is the same for either seat, whether or not its observer has t
 
 test "Bo can be replaced only while his offer stands, and his successor doesn't inherit it" {
   play(() => {
-    (Crew { eve, ann, bo, plan }, (_, cy_id)) = (morning_crew(), invited("Cy"))
+    (Crew { eve, ann, bo, plan }, (_, cy_id)) = (crew(), invited("Cy"))
     seal_log(ann)
     for person in [copy eve, ann] { expect offer_seat(person) fails e and e.kind is :forbidden }
     offer_seat(bo)
@@ -127,8 +129,7 @@ test "Bo can be replaced only while his offer stands, and his successor doesn't 
 
 test "an observer needn't offer while they're disabled, or once their invitation is withdrawn" {
   play(() => {
-    (Crew { eve, ann, plan, .. }, (_, cy_id), admin) =
-      (morning_crew(), invited("Cy"), signed_in("admin"))
+    (Crew { eve, ann, plan, .. }, (_, cy_id), admin) = (crew(), invited("Cy"), signed_in("admin"))
     (leaver, reason) =
       each(("Bo", "account disabled"), ("(no longer invited)", "invitation withdrawn"))
     if leaver == "Bo" {

@@ -1,4 +1,4 @@
-import calls { Edit, Seen }
+import calls { Edit }
 import test_tabs { css }
 import server/scenarios { TestClient, wait }
 import ../share/survey { MinShared, Plan, Seat, Species, StripName, SurveyName }
@@ -6,9 +6,9 @@ import ./account { signed_in }
 import ./comparison { Outcome }
 import ./flights
 import ./helpers {
-  cells, change_plan, dry_season, first_edit, hand_in, plan_flight, survey_of, surveyed,
+  cells, change_plan, dry_season, first_edit, hand_in_from, plan_flight, seal_log, survey_of,
+  surveyed,
 }
-import ./logs
 import ./main { play }
 import ./planning
 import ./results
@@ -81,10 +81,10 @@ test "a flight adds nothing until both of its logs are sealed" {
     before = season_for(eve).pooled
     plan_flight(eve, third)
     eve.send(Server.surveys.add_flight(1, 3))
-    hand_in(third, :front)
+    hand_in_from(third, :front)
     expect season_for(eve).pooled == before and season_for(eve).flights[2].tally is none
 
-    hand_in(third, :rear)
+    hand_in_from(third, :rear)
     found = season_for(eve)
     expect herds_text(found.pooled.outcome) == "29 of 32 herds (29 to 42)"
     expect species_texts(found)[..2] == [
@@ -108,7 +108,7 @@ test "a waiting flight adds no area, species or observer, even for an ecologist 
 
     plan_flight(eve, waiting)
     eve.send(Server.surveys.add_flight(1, 3))
-    hand_in(waiting, each(Seat.front, Seat.rear))
+    hand_in_from(waiting, each(Seat.front, Seat.rear))
     expect season_for(eve).pooled == before and season_for(eve).flights[2].tally is none
   })
 }
@@ -154,7 +154,7 @@ test "a finished flight can't be given a species, which would lower its density"
       PairedFlight { id: 1, plan, species: ["Eland"], herds: herds_of([(:both, 10, 10, "Eland")]) },
     ])
     plan_flight(eve, PairedFlight { id: 2, plan, species: ["Lion"], herds: [] })
-    for name in ["Ann", "Bo"] { signed_in(name).send(Server.logs.seal(2, Seen.of(0))) }
+    for name in ["Ann", "Bo"] { seal_log(signed_in(name), id: 2) }
     eve.send(Server.surveys.add_flight(1, 2))
     expect season_for(eve).pooled.by_species[0].density == :known(10.00)
     expect eve.send(Server.planning.add_species(2, "Eland")) fails e and e.kind is :invalid

@@ -3,13 +3,13 @@ import tasks
 import test_tabs { BrowserTab, css }
 import server/scenarios { TestClient, kill, start, wait }
 import ../share/clock_time { clock }
-import ../share/sighting { Sighting, seen }
+import ../share/sighting { seen }
 import ../share/survey { Method, Plan }
 import ./account { joined }
 import ./flights
 import ./helpers {
-  Crew, cells, change_plan, correct_watch, crew, first_edit, lines_at, offer_seat, record_for,
-  results_for, seal_log, survey_of, type_in,
+  Crew, cells, change_plan, correct_watch, crew, finished_crew, first_edit, lines_at, offer_seat,
+  record_for, results_for, seal_log, survey_of, type_in,
 }
 import ./main { play }
 import ./people { invited }
@@ -20,19 +20,12 @@ import ./state { UserName }
 
 with scenarios
 
-fn crew_who_saw(anns: [Sighting], bos: [Sighting]) -> Crew {
-  flown = crew()
-  change_plan(flown.eve, 1, plan => Plan { ..plan, area: 10 })
-  type_in(flown.ann, anns)
-  type_in(flown.bo, bos)
-  seal_log(flown.ann)
-  seal_log(flown.bo)
-  flown
-}
-
 // They share eight herds, and Bo's watch was 40 seconds ahead.
 fn fast_watch_crew() -> Crew {
-  crew_who_saw(zebras(from: "07:00:00", apart: 120), zebras(from: "07:04:40", apart: 120))
+  finished_crew(
+    anns: zebras(from: "07:00:00", apart: 120),
+    bos: zebras(from: "07:04:40", apart: 120),
+  )
 }
 
 fn method_of(person: TestClient) -> Method { person.send(Server.flights.one(1)).method }
@@ -264,7 +257,7 @@ test "until both logs are sealed, only the rear observer is told what a correcti
 test "the timeline draws each sighting at its corrected time, and labels it as typed"
     with test_tabs {
   play(() => {
-    eve = crew_who_saw([seen("07:04:00", "Zebra")], [seen("07:04:40", "Zebra")]).eve
+    eve = finished_crew(anns: [seen("07:04:00", "Zebra")], bos: [seen("07:04:40", "Zebra")]).eve
     correct_watch(eve, 40)
     tab = eve.open_tab("/flights/1")
     for end in ["x1", "x2"] { expect tab.attribute(css(".timeline .pair"), end) == "6.7%" }
@@ -280,7 +273,7 @@ test "the timeline draws each sighting at its corrected time, and labels it as t
 test "a sighting that's corrected to before midnight pairs, and is shown as typed" with test_tabs {
   play(() => {
     anns = [seen("00:00:00", "Zebra"), seen("23:59:40", "Zebra")]
-    eve = crew_who_saw(anns, [seen("00:00:10", "Zebra")]).eve
+    eve = finished_crew(anns: anns, bos: [seen("00:00:10", "Zebra")]).eve
     change_plan(eve, 1, plan => Plan { ..plan, starts: clock("00:00"), ends: clock("01:00") })
     correct_watch(eve, 30)
     expect cells(eve.open_tab("/flights/1"), "Herds") == [
@@ -302,7 +295,7 @@ test "the timeline runs on past either midnight" with test_tabs {
       ("00:00", "00:00", "00:30", WatchCorrection(3_600), "0%"),
       ("23:30", "23:00", "23:30", WatchCorrection(-3_600), "100%"),
     )
-    eve = crew_who_saw([], [seen(typed, "Zebra")]).eve
+    eve = finished_crew(anns: [], bos: [seen(typed, "Zebra")]).eve
     change_plan(eve, 1, plan => Plan { ..plan, starts: clock(starts), ends: clock(ends) })
     correct_watch(eve, correction)
     tab = eve.open_tab("/flights/1")
@@ -316,6 +309,7 @@ test "the timeline runs on past either midnight" with test_tabs {
 test "a survey and both downloads follow the saved correction" with test_tabs {
   play(() => {
     eve = fast_watch_crew().eve
+    change_plan(eve, 1, plan => Plan { ..plan, area: 10 })
     tab = eve.open_tab("/surveys/{survey_of(eve, "Dry season", [1])}")
     expect cells(tab, "Species")[0] == "Zebra | 0 | 20 | Too few shared |  | 200 |  | "
     correct_watch(eve, 40)
@@ -345,7 +339,7 @@ test "the table and the sheet show, and are in order of, the times as typed" wit
   play(() => {
     // Bo's Eland was really the first herd of all.
     anns = [seen("07:04:00", "Zebra"), seen("07:04:10", "Wildebeest")]
-    eve = crew_who_saw(anns, [seen("07:04:20", "Eland"), seen("07:04:40", "Zebra")]).eve
+    eve = finished_crew(anns: anns, bos: [seen("07:04:20", "Eland"), seen("07:04:40", "Zebra")]).eve
     correct_watch(eve, 40)
     expect cells(eve.open_tab("/flights/1"), "Herds") == [
       "07:04:00 | Zebra | Both | 10 at 07:04:00 | 10 at 07:04:40 | 0",
