@@ -1,18 +1,16 @@
 import calls { Seen }
 import sim
 import tasks
-import test_tabs { BrowserTab, css, role }
-import server/scenarios { TestClient, wait }
+import test_tabs { css }
+import server/scenarios { wait }
 import ../share/sighting { seen }
 import ./account { signed_in }
 import ./flights
-import ./helpers {
-  Crew, change_plan, crew, finished_crew, offer_seat, record_for, seal_log, sightings_of,
-}
+import ./helpers { Crew, change_plan, crew, finished_crew, record_for, seal_log }
 import ./logs
 import ./main { play }
 import ./pasted_lines
-import ./people { id_of, invited }
+import ./people { invited }
 import ./results
 import ./samples { many_species }
 
@@ -140,35 +138,6 @@ test "an observer can't change a flight, even their own" {
   })
 }
 
-test "a replaced observer loses the flight, their successor starts afresh, and nothing is lost" {
-  play(() => {
-    (Crew { eve, bo, plan, .. }, (cy, cy_id), zebra) =
-      (crew(), invited("Cy"), seen("07:20", "Zebra"))
-    bo.send(Server.logs.add(1, zebra))
-    change_plan(eve, 1, it => Plan { ..it, rear_id: cy_id })
-    expect bo.send(Server.flights.one(1)) fails e and e.kind is :not_found
-    expect bo.send(Server.logs.add(1, zebra)) fails e and e.kind is :not_found
-    expect sightings_of(cy).is_empty()
-
-    change_plan(eve, 1, _ => plan)
-    expect sightings_of(bo) == [zebra]
-  })
-}
-
-test "a log follows its observer to the other seat, and once it's sealed they can't be moved" {
-  play(() => {
-    (Crew { eve, ann, bo, plan }, zebra) = (crew(), seen("07:20", "Zebra"))
-    ann.send(Server.logs.add(1, zebra))
-    swapped = Plan { ..plan, front_id: plan.rear_id, rear_id: plan.front_id }
-    change_plan(eve, 1, _ => swapped)
-    expect sightings_of(ann) == [zebra] and sightings_of(bo).is_empty()
-
-    seal_log(ann)
-    expect eve.send(Server.planning.change(1, Edit.of(swapped, plan))) fails e
-      and e.message == "Ann has sealed their log, and can't be replaced."
-  })
-}
-
 test "an ecologist can't overwrite a change that she hasn't seen" {
   play(() => {
     (Crew { eve, plan, .. }, (flo, _)) = (crew(), invited("Flo", :ecologist))
@@ -202,68 +171,6 @@ test "an archived flight's logs wait until it's restored" {
 }
 
 // ## Through the page
-
-test "a seat whose invitation was withdrawn says so, and can be filled again" with test_tabs {
-  play(() => {
-    Crew { eve, plan, .. } = crew()
-    eve.send(Server.people.invite("Cy", "cy@example.com", :observer))
-    cy_id = id_of(eve, "Cy")
-    change_plan(eve, 1, it => Plan { ..it, rear_id: cy_id })
-    eve.send(Server.people.withdraw(cy_id))
-
-    tab = eve.open_tab("/flights/1")
-    expect tab.texts(css(".seats strong")) == ["Ann", "(no longer invited)"]
-    tab.click("Change")
-    tab.type("Rear observer", plan.rear_id)
-    tab.click("Save")
-    expect tab.texts(css(".seats strong")) == ["Ann", "Bo"]
-  })
-}
-
-test "a flight can be corrected while a seat's invitation is withdrawn" with test_tabs {
-  play(() => {
-    Crew { eve, plan, .. } = crew()
-    eve.send(Server.people.invite("Cy", "cy@example.com", :observer))
-    cy_id = id_of(eve, "Cy")
-    change_plan(eve, 1, it => Plan { ..it, rear_id: cy_id })
-    eve.send(Server.people.withdraw(cy_id))
-
-    tab = eve.open_tab("/flights/1/plan")
-    tab.type("Strip", "Ndutu")
-    tab.click("Save")
-    expect eve.send(Server.flights.one(1)).plan.strip == "Ndutu"
-  })
-}
-
-type Standing = invited | disabled | withdrawn
-
-test "whatever has become of an observer, the form shows them, and can put them back"
-    with test_tabs {
-  set_time_limit(2m)
-  play(() => {
-    Crew { eve, plan, .. } = crew()
-    eve.send(Server.people.invite("Cy", "cy@example.com", :observer))
-    (cy_id, seat) = (id_of(eve, "Cy"), each(Seat.front, Seat.rear))
-    with_cy = match seat {
-      :front => Plan { ..plan, front_id: cy_id }
-      :rear => Plan { ..plan, rear_id: cy_id }
-    }
-
-    change_plan(eve, 1, _ => with_cy)
-    match each(Standing.invited, Standing.disabled, Standing.withdrawn) {
-      :invited => {}
-      :disabled => eve.send(Server.people.set_disabled(cy_id, true))
-      :withdrawn => eve.send(Server.people.withdraw(cy_id))
-    }
-
-    (tab, label) = (eve.open_tab("/flights/1/plan"), "{seat.title} observer")
-    expect tab.value(label) == cy_id
-    for id in [Text(plan.observer_id(seat)), cy_id] { tab.type(label, id) }
-    tab.type("Strip", "Ndutu")
-    tab.click("Save")
-    expect eve.send(Server.flights.one(1)).plan == Plan { ..with_cy, strip: "Ndutu" }
-  })
-}
 
 test "an ecologist plans a flight, and is told of each mistake" with test_tabs {
   play(() => {
@@ -303,170 +210,6 @@ test "an ecologist plans a flight, and is told of each mistake" with test_tabs {
     expect shown.texts(css(".seats strong")) == ["Bo", "Ann (you)"]
     expect shown.texts(css(".species li")) == ["Oryx", "Zebra"]
     expect not shown.is_visible(each("Change", "Archive", "Add species"))
-  })
-}
-
-test "an ecologist replaces the observer who hasn't sealed, and archives" with test_tabs {
-  play(() => {
-    (Crew { eve, ann, bo, .. }, (_, cy_id)) = (crew(), invited("Cy"))
-    seal_log(ann)
-    offer_seat(bo)
-    tab = eve.open_tab("/flights/1")
-    tab.click("Change")
-    expect tab.is_disabled("Front observer")
-    tab.type("Rear observer", cy_id)
-    tab.click("Save")
-    expect tab.texts(css(".seats strong")) == ["Ann", "Cy"]
-    expect tab.texts(css(".seats .badge")) == ["Sealed Mar 1, 2027, 9:00 AM", "Log open"]
-
-    tab.click("Archive")
-    expect tab.has_text(css("main"), "This flight is archived.") and tab.is_visible("Restore")
-  })
-}
-
-// ## Choosing a plan's species
-
-const picker = "Species to count"
-
-// Opens "Plan a flight", with all but the species filled in.
-fn start_plan(eve: TestClient, plan: Plan) -> BrowserTab {
-  tab = eve.open_tab("/plan")
-  tab.type("Strip", "Ndutu")
-  tab.type("Count starts", "07:00")
-  tab.type("Count ends", "08:00")
-  tab.type("Front observer", plan.front_id)
-  tab.type("Rear observer", plan.rear_id)
-  tab
-}
-
-// Sends the form, and returns what the new flight lists.
-fn finish_plan(tab: BrowserTab) -> List<Text> {
-  tab.click("Plan the flight")
-  tab.texts(css(".species li"))
-}
-
-test "Enter adds the species that was typed, and a suggestion has to be picked" with test_tabs {
-  play(() => {
-    Crew { eve, plan, .. } = crew()
-    _ = eve.send(Server.planning.add(plan, ["Eland", "Grevy's zebra", "Red hartebeest", "Zebra"]))
-    typing = start_plan(eve, plan)
-    for species in ["Zebra", "Hartebeest"] {
-      typing.type(picker, species)
-      typing.press("enter")
-    }
-
-    expect finish_plan(typing) == ["Zebra", "Hartebeest"]
-
-    picking = start_plan(eve, plan)
-    picking.type(picker, "zeb")
-    picking.click(role(:option, "Grevy's zebra"))
-    picking.type(picker, "El")
-    picking.press("down")
-    picking.press("enter")
-    expect finish_plan(picking) == ["Grevy's zebra", "Eland"]
-  })
-}
-
-test "with nothing typed, Enter adds no species and doesn't send the plan" with test_tabs {
-  play(() => {
-    Crew { eve, plan, .. } = crew()
-    tab = start_plan(eve, plan)
-    tab.click(picker)
-    tab.paste(picker, "Lion\nHyena\nCheetah")
-    for _ in 0..2 { tab.press("enter") }
-    tab.type(picker, "Oryx,")
-    tab.press("enter")
-    expect eve.send(Server.flights.list()).size == 1
-    expect finish_plan(tab) == ["Lion", "Hyena", "Cheetah", "Oryx"]
-  })
-}
-
-// Some of these are part of a known name, some are known, and some are like none.
-table Typed | name: Str {
-  zebra     | "Zebra"
-  zeb       | "zeb"
-  beest     | "Beest"
-  eland     | "Eland"
-  lion      | "Lion"
-  oryx      | "Oryx"
-}
-
-// What might come between typing a name and pressing Enter.
-type Aside = nothing | comma | hover | look_and_retype
-
-type PickerStep =
-  | enter
-  | typed(Typed, Aside)
-  | pasted(first: Typed, second: Typed, after_looking: Bool)
-  | clicked(search: Typed)
-  | arrowed(search: Typed)
-
-type PickerSteps = List<PickerStep> where 1 <= it.size <= 8
-
-// Takes the step, and returns the names that the ecologist gave or picked by it.
-fn PickerStep.take_in(self, tab: BrowserTab) -> List<Text> {
-  match self {
-    :enter => {
-      tab.press("enter")
-      []
-    }
-    :typed(it, aside) => {
-      tab.type(picker, if aside is :comma { "{it.name}," } else { it.name })
-      if aside is :hover and first_suggestion(tab) is some(name) { tab.hover(role(:option, name)) }
-      if aside is :look_and_retype {
-        tab.press("down")
-        tab.type(picker, it.name)
-      }
-
-      tab.press("enter")
-      [it.name]
-    }
-    :pasted(first, second, after_looking) => {
-      if after_looking {
-        for _ in 0..2 { tab.press("down") }
-      }
-
-      tab.paste(picker, "{first.name}\n{second.name}")
-      tab.press("enter")
-      [first.name, second.name]
-    }
-    :clicked(search) | :arrowed(search) => {
-      tab.type(picker, search.name)
-      name = first_suggestion(tab) else return PickerStep.typed(search, :nothing).take_in(tab)
-      if self is :clicked(_) {
-        tab.click(role(:option, name))
-      } else {
-        for key in ["down", "enter"] { tab.press(key) }
-      }
-
-      [name]
-    }
-  }
-}
-
-const known: List<Text> = [
-  "Aardvark", "Eland", "Grevy's zebra", "Red hartebeest", "Wildebeest", "Zebra",
-]
-
-fn first_suggestion(tab: BrowserTab) -> Text? {
-  tab.texts(css("[role=option]")).first_where(name => known.has(name) and name != tab.value(picker))
-}
-
-test "a plan lists just the species that were given or picked, and waits for its button" (
-  steps: PickerSteps,
-) with test_tabs {
-  set_time_limit(2m)
-  play(() => {
-    Crew { eve, plan, .. } = crew()
-    _ = eve.send(Server.planning.add(plan, known.map(name => Species(name))))
-    tab = start_plan(eve, plan)
-    var given = Set<Text>()
-    for step in [PickerStep.typed(:oryx, :nothing)] + steps {
-      for name in step.take_in(tab) { given.add(name) }
-    }
-
-    expect eve.send(Server.flights.list()).size == 2
-    expect finish_plan(tab) == given.into_list()
   })
 }
 

@@ -3,10 +3,12 @@ import tasks
 import test_tabs { css }
 import server/scenarios { TestClient, becomes_true, kill, start }
 import ../share/sighting { seen }
-import ../share/survey { Plan }
+import ../share/survey { Plan, Seat }
 import ./account { joined, signed_in }
 import ./flights
-import ./helpers { Crew, change_plan, crew, hand_in, offer_seat, record_for, seal_log, type_in }
+import ./helpers {
+  Crew, change_plan, crew, hand_in, offer_seat, record_for, seal_log, sightings_of, type_in,
+}
 import ./logs
 import ./main { play }
 import ./people { id_of, invited }
@@ -70,6 +72,35 @@ test "an offer ends when its observer is replaced or moved, and doesn't come bac
 }
 
 // ## Replacing an observer
+
+test "a replaced observer loses the flight, their successor starts afresh, and nothing is lost" {
+  play(() => {
+    (Crew { eve, bo, plan, .. }, (cy, cy_id), zebra) =
+      (crew(), invited("Cy"), seen("07:20", "Zebra"))
+    bo.send(Server.logs.add(1, zebra))
+    change_plan(eve, 1, it => Plan { ..it, rear_id: cy_id })
+    expect bo.send(Server.flights.one(1)) fails e and e.kind is :not_found
+    expect bo.send(Server.logs.add(1, zebra)) fails e and e.kind is :not_found
+    expect sightings_of(cy).is_empty()
+
+    change_plan(eve, 1, _ => plan)
+    expect sightings_of(bo) == [zebra]
+  })
+}
+
+test "a log follows its observer to the other seat, and once it's sealed they can't be moved" {
+  play(() => {
+    (Crew { eve, ann, bo, plan }, zebra) = (crew(), seen("07:20", "Zebra"))
+    ann.send(Server.logs.add(1, zebra))
+    swapped = Plan { ..plan, front_id: plan.rear_id, rear_id: plan.front_id }
+    change_plan(eve, 1, _ => swapped)
+    expect sightings_of(ann) == [zebra] and sightings_of(bo).is_empty()
+
+    seal_log(ann)
+    expect eve.send(Server.planning.change(1, Edit.of(swapped, plan))) fails e
+      and e.message == "Ann has sealed their log, and can't be replaced."
+  })
+}
 
 test "once Ann has sealed, neither an ecologist nor an admin can take Bo's seat" {
   play(() => {
@@ -213,5 +244,85 @@ test "an observer offers their seat on the flight's page, and the others see it"
     for other in others {
       expect becomes_true(5s, () => other.count(css(".offer")) == 0)
     }
+  })
+}
+
+test "an ecologist replaces the observer who hasn't sealed, and archives" with test_tabs {
+  play(() => {
+    (Crew { eve, ann, bo, .. }, (_, cy_id)) = (crew(), invited("Cy"))
+    seal_log(ann)
+    offer_seat(bo)
+    tab = eve.open_tab("/flights/1")
+    tab.click("Change")
+    expect tab.is_disabled("Front observer")
+    tab.type("Rear observer", cy_id)
+    tab.click("Save")
+    expect tab.texts(css(".seats strong")) == ["Ann", "Cy"]
+    expect tab.texts(css(".seats .badge")) == ["Sealed Mar 1, 2027, 9:00 AM", "Log open"]
+
+    tab.click("Archive")
+    expect tab.has_text(css("main"), "This flight is archived.") and tab.is_visible("Restore")
+  })
+}
+
+test "a seat whose invitation was withdrawn says so, and can be filled again" with test_tabs {
+  play(() => {
+    Crew { eve, plan, .. } = crew()
+    eve.send(Server.people.invite("Cy", "cy@example.com", :observer))
+    cy_id = id_of(eve, "Cy")
+    change_plan(eve, 1, it => Plan { ..it, rear_id: cy_id })
+    eve.send(Server.people.withdraw(cy_id))
+
+    tab = eve.open_tab("/flights/1")
+    expect tab.texts(css(".seats strong")) == ["Ann", "(no longer invited)"]
+    tab.click("Change")
+    tab.type("Rear observer", plan.rear_id)
+    tab.click("Save")
+    expect tab.texts(css(".seats strong")) == ["Ann", "Bo"]
+  })
+}
+
+test "a flight can be corrected while a seat's invitation is withdrawn" with test_tabs {
+  play(() => {
+    Crew { eve, plan, .. } = crew()
+    eve.send(Server.people.invite("Cy", "cy@example.com", :observer))
+    cy_id = id_of(eve, "Cy")
+    change_plan(eve, 1, it => Plan { ..it, rear_id: cy_id })
+    eve.send(Server.people.withdraw(cy_id))
+
+    tab = eve.open_tab("/flights/1/plan")
+    tab.type("Strip", "Ndutu")
+    tab.click("Save")
+    expect eve.send(Server.flights.one(1)).plan.strip == "Ndutu"
+  })
+}
+
+type Standing = invited | disabled | withdrawn
+
+test "whatever has become of an observer, the form shows them, and can put them back"
+    with test_tabs {
+  set_time_limit(2m)
+  play(() => {
+    Crew { eve, plan, .. } = crew()
+    eve.send(Server.people.invite("Cy", "cy@example.com", :observer))
+    (cy_id, seat) = (id_of(eve, "Cy"), each(Seat.front, Seat.rear))
+    with_cy = match seat {
+      :front => Plan { ..plan, front_id: cy_id }
+      :rear => Plan { ..plan, rear_id: cy_id }
+    }
+
+    change_plan(eve, 1, _ => with_cy)
+    match each(Standing.invited, Standing.disabled, Standing.withdrawn) {
+      :invited => {}
+      :disabled => eve.send(Server.people.set_disabled(cy_id, true))
+      :withdrawn => eve.send(Server.people.withdraw(cy_id))
+    }
+
+    (tab, label) = (eve.open_tab("/flights/1/plan"), "{seat.title} observer")
+    expect tab.value(label) == cy_id
+    for id in [Text(plan.observer_id(seat)), cy_id] { tab.type(label, id) }
+    tab.type("Strip", "Ndutu")
+    tab.click("Save")
+    expect eve.send(Server.flights.one(1)).plan == Plan { ..with_cy, strip: "Ndutu" }
   })
 }
