@@ -9,7 +9,7 @@ import ../share/survey { Plan, Seat, StripName }
 import ./account { joined, signed_in }
 import ./flights
 import ./helpers {
-  Crew, cells, change_plan, crew, entry_text, finished_crew, first_edit, hand_in, lines_at,
+  Crew, cells, change_plan, column_at, crew, entry_text, finished_crew, first_edit, hand_in,
   offer_seat, record_for, seal_log,
 }
 import ./main { play }
@@ -31,20 +31,11 @@ fn move_to_ndutu(eve: TestClient) {
   change_plan(eve, 1, plan => Plan { ..plan, strip: "Ndutu", date })
 }
 
-// The download's last column but one, with its heading.
-fn changed_column(person: TestClient) -> List<Text> {
-  lines_at(person, "1").map(line => Text(line.split('|').list().reversed()[1]))
-}
-
-fn twelve_rows_of(cell: Str) -> List<Text> {
-  [Text("changed_after_sealing")] + List.filled(12, Text(cell))
-}
-
 test "a finished flight that's moved says so on its page and in its download" with test_tabs {
   play(() => {
     Crew { eve, ann, .. } = naabi_crew()
     move_to_ndutu(eve)
-    expect changed_column(eve) == twelve_rows_of("yes")
+    expect column_at(eve, "1", "changed_after_sealing") == List.filled(12, Text("yes"))
     expect ann.open_tab("/flights/1").has_text(css("main"), "Naabi")
   })
 }
@@ -55,7 +46,7 @@ test "the flight's people see each change in order, with who made it and when" w
     change_plan(eve, 1, plan => Plan { ..plan, briefing: "Fly at 300 feet." })
     _ = eve.send(Server.results.set_method(1, first_edit(tolerance: 30)))
     expect not eve.open_tab("/flights/1").is_visible("Changed after sealing")
-    expect changed_column(eve) == twelve_rows_of("no")
+    expect column_at(eve, "1", "changed_after_sealing") == List.filled(12, Text("no"))
 
     move_to_ndutu(eve)
     wait(5m)
@@ -74,7 +65,7 @@ test "the flight's people see each change in order, with who made it and when" w
     }
 
     expect eve.send(Server.results.of_flight(1, none))?.outcome.estimate?.herds == 12
-    expect changed_column(eve) == twelve_rows_of("yes")
+    expect column_at(eve, "1", "changed_after_sealing") == List.filled(12, Text("yes"))
     expect record_for(joined("Cy")) fails e and e.kind is :not_found
   })
 }
@@ -109,7 +100,8 @@ test "what's changed before any seal, or on another flight, isn't in a flight's 
     seal_log(ann, id: 2)
     _ = eve.send(Server.planning.change(2, Edit.of(plan, Plan { ..plan, strip: "Gol" })))
     expect eve.send(Server.amendments.of_flight(2)).size == 1
-    expect record_for(eve).is_empty() and changed_column(eve) == twelve_rows_of("no")
+    expect record_for(eve).is_empty()
+      and column_at(eve, "1", "changed_after_sealing") == List.filled(12, Text("no"))
   })
 }
 
@@ -155,6 +147,18 @@ test "an entry says why Bo could be replaced, even once he's enabled again" with
       expect cells(ann.open_tab("/flights/1"), "Changes")
         == ["Rear observer ({reason}) | Bo | Eve | Eve | Mar 1, 2027, 9:00 AM"]
     }
+  })
+}
+
+test "a save that also renames the strip gives its reason only for the observer" {
+  play(() => {
+    (Crew { eve, ann, bo, plan }, (_, cy_id)) = (crew(strip: "Naabi"), invited("Cy"))
+    seal_log(bo)
+    offer_seat(ann)
+    eve.send(Server.people.set_disabled(plan.front_id, true))
+    change_plan(eve, 1, it => Plan { ..it, strip: "Ndutu", front_id: cy_id })
+    expect record_for(eve)
+      == ["Eve: Strip from Naabi to Ndutu", "Eve: Front observer from Ann to Cy, offered"]
   })
 }
 

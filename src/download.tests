@@ -1,9 +1,10 @@
+import calls { Edit }
 import server/scenarios { TestClient, anonymous }
 import ../share/survey { Plan }
 import ./account { joined, signed_in }
 import ./helpers {
-  Crew, change_plan, crew, dry_season, finished_crew, hand_in, hand_in_from, lines_at, plan_flight,
-  seal_log, survey_of,
+  Crew, change_plan, column_at, crew, dry_season, finished_crew, hand_in, hand_in_from, lines_at,
+  plan_flight, seal_log, survey_of,
 }
 import ./main { play }
 import ./planning
@@ -24,6 +25,14 @@ test "the sheet has each distinct herd once, in order of time" {
       "Naabi Plain|2027-03-01|20|Wildebeest|Ann|07:20:00|100|Bo|07:19:45|121|no|0",
       "Naabi Plain|2027-03-01|20|Wildebeest|Ann|07:30:00|60|Bo|||no|0",
       "Naabi Plain|2027-03-01|20|Wildebeest|Ann|||Bo|07:30:25|50|no|0",
+    ]
+  })
+}
+
+test "if both logs are empty, the sheet is just the row of headings" {
+  play(() => {
+    expect lines_at(finished_crew(anns: [], bos: []).eve, "1") == [
+      "strip|date|tolerance_seconds|species|front_observer|front_time|front_size|rear_observer|rear_time|rear_size|changed_after_sealing|watch_correction_seconds",
     ]
   })
 }
@@ -81,5 +90,19 @@ test "an observer is refused a survey's sheet just as if it didn't exist" {
     (real, missing) = (bo.get("/downloads/surveys/1"), bo.get("/downloads/surveys/2"))
     expect real.status() == 404 and missing.status() == 404 and real.body == missing.body
     expect anonymous().get("/downloads/surveys/1").status() == 401
+  })
+}
+
+test "each sheet is named by its number, and has the observers' current names" {
+  play(() => {
+    Crew { eve, bo, .. } = finished_crew()
+    _ = survey_of(eve, "Dry season", [1])
+    _ = bo.send(Server.account.rename(Edit.of("Bo", "Bob")))
+    for (path, name) in [("1", "flight-1-herds.csv"), ("surveys/1", "survey-1-herds.csv")] {
+      expect eve.get("/downloads/{path}").header("content-disposition")
+        == "attachment; filename=\"{name}\"; filename*=UTF-8''{name}"
+      expect column_at(eve, path, "rear_observer") == List.filled(15, Text("Bob"))
+      expect column_at(eve, path, "changed_after_sealing") == List.filled(15, Text("no"))
+    }
   })
 }

@@ -146,6 +146,13 @@ pub fn lines_at(person: TestClient, path: Str) -> List<Text> {
   csv.rows(person.get("/downloads/{path}").body, ',').map(row => row.join("|"))
 }
 
+// The cells of a download that are under this heading.
+pub fn column_at(person: TestClient, path: Str, heading: Str) -> List<Text> {
+  rows = lines_at(person, path).map(line => line.split('|').list().map(cell => Text(cell)))
+  at = rows[0].find(heading) else panic("there's no such column")
+  rows[1..].map(row => copy row[at])
+}
+
 // The rows of the table that has this label, each as its cells with bars between them.
 pub fn cells(tab: BrowserTab, label: Str) -> List<Text> {
   table = "table[aria-label='{label}']"

@@ -12,7 +12,7 @@ import ./main { play }
 import ./pasted_lines
 import ./people { invited }
 import ./results
-import ./samples { many_species }
+import ./samples { many_species, sixty_kinds }
 
 with scenarios
 
@@ -158,6 +158,17 @@ test "an added species can be logged, and is suggested for later flights" {
   })
 }
 
+test "a full list takes a species that it has already, and no other" {
+  play(() => {
+    Crew { eve, plan, .. } = crew()
+    id = eve.send(Server.planning.add(plan, sixty_kinds()))
+    eve.send(Server.planning.add_species(id, "kind 07"))
+    expect eve.send(Server.planning.add_species(id, "Oryx")) fails e
+      and e.message == "A flight can list up to 60 species."
+    expect eve.send(Server.flights.one(id)).species == sixty_kinds()
+  })
+}
+
 test "an archived flight's logs wait until it's restored" {
   play(() => {
     Crew { eve, ann, .. } = crew()
@@ -238,6 +249,19 @@ test "a species can be added until either log is sealed, and then not even by an
 
     expect tab.texts(css(".species li")) == ["Zebra", "Wildebeest", "Eland", "Oryx"]
     expect record_for(eve).is_empty() and not tab.is_visible("Add species")
+  })
+}
+
+test "an archived flight takes a species, but after a seal even a listed one is refused" {
+  play(() => {
+    Crew { eve, bo, plan, .. } = crew()
+    id = eve.send(Server.planning.add(plan, ["Zebra"]))
+    eve.send(Server.planning.set_archived(id, true))
+    eve.send(Server.planning.add_species(id, "Oryx"))
+    eve.send(Server.planning.set_archived(id, false))
+    seal_log(bo, id: id)
+    expect eve.send(Server.planning.add_species(id, "Zebra")) fails e and e.message == list_is_fixed
+    expect eve.send(Server.flights.one(id)).species == ["Zebra", "Oryx"]
   })
 }
 

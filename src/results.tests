@@ -6,12 +6,12 @@ import ../share/tally { Tally }
 import ./account { joined }
 import ./helpers {
   Crew, cells, change_plan, correct_watch, crew, finished_crew, first_edit, hand_in, lines_at,
-  offer_seat, results_for, seal_log, type_in,
+  offer_seat, results_for, seal_log, survey_of, type_in,
 }
 import ./logs
 import ./main { play }
 import ./people { invited }
-import ./samples { anns_log, bos_log, zebra_log }
+import ./samples { anns_log, bos_log, zebra_log, zebras }
 
 with scenarios
 
@@ -168,6 +168,33 @@ test "with too few shared there's no estimate and no rate, even if both logs are
       "The observers shared {count}, and this flight needs 7. Between them they saw {count} herds."
     )
     expect tab.count(css(".figures")) == 0 and not tab.screen().contains("% detected")
+  })
+}
+
+test "if both logs are empty, the page says so, and has no timeline" with test_tabs {
+  play(() => {
+    tab = finished_crew(anns: [], bos: []).eve.open_tab("/flights/1")
+    expect tab.screen().contains("Neither observer saw a herd.")
+    expect tab.is_visible("By species") and not tab.is_visible("Along the strip")
+  })
+}
+
+test "if one log has all of the other's herds, neither the flight nor its survey has a range"
+    with test_tabs {
+  play(() => {
+    eve = finished_crew(
+      anns: zebras(from: "07:00", count: 9),
+      bos: zebras(from: "07:00", count: 7),
+    ).eve
+    tab = eve.open_tab("/flights/1")
+    expect tab.texts(css(".headline dd"))
+      == ["9", "No range, since one log has all of the other's herds"]
+    expect tab.texts(css(".rate dt, .rate dd:first-of-type"))
+      == ["Ann's detection rate", "100%", "Bo's detection rate", "78%"]
+
+    tab.visit("/surveys/{survey_of(eve, "Dry season", [1])}")
+    expect tab.texts(css(".headline dd"))
+      == ["9", "No range, since one seat saw all of the other's herds"]
   })
 }
 

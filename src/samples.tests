@@ -16,6 +16,11 @@ pub fn many_species(count: Size) -> List<Species> {
   List.filled_by(count, i => Species("Éland à grandes cornes {i}")) + ["Gnu"]
 }
 
+// Kind 01 to Kind 60, which is as many as a flight can list.
+pub fn sixty_kinds() -> List<Species> {
+  List.filled_by(60, i => Species("Kind {(i + 1).zero_pad(2)}"))
+}
+
 // ## Logs
 
 // Herds of one size, with `apart` seconds from each to the next.

@@ -141,6 +141,26 @@ test "the refusal is the same for either seat, whether or not its observer has t
   })
 }
 
+test "a sealed seat or a disabled newcomer is refused ahead of a seat that isn't offered" {
+  play(() => {
+    (Crew { eve, bo, plan, .. }, (_, cy_id)) = (crew(), invited("Cy"))
+    seal_log(bo)
+    (before, with_cy) = (eve.send(Server.flights.one(1)), Plan { ..plan, front_id: cy_id })
+    expect change_plan(eve, 1, _ => Plan { ..with_cy, rear_id: id_of(eve, "Eve") }) fails e
+      and e.field == "rear_id"
+      and e.message == "Bo has sealed their log, and can't be replaced."
+
+    eve.send(Server.people.set_disabled(cy_id, true))
+    for rear_id in [plan.rear_id, id_of(eve, "Eve")] {
+      expect change_plan(eve, 1, _ => Plan { ..with_cy, rear_id }) fails e
+        and e.field == "front_id"
+        and e.message == "Choose someone who has an active account."
+    }
+
+    expect eve.send(Server.flights.one(1)) == before and record_for(eve).is_empty()
+  })
+}
+
 test "Bo can be replaced only while his offer stands, and his successor doesn't inherit it" {
   play(() => {
     (Crew { eve, ann, bo, plan }, (_, cy_id)) = (crew(), invited("Cy"))

@@ -50,6 +50,25 @@ test "Enter adds the species that was typed, and a suggestion has to be picked" 
   })
 }
 
+fn offered(tab: BrowserTab) -> List<Text> { tab.texts(css("[role=option]")) }
+
+test "the first row is a prompt or what was typed, and Tab adds what was typed" with test_tabs {
+  play(() => {
+    Crew { eve, plan, .. } = crew()
+    tab = start_plan(eve, plan)
+    tab.click(picker)
+    expect offered(tab) == ["Type a name, or pick one below", "Eland", "Wildebeest", "Zebra"]
+    tab.type(picker, "beest")
+    expect offered(tab) == ["Add “beest”", "Wildebeest"]
+    tab.click(role(:option, "Wildebeest"))
+    tab.type(picker, "e")
+    expect offered(tab) == ["Add “e”", "Eland", "Zebra"]
+    tab.type(picker, "Oryx")
+    tab.press("tab")
+    expect finish_plan(tab) == ["Wildebeest", "Oryx"]
+  })
+}
+
 test "with nothing typed, Enter adds no species and doesn't send the plan" with test_tabs {
   play(() => {
     Crew { eve, plan, .. } = crew()
@@ -132,7 +151,7 @@ const known: List<Text> = [
 ]
 
 fn first_suggestion(tab: BrowserTab) -> Text? {
-  tab.texts(css("[role=option]")).first_where(name => known.has(name) and name != tab.value(picker))
+  offered(tab).first_where(name => known.has(name) and name != tab.value(picker))
 }
 
 test "a plan lists just the species that were given or picked, and waits for its button" (

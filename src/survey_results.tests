@@ -1,6 +1,7 @@
 import calls { Edit }
-import test_tabs { css }
+import test_tabs { BrowserTab, css }
 import server/scenarios { TestClient, wait }
+import ../share/sighting { Herd, seen }
 import ../share/survey { MinShared, Plan, Seat, Species, StripName, SurveyName }
 import ./account { signed_in }
 import ./comparison { Outcome }
@@ -12,7 +13,7 @@ import ./helpers {
 import ./main { play }
 import ./planning
 import ./results
-import ./samples { herds_of, sample }
+import ./samples { herds_of, sample, sixty_kinds }
 import ./surveys
 
 with scenarios
@@ -256,6 +257,23 @@ test "a survey with no flights has no estimate and no rows" with test_tabs {
     expect ["Species", "Observers", "Flights"].flat_map(label => cells(tab, label)).is_empty()
     expect tab.is_visible("This survey has no flights yet.")
   })
+}
+
+test "a flight shows all of its 60 species at once, and its survey 25 to a page" with test_tabs {
+  play(() => {
+    species = sixty_kinds()
+    herds = species.map(name => Herd.both(seen("07:10", name, 5), seen("07:10", name, 5)))
+    tab = surveyed([PairedFlight { ..sample(1), species, herds }]).open_tab("/flights/1")
+    expect species_in(tab) == species
+    tab.visit("/surveys/1")
+    expect species_in(tab) == species[..25]
+    tab.click("Next page")
+    expect species_in(tab) == species[25..50]
+  })
+}
+
+fn species_in(tab: BrowserTab) -> List<Species> {
+  cells(tab, "Species").map(row => Species(row.cut_text(" | ").0))
 }
 
 test "a survey's page fits on a phone, even with the longest names" with test_tabs {
