@@ -1,16 +1,13 @@
 // What an ecologist does to a flight. Nothing here reads a log, since she may be an observer too.
 import calls { Edit }
-import unicode
 import server/backend { Staff, Tx }
 import ../share/survey { Plan, Seat, Species }
 import ./access
 import ./account
 import ./amendments
 import ./flight { Flight }
-import ./spelling { SpeciesIndex }
+import ./species_list { with_more }
 import ./state { State }
-
-const max_species = 60
 
 export mutation add(
   _: Staff,
@@ -122,26 +119,3 @@ fn check_keeps_seat(db: State, tx: Tx, saved: Flight, plan: Plan, seat: Seat) {
 
 // Someone whose invitation was withdrawn has no account.
 fn is_active(tx: Tx, person_id: Str) -> Bool { tx.members.get(person_id)?.disabled == false }
-
-// Leaves out a name that's already listed, however it's spaced or capitalized.
-fn with_more(listed: [Species], more: [Species]) -> List<Species> {
-  claim if succeeds {
-    every species in listed { result.has(species) }
-  }
-
-  var all = List<Species>(), index = SpeciesIndex(listed)
-  all.extend(listed)
-  for typed in more {
-    name = Species.of(unicode.trim(typed))
-      else fail calls.invalid("Name a species in up to 40 characters.", field: "species")
-    if index.find(name) is not none { continue }
-    if all.size >= max_species {
-      fail calls.invalid("A flight can list up to {max_species} species.", field: "species")
-    }
-
-    index.add(name)
-    all.push(name)
-  }
-
-  all
-}

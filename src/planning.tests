@@ -1,5 +1,4 @@
 import calls { Seen }
-import sim
 import tasks
 import test_tabs { css }
 import server/scenarios { wait }
@@ -9,10 +8,8 @@ import ./flights
 import ./helpers { Crew, change_plan, crew, finished_crew, record_for, seal_log }
 import ./logs
 import ./main { play }
-import ./pasted_lines
 import ./people { invited }
-import ./results
-import ./samples { many_species, sixty_kinds }
+import ./samples { sixty_kinds }
 
 with scenarios
 
@@ -32,100 +29,6 @@ test "a plan needs an ecologist, two real observers, times in order and a specie
 
     eve.send(Server.people.set_disabled(plan.rear_id, true))
     expect eve.send(Server.planning.add(plan, ["Zebra"])) fails e and e.field == "rear_id"
-  })
-}
-
-test "a species is listed once, and the list has a limit" {
-  expect with_more(["Zebra"], [" zebra ", "Eland ", "ELAND"]) == ["Zebra", "Eland"]
-  many: List<Species> = List.filled_by(60, i => "Species {i}")
-  expect with_more([], many).size == 60
-  expect with_more(many, ["Zebra"]) fails e and e.message == "A flight can list up to 60 species."
-}
-
-// Everyone else's saves wait for this too. pasted_lines.tests says why it counts bytes.
-fn cost_of(listed: [Species], more: [Species]) -> Int {
-  sim.bytes_allocated(() => { _ = with_more(listed, more) })
-}
-
-test "the costs of the species that are added and of those listed add up" (repeats: u8) {
-  (long, more) = (many_species(59), List.filled(repeats, Species("gnu")))
-  expect cost_of(long, more) <= cost_of(["Gnu"], more) + cost_of(long, ["gnu"])
-}
-
-// What might come between two words of a name that's typed, or copied from a document.
-table Gap         | text: Str {
-  space           | " "
-  two_spaces      | "  "
-  no_break_space  | "\u{a0}"
-  invisible_space | " \u{200b}"
-  soft_hyphen     | "\u{ad} "
-  comma           | ", "
-  semicolon       | ";"
-}
-
-table Apostrophe | text: Str {
-  straight       | "'"
-  right          | "’"
-  left           | "‘"
-  letter         | "ʼ"
-}
-
-// Each of these is a species of its own.
-type Kind = plains | grevys | grevys_without_apostrophe | darnauds
-
-data Spelling { kind: Kind, gap: Gap, marks: (Apostrophe, Apostrophe), is_in_capitals: Bool }
-
-fn Spelling.text(self) -> Species {
-  name: Text = match @kind {
-    :plains => "Plains{@gap.text}zebra"
-    :grevys => "Grévy{@marks.0.text}s{@gap.text}zebra"
-    :grevys_without_apostrophe => "Grévys{@gap.text}zebra"
-    :darnauds => "D{@marks.0.text}Arnaud{@marks.1.text}s{@gap.text}barbet"
-  }
-
-  Species(if @is_in_capitals { unicode.upper(name) } else { name })
-}
-
-test "however a species is spelled, it's listed once, and a pasted line finds it" (
-  first: List<Spelling>,
-  later: List<Spelling>,
-  pasted: Spelling,
-) {
-  typed = first + later + [pasted]
-  listed = with_more(with_more([], first.map(it => it.text())), typed.map(it => it.text()))
-  expect listed.size == Set.of(typed.map(it => it.kind)).size
-
-  earliest = typed.first_where(it => it.kind == pasted.kind) else panic("it's the last")
-  expect pasted_lines.read("0715 {pasted.text()} 10", listed, [])
-    == [seen("07:15", earliest.text())]
-}
-
-test "a herd pairs whether it's pasted or picked, though its species was added twice" {
-  play(() => {
-    Crew { eve, ann, bo, .. } = crew()
-    spellings: [Species] = ["Plains  zebra", "Plains zebra"]
-    for species in spellings { eve.send(Server.planning.add_species(1, species)) }
-    picked = bo.send(Server.flights.one(1)).species.last() else panic("it has species")
-    _ = ann.send(Server.logs.paste(1, "0715 {picked} 10"))
-    bo.send(Server.logs.add(1, seen("07:15", picked)))
-    for observer in [ann, bo] { seal_log(observer) }
-    expect eve.send(Server.results.of_flight(1, none))?.outcome.tally.shared == 1
-  })
-}
-
-test "either apostrophe is the same species, in a paste and on the list" {
-  play(() => {
-    Crew { eve, ann, plan, .. } = crew()
-    id = eve.send(Server.planning.add(plan, ["Grant's gazelle"]))
-    _ = ann.send(Server.logs.paste(id, "07:00:00 Grant’s gazelle 5"))
-    expect ann.send(Server.logs.mine(id)).entries.map(it => it.sighting)
-      == [seen("07:00", "Grant's gazelle", 5)]
-    expect ann.send(Server.logs.paste(id, "07:00:00 Grant's gazelle 5")) fails e
-      and e.message.contains("already in your log")
-
-    more: [Species] = ["Grantʼs gazelle", "Grants gazelle"]
-    for species in more { eve.send(Server.planning.add_species(id, species)) }
-    expect eve.send(Server.flights.one(id)).species == ["Grant's gazelle", "Grants gazelle"]
   })
 }
 
@@ -149,26 +52,6 @@ test "an ecologist can't overwrite a change that she hasn't seen" {
   })
 }
 
-test "an added species can be logged, and is suggested for later flights" {
-  play(() => {
-    Crew { eve, ann, .. } = crew()
-    eve.send(Server.planning.add_species(1, "Oryx"))
-    ann.send(Server.logs.add(1, seen("07:20", "Oryx")))
-    expect eve.send(Server.planning.known_species()) == ["Eland", "Oryx", "Wildebeest", "Zebra"]
-  })
-}
-
-test "a full list takes a species that it has already, and no other" {
-  play(() => {
-    Crew { eve, plan, .. } = crew()
-    id = eve.send(Server.planning.add(plan, sixty_kinds()))
-    eve.send(Server.planning.add_species(id, "kind 07"))
-    expect eve.send(Server.planning.add_species(id, "Oryx")) fails e
-      and e.message == "A flight can list up to 60 species."
-    expect eve.send(Server.flights.one(id)).species == sixty_kinds()
-  })
-}
-
 test "an archived flight's logs wait until it's restored" {
   play(() => {
     Crew { eve, ann, .. } = crew()
@@ -180,8 +63,6 @@ test "an archived flight's logs wait until it's restored" {
     ann.send(adding)
   })
 }
-
-// ## Through the page
 
 test "an ecologist plans a flight, and is told of each mistake" with test_tabs {
   play(() => {
@@ -224,7 +105,27 @@ test "an ecologist plans a flight, and is told of each mistake" with test_tabs {
   })
 }
 
-// ## Adding a species after a seal
+// ## Adding a species
+
+test "an added species can be logged, and is suggested for later flights" {
+  play(() => {
+    Crew { eve, ann, .. } = crew()
+    eve.send(Server.planning.add_species(1, "Oryx"))
+    ann.send(Server.logs.add(1, seen("07:20", "Oryx")))
+    expect eve.send(Server.planning.known_species()) == ["Eland", "Oryx", "Wildebeest", "Zebra"]
+  })
+}
+
+test "a full list takes a species that it has already, and no other" {
+  play(() => {
+    Crew { eve, plan, .. } = crew()
+    id = eve.send(Server.planning.add(plan, sixty_kinds()))
+    eve.send(Server.planning.add_species(id, "kind 07"))
+    expect eve.send(Server.planning.add_species(id, "Oryx")) fails e
+      and e.message == "A flight can list up to 60 species."
+    expect eve.send(Server.flights.one(id)).species == sixty_kinds()
+  })
+}
 
 const list_is_fixed =
   "A log is already sealed, and its observer couldn't count a new species. So the list is fixed."
