@@ -1,18 +1,18 @@
 // The record of what has been changed on a flight since its first seal. Nothing here reads a log.
 import server/backend { Tx, User }
-import ../share/survey { Plan, Seat }
+import ../share/survey { Plan }
 import ./access { is_theirs }
 import ./account { Names }
 import ./amendment { Amendment, Change, Named, Reason }
 import ./flight { Flight, FlightId }
 import ./state { State }
 
-// Call this in the change that gives the saved flight this plan.
-pub fn record(edit db: State, tx: Tx, id: FlightId, saved: Flight, plan: Plan) {
-  if not saved.is_sealed(:front) and not saved.is_sealed(:rear) { return }
+// Call this in the change that gives the saved flight this plan. `reason` is why an observer
+// could be replaced, if one was.
+pub fn record(edit db: State, tx: Tx, id: FlightId, saved: Flight, plan: Plan, reason: Reason?) {
+  if not saved.has_seal() { return }
   changes = changes_between(db, saved.plan, plan)
   if changes.is_empty() { return }
-  reason = why_replaced(tx, saved, plan, :front) else why_replaced(tx, saved, plan, :rear)
   added = Amendment { author: named(db, tx.user_id), at: tx.now, changes, reason }
   db.amendments.insert((id, db.amendments.count_under(id)), added)
 }
@@ -32,14 +32,6 @@ fn changes_between(db: State, was: Plan, now: Plan) -> List<Change> {
   }
 
   changes
-}
-
-fn why_replaced(tx: Tx, saved: Flight, plan: Plan, seat: Seat) -> Reason? {
-  seated_id = saved.plan.observer_id(seat)
-  if plan.observer_id(seat) == seated_id { return none }
-  if saved.is_offered(seat) { return :offered }
-  member = tx.members.get(seated_id) else return :withdrawn
-  if member.disabled { :disabled } else { none }
 }
 
 fn named(db: State, id: Str) -> Named { Named { id, name: account.name_of(db, id) } }

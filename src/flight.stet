@@ -27,6 +27,9 @@ pub fn Flight.sealed_at(self, seat: Seat) -> Moment? {
 
 pub fn Flight.is_sealed(self, seat: Seat) -> Bool { @sealed_at(seat) is not none }
 
+// Whether either log is sealed.
+pub fn Flight.has_seal(self) -> Bool { @is_sealed(:front) or @is_sealed(:rear) }
+
 pub fn Flight.is_revealed(self) -> Bool { @is_sealed(:front) and @is_sealed(:rear) }
 
 pub fn Flight.seal(edit self, seat: Seat, now: Moment) {

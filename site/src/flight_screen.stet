@@ -13,7 +13,7 @@ import ./change_record { ChangeRecord }
 import ./layout { Shell }
 import ./log_panel { LogPanel }
 import ./results_panel { ResultsPanel }
-import ./stage { is_mine_to_seal, observer_in }
+import ./stage { has_seal, is_mine_to_seal, observer_in }
 import ./tolerance_panel { MethodEditor }
 import ./watch_panel { WatchEditor, WatchNotice }
 
@@ -147,7 +147,7 @@ view SpeciesList(flight: ShownFlight) {
     <ul aria-label="Species">
       for species in flight.species { <li class="badge">{species}</li> }
     </ul>
-    if flight.may_change and flight.front.sealed_at is none and flight.rear.sealed_at is none {
+    if flight.may_change and not has_seal(flight) {
       <form
         class="row"
         on.submit={

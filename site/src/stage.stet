@@ -18,6 +18,11 @@ pub fn stage_of(flight: ShownFlight) -> Stage {
   }
 }
 
+// Whether either log is sealed, as `Flight.has_seal` is on the server.
+pub fn has_seal(flight: ShownFlight) -> Bool {
+  flight.front.sealed_at is not none or flight.rear.sealed_at is not none
+}
+
 pub fn observer_in(flight: ShownFlight, seat: Seat) -> Observer {
   match seat {
     :front => flight.front
