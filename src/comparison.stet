@@ -4,9 +4,8 @@ import ../share/survey { Method, MinShared }
 import ../share/tally { Tally }
 import ./estimate { Estimate, estimate }
 import ./pairing { has_most_pairs, is_pairing, is_unbeaten, pair_earliest, pair_up }
+import ./proofs/grouping { adds_up_to, rows_add_up }
 import ./sighting_log { max_entries }
-
-part proofs/comparison
 
 pub data Logs { front: List<Sighting>, rear: List<Sighting> }
 
@@ -66,7 +65,7 @@ pub spec fn is_comparison_of(
     and is_unbeaten(found.herds, front, rear, method)
     and is_outcome_of(found.outcome, found.herds, method.min_shared)
     and is_split_by_species(found.by_species, found.herds, method.min_shared)
-    and adds_up_to(found.by_species, found.outcome.tally)
+    and adds_up_to(found.by_species, row => row.outcome.tally, found.outcome.tally)
 }
 
 // There's an estimate just when enough were shared, and it's never below the distinct herds seen.
@@ -116,13 +115,6 @@ spec fn is_split_by_species(rows: [SpeciesOutcome], herds: [Herd], min_shared: M
     }
 }
 
-// The species' herds add up to the flight's, whoever saw them.
-spec fn adds_up_to(rows: [SpeciesOutcome], whole: Tally) -> Bool {
-  rows.sum(row => row.outcome.tally.shared) == whole.shared
-    and rows.sum(row => row.outcome.tally.front_only) == whole.front_only
-    and rows.sum(row => row.outcome.tally.rear_only) == whole.rear_only
-}
-
 // ## Counting
 
 pub fn outcome_of(herds: [Herd], min_shared: MinShared) -> Outcome {
@@ -135,7 +127,7 @@ pub fn outcome_of(herds: [Herd], min_shared: MinShared) -> Outcome {
 
 fn by_species(herds: [Herd], min_shared: MinShared) -> List<SpeciesOutcome> {
   claim is_split_by_species(result, herds, min_shared)
-  claim adds_up_to(result, Tally.of(herds))
+  claim adds_up_to(result, row => row.outcome.tally, Tally.of(herds))
 
   groups = herds.group_by(herd => Text(herd.species()))
   var outcomes = groups.map((species, group) => SpeciesOutcome {
@@ -144,7 +136,7 @@ fn by_species(herds: [Herd], min_shared: MinShared) -> List<SpeciesOutcome> {
     outcome: outcome_of(group, min_shared),
   })
 
-  proof rows_add_up(outcomes, herds, groups, min_shared)
+  proof rows_add_up(outcomes, row => row.outcome.tally, groups, herds, herd => Text(herd.species()))
   prove is_split_by_species(outcomes, herds, min_shared)
   outcomes.sort_by(it => (-it.outcome.tally.distinct(), it.species[..]))
   outcomes

@@ -5,9 +5,8 @@ import ../share/tally { Tally }
 import ./comparison { Outcome, is_outcome_of, outcome_of }
 import ./estimate { divide_to_nearest, is_nearest }
 import ./flight { FlightId }
+import ./proofs/grouping { Groups, adds_up_to, is_grouping, rows_add_up }
 import ./spelling { SpeciesKeys, key_of }
-
-part proofs/pooling
 
 // A counted flight, whose two logs have been paired with each other.
 pub data PairedFlight { id: FlightId, plan: Plan, species: List<Species>, herds: List<Herd> }
@@ -57,13 +56,13 @@ fn by_species(
 ) -> List<PooledSpecies> {
   claim has_row_for_each_species(result, flights.flat_map(it => it.species))
   claim every row in result { is_species_row(row, flights, herds, min_shared) }
-  claim adds_up_to(result, Tally.of(herds))
+  claim adds_up_to(result, row => row.outcome.tally, Tally.of(herds))
 
   names = flights.flat_map(it => it.species)
   keys = SpeciesKeys(names)
   groups = herds_by_key(herds, names, keys)
   var rows = rows_for(groups, flights, keys, min_shared)
-  proof rows_add_up(rows, herds, groups, min_shared)
+  proof rows_add_up(rows, row => row.outcome.tally, groups, herds, herd => key_of(herd.species()))
   proof one_row_each(rows, names, groups)
   prove every row in rows { is_species_row(row, flights, herds, min_shared) }
   rows.sort_by(it => (-it.outcome.tally.distinct(), it.species[..]))
@@ -101,16 +100,14 @@ fn first_spellings(names: [Species], keys: SpeciesKeys) -> Map<Text, Species> {
   spellings
 }
 
-type Groups = Map<Text, List<Herd>>
-
 // Each listed species has a group, even if none was seen.
 fn herds_by_key(herds: [Herd], listed: [Species], keys: SpeciesKeys) -> Groups {
-  claim is_grouping(result, herds)
+  claim is_grouping(result, herds, herd => key_of(herd.species()))
   claim every name in listed { result.has(key_of(name)) }
 
   var groups = herds.group_by(herd => keys.of(herd.species()))
   for name in listed {
-    invariant is_grouping(groups, herds)
+    invariant is_grouping(groups, herds, herd => key_of(herd.species()))
 
     _ = groups.get_or_insert(keys.of(name), [])
   }
@@ -217,7 +214,7 @@ pub spec fn is_pool_of(found: Pooled, flights: [PairedFlight], min_shared: MinSh
   is_outcome_of(found.outcome, herds, min_shared)
     and has_row_for_each_species(found.by_species, flights.flat_map(it => it.species))
     and (every row in found.by_species { is_species_row(row, flights, herds, min_shared) })
-    and adds_up_to(found.by_species, found.outcome.tally)
+    and adds_up_to(found.by_species, row => row.outcome.tally, found.outcome.tally)
     and has_row_for_each_observer(found.observers, flights)
     and every row in found.observers { is_observer_row(row, flights, min_shared) }
 }
@@ -231,17 +228,21 @@ pub spec fn is_never_below_seen(found: Pooled) -> Bool {
     }
 }
 
-spec fn adds_up_to(rows: [PooledSpecies], whole: Tally) -> Bool {
-  rows.sum(row => row.outcome.tally.shared) == whole.shared
-    and rows.sum(row => row.outcome.tally.front_only) == whole.front_only
-    and rows.sum(row => row.outcome.tally.rear_only) == whole.rear_only
-}
-
 spec fn has_row_for_each_species(rows: [PooledSpecies], listed: [Species]) -> Bool {
   (every name in listed { rows.any(row => key_of(row.species) == key_of(name)) })
     and every i, row in rows {
       every j, other in rows { i == j or key_of(row.species) != key_of(other.species) }
     }
+}
+
+proof fn one_row_each(rows: [PooledSpecies], listed: [Species], groups: Groups) {
+  spec entries = groups.entry_list()
+
+  require every name in listed { groups.has(key_of(name)) }
+  require rows.size == entries.size
+  require every i, row in rows { key_of(row.species) == entries[i].key }
+
+  claim has_row_for_each_species(rows, listed)
 }
 
 spec fn is_species_row(
