@@ -1,6 +1,7 @@
 // One line of an observer's log, and what two logs make when they're laid side by side.
 import ./clock_time { ClockTime }
-import ./survey { Seat, Species, WatchCorrection }
+import ./method { WatchCorrection }
+import ./plan { Seat, Species }
 
 pub type HerdSize = Int where 1 <= it <= 100_000, "Enter a herd size from 1 to 100,000."
 

@@ -1,100 +1,5 @@
-// What an ecologist plans. A form shows the message that follows each `where`.
-import calls
-import time
-import ./clock_time { ClockTime }
-
-// Where an observer sits in the aircraft.
-pub table Seat | title: Str {
-  front        | "Front"
-  rear         | "Rear"
-}
-
-pub table Seat.other(self) -> Seat {
-  :front => :rear
-  :rear  => :front
-}
-
-pub type StripName = Text
-  where not it.is_blank() and it.char_count() <= 80, "Name the strip, in up to 80 characters."
-
-pub type Briefing = Text where it.char_count() <= 1_000, "Keep the briefing to 1,000 characters."
-
-pub type Species = Text
-  where not it.is_blank(), "Choose a species.",
-    it.char_count() <= 40, "Name a species in up to 40 characters."
-
-pub type SquareKm = Decimal(2)
-
-// How much ground a flight searched.
-pub type Area = SquareKm where 0.01 <= it <= 10_000, "Enter an area from 0.01 to 10,000 km²."
-
-// Where and when a flight is, and who is on it.
-pub data Plan {
-  strip: StripName,
-  date: time.Date,
-  starts: ClockTime,
-  ends: ClockTime,
-  front_id: Text,
-  rear_id: Text,
-  briefing: Briefing = "",
-  area: Area? = none,
-}
-
-pub fn Plan.observer_id(self, seat: Seat) -> Str {
-  match seat {
-    :front => @front_id
-    :rear => @rear_id
-  }
-}
-
-pub fn Plan.covers(self, time_of_day: ClockTime) -> Bool { @starts <= time_of_day <= @ends }
-
-pub fn Plan.seat_of(self, person_id: Str) -> Seat? {
-  claim if result is some(seat) {
-    @observer_id(seat) == person_id
-  } else {
-    person_id != @front_id and person_id != @rear_id
-  }
-
-  if person_id == @front_id { :front } else if person_id == @rear_id { :rear } else { none }
-}
-
-// Who is in each seat.
-pub data Observers { front_id: Text, rear_id: Text }
-
-pub fn Plan.observers(self) -> Observers { Observers { front_id: @front_id, rear_id: @rear_id } }
-
-// A watch correction is between two people's watches, so it's wrong for any other crew.
-pub fn Plan.check_observers(self, typed_for: Observers) {
-  if @observers() != typed_for {
-    fail calls.invalid(
-      "The observers have changed, so this correction wasn't saved. Open “Watch correction” afresh to enter one for the new crew."
-    )
-  }
-}
-
-// How many seconds apart two sightings of one herd may be.
-pub type Tolerance = Int where 0 <= it <= 300, "Choose a tolerance from 0 to 300 seconds."
-
-pub type MinShared = Int where 3 <= it <= 50, "Choose a number from 3 to 50."
-
-// How many seconds the rear observer's watch was ahead of the front's.
-pub type WatchCorrection = Int
-  where -3_600 <= it <= 3_600, "Choose a correction from -3,600 to 3,600 seconds."
-
-// How a flight's logs are compared. With fewer than `min_shared` pairs there's no estimate.
-pub data Method {
-  tolerance: Tolerance = 20,
-  min_shared: MinShared = 7,
-  watch_correction: WatchCorrection = 0,
-}
-
-// The part of a method that doesn't depend on who the observers are.
-pub data Thresholds { tolerance: Tolerance, min_shared: MinShared }
-
-pub fn Method.thresholds(self) -> Thresholds {
-  Thresholds { tolerance: @tolerance, min_shared: @min_shared }
-}
+// What an ecologist chooses for a survey, apart from its flights.
+import ./method { MinShared }
 
 pub type SurveyName = Text
   where not it.is_blank() and it.char_count() <= 80, "Name the survey, in up to 80 characters."

@@ -1,6 +1,6 @@
 // How many distinct herds were seen by both observers, and by each alone.
+import ./plan { Seat }
 import ./sighting { Herd }
-import ./survey { Seat }
 
 pub data Tally { shared: Size = 0, front_only: Size = 0, rear_only: Size = 0 }
 

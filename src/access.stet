@@ -3,8 +3,8 @@
 import calls
 import server/backend { Staff, User }
 import server/private_rows
+import ../share/plan { Seat }
 import ../share/sighting { Sighting }
-import ../share/survey { Seat }
 import ./amendment { Amendment }
 import ./comparison { Logs }
 import ./flight { Flight, FlightId }

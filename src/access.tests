@@ -2,8 +2,10 @@ import calls { Edit, Seen }
 import server/access_test { Customer }
 import server/scenarios { TestClient, anonymous }
 import server/two_worlds
+import ../share/method { WatchCorrection }
+import ../share/plan { Plan, Species }
 import ../share/sighting { Sighting, seen }
-import ../share/survey { Plan, Species, SurveyName, SurveySettings, WatchCorrection }
+import ../share/survey { SurveyName, SurveySettings }
 import ./account { joined, signed_in }
 import ./helpers { first_edit, survey_of }
 import ./logs

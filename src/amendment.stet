@@ -1,7 +1,7 @@
 // What one save changed on a flight that had a sealed log, as it's saved.
 import time
 import ../share/clock_time { ClockTime }
-import ../share/survey { Seat }
+import ../share/plan { Seat }
 
 // Someone, with the name that they had then. Renaming or removing them mustn't alter the record.
 pub data Named { id: Text, name: Text }

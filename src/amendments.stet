@@ -1,6 +1,6 @@
 // The record of what has been changed on a flight since its first seal. Nothing here reads a log.
 import server/backend { Tx, User }
-import ../share/survey { Plan }
+import ../share/plan { Plan }
 import ./access { is_theirs }
 import ./account { Names }
 import ./amendment { Amendment, Change, Named, Reason }

@@ -5,7 +5,7 @@ import time
 import server/scenarios { TestClient, kill, start, wait }
 import server/store
 import ../share/clock_time { clock }
-import ../share/survey { Plan, Seat, StripName }
+import ../share/plan { Plan, Seat, StripName }
 import ./account { joined, signed_in }
 import ./flights
 import ./helpers {

@@ -1,6 +1,6 @@
 // Everything that two sealed logs show together, as a pure function of them.
+import ../share/method { Method, MinShared }
 import ../share/sighting { Herd, Sighting }
-import ../share/survey { Method, MinShared }
 import ../share/tally { Tally }
 import ./estimate { Estimate, estimate }
 import ./pairing { has_most_pairs, is_pairing, is_unbeaten, pair_earliest, pair_up }

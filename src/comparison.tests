@@ -1,5 +1,5 @@
+import ../share/method { Tolerance, WatchCorrection }
 import ../share/sighting { seen }
-import ../share/survey { Tolerance, WatchCorrection }
 import ./samples { zebra_log }
 
 // The sizes that each herd was given from the front and the rear, and then the animals seen.

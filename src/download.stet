@@ -6,8 +6,8 @@ import server/backend { User }
 import server/http { Request }
 import server/sheets
 import server/verbs { Verbs }
+import ../share/plan { Seat }
 import ../share/sighting { Herd }
-import ../share/survey { Seat }
 import ./access { Surveyed }
 import ./account { Names }
 import ./comparison { Logs, compare }

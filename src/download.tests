@@ -1,6 +1,6 @@
 import calls { Edit }
 import server/scenarios { TestClient, anonymous }
-import ../share/survey { Plan }
+import ../share/plan { Plan }
 import ./account { joined, signed_in }
 import ./helpers {
   Crew, change_plan, column_at, crew, dry_season, finished_crew, hand_in, hand_in_from, lines_at,

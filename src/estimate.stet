@@ -2,7 +2,7 @@
 //
 // This is Chapman's form of the Lincoln-Petersen estimate. If the observers saw F and R herds and
 // shared S, it's (F + 1)(R + 1) / (S + 1) - 1.
-import ../share/survey { MinShared }
+import ../share/method { MinShared }
 import ../share/tally { Tally }
 
 // A 95% confidence interval.

@@ -1,5 +1,6 @@
-// A survey flight, as it's saved.
-import ../share/survey { Method, Plan, Seat, Species }
+// A flight, as it's saved.
+import ../share/method { Method }
+import ../share/plan { Plan, Seat, Species }
 
 // Flights are numbered from 1. An id from `tx.new_id()` would count every change on the server,
 // and so hint at how long someone's log is.

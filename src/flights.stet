@@ -1,6 +1,7 @@
 // What people see of a flight, apart from its logs and its results.
 import server/backend { User }
-import ../share/survey { Method, Plan, Seat, Species }
+import ../share/method { Method }
+import ../share/plan { Plan, Seat, Species }
 import ./access { is_both_sealed, is_theirs, saved_log }
 import ./account
 import ./comparison { Outcome, is_outcome_for }

@@ -4,10 +4,10 @@ import calls { Edit, Seen }
 import csv
 import test_tabs { BrowserTab, css }
 import server/scenarios { TestClient }
+import ../share/method { Method, MinShared, Thresholds, Tolerance, WatchCorrection }
+import ../share/plan { Plan, Seat }
 import ../share/sighting { Sighting }
-import ../share/survey {
-  Method, MinShared, Plan, Seat, SurveyName, Thresholds, Tolerance, WatchCorrection,
-}
+import ../share/survey { SurveyName }
 import ./account { signed_in }
 import ./amendments { ShownChange }
 import ./comparison { Comparison }

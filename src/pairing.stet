@@ -6,8 +6,9 @@
 // is given a worth, and matching.stet searches for the pairing that's worth the most.
 //
 // The two logs' times are compared after the watch correction, but the herds keep them as typed.
+import ../share/method { Method }
+import ../share/plan { Seat }
 import ../share/sighting { Herd, Sighting, seconds_apart }
-import ../share/survey { Method, Seat }
 import ./matching { best_matching }
 import ./sighting_log { max_entries }
 

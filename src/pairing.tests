@@ -1,7 +1,7 @@
 import random
 import ../share/clock_time { ClockTime, Seconds }
+import ../share/method { Tolerance, WatchCorrection }
 import ../share/sighting { HerdSize, seen }
-import ../share/survey { Tolerance, WatchCorrection }
 
 fn within(tolerance: Tolerance) -> Method { Method { tolerance } }
 

@@ -1,8 +1,8 @@
 // Reads sightings that were pasted from a spreadsheet or a transcript, one to a line.
 import unicode
 import ../share/clock_time { ClockTime }
+import ../share/plan { Species }
 import ../share/sighting { HerdSize, Sighting }
-import ../share/survey { Species }
 import ./spelling { SpeciesIndex, words_of }
 
 // `number` counts from 1, and `problem` finishes a sentence that begins with it.

@@ -1,7 +1,7 @@
 // What an ecologist does to a flight. Nothing here reads a log, since she may be an observer too.
 import calls { Edit }
 import server/backend { Staff, Tx }
-import ../share/survey { Plan, Seat, Species }
+import ../share/plan { Plan, Seat, Species }
 import ./access
 import ./amendments
 import ./flight { Flight }

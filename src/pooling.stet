@@ -1,6 +1,7 @@
 // Everything that a survey's counted flights show together, as a pure function of their herds.
+import ../share/method { MinShared }
+import ../share/plan { Plan, Species, SquareKm }
 import ../share/sighting { Herd }
-import ../share/survey { MinShared, Plan, Species, SquareKm }
 import ../share/tally { Tally }
 import ./comparison { Outcome, is_outcome_of, outcome_of }
 import ./estimate { divide_to_nearest, is_nearest }

@@ -1,5 +1,6 @@
+import ../share/method { Method }
+import ../share/plan { Area }
 import ../share/sighting { HerdSize, seen }
-import ../share/survey { Area, Method }
 import ./comparison { Logs, compare }
 import ./samples { Saw, herds_of, plan_for, sample }
 

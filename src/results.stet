@@ -1,7 +1,7 @@
 // What a flight's people see once both of its logs are sealed.
 import calls { Edit }
 import server/backend { Staff, User }
-import ../share/survey { Method, Thresholds, Tolerance }
+import ../share/method { Method, Thresholds, Tolerance }
 import ./access { is_both_sealed, is_theirs, saved_log }
 import ./comparison { Comparison, Outcome, compare, is_comparison_of, is_outcome_for }
 import ./flight { Flight }

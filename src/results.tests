@@ -1,7 +1,8 @@
 import test_tabs { BrowserTab, css }
 import server/scenarios { becomes_true, wait }
+import ../share/method { MinShared }
+import ../share/plan { Plan }
 import ../share/sighting { seen }
-import ../share/survey { Plan }
 import ../share/tally { Tally }
 import ./account { joined }
 import ./helpers {
@@ -56,7 +57,7 @@ test "anyone on the flight can try a tolerance, but only an ecologist saves one"
 test "the ecologist's minimum decides whether there's an estimate" {
   play(() => {
     eve = finished_crew().eve
-    min_shared: survey.MinShared = each(8, 9)
+    min_shared: MinShared = each(8, 9)
     _ = eve.send(Server.results.set_method(1, first_edit(min_shared: min_shared)))
     expect (results_for(eve).outcome.estimate is none) == (min_shared == 9)
   })

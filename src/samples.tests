@@ -1,8 +1,8 @@
 // The plans, logs and flights that several modules' tests use, as plain values.
 import time
 import ../share/clock_time { ClockTime, clock }
+import ../share/plan { Plan, Species }
 import ../share/sighting { Herd, HerdSize, Sighting, seen }
-import ../share/survey { Plan, Species }
 import ./flight { FlightId }
 import ./pooling { PairedFlight }
 

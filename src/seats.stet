@@ -1,7 +1,7 @@
 // Who may take a seat on a flight, and when its observer can be replaced. Nothing here reads a log.
 import calls
 import server/backend { Tx, User }
-import ../share/survey { Plan, Seat }
+import ../share/plan { Plan, Seat }
 import ./access
 import ./account
 import ./amendment { Reason }

@@ -2,8 +2,8 @@ import calls { Edit, Seen }
 import tasks
 import test_tabs { css }
 import server/scenarios { TestClient, becomes_true, kill, start }
+import ../share/plan { Plan, Seat }
 import ../share/sighting { seen }
-import ../share/survey { Plan, Seat }
 import ./account { joined, signed_in }
 import ./flights
 import ./helpers {

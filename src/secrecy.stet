@@ -3,10 +3,10 @@
 import calls { Edit, Seen }
 import server/backend { Staff, Tx, User }
 import server/private_rows { Private }
+import ../share/method { Thresholds, Tolerance, WatchCorrection }
+import ../share/plan { Observers, Plan, Species }
 import ../share/sighting { Sighting }
-import ../share/survey {
-  Observers, Plan, Species, SurveyName, SurveySettings, Thresholds, Tolerance, WatchCorrection,
-}
+import ../share/survey { SurveyName, SurveySettings }
 import ./access { is_both_sealed, is_theirs }
 import ./amendment { Amendment }
 import ./amendments

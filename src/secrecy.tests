@@ -4,8 +4,9 @@ import calls { Edit, Seen }
 import test_tabs
 import server/scenarios { TestClient, anonymous, wait }
 import server/two_worlds
+import ../share/plan { Plan }
 import ../share/sighting { seen }
-import ../share/survey { Plan, SurveySettings }
+import ../share/survey { SurveySettings }
 import ./flights
 import ./helpers { Crew, correct_watch, crew, first_edit, log_of, offer_seat, seal_log, survey_of }
 import ./logs

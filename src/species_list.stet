@@ -1,7 +1,7 @@
 // A flight's list of species, which has each just once.
 import calls
 import unicode
-import ../share/survey { Species }
+import ../share/plan { Species }
 import ./spelling { SpeciesIndex }
 
 const max_species = 60

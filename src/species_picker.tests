@@ -1,7 +1,7 @@
 // The scenes for "Species to count", in the form that plans a flight.
 import test_tabs { BrowserTab, css, role }
 import server/scenarios { TestClient }
-import ../share/survey { Plan, Species }
+import ../share/plan { Plan, Species }
 import ./flights
 import ./helpers { Crew, crew }
 import ./main { play }

@@ -1,7 +1,7 @@
 // When two names are of the same species. A flight's list and a pasted line both go by this, since
 // sightings under two spellings would never pair. So do a survey's rows.
 import unicode
-import ../share/survey { Species }
+import ../share/plan { Species }
 
 // Finds a listed species by any of its spellings. Making a key is slow, and other people's saves
 // wait for it, so each listed name's is made only once.

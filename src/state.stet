@@ -4,7 +4,7 @@ import server/members
 import server/private_rows { Private }
 import server/saved_state { Tx }
 import server/store
-import ../share/survey { Plan, Seat }
+import ../share/plan { Plan, Seat }
 import ./amendment { Amendment, Change, Reason }
 import ./flight { Flight, FlightId }
 import ./roles { Role }

@@ -1,8 +1,10 @@
 // What an ecologist sees of a survey. It's worked out afresh each time, from the saved logs.
 import time
 import server/backend { User }
+import ../share/method { Tolerance, WatchCorrection }
+import ../share/plan { Area }
 import ../share/sighting { Sighting }
-import ../share/survey { Area, SurveySettings, Tolerance, WatchCorrection }
+import ../share/survey { SurveySettings }
 import ../share/tally { Tally }
 import ./access { Surveyed, is_both_sealed, saved_log }
 import ./account { Names }

@@ -1,8 +1,10 @@
 import calls { Edit }
 import test_tabs { BrowserTab, css }
 import server/scenarios { TestClient, wait }
+import ../share/method { MinShared }
+import ../share/plan { Plan, Seat, Species, StripName }
 import ../share/sighting { Herd, seen }
-import ../share/survey { MinShared, Plan, Seat, Species, StripName, SurveyName }
+import ../share/survey { SurveyName }
 import ./account { signed_in }
 import ./comparison { Outcome }
 import ./flights

@@ -1,7 +1,8 @@
 // Setting a flight's watch correction, and what it does to the rear observer's sightings.
 import calls { Edit }
 import server/backend { Staff, User }
-import ../share/survey { Observers, WatchCorrection }
+import ../share/method { WatchCorrection }
+import ../share/plan { Observers }
 import ./access { is_both_sealed, is_theirs, saved_log }
 import ./state { State }
 

@@ -3,8 +3,9 @@ import tasks
 import test_tabs { BrowserTab, css }
 import server/scenarios { TestClient, kill, start, wait }
 import ../share/clock_time { clock }
+import ../share/method { Method }
+import ../share/plan { Plan }
 import ../share/sighting { seen }
-import ../share/survey { Method, Plan }
 import ./account { joined }
 import ./flights
 import ./helpers {

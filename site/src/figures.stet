@@ -1,5 +1,5 @@
 // The headline figures, and the bar that shows who saw what.
-import ../../share/survey { Seat }
+import ../../share/plan { Seat }
 import ../../share/tally { Tally }
 import ../../src/comparison { Comparison, Outcome }
 import ../../src/estimate { Estimate }

@@ -2,7 +2,8 @@
 // are sealed, the results.
 import icons { Icon }
 import locale
-import ../../share/survey { Seat, Tolerance }
+import ../../share/method { Tolerance }
+import ../../share/plan { Seat }
 import ../../src/amendments
 import ../../src/flights { ShownFlight }
 import ../../src/planning

@@ -4,7 +4,7 @@ import locale
 import router
 import text_search
 import widgets/combobox { Option }
-import ../../share/survey { Plan, Seat }
+import ../../share/plan { Plan, Seat }
 import ../../src/flights { ShownFlight }
 import ../../src/people { Person }
 import ../../src/planning

@@ -1,8 +1,8 @@
 // The tables of species and of distinct herds.
 import fields
 import extra/data_table { DataTable, FilterOption }
+import ../../share/method { WatchCorrection }
 import ../../share/sighting { Herd, Sighting, seconds_apart }
-import ../../share/survey { WatchCorrection }
 import ../../src/comparison { Comparison, SpeciesOutcome }
 import ../../src/flights { ShownFlight }
 import ./figures { range_text }

@@ -1,6 +1,6 @@
 // What a flight shows once both logs are sealed.
 import icons { Icon }
-import ../../share/survey { Tolerance }
+import ../../share/method { Tolerance }
 import ../../src/comparison { Comparison }
 import ../../src/flights { ShownFlight }
 import ../../src/results { Trial }

@@ -1,8 +1,8 @@
 // The forms that add sightings and correct one.
 import editing { Draft }
 import widgets/toasts
+import ../../share/plan { Species }
 import ../../share/sighting { Sighting }
-import ../../share/survey { Species }
 import ../../src/flights { ShownFlight }
 import ../../src/logs
 import ../../src/sighting_log { Entry }

@@ -1,5 +1,5 @@
 // How far a flight has got.
-import ../../share/survey { Seat }
+import ../../share/plan { Seat }
 import ../../src/flights { Observer, ShownFlight }
 
 pub table Stage | title: Str    | tone: Literal {

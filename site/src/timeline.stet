@@ -2,8 +2,9 @@
 // lane's top and the rear's along its bottom, and a line joins each pair. Each is drawn at its
 // corrected time.
 import ../../share/clock_time { ClockTime, Seconds }
+import ../../share/method { WatchCorrection }
+import ../../share/plan { Plan, Seat }
 import ../../share/sighting { Herd, Sighting }
-import ../../share/survey { Plan, Seat, WatchCorrection }
 import ../../src/comparison { Comparison }
 import ../../src/flights { ShownFlight }
 import ./stage { observer_in }

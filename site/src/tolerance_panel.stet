@@ -1,7 +1,7 @@
 // Choosing the time tolerance, with a chart of how the estimate depends on it.
 import calls { Edit }
 import editing { Draft }
-import ../../share/survey { Thresholds, Tolerance }
+import ../../share/method { Thresholds, Tolerance }
 import ../../src/flights { ShownFlight }
 import ../../src/results { Trial }
 import ./layout { Field, FormDialog }
