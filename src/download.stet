@@ -15,28 +15,28 @@ import ./flight { Flight }
 import ./sighting_log { max_entries }
 import ./state { database, State }
 
-pub fn add_route(edit router: backend.Router) {
-  router.read("GET /downloads/:id", herds_sheet)
-  router.read("GET /downloads/surveys/:id", survey_sheet)
+pub fn add_routes(edit router: backend.Router) {
+  router.read("GET /downloads/:id", serve_flight)
+  router.read("GET /downloads/surveys/:id", serve_survey)
 }
 
-// Put any new logic in `reply`, which secrecy.stet's proof covers.
-fn herds_sheet(user: User, request: Request, id: Int) -> http.Response {
-  database.read(request, db => reply(user, db, id)) catch calls.CallError(_) {
+// Put any new logic in `flight_reply`, which secrecy.stet's proof covers.
+fn serve_flight(user: User, request: Request, id: Int) -> http.Response {
+  database.read(request, db => flight_reply(user, db, id)) catch calls.CallError(_) {
     fail error.not_found()
   }
 }
 
-pub fn reply(user: User, db: State, id: Int) -> http.Response {
+pub fn flight_reply(user: User, db: State, id: Int) -> http.Response {
   saved = access.flight(db, user, id)
   logs = access.both_logs(db, user, id)
     else fail error.conflict("There's nothing to download until both logs are sealed.")
   is_changed = access.amendment_count(db, user, id) > 0
-  sheets.download("flight-{id}-herds.csv", sheet_of(saved, logs, db.names, is_changed))
+  sheets.download("flight-{id}-herds.csv", flight_sheet(saved, logs, db.names, is_changed))
 }
 
 // The same goes for `survey_reply`.
-fn survey_sheet(user: User, request: Request, id: Int) -> http.Response {
+fn serve_survey(user: User, request: Request, id: Int) -> http.Response {
   database.read(request, db => survey_reply(user, db, id)) catch calls.CallError(_) {
     fail error.not_found()
   }
@@ -44,7 +44,7 @@ fn survey_sheet(user: User, request: Request, id: Int) -> http.Response {
 
 pub fn survey_reply(user: User, db: State, id: Int) -> http.Response {
   surveyed = access.surveyed_flights(db, user, access.survey(db, user, id).flight_ids)
-  sheets.download("survey-{id}-herds.csv", stacked_sheet(surveyed, db.names))
+  sheets.download("survey-{id}-herds.csv", survey_sheet(surveyed, db.names))
 }
 
 const header: List<Text> = [
@@ -54,7 +54,7 @@ const header: List<Text> = [
   "changed_after_sealing", "watch_correction_seconds",
 ]
 
-fn sheet_of(saved: Flight, logs: Logs, names: Names, is_changed: Bool) -> csv.Writer {
+fn flight_sheet(saved: Flight, logs: Logs, names: Names, is_changed: Bool) -> csv.Writer {
   proved require logs.front.size <= max_entries and logs.rear.size <= max_entries
 
   var sheet = csv.Writer.for_people(',')
@@ -63,7 +63,7 @@ fn sheet_of(saved: Flight, logs: Logs, names: Names, is_changed: Bool) -> csv.Wr
   sheet
 }
 
-fn stacked_sheet(surveyed: [Surveyed], names: Names) -> csv.Writer {
+fn survey_sheet(surveyed: [Surveyed], names: Names) -> csv.Writer {
   var sheet = csv.Writer.for_people(',')
   sheet.write_row([Text("flight")] + header + [Text("area_km2")])
   for it in surveyed {

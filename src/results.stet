@@ -1,4 +1,5 @@
-// What a flight's people see once both of its logs are sealed.
+// What a flight's people see once both of its logs are sealed, and the thresholds that an ecologist
+// sets for that.
 import calls { Edit }
 import server/backend { Staff, User }
 import ../share/method { Method, Thresholds, Tolerance }
@@ -61,6 +62,7 @@ export query trials(user: User, db: State, id: Int) -> List<Trial> {
   })
 }
 
+// Sets just the thresholds. It keeps this name because that's its address, which open pages call.
 export mutation set_method(
   staff: Staff,
   edit db: State,

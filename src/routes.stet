@@ -24,11 +24,11 @@ pub fn config() -> http.Config {
   }
 }
 
-// A file's add_routes serves its queries and mutations.
+// A file's add_routes serves its queries and mutations, or in download.stet, the sheets.
 pub fn add(edit router: backend.Router) {
   account.add_routes(edit router)
   amendments.add_routes(edit router)
-  download.add_route(edit router)
+  download.add_routes(edit router)
   flights.add_routes(edit router)
   logs.add_routes(edit router)
   people.add_routes(edit router)

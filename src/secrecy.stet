@@ -151,7 +151,7 @@ pub fn download_tells_nothing(edit db: State, user: User, id: Int, swap: Swap) -
     fails nothing {
   claim result
 
-  read_tells_nothing(edit db, user, swap, it => download.reply(user, it, id))
+  read_tells_nothing(edit db, user, swap, it => download.flight_reply(user, it, id))
 }
 
 pub fn survey_list_tells_nothing(edit db: State, user: User, swap: Swap) -> ProofOnly<Bool>

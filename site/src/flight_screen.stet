@@ -15,7 +15,7 @@ import ./layout { Shell }
 import ./log_panel { LogPanel }
 import ./results_panel { ResultsPanel }
 import ./stage { has_seal, is_mine_to_seal, observer_in }
-import ./tolerance_panel { MethodEditor }
+import ./tolerance_panel { ThresholdsEditor }
 import ./watch_panel { WatchEditor, WatchNotice }
 
 // `trying` is a tolerance to show the results for, in place of the saved one.
@@ -37,7 +37,7 @@ view FlightScreen(id: Int, edit trying: Tolerance? = none) at "/flights/{id}" in
       </p>
     </hgroup>
     if @flight.may_change {
-      <FlightButtons flight={@flight} on.new_method={@trying = none}/>
+      <FlightButtons flight={@flight} on.new_thresholds={@trying = none}/>
     }
   </header>
   if @flight.is_archived {
@@ -75,7 +75,7 @@ fn waiting_note(flight: ShownFlight) -> Text {
   "Each log is hidden from everyone else until both are sealed. Waiting for {names.join(" and ")}."
 }
 
-view FlightButtons(flight: ShownFlight, on.new_method) {
+view FlightButtons(flight: ShownFlight, on.new_thresholds) {
   var is_choosing = false
   var is_correcting = false
 
@@ -84,7 +84,11 @@ view FlightButtons(flight: ShownFlight, on.new_method) {
       <Icon name={icons.timer}/>"Tolerance: {flight.method.tolerance} s"
     </button>
     if @is_choosing {
-      <MethodEditor flight={flight} on.saved={on.new_method()} on.close={@is_choosing = false}/>
+      <ThresholdsEditor
+        flight={flight}
+        on.saved={on.new_thresholds()}
+        on.close={@is_choosing = false}
+      />
     }
     <button class="ghost" on.click={@is_correcting = true}>
       <Icon name={icons.watch}/>"Watch correction: {flight.method.watch_correction.with_commas()} s"

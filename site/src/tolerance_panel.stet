@@ -1,4 +1,4 @@
-// Choosing the time tolerance, with a chart of how the estimate depends on it.
+// Choosing a flight's thresholds, with a chart of how the estimate depends on the time tolerance.
 import calls { Edit }
 import editing { Draft }
 import ../../share/method { Thresholds, Tolerance }
@@ -83,7 +83,7 @@ pub view TrialNotice(flight: ShownFlight, trying: Tolerance, on.finish) {
   </div>
 }
 
-pub view MethodEditor(flight: ShownFlight, on.saved, on.close) {
+pub view ThresholdsEditor(flight: ShownFlight, on.saved, on.close) {
   var draft = Draft.of(flight.method.thresholds())
 
   <FormDialog label="Pairing" on.close={on.close()}>
