@@ -1,4 +1,4 @@
-// The scenes for "Species to count", in the form that plans a flight.
+// The scenes for site/src/species_picker.stet. They're here because they need the server.
 import test_tabs { BrowserTab, css, role }
 import server/scenarios { TestClient }
 import ../share/plan { Plan, Species }

@@ -2,13 +2,12 @@
 import editing { Draft }
 import locale
 import router
-import text_search
-import widgets/combobox { Option }
 import ../../share/plan { Plan, Seat }
 import ../../src/flights { ShownFlight }
 import ../../src/people { Person }
 import ../../src/planning
 import ./layout { Field, Shell }
+import ./species_picker { SpeciesPicker }
 import ./stage { observer_in }
 
 view NewFlight() at "/plan" in Shell {
@@ -162,55 +161,4 @@ view ObserverField(
       </select>
     </label>
   </div>
-}
-
-view SpeciesPicker(known: List<Text>) {
-  var chosen = List<Text>()
-  var words = ""
-  var paste_count = 0
-  live chips = @chosen.map(name => Option { value: name, label: name })
-
-  // A paste changes the values, so that the list forgets where the arrows had moved to.
-  live options = names_to_offer(@words.trim(), known, @chosen)
-    .map(name => Option { value: "{@paste_count}\t{name}", label: name })
-
-  fn choose(picked: [Option]) {
-    @chosen = Set.of(picked.map(it => it.label).filter(name => not name.is_empty())).into_list()
-  }
-
-  // The fieldset's name has a refusal shown here, and not at the end of the form.
-  <fieldset name="species" class="bare">
-    <label for="species">"Species to count"</label>
-    <combobox.MultiSelect
-      id="species"
-      name="species"
-      allows_custom={true}
-      options={@options}
-      chosen={@chips}
-      on.search={@words = value}
-      on.change={choose(value)}
-      on.paste={@paste_count += 1}
-      on.keydown={if event.key == "Enter" { event.prevent_default() }}
-    >
-      view row(option) {
-        if option.label.is_empty() {
-          <span class="muted">"Type a name, or pick one below"</span>
-        } else if known.has(option.label) {
-          {option.label}
-        } else {
-          "Add “{option.label}”"
-        }
-      }
-    </combobox.MultiSelect>
-    <small class="hint">
-      "Press Enter after each. A comma also ends a name. Observers pick from this list. You can add to it later, but it's fixed at the first seal."
-    </small>
-  </fieldset>
-}
-
-// A MultiSelect's Enter takes the first option unless the arrows have moved to another. So the
-// first is whatever has been typed, even if that's nothing.
-fn names_to_offer(typed: Str, known: [Text], chosen: [Text]) -> List<Text> {
-  found = known.filter(name => text_search.contains(name, typed) and not chosen.has(name))
-  if found.is_empty() { [] } else { [Text(typed)] + found.filter(name => name != typed) }
 }
