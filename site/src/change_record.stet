@@ -3,6 +3,7 @@ import fields
 import locale
 import extra/data_table
 import ../../src/amendments { ShownChange }
+import ./table_parts { Pager }
 
 data Row { number: Int, change: ShownChange }
 
@@ -33,6 +34,6 @@ pub view ChangeRecord(changes: List<ShownChange>) {
         }
       }
     </data_table.Table>
-    if @table.page_count > 1 { <data_table.Footer table={@table}/> }
+    <Pager table={@table}/>
   </section>
 }

@@ -11,17 +11,10 @@ pub view Figures(flight: ShownFlight, found: Comparison) {
 
   if found.outcome.estimate is some(estimate) {
     <dl class="stats figures">
-      <div class="headline">
-        <dt>"Estimated herds"</dt>
-        <dd>{estimate.herds.with_commas()}</dd>
-        <dd>
-          if estimate.range is not none {
-            "95% range {range_text(estimate)}"
-          } else {
-            "No range, since one log has all of the other's herds"
-          }
-        </dd>
-      </div>
+      <EstimatedHerds
+        estimate={estimate}
+        no_range="No range, since one log has all of the other's herds"
+      />
       <div>
         <dt>"Missed by both"</dt>
         <dd>{estimate.missed.with_commas()}</dd>
@@ -38,6 +31,17 @@ pub view Figures(flight: ShownFlight, found: Comparison) {
       </p>
     </div>
   }
+}
+
+// The first figure in a flight's or a survey's `dl`. `no_range` is shown if there's no range.
+pub view EstimatedHerds(estimate: Estimate, no_range: Str) {
+  <div class="headline">
+    <dt>"Estimated herds"</dt>
+    <dd>{estimate.herds.with_commas()}</dd>
+    <dd>
+      if estimate.range is not none { "95% range {range_text(estimate)}" } else { {no_range} }
+    </dd>
+  </div>
 }
 
 pub fn range_text(estimate: Estimate) -> Text {

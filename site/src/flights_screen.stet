@@ -8,6 +8,7 @@ import ../../src/account
 import ../../src/flights { ListedFlight, ShownFlight }
 import ./layout { Shell }
 import ./stage { Stage, StageBadge, is_mine_to_seal, stage_of }
+import ./table_parts { TooFewShared }
 
 view FlightsScreen(edit archived: Bool = false) at "/" in Shell {
   live listed = await Server.flights.list()
@@ -117,9 +118,7 @@ view FlightTable(listed: List<ListedFlight>) {
         "strip" => <a class="row-link" href="/flights/{row.id}">{row.strip}</a>
         "departure" => "{locale.date(row.date)}, {row.starts}"
         "stage" => <StageBadge stage={row.stage}/>
-        "estimate" if row.seen is not none and row.estimate is none => <span class="muted">
-          "Too few shared"
-        </span>
+        "estimate" if row.seen is not none and row.estimate is none => <TooFewShared/>
         else => "{@table.cell_text(row, field)}"
       }
     }

@@ -6,6 +6,7 @@ import ../../share/sighting { Herd, Sighting, seconds_apart }
 import ../../src/comparison { Comparison, SpeciesOutcome }
 import ../../src/flights { ShownFlight }
 import ./figures { range_text }
+import ./table_parts { TooFewShared }
 
 data SpeciesRow {
   species: Text,
@@ -62,7 +63,7 @@ pub view SpeciesTable(flight: ShownFlight, found: Comparison) {
         "front" => <Count herds={row.front} rate={row.front_rate}/>
         "rear" => <Count herds={row.rear} rate={row.rear_rate}/>
         "animals" => "{row.animals.with_commas()}"
-        "estimate" if row.estimate is none => <span class="muted">"Too few shared"</span>
+        "estimate" if row.estimate is none => <TooFewShared/>
         else => "{@table.cell_text(row, field)}"
       }
     }

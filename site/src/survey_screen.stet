@@ -2,7 +2,7 @@
 import icons { Icon }
 import ../../src/comparison { Outcome }
 import ../../src/survey_results
-import ./figures { range_text }
+import ./figures { EstimatedHerds }
 import ./layout { Shell }
 import ./survey_tables { FlightTable, ObserverTable, SpeciesTable }
 
@@ -59,17 +59,10 @@ view Headline(outcome: Outcome, min_shared: Int) {
 
   <dl class="stats">
     if outcome.estimate is some(estimate) {
-      <div class="headline">
-        <dt>"Estimated herds"</dt>
-        <dd>{estimate.herds.with_commas()}</dd>
-        <dd>
-          if estimate.range is not none {
-            "95% range {range_text(estimate)}"
-          } else {
-            "No range, since one seat saw all of the other's herds"
-          }
-        </dd>
-      </div>
+      <EstimatedHerds
+        estimate={estimate}
+        no_range="No range, since one seat saw all of the other's herds"
+      />
     }
     <div><dt>"Shared"</dt><dd>{@counts.shared.with_commas()}</dd></div>
     <div><dt>"Front only"</dt><dd>{@counts.front_only.with_commas()}</dd></div>

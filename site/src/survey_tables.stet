@@ -5,6 +5,7 @@ import extra/data_table
 import ../../src/pooling { Density, PerSquareKm, PooledObserver, PooledSpecies }
 import ../../src/survey_results { SurveyFlight, SurveyResults }
 import ./figures { range_text }
+import ./table_parts { Pager, TooFewShared }
 
 data SpeciesRow {
   pooled: PooledSpecies,
@@ -42,16 +43,14 @@ pub view SpeciesTable(species: List<PooledSpecies>) {
   <data_table.Table table={@table} label="Species" empty="No flight counts yet.">
     view cell(row, field) {
       match field {
-        "estimate" if row.estimate is none => <span class="muted">"Too few shared"</span>
+        "estimate" if row.estimate is none => <TooFewShared/>
         "density" => if row.pooled.density is some(density) { <DensityCell density={density}/> }
         "pooled.species" | "range" => "{@table.cell_text(row, field)}"
         else => "{@table.cell_text(row, field).with_commas()}"
       }
     }
   </data_table.Table>
-  if @table.page_count > 1 {
-    <data_table.Footer table={@table} label="Pages of species"/>
-  }
+  <Pager table={@table} label="Pages of species"/>
 }
 
 view DensityCell(density: Density) {
@@ -87,15 +86,13 @@ pub view ObserverTable(found: SurveyResults) {
         "pooled.rate" => if row.pooled.rate is some(percent) {
           "{percent}%"
         } else {
-          <span class="muted">"Too few shared"</span>
+          <TooFewShared/>
         }
         else => "{row.name}"
       }
     }
   </data_table.Table>
-  if @table.page_count > 1 {
-    <data_table.Footer table={@table} label="Pages of observers"/>
-  }
+  <Pager table={@table} label="Pages of observers"/>
 }
 
 data FlightRow { flight: SurveyFlight, shared: Int?, front_only: Int?, rear_only: Int? }
@@ -145,9 +142,7 @@ pub view FlightTable(flights: List<SurveyFlight>) {
       }
     }
   </data_table.Table>
-  if @table.page_count > 1 {
-    <data_table.Footer table={@table} label="Pages of flights"/>
-  }
+  <Pager table={@table} label="Pages of flights"/>
 }
 
 view Marks(flight: SurveyFlight) {

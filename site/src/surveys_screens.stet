@@ -14,6 +14,7 @@ import ../../src/flights { ShownFlight }
 import ../../src/surveys { ShownSurvey }
 import ./layout { Field, Shell }
 import ./stage { Stage, StageBadge, stage_of }
+import ./table_parts { Pager }
 
 data SurveyRow { id: Int, name: Text, flights: Int }
 
@@ -50,7 +51,7 @@ view SurveysScreen() at "/surveys" in Shell {
       }
     }
   </data_table.Table>
-  if @table.page_count > 1 { <data_table.Footer table={@table}/> }
+  <Pager table={@table}/>
   <h2>"New survey"</h2>
   <form
     class="card form-page"
