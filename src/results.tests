@@ -341,3 +341,52 @@ test "whatever a herd's row shows finds just the rows that show it, with or with
     }
   })
 }
+
+// ## The example in README.md
+
+const front_lines = """
+  07:02:10 Zebra 14
+  07:05:30 Zebra 6
+  07:09:00 Zebra 22
+  07:14:45 Zebra 9
+  07:18:20 Zebra 3
+  07:23:05 Zebra 31
+  07:29:40 Zebra 12
+  07:34:15 Zebra 2
+  07:41:00 Zebra 18
+  07:47:30 Zebra 5
+  07:55:10 Zebra 40
+  """
+
+const rear_lines = """
+  07:02:14 Zebra 15
+  07:09:06 Zebra 20
+  07:11:30 Zebra 4
+  07:14:41 Zebra 9
+  07:23:12 Zebra 33
+  07:26:50 Zebra 2
+  07:29:43 Zebra 12
+  07:41:09 Zebra 17
+  07:51:20 Zebra 7
+  07:55:02 Zebra 38
+  """
+
+test "the two logs in README.md give the figures that it says" with test_tabs {
+  play(() => {
+    Crew { eve, ann, bo, .. } = crew()
+    for (observer, lines) in [(ann, front_lines), (bo, rear_lines)] {
+      tab = observer.open_tab("/flights/1")
+      tab.click("Paste many")
+      tab.type("One sighting to a line", lines)
+      for button in ["Add them", "Seal my log", "Seal it"] { tab.click(button) }
+    }
+
+    expect eve.open_tab("/flights/1").texts(css(".figures dd")).chunks(2).map(it => it.join(" | "))
+      == [
+        "16 | 95% range 14 to 23",
+        "2 | beyond the 14 seen",
+        "70% | saw 7 of Bo's 10",
+        "64% | saw 7 of Ann's 11",
+      ]
+  })
+}
