@@ -117,7 +117,8 @@ test "a change can't be pinned on someone else by borrowing their name" {
 
 test "of two ecologists' changes that are sent at once, the one that's saved is recorded" {
   play(() => {
-    (Crew { eve, plan, .. }, (flo, _)) = (naabi_crew(), invited("Flo", :ecologist))
+    (Crew { eve, plan, .. }, (flo, _)) =
+      (finished_crew(anns: [], bos: [], strip: "Naabi"), invited("Flo", :ecologist))
     (staff, strips): ([TestClient], [StripName]) = ([copy eve, flo], ["Ndutu", "Gol"])
     simulate(only: [], () => {
       _ = tasks.map_index(2, i => {
